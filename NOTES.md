@@ -1,0 +1,23 @@
+# Notes
+
+## Open questions
+SPEC.md is a brief, so these are decided here, and the owner may want them otherwise.
+
+- **Which minute is "as soon as"?** A crew leaves in the last minute in which a walk to safety still
+  beats the fire by the whole margin, and not a minute later, when it would already be short.
+- **What does a lookout do?** The margin is the instructor's, so a lookout doesn't change it. A crew
+  with no lookout nearby has to keep its own watch, and clears at half its pace.
+- **When is "between classes"?** A shift runs when its instructor closes it, or at a deadline that
+  they set.
+- **Do cadets know of wind changes in advance?** Yes. Everyone in an exercise sees the same things.
+- **Who is an instructor?** Anyone may sign up, and whoever creates an exercise is its instructor.
+
+## Rules that must always hold
+1. A crew withdraws as soon as its walk to safety no longer beats the fire by the instructor's
+   margin, and no sooner. So the fire never catches a crew.
+2. An unfinished firebreak protects only the squares actually cleared.
+3. Burned ground never burns a second time.
+4. The fire reaches each square at the earliest time that it can, by any way.
+5. Only I can give orders to my sector's crews, and only the instructor can change the exercise.
+6. A shift runs once, and what happened in it never changes afterward.
+7. Nobody outside an exercise can see it.
