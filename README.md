@@ -1,0 +1,3 @@
+# Hold the Ridge
+
+An HTTP service for a multi-day wildfire exercise. SPEC.md describes it.

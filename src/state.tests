@@ -1,0 +1,38 @@
+// These tests break each rule in `State.rules` on purpose. The routes never do, so nothing else
+// would notice if a rule were weakened or removed.
+
+fn tx_for(user_id: Str) -> Tx { saved_state.fake_tx(user_id, Moment.epoch()) }
+
+fn State.add_sample(edit self, id: Str, instructor: Str) {
+  @exercises.put(id, Exercise { instructor, title: "Ridge" })
+}
+
+// Returns whether the rules let `user_id` make this edit to a State in which Ann instructs "e".
+fn is_allowed(user_id: Str, make_edit: fn(edit State)) -> Bool {
+  var before = State {}
+  before.add_sample("e", "ann")
+  var after = copy before, tx = tx_for(user_id)
+  make_edit(edit after)
+  saved_state.run_rules(before, after, edit tx)
+  tx.broken_rule is none
+}
+
+test "only its instructor can change an exercise" {
+  expect is_allowed("ann", state => state.exercises.remove("e"))
+  expect not is_allowed("bo", state => state.exercises.remove("e"))
+  expect not is_allowed("bo", state => state.add_sample("e", "bo"))
+  expect not is_allowed("bo", state => state.add_sample("f", "ann"))
+}
+
+test "an instructor has at most 50 exercises" {
+  expect is_allowed("ann", state => for i in 1..50 { state.add_sample("{i}", "ann") })
+  expect not is_allowed("ann", state => for i in 1..51 { state.add_sample("{i}", "ann") })
+}
+
+test "a removed member's exercises are deleted, and nobody else's are" {
+  var state = State {}, tx = tx_for("ann")
+  state.add_sample("e", "ann")
+  state.add_sample("f", "bo")
+  state.remove_member(edit tx, "ann")
+  expect state.exercises.all().keys() == ["f"]
+}
