@@ -1,0 +1,128 @@
+// How long a crew may stay on each square, and the ways that it may walk.
+//
+// A walk to safety goes north, east, south and west, and reaches a safety zone by the end of the
+// shift. It beats the fire by the margin if the crew is off each square at least that many minutes
+// before the fire gets there.
+import ./frontier { Frontier }
+import ./terrain { Compass, Terrain }
+
+// Ground that burned at least this long before a shift began is cold, and can be walked on.
+const cooling_minutes = 120
+
+const sides: [Compass; 4] = [:north, :east, :south, :west]
+
+// What crews have to beat in one shift. `arrivals` is the fire's, for each square.
+pub data Danger { arrivals: List<Int?>, margin: Int, shift_start: Int, shift_end: Int }
+
+// When the fire gets to a square. It's none if it never will, or has been and gone cold.
+fn Danger.fire_at(self, square: Size) -> Int? {
+  arrival = try @arrivals[square]
+  if arrival + cooling_minutes <= @shift_start { none } else { arrival }
+}
+
+// The last minute by which a crew has to be off a square.
+fn Danger.vacate_by(self, square: Size) -> Int {
+  arrival = @fire_at(square) else return @shift_end
+  min(arrival - @margin, @shift_end)
+}
+
+// The same danger, if the fire were to stop where it is at `now`.
+pub fn Danger.halted(self, now: Int) -> Danger {
+  arrivals = @arrivals.map(time => if time is some(at) and at <= now { time } else { none })
+  Danger { ..self, arrivals }
+}
+
+// A crew gets to `square` in the minute `at`. A walk's first step is where and when it sets out.
+pub data Step { square: Size, at: Int }
+
+// The fewest minutes by which a walk beats the fire. It's none if the fire threatens none of it.
+pub fn Danger.lead(self, walk: [Step]) -> Int? {
+  var leads = List<Int>()
+  for i in 1..walk.size {
+    if @fire_at(walk[i - 1].square) is some(arrival) { leads.push(arrival - walk[i].at) }
+  }
+
+  leads.min()
+}
+
+// Each 10 meters of climbing takes another minute. Nobody walks into or out of water.
+fn step_minutes(terrain: Terrain, from: Size, to: Size) -> Int? {
+  if terrain.covers[from] is :water or terrain.covers[to] is :water { return none }
+  terrain.covers[to].walk + max(terrain.heights[to] - terrain.heights[from], 0) / 10
+}
+
+// `leave_by` has, for each square, the last minute in which a walk to safety from there beats the
+// fire by the margin. It's before the shift's start for a square with no such walk.
+pub type Escapes { pub readonly danger: Danger, pub readonly leave_by: List<Int> }
+
+// Searches outward from the safety zones, latest departure first.
+pub fn Escapes.new(terrain: Terrain, take danger: Danger) -> Escapes {
+  require danger.arrivals.size == terrain.square_count()
+
+  var leave_by = List.filled(terrain.square_count(), danger.shift_start - 1)
+  var frontier = Frontier(terrain.square_count())
+  for square, cover in terrain.covers {
+    if cover is :safety_zone {
+      leave_by[square] = danger.shift_end
+      frontier.add(square, -danger.shift_end)
+    }
+  }
+
+  while frontier.next() is some(to) {
+    for side in sides {
+      from = terrain.neighbor(to, side) else continue
+      minutes = step_minutes(terrain, from, to) else continue
+      departure = min(danger.vacate_by(from), leave_by[to]) - minutes
+      if departure > leave_by[from] {
+        leave_by[from] = departure
+        frontier.add(from, -departure)
+      }
+    }
+  }
+
+  Escapes { danger, leave_by }
+}
+
+// Whether a crew could be on this square in this minute, and still get away.
+pub fn Escapes.allows(self, square: Size, minute: Int) -> Bool { minute <= @leave_by[square] }
+
+// The quickest walk to a goal that leaves the crew a walk to safety after every step.
+pub fn Escapes.walk(self, terrain: Terrain, start: Step, is_goal: fn(Size) -> Bool) -> List<Step>? {
+  if not @allows(start.square, start.at) { return none }
+
+  // For each square that's been reached, when that was, and the square before it.
+  var reached = Map<Size, (Int, Size?)>(), frontier = Frontier(terrain.square_count())
+  reached[start.square] = (start.at, none)
+  frontier.add(start.square, start.at)
+  while frontier.next() is some(from) {
+    if is_goal(from) { return trace_back(reached, from) }
+
+    (now, _) = reached.get(from) else panic("a square is only visited once it's been reached")
+    for side in sides {
+      to = terrain.neighbor(from, side) else continue
+      at = now + (step_minutes(terrain, from, to) else continue)
+      if at > @danger.vacate_by(from) or not @allows(to, at) { continue }
+      if reached.get(to) is some((known, _)) and known <= at { continue }
+      reached[to] = (at, from)
+      frontier.add(to, at)
+    }
+  }
+
+  none
+}
+
+fn trace_back(reached: Map<Size, (Int, Size?)>, goal: Size) -> List<Step> {
+  var steps = List<Step>(), next: Size? = goal
+  while next is some(square) {
+    (at, previous) = reached.get(square) else panic("a walk only has squares that were reached")
+    steps.push(Step { square, at })
+    next = previous
+  }
+
+  steps.reversed()
+}
+
+// Returns none if it's too late to leave.
+pub fn Escapes.walk_to_safety(self, terrain: Terrain, start: Step) -> List<Step>? {
+  @walk(terrain, start, square => terrain.covers[square] is :safety_zone)
+}
