@@ -1,10 +1,12 @@
 // These tests break each rule in `State.rules` on purpose. The routes never do, so nothing else
 // would notice if a rule were weakened or removed.
+import ./samples { at, sample }
 
 fn tx_for(user_id: Str) -> Tx { saved_state.fake_tx(user_id, Moment.epoch()) }
 
 fn State.add_sample(edit self, id: Str, instructor: Str) {
-  @exercises.put(id, Exercise { instructor, title: "Ridge" })
+  @exercises.put(id, Exercise { instructor, title: "Ridge", winds: [] })
+  @scenarios.put(id, sample(["S.."], at(2)))
 }
 
 // Returns whether the rules let `user_id` make this edit to a State in which Ann instructs "e".
@@ -18,10 +20,15 @@ fn is_allowed(user_id: Str, make_edit: fn(edit State)) -> Bool {
 }
 
 test "only its instructor can change an exercise" {
-  expect is_allowed("ann", state => state.exercises.remove("e"))
-  expect not is_allowed("bo", state => state.exercises.remove("e"))
+  expect is_allowed("ann", state => state.erase("e"))
+  expect not is_allowed("bo", state => state.erase("e"))
   expect not is_allowed("bo", state => state.add_sample("e", "bo"))
   expect not is_allowed("bo", state => state.add_sample("f", "ann"))
+}
+
+test "a scenario stays the same for as long as its exercise exists" {
+  expect not is_allowed("ann", state => state.scenarios.put("e", sample(["S.."], at(1))))
+  expect not is_allowed("ann", state => state.scenarios.remove("e"))
 }
 
 test "an instructor has at most 50 exercises" {
@@ -34,5 +41,5 @@ test "a removed member's exercises are deleted, and nobody else's are" {
   state.add_sample("e", "ann")
   state.add_sample("f", "bo")
   state.remove_member(edit tx, "ann")
-  expect state.exercises.all().keys() == ["f"]
+  expect state.exercises.all().keys() == ["f"] and state.scenarios.all().keys() == ["f"]
 }

@@ -25,7 +25,10 @@ fn main() {
   login = Login { name: "ann", password: "a long password" }
   token = api.post_json<Joined>("/join", json.encode(login)).token
   api.auth = web.bearer_from_secret(copy token, url)
-  _ = api.post_json<Summary>("/exercises", `{"title":"Ridge"}`)
+  _ = api.post_json<Summary>(
+    "/exercises",
+    `{"title":"Ridge","vegetation":["S."],"fires":[{"x":1,"y":0}],"margin_minutes":30,"shifts":1,"sectors":[{"name":"all","northwest":{"x":0,"y":0},"southeast":{"x":1,"y":0},"crews":[{"name":"a","pace":300,"start":{"x":0,"y":0}}]}]}`,
+  )
 
   // On Windows, :term is a kill.
   stopped = exec.stop(server, :term, 10s)
