@@ -11,6 +11,7 @@ SPEC.md is a brief, so these are decided here, and the owner may want them other
   they set.
 - **Do cadets know of wind changes in advance?** Yes. Everyone in an exercise sees the same things.
 - **Who is an instructor?** Anyone may sign up, and whoever creates an exercise is its instructor.
+  They can give a sector to any member, who isn't asked first but can step down.
 
 ## Rules that must always hold
 1. A crew withdraws as soon as its walk to safety no longer beats the fire by the instructor's

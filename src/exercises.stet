@@ -12,6 +12,11 @@ const max_winds = 500
 pub fn add_routes(edit router: http.Router<Text>) {
   // The body has a height for each of up to 10,000 squares.
   router.with(http.Options { max_body: 1 << 20 }, group => group.write("POST /exercises", create))
+  router.read("GET /exercises", list)
+  router.read("GET /exercises/:id", show)
+  router.write("DELETE /exercises/:id", delete)
+  router.write("PUT /exercises/:id/sectors/:sector/cadet", assign_cadet)
+  router.write("DELETE /exercises/:id/sectors/:sector/cadet", release_cadet)
 }
 
 data NewExercise is Json {
@@ -54,4 +59,90 @@ fn validate_winds(winds: [Wind]) {
   if not fire.are_in_order(winds) {
     fail invalid("winds", "must each start after the one before")
   }
+}
+
+data Summaries is Json { exercises: List<Summary> }
+
+fn list(caller: SignedIn<Text>, request: Request) -> Summaries {
+  database.read(request, state => {
+    exercises = state.viewers_for(caller.id).map(viewer => {
+      Summary { id: viewer.exercise_id, title: state.exercise(viewer).title }
+    })
+
+    Summaries { exercises }
+  })
+}
+
+data ExerciseView {
+  id: Text,
+  title: Text,
+  instructor: Text?,
+  cadets: Map<Text, Text>,  // each sector's name, and its cadet's
+  vegetation: List<Text>,
+  heights: List<List<Height>>,
+  fires: List<Point>,
+  winds: List<Wind>,
+  margin_minutes: Int,
+  shift_minutes: Int,
+  shifts: Int,
+  sectors: List<Sector>,
+}
+
+ExerciseView is Json { writes_null = true }
+
+fn show(caller: SignedIn<Text>, request: Request, id: Str) -> ExerciseView {
+  // A member who has just left has no name, though their rows may not have been removed yet.
+  members = database.members()
+  database.read(request, state => {
+    viewer = state.viewer(caller.id, id)
+    (exercise, scenario) = (state.exercise(viewer), state.scenario(viewer))
+    var cadets = Map<Text, Text>()
+    for sector, cadet_id in state.commanders(viewer) {
+      if members.get(cadet_id) is some(cadet) { cadets[sector] = cadet.name }
+    }
+
+    ExerciseView {
+      id,
+      title: exercise.title,
+      instructor: members.get(exercise.instructor)?.name,
+      cadets,
+      vegetation: scenario.terrain.vegetation(),
+      heights: scenario.terrain.heights.chunks(scenario.terrain.width).map(row => copy row),
+      fires: scenario.fires,
+      winds: exercise.winds,
+      margin_minutes: scenario.margin,
+      shift_minutes: scenario.shift_minutes,
+      shifts: scenario.shift_count,
+      sectors: scenario.sectors,
+    }
+  })
+}
+
+fn delete(caller: SignedIn<Text>, request: Request, id: Str) -> Response {
+  database.write(request, caller, (state, tx) => {
+    state.delete_exercise(state.viewer(tx.user_id, id))
+    http.empty(204)
+  })
+}
+
+data Cadet is Json { name: Text }
+
+fn assign_cadet(
+  caller: SignedIn<Text>,
+  request: Request,
+  id: Str,
+  sector: Str,
+  cadet: Cadet,
+) -> Response {
+  database.write(request, caller, (state, tx) => {
+    state.assign_cadet(tx, state.viewer(tx.user_id, id), sector, cadet.name)
+    http.empty(204)
+  })
+}
+
+fn release_cadet(caller: SignedIn<Text>, request: Request, id: Str, sector: Str) -> Response {
+  database.write(request, caller, (state, tx) => {
+    state.release_cadet(state.viewer(tx.user_id, id), sector)
+    http.empty(204)
+  })
 }

@@ -1,7 +1,9 @@
 // These tests run the real server on a simulated network, disk and clock.
+import json
 import server/access_test { Customer }
 import server/request_search
 import server/scenarios { TestClient, anonymous, as_user, day, kill, start, wait }
+import server/two_worlds
 
 fn with_server(scene: fn()) { scenarios.run(main, scene) }
 
@@ -29,10 +31,56 @@ fn valley(title: Str) -> Text {
   "\{\"title\": \"{title}\", {rest}}"
 }
 
+fn west_wind(at: Int) -> Text {
+  json.object().put("at", at).put("from", "west").put("speed", 10).finish()
+}
+
+fn assign(instructor: TestClient, path: Str, sector: Str, name: Str) -> Int {
+  body = json.object().put("name", name).finish()
+  instructor.put("{path}/sectors/{sector}/cadet", body).status()
+}
+
+// Ann instructs the valley, Bo commands its north, and Cy its south.
+data Class { path: Text, ann: TestClient, bo: TestClient, cy: TestClient }
+
+fn start_class() -> Class {
+  (ann, bo, cy) = (sign_up("ann"), sign_up("bo"), sign_up("cy"))
+  path = "/exercises/{ann.post("/exercises", valley("Ridge")).text_at("id")}"
+  expect assign(ann, path, "north", "bo") == 204 and assign(ann, path, "south", "cy") == 204
+  Class { path, ann, bo, cy }
+}
+
+test "a cadet sees an exercise for as long as they command a sector" with scenarios {
+  with_server(() => {
+    Class { path, ann, bo, cy } = start_class()
+    expect bo.get("/exercises").text_at("exercises.0.title") == "Ridge"
+    expect bo.get(path).json_at("cadets") == `{"north":"bo","south":"cy"}`
+    expect bo.get(path).text_at("vegetation.1") == "..........H"
+
+    expect bo.delete("{path}/sectors/south/cadet").status() == 403
+    expect bo.delete("{path}/sectors/north/cadet").status() == 204
+    expect bo.get(path).status() == 404 and bo.get("/exercises").int_at("exercises.size") == 0
+
+    expect cy.delete(path).status() == 403
+    expect ann.delete(path).status() == 204
+    expect cy.get(path).status() == 404 and cy.get("/exercises").int_at("exercises.size") == 0
+  })
+}
+
+test "the instructor gives each cadet one sector, and may take one too" with scenarios {
+  with_server(() => {
+    Class { path, ann, bo, .. } = start_class()
+    expect assign(ann, path, "south", "bo") == 409 and assign(ann, path, "north", "bo") == 204
+    expect assign(ann, path, "east", "ann") == 404 and assign(ann, path, "south", "zed") == 400
+    expect assign(bo, path, "south", "ann") == 403 and assign(ann, path, "north", "ann") == 204
+    expect bo.get(path).status() == 404 and ann.get("/exercises").int_at("exercises.size") == 1
+  })
+}
+
 test "an exercise that can't be played is refused, with the field at fault" with scenarios {
   with_server(() => {
     ann = sign_up("ann")
-    wind = `{"at": 5, "from": "west", "speed": 10}`
+    wind = west_wind(5)
     for (good, bad, field) in [
       ("..........H", ".........?H", "vegetation"),
       (`"shifts": 2`, `"shifts": 2, "heights": [[1]]`, "heights"),
@@ -69,16 +117,39 @@ test "an old session needs the password to delete the account" with scenarios {
 // ## Tests that find every route by themselves
 
 fn set_up_class(name: Str) -> Customer {
-  (instructor, spare) = (sign_up(name), log_in(name))
-  expect instructor.post("/exercises", valley(name)).status() == 201
-  Customer { people: [instructor], leavers: [(spare, spare.new_request("POST", "/logout", ""))] }
+  (instructor, cadet, spare) = (sign_up(name), sign_up("{name}-1"), sign_up("{name}-2"))
+  heights = json.encode(List.filled(4, List.filled(11, 0)))
+  extras = "\"heights\": {heights}, \"winds\": [{west_wind(900)}], \"fires\""
+  id = instructor.post("/exercises", valley(name).replace(`"fires"`, extras)).text_at("id")
+  path = "/exercises/{id}"
+  expect assign(instructor, path, "north", "{name}-1") == 204
+  expect assign(instructor, path, "south", "{name}-2") == 204
+  Customer {
+    people: [instructor, cadet],
+    refused: [(cadet, "DELETE /exercises/:id"), (cadet, "PUT /exercises/:id/sectors/*")],
+    leavers: [(spare, instructor.new_request("DELETE", "{path}/sectors/south/cadet", ""))],
+  }
 }
 
 test "each route keeps classes apart" with scenarios {
   set_time_limit(5m)
-  access_test.run(with_server, set_up_class)
+
+  // Members don't belong to a class, so an instructor may give a sector to any of them.
+  any_member = "PUT /exercises/:id/sectors/:sector/cadet"
+  access_test.run(with_server, set_up_class, [:shared_input(any_member, "name")])
 }
 
 test "no sequence of requests breaks a rule" (seed: request_search.Seed) with scenarios {
   request_search.run(with_server, seed, set_up_class)
+}
+
+test "nobody outside can tell that Ann has an exercise" with scenarios {
+  two_worlds.run(with_server, worlds => {
+    (ann, bo) = (set_up_class("ann").people[0], set_up_class("bo").people[0])
+    _ = worlds.secretly(
+      owner: ann,
+      outsiders: [bo, anonymous()],
+      () => ann.post("/exercises", valley("Secret")),
+    )
+  })
 }

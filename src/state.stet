@@ -1,9 +1,13 @@
 // The stored data, and the rules that every change has to follow. The tables are private, so other
-// modules reach them only through this module's functions.
+// modules reach them only through access.stet and changes.stet.
+part access, changes
+
+import error
 import server/saved_state { Tx }
 import server/store
 import ./fire { Wind }
 import ./scenario { Scenario }
+import ./terrain { invalid }
 
 const max_exercises = 50
 
@@ -18,9 +22,19 @@ pub ExerciseIndexes is store.Indexes<Text, Exercise> {
   fn add_keys(edit self, _id: Text, exercise: Exercise) { @instructor.add(exercise.instructor) }
 }
 
+// A seat is a cadet's id and an exercise's. It's unique, since a cadet commands just one sector.
+pub data CadetIndexes { seat: store.Index<(Text, Text)> }
+
+pub CadetIndexes is store.Indexes<(Text, Text), Text> {
+  fn add_keys(edit self, key: (Text, Text), cadet: Text) { @seat.add_unique((cadet, key.0)) }
+}
+
 pub type State {
   exercises: store.Table<Text, Exercise, store.InMemory, ExerciseIndexes> = store.Table(),
   scenarios: store.Table<Text, Scenario> = store.Table(),  // by exercise
+
+  // The id of each sector's cadet, by exercise and sector.
+  cadets: store.Table<(Text, Text), Text, store.InMemory, CadetIndexes> = store.Table(),
 }
 
 pub State is store.Tables
@@ -32,7 +46,7 @@ pub State is saved_state.Stored {
 
   fn rules(before: State, after: State, edit tx: Tx) {
     // A new table won't compile until it's listed here.
-    State { exercises, scenarios } = after
+    State { exercises, scenarios, cadets } = after
 
     by_instructor = exercises.all_changes(before.exercises, (_, was, now) => {
       (was?.instructor else tx.user_id) == tx.user_id
@@ -47,6 +61,12 @@ pub State is saved_state.Stored {
 
     tx.guard_rule("a scenario stays the same for as long as its exercise exists", is_fixed)
 
+    assigned_by_instructor = cadets.all_changes(before.cadets, ((id, _), was, now) => {
+      before.instructs(tx.user_id, id) or (was == tx.user_id and now is none)
+    })
+
+    tx.guard_rule("only the instructor can assign or take away a sector", assigned_by_instructor)
+
     within_quota = exercises.all_new_values(
       before.exercises,
       exercise => exercise.instructor,
@@ -58,29 +78,4 @@ pub State is saved_state.Stored {
       message: "You have too many exercises. Delete one first.",
     )
   }
-}
-
-// Returns the new exercise's id.
-pub fn State.add_exercise(
-  edit self,
-  edit tx: Tx,
-  title: Title,
-  scenario: Scenario,
-  winds: List<Wind>,
-) -> Text {
-  id = tx.new_id()
-  @exercises.insert(id, Exercise { instructor: tx.user_id, title, winds })
-  @scenarios.insert(id, scenario)
-  id
-}
-
-fn State.erase(edit self, id: Str) {
-  State { exercises: _, scenarios: _ } = self  // A new table won't compile until it's listed here.
-  @exercises.remove(id)
-  @scenarios.remove(id)
-}
-
-// Deletes a removed member's exercises. The library calls it as that member.
-pub fn State.remove_member(edit self, edit tx: Tx, _member_id: Str) {
-  for id in @exercises.all_with_key(it => it.instructor, tx.user_id).keys() { @erase(id) }
 }

@@ -9,10 +9,12 @@ fn State.add_sample(edit self, id: Str, instructor: Str) {
   @scenarios.put(id, sample(["S.."], at(2)))
 }
 
-// Returns whether the rules let `user_id` make this edit to a State in which Ann instructs "e".
+// Returns whether the rules let `user_id` make this edit to a State in which Ann instructs "e",
+// and Bo commands its sector.
 fn is_allowed(user_id: Str, make_edit: fn(edit State)) -> Bool {
   var before = State {}
   before.add_sample("e", "ann")
+  before.cadets.put(("e", "all"), "bo")
   var after = copy before, tx = tx_for(user_id)
   make_edit(edit after)
   saved_state.run_rules(before, after, edit tx)
@@ -31,15 +33,26 @@ test "a scenario stays the same for as long as its exercise exists" {
   expect not is_allowed("ann", state => state.scenarios.remove("e"))
 }
 
+test "only the instructor can assign or take away a sector" {
+  expect is_allowed("ann", state => state.cadets.put(("e", "all"), "cy"))
+  expect is_allowed(each("ann", "bo"), state => state.cadets.remove(("e", "all")))
+  expect not is_allowed(each("bo", "cy"), state => state.cadets.put(("e", "all"), "cy"))
+  expect not is_allowed("cy", state => state.cadets.remove(("e", "all")))
+}
+
 test "an instructor has at most 50 exercises" {
   expect is_allowed("ann", state => for i in 1..50 { state.add_sample("{i}", "ann") })
   expect not is_allowed("ann", state => for i in 1..51 { state.add_sample("{i}", "ann") })
 }
 
-test "a removed member's exercises are deleted, and nobody else's are" {
+test "a removed member's exercises and sectors are deleted, and nobody else's are" {
   var state = State {}, tx = tx_for("ann")
   state.add_sample("e", "ann")
   state.add_sample("f", "bo")
+  state.cadets.put(("e", "all"), "bo")
+  state.cadets.put(("f", "north"), "ann")
+  state.cadets.put(("f", "south"), "cy")
   state.remove_member(edit tx, "ann")
   expect state.exercises.all().keys() == ["f"] and state.scenarios.all().keys() == ["f"]
+  expect state.cadets.all().keys() == [("f", "south")]
 }

@@ -80,6 +80,18 @@ pub fn invalid(field: Str, take reason: error.Sentence) -> error.Error {
   error.with_field(error.bad_request(reason), field)
 }
 
+// The map that `parse` read.
+pub fn Terrain.vegetation(self) -> List<Text> { @rows(square => @covers[square].symbol) }
+
+// Draws a map with one symbol for each square.
+pub fn Terrain.rows(self, symbol_of: fn(Size) -> Char) -> List<Text> {
+  List.filled_by(@row_count(), y => {
+    var row = ""
+    for x in 0..@width { row.push_char(symbol_of(y * @width + x)) }
+    row
+  })
+}
+
 pub fn Terrain.square_count(self) -> Size { @covers.size }
 pub fn Terrain.row_count(self) -> Size { @covers.size / @width }
 

@@ -1,6 +1,7 @@
 test "a map is read row by row" {
   terrain = Terrain.parse([".bT", "H_S"], [[1, 2, 3], [4, 5, 6]])
   expect terrain.covers == [:grass, :brush, :timber, :home, :bare, :safety_zone]
+  expect terrain.vegetation() == [".bT", "H_S"]
   expect terrain.heights == [1, 2, 3, 4, 5, 6]
   expect terrain.square_at(Point { x: 1, y: 1 }) == 4
   expect terrain.point_of(5) == Point { x: 2, y: 1 }

@@ -1,0 +1,54 @@
+// Who may see and do what. Handlers get an exercise's rows through a Viewer, and don't test the
+// caller themselves.
+part of state
+
+// The instructor of an exercise, or a cadet who commands one of its sectors now. They all see the
+// same things.
+pub check Viewer { pub readonly exercise_id: Text, user_id: Text }
+
+// Anyone else gets 404, as if the exercise didn't exist.
+pub fn State.viewer(self, user_id: Str, exercise_id: Str) -> Viewer {
+  if not @instructs(user_id, exercise_id) and @sector_commanded(user_id, exercise_id) is none {
+    fail error.not_found()
+  }
+
+  Viewer { exercise_id, user_id }
+}
+
+fn State.instructs(self, user_id: Str, exercise_id: Str) -> Bool {
+  @exercises.get(exercise_id) is some(exercise) and exercise.instructor == user_id
+}
+
+fn State.sector_commanded(self, user_id: Str, exercise_id: Str) -> Text? {
+  ((_, sector), _) = try @cadets.find(it => it.seat, (user_id, exercise_id))
+  sector
+}
+
+fn State.check_instructor(self, viewer: Viewer) {
+  if not @instructs(viewer.user_id, viewer.exercise_id) {
+    fail error.forbidden("only the instructor can do that", code: "not_instructor")
+  }
+}
+
+// The exercises that a member instructs or has a sector in, oldest first.
+pub fn State.viewers_for(self, user_id: Str) -> List<Viewer> {
+  var ids = @exercises.all_with_key(it => it.instructor, user_id).keys()
+  for (id, _) in @cadets.all_by(it => it.seat).under(user_id).keys() { ids.push(id) }
+  ids.sort()
+  ids.dedup()
+  ids.map(id => @viewer(user_id, id))
+}
+
+pub fn State.exercise(self, viewer: Viewer) -> Exercise {
+  @exercises.get(viewer.exercise_id) else panic("a viewer's exercise exists")
+}
+
+pub fn State.scenario(self, viewer: Viewer) -> Scenario {
+  @scenarios.get(viewer.exercise_id) else panic("every exercise has a scenario")
+}
+
+// The id of the cadet who commands each sector that has one, by the sector's name.
+pub fn State.commanders(self, viewer: Viewer) -> Map<Text, Text> {
+  rows = @cadets.all().under(viewer.exercise_id).to_list()
+  Map.of(rows, (((_, sector), cadet)) => (sector, cadet))
+}

@@ -1,0 +1,55 @@
+// Every way to change the stored data.
+part of state
+
+// Returns the new exercise's id.
+pub fn State.add_exercise(
+  edit self,
+  edit tx: Tx,
+  title: Title,
+  scenario: Scenario,
+  winds: List<Wind>,
+) -> Text {
+  id = tx.new_id()
+  @exercises.insert(id, Exercise { instructor: tx.user_id, title, winds })
+  @scenarios.insert(id, scenario)
+  id
+}
+
+pub fn State.delete_exercise(edit self, viewer: Viewer) {
+  @check_instructor(viewer)
+  @erase(viewer.exercise_id)
+}
+
+fn State.erase(edit self, id: Str) {
+  // A new table won't compile until it's listed here.
+  State { exercises: _, scenarios: _, cadets: _ } = self
+  @exercises.remove(id)
+  @scenarios.remove(id)
+  _ = @cadets.remove_range(:under(id))
+}
+
+// Deletes a removed member's exercises, and frees their sectors. The library calls it as them.
+pub fn State.remove_member(edit self, edit tx: Tx, _member_id: Str) {
+  for key in @cadets.all_by(it => it.seat).under(tx.user_id).keys() { @cadets.remove(key) }
+  for id in @exercises.all_with_key(it => it.instructor, tx.user_id).keys() { @erase(id) }
+}
+
+// Gives a sector to the member of this name, in place of whoever had it.
+pub fn State.assign_cadet(edit self, tx: Tx, viewer: Viewer, sector: Str, name: Str) {
+  @check_instructor(viewer)
+  if not @scenario(viewer).sectors.any(known => known.name == sector) { fail error.not_found() }
+
+  cadet = tx.members.by_name(name) else fail invalid("name", "isn't a member's name")
+  if @sector_commanded(cadet.id, viewer.exercise_id) is some(held) and held != sector {
+    fail error.conflict("that cadet commands another sector", code: "has_a_sector")
+  }
+
+  @cadets.put((viewer.exercise_id, sector), cadet.id)
+}
+
+// The instructor can free any sector, and a cadet can step down from their own.
+pub fn State.release_cadet(edit self, viewer: Viewer, sector: Str) {
+  cadet = error.found(@cadets.get((viewer.exercise_id, sector)))
+  if cadet != viewer.user_id { @check_instructor(viewer) }
+  @cadets.remove((viewer.exercise_id, sector))
+}
