@@ -30,6 +30,12 @@ fn State.check_instructor(self, viewer: Viewer) {
   }
 }
 
+fn State.check_commander(self, viewer: Viewer, sector: Str) {
+  if @cadets.get((viewer.exercise_id, sector)) != viewer.user_id {
+    fail error.forbidden("that crew isn't in your sector", code: "not_your_crew")
+  }
+}
+
 // The exercises that a member instructs or has a sector in, oldest first.
 pub fn State.viewers_for(self, user_id: Str) -> List<Viewer> {
   var ids = @exercises.all_with_key(it => it.instructor, user_id).keys()
@@ -51,4 +57,12 @@ pub fn State.scenario(self, viewer: Viewer) -> Scenario {
 pub fn State.commanders(self, viewer: Viewer) -> Map<Text, Text> {
   rows = @cadets.all().under(viewer.exercise_id).to_list()
   Map.of(rows, (((_, sector), cadet)) => (sector, cadet))
+}
+
+// The next shift's orders, by crew.
+pub fn State.given_orders(self, viewer: Viewer) -> Map<Text, Order> {
+  Map.of(
+    @orders.all().under(viewer.exercise_id).to_list(),
+    (((_, _, crew), order)) => (crew, order),
+  )
 }

@@ -22,10 +22,11 @@ pub fn State.delete_exercise(edit self, viewer: Viewer) {
 
 fn State.erase(edit self, id: Str) {
   // A new table won't compile until it's listed here.
-  State { exercises: _, scenarios: _, cadets: _ } = self
+  State { exercises: _, scenarios: _, cadets: _, orders: _ } = self
   @exercises.remove(id)
   @scenarios.remove(id)
   _ = @cadets.remove_range(:under(id))
+  _ = @orders.remove_range(:under(id))
 }
 
 // Deletes a removed member's exercises, and frees their sectors. The library calls it as them.
@@ -52,4 +53,20 @@ pub fn State.release_cadet(edit self, viewer: Viewer, sector: Str) {
   cadet = error.found(@cadets.get((viewer.exercise_id, sector)))
   if cadet != viewer.user_id { @check_instructor(viewer) }
   @cadets.remove((viewer.exercise_id, sector))
+}
+
+// Replaces any order that the crew had for this shift.
+pub fn State.give_order(edit self, viewer: Viewer, shift: Int, crew: Str, order: Order) {
+  scenario = @scenario(viewer)
+  sector = error.found(scenario.sector_of(crew))
+  @check_commander(viewer, sector.name)
+  @exercise(viewer).check_open(shift)
+  order.validate(scenario, sector)
+  @orders.put((viewer.exercise_id, sector.name, crew), order)
+}
+
+fn Exercise.check_open(self, shift: Int) {
+  if shift != @next_shift() {
+    fail error.conflict("that shift isn't open", code: "shift_not_open")
+  }
 }

@@ -11,11 +11,13 @@ import server/members
 import server/saved_state
 import ./accounts
 import ./exercises
+import ./shifts
 import ./state { database }
 
 fn add_routes(edit router: http.Router<Text>) {
   accounts.add_routes(edit router)
   exercises.add_routes(edit router)
+  shifts.add_routes(edit router)
   router.health("/healthz", () => true)
 }
 

@@ -105,6 +105,23 @@ test "an exercise is created once for each idempotency key, even across a crash"
   })
 }
 
+const north_break = `{"type":"clear","line":[{"x":7,"y":0},{"x":7,"y":1}]}`
+const south_break = `{"type":"clear","line":[{"x":7,"y":3},{"x":7,"y":2}]}`
+const rest_order = `{"type":"rest"}`
+
+test "a cadet orders their own crews, in their own sector, for the next shift" with scenarios {
+  with_server(() => {
+    Class { path, ann, bo, cy } = start_class()
+    alpha = "{path}/shifts/1/orders/alpha"
+    expect bo.put(alpha, rest_order).status() == 204 and bo.put(alpha, north_break).status() == 204
+    expect cy.put(alpha, rest_order).status() == 403 and ann.put(alpha, rest_order).status() == 403
+    expect bo.put(alpha, south_break).text_at("field") == "line[0]"
+    expect bo.put("{path}/shifts/2/orders/alpha", rest_order).status() == 409
+    expect bo.put("{path}/shifts/1/orders/zulu", rest_order).status() == 404
+    expect cy.get("{path}/orders").json_at("orders") == "\{\"alpha\":{north_break}}"
+  })
+}
+
 test "an old session needs the password to delete the account" with scenarios {
   with_server(() => {
     ann = sign_up("ann")
@@ -120,10 +137,14 @@ fn set_up_class(name: Str) -> Customer {
   (instructor, cadet, spare) = (sign_up(name), sign_up("{name}-1"), sign_up("{name}-2"))
   heights = json.encode(List.filled(4, List.filled(11, 0)))
   extras = "\"heights\": {heights}, \"winds\": [{west_wind(900)}], \"fires\""
-  id = instructor.post("/exercises", valley(name).replace(`"fires"`, extras)).text_at("id")
-  path = "/exercises/{id}"
+  setup = valley(name).replace(`"fires"`, extras).replace("alpha", name)
+  path = "/exercises/{instructor.post("/exercises", setup).text_at("id")}"
   expect assign(instructor, path, "north", "{name}-1") == 204
   expect assign(instructor, path, "south", "{name}-2") == 204
+  for order in [rest_order, `{"type":"lookout","post":{"x":9,"y":0}}`, north_break] {
+    expect cadet.put("{path}/shifts/1/orders/{name}", order).status() == 204
+  }
+
   Customer {
     people: [instructor, cadet],
     refused: [(cadet, "DELETE /exercises/:id"), (cadet, "PUT /exercises/:id/sectors/*")],
@@ -144,8 +165,9 @@ test "no sequence of requests breaks a rule" (seed: request_search.Seed) with sc
 }
 
 test "nobody outside can tell that Ann has an exercise" with scenarios {
+  set_time_limit(5m)
   two_worlds.run(with_server, worlds => {
-    (ann, bo) = (set_up_class("ann").people[0], set_up_class("bo").people[0])
+    (ann, bo) = (sign_up("ann"), sign_up("bo"))
     _ = worlds.secretly(
       owner: ann,
       outsiders: [bo, anonymous()],

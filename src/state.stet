@@ -6,6 +6,7 @@ import error
 import server/saved_state { Tx }
 import server/store
 import ./fire { Wind }
+import ./orders { Order }
 import ./scenario { Scenario }
 import ./terrain { invalid }
 
@@ -14,7 +15,9 @@ const max_exercises = 50
 pub type Title = Text
   where not it.is_blank() and it.char_count() <= 120, "must have 1 to 120 characters"
 
-pub data Exercise { instructor: Text, title: Title, winds: List<Wind> }
+pub data Exercise { instructor: Text, title: Title, winds: List<Wind>, shifts_run: Size = 0 }
+
+pub fn Exercise.next_shift(self) -> Int { @shifts_run + 1 }
 
 pub data ExerciseIndexes { instructor: store.Index<Text> }
 
@@ -35,6 +38,9 @@ pub type State {
 
   // The id of each sector's cadet, by exercise and sector.
   cadets: store.Table<(Text, Text), Text, store.InMemory, CadetIndexes> = store.Table(),
+
+  // The next shift's orders, by exercise, sector and crew.
+  orders: store.Table<(Text, Text, Text), Order> = store.Table(),
 }
 
 pub State is store.Tables
@@ -46,7 +52,7 @@ pub State is saved_state.Stored {
 
   fn rules(before: State, after: State, edit tx: Tx) {
     // A new table won't compile until it's listed here.
-    State { exercises, scenarios, cadets } = after
+    State { exercises, scenarios, cadets, orders } = after
 
     by_instructor = exercises.all_changes(before.exercises, (_, was, now) => {
       (was?.instructor else tx.user_id) == tx.user_id
@@ -66,6 +72,16 @@ pub State is saved_state.Stored {
     })
 
     tx.guard_rule("only the instructor can assign or take away a sector", assigned_by_instructor)
+
+    by_commander = orders.all_changes(before.orders, ((id, sector, _), _, order) => {
+      if order is none {
+        not exercises.has(id)
+      } else {
+        before.cadets.get((id, sector)) == tx.user_id
+      }
+    })
+
+    tx.guard_rule("only a sector's cadet can give orders to its crews", by_commander)
 
     within_quota = exercises.all_new_values(
       before.exercises,

@@ -15,6 +15,7 @@ fn is_allowed(user_id: Str, make_edit: fn(edit State)) -> Bool {
   var before = State {}
   before.add_sample("e", "ann")
   before.cadets.put(("e", "all"), "bo")
+  before.orders.put(("e", "all", "a"), :rest)
   var after = copy before, tx = tx_for(user_id)
   make_edit(edit after)
   saved_state.run_rules(before, after, edit tx)
@@ -38,6 +39,13 @@ test "only the instructor can assign or take away a sector" {
   expect is_allowed(each("ann", "bo"), state => state.cadets.remove(("e", "all")))
   expect not is_allowed(each("bo", "cy"), state => state.cadets.put(("e", "all"), "cy"))
   expect not is_allowed("cy", state => state.cadets.remove(("e", "all")))
+}
+
+test "only a sector's cadet can give orders to its crews" {
+  expect is_allowed("bo", state => state.orders.put(("e", "all", "b"), :rest))
+  expect not is_allowed(each("ann", "cy"), state => state.orders.put(("e", "all", "b"), :rest))
+  expect not is_allowed("bo", state => state.orders.put(("e", "other", "c"), :rest))
+  expect not is_allowed(each("ann", "cy"), state => state.orders.remove(("e", "all", "a")))
 }
 
 test "an instructor has at most 50 exercises" {

@@ -1,0 +1,36 @@
+// The routes for the shift that's coming. Each names its shift, so that a request that's late or
+// sent twice can't affect the one after it.
+import json { Json }
+import server/http { Request, Response, SignedIn }
+import server/verbs { Verbs }
+import ./orders { Order }
+import ./state { database }
+
+pub fn add_routes(edit router: http.Router<Text>) {
+  router.read("GET /exercises/:id/orders", list_orders)
+
+  // allow(mass-assignment): all of an order is the cadet's to choose.
+  router.write("PUT /exercises/:id/shifts/:shift/orders/:crew", give_order)
+}
+
+data Orders is Json { orders: Map<Text, Order> }
+
+fn list_orders(caller: SignedIn<Text>, request: Request, id: Str) -> Orders {
+  database.read(request, state => Orders {
+    orders: state.given_orders(state.viewer(caller.id, id)),
+  })
+}
+
+fn give_order(
+  caller: SignedIn<Text>,
+  request: Request,
+  id: Str,
+  shift: Int,
+  crew: Str,
+  order: Order,
+) -> Response {
+  database.write(request, caller, (state, tx) => {
+    state.give_order(state.viewer(tx.user_id, id), shift, crew, order)
+    http.empty(204)
+  })
+}
