@@ -1,0 +1,85 @@
+// One crew's shift: it walks to its work, stays while it safely can, and walks back.
+import ./escape { Escapes, Step }
+import ./ground { Ground }
+import ./orders { Order }
+import ./scenario { Scenario }
+import ./terrain { Terrain }
+
+pub type Outcome =
+  rested
+  | finished      // Nothing was left of its strip to clear.
+  | out_of_time   // It had to start back, to be in by the end of the shift.
+  | out_of_reach  // It couldn't get to its next square and back, even if the fire stood still.
+  | held_back     // The fire left it no safe way to its first square, so it never set out.
+  | withdrew      // It couldn't stay or go on, and still beat the fire by the margin.
+
+// `walk_back` starts where and when the crew stopped, and `lead` is the minutes by which it beat
+// the fire, as that was expected then.
+pub data Ending { outcome: Outcome, walk_back: List<Step>, lead: Int? }
+
+pub type Outing {
+  pub readonly order: Order,
+  pub readonly track: List<Step>,  // up to where it stopped, and the rest of any walk that it's on
+  pub readonly ending: Ending? = none,
+  targets: List<Size>,  // the squares that it has yet to work on, last first
+}
+
+pub fn Outing.new(scenario: Scenario, order: Order, start: Step) -> Outing {
+  targets: List<Size> = match order {
+    :clear(strip) => strip.points().reversed().map(point => scenario.square_at(point))
+    :lookout(lookout) => [scenario.square_at(lookout.post)]
+    :rest => []
+  }
+
+  Outing { order, track: [start], targets }
+}
+
+fn Outing.last_step(self) -> Step { @track.last() else panic("a track has the crew's start") }
+
+// The square where the crew spends this minute at work. It's none while it's walking, and once it
+// has stopped.
+pub fn Outing.workplace(self, now: Int) -> Size? {
+  step = @last_step()
+  if @ending is none and step.at <= now { step.square } else { none }
+}
+
+// Decides whether the crew works through this minute, walks on or stops. A walk needs no second
+// look on the way, since clearing ground never brings the fire anywhere sooner.
+pub fn Outing.decide(edit self, scenario: Scenario, ground: Ground, escapes: Escapes, now: Int) {
+  here = Step { square: @workplace(now) else return, at: now }
+  terrain = scenario.terrain
+  if @order is :clear(_) {
+    while @targets.last() is some(square) and not needs_clearing(terrain, ground, escapes, square, now) {
+      _ = @targets.pop()
+    }
+  }
+
+  target = @targets.last()
+  if target == here.square and escapes.allows(here.square, now + 1) { return }
+  if target is some(goal) and goal != here.square
+    and escapes.walk(terrain, here, square => square == goal) is some(walk) {
+    return @track.extend(walk[1..])
+  }
+
+  walk_back = escapes.walk_to_safety(terrain, here) else panic("a crew is only where it's allowed")
+  lead = escapes.danger.lead(walk_back)
+  outcome: Outcome = match target {
+    none => if @order is :rest { :rested } else { :finished }
+    some(goal) if goal == here.square => if lead == scenario.margin { :withdrew } else { :out_of_time }
+    some(goal) => why_not_reached(terrain, escapes, here, goal)
+  }
+
+  @ending = Ending { outcome, walk_back, lead }
+}
+
+fn needs_clearing(terrain: Terrain, ground: Ground, escapes: Escapes, square: Size, now: Int) -> Bool {
+  has_caught = escapes.danger.arrivals[square] is some(arrival) and arrival <= now
+  terrain.covers[square].toughness > 0 and ground.patches[square] is :intact(_) and not has_caught
+}
+
+// The advancing fire is to blame if the crew could have gone, had it stood still.
+fn why_not_reached(terrain: Terrain, escapes: Escapes, here: Step, goal: Size) -> Outcome {
+  if_halted = Escapes(terrain, escapes.danger.halted(here.at))
+  if if_halted.walk(terrain, here, square => square == goal) is none { return :out_of_reach }
+  if terrain.covers[here.square] is :safety_zone { :held_back } else { :withdrew }
+}

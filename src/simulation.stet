@@ -1,0 +1,122 @@
+// Runs one shift, a minute at a time.
+import ./escape { Danger, Escapes, Step }
+import ./fire { Wind }
+import ./ground { Ground }
+import ./orders { Order }
+import ./outing { Ending, Outing }
+import ./scenario { Pace, Scenario }
+import ./terrain { Terrain, square_meters }
+
+const lookout_meters = 1_000
+
+// The shifts that a crew has spent clearing since its last rest, as far as they slow it.
+pub type Fatigue = Int where 0 <= it <= 3
+
+// A crew between shifts, when it's always in a safety zone.
+pub data Camp { square: Size, fatigue: Fatigue = 0 }
+
+// How things stand between shifts. The camps are in the order of the scenario's crews.
+pub data Situation { ground: Ground, camps: List<Camp> }
+
+pub fn Situation.first(scenario: Scenario) -> Situation {
+  camps = scenario.crews().map(crew => Camp { square: scenario.square_at(crew.start) })
+  Situation { ground: scenario.first_ground(), camps }
+}
+
+pub data CrewLog { order: Order, track: List<Step>, ending: Ending, squares_cleared: Size }
+
+// The logs are in the order of the scenario's crews.
+pub data Aftermath { situation: Situation, logs: List<CrewLog> }
+
+// What crews face in a shift, if nothing more is cleared.
+pub fn outlook(scenario: Scenario, winds: [Wind], ground: Ground, shift: Int) -> Escapes {
+  Escapes(scenario.terrain, Danger {
+    arrivals: fire.arrivals(scenario.terrain, winds, ground),
+    margin: scenario.margin,
+    shift_start: scenario.end_of(shift - 1),
+    shift_end: scenario.end_of(shift),
+  })
+}
+
+// A crew with no order rests.
+pub fn run_shift(
+  scenario: Scenario,
+  winds: [Wind],
+  before: Situation,
+  shift: Int,
+  orders: Map<Text, Order>,
+) -> Aftermath {
+  (terrain, crews) = (scenario.terrain, scenario.crews())
+  (start, end) = (scenario.end_of(shift - 1), scenario.end_of(shift))
+  var ground = copy before.ground, escapes = outlook(scenario, winds, ground, shift)
+  var squares_cleared = List<Size>.filled(crews.size, 0)
+  var outings = List.filled_by(crews.size, i => {
+    order = orders.get(crews[i].name) else Order.rest
+    Outing(scenario, order, Step { square: before.camps[i].square, at: start })
+  })
+
+  // No crew is allowed to stay past `end`, so in that minute they all stop, and none works.
+  for now in start..=end {
+    for edit outing in outings { outing.decide(scenario, ground, escapes, now) }
+
+    posts =
+      outings.filter_map(each => if each.order is :lookout(_) { each.workplace(now) } else { none })
+    var is_outlook_stale = false
+    for i, outing in outings {
+      if outing.order is not :clear(_) { continue }
+      square = outing.workplace(now) else continue
+      is_watched = posts.any(post => is_in_sight(terrain, post, square))
+      work = work_in_a_minute(crews[i].pace, before.camps[i].fatigue, is_watched)
+      if ground.dig(square, work, work_in_grass * terrain.covers[square].toughness, now + 1) {
+        squares_cleared[i] += 1
+        is_outlook_stale = true
+      }
+    }
+
+    if is_outlook_stale { escapes = outlook(scenario, winds, ground, shift) }
+  }
+
+  // Crews only clear squares that the fire hasn't reached, so the last outlook also has its past.
+  for square, arrival in escapes.danger.arrivals {
+    if arrival is some(at) and at <= end { ground.burn(square, at) }
+  }
+
+  logs = List.filled_by(crews.size, i => log_of(outings[i], squares_cleared[i], escapes.danger))
+  camps = List.filled_by(crews.size, i => camp_after(logs[i], before.camps[i].fatigue))
+  Aftermath { situation: Situation { ground, camps }, logs }
+}
+
+fn is_in_sight(terrain: Terrain, post: Size, square: Size) -> Bool {
+  (from, to) = (terrain.point_of(post), terrain.point_of(square))
+  (east, south) = ((to.x - from.x) * square_meters, (to.y - from.y) * square_meters)
+  east * east + south * south <= lookout_meters * lookout_meters
+}
+
+// Work is counted in tenths of a minute at a pace of one meter an hour, so it's always whole.
+const work_in_grass = square_meters * 60 * 10
+
+// Each step of fatigue costs a fifth of the pace, and having no lookout costs half of what's left.
+fn work_in_a_minute(pace: Pace, fatigue: Fatigue, is_watched: Bool) -> Size {
+  pace * (5 - fatigue) * if is_watched { 2 } else { 1 }
+}
+
+// This also checks all of the crew's shift against the fire as it turned out. A shift in which a
+// crew was short of the margin is a bug, and is never saved.
+fn log_of(outing: Outing, squares_cleared: Size, danger: Danger) -> CrewLog {
+  ending = outing.ending else panic("every crew stops by the end of the shift")
+  if danger.lead(outing.track + ending.walk_back) is some(lead) and lead < danger.margin {
+    panic("a crew didn't beat the fire by the margin")
+  }
+
+  CrewLog { order: outing.order, track: outing.track, ending, squares_cleared }
+}
+
+fn camp_after(log: CrewLog, fatigue: Fatigue) -> Camp {
+  square = log.ending.walk_back.last()?.square else panic("a walk has its first step")
+  has_set_out = log.track.size > 1
+  match log.order {
+    :rest => Camp { square, fatigue: 0 }
+    :lookout(_) => Camp { square, fatigue }
+    :clear(_) => Camp { square, fatigue: if has_set_out { min(fatigue + 1, 3) } else { fatigue } }
+  }
+}
