@@ -6,7 +6,7 @@ import ./scenario { Scenario }
 import ./terrain { Terrain }
 
 pub type Outcome =
-  rested
+  | rested
   | finished      // Nothing was left of its strip to clear.
   | out_of_time   // It had to start back, to be in by the end of the shift.
   | out_of_reach  // It couldn't get to its next square and back, even if the fire stood still.
@@ -49,15 +49,17 @@ pub fn Outing.decide(edit self, scenario: Scenario, ground: Ground, escapes: Esc
   here = Step { square: @workplace(now) else return, at: now }
   terrain = scenario.terrain
   if @order is :clear(_) {
-    while @targets.last() is some(square) and not needs_clearing(terrain, ground, escapes, square, now) {
+    while @targets.last() is some(square)
+        and not needs_clearing(terrain, ground, escapes, square, now) {
       _ = @targets.pop()
     }
   }
 
   target = @targets.last()
   if target == here.square and escapes.allows(here.square, now + 1) { return }
-  if target is some(goal) and goal != here.square
-    and escapes.walk(terrain, here, square => square == goal) is some(walk) {
+  if target is some(goal)
+      and goal != here.square
+      and escapes.walk(terrain, here, square => square == goal) is some(walk) {
     return @track.extend(walk[1..])
   }
 
@@ -65,14 +67,24 @@ pub fn Outing.decide(edit self, scenario: Scenario, ground: Ground, escapes: Esc
   lead = escapes.danger.lead(walk_back)
   outcome: Outcome = match target {
     none => if @order is :rest { :rested } else { :finished }
-    some(goal) if goal == here.square => if lead == scenario.margin { :withdrew } else { :out_of_time }
+    some(goal) if goal == here.square => if lead == scenario.margin {
+      :withdrew
+    } else {
+      :out_of_time
+    }
     some(goal) => why_not_reached(terrain, escapes, here, goal)
   }
 
   @ending = Ending { outcome, walk_back, lead }
 }
 
-fn needs_clearing(terrain: Terrain, ground: Ground, escapes: Escapes, square: Size, now: Int) -> Bool {
+fn needs_clearing(
+  terrain: Terrain,
+  ground: Ground,
+  escapes: Escapes,
+  square: Size,
+  now: Int,
+) -> Bool {
   has_caught = escapes.danger.arrivals[square] is some(arrival) and arrival <= now
   terrain.covers[square].toughness > 0 and ground.patches[square] is :intact(_) and not has_caught
 }
