@@ -61,8 +61,35 @@ pub fn State.commanders(self, viewer: Viewer) -> Map<Text, Text> {
 
 // The next shift's orders, by crew.
 pub fn State.given_orders(self, viewer: Viewer) -> Map<Text, Order> {
-  Map.of(
-    @orders.all().under(viewer.exercise_id).to_list(),
-    (((_, _, crew), order)) => (crew, order),
-  )
+  @orders_in(viewer.exercise_id)
+}
+
+fn State.orders_in(self, id: Str) -> Map<Text, Order> {
+  Map.of(@orders.all().under(id).to_list(), (((_, _, crew), order)) => (crew, order))
+}
+
+// All that a shift depends on.
+pub data Plan {
+  scenario: Scenario,
+  winds: List<Wind>,
+  situation: Situation,
+  orders: Map<Text, Order>,
+}
+
+// This is for the job that runs a shift, which has no viewer.
+pub fn State.plan_for(self, closed: ClosedShift) -> Plan? {
+  id = closed.exercise_id
+  exercise = try @exercise_running(closed)
+  Plan {
+    scenario: @scenarios.get(id) else panic("every exercise has a scenario"),
+    winds: exercise.winds,
+    situation: @situations.get(id) else panic("every exercise has a situation"),
+    orders: @orders_in(id),
+  }
+}
+
+// Returns none unless that shift is still waiting to be run.
+fn State.exercise_running(self, closed: ClosedShift) -> Exercise? {
+  exercise = try @exercises.get(closed.exercise_id)
+  if exercise.phase is :running and exercise.next_shift() == closed.shift { exercise } else { none }
 }

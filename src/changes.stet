@@ -11,6 +11,7 @@ pub fn State.add_exercise(
 ) -> Text {
   id = tx.new_id()
   @exercises.insert(id, Exercise { instructor: tx.user_id, title, winds })
+  @situations.insert(id, Situation.first(scenario))
   @scenarios.insert(id, scenario)
   id
 }
@@ -22,11 +23,13 @@ pub fn State.delete_exercise(edit self, viewer: Viewer) {
 
 fn State.erase(edit self, id: Str) {
   // A new table won't compile until it's listed here.
-  State { exercises: _, scenarios: _, cadets: _, orders: _ } = self
+  State { exercises: _, scenarios: _, cadets: _, orders: _, situations: _, logs: _ } = self
   @exercises.remove(id)
   @scenarios.remove(id)
   _ = @cadets.remove_range(:under(id))
   _ = @orders.remove_range(:under(id))
+  @situations.remove(id)
+  _ = @logs.remove_range(:under(id))
 }
 
 // Deletes a removed member's exercises, and frees their sectors. The library calls it as them.
@@ -66,7 +69,31 @@ pub fn State.give_order(edit self, viewer: Viewer, shift: Int, crew: Str, order:
 }
 
 fn Exercise.check_open(self, shift: Int) {
-  if shift != @next_shift() {
+  if @phase is not :open or shift != @next_shift() {
     fail error.conflict("that shift isn't open", code: "shift_not_open")
   }
+}
+
+// Takes no more orders for a shift, and has it run.
+pub fn State.close_shift(edit self, edit tx: Tx, viewer: Viewer, shift: Int) {
+  @check_instructor(viewer)
+  exercise = @exercise(viewer)
+  exercise.check_open(shift)
+  @exercises.put(viewer.exercise_id, Exercise { ..exercise, phase: :running })
+  ClosedShifts {}.add(edit tx, exercise.instructor, ClosedShift {
+    exercise_id: viewer.exercise_id,
+    shift,
+  })
+}
+
+// Saves what happened in a shift, and opens the next one.
+pub fn State.save_shift(edit self, closed: ClosedShift, aftermath: Aftermath) {
+  ClosedShift { exercise_id: id, shift } = closed
+  exercise = @exercise_running(closed) else return
+  scenario = @scenarios.get(id) else panic("every exercise has a scenario")
+  phase: Phase = if shift == scenario.shift_count { :over } else { :open }
+  @exercises.put(id, Exercise { ..exercise, shifts_run: shift, phase })
+  @situations.put(id, aftermath.situation)
+  @logs.insert((id, shift), aftermath.logs)
+  _ = @orders.remove_range(:under(id))
 }

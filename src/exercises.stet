@@ -4,7 +4,7 @@ import server/http { Created, Reply, Request, Response, SignedIn }
 import server/verbs { Verbs }
 import ./fire { Wind }
 import ./scenario { Margin, Scenario, Sector, ShiftCount, ShiftMinutes }
-import ./state { database, Title }
+import ./state { database, Phase, Title }
 import ./terrain { Height, Point, Terrain, invalid }
 
 const max_winds = 500
@@ -76,6 +76,8 @@ fn list(caller: SignedIn<Text>, request: Request) -> Summaries {
 data ExerciseView {
   id: Text,
   title: Text,
+  phase: Phase,
+  shifts_run: Int,
   instructor: Text?,
   cadets: Map<Text, Text>,  // each sector's name, and its cadet's
   vegetation: List<Text>,
@@ -104,6 +106,8 @@ fn show(caller: SignedIn<Text>, request: Request, id: Str) -> ExerciseView {
     ExerciseView {
       id,
       title: exercise.title,
+      phase: exercise.phase,
+      shifts_run: exercise.shifts_run,
       instructor: members.get(exercise.instructor)?.name,
       cadets,
       vegetation: scenario.terrain.vegetation(),

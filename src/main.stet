@@ -11,6 +11,7 @@ import server/members
 import server/saved_state
 import ./accounts
 import ./exercises
+import ./runner
 import ./shifts
 import ./state { database }
 
@@ -18,6 +19,7 @@ fn add_routes(edit router: http.Router<Text>) {
   accounts.add_routes(edit router)
   exercises.add_routes(edit router)
   shifts.add_routes(edit router)
+  runner.add_tasks(edit router)
   router.health("/healthz", () => true)
 }
 

@@ -2,7 +2,9 @@
 import json
 import server/access_test { Customer }
 import server/request_search
-import server/scenarios { TestClient, anonymous, as_user, day, kill, start, wait }
+import server/scenarios {
+  Reply, TestClient, anonymous, as_user, becomes_true, day, kill, start, wait,
+}
 import server/two_worlds
 
 fn with_server(scene: fn()) { scenarios.run(main, scene) }
@@ -122,6 +124,48 @@ test "a cadet orders their own crews, in their own sector, for the next shift" w
   })
 }
 
+fn Class.close(self, shift: Int) -> Reply { @ann.post("{@path}/shifts/{shift}/close", "") }
+
+fn Class.wait_for(self, shift: Int) {
+  expect becomes_true(15m, () => @ann.get(@path).int_at("shifts_run") == shift)
+}
+
+fn Class.run(self, shift: Int) {
+  expect @close(shift).status() == 202
+  @wait_for(shift)
+}
+
+test "the instructor closes each shift in turn, until the exercise is over" with scenarios {
+  with_server(() => {
+    class = start_class()
+    Class { path, bo, .. } = class
+    expect bo.put("{path}/shifts/1/orders/alpha", north_break).status() == 204
+    expect bo.post("{path}/shifts/1/close", "").status() == 403 and class.close(2).status() == 409
+
+    class.run(1)
+    expect bo.get(path).text_at("phase") == "open" and class.close(1).status() == 409
+    expect bo.get("{path}/orders").json_at("orders") == `{}`
+    expect bo.put("{path}/shifts/1/orders/alpha", north_break).status() == 409
+
+    class.run(2)
+    expect bo.get(path).text_at("phase") == "over" and class.close(3).status() == 409
+    expect bo.put("{path}/shifts/3/orders/alpha", north_break).status() == 409
+  })
+}
+
+test "an exercise can be deleted while its shift runs" with scenarios {
+  with_server(() => {
+    class = start_class()
+    simulate(only: [], () => {
+      expect class.close(1).status() == 202
+      expect class.ann.delete(class.path).status() == 204
+      wait(1m)
+    })
+
+    expect class.bo.get(class.path).status() == 404
+  })
+}
+
 test "an old session needs the password to delete the account" with scenarios {
   with_server(() => {
     ann = sign_up("ann")
@@ -141,13 +185,19 @@ fn set_up_class(name: Str) -> Customer {
   path = "/exercises/{instructor.post("/exercises", setup).text_at("id")}"
   expect assign(instructor, path, "north", "{name}-1") == 204
   expect assign(instructor, path, "south", "{name}-2") == 204
+  expect cadet.put("{path}/shifts/1/orders/{name}", north_break).status() == 204
+  Class { path, ann: instructor, bo: cadet, cy: spare }.run(1)
   for order in [rest_order, `{"type":"lookout","post":{"x":9,"y":0}}`, north_break] {
-    expect cadet.put("{path}/shifts/1/orders/{name}", order).status() == 204
+    expect cadet.put("{path}/shifts/2/orders/{name}", order).status() == 204
   }
 
   Customer {
     people: [instructor, cadet],
-    refused: [(cadet, "DELETE /exercises/:id"), (cadet, "PUT /exercises/:id/sectors/*")],
+    refused: [
+      (cadet, "DELETE /exercises/:id"),
+      (cadet, "PUT /exercises/:id/sectors/*"),
+      (cadet, "POST /exercises/:id/shifts/:shift/close"),
+    ],
     leavers: [(spare, instructor.new_request("DELETE", "{path}/sectors/south/cadet", ""))],
   }
 }

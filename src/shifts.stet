@@ -11,6 +11,7 @@ pub fn add_routes(edit router: http.Router<Text>) {
 
   // allow(mass-assignment): all of an order is the cadet's to choose.
   router.write("PUT /exercises/:id/shifts/:shift/orders/:crew", give_order)
+  router.write("POST /exercises/:id/shifts/:shift/close", close)
 }
 
 data Orders is Json { orders: Map<Text, Order> }
@@ -32,5 +33,12 @@ fn give_order(
   database.write(request, caller, (state, tx) => {
     state.give_order(state.viewer(tx.user_id, id), shift, crew, order)
     http.empty(204)
+  })
+}
+
+fn close(caller: SignedIn<Text>, request: Request, id: Str, shift: Int) -> Response {
+  database.write(request, caller, (state, tx) => {
+    state.close_shift(edit tx, state.viewer(tx.user_id, id), shift)
+    http.empty(202)
   })
 }

@@ -3,11 +3,14 @@
 part access, changes
 
 import error
+import json { Json }
+import server/jobs
 import server/saved_state { Tx }
 import server/store
 import ./fire { Wind }
 import ./orders { Order }
 import ./scenario { Scenario }
+import ./simulation { Aftermath, CrewLog, Situation }
 import ./terrain { invalid }
 
 const max_exercises = 50
@@ -15,7 +18,16 @@ const max_exercises = 50
 pub type Title = Text
   where not it.is_blank() and it.char_count() <= 120, "must have 1 to 120 characters"
 
-pub data Exercise { instructor: Text, title: Title, winds: List<Wind>, shifts_run: Size = 0 }
+// The next shift is open for orders, or closed and running, or there isn't one.
+pub type Phase = open | running | over
+
+pub data Exercise {
+  instructor: Text,
+  title: Title,
+  winds: List<Wind>,
+  shifts_run: Size = 0,
+  phase: Phase = :open,
+}
 
 pub fn Exercise.next_shift(self) -> Int { @shifts_run + 1 }
 
@@ -41,22 +53,39 @@ pub type State {
 
   // The next shift's orders, by exercise, sector and crew.
   orders: store.Table<(Text, Text, Text), Order> = store.Table(),
+
+  situations: store.Table<Text, Situation> = store.Table(),       // by exercise
+  logs: store.Table<(Text, Int), List<CrewLog>> = store.Table(),  // by exercise and shift
 }
 
 pub State is store.Tables
 
 pub const database = saved_state.Database<State>.new()
 
+// The job that runs a shift.
+pub data ClosedShift { exercise_id: Text, shift: Int }
+pub ClosedShift is Json { is_saved = true }
+
+pub data ClosedShifts {}
+
+pub ClosedShifts is jobs.Queue {
+  name = "closed_shifts"
+  Value = ClosedShift
+}
+
 pub State is saved_state.Stored {
   keeps_members = true
+  keeps_jobs = true
 
   fn rules(before: State, after: State, edit tx: Tx) {
     // A new table won't compile until it's listed here.
-    State { exercises, scenarios, cadets, orders } = after
+    State { exercises, scenarios, cadets, orders, situations, logs } = after
 
-    by_instructor = exercises.all_changes(before.exercises, (_, was, now) => {
-      (was?.instructor else tx.user_id) == tx.user_id
-        and (now?.instructor else tx.user_id) == tx.user_id
+    by_instructor = exercises.all_changes(before.exercises, (_, was, now) => match (was, now) {
+      (some(earlier), some(later)) => later.instructor == earlier.instructor
+        and (earlier.instructor == tx.user_id or later.is_due_after(earlier))
+      (some(exercise), none) | (none, some(exercise)) => exercise.instructor == tx.user_id
+      (none, none) => true
     })
 
     tx.guard_rule("only its instructor can change an exercise", by_instructor)
@@ -75,13 +104,32 @@ pub State is saved_state.Stored {
 
     by_commander = orders.all_changes(before.orders, ((id, sector, _), _, order) => {
       if order is none {
+        return not exercises.has(id) or shift_run(before, after, id) is not none
+      }
+
+      before.cadets.get((id, sector)) == tx.user_id and before.exercises.get(id)?.phase == :open
+    })
+
+    tx.guard_rule("only a sector's cadet gives its orders, while the shift is open", by_commander)
+
+    ground_is_kept = situations.all_changes(before.situations, (id, was, now) => match (was, now) {
+      (some(earlier), some(later)) =>
+        shift_run(before, after, id) is not none and later.ground.follows(earlier.ground)
+      (some(_), none) => not exercises.has(id)
+      (none, _) => not before.exercises.has(id)
+    })
+
+    tx.guard_rule("only a shift changes the ground, and nothing burns twice", ground_is_kept)
+
+    logged_once = logs.all_changes(before.logs, ((id, shift), was, now) => {
+      if now is none {
         not exercises.has(id)
       } else {
-        before.cadets.get((id, sector)) == tx.user_id
+        was is none and shift_run(before, after, id) == shift
       }
     })
 
-    tx.guard_rule("only a sector's cadet can give orders to its crews", by_commander)
+    tx.guard_rule("a shift runs once, and its logs never change", logged_once)
 
     within_quota = exercises.all_new_values(
       before.exercises,
@@ -93,5 +141,23 @@ pub State is saved_state.Stored {
       within_quota,
       message: "You have too many exercises. Delete one first.",
     )
+  }
+}
+
+// Whether this is what the service makes of an exercise by itself, with no instructor.
+fn Exercise.is_due_after(self, earlier: Exercise) -> Bool {
+  earlier.phase is :running
+    and @phase is not :running
+    and self == Exercise { ..earlier, phase: @phase, shifts_run: @shifts_run }
+    and @shifts_run == earlier.next_shift()
+}
+
+// The closed shift of this exercise that a change ran, if it ran one.
+fn shift_run(before: State, after: State, id: Str) -> Int? {
+  (earlier, later) = (try before.exercises.get(id), try after.exercises.get(id))
+  if earlier.phase is :running and later.shifts_run == earlier.next_shift() {
+    later.shifts_run
+  } else {
+    none
   }
 }

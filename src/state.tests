@@ -1,21 +1,25 @@
 // These tests break each rule in `State.rules` on purpose. The routes never do, so nothing else
 // would notice if a rule were weakened or removed.
+import ./ground { Ground }
 import ./samples { at, sample }
 
 fn tx_for(user_id: Str) -> Tx { saved_state.fake_tx(user_id, Moment.epoch()) }
 
 fn State.add_sample(edit self, id: Str, instructor: Str) {
   @exercises.put(id, Exercise { instructor, title: "Ridge", winds: [] })
-  @scenarios.put(id, sample(["S.."], at(2)))
+  scenario = sample(["S.."], at(2))
+  @scenarios.put(id, scenario)
+  @situations.put(id, Situation.first(scenario))
 }
 
 // Returns whether the rules let `user_id` make this edit to a State in which Ann instructs "e",
 // and Bo commands its sector.
-fn is_allowed(user_id: Str, make_edit: fn(edit State)) -> Bool {
+fn is_allowed(user_id: Str, make_edit: fn(edit State), phase: Phase = :open) -> Bool {
   var before = State {}
   before.add_sample("e", "ann")
   before.cadets.put(("e", "all"), "bo")
   before.orders.put(("e", "all", "a"), :rest)
+  _ = before.exercises.update("e", exercise => exercise.phase = phase)
   var after = copy before, tx = tx_for(user_id)
   make_edit(edit after)
   saved_state.run_rules(before, after, edit tx)
@@ -46,6 +50,51 @@ test "only a sector's cadet can give orders to its crews" {
   expect not is_allowed(each("ann", "cy"), state => state.orders.put(("e", "all", "b"), :rest))
   expect not is_allowed("bo", state => state.orders.put(("e", "other", "c"), :rest))
   expect not is_allowed(each("ann", "cy"), state => state.orders.remove(("e", "all", "a")))
+}
+
+test "a closed shift's orders can't be changed" {
+  expect not is_allowed("bo", state => state.orders.put(("e", "all", "b"), :rest), :running)
+}
+
+// Saves a first shift after which the ground is like this.
+fn State.save_ground(edit self, ground: Ground) {
+  aftermath = Aftermath { situation: Situation { ground, camps: [] }, logs: [] }
+  @save_shift(ClosedShift { exercise_id: "e", shift: 1 }, aftermath)
+}
+
+fn burned_at(minute: Int) -> Ground {
+  var ground = Ground(3)
+  ground.burn(2, minute)
+  ground
+}
+
+test "only a shift changes the ground, and nothing burns twice" {
+  expect is_allowed("", state => state.save_ground(burned_at(0)), :running)
+  expect not is_allowed("", state => state.save_ground(each(burned_at(5), Ground(3))), :running)
+  expect not is_allowed("ann", state => {
+    _ = state.situations.update("e", situation => situation.ground.burn(1, 5))
+  })
+}
+
+test "the service changes nothing else as it runs a shift" {
+  rename = is_allowed("", state => {
+    state.save_ground(burned_at(0))
+    _ = state.exercises.update("e", exercise => exercise.title = "Mine")
+  }, :running)
+
+  expect not rename
+}
+
+test "a shift runs once, and its logs never change" {
+  expect not is_allowed("ann", state => state.logs.put(("e", 1), []))
+
+  var before = State {}, tx = tx_for("ann")
+  before.add_sample("e", "ann")
+  before.logs.put(("e", 1), [])
+  var after = copy before
+  after.logs.remove(("e", 1))
+  saved_state.run_rules(before, after, edit tx)
+  expect tx.broken_rule is not none
 }
 
 test "an instructor has at most 50 exercises" {

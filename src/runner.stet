@@ -1,0 +1,32 @@
+// Runs closed shifts in the background. A large one takes seconds, which is too long for a change
+// to the store. Nothing that a shift depends on can change while it's closed.
+import cores
+import error
+import server/http
+import server/jobs { Queue }
+import ./simulation { Aftermath }
+import ./state { ClosedShift, ClosedShifts, database }
+
+pub fn add_tasks(edit router: http.Router<Text>) {
+  // Instructors take turns, so one with many exercises doesn't hold up the others.
+  options = jobs.Options { max_concurrent: 4, max_concurrent_per_owner: 1 }
+  router.background(() => {
+    ClosedShifts {}.run(
+      database,
+      :peer_per_owner,
+      run,
+      (state, _, closed, aftermath) => if aftermath is some(ran) { state.save_shift(closed, ran) },
+      options,
+    )
+  })
+}
+
+// Returns none if the exercise has been deleted.
+fn run(job: jobs.Job<ClosedShift>) -> Aftermath? {
+  plan = try database.state().plan_for(job.value)
+  aftermath = cores.compute(() => {
+    simulation.run_shift(plan.scenario, plan.winds, plan.situation, job.value.shift, plan.orders)
+  })
+
+  aftermath else fail error.unavailable("the shift was interrupted")
+}
