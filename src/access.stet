@@ -68,6 +68,20 @@ fn State.orders_in(self, id: Str) -> Map<Text, Order> {
   Map.of(@orders.all().under(id).to_list(), (((_, _, crew), order)) => (crew, order))
 }
 
+// The exercise up to the end of a shift, or of the latest that has run.
+pub fn State.history(self, viewer: Viewer, shift: Size?) -> History {
+  (id, exercise) = (viewer.exercise_id, @exercise(viewer))
+  last = shift else exercise.shifts_run
+  if last > exercise.shifts_run { fail error.not_found("that shift hasn't run") }
+
+  History {
+    scenario: @scenario(viewer),
+    winds: exercise.winds,
+    ground: @situations.get(id)?.ground else panic("every exercise has a situation"),
+    logs: @logs.all().under(id).through((id, last)).values(),
+  }
+}
+
 // All that a shift depends on.
 pub data Plan {
   scenario: Scenario,

@@ -10,6 +10,7 @@ import server/http
 import server/members
 import server/saved_state
 import ./accounts
+import ./debrief
 import ./exercises
 import ./runner
 import ./shifts
@@ -19,6 +20,7 @@ fn add_routes(edit router: http.Router<Text>) {
   accounts.add_routes(edit router)
   exercises.add_routes(edit router)
   shifts.add_routes(edit router)
+  debrief.add_routes(edit router)
   runner.add_tasks(edit router)
   router.health("/healthz", () => true)
 }

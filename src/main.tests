@@ -1,5 +1,6 @@
 // These tests run the real server on a simulated network, disk and clock.
 import json
+import tasks
 import server/access_test { Customer }
 import server/request_search
 import server/scenarios {
@@ -150,6 +151,92 @@ test "the instructor closes each shift in turn, until the exercise is over" with
     class.run(2)
     expect bo.get(path).text_at("phase") == "over" and class.close(3).status() == 409
     expect bo.put("{path}/shifts/3/orders/alpha", north_break).status() == 409
+  })
+}
+
+fn Class.report(self, query: Str = "") -> Reply { @bo.get("{@path}/report{query}") }
+
+// Both cadets send their orders at the same time.
+fn Class.order_both_breaks(self) -> List<Reply> {
+  tasks.map_index(2, i => {
+    if i == 0 {
+      @bo.put("{@path}/shifts/1/orders/alpha", north_break)
+    } else {
+      @cy.put("{@path}/shifts/1/orders/bravo", south_break)
+    }
+  })
+}
+
+test "two cadets' breaks hold the fire between them" with scenarios {
+  with_server(() => {
+    class = start_class()
+    expect class.order_both_breaks().all(reply => reply.status() == 204)
+    class.run(1)
+    first = class.report()
+    expect first.json_at("map") == `["#******=S.H","******.=..H","******.=...","*****..=S.H"]`
+    expect first.text_at("crews.alpha.outcome") == "finished"
+    expect class.report("?shift=2").status() == 404
+
+    class.run(2)
+    last = class.report()
+    expect last.json_at("map") == `["#######=S.H","######*=..H","######*=...","#####**=S.H"]`
+    expect last.int_at("total.homes_saved") == 3 and last.int_at("sectors.north.homes_saved") == 2
+    expect class.report("?shift=1").body == first.body
+  })
+}
+
+test "the fire goes round half a break, and drives out a lookout" with scenarios {
+  with_server(() => {
+    class = start_class()
+    Class { path, bo, cy, .. } = class
+    expect bo.put("{path}/shifts/1/orders/alpha", north_break).status() == 204
+    class.run(1)
+    post = `{"type":"lookout","post":{"x":9,"y":2}}`
+    expect cy.put("{path}/shifts/2/orders/bravo", post).status() == 204
+    class.run(2)
+    report = class.report()
+    expect report.json_at("map") == `["#######=S*H","######*=**H","######*****","#####***S*H"]`
+    expect report.json_at("withdrawals")
+      == `[{"crew":"bravo","shift":2,"left":{"x":9,"y":2,"minute":949},"safe":{"x":8,"y":3,"minute":954},"lead_minutes":30}]`
+  })
+}
+
+test "an order that races the close is either carried out or refused" with scenarios {
+  with_server(() => {
+    class = start_class()
+    statuses = simulate(only: [], () => {
+      tasks.map_index(3, i => {
+        if i == 0 {
+          class.bo.put("{class.path}/shifts/1/orders/alpha", north_break).status()
+        } else {
+          class.close(1).status()
+        }
+      })
+    })
+
+    class.wait_for(1)
+    expect statuses[0] is 204 | 409 and statuses[1..].sorted() == [202, 409]
+    expect class.report().int_at("total.squares_cleared") == if statuses[0] == 204 { 2 } else { 0 }
+    expect class.bo.get("{class.path}/orders").json_at("orders") == `{}`
+  })
+}
+
+test "whatever fails, a closed shift runs once, with the orders that were given" with scenarios {
+  with_server(() => {
+    class = start_class()
+    expect class.order_both_breaks().all(reply => reply.status() == 204)
+    reply = simulate(() => {
+      closed = class.close(1)
+      wait(5s)
+      closed
+    })
+
+    // An instructor who wasn't told that it closed tries again.
+    if reply.end is not :status(202) { expect class.close(1).status() is 202 | 409 }
+    class.wait_for(1)
+    wait(1h)
+    report = class.report()
+    expect report.int_at("shift") == 1 and report.int_at("total.squares_cleared") == 4
   })
 }
 

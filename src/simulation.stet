@@ -23,7 +23,14 @@ pub fn Situation.first(scenario: Scenario) -> Situation {
   Situation { ground: scenario.first_ground(), camps }
 }
 
-pub data CrewLog { order: Order, track: List<Step>, ending: Ending, squares_cleared: Size }
+// What a crew did in one shift, and its fatigue afterward.
+pub data CrewLog {
+  order: Order,
+  track: List<Step>,
+  ending: Ending,
+  squares_cleared: Size,
+  fatigue: Fatigue,
+}
 
 // The logs are in the order of the scenario's crews.
 pub data Aftermath { situation: Situation, logs: List<CrewLog> }
@@ -81,9 +88,11 @@ pub fn run_shift(
     if arrival is some(at) and at <= end { ground.burn(square, at) }
   }
 
-  logs = List.filled_by(crews.size, i => log_of(outings[i], squares_cleared[i], escapes.danger))
-  camps = List.filled_by(crews.size, i => camp_after(logs[i], before.camps[i].fatigue))
-  Aftermath { situation: Situation { ground, camps }, logs }
+  logs = List.filled_by(crews.size, i => {
+    log_of(outings[i], squares_cleared[i], before.camps[i].fatigue, escapes.danger)
+  })
+
+  Aftermath { situation: Situation { ground, camps: logs.map(log => log.camp()) }, logs }
 }
 
 fn is_in_sight(terrain: Terrain, post: Size, square: Size) -> Bool {
@@ -102,21 +111,23 @@ fn work_in_a_minute(pace: Pace, fatigue: Fatigue, is_watched: Bool) -> Size {
 
 // This also checks all of the crew's shift against the fire as it turned out. A shift in which a
 // crew was short of the margin is a bug, and is never saved.
-fn log_of(outing: Outing, squares_cleared: Size, danger: Danger) -> CrewLog {
+fn log_of(outing: Outing, squares_cleared: Size, fatigue: Fatigue, danger: Danger) -> CrewLog {
+  Outing { order, track, .. } = outing
   ending = outing.ending else panic("every crew stops by the end of the shift")
-  if danger.lead(outing.track + ending.walk_back) is some(lead) and lead < danger.margin {
+  if danger.lead(track + ending.walk_back) is some(lead) and lead < danger.margin {
     panic("a crew didn't beat the fire by the margin")
   }
 
-  CrewLog { order: outing.order, track: outing.track, ending, squares_cleared }
+  fatigue_after: Fatigue = match order {
+    :rest => 0
+    :clear(_) if track.size > 1 => min(fatigue + 1, 3)
+    :clear(_) | :lookout(_) => fatigue
+  }
+
+  CrewLog { order, track, ending, squares_cleared, fatigue: fatigue_after }
 }
 
-fn camp_after(log: CrewLog, fatigue: Fatigue) -> Camp {
-  square = log.ending.walk_back.last()?.square else panic("a walk has its first step")
-  has_set_out = log.track.size > 1
-  match log.order {
-    :rest => Camp { square, fatigue: 0 }
-    :lookout(_) => Camp { square, fatigue }
-    :clear(_) => Camp { square, fatigue: if has_set_out { min(fatigue + 1, 3) } else { fatigue } }
-  }
+fn CrewLog.camp(self) -> Camp {
+  square = @ending.walk_back.last()?.square else panic("a walk has its first step")
+  Camp { square, fatigue: @fatigue }
 }

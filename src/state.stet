@@ -9,6 +9,7 @@ import server/saved_state { Tx }
 import server/store
 import ./fire { Wind }
 import ./orders { Order }
+import ./report { History }
 import ./scenario { Scenario }
 import ./simulation { Aftermath, CrewLog, Situation }
 import ./terrain { invalid }
