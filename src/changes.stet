@@ -74,6 +74,21 @@ fn Exercise.check_open(self, shift: Int) {
   }
 }
 
+// Replaces every wind from the start of this shift on.
+pub fn State.change_winds(edit self, viewer: Viewer, shift: Int, coming: [Wind]) {
+  @check_instructor(viewer)
+  exercise = @exercise(viewer)
+  exercise.check_open(shift)
+  start = @scenario(viewer).end_of(exercise.shifts_run)
+  if coming.any(wind => wind.at < start) {
+    fail invalid("winds", "can't change before minute {start}")
+  }
+
+  winds = exercise.winds_before(start) + coming
+  fire.validate_winds(winds)
+  @exercises.put(viewer.exercise_id, Exercise { ..exercise, winds })
+}
+
 // Takes no more orders for a shift, and has it run.
 pub fn State.close_shift(edit self, edit tx: Tx, viewer: Viewer, shift: Int) {
   @check_instructor(viewer)

@@ -5,9 +5,7 @@ import server/verbs { Verbs }
 import ./fire { Wind }
 import ./scenario { Margin, Scenario, Sector, ShiftCount, ShiftMinutes }
 import ./state { database, Phase, Title }
-import ./terrain { Height, Point, Terrain, invalid }
-
-const max_winds = 500
+import ./terrain { Height, Point, Terrain }
 
 pub fn add_routes(edit router: http.Router<Text>) {
   // The body has a height for each of up to 10,000 squares.
@@ -44,21 +42,11 @@ fn create(caller: SignedIn<Text>, request: Request, new: NewExercise) -> Respons
   }
 
   scenario.validate()
-  validate_winds(new.winds)
+  fire.validate_winds(new.winds)
   database.write(request, caller, (state, tx) => {
     id = state.add_exercise(edit tx, new.title, scenario, new.winds)
     Created(Summary { id, title: new.title }).respond()
   })
-}
-
-fn validate_winds(winds: [Wind]) {
-  if winds.size > max_winds {
-    fail invalid("winds", "can change at most {max_winds} times")
-  }
-
-  if not fire.are_in_order(winds) {
-    fail invalid("winds", "must each start after the one before")
-  }
 }
 
 data Summaries is Json { exercises: List<Summary> }

@@ -2,15 +2,24 @@
 import json { Json }
 import ./frontier { Frontier }
 import ./ground { Ground, Minute }
-import ./terrain { Compass, Cover, Terrain, square_meters }
+import ./terrain { Compass, Cover, Terrain, invalid, square_meters }
+
+const max_winds = 500
 
 pub type WindSpeed = Int where 0 <= it <= 100  // in km/h
 
 // A wind blows from the minute `at` until the next one does. It's calm before the first.
 pub data Wind is Json { at: Minute, from: Compass, speed: WindSpeed }
 
-pub fn are_in_order(winds: [Wind]) -> Bool {
-  every i in 1..winds.size { winds[i - 1].at < winds[i].at }
+// Fails with a 400 unless these can be all of an exercise's winds.
+pub fn validate_winds(winds: [Wind]) {
+  if winds.size > max_winds {
+    fail invalid("winds", "can change at most {max_winds} times")
+  }
+
+  for i in 1..winds.size {
+    if winds[i].at <= winds[i - 1].at { fail invalid("winds", "must each start after the last") }
+  }
 }
 
 const calm = Wind { at: 0, from: :north, speed: 0 }

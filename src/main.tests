@@ -201,6 +201,28 @@ test "the fire goes round half a break, and drives out a lookout" with scenarios
   })
 }
 
+fn Class.change_winds(self, shift: Int, winds: [Text]) -> Int {
+  @ann.put("{@path}/shifts/{shift}/winds", "\{\"winds\": [{winds.join(",")}]}").status()
+}
+
+test "the instructor can change the winds to come, but not those that have blown" with scenarios {
+  with_server(() => {
+    class = start_class()
+    expect class.change_winds(1, [west_wind(500), west_wind(700)]) == 204
+    class.run(1)
+    first = class.report()
+    expect first.text_at("map.0") == "#*******S.H"
+
+    expect class.change_winds(1, []) == 409 and class.change_winds(2, [west_wind(599)]) == 400
+    expect class.change_winds(2, [west_wind(601), west_wind(600)]) == 400
+    expect class.change_winds(2, [west_wind(600).replace("west", "east")]) == 204
+    expect class.bo.get(class.path).int_at("winds.size") == 2
+    class.run(2)
+    expect class.report().int_at("total.homes_lost") == 0
+    expect class.report("?shift=1").body == first.body
+  })
+}
+
 test "an order that races the close is either carried out or refused" with scenarios {
   with_server(() => {
     class = start_class()
@@ -273,7 +295,9 @@ fn set_up_class(name: Str) -> Customer {
   expect assign(instructor, path, "north", "{name}-1") == 204
   expect assign(instructor, path, "south", "{name}-2") == 204
   expect cadet.put("{path}/shifts/1/orders/{name}", north_break).status() == 204
-  Class { path, ann: instructor, bo: cadet, cy: spare }.run(1)
+  class = Class { path, ann: instructor, bo: cadet, cy: spare }
+  class.run(1)
+  expect class.change_winds(2, [west_wind(800)]) == 204
   for order in [rest_order, `{"type":"lookout","post":{"x":9,"y":0}}`, north_break] {
     expect cadet.put("{path}/shifts/2/orders/{name}", order).status() == 204
   }
@@ -284,6 +308,7 @@ fn set_up_class(name: Str) -> Customer {
       (cadet, "DELETE /exercises/:id"),
       (cadet, "PUT /exercises/:id/sectors/*"),
       (cadet, "POST /exercises/:id/shifts/:shift/close"),
+      (cadet, "PUT /exercises/:id/shifts/:shift/winds"),
     ],
     leavers: [(spare, instructor.new_request("DELETE", "{path}/sectors/south/cadet", ""))],
   }

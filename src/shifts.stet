@@ -3,6 +3,7 @@
 import json { Json }
 import server/http { Request, Response, SignedIn }
 import server/verbs { Verbs }
+import ./fire { Wind }
 import ./orders { Order }
 import ./state { database }
 
@@ -11,6 +12,9 @@ pub fn add_routes(edit router: http.Router<Text>) {
 
   // allow(mass-assignment): all of an order is the cadet's to choose.
   router.write("PUT /exercises/:id/shifts/:shift/orders/:crew", give_order)
+
+  // allow(mass-assignment): all of a wind is the instructor's to choose.
+  router.write("PUT /exercises/:id/shifts/:shift/winds", change_winds)
   router.write("POST /exercises/:id/shifts/:shift/close", close)
 }
 
@@ -32,6 +36,21 @@ fn give_order(
 ) -> Response {
   database.write(request, caller, (state, tx) => {
     state.give_order(state.viewer(tx.user_id, id), shift, crew, order)
+    http.empty(204)
+  })
+}
+
+data Winds is Json { winds: List<Wind> }
+
+fn change_winds(
+  caller: SignedIn<Text>,
+  request: Request,
+  id: Str,
+  shift: Int,
+  coming: Winds,
+) -> Response {
+  database.write(request, caller, (state, tx) => {
+    state.change_winds(state.viewer(tx.user_id, id), shift, coming.winds)
     http.empty(204)
   })
 }

@@ -32,6 +32,10 @@ pub data Exercise {
 
 pub fn Exercise.next_shift(self) -> Int { @shifts_run + 1 }
 
+fn Exercise.winds_before(self, minute: Int) -> List<Wind> {
+  @winds.filter(wind => wind.at < minute)
+}
+
 pub data ExerciseIndexes { instructor: store.Index<Text> }
 
 pub ExerciseIndexes is store.Indexes<Text, Exercise> {
@@ -90,6 +94,15 @@ pub State is saved_state.Stored {
     })
 
     tx.guard_rule("only its instructor can change an exercise", by_instructor)
+
+    past_winds_kept = exercises.all_changes(before.exercises, (id, was, now) => {
+      (some(earlier), some(later), some(scenario)) = (was, now, scenarios.get(id)) else return true
+      start = scenario.end_of(earlier.shifts_run)
+      later.winds == earlier.winds
+        or (earlier.phase is :open and later.winds_before(start) == earlier.winds_before(start))
+    })
+
+    tx.guard_rule("the wind of a shift that has closed never changes", past_winds_kept)
 
     is_fixed = scenarios.all_changes(before.scenarios, (id, _, scenario) => {
       if scenario is none { not exercises.has(id) } else { not before.exercises.has(id) }

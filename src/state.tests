@@ -85,6 +85,34 @@ test "the service changes nothing else as it runs a shift" {
   expect not rename
 }
 
+test "the wind of a shift that has closed never changes" {
+  for (phase, minute, is_kept) in [
+    (Phase.open, 600, true),
+    (Phase.open, 599, false),
+    (Phase.running, 600, false),
+  ] {
+    var before = State {}, tx = tx_for("ann")
+    before.add_sample("e", "ann")
+    before.exercises.put("e", Exercise {
+      instructor: "ann",
+      title: "Ridge",
+      winds: [],
+      shifts_run: 1,
+      phase,
+    })
+
+    var after = copy before
+    _ = after.exercises.update("e", each => each.winds.push(Wind {
+      at: minute,
+      from: :west,
+      speed: 5,
+    }))
+
+    saved_state.run_rules(before, after, edit tx)
+    expect (tx.broken_rule is none) == is_kept
+  }
+}
+
 test "a shift runs once, and its logs never change" {
   expect not is_allowed("ann", state => state.logs.put(("e", 1), []))
 
