@@ -59,26 +59,27 @@ pub fn State.release_cadet(edit self, viewer: Viewer, sector: Str) {
 }
 
 // Replaces any order that the crew had for this shift.
-pub fn State.give_order(edit self, viewer: Viewer, shift: Int, crew: Str, order: Order) {
+pub fn State.give_order(edit self, tx: Tx, viewer: Viewer, shift: Int, crew: Str, order: Order) {
   scenario = @scenario(viewer)
   sector = error.found(scenario.sector_of(crew))
   @check_commander(viewer, sector.name)
-  @exercise(viewer).check_open(shift)
+  @exercise(viewer).check_open(shift, tx.now)
   order.validate(scenario, sector)
   @orders.put((viewer.exercise_id, sector.name, crew), order)
 }
 
-fn Exercise.check_open(self, shift: Int) {
-  if @phase is not :open or shift != @next_shift() {
+// The deadline counts from its own moment, even if closing the shift is late.
+fn Exercise.check_open(self, shift: Int, now: Moment) {
+  if @phase is not :open or shift != @next_shift() or @is_overdue(now) {
     fail error.conflict("that shift isn't open", code: "shift_not_open")
   }
 }
 
 // Replaces every wind from the start of this shift on.
-pub fn State.change_winds(edit self, viewer: Viewer, shift: Int, coming: [Wind]) {
+pub fn State.change_winds(edit self, tx: Tx, viewer: Viewer, shift: Int, coming: [Wind]) {
   @check_instructor(viewer)
   exercise = @exercise(viewer)
-  exercise.check_open(shift)
+  exercise.check_open(shift, tx.now)
   start = @scenario(viewer).end_of(exercise.shifts_run)
   if coming.any(wind => wind.at < start) {
     fail invalid("winds", "can't change before minute {start}")
@@ -89,16 +90,37 @@ pub fn State.change_winds(edit self, viewer: Viewer, shift: Int, coming: [Wind])
   @exercises.put(viewer.exercise_id, Exercise { ..exercise, winds })
 }
 
-// Takes no more orders for a shift, and has it run.
+// Sets when a shift closes by itself. With none, it waits for the instructor.
+pub fn State.set_deadline(edit self, tx: Tx, viewer: Viewer, shift: Int, deadline: Moment?) {
+  @check_instructor(viewer)
+  exercise = @exercise(viewer)
+  exercise.check_open(shift, tx.now)
+  if deadline is some(at) and at <= tx.now { fail invalid("at", "has already passed") }
+  @exercises.put(viewer.exercise_id, Exercise { ..exercise, deadline })
+}
+
 pub fn State.close_shift(edit self, edit tx: Tx, viewer: Viewer, shift: Int) {
   @check_instructor(viewer)
   exercise = @exercise(viewer)
-  exercise.check_open(shift)
-  @exercises.put(viewer.exercise_id, Exercise { ..exercise, phase: :running })
-  ClosedShifts {}.add(edit tx, exercise.instructor, ClosedShift {
-    exercise_id: viewer.exercise_id,
-    shift,
-  })
+  exercise.check_open(shift, tx.now)
+  @close(edit tx, viewer.exercise_id, exercise)
+}
+
+pub fn State.deadlines(self) -> store.Times<Text> { @exercises.times(it => it.deadline) }
+
+pub fn State.close_at_deadline(edit self, edit tx: Tx, id: Str) {
+  if @exercises.get(id) is some(exercise)
+      and exercise.phase is :open
+      and exercise.is_overdue(tx.now) {
+    @close(edit tx, id, exercise)
+  }
+}
+
+// Takes no more orders for the open shift, and has it run.
+fn State.close(edit self, edit tx: Tx, id: Str, exercise: Exercise) {
+  @exercises.put(id, Exercise { ..exercise, phase: :running, deadline: none })
+  closed = ClosedShift { exercise_id: id, shift: exercise.next_shift() }
+  ClosedShifts {}.add(edit tx, exercise.instructor, closed)
 }
 
 // Saves what happened in a shift, and opens the next one.

@@ -66,6 +66,7 @@ data ExerciseView {
   title: Text,
   phase: Phase,
   shifts_run: Int,
+  deadline: Moment?,
   instructor: Text?,
   cadets: Map<Text, Text>,  // each sector's name, and its cadet's
   vegetation: List<Text>,
@@ -96,6 +97,7 @@ fn show(caller: SignedIn<Text>, request: Request, id: Str) -> ExerciseView {
       title: exercise.title,
       phase: exercise.phase,
       shifts_run: exercise.shifts_run,
+      deadline: exercise.deadline,
       instructor: members.get(exercise.instructor)?.name,
       cadets,
       vegetation: scenario.terrain.vegetation(),

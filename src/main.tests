@@ -4,7 +4,7 @@ import tasks
 import server/access_test { Customer }
 import server/request_search
 import server/scenarios {
-  Reply, TestClient, anonymous, as_user, becomes_true, day, kill, start, wait,
+  Reply, TestClient, anonymous, as_user, becomes_true, checkpoint, day, kill, start, wait,
 }
 import server/two_worlds
 
@@ -223,6 +223,42 @@ test "the instructor can change the winds to come, but not those that have blown
   })
 }
 
+fn Class.set_deadline(self, shift: Int, after: Duration) -> Int {
+  body = json.object().put("at", "{Moment.from_ms(checkpoint().at) + after}").finish()
+  @ann.put("{@path}/shifts/{shift}/deadline", body).status()
+}
+
+test "a shift runs by itself at its deadline, even if the server was down then" with scenarios {
+  with_server(() => {
+    class = start_class()
+    Class { path, bo, .. } = class
+    expect class.set_deadline(1, -1m) == 400 and class.set_deadline(1, 2h) == 204
+    wait(119m)
+    expect bo.put("{path}/shifts/1/orders/alpha", north_break).status() == 204
+
+    kill()
+    wait(1h)
+    start([])
+    expect bo.put("{path}/shifts/1/orders/alpha", rest_order).status() == 409
+    class.wait_for(1)
+    expect class.report().int_at("total.squares_cleared") == 2
+    expect bo.get(path).json_at("deadline") == "null"
+  })
+}
+
+test "a deadline that's withdrawn, or that the instructor beat, closes nothing" with scenarios {
+  with_server(() => {
+    class = start_class()
+    expect class.set_deadline(1, 1h) == 204
+    class.run(1)
+    wait(2h)
+    expect class.set_deadline(2, 1h) == 204
+    expect class.ann.put("{class.path}/shifts/2/deadline", `{"at":null}`).status() == 204
+    wait(2h)
+    expect class.report().int_at("shift") == 1
+  })
+}
+
 test "an order that races the close is either carried out or refused" with scenarios {
   with_server(() => {
     class = start_class()
@@ -297,7 +333,7 @@ fn set_up_class(name: Str) -> Customer {
   expect cadet.put("{path}/shifts/1/orders/{name}", north_break).status() == 204
   class = Class { path, ann: instructor, bo: cadet, cy: spare }
   class.run(1)
-  expect class.change_winds(2, [west_wind(800)]) == 204
+  expect class.change_winds(2, [west_wind(800)]) == 204 and class.set_deadline(2, day) == 204
   for order in [rest_order, `{"type":"lookout","post":{"x":9,"y":0}}`, north_break] {
     expect cadet.put("{path}/shifts/2/orders/{name}", order).status() == 204
   }
@@ -309,6 +345,7 @@ fn set_up_class(name: Str) -> Customer {
       (cadet, "PUT /exercises/:id/sectors/*"),
       (cadet, "POST /exercises/:id/shifts/:shift/close"),
       (cadet, "PUT /exercises/:id/shifts/:shift/winds"),
+      (cadet, "PUT /exercises/:id/shifts/:shift/deadline"),
     ],
     leavers: [(spare, instructor.new_request("DELETE", "{path}/sectors/south/cadet", ""))],
   }

@@ -5,9 +5,11 @@ import error
 import server/http
 import server/jobs { Queue }
 import ./simulation { Aftermath }
-import ./state { ClosedShift, ClosedShifts, database }
+import ./state { ClosedShift, ClosedShifts, State, database }
 
 pub fn add_tasks(edit router: http.Router<Text>) {
+  router.background(() => jobs.when_due(database, State.deadlines, State.close_at_deadline))
+
   // Instructors take turns, so one with many exercises doesn't hold up the others.
   options = jobs.Options { max_concurrent: 4, max_concurrent_per_owner: 1 }
   router.background(() => {

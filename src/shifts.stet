@@ -15,6 +15,7 @@ pub fn add_routes(edit router: http.Router<Text>) {
 
   // allow(mass-assignment): all of a wind is the instructor's to choose.
   router.write("PUT /exercises/:id/shifts/:shift/winds", change_winds)
+  router.write("PUT /exercises/:id/shifts/:shift/deadline", set_deadline)
   router.write("POST /exercises/:id/shifts/:shift/close", close)
 }
 
@@ -35,7 +36,7 @@ fn give_order(
   order: Order,
 ) -> Response {
   database.write(request, caller, (state, tx) => {
-    state.give_order(state.viewer(tx.user_id, id), shift, crew, order)
+    state.give_order(tx, state.viewer(tx.user_id, id), shift, crew, order)
     http.empty(204)
   })
 }
@@ -50,7 +51,22 @@ fn change_winds(
   coming: Winds,
 ) -> Response {
   database.write(request, caller, (state, tx) => {
-    state.change_winds(state.viewer(tx.user_id, id), shift, coming.winds)
+    state.change_winds(tx, state.viewer(tx.user_id, id), shift, coming.winds)
+    http.empty(204)
+  })
+}
+
+data Deadline is Json { at: Moment? }
+
+fn set_deadline(
+  caller: SignedIn<Text>,
+  request: Request,
+  id: Str,
+  shift: Int,
+  deadline: Deadline,
+) -> Response {
+  database.write(request, caller, (state, tx) => {
+    state.set_deadline(tx, state.viewer(tx.user_id, id), shift, deadline.at)
     http.empty(204)
   })
 }

@@ -28,18 +28,26 @@ pub data Exercise {
   winds: List<Wind>,
   shifts_run: Size = 0,
   phase: Phase = :open,
+  deadline: Moment? = none,  // when the open shift closes by itself
 }
 
 pub fn Exercise.next_shift(self) -> Int { @shifts_run + 1 }
+
+fn Exercise.is_overdue(self, now: Moment) -> Bool {
+  @deadline is some(deadline) and deadline <= now
+}
 
 fn Exercise.winds_before(self, minute: Int) -> List<Wind> {
   @winds.filter(wind => wind.at < minute)
 }
 
-pub data ExerciseIndexes { instructor: store.Index<Text> }
+pub data ExerciseIndexes { instructor: store.Index<Text>, deadline: store.Due }
 
 pub ExerciseIndexes is store.Indexes<Text, Exercise> {
-  fn add_keys(edit self, _id: Text, exercise: Exercise) { @instructor.add(exercise.instructor) }
+  fn add_keys(edit self, _id: Text, exercise: Exercise) {
+    @instructor.add(exercise.instructor)
+    @deadline.add(exercise.deadline)
+  }
 }
 
 // A seat is a cadet's id and an exercise's. It's unique, since a cadet commands just one sector.
@@ -88,7 +96,7 @@ pub State is saved_state.Stored {
 
     by_instructor = exercises.all_changes(before.exercises, (_, was, now) => match (was, now) {
       (some(earlier), some(later)) => later.instructor == earlier.instructor
-        and (earlier.instructor == tx.user_id or later.is_due_after(earlier))
+        and (earlier.instructor == tx.user_id or later.is_due_after(earlier, tx.now))
       (some(exercise), none) | (none, some(exercise)) => exercise.instructor == tx.user_id
       (none, none) => true
     })
@@ -159,11 +167,15 @@ pub State is saved_state.Stored {
 }
 
 // Whether this is what the service makes of an exercise by itself, with no instructor.
-fn Exercise.is_due_after(self, earlier: Exercise) -> Bool {
-  earlier.phase is :running
-    and @phase is not :running
-    and self == Exercise { ..earlier, phase: @phase, shifts_run: @shifts_run }
-    and @shifts_run == earlier.next_shift()
+fn Exercise.is_due_after(self, earlier: Exercise, now: Moment) -> Bool {
+  match earlier.phase {
+    :open => earlier.is_overdue(now)
+      and self == Exercise { ..earlier, phase: :running, deadline: none }
+    :running => @phase is not :running
+      and @shifts_run == earlier.next_shift()
+      and self == Exercise { ..earlier, phase: @phase, shifts_run: @shifts_run }
+    :over => false
+  }
 }
 
 // The closed shift of this exercise that a change ran, if it ran one.

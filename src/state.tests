@@ -76,6 +76,12 @@ test "only a shift changes the ground, and nothing burns twice" {
   })
 }
 
+test "the service can't close a shift that has no deadline" {
+  expect not is_allowed("", state => {
+    _ = state.exercises.update("e", each => each.phase = :running)
+  })
+}
+
 test "the service changes nothing else as it runs a shift" {
   rename = is_allowed("", state => {
     state.save_ground(burned_at(0))
