@@ -1,11 +1,19 @@
-// The routes that show what has happened.
-import server/http { Request, SignedIn }
+// The routes that show what has happened, and what the next shift holds.
+import error
+import json { Json }
+import server/http { Request, Response, SignedIn }
 import server/verbs { Verbs }
-import ./report { Report }
+import ./escape { Step }
+import ./picture
+import ./report { Report, Waypoint, waypoint }
+import ./simulation
 import ./state { database }
+import ./terrain { Coordinate, Point }
 
 pub fn add_routes(edit router: http.Router<Text>) {
   router.read("GET /exercises/:id/report", show_report)
+  router.read("GET /exercises/:id/map.svg", show_map)
+  router.read("GET /exercises/:id/escape", check_escape)
 }
 
 // Shift 0 is the start. With none, it's the latest that has run.
@@ -13,4 +21,50 @@ data AsOf is http.Query { shift: Size? }
 
 fn show_report(caller: SignedIn<Text>, request: Request, id: Str, as_of: AsOf) -> Report {
   database.read(request, state => state.history(state.viewer(caller.id, id), as_of.shift).report())
+}
+
+fn show_map(caller: SignedIn<Text>, request: Request, id: Str, as_of: AsOf) -> Response {
+  database.read(request, state => {
+    viewer = state.viewer(caller.id, id)
+    svg = picture.draw(state.exercise(viewer).title, state.history(viewer, as_of.shift))
+    http.bytes(200, "image/svg+xml", copy svg.text().bytes)
+  })
+}
+
+data Place is http.Query { x: Coordinate, y: Coordinate }
+
+// `leave_by` is none, and the walk is empty, if no crew can be there in this shift.
+data EscapeCheck {
+  shift: Int,
+  fire_arrives: Int?,
+  leave_by: Int?,
+  lead_minutes: Int?,
+  walk: List<Waypoint>,
+}
+
+EscapeCheck is Json { writes_null = true }
+
+// How long a crew could stay on a square in the next shift, if nothing more were cleared.
+fn check_escape(caller: SignedIn<Text>, request: Request, id: Str, place: Place) -> EscapeCheck {
+  database.read(request, state => {
+    history = state.history(state.viewer(caller.id, id), none)
+    (terrain, shift) = (history.scenario.terrain, history.shift() + 1)
+    if shift > history.scenario.shift_count {
+      fail error.conflict("the exercise is over", code: "over")
+    }
+
+    square = terrain.square_at(Point { x: place.x, y: place.y })
+      else fail error.bad_request("that square is off the map")
+
+    escapes = simulation.outlook(history.scenario, history.winds, history.ground, shift)
+    last_chance = Step { square, at: max(escapes.leave_by[square], escapes.danger.shift_start) }
+    walk = escapes.walk_to_safety(terrain, last_chance) else []
+    EscapeCheck {
+      shift,
+      fire_arrives: escapes.danger.arrivals[square],
+      leave_by: walk.first()?.at,
+      lead_minutes: escapes.danger.lead(walk),
+      walk: walk.map(step => waypoint(terrain, step)),
+    }
+  })
 }

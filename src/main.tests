@@ -201,6 +201,52 @@ test "the fire goes round half a break, and drives out a lookout" with scenarios
   })
 }
 
+test "the picture shows each shift's ground, homes and withdrawals" with scenarios {
+  with_server(() => {
+    class = start_class()
+    post = `{"type":"lookout","post":{"x":6,"y":0}}`
+    expect class.bo.put("{class.path}/shifts/1/orders/alpha", post).status() == 204
+    class.run(1)
+    class.run(2)
+    (first, last) =
+      (class.cy.get("{class.path}/map.svg?shift=1"), class.cy.get("{class.path}/map.svg"))
+    expect last.header("content-type").starts_with("image/svg+xml")
+    expect last.body.contains("alpha withdrew in minute 567")
+
+    // The key has one lost home too.
+    expect first.body.count("#ffb199") == 1 and last.body.count("#ffb199") == 3
+  })
+}
+
+test "a title can't put markup in the picture, or make it invalid" with scenarios {
+  with_server(() => {
+    ann = sign_up("ann")
+    id = ann.post("/exercises", valley("<script>&")).text_at("id")
+    expect ann.get("/exercises/{id}/map.svg").body.contains("&lt;script&gt;&amp;")
+    expect ann.post("/exercises", valley(each(`a\u0001`, `a\uffff`))).status() == 400
+  })
+}
+
+test "the escape check gives the minute when a crew would have to leave" with scenarios {
+  with_server(() => {
+    class = start_class()
+    Class { path, cy, .. } = class
+    check = cy.get("{path}/escape?x=6&y=0")
+    expect check.int_at("fire_arrives") == 600 and check.int_at("leave_by") == 567
+    expect check.int_at("lead_minutes") == 30
+      and check.json_at("walk.2") == `{"x":8,"y":0,"minute":572}`
+    expect cy.get("{path}/escape?x=0&y=0").json_at("leave_by") == "null"
+    expect cy.get("{path}/escape?x=11&y=0").status() == 400
+
+    post = `{"type":"lookout","post":{"x":6,"y":0}}`
+    expect class.bo.put("{path}/shifts/1/orders/alpha", post).status() == 204
+    class.run(1)
+    expect class.report().json_at("crews.alpha.walk_back") == check.json_at("walk")
+    class.run(2)
+    expect cy.get("{path}/escape?x=9&y=0").status() == 409
+  })
+}
+
 fn Class.change_winds(self, shift: Int, winds: [Text]) -> Int {
   @ann.put("{@path}/shifts/{shift}/winds", "\{\"winds\": [{winds.join(",")}]}").status()
 }
@@ -365,7 +411,9 @@ test "no sequence of requests breaks a rule" (seed: request_search.Seed) with sc
 
 test "nobody outside can tell that Ann has an exercise" with scenarios {
   set_time_limit(5m)
-  two_worlds.run(with_server, worlds => {
+
+  // On POST /login, the test has Bo try each word of the scene, until he's in with Ann's password.
+  two_worlds.run(with_server, except: ["POST /login"], scene: worlds => {
     (ann, bo) = (sign_up("ann"), sign_up("bo"))
     _ = worlds.secretly(
       owner: ann,

@@ -16,8 +16,12 @@ import ./terrain { invalid }
 
 const max_exercises = 50
 
+// A title goes in an SVG, which can't have control characters or the last two of U+FFFx.
 pub type Title = Text
-  where not it.is_blank() and it.char_count() <= 120, "must have 1 to 120 characters"
+  where not it.is_blank()
+      and it.char_count() <= 120
+      and it.char_list().all(c => Int(c) is not 0..=31 | 0xfffe | 0xffff),
+    "must have 1 to 120 printable characters"
 
 // The next shift is open for orders, or closed and running, or there isn't one.
 pub type Phase = open | running | over
