@@ -22,50 +22,60 @@ pub fn validate_winds(winds: [Wind]) {
   }
 }
 
-const calm = Wind { at: 0, from: :north, speed: 0 }
-
 // The part of a wind that's behind a fire, in percent, by how many eighths of a turn the fire's
 // heading is from where the wind comes from.
 const tailwind_percent = [-100, -71, 0, 71, 100, 71, 0, -71]
 
-fn meters_toward(heading: Compass) -> Int {
-  if heading.is_diagonal() { 141 } else { square_meters }
-}
+// A fire's progress in a minute of calm air.
+const calm_push = 1_000
 
-// How fast the fire moves into a square that's `rise` meters higher, in millimeters a minute.
-// - A tailwind of 10 km/h doubles its speed, and a headwind of 20 km/h halves it.
-// - A 25% climb doubles its speed, and a 50% descent halves it.
-fn speed(cover: Cover, rise: Int, heading: Compass, wind: Wind) -> Int {
+// A tailwind of 10 km/h doubles the fire's progress, and a headwind of 20 km/h halves it.
+fn push_of(wind: Wind, heading: Compass) -> Int {
   tailwind = wind.speed * tailwind_percent[(Int(heading) - Int(wind.from)).floor_mod(8)]
-  (wind_gain, wind_loss) = if tailwind >= 0 {
-    (1_000 + tailwind, 1_000)
-  } else {
-    (2_000, 2_000 - tailwind)
-  }
-
-  run = meters_toward(heading)
-  (slope_gain, slope_loss) = if rise >= 0 { (run + 4 * rise, run) } else { (run, run - 2 * rise) }
-  (cover.spread * wind_gain * slope_gain).ceil_div(wind_loss * slope_loss)
+  if tailwind >= 0 { calm_push + tailwind } else { calm_push * 2_000 / (2_000 - tailwind) }
 }
 
-// The minute when a fire that sets out at `start` has crossed into a neighboring square. If the
-// wind changes on the way, it keeps the distance that it has covered. So a fire that sets out later
-// never arrives earlier, which the search in `arrivals` relies on.
-fn crossed_at(start: Int, cover: Cover, rise: Int, heading: Compass, winds: [Wind]) -> Int {
+// The progress that the fire has to make to cross into a square that's `rise` meters higher. A 25%
+// climb halves it, and a 50% descent doubles it.
+fn resistance(cover: Cover, rise: Int, heading: Compass) -> Int {
   require cover.is_fuel()
 
-  begun = winds.partition_point(wind => wind.at <= start)
-  var now = start, left = meters_toward(heading) * 1_000
-  var pace = speed(cover, rise, heading, winds[..begun].last() else calm)
-  for change in winds[begun..] {
-    covered = pace * (change.at - now)
-    if covered >= left { break }
-    left -= covered
-    now = change.at
-    pace = speed(cover, rise, heading, change)
+  run = if heading.is_diagonal() { 141 } else { square_meters }
+  (gain, loss) = if rise >= 0 { (run + 4 * rise, run) } else { (run, run - 2 * rise) }
+  (run * 1_000 * calm_push * loss).ceil_div(cover.spread * gain)
+}
+
+// A time with one wind. From minute 0 until it starts, a fire could have made `progress`.
+data Spell { start: Int, push: Int, progress: Int }
+
+// The winds as a fire on one heading feels them. The running total means that a crossing costs the
+// same to work out however many times the wind changes on the way.
+fn spells_of(winds: [Wind], heading: Compass) -> List<Spell> {
+  var spell = Spell { start: 0, push: calm_push, progress: 0 }
+  var spells: List<Spell> = [spell]
+  for wind in winds {
+    spell = Spell {
+      start: wind.at,
+      push: push_of(wind, heading),
+      progress: spell.progress_by(wind.at),
+    }
+
+    spells.push(spell)
   }
 
-  now + left.ceil_div(pace)
+  spells
+}
+
+fn Spell.progress_by(self, minute: Int) -> Int { @progress + @push * (minute - @start) }
+
+// The minute when a fire that sets out at `start` has overcome a resistance. It keeps its progress
+// when the wind changes. So a fire that sets out later never arrives earlier, which the search in
+// `arrivals` relies on.
+fn crossed_at(spells: [Spell], start: Int, needed: Int) -> Int {
+  first = spells[spells.partition_point(spell => spell.start <= start) - 1]
+  goal = first.progress_by(start) + needed
+  last = spells[spells.partition_point(spell => spell.progress < goal) - 1]
+  last.start + (goal - last.progress).ceil_div(last.push)
 }
 
 // For each square, the minute when it burned, or else the earliest at which the fire will reach it
@@ -73,6 +83,7 @@ fn crossed_at(start: Int, cover: Cover, rise: Int, heading: Compass, winds: [Win
 pub fn arrivals(terrain: Terrain, winds: [Wind], ground: Ground) -> List<Int?> {
   require ground.patches.size == terrain.square_count()
 
+  spells = Compass.all.map(heading => spells_of(winds, heading))
   var times = List<Int?>(), frontier = Frontier(ground.patches.size)
   for square, patch in ground.patches {
     if patch is :burned(at) {
@@ -91,7 +102,8 @@ pub fn arrivals(terrain: Terrain, winds: [Wind], ground: Ground) -> List<Int?> {
       if times[next] is some(known) and known <= start { continue }
 
       rise = terrain.heights[next] - terrain.heights[square]
-      arrival = crossed_at(start, terrain.covers[next], rise, heading, winds)
+      arrival =
+        crossed_at(spells[Int(heading)], start, resistance(terrain.covers[next], rise, heading))
       if times[next] is some(known) and known <= arrival { continue }
       times[next] = arrival
       frontier.add(next, arrival)

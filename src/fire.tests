@@ -42,7 +42,7 @@ test "an unfinished break protects only its cleared squares" {
 
 test "the steepest descent into the strongest wind only slows the fire" {
   terrain = Terrain.parse([".T"], [[9_000, 0]])
-  expect arrivals(terrain, [Wind { at: 0, from: :east, speed: 100 }], lit(terrain, 0))[1] == 100_000
+  expect arrivals(terrain, [Wind { at: 0, from: :east, speed: 100 }], lit(terrain, 0))[1] == 272_591
 }
 
 // Burns the map one minute at a time, with no search: each burning square pushes a flame toward
@@ -52,16 +52,16 @@ fn burn_by_minutes(terrain: Terrain, winds: [Wind], origin: Size, until: Int) ->
   var times = List<Int?>.filled(count, none), flames = List.filled(count * 8, 0)
   times[origin] = 0
   for minute in 0..until {
-    wind = winds.last_where(wind => wind.at <= minute) else calm
+    wind = winds.last_where(wind => wind.at <= minute) else Wind { at: 0, from: :north, speed: 0 }
     for square in 0..count {
       if not (times[square] is some(lit_at) and lit_at <= minute) { continue }
       for way, heading in Compass.all {
         next = terrain.neighbor(square, heading) else continue
         if times[next] is not none or not terrain.covers[next].is_fuel() { continue }
         rise = terrain.heights[next] - terrain.heights[square]
-        flames[square * 8 + way] += speed(terrain.covers[next], rise, heading, wind)
-        distance = if heading.dx * heading.dy == 0 { 100_000 } else { 141_000 }
-        if flames[square * 8 + way] >= distance { times[next] = minute + 1 }
+        flames[square * 8 + way] += push_of(wind, heading)
+        needed = resistance(terrain.covers[next], rise, heading)
+        if flames[square * 8 + way] >= needed { times[next] = minute + 1 }
       }
     }
   }

@@ -31,19 +31,19 @@ table calm_speed(cover: Cover) -> Int {
   else    => 0
 }
 
-fn flame_speed(land: Terrain, from: Int, to: Int, way: Int, wind: Wind?) -> Int {
-  var over = calm_speed(land.covers[to]), under = 1
-  if wind is some(blowing) {
-    turn = (way - Int(blowing.from)).abs()
-    against = blowing.speed * [100, 71, 0, -71, -100][min(turn, 8 - turn)]
-    over *= if against > 0 { 2_000 } else { 1_000 - against }
-    under *= if against > 0 { 2_000 + against } else { 1_000 }
-  }
+// A minute in this wind, in thousandths of a minute in calm air.
+fn minute_in(wind: Wind?, way: Int) -> Int {
+  blowing = wind else return 1_000
+  turn = (way - Int(blowing.from)).abs()
+  against = blowing.speed * [100, 71, 0, -71, -100][min(turn, 8 - turn)]
+  if against > 0 { 2_000_000 / (2_000 + against) } else { 1_000 - against }
+}
 
+// Whether that many thousandths of a calm minute take the fire all the way to a neighbor.
+fn has_crossed(land: Terrain, from: Int, to: Int, way: Int, thousandths: Int) -> Bool {
   (run, rise) = (if way % 2 == 0 { 100 } else { 141 }, land.heights[to] - land.heights[from])
-  over *= run + 4 * max(rise, 0)
-  under *= run + 2 * max(-rise, 0)
-  (over + under - 1) / under
+  thousandths * calm_speed(land.covers[to]) * (run + 4 * max(rise, 0))
+    >= run * 1_000_000 * (run + 2 * max(-rise, 0))
 }
 
 // When each square has caught, and how far its flames have got toward each neighbor.
@@ -56,10 +56,8 @@ fn Blaze.burn_minute(edit self, land: Terrain, winds: [Wind], patches: [Patch], 
     for way, (dx, dy) in headings {
       to = beside(from, dx, dy) else continue
       if @lit[to] is not none or patches[to] is :cleared(_) { continue }
-      @flames[from * 8 + way] += flame_speed(land, from, to, way, wind)
-      if @flames[from * 8 + way] >= if way % 2 == 0 { 100_000 } else { 141_000 } {
-        @lit[to] = minute + 1
-      }
+      @flames[from * 8 + way] += minute_in(wind, way)
+      if has_crossed(land, from, to, way, @flames[from * 8 + way]) { @lit[to] = minute + 1 }
     }
   }
 }
