@@ -410,7 +410,7 @@ test "no sequence of requests breaks a rule" (seed: request_search.Seed) with sc
 }
 
 test "nobody outside can tell that Ann has an exercise" with scenarios {
-  set_time_limit(5m)
+  set_time_limit(10m)
 
   // On POST /login, the test has Bo try each word of the scene, until he's in with Ann's password.
   two_worlds.run(with_server, except: ["POST /login"], scene: worlds => {

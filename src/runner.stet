@@ -2,6 +2,7 @@
 // to the store. Nothing that a shift depends on can change while it's closed.
 import cores
 import error
+import tasks
 import server/http
 import server/jobs { Queue }
 import ./simulation { Aftermath }
@@ -10,8 +11,15 @@ import ./state { ClosedShift, ClosedShifts, State, database }
 pub fn add_tasks(edit router: http.Router<Text>) {
   router.background(() => jobs.when_due(database, State.deadlines, State.close_at_deadline))
 
-  // Instructors take turns, so one with many exercises doesn't hold up the others.
-  options = jobs.Options { max_concurrent: 4, max_concurrent_per_owner: 1 }
+  // Instructors take turns, so one with many exercises doesn't hold up the others. The limits
+  // are many times what the largest shift takes.
+  options = jobs.Options {
+    max_concurrent: 4,
+    max_concurrent_per_owner: 1,
+    try_timeout: 10m,
+    limits: tasks.Limits { cpu: :total(3m) },
+  }
+
   router.background(() => {
     ClosedShifts {}.run(
       database,
