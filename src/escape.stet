@@ -3,8 +3,10 @@
 // A walk to safety goes north, east, south and west, and reaches a safety zone by the end of the
 // shift. It beats the fire by the margin if the crew is off each square at least that many minutes
 // before the fire gets there.
+part escape_rule
+
 import ./frontier { Frontier }
-import ./terrain { Compass, Terrain }
+import ./terrain { Compass, Terrain, neighbors_are_mutual }
 
 // Ground that burned at least this long before a shift began is cold, and can be walked on.
 const cooling_minutes = 120
@@ -57,19 +59,44 @@ pub type Escapes { pub readonly danger: Danger, pub readonly leave_by: List<Int>
 
 // Searches outward from the safety zones, latest departure first.
 pub fn Escapes.new(terrain: Terrain, take danger: Danger) -> Escapes {
-  require danger.arrivals.size == terrain.square_count()
+  require danger.arrivals.size == terrain.square_count(), danger.shift_start <= danger.shift_end
+  claim result.danger == danger and is_settled(terrain, danger, result.leave_by)
 
   var leave_by = List.filled(terrain.square_count(), danger.shift_start - 1)
   var frontier = Frontier(terrain.square_count())
   for square, cover in terrain.covers {
+    invariant leave_by.size == terrain.covers.size
+      and frontier.is_waiting.size == terrain.covers.size
+    invariant every each in 0..leave_by.size {
+      if each < square and terrain.covers[each] is :safety_zone {
+        leave_by[each] == danger.shift_end and frontier.is_waiting[each]
+      } else {
+        leave_by[each] == danger.shift_start - 1
+      }
+    }
+
     if cover is :safety_zone {
       leave_by[square] = danger.shift_end
       frontier.add(square, -danger.shift_end)
     }
   }
 
-  while frontier.next() is some(to) {
-    for side in sides {
+  loop {
+    invariant is_sound(terrain, danger, leave_by) and frontier.is_waiting.size == leave_by.size
+    invariant every each in 0..leave_by.size {
+      frontier.is_waiting[each] or is_passed_on(terrain, danger, leave_by, each)
+    }
+
+    to = frontier.next() else break
+    for done, side in sides {
+      invariant is_sound(terrain, danger, leave_by) and frontier.is_waiting.size == leave_by.size
+      invariant every each in 0..leave_by.size {
+        each == to or frontier.is_waiting[each] or is_passed_on(terrain, danger, leave_by, each)
+      }
+
+      invariant every i in 0..done { is_passed_along(terrain, danger, leave_by, to, sides[i]) }
+
+      proof neighbors_are_mutual(terrain, to, side)
       from = terrain.neighbor(to, side) else continue
       minutes = step_minutes(terrain, from, to) else continue
       departure = min(danger.vacate_by(from), leave_by[to]) - minutes

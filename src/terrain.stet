@@ -42,6 +42,8 @@ pub table Compass | dx: Int | dy: Int {
 
 pub fn Compass.is_diagonal(self) -> Bool { @dx != 0 and @dy != 0 }
 
+pub fn Compass.opposite(self) -> Compass { Compass.all[(Int(self) + 4) % 8] }
+
 pub data Terrain { width: Side, covers: List<Cover>, heights: List<Height> }
   where heights.size == covers.size and covers.size <= max_side * max_side
 
@@ -110,4 +112,11 @@ pub fn Terrain.neighbor(self, square: Size, heading: Compass) -> Size? {
   x = square % @width + heading.dx
   next = square + heading.dy * @width + heading.dx
   if 0 <= x < @width and 0 <= next < @covers.size { next } else { none }
+}
+
+pub proof fn neighbors_are_mutual(terrain: Terrain, square: Size, heading: Compass) {
+  require square < terrain.covers.size
+  claim if terrain.neighbor(square, heading) is some(next) {
+    terrain.neighbor(next, heading.opposite()) == square
+  }
 }
