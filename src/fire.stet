@@ -82,10 +82,23 @@ fn crossed_at(spells: [Spell], start: Int, needed: Int) -> Int {
 // if nothing more is cleared. It's none for a square that the fire will never reach.
 pub fn arrivals(terrain: Terrain, winds: [Wind], ground: Ground) -> List<Int?> {
   require ground.patches.size == terrain.square_count()
+  claim keeps_ground(terrain, ground, result)
+
+  // Nothing else stops it, however much work has been done there.
+  claim every square in 0..result.size { has_spread(terrain, ground, result, square) }
 
   spells = Compass.all.map(heading => spells_of(winds, heading))
   var times = List<Int?>(), frontier = Frontier(ground.patches.size)
   for square, patch in ground.patches {
+    invariant times.size == square and frontier.is_waiting.size == ground.patches.size
+    invariant every each in 0..square {
+      if ground.patches[each] is :burned(at) {
+        times[each] == at and frontier.is_waiting[each]
+      } else {
+        times[each] is none
+      }
+    }
+
     if patch is :burned(at) {
       times.push(at)
       frontier.add(square, at)
@@ -94,9 +107,24 @@ pub fn arrivals(terrain: Terrain, winds: [Wind], ground: Ground) -> List<Int?> {
     }
   }
 
-  while frontier.next() is some(square) {
+  loop {
+    invariant keeps_ground(terrain, ground, times) and frontier.is_waiting.size == times.size
+    invariant every each in 0..times.size {
+      frontier.is_waiting[each] or has_spread(terrain, ground, times, each)
+    }
+
+    square = frontier.next() else break
     start = times[square] else panic("a square is only visited once the fire has reached it")
-    for heading in Compass.all {
+    for done, heading in Compass.all {
+      invariant keeps_ground(terrain, ground, times) and frontier.is_waiting.size == times.size
+      invariant every each in 0..times.size {
+        each == square or frontier.is_waiting[each] or has_spread(terrain, ground, times, each)
+      }
+
+      invariant every i in 0..done {
+        has_spread_toward(terrain, ground, times, square, Compass.all[i])
+      }
+
       next = terrain.neighbor(square, heading) else continue
       if not can_catch(terrain, ground, next) { continue }
       if times[next] is some(known) and known <= start { continue }
@@ -115,4 +143,35 @@ pub fn arrivals(terrain: Terrain, winds: [Wind], ground: Ground) -> List<Int?> {
 
 fn can_catch(terrain: Terrain, ground: Ground, square: Size) -> Bool {
   terrain.covers[square].is_fuel() and ground.patches[square] is :intact(_)
+}
+
+// Burned ground keeps its time, and the fire never comes to a cleared square or one with no fuel.
+spec fn keeps_ground(terrain: Terrain, ground: Ground, times: [Int?]) -> Bool {
+  times.size == ground.patches.size
+    and times.size == terrain.covers.size
+    and every square in 0..times.size {
+      match ground.patches[square] {
+        :burned(at) => times[square] == at
+        :cleared(_) => times[square] is none
+        :intact(_) => terrain.covers[square].spread > 0 or times[square] is none
+      }
+    }
+}
+
+// If the fire reaches this square, it also reaches each neighbor whose fuel is still there.
+spec fn has_spread(terrain: Terrain, ground: Ground, times: [Int?], square: Int) -> Bool {
+  every heading: Compass { has_spread_toward(terrain, ground, times, square, heading) }
+}
+
+spec fn has_spread_toward(
+  terrain: Terrain,
+  ground: Ground,
+  times: [Int?],
+  square: Int,
+  heading: Compass,
+) -> Bool {
+  if not (0 <= square < terrain.covers.size and times.get(square) is some(some(_))) { return true }
+  next = terrain.neighbor(square, heading) else return true
+  has_fuel = terrain.covers[next].spread > 0 and ground.patches.get(next) is some(:intact(_))
+  not has_fuel or times.get(next) is some(some(_))
 }

@@ -26,6 +26,9 @@ pub fn Ground.follows(self, earlier: Ground) -> Bool {
 pub fn Ground.burn(edit self, square: Size, at: Minute) {
   require square < @patches.size
   claim @follows(old self)
+  claim every other, patch in old @patches {
+    @patches[other] == if other == square and patch is :intact(_) { :burned(at) } else { patch }
+  }
 
   if @patches[square] is :intact(_) { @patches[square] = :burned(at) }
 }
@@ -35,6 +38,12 @@ pub fn Ground.burn(edit self, square: Size, at: Minute) {
 pub fn Ground.dig(edit self, square: Size, work: Size, needed: Size, at: Minute) -> Bool {
   require square < @patches.size
   claim @follows(old self)
+  claim every other, patch in old @patches { other == square or @patches[other] == patch }
+  claim result == ((old @patches)[square] is :intact(so_far) and so_far + work >= needed)
+  claim if result { @patches[square] == :cleared(at) }
+  claim if not result and (old @patches)[square] is :intact(so_far) {
+    @patches[square] == :intact(so_far + work)
+  }
 
   :intact(done) = @patches[square] else return false
   is_finished = done + work >= needed

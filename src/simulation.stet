@@ -53,6 +53,8 @@ pub fn run_shift(
   shift: Int,
   orders: Map<Text, Order>,
 ) -> Aftermath {
+  claim result.situation.ground.follows(before.ground)
+
   (terrain, crews) = (scenario.terrain, scenario.crews())
   (start, end) = (scenario.end_of(shift - 1), scenario.end_of(shift))
   var ground = copy before.ground, escapes = outlook(scenario, winds, ground, shift)
