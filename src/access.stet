@@ -8,6 +8,13 @@ pub check Viewer { pub readonly exercise_id: Text, user_id: Text }
 
 // Anyone else gets 404, as if the exercise didn't exist.
 pub fn State.viewer(self, user_id: Str, exercise_id: Str) -> Viewer {
+  claim if succeeds {
+    result.exercise_id == exercise_id
+      and result.user_id == user_id
+      and (@exercises.row(exercise_id)?.instructor == user_id
+        or any sector: Text { @cadets.row((exercise_id, sector)) == user_id })
+  }
+
   if not @instructs(user_id, exercise_id) and @sector_commanded(user_id, exercise_id) is none {
     fail error.not_found()
   }

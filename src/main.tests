@@ -7,6 +7,8 @@ import server/scenarios {
   Reply, TestClient, anonymous, as_user, becomes_true, checkpoint, day, kill, start, wait,
 }
 import server/two_worlds
+import ./fire { Wind }
+import ./terrain { Compass }
 
 fn with_server(scene: fn()) { scenarios.run(main, scene) }
 
@@ -371,7 +373,8 @@ test "an old session needs the password to delete the account" with scenarios {
 fn set_up_class(name: Str) -> Customer {
   (instructor, cadet, spare) = (sign_up(name), sign_up("{name}-1"), sign_up("{name}-2"))
   heights = json.encode(List.filled(4, List.filled(11, 0)))
-  extras = "\"heights\": {heights}, \"winds\": [{west_wind(900)}], \"fires\""
+  winds = Compass.all.map(from => Wind { at: 900 + Int(from), from, speed: 10 })
+  extras = "\"heights\": {heights}, \"winds\": {json.encode(winds)}, \"fires\""
   setup = valley(name).replace(`"fires"`, extras).replace("alpha", name)
   path = "/exercises/{instructor.post("/exercises", setup).text_at("id")}"
   expect assign(instructor, path, "north", "{name}-1") == 204

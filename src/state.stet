@@ -105,28 +105,35 @@ pub State is saved_state.Stored {
       (none, none) => true
     })
 
-    tx.guard_rule("only its instructor can change an exercise", by_instructor)
+    kept_by_instructor = tx.keeps_rule("only its instructor can change an exercise", by_instructor)
+    proved require kept_by_instructor
 
-    past_winds_kept = exercises.all_changes(before.exercises, (id, was, now) => {
+    past_winds_stay = exercises.all_changes(before.exercises, (id, was, now) => {
       (some(earlier), some(later), some(scenario)) = (was, now, scenarios.get(id)) else return true
       start = scenario.end_of(earlier.shifts_run)
       later.winds == earlier.winds
         or (earlier.phase is :open and later.winds_before(start) == earlier.winds_before(start))
     })
 
-    tx.guard_rule("the wind of a shift that has closed never changes", past_winds_kept)
+    kept_past_winds =
+      tx.keeps_rule("the wind of a shift that has closed never changes", past_winds_stay)
+    proved require kept_past_winds
 
     is_fixed = scenarios.all_changes(before.scenarios, (id, _, scenario) => {
       if scenario is none { not exercises.has(id) } else { not before.exercises.has(id) }
     })
 
-    tx.guard_rule("a scenario stays the same for as long as its exercise exists", is_fixed)
+    kept_is_fixed =
+      tx.keeps_rule("a scenario stays the same for as long as its exercise exists", is_fixed)
+    proved require kept_is_fixed
 
     assigned_by_instructor = cadets.all_changes(before.cadets, ((id, _), was, now) => {
       before.instructs(tx.user_id, id) or (was == tx.user_id and now is none)
     })
 
-    tx.guard_rule("only the instructor can assign or take away a sector", assigned_by_instructor)
+    kept_assigned_by_instructor =
+      tx.keeps_rule("only the instructor can assign or take away a sector", assigned_by_instructor)
+    proved require kept_assigned_by_instructor
 
     by_commander = orders.all_changes(before.orders, ((id, sector, _), _, order) => {
       if order is none {
@@ -136,8 +143,11 @@ pub State is saved_state.Stored {
       before.cadets.get((id, sector)) == tx.user_id and before.exercises.get(id)?.phase == :open
     })
 
-    tx.guard_rule("only a sector's cadet gives its orders, while the shift is open", by_commander)
+    kept_by_commander =
+      tx.keeps_rule("only a sector's cadet gives its orders, while the shift is open", by_commander)
+    proved require kept_by_commander
 
+    // This one is checked on each change and not proved here, since the ground comes from a job.
     ground_is_kept = situations.all_changes(before.situations, (id, was, now) => match (was, now) {
       (some(earlier), some(later)) =>
         shift_run(before, after, id) is not none and later.ground.follows(earlier.ground)
@@ -155,7 +165,8 @@ pub State is saved_state.Stored {
       }
     })
 
-    tx.guard_rule("a shift runs once, and its logs never change", logged_once)
+    kept_logged_once = tx.keeps_rule("a shift runs once, and its logs never change", logged_once)
+    proved require kept_logged_once
 
     within_quota = exercises.all_new_values(
       before.exercises,
