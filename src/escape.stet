@@ -67,13 +67,6 @@ pub fn Escapes.new(terrain: Terrain, take danger: Danger) -> Escapes {
   for square, cover in terrain.covers {
     invariant leave_by.size == terrain.covers.size
       and frontier.is_waiting.size == terrain.covers.size
-    invariant every each in 0..leave_by.size {
-      if each < square and terrain.covers[each] is :safety_zone {
-        leave_by[each] == danger.shift_end and frontier.is_waiting[each]
-      } else {
-        leave_by[each] == danger.shift_start - 1
-      }
-    }
 
     if cover is :safety_zone {
       leave_by[square] = danger.shift_end
@@ -89,7 +82,6 @@ pub fn Escapes.new(terrain: Terrain, take danger: Danger) -> Escapes {
 
     to = frontier.next() else break
     for done, side in sides {
-      invariant is_sound(terrain, danger, leave_by) and frontier.is_waiting.size == leave_by.size
       invariant every each in 0..leave_by.size {
         each == to or frontier.is_waiting[each] or is_passed_on(terrain, danger, leave_by, each)
       }

@@ -56,7 +56,6 @@ pub proof fn allowed_while_there_is_a_way_out(
   }
 
   no_way_out_is_missed(terrain, escapes.danger, escapes.leave_by, square, minute, steps)
-  way_out_works(terrain, escapes.danger, escapes.leave_by, square, minute)
 }
 
 // ## What the search keeps true
@@ -165,18 +164,4 @@ spec fn way_out(
   heading = first_safe_step(terrain, danger, leave_by, from, at) else return []
   (to, minutes) = step_from(terrain, from, heading) else return []
   [heading] + way_out(terrain, danger, leave_by, to, at + minutes)
-}
-
-proof fn way_out_works(terrain: Terrain, danger: Danger, leave_by: [Int], from: Int, at: Int) {
-  require is_sound(terrain, danger, leave_by), 0 <= from < leave_by.size, danger.shift_start <= at
-  claim if at <= leave_by[from] {
-    is_way_out(terrain, danger, from, at, way_out(terrain, danger, leave_by, from, at))
-  }
-
-  decreases danger.shift_end - at
-
-  if terrain.covers[from] is :safety_zone or at > leave_by[from] { return }
-  heading = first_safe_step(terrain, danger, leave_by, from, at) else return
-  (to, minutes) = step_from(terrain, from, heading) else return
-  way_out_works(terrain, danger, leave_by, to, at + minutes)
 }

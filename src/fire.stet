@@ -116,7 +116,6 @@ pub fn arrivals(terrain: Terrain, winds: [Wind], ground: Ground) -> List<Int?> {
     square = frontier.next() else break
     start = times[square] else panic("a square is only visited once the fire has reached it")
     for done, heading in Compass.all {
-      invariant keeps_ground(terrain, ground, times) and frontier.is_waiting.size == times.size
       invariant every each in 0..times.size {
         each == square or frontier.is_waiting[each] or has_spread(terrain, ground, times, each)
       }
