@@ -22,3 +22,22 @@ SPEC.md is a brief, so these are decided here, and the owner may want them other
 5. Only I can give orders to my sector's crews, and only the instructor can change the exercise.
 6. A shift runs once, and what happened in it never changes afterward.
 7. Nobody outside an exercise can see it.
+
+## Other rules
+- Crews know the true winds and what's been cleared, but don't count on work that isn't done yet.
+- A walk to safety has to end within the shift, and may leave the crew's sector. Orders may not.
+- A crew that has stopped, for any reason, stays in until the next shift.
+- A crew clears its line in order, as a staircase with no diagonal gaps. It passes over squares that
+  are burned, cleared or can't be cleared, but stops at the first that it can't safely reach.
+- The fire passes between two roads, streams or cleared squares that touch only at a corner.
+- Rock, road and cleared squares are safe to stand on, but only an `S` is safety.
+- Burned ground can be walked on if it caught at least two hours before the shift began.
+- Work on an unfinished square is kept for later shifts, and crews on one square add theirs up.
+- An order is for one shift, and a later one replaces it. A crew with none rests.
+- A shift as a lookout, or one in which a crew never set out, neither tires it nor rests it.
+- A lookout watches for the crews of any sector.
+- Sectors are rectangles that can't overlap, and needn't cover the map or hold their crews' starts.
+- Orders stay when their cadet leaves or is replaced. An instructor may command a sector too.
+- A deadline is for one shift, and can't be in the past.
+- An exercise runs all of its shifts, even if the fire is out.
+- Deleting an account deletes the exercises that it instructs, and frees its sectors.

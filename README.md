@@ -1,3 +1,118 @@
 # Hold the Ridge
 
-An HTTP service for a multi-day wildfire exercise. SPEC.md describes it.
+An HTTP service for a multi-day wildfire exercise. An instructor draws the land and sets the winds.
+Cadets each command a sector, and order its crews to clear firebreaks, keep a lookout or rest. When
+a shift closes, the service spreads the fire, moves the crews, and reports the burned ground, the
+homes saved and every withdrawal.
+
+## Running it
+
+    stet build
+    tmp/main
+
+It listens on 127.0.0.1:8080 and saves its data in data/. HOST, PORT and DATA change those. This
+plays the first shift of the example, with Ann as the instructor and Bo as a cadet:
+
+    url=127.0.0.1:8080
+    field() { grep -o "\"$1\":\"[^\"]*" | cut -d'"' -f4; }
+    ann=$(curl -s $url/join -d 'name=ann&password=a+long+password' | field token)
+    bo=$(curl -s $url/join -d 'name=bo&password=another+password' | field token)
+    as() { curl -s -H "Authorization: Bearer $1" -H 'Content-Type: application/json' "${@:2}"; }
+
+    ridge=$url/exercises/$(as $ann $url/exercises -d @examples/ridge.json | field id)
+    as $ann -X PUT $ridge/sectors/north/cadet -d '{"name": "bo"}'
+
+    as $bo "$ridge/escape?x=22&y=10"
+    as $bo -X PUT $ridge/shifts/1/orders/alpha -d '{"type": "clear", "line": [{"x": 30, "y": 0}, {"x": 30, "y": 14}]}'
+    as $bo -X PUT $ridge/shifts/1/orders/bravo -d '{"type": "lookout", "post": {"x": 22, "y": 10}}'
+
+    as $ann -X POST $ridge/shifts/1/close; sleep 1
+    as $bo $ridge/report
+    as $bo $ridge/map.svg > tmp/map.svg
+
+## Routes
+
+`POST /join` and `POST /login` take a `name` and a `password`, and give the token that the others
+need. `POST /logout` ends a session, and `DELETE /me` an account. An error is JSON with an `error`,
+a `message` and, if one is at fault, a `field`.
+
+| Route | Who | What it does |
+|-|-|-|
+| `POST /exercises` | any member | Creates an exercise, as in examples/ridge.json |
+| `GET /exercises` | any member | Lists those that they're in |
+| `GET /exercises/ID` | those in it | Its set-up, `cadets`, `shifts_run`, `deadline` and `phase`, which is `open`, `running` or `over` |
+| `DELETE /exercises/ID` | instructor | Deletes it |
+| `PUT …/sectors/NAME/cadet` | instructor | Gives a sector to the member `{"name": …}` |
+| `DELETE …/sectors/NAME/cadet` | instructor, or that cadet | Frees it |
+| `PUT …/shifts/N/orders/CREW` | the crew's cadet | `clear` a `line`, keep a `lookout` at a `post`, or `rest` |
+| `GET …/orders` | those in it | The next shift's orders so far |
+| `GET …/escape?x=&y=` | those in it | When the fire will reach a square, and when and how a crew would have to leave it in the next shift, if nothing more is cleared |
+| `PUT …/shifts/N/winds` | instructor | Replaces the `winds` from that shift's start on |
+| `PUT …/shifts/N/deadline` | instructor | Has the shift close by itself `at` an RFC 3339 time, or not, with null |
+| `POST …/shifts/N/close` | instructor | Closes it now. It runs in the background, in about 6 seconds for the largest |
+| `GET …/report?shift=N` | those in it | The map, the tallies, every withdrawal so far, and each crew's shift |
+| `GET …/map.svg?shift=N` | those in it | The same as a picture |
+
+A write's N has to be the open shift, or it gets 409. A read's may be 0 for the start, or left out
+for the latest. Times in an exercise are minutes from its start.
+
+An exercise may have 100 by 100 squares, 24 sectors of 6 crews, 60 shifts of up to 1,440 minutes,
+and 500 winds. An instructor may have 50 exercises.
+
+## How it's played
+
+A square is 100 m across, and x and y count from 0 in the north-west. `heights` are in meters, and
+give the slopes. Leave them out for flat land.
+
+| Symbol | Cover | Fire, in m an hour | Work to clear | Minutes to walk onto |
+|-|-|-|-|-|
+| `.` | grass | 60 | 1 | 3 |
+| `b` | brush | 42 | 2 | 5 |
+| `T` | timber | 24 | 3 | 4 |
+| `H` | a home | 30 | can't be | 2 |
+| `_` | rock or road | | | 2 |
+| `S` | a safety zone | | | 2 |
+| `~` | water | | | can't be |
+
+A report's map adds `*` for ground that burned in that shift, `#` for ground that burned earlier,
+`X` for a lost home and `=` for a cleared square.
+
+- **Fire** spreads to all eight neighbors. It goes twice as fast with a 10 km/h wind behind it or up
+  a 25% slope, and half as fast into a 20 km/h wind or down a 50% slope.
+- **Crews** walk north, east, south and west, and each 10 m of climbing takes another minute. They
+  start and end each shift in a safety zone.
+- **A crew's `pace`** is the meters of grass that it clears in an hour. That's halved if no lookout
+  is at a post within 1 km. Each shift of clearing takes a fifth off it, down to two fifths, until
+  the crew rests.
+- **A walk beats the fire by the margin** if the crew is off each square of it at least
+  `margin_minutes` before the fire gets there. A crew withdraws in the last minute that one does.
+- **A crew's `outcome`** is `rested`, `finished`, `out_of_time`, `withdrew`, `held_back` if the fire
+  left it no safe way to set out, or `out_of_reach` if it couldn't have got to its next square and
+  back even if the fire had stood still.
+- **A home is saved** while it stands, and `homes_saved_by_crews` counts those that would have
+  burned by now if nothing had been cleared.
+
+## What's proved, and what isn't
+
+Proved, for every input:
+- The time by which a crew has to leave a square is exact. Until then some walk to safety beats the
+  expected fire by the margin, and afterward none does. How long a step takes, and that crews act on
+  this time, are only tested.
+- A square is cleared only once it has had the work that it needs. The fire is never expected on a
+  cleared square, and passes to every neighbor that still has its fuel, however much work was done
+  there. How much work a crew does and a square needs are only tested.
+- A shift never changes a square that had burned or been cleared, or when that happened.
+- Only a sector's cadet can give its orders, and only while the shift is open. Only the instructor
+  can change an exercise or assign a sector, except that a cadet can step down, and the service
+  closes a shift at its deadline and runs it.
+- A shift's logs are saved once, and neither they, its winds nor the land change afterward, until
+  the exercise is deleted.
+- The test for who may see an exercise lets in only its instructor and its current cadets. That
+  each route shows nothing to anyone else is only tested.
+
+Checked on every shift, which isn't saved if it fails: each crew kept the margin all through the
+shift against the fire as it turned out, and the saved ground keeps all that had burned.
+
+Only tested: the minute when the fire arrives, crews' walks and work, which are all compared with a
+plain minute-by-minute model on generated exercises; the reports and the picture; that a closed
+shift runs despite crashes and disk faults; and the largest exercise, on the built program.
