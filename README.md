@@ -88,7 +88,8 @@ A report's map adds `*` for ground that burned in that shift, `#` for ground tha
   `margin_minutes` before the fire gets there. A crew withdraws in the last minute that one does.
 - **A crew's `outcome`** is `rested`, `finished`, `out_of_time`, `withdrew`, `held_back` if the fire
   left it no safe way to set out, or `out_of_reach` if it couldn't have got to its next square and
-  back even if the fire had stood still.
+  back even if the fire had stood still. If both the fire and the end of the shift make it leave, it
+  `withdrew`.
 - **A home is saved** while it stands, and `homes_saved_by_crews` counts those that would have
   burned by now if nothing had been cleared.
 

@@ -203,6 +203,24 @@ test "the fire goes round half a break, and drives out a lookout" with scenarios
   })
 }
 
+const ridge: [u8] = embed "../examples/ridge.json"
+
+test "a lookout whom the fire sends home early, the long way, is in the report" with scenarios {
+  with_server(() => {
+    ann = sign_up("ann")
+    path = "/exercises/{ann.post("/exercises", ridge.utf8_lossy()).text_at("id")}"
+    class = Class { path, ann, bo: ann, cy: ann }
+    post = `{"type":"lookout","post":{"x":17,"y":2}}`
+    expect assign(ann, path, "north", "ann") == 204
+    expect ann.put("{path}/shifts/1/orders/bravo", post).status() == 204
+    class.run(1)
+    report = class.report()
+    expect report.text_at("crews.bravo.outcome") == "withdrew"
+    expect report.json_at("withdrawals.0.left") == `{"x":17,"y":2,"minute":633}`
+    expect report.int_at("withdrawals.0.safe.minute") == 720
+  })
+}
+
 test "the picture shows each shift's ground, homes and withdrawals" with scenarios {
   with_server(() => {
     class = start_class()

@@ -1,5 +1,5 @@
 // One crew's shift: it walks to its work, stays while it safely can, and walks back.
-import ./escape { Escapes, Step }
+import ./escape { Danger, Escapes, Step }
 import ./ground { Ground }
 import ./orders { Order }
 import ./scenario { Scenario }
@@ -8,7 +8,7 @@ import ./terrain { Terrain }
 pub type Outcome =
   | rested
   | finished      // Nothing was left of its strip to clear.
-  | out_of_time   // It had to start back, to be in by the end of the shift.
+  | out_of_time   // It had to start back to be in by the end of the shift, and only for that.
   | out_of_reach  // It couldn't get to its next square and back, even if the fire stood still.
   | held_back     // The fire left it no safe way to its first square, so it never set out.
   | withdrew      // It couldn't stay or go on, and still beat the fire by the margin.
@@ -67,11 +67,7 @@ pub fn Outing.decide(edit self, scenario: Scenario, ground: Ground, escapes: Esc
   lead = escapes.danger.lead(walk_back)
   outcome: Outcome = match target {
     none => if @order is :rest { :rested } else { :finished }
-    some(goal) if goal == here.square => if lead == scenario.margin {
-      :withdrew
-    } else {
-      :out_of_time
-    }
+    some(goal) if goal == here.square => why_not_stayed(terrain, escapes.danger, here, lead)
     some(goal) => why_not_reached(terrain, escapes, here, goal)
   }
 
@@ -87,6 +83,14 @@ fn needs_clearing(
 ) -> Bool {
   has_caught = escapes.danger.arrivals[square] is some(arrival) and arrival <= now
   terrain.covers[square].toughness > 0 and ground.patches[square] is :intact(_) and not has_caught
+}
+
+// The fire is to blame if the walk back has no more than the margin, or if the crew could have
+// stayed, had the fire not spread in this shift. That holds even if the shift is also ending.
+fn why_not_stayed(terrain: Terrain, danger: Danger, here: Step, lead: Int?) -> Outcome {
+  if lead == danger.margin { return :withdrew }
+  if_halted = Escapes(terrain, danger.halted(danger.shift_start))
+  if if_halted.allows(here.square, here.at + 1) { :withdrew } else { :out_of_time }
 }
 
 // The advancing fire is to blame if the crew could have gone, had it stood still.

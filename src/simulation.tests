@@ -74,6 +74,29 @@ test "a square that one crew clears lets another stay" {
   expect after.logs[0].stop() == (:out_of_time, 3, 593)
 }
 
+// The grass at (1, 1) catches in minute 100, on a lookout's short way back from (2, 1). That way
+// takes 5 minutes, and the one round by the road takes 12.
+fn with_a_long_way_round() -> Scenario { sample(["~.~", "S._", "_~_", "___"], at(1, 0)) }
+
+test "a crew withdrew if the fire made its walk at the end of the shift a longer one" {
+  log = play(with_a_long_way_round(), watch(at(2, 1))).logs[0]
+  expect log.stop() == (:withdrew, 5, 588) and log.ending.lead is none
+}
+
+test "a crew is out of time if it only goes round ground that was hot when the shift began" {
+  scenario = Scenario { ..with_a_long_way_round(), shift_minutes: 150 }
+  first = play(scenario, :rest).situation
+  expect play(scenario, watch(at(2, 1)), :rest, 2, first).logs[0].stop() == (:out_of_time, 5, 288)
+}
+
+test "a crew withdrew if the fire and the end of the shift send it back in the same minute" {
+  stops = [89, 90, 91].map(shift_minutes => {
+    play(Scenario { ..sample(["S.."], at(2)), shift_minutes }, watch(at(1))).logs[0].stop()
+  })
+
+  expect stops == [(:out_of_time, 1, 87), (:withdrew, 1, 88), (:withdrew, 1, 88)]
+}
+
 test "a crew withdraws if the fire bars its next square, and stays in if it bars the first" {
   var scenario = sample(["S.~", "~.~", "~.~"], at(1, 2))
   scenario.margin = 60
