@@ -1,5 +1,6 @@
-// A slow, plain version of README.md's rules, which replays whole exercises a minute at a time. It
-// has no searches, and takes nothing from the program but its types and the answers that it checks.
+// A slow, plain version of README.md's rules, which plays whole exercises a minute at a time. It
+// decides for itself what each crew does. All that it takes from the program is its types, and its
+// choice among walks that are equally quick.
 import random
 import ./escape { Step }
 import ./fire { Wind }
@@ -10,7 +11,6 @@ import ./scenario { Crew, Scenario, Sector }
 import ./simulation { CrewLog, Situation }
 import ./terrain { Compass, Cover, Height, Point, Terrain }
 
-const width = 6
 const squares = 30
 const shift_minutes = 150
 const shift_count = 4
@@ -18,7 +18,8 @@ const shift_count = 4
 // The eight headings, clockwise from north.
 const headings = [(0, -1), (1, -1), (1, 0), (1, 1), (0, 1), (-1, 1), (-1, 0), (-1, -1)]
 
-fn beside(square: Int, dx: Int, dy: Int) -> Int? {
+fn beside(land: Terrain, square: Int, dx: Int, dy: Int) -> Int? {
+  width = land.width
   (x, y) = (square % width + dx, square / width + dy)
   if 0 <= x < width and 0 <= y < squares / width { y * width + x } else { none }
 }
@@ -49,88 +50,293 @@ fn has_crossed(land: Terrain, from: Int, to: Int, way: Int, thousandths: Int) ->
 // When each square has caught, and how far its flames have got toward each neighbor.
 data Blaze { lit: List<Int?>, flames: List<Int> }
 
-fn Blaze.burn_minute(edit self, land: Terrain, winds: [Wind], patches: [Patch], minute: Int) {
+// Returns whether the fire was still spreading.
+fn Blaze.burn_minute(
+  edit self,
+  land: Terrain,
+  winds: [Wind],
+  patches: [Patch],
+  minute: Int,
+) -> Bool {
   wind: Wind? = winds.last_where(wind => wind.at <= minute)
+  var is_spreading = false
   for from in 0..squares {
     if not (@lit[from] is some(at) and at <= minute) { continue }
     for way, (dx, dy) in headings {
-      to = beside(from, dx, dy) else continue
+      to = beside(land, from, dx, dy) else continue
       if @lit[to] is not none or patches[to] is :cleared(_) { continue }
+      if calm_speed(land.covers[to]) == 0 { continue }
+      is_spreading = true
       @flames[from * 8 + way] += minute_in(wind, way)
       if has_crossed(land, from, to, way, @flames[from * 8 + way]) { @lit[to] = minute + 1 }
     }
   }
+
+  is_spreading
 }
 
-fn walking_minutes(land: Terrain, from: Int, to: Int) -> Int? {
-  flat = match land.covers[to] {
-    :water => return none
-    :grass => 3
-    :timber => 4
-    :brush => 5
-    :home | :bare | :safety_zone => 2
+// Each square that a crew can step to, and the minutes that it takes.
+fn steps_from(land: Terrain, from: Int) -> List<(Int, Int)> {
+  var steps = List<(Int, Int)>()
+  for (dx, dy) in [(0, -1), (1, 0), (0, 1), (-1, 0)] {
+    to = beside(land, from, dx, dy) else continue
+    flat = match land.covers[to] {
+      :water => continue
+      :grass => 3
+      :timber => 4
+      :brush => 5
+      :home | :bare | :safety_zone => 2
+    }
+
+    steps.push((to, flat + max(0, land.heights[to] - land.heights[from]) / 10))
   }
 
-  flat + max(0, land.heights[to] - land.heights[from]) / 10
+  steps
 }
 
-// Whether a crew that sets out from each square, in each minute of the shift and the one after it,
-// could reach safety with the margin if nothing more were cleared.
-fn ways_out(
-  scenario: Scenario,
-  winds: [Wind],
-  patches: [Patch],
-  blaze: Blaze,
-  now: Int,
+// What a crew expects. `can_leave` says, for each minute of the shift and the one after it, whether
+// a crew that sets out from each square could reach safety with the margin.
+data Prospect {
+  land: Terrain,
+  margin: Int,
   start: Int,
-) -> List<List<Bool>> {
+  fire: List<Int?>,
+  can_leave: List<List<Bool>>,
+}
+
+// `lit` is when each square catches.
+fn Prospect.new(scenario: Scenario, start: Int, lit: [Int?]) -> Prospect {
   (land, end) = (scenario.terrain, start + shift_minutes)
-  var future = copy blaze
-  for minute in now..end + scenario.margin { future.burn_minute(land, winds, patches, minute) }
+  var prospect = Prospect {
+    land,
+    margin: scenario.margin,
+    start,
+    fire: lit.map(time => if time is some(at) and at > start - 120 { time } else { none }),
+    can_leave: List.filled(shift_minutes + 2, List.filled(squares, false)),
+  }
 
-  var can_leave = List.filled(shift_minutes + 2, List.filled(squares, false))
-  for minute in reverse now..=end {
+  steps = List.filled_by(squares, from => steps_from(land, from))
+  for minute in reverse start..=end {
     for from in 0..squares {
-      var is_possible = land.covers[from] is :safety_zone
-      for (dx, dy) in [(0, -1), (1, 0), (0, 1), (-1, 0)] {
-        to = beside(from, dx, dy) else continue
-        off = minute + (walking_minutes(land, from, to) else continue)
-        is_threatened =
-          future.lit[from] is some(at) and at > start - 120 and at < off + scenario.margin
-        if off <= end and not is_threatened and can_leave[off - start][to] { is_possible = true }
-      }
-
-      can_leave[minute - start][from] = is_possible
+      is_possible = land.covers[from] is :safety_zone
+        or steps[from].any(((to, minutes)) => prospect.is_safe_step(from, to, minute + minutes))
+      prospect.can_leave[minute - start][from] = is_possible
     }
   }
 
-  can_leave
+  prospect
 }
 
-// The square where a crew stands all through this minute. It also checks each of the crew's steps.
-fn standing(land: Terrain, log: CrewLog, minute: Int) -> Int? {
-  path = log.track + log.ending.walk_back
-  expect land.covers[path[path.size - 1].square] is :safety_zone
-  for i in 1..path.size {
-    (from, to) = (path[i - 1], path[i])
-    var leaves = to.at
-    if i != log.track.size {
-      expect [(0, -1), (1, 0), (0, 1), (-1, 0)].any(
-        ((dx, dy)) => beside(from.square, dx, dy) == to.square
-      )
-      leaves -= walking_minutes(land, from.square, to.square) else panic("a crew walked on water")
-    }
+fn Prospect.has_way_out(self, square: Int, minute: Int) -> Bool {
+  minute <= @start + shift_minutes and @can_leave[minute - @start][square]
+}
 
-    expect from.at <= leaves
-    if from.at <= minute < leaves { return from.square }
+fn Prospect.is_safe_step(self, from: Int, to: Int, arrival: Int) -> Bool {
+  is_threatened = @fire[from] is some(at) and at < arrival + @margin
+  not is_threatened and @has_way_out(to, arrival)
+}
+
+// The first minute in which safe steps could bring a crew to one of these squares.
+fn Prospect.soonest(self, here: Step, goals: [Int]) -> Int? {
+  var could_be = Set<(Int, Int)>.of([(here.square, here.at)])
+  for minute in here.at..=@start + shift_minutes {
+    for from in 0..squares {
+      if not could_be.has((from, minute)) { continue }
+      if goals.has(from) { return minute }
+      for (to, minutes) in steps_from(@land, from) {
+        if @is_safe_step(from, to, minute + minutes) { could_be.add((to, minute + minutes)) }
+      }
+    }
   }
 
   none
 }
 
+// Checks that the program's walk is one of the quickest safe ones, and returns where it ends.
+fn Prospect.follow(self, here: Step, walk: [Step], goals: [Int]) -> Step {
+  var last = here
+  for step in walk {
+    expect steps_from(@land, last.square).has((step.square, step.at - last.at))
+    expect @is_safe_step(last.square, step.square, step.at)
+    last = step
+  }
+
+  expect goals.has(last.square) and last.at == @soonest(here, goals)
+  last
+}
+
+// The squares that a straight line passes over, found by when it crosses each border between them.
+// At a corner, it goes east or west first.
+fn line_squares(land: Terrain, line: [Point]) -> List<Int> {
+  var found: List<Int> = [line[0].y * land.width + line[0].x]
+  for i in 1..line.size {
+    (dx, dy) = (line[i].x - line[i - 1].x, line[i].y - line[i - 1].y)
+    across = List.filled_by(dx.abs(), n => ((2 * n + 1) * dy.abs(), dx.sign()))
+    down = List.filled_by(dy.abs(), n => ((2 * n + 1) * dx.abs(), dy.sign() * land.width))
+    for (_, move) in (across + down).sorted_by(((when, _)) => when) {
+      found.push(found[found.size - 1] + move)
+    }
+  }
+
+  found
+}
+
+table work_needed(cover: Cover) -> Int? {
+  :grass  => 60_000
+  :brush  => 120_000
+  :timber => 180_000
+  else    => none
+}
+
+// A crew in the model. It's on `square` from the minute `since`, after `steps` of its track.
+data Hand {
+  square: Int,
+  tiredness: Int = 0,
+  order: Order = :rest,
+  to_do: List<Int> = [],
+  since: Int = 0,
+  steps: Int = 0,
+  cleared: Int = 0,
+  outcome: Outcome? = none,
+}
+
+fn Hand.is_standing(self, minute: Int) -> Bool { @outcome is none and @since <= minute }
+
+data World { scenario: Scenario, winds: List<Wind>, patches: List<Patch>, blaze: Blaze, start: Int }
+
+// If nothing more were cleared, and the fire burned until it had nowhere left to go.
+fn World.forecast(self, now: Int) -> Prospect {
+  var future = copy @blaze, minute = now
+  while future.burn_minute(@scenario.terrain, @winds, @patches, minute) { minute += 1 }
+  Prospect(@scenario, @start, future.lit)
+}
+
+// If the fire had stood still since this minute.
+fn World.halted(self, minute: Int) -> Prospect {
+  Prospect(@scenario, @start, @blaze.lit.map(time => if time is some(at) and at <= minute {
+    time
+  } else {
+    none
+  }))
+}
+
+fn World.can_clear(self, square: Int) -> Bool {
+  work_needed(@scenario.terrain.covers[square]) is not none
+    and @patches[square] is :intact(_)
+    and @blaze.lit[square] is none
+}
+
+// Has a crew stay, walk on or stop, and expects its log to say the same.
+fn Hand.decide(edit self, world: World, prospect: Prospect, log: CrewLog, minute: Int) {
+  (land, here) = (world.scenario.terrain, Step { square: @square, at: minute })
+  if @order is :clear(_) { @to_do.retain(square => world.can_clear(square)) }
+  goal = @to_do.first()
+  if goal == @square and prospect.has_way_out(@square, minute + 1) { return }
+  if goal is some(next) and next != @square and prospect.soonest(here, [next]) is some(arrival) {
+    walk = log.track[@steps..].filter(step => step.at <= arrival)
+    @square = prospect.follow(here, walk, [next]).square
+    @since = arrival
+    @steps += walk.size
+    return
+  }
+
+  back = log.ending.walk_back
+  expect log.track.size == @steps and back[0] == here
+  zones =
+    List.filled_by(squares, square => square).filter(square => land.covers[square] is :safety_zone)
+  camp = prospect.follow(here, back[1..], zones)
+
+  leads =
+    List.filled_by(back.size - 1, i => prospect.fire[back[i].square].map(at => at - back[i + 1].at))
+  lead = leads.filter_map(each => each).min()
+  expect log.ending.lead == lead
+
+  @outcome = match goal {
+    none => if @order is :rest { :rested } else { :finished }
+    some(next) if next == @square => {
+      could_have_stayed = world.halted(world.start).has_way_out(@square, minute + 1)
+      if lead == prospect.margin or could_have_stayed { :withdrew } else { :out_of_time }
+    }
+    some(next) if world.halted(minute).soonest(here, [next]) is none => :out_of_reach
+    some(_) => if @steps == 1 { :held_back } else { :withdrew }
+  }
+
+  @square = camp.square
+}
+
+fn is_within_a_kilometer(land: Terrain, a: Int, b: Int) -> Bool {
+  (a % land.width - b % land.width).pow(2) + (a / land.width - b / land.width).pow(2) <= 100
+}
+
+// Returns whether any square was cleared.
+fn World.work_minute(edit self, edit hands: List<Hand>, minute: Int) -> Bool {
+  land = @scenario.terrain
+  lookouts = hands.filter(hand => hand.order is :lookout(_) and hand.is_standing(minute))
+  var has_cleared = false
+  for i in 0..hands.size {
+    edit hand = hands[i]
+    if hand.order is not :clear(_) or not hand.is_standing(minute) { continue }
+    :intact(done) = @patches[hand.square] else continue
+    is_watched = lookouts.any(lookout => is_within_a_kilometer(land, lookout.square, hand.square))
+    pace = @scenario.sectors[0].crews[i].pace
+    work = done + pace * (5 - hand.tiredness) * if is_watched { 2 } else { 1 }
+    needed = work_needed(land.covers[hand.square]) else panic("a crew is clearing what it can't")
+    @patches[hand.square] = if work >= needed { :cleared(minute + 1) } else { :intact(work) }
+    if work >= needed {
+      hand.cleared += 1
+      has_cleared = true
+    }
+  }
+
+  has_cleared
+}
+
+fn World.play_shift(edit self, edit hands: List<Hand>, orders: [Order], logs: [CrewLog]) {
+  (land, start, end) = (@scenario.terrain, @start, @start + shift_minutes)
+  for i, order in orders {
+    to_do: List<Int> = match order {
+      :clear(strip) => line_squares(land, strip.line)
+      :lookout(lookout) => line_squares(land, [lookout.post])
+      :rest => []
+    }
+
+    Hand { square, tiredness, .. } = hands[i]
+    expect logs[i].order == order and logs[i].track[0] == Step { square, at: start }
+    hands[i] = Hand { square, tiredness, order, to_do, since: start, steps: 1 }
+  }
+
+  var prospect = @forecast(start)
+  for minute in start..=end {
+    for i, log in logs {
+      if hands[i].is_standing(minute) { hands[i].decide(self, prospect, log, minute) }
+    }
+
+    if minute == end { break }
+    has_cleared = @work_minute(edit hands, minute)
+    _ = @blaze.burn_minute(land, @winds, @patches, minute)
+    if has_cleared { prospect = @forecast(minute + 1) }
+  }
+
+  for square, lit in @blaze.lit {
+    if lit is some(at) { @patches[square] = :burned(at) }
+  }
+
+  for i, log in logs {
+    edit hand = hands[i]
+    if hand.order is :rest { hand.tiredness = 0 }
+    if hand.order is :clear(_) and hand.steps > 1 { hand.tiredness = min(hand.tiredness + 1, 3) }
+    expect (some(log.ending.outcome), log.squares_cleared, log.fatigue)
+      == (hand.outcome, hand.cleared, hand.tiredness)
+  }
+
+  @start = end
+}
+
 data Game { scenario: Scenario, winds: List<Wind>, shifts: List<List<Order>> }
 
-fn any_point(edit rng: random.Rng) -> Point { Point { x: rng.below(6), y: rng.below(5) } }
+fn any_point(edit rng: random.Rng, width: Int) -> Point {
+  Point { x: rng.below(width), y: rng.below(squares / width) }
+}
 
 fn any_game(seed: u32) -> Game {
   var rng = random.new(seed)
@@ -151,7 +357,10 @@ fn any_game(seed: u32) -> Game {
   covers[29] = :safety_zone
   covers[0] = :grass
   heights = List.filled_by(squares, _ => Height(rng.below(25)))
-  start = Point { x: 5, y: 4 }
+
+  // A long map has squares that are out of a lookout's sight.
+  width = if rng.below(4) == 0 { 15 } else { 6 }
+  start = Point { x: width - 1, y: squares / width - 1 }
   crews = List.filled_by(3, i => Crew { name: "{i}", pace: 50 + rng.below(900), start })
   scenario = Scenario {
     terrain: Terrain { width, covers, heights },
@@ -169,83 +378,37 @@ fn any_game(seed: u32) -> Game {
   shifts = List.filled_by(shift_count, _ => {
     List.filled_by(3, _ => match rng.below(6) {
       0 => Order.rest
-      1 | 2 => Order.lookout(Lookout { post: any_point(edit rng) })
-      else => Order.clear(Strip { line: [any_point(edit rng), any_point(edit rng)] })
+      1 | 2 => Order.lookout(Lookout { post: any_point(edit rng, width) })
+      else => Order.clear(Strip {
+        line: List.filled_by(1 + rng.below(3), _ => any_point(edit rng, width)),
+      })
     })
   })
 
   Game { scenario, winds, shifts }
 }
 
-// Plays a game, and follows each shift's logs in the model. Returns how each crew's shifts ended.
+// Plays a game in both the program and the model. Returns how each crew's shifts ended.
 fn replay(game: Game) -> List<Outcome> {
   Game { scenario, winds, shifts } = game
-  land = scenario.terrain
-  var situation = Situation.first(scenario), outcomes = List<Outcome>(), tiredness = [0, 0, 0]
-  var patches = List.filled(squares, Patch.intact(0)), camps = [29, 29, 29]
   var blaze = Blaze { lit: List.filled(squares, none), flames: List.filled(squares * 8, 0) }
   blaze.lit[0] = 0
+  var world = World {
+    scenario,
+    winds,
+    patches: List.filled(squares, Patch.intact(0)),
+    blaze,
+    start: 0,
+  }
+
+  var hands = List.filled(3, Hand { square: 29 })
+  var situation = Situation.first(scenario), outcomes = List<Outcome>()
   for index, given in shifts {
     by_crew = Map<Text, Order>.of_pairs(List.filled_by(3, i => ("{i}", given[i])))
     after = simulation.run_shift(scenario, winds, situation, index + 1, by_crew)
-    start = index * shift_minutes
-    var can_leave = ways_out(scenario, winds, patches, blaze, start, start)
-    for minute in start..start + shift_minutes {
-      places = after.logs.map(log => standing(land, log, minute))
-
-      // The map is small enough for a lookout to see all of it.
-      is_watched = any i in 0..3 { given[i] is :lookout(_) and places[i] is not none }
-      var has_cleared = false
-      for i, log in after.logs {
-        // A crew stays only while it could still leave a minute later.
-        if places[i] is some(square) { expect can_leave[minute + 1 - start][square] }
-
-        // And it doesn't leave work unfinished while it could.
-        stop = log.ending.walk_back[0]
-        if stop.at == minute and log.ending.outcome is :withdrew | :out_of_time {
-          is_unfinished = given[i] is :lookout(_) or patches[stop.square] is :intact(_)
-          if is_unfinished { expect not can_leave[minute + 1 - start][stop.square] }
-        }
-      }
-
-      for i, place in places {
-        square = place else continue
-        if given[i] is not :clear(_) { continue }
-        :intact(done) = patches[square] else continue
-        work = done
-          + scenario.sectors[0].crews[i].pace * (5 - tiredness[i]) * if is_watched { 2 } else { 1 }
-        needed = 60_000 * match land.covers[square] {
-          :grass => 1
-          :brush => 2
-          :timber => 3
-          else => panic("a crew is clearing what it can't")
-        }
-
-        patches[square] = if work >= needed { :cleared(minute + 1) } else { :intact(work) }
-        has_cleared = has_cleared or work >= needed
-      }
-
-      blaze.burn_minute(land, winds, patches, minute)
-      if has_cleared {
-        can_leave = ways_out(scenario, winds, patches, blaze, minute + 1, start)
-      }
-    }
-
-    for square, lit in blaze.lit {
-      if lit is some(at) { patches[square] = :burned(at) }
-    }
-
-    expect after.situation.ground.patches == patches
-    for i, log in after.logs {
-      expect log.track[0] == Step { square: camps[i], at: start }
-      back = log.ending.walk_back[log.ending.walk_back.size - 1]
-      expect back.at <= start + shift_minutes
-      camps[i] = back.square
-      if given[i] is :rest { tiredness[i] = 0 }
-      if given[i] is :clear(_) and log.track.size > 1 { tiredness[i] = min(tiredness[i] + 1, 3) }
-      outcomes.push(log.ending.outcome)
-    }
-
+    world.play_shift(edit hands, given, after.logs)
+    expect after.situation.ground.patches == world.patches
+    outcomes.append(after.logs.map(log => log.ending.outcome))
     situation = after.situation
   }
 
@@ -256,6 +419,6 @@ test "an exercise agrees with the model" (seed: u32) { _ = replay(any_game(seed)
 
 test "the model's games end crews' shifts in every way" {
   var outcomes = List<Outcome>()
-  for seed in 0..40 { outcomes.append(replay(any_game(u32(seed)))) }
-  for outcome in Outcome.all { expect outcomes.count(each => each == outcome) >= 10 }
+  for seed in 0..400 { outcomes.append(replay(any_game(u32(seed)))) }
+  for outcome in Outcome.all { expect outcomes.count(each => each == outcome) >= 100 }
 }
