@@ -99,6 +99,9 @@ Proved, for every input:
 - The time by which a crew has to leave a square is exact. Until then some walk to safety beats the
   expected fire by the margin, and afterward none does. How long a step takes, and that crews act on
   this time, are only tested.
+- The fire is expected on each square in the earliest minute that any way from burned ground gets it
+  there, with each minute's own wind, and never if there's no way. How much a wind, a slope or a
+  cover speeds it up is only tested.
 - A square is cleared only once it has had the work that it needs. The fire is never expected on a
   cleared square, and passes to every neighbor that still has its fuel, however much work was done
   there. How much work a crew does and a square needs are only tested.
@@ -114,6 +117,6 @@ Proved, for every input:
 Checked on every shift, which isn't saved if it fails: each crew kept the margin all through the
 shift against the fire as it turned out, and the saved ground keeps all that had burned.
 
-Only tested: the minute when the fire arrives, crews' walks and work, which are all compared with a
+Only tested: the fire's speeds, crews' walks and work, which are all compared with a
 plain minute-by-minute model on generated exercises; the reports and the picture; that a closed
 shift runs despite crashes and disk faults; and the largest exercise, on the built program.

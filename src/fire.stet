@@ -1,8 +1,10 @@
 // When the fire reaches each square.
+part fire_rule
+
 import json { Json }
 import ./frontier { Frontier }
 import ./ground { Ground, Minute }
-import ./terrain { Compass, Cover, Terrain, invalid, square_meters }
+import ./terrain { Compass, Cover, Terrain, invalid, neighbors_are_mutual, square_meters }
 
 const max_winds = 500
 
@@ -13,13 +15,17 @@ pub data Wind is Json { at: Minute, from: Compass, speed: WindSpeed }
 
 // Fails with a 400 unless these can be all of an exercise's winds.
 pub fn validate_winds(winds: [Wind]) {
+  claim succeeds == (winds.size <= max_winds and are_in_order(winds))
+
   if winds.size > max_winds {
     fail invalid("winds", "can change at most {max_winds} times")
   }
 
-  for i in 1..winds.size {
-    if winds[i].at <= winds[i - 1].at { fail invalid("winds", "must each start after the last") }
-  }
+  if not are_in_order(winds) { fail invalid("winds", "must each start after the last") }
+}
+
+fn are_in_order(winds: [Wind]) -> Bool {
+  every i in 1..winds.size { winds[i - 1].at < winds[i].at }
 }
 
 // The part of a wind that's behind a fire, in percent, by how many eighths of a turn the fire's
@@ -31,6 +37,9 @@ const calm_push = 1_000
 
 // A tailwind of 10 km/h doubles the fire's progress, and a headwind of 20 km/h halves it.
 fn push_of(wind: Wind, heading: Compass) -> Int {
+  claim never panics
+  claim 1 <= result <= 11_000
+
   tailwind = wind.speed * tailwind_percent[(Int(heading) - Int(wind.from)).floor_mod(8)]
   if tailwind >= 0 { calm_push + tailwind } else { calm_push * 2_000 / (2_000 - tailwind) }
 }
@@ -38,7 +47,9 @@ fn push_of(wind: Wind, heading: Compass) -> Int {
 // The progress that the fire has to make to cross into a square that's `rise` meters higher. A 25%
 // climb halves it, and a 50% descent doubles it.
 fn resistance(cover: Cover, rise: Int, heading: Compass) -> Int {
-  require cover.is_fuel()
+  require cover.is_fuel(), -9_000 <= rise <= 9_000
+  claim never panics
+  claim result >= 1
 
   run = if heading.is_diagonal() { 141 } else { square_meters }
   (gain, loss) = if rise >= 0 { (run + 4 * rise, run) } else { (run, run - 2 * rise) }
@@ -51,9 +62,16 @@ data Spell { start: Int, push: Int, progress: Int }
 // The winds as a fire on one heading feels them. The running total means that a crossing costs the
 // same to work out however many times the wind changes on the way.
 fn spells_of(winds: [Wind], heading: Compass) -> List<Spell> {
+  proved require are_in_order(winds)
+  claim are_spells_of(winds, heading, result)
+
   var spell = Spell { start: 0, push: calm_push, progress: 0 }
   var spells: List<Spell> = [spell]
-  for wind in winds {
+  for done, wind in winds {
+    invariant spells.size == done + 1 and spell == spells[done]
+    invariant every i in 0..spells.size { is_spell(winds, heading, i, spells[i]) }
+
+    proof progress_in_spell(winds, heading, done, wind.at)
     spell = Spell {
       start: wind.at,
       push: push_of(wind, heading),
@@ -70,24 +88,38 @@ fn Spell.progress_by(self, minute: Int) -> Int { @progress + @push * (minute - @
 
 // The minute when a fire that sets out at `start` has overcome a resistance. It keeps its progress
 // when the wind changes. So a fire that sets out later never arrives earlier, which the search in
-// `arrivals` relies on.
-fn crossed_at(spells: [Spell], start: Int, needed: Int) -> Int {
-  first = spells[spells.partition_point(spell => spell.start <= start) - 1]
-  goal = first.progress_by(start) + needed
-  last = spells[spells.partition_point(spell => spell.progress < goal) - 1]
-  last.start + (goal - last.progress).ceil_div(last.push)
+// `arrivals` relies on. Only the proof reads `winds` and `heading`.
+fn crossed_at(winds: [Wind], heading: Compass, spells: [Spell], start: Int, needed: Int) -> Int {
+  proved require are_in_order(winds), are_spells_of(winds, heading, spells), start >= 0, needed >= 1
+  claim result > start
+  claim progress(winds, heading, result - 1) < progress(winds, heading, start) + needed
+  claim progress(winds, heading, result) >= progress(winds, heading, start) + needed
+
+  first = spells.partition_point(spell => spell.start <= start) - 1
+  proof progress_in_spell(winds, heading, first, start)
+  goal = spells[first].progress_by(start) + needed
+  prove goal == progress(winds, heading, start) + needed
+  last = spells.partition_point(spell => spell.progress < goal) - 1
+  Spell { start: since, push, progress: so_far } = spells[last]
+  arrival = since + (goal - so_far).ceil_div(push)
+  prove if last < winds.size { arrival <= winds[last].at } by {
+    progress_in_spell(winds, heading, last, winds[last].at)
+  }
+
+  proof progress_in_spell(winds, heading, last, arrival - 1)
+  proof progress_in_spell(winds, heading, last, arrival)
+  proof progress_grows(winds, heading, arrival, start)
+  arrival
 }
 
 // For each square, the minute when it burned, or else the earliest at which the fire will reach it
 // if nothing more is cleared. It's none for a square that the fire will never reach.
 pub fn arrivals(terrain: Terrain, winds: [Wind], ground: Ground) -> List<Int?> {
-  require ground.patches.size == terrain.square_count()
-  claim keeps_ground(terrain, ground, result)
-
-  // Nothing else stops it, however much work has been done there.
-  claim every square in 0..result.size { has_spread(terrain, ground, result, square) }
+  require ground.patches.size == terrain.square_count(), are_in_order(winds)
+  claim is_forecast(terrain, winds, ground, result)
 
   spells = Compass.all.map(heading => spells_of(winds, heading))
+  prove every heading: Compass { are_spells_of(winds, heading, spells[Int(heading)]) }
   var times = List<Int?>(), frontier = Frontier(ground.patches.size)
   for square, patch in ground.patches {
     invariant times.size == square and frontier.is_waiting.size == ground.patches.size
@@ -109,19 +141,25 @@ pub fn arrivals(terrain: Terrain, winds: [Wind], ground: Ground) -> List<Int?> {
 
   loop {
     invariant keeps_ground(terrain, ground, times) and frontier.is_waiting.size == times.size
+    invariant every each in 0..times.size { has_a_cause(terrain, winds, ground, times, each) }
     invariant every each in 0..times.size {
-      frontier.is_waiting[each] or has_spread(terrain, ground, times, each)
+      frontier.is_waiting[each] or has_spread(terrain, winds, ground, times, each)
     }
 
     square = frontier.next() else break
     start = times[square] else panic("a square is only visited once the fire has reached it")
     for done, heading in Compass.all {
+      invariant keeps_ground(terrain, ground, times) and frontier.is_waiting.size == times.size
+      invariant times[square] == start
+      invariant every each in 0..times.size { has_a_cause(terrain, winds, ground, times, each) }
       invariant every each in 0..times.size {
-        each == square or frontier.is_waiting[each] or has_spread(terrain, ground, times, each)
+        each == square
+          or frontier.is_waiting[each]
+          or has_spread(terrain, winds, ground, times, each)
       }
 
       invariant every i in 0..done {
-        has_spread_toward(terrain, ground, times, square, Compass.all[i])
+        has_spread_toward(terrain, winds, ground, times, square, Compass.all[i])
       }
 
       next = terrain.neighbor(square, heading) else continue
@@ -129,9 +167,15 @@ pub fn arrivals(terrain: Terrain, winds: [Wind], ground: Ground) -> List<Int?> {
       if times[next] is some(known) and known <= start { continue }
 
       rise = terrain.heights[next] - terrain.heights[square]
-      arrival =
-        crossed_at(spells[Int(heading)], start, resistance(terrain.covers[next], rise, heading))
+      arrival = crossed_at(
+        winds,
+        heading,
+        spells[Int(heading)],
+        start,
+        resistance(terrain.covers[next], rise, heading),
+      )
       if times[next] is some(known) and known <= arrival { continue }
+      proof neighbors_are_mutual(terrain, square, heading)
       times[next] = arrival
       frontier.add(next, arrival)
     }
@@ -142,35 +186,4 @@ pub fn arrivals(terrain: Terrain, winds: [Wind], ground: Ground) -> List<Int?> {
 
 fn can_catch(terrain: Terrain, ground: Ground, square: Size) -> Bool {
   terrain.covers[square].is_fuel() and ground.patches[square] is :intact(_)
-}
-
-// Burned ground keeps its time, and the fire never comes to a cleared square or one with no fuel.
-spec fn keeps_ground(terrain: Terrain, ground: Ground, times: [Int?]) -> Bool {
-  times.size == ground.patches.size
-    and times.size == terrain.covers.size
-    and every square in 0..times.size {
-      match ground.patches[square] {
-        :burned(at) => times[square] == at
-        :cleared(_) => times[square] is none
-        :intact(_) => terrain.covers[square].spread > 0 or times[square] is none
-      }
-    }
-}
-
-// If the fire reaches this square, it also reaches each neighbor whose fuel is still there.
-spec fn has_spread(terrain: Terrain, ground: Ground, times: [Int?], square: Int) -> Bool {
-  every heading: Compass { has_spread_toward(terrain, ground, times, square, heading) }
-}
-
-spec fn has_spread_toward(
-  terrain: Terrain,
-  ground: Ground,
-  times: [Int?],
-  square: Int,
-  heading: Compass,
-) -> Bool {
-  if not (0 <= square < terrain.covers.size and times.get(square) is some(some(_))) { return true }
-  next = terrain.neighbor(square, heading) else return true
-  has_fuel = terrain.covers[next].spread > 0 and ground.patches.get(next) is some(:intact(_))
-  not has_fuel or times.get(next) is some(some(_))
 }
