@@ -3,7 +3,7 @@
 // A walk to safety goes north, east, south and west, and reaches a safety zone by the end of the
 // shift. It beats the fire by the margin if the crew is off each square at least that many minutes
 // before the fire gets there.
-part escape_rule
+part escape_rule, walk_rule
 
 import ./frontier { Frontier }
 import ./terrain { Compass, Terrain, neighbors_are_mutual }
@@ -49,6 +49,9 @@ pub fn Danger.lead(self, walk: [Step]) -> Int? {
 
 // Each 10 meters of climbing takes another minute. Nobody walks into or out of water.
 fn step_minutes(terrain: Terrain, from: Size, to: Size) -> Int? {
+  require from < terrain.covers.size, to < terrain.covers.size
+  claim never panics
+
   if terrain.covers[from] is :water or terrain.covers[to] is :water { return none }
   terrain.covers[to].walk + max(terrain.heights[to] - terrain.heights[from], 0) / 10
 }
@@ -56,6 +59,7 @@ fn step_minutes(terrain: Terrain, from: Size, to: Size) -> Int? {
 // `leave_by` has, for each square, the last minute in which a walk to safety from there beats the
 // fire by the margin. It's before the shift's start for a square with no such walk.
 pub type Escapes { pub readonly danger: Danger, pub readonly leave_by: List<Int> }
+  claim every minute in @leave_by { minute <= @danger.shift_end }
 
 // Searches outward from the safety zones, latest departure first.
 pub fn Escapes.new(terrain: Terrain, take danger: Danger) -> Escapes {
@@ -105,34 +109,103 @@ pub fn Escapes.new(terrain: Terrain, take danger: Danger) -> Escapes {
 // Whether a crew could be on this square in this minute, and still get away.
 pub fn Escapes.allows(self, square: Size, minute: Int) -> Bool { minute <= @leave_by[square] }
 
+// Where a walk is to end: on one square, or in any safety zone.
+pub type Goal = square(Size) | safety
+
+fn Goal.is_at(self, terrain: Terrain, square: Size) -> Bool {
+  match self {
+    :square(goal) => square == goal
+    :safety => terrain.covers[square] is :safety_zone
+  }
+}
+
+// For each square that a search has reached, when that was, and the square before it.
+type Reached = Map<Size, (Int, Size?)>
+
 // The quickest walk to a goal that leaves the crew a walk to safety after every step.
-pub fn Escapes.walk(self, terrain: Terrain, start: Step, is_goal: fn(Size) -> Bool) -> List<Step>? {
+pub fn Escapes.walk(self, terrain: Terrain, start: Step, goal: Goal) -> List<Step>? {
+  claim if result is some(walk) { is_walk_to(terrain, self, start, goal, walk) }
+  claim if result is none { has_no_walk_to(terrain, self, start, goal) }
+
   if not @allows(start.square, start.at) { return none }
 
-  // For each square that's been reached, when that was, and the square before it.
-  var reached = Map<Size, (Int, Size?)>(), frontier = Frontier(terrain.square_count())
+  var reached = Reached(), frontier = Frontier(terrain.square_count())
   reached[start.square] = (start.at, none)
   frontier.add(start.square, start.at)
-  while frontier.next() is some(from) {
-    if is_goal(from) { return trace_back(reached, from) }
+  loop {
+    invariant frontier.is_waiting.size == terrain.covers.size
+    invariant are_safe_arrivals(terrain, self, start, reached)
+    invariant every each in 0..terrain.covers.size {
+      frontier.is_waiting[each] or is_explored(terrain, self, goal, reached, each)
+    }
+
+    from = frontier.next() else break
+    if goal.is_at(terrain, from) { return @trace_back(terrain, start, reached, from) }
 
     (now, _) = reached.get(from) else panic("a square is only visited once it's been reached")
-    for side in sides {
+    for done, side in sides {
+      invariant frontier.is_waiting.size == terrain.covers.size
+      invariant are_safe_arrivals(terrain, self, start, reached)
+      invariant reached.get(from) is some((then, _)) and then == now
+      invariant every each in 0..terrain.covers.size {
+        each == from or frontier.is_waiting[each] or is_explored(terrain, self, goal, reached, each)
+      }
+
+      invariant every i in 0..done { is_explored_toward(terrain, self, reached, from, sides[i]) }
+
       to = terrain.neighbor(from, side) else continue
       at = now + (step_minutes(terrain, from, to) else continue)
+      prove step_from(terrain, from, side) is some((next, minutes))
+        and next == to
+        and now + minutes == at
+        and minutes > 0
       if at > @danger.vacate_by(from) or not @allows(to, at) { continue }
       if reached.get(to) is some((known, _)) and known <= at { continue }
+      prove is_safe_move(terrain, self, Step { square: from, at: now }, Step { square: to, at })
+
+      spec earlier = reached
       reached[to] = (at, from)
+      proof arriving_sooner_is_safe(terrain, self, start, goal, earlier, reached, from, to, at)
       frontier.add(to, at)
     }
+
+    prove every side: Compass { is_explored_toward(terrain, self, reached, from, side) } by {
+      prove side.is_diagonal() or sides[Int(side) / 2] == side
+      cases side
+    }
+
+    prove is_explored(terrain, self, goal, reached, from)
+  }
+
+  prove every steps: List<Compass> {
+    not is_way_to(terrain, self, goal, start.square, start.at, steps)
+  } by {
+    no_way_to_is_missed(terrain, self, goal, reached, start.square, start.at, steps)
   }
 
   none
 }
 
-fn trace_back(reached: Map<Size, (Int, Size?)>, goal: Size) -> List<Step> {
+fn Escapes.trace_back(
+  self,
+  terrain: Terrain,
+  start: Step,
+  reached: Reached,
+  goal: Size,
+) -> List<Step> {
+  proved require are_safe_arrivals(terrain, self, start, reached)
+  claim is_walk_to(terrain, self, start, :square(goal), result)
+
   var steps = List<Step>(), next: Size? = goal
   while next is some(square) {
+    invariant if steps.last() is some(step) {
+      reached.get(step.square) == some((step.at, next)) and steps[0].square == goal
+    } else {
+      next == goal
+    }
+
+    invariant every i in 1..steps.size { is_safe_move(terrain, self, steps[i], steps[i - 1]) }
+
     (at, previous) = reached.get(square) else panic("a walk only has squares that were reached")
     steps.push(Step { square, at })
     next = previous
@@ -143,5 +216,7 @@ fn trace_back(reached: Map<Size, (Int, Size?)>, goal: Size) -> List<Step> {
 
 // Returns none if it's too late to leave.
 pub fn Escapes.walk_to_safety(self, terrain: Terrain, start: Step) -> List<Step>? {
-  @walk(terrain, start, square => terrain.covers[square] is :safety_zone)
+  claim if result is some(walk) { is_walk_to(terrain, self, start, :safety, walk) }
+
+  @walk(terrain, start, :safety)
 }

@@ -18,7 +18,13 @@ spec fn step_from(terrain: Terrain, from: Int, heading: Compass) -> (Int, Int)? 
 }
 
 // Whether these steps, begun at `at`, are a walk to safety that beats the fire by the margin.
-spec fn is_way_out(terrain: Terrain, danger: Danger, from: Int, at: Int, steps: [Compass]) -> Bool {
+pub spec fn is_way_out(
+  terrain: Terrain,
+  danger: Danger,
+  from: Int,
+  at: Int,
+  steps: [Compass],
+) -> Bool {
   decreases steps.size
 
   heading =
@@ -110,7 +116,7 @@ spec fn is_passed_on(terrain: Terrain, danger: Danger, leave_by: [Int], to: Int)
   every side: Compass { is_passed_along(terrain, danger, leave_by, to, side) }
 }
 
-spec fn is_settled(terrain: Terrain, danger: Danger, leave_by: [Int]) -> Bool {
+pub spec fn is_settled(terrain: Terrain, danger: Danger, leave_by: [Int]) -> Bool {
   is_sound(terrain, danger, leave_by)
     and every square in 0..leave_by.size { is_passed_on(terrain, danger, leave_by, square) }
 }

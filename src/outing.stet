@@ -59,7 +59,7 @@ pub fn Outing.decide(edit self, scenario: Scenario, ground: Ground, escapes: Esc
   if target == here.square and escapes.allows(here.square, now + 1) { return }
   if target is some(goal)
       and goal != here.square
-      and escapes.walk(terrain, here, square => square == goal) is some(walk) {
+      and escapes.walk(terrain, here, :square(goal)) is some(walk) {
     return @track.extend(walk[1..])
   }
 
@@ -96,6 +96,6 @@ fn why_not_stayed(terrain: Terrain, danger: Danger, here: Step, lead: Int?) -> O
 // The advancing fire is to blame if the crew could have gone, had it stood still.
 fn why_not_reached(terrain: Terrain, escapes: Escapes, here: Step, goal: Size) -> Outcome {
   if_halted = Escapes(terrain, escapes.danger.halted(here.at))
-  if if_halted.walk(terrain, here, square => square == goal) is none { return :out_of_reach }
+  if if_halted.walk(terrain, here, :square(goal)) is none { return :out_of_reach }
   if terrain.covers[here.square] is :safety_zone { :held_back } else { :withdrew }
 }
