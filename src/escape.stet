@@ -30,6 +30,8 @@ fn Danger.vacate_by(self, square: Size) -> Int {
 
 // The same danger, if the fire were to stop where it is at `now`.
 pub fn Danger.halted(self, now: Int) -> Danger {
+  claim is_halted(self, now, result)
+
   arrivals = @arrivals.map(time => if time is some(at) and at <= now { time } else { none })
   Danger { ..self, arrivals }
 }

@@ -18,13 +18,7 @@ spec fn step_from(terrain: Terrain, from: Int, heading: Compass) -> (Int, Int)? 
 }
 
 // Whether these steps, begun at `at`, are a walk to safety that beats the fire by the margin.
-pub spec fn is_way_out(
-  terrain: Terrain,
-  danger: Danger,
-  from: Int,
-  at: Int,
-  steps: [Compass],
-) -> Bool {
+spec fn is_way_out(terrain: Terrain, danger: Danger, from: Int, at: Int, steps: [Compass]) -> Bool {
   decreases steps.size
 
   heading =
@@ -62,6 +56,43 @@ pub proof fn allowed_while_there_is_a_way_out(
   }
 
   no_way_out_is_missed(terrain, escapes.danger, escapes.leave_by, square, minute, steps)
+}
+
+pub spec fn has_no_way_out(terrain: Terrain, danger: Danger, square: Int, minute: Int) -> Bool {
+  every steps: List<Compass> { not is_way_out(terrain, danger, square, minute, steps) }
+}
+
+pub proof fn no_way_out_unless_allowed(
+  terrain: Terrain,
+  escapes: Escapes,
+  square: Size,
+  minute: Int,
+) {
+  require is_settled(terrain, escapes.danger, escapes.leave_by), square < terrain.covers.size
+  claim if minute > escapes.leave_by[square] {
+    has_no_way_out(terrain, escapes.danger, square, minute)
+  }
+
+  prove every steps: List<Compass> {
+    if is_way_out(terrain, escapes.danger, square, minute, steps) {
+      minute <= escapes.leave_by[square]
+    }
+  } by {
+    no_way_out_is_missed(terrain, escapes.danger, escapes.leave_by, square, minute, steps)
+  }
+}
+
+// Whether `halted` is this danger, if the fire were to stop where it is in that minute.
+pub spec fn is_halted(danger: Danger, minute: Int, halted: Danger) -> Bool {
+  halted == Danger { ..danger, arrivals: halted.arrivals }
+    and halted.arrivals.size == danger.arrivals.size
+    and every square, time in danger.arrivals {
+      if time is some(at) and at <= minute {
+        halted.arrivals[square] == time
+      } else {
+        halted.arrivals[square] is none
+      }
+    }
 }
 
 // ## What the search keeps true

@@ -1,5 +1,10 @@
 // One crew's shift: it walks to its work, stays while it safely can, and walks back.
-import ./escape { Danger, Escapes, Step }
+part outing_rule
+
+import ./escape {
+  Danger, Escapes, Step, has_no_walk_to, has_no_way_out, is_halted, is_settled, is_walk_to,
+  no_way_out_unless_allowed,
+}
 import ./ground { Ground }
 import ./orders { Order }
 import ./scenario { Scenario }
@@ -23,8 +28,14 @@ pub type Outing {
   pub readonly ending: Ending? = none,
   targets: List<Size>,  // the squares that it has yet to work on, last first
 }
+  claim @track.size >= 1
+
+  // Once a crew has set out, its track ends at the square that it's to work on.
+  claim if @ending is none and @track.size > 1 { @targets.last() == @track[@track.size - 1].square }
 
 pub fn Outing.new(scenario: Scenario, order: Order, start: Step) -> Outing {
+  claim result.order == order and result.track == [start] and result.ending is none
+
   targets: List<Size> = match order {
     :clear(strip) => strip.points().reversed().map(point => scenario.square_at(point))
     :lookout(lookout) => [scenario.square_at(lookout.post)]
@@ -46,11 +57,25 @@ pub fn Outing.workplace(self, now: Int) -> Size? {
 // Decides whether the crew works through this minute, walks on or stops. A walk needs no second
 // look on the way, since clearing ground never brings the fire anywhere sooner.
 pub fn Outing.decide(edit self, scenario: Scenario, ground: Ground, escapes: Escapes, now: Int) {
+  proved require is_settled(scenario.terrain, escapes.danger, escapes.leave_by)
+  claim @order == old @order
+  claim if (old self).workplace(now) is some(square) {
+    @has_skipped_only_what_is_done(old self, scenario.terrain, ground, escapes.danger, now)
+      and @has_chosen_rightly(old self, scenario.terrain, escapes, Step { square, at: now })
+  } else {
+    self == old self
+  }
+
   here = Step { square: @workplace(now) else return, at: now }
   terrain = scenario.terrain
   if @order is :clear(_) {
     while @targets.last() is some(square)
         and not needs_clearing(terrain, ground, escapes, square, now) {
+      invariant @targets.is_prefix_of(old @targets)
+      invariant every i in @targets.size..(old @targets).size {
+        not is_to_clear(terrain, ground, escapes.danger, (old @targets)[i], now)
+      }
+
       _ = @targets.pop()
     }
   }
@@ -65,6 +90,7 @@ pub fn Outing.decide(edit self, scenario: Scenario, ground: Ground, escapes: Esc
 
   walk_back = escapes.walk_to_safety(terrain, here) else panic("a crew is only where it's allowed")
   lead = escapes.danger.lead(walk_back)
+  proof no_way_out_unless_allowed(terrain, escapes, here.square, now + 1)
   outcome: Outcome = match target {
     none => if @order is :rest { :rested } else { :finished }
     some(goal) if goal == here.square => why_not_stayed(terrain, escapes.danger, here, lead)
@@ -81,6 +107,8 @@ fn needs_clearing(
   square: Size,
   now: Int,
 ) -> Bool {
+  claim result == is_to_clear(terrain, ground, escapes.danger, square, now)
+
   has_caught = escapes.danger.arrivals[square] is some(arrival) and arrival <= now
   terrain.covers[square].toughness > 0 and ground.patches[square] is :intact(_) and not has_caught
 }
@@ -88,13 +116,19 @@ fn needs_clearing(
 // The fire is to blame if the walk back has no more than the margin, or if the crew could have
 // stayed, had the fire not spread in this shift. That holds even if the shift is also ending.
 fn why_not_stayed(terrain: Terrain, danger: Danger, here: Step, lead: Int?) -> Outcome {
+  claim result is :withdrew or (result is :out_of_time and is_out_of_time(terrain, danger, here))
+
   if lead == danger.margin { return :withdrew }
   if_halted = Escapes(terrain, danger.halted(danger.shift_start))
-  if if_halted.allows(here.square, here.at + 1) { :withdrew } else { :out_of_time }
+  if if_halted.allows(here.square, here.at + 1) { return :withdrew }
+  proof no_way_out_unless_allowed(terrain, if_halted, here.square, here.at + 1)
+  :out_of_time
 }
 
 // The advancing fire is to blame if the crew could have gone, had it stood still.
 fn why_not_reached(terrain: Terrain, escapes: Escapes, here: Step, goal: Size) -> Outcome {
+  claim is_why_not_reached(terrain, escapes.danger, here, goal, result)
+
   if_halted = Escapes(terrain, escapes.danger.halted(here.at))
   if if_halted.walk(terrain, here, :square(goal)) is none { return :out_of_reach }
   if terrain.covers[here.square] is :safety_zone { :held_back } else { :withdrew }
