@@ -105,6 +105,8 @@ Proved, for every input:
 - A square is cleared only once it has had the work that it needs. The fire is never expected on a
   cleared square, and passes to every neighbor that still has its fuel, however much work was done
   there. How much work a crew does and a square needs are only tested.
+- The ground that a shift saves has burned wherever the fire had time to get to, in the minute that
+  it got there, and nowhere else. Only a square that was cleared before then is spared.
 - A shift never changes a square that had burned or been cleared, or when that happened.
 - Only a sector's cadet can give its orders, and only while the shift is open. Only the instructor
   can change an exercise or assign a sector, except that a cadet can step down, and the service

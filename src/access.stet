@@ -99,6 +99,13 @@ pub data Plan {
 
 // This is for the job that runs a shift, which has no viewer.
 pub fn State.plan_for(self, closed: ClosedShift) -> Plan? {
+  claim if succeeds { (result is not none) == @is_waiting_for(closed) }
+  claim if succeeds and result is some(plan) {
+    @scenarios.row(closed.exercise_id) == plan.scenario
+      and @exercises.row(closed.exercise_id)?.winds == plan.winds
+      and @situations.row(closed.exercise_id) == plan.situation
+  }
+
   id = closed.exercise_id
   exercise = try @exercise_running(closed)
   Plan {
@@ -107,6 +114,12 @@ pub fn State.plan_for(self, closed: ClosedShift) -> Plan? {
     situation: @situations.get(id) else panic("every exercise has a situation"),
     orders: @orders_in(id),
   }
+}
+
+spec fn State.is_waiting_for(self, closed: ClosedShift) -> Bool {
+  @exercises.row(closed.exercise_id) is some(exercise)
+    and exercise.phase is :running
+    and exercise.shifts_run + 1 == closed.shift
 }
 
 // Returns none unless that shift is still waiting to be run.

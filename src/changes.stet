@@ -125,6 +125,13 @@ fn State.close(edit self, edit tx: Tx, id: Str, exercise: Exercise) {
 
 // Saves what happened in a shift, and opens the next one.
 pub fn State.save_shift(edit self, closed: ClosedShift, aftermath: Aftermath) {
+  // What's proved of a shift's aftermath holds of the rows, since they're saved as they are.
+  claim if succeeds and (old self).is_waiting_for(closed) {
+    @situations.row(closed.exercise_id) == aftermath.situation
+      and @logs.row((closed.exercise_id, closed.shift)) == aftermath.logs
+      and @exercises.row(closed.exercise_id)?.shifts_run == closed.shift
+  }
+
   ClosedShift { exercise_id: id, shift } = closed
   exercise = @exercise_running(closed) else return
   scenario = @scenarios.get(id) else panic("every exercise has a scenario")

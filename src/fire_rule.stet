@@ -129,7 +129,7 @@ spec fn has_spread(
   }
 }
 
-spec fn has_spread_toward(
+pub spec fn has_spread_toward(
   terrain: Terrain,
   winds: [Wind],
   ground: Ground,
@@ -147,7 +147,7 @@ spec fn has_spread_toward(
 }
 
 // No sooner: a square only catches once the fire has crossed to it from a burning neighbor.
-spec fn has_a_cause(
+pub spec fn has_a_cause(
   terrain: Terrain,
   winds: [Wind],
   ground: Ground,
@@ -159,7 +159,7 @@ spec fn has_a_cause(
     or any side: Compass { is_lit_from(terrain, winds, times, square, at, side) }
 }
 
-spec fn is_lit_from(
+pub spec fn is_lit_from(
   terrain: Terrain,
   winds: [Wind],
   times: [Int?],
@@ -251,6 +251,61 @@ proof fn causes_lead_back(
   causes_lead_back(terrain, winds, ground, times, from, start)
 }
 
+// ## What crews' work does to a forecast
+
+// Work that finishes no square changes nothing.
+pub proof fn work_keeps_forecast(
+  terrain: Terrain,
+  winds: [Wind],
+  ground: Ground,
+  later: Ground,
+  times: [Int?],
+) {
+  require is_forecast(terrain, winds, ground, times), later.patches.size == ground.patches.size
+  claim if every square, patch in ground.patches {
+    later.patches[square] == patch or (patch is :intact(_) and later.patches[square] is :intact(_))
+  } {
+    is_forecast(terrain, winds, later, times)
+  }
+}
+
+// Whether the only changes are to intact squares, and none of them has burned.
+pub spec fn has_only_been_dug(ground: Ground, later: Ground) -> Bool {
+  later.patches.size == ground.patches.size and every square, patch in ground.patches {
+    later.patches[square] == patch
+      or (patch is :intact(_) and later.patches[square] is not :burned(_))
+  }
+}
+
+// Clearing ground never brings the fire anywhere sooner.
+pub proof fn clearing_only_delays(
+  terrain: Terrain,
+  winds: [Wind],
+  ground: Ground,
+  times: [Int?],
+  later: Ground,
+  later_times: [Int?],
+  square: Int,
+  at: Int,
+) {
+  require is_forecast(terrain, winds, ground, times),
+    is_forecast(terrain, winds, later, later_times)
+  require has_only_been_dug(ground, later),
+    later_times.get(square) is some(some(time)) and time == at
+  claim times[square] is some(sooner) and sooner <= at
+  decreases at
+
+  if later.patches[square] is :burned(_) { return }
+  prove has_a_cause(terrain, winds, later, later_times, square)
+  prove every side: Compass { Compass.all[Int(side)] == side }
+  side = cause_of(terrain, winds, later_times, square, at) else return
+  from = terrain.neighbor(square, side) else return
+  start = later_times[from] else return
+  clearing_only_delays(terrain, winds, ground, times, later, later_times, from, start)
+  neighbors_are_mutual(terrain, square, side)
+  prove has_spread_toward(terrain, winds, ground, times, from, side.opposite())
+}
+
 // ## The running totals
 
 // The first spell is the calm before any wind, and each wind has one after that.
@@ -280,6 +335,26 @@ proof fn progress_grows(winds: [Wind], heading: Compass, earlier: Int, later: In
   decreases later
 
   if earlier < later and later > 0 { progress_grows(winds, heading, earlier, later - 1) }
+}
+
+// A fire that sets out later, or has less time, gets no further.
+pub proof fn crossing_takes_time(
+  terrain: Terrain,
+  winds: [Wind],
+  from: Int,
+  heading: Compass,
+  start: Int,
+  minute: Int,
+  earlier_start: Int,
+  later_minute: Int,
+) {
+  about has_crossed(terrain, winds, from, heading, start, minute),
+    has_crossed(terrain, winds, from, heading, earlier_start, later_minute)
+  claim if has_crossed(terrain, winds, from, heading, start, minute)
+      and earlier_start <= start
+      and minute <= later_minute {
+    has_crossed(terrain, winds, from, heading, earlier_start, later_minute)
+  }
 }
 
 proof fn push_in_spell(winds: [Wind], heading: Compass, index: Int, minute: Int) {

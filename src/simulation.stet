@@ -1,11 +1,16 @@
 // Runs one shift, a minute at a time.
-import ./escape { Danger, Escapes, Step }
-import ./fire { Wind }
+part ground_rule
+
+import ./escape { Danger, Escapes, Step, is_settled }
+import ./fire {
+  Wind, clearing_only_delays, crossing_takes_time, has_a_cause, has_crossed, has_only_been_dug,
+  has_spread_toward, is_lit_from, is_forecast, work_keeps_forecast,
+}
 import ./ground { Ground }
 import ./orders { Order }
 import ./outing { Ending, Outing }
-import ./scenario { Pace, Scenario }
-import ./terrain { Terrain, square_meters }
+import ./scenario { Crew, Pace, Scenario }
+import ./terrain { Compass, Terrain, neighbors_are_mutual, square_meters }
 
 const lookout_meters = 1_000
 
@@ -37,12 +42,28 @@ pub data Aftermath { situation: Situation, logs: List<CrewLog> }
 
 // What crews face in a shift, if nothing more is cleared.
 pub fn outlook(scenario: Scenario, winds: [Wind], ground: Ground, shift: Int) -> Escapes {
+  claim is_outlook(scenario, winds, ground, shift, result)
+
   Escapes(scenario.terrain, Danger {
     arrivals: fire.arrivals(scenario.terrain, winds, ground),
     margin: scenario.margin,
     shift_start: scenario.end_of(shift - 1),
     shift_end: scenario.end_of(shift),
   })
+}
+
+spec fn is_outlook(
+  scenario: Scenario,
+  winds: [Wind],
+  ground: Ground,
+  shift: Int,
+  escapes: Escapes,
+) -> Bool {
+  is_forecast(scenario.terrain, winds, ground, escapes.danger.arrivals)
+    and escapes.danger.margin == scenario.margin
+    and escapes.danger.shift_start == (shift - 1) * scenario.shift_minutes
+    and escapes.danger.shift_end == shift * scenario.shift_minutes
+    and is_settled(scenario.terrain, escapes.danger, escapes.leave_by)
 }
 
 // A crew with no order rests.
@@ -54,6 +75,13 @@ pub fn run_shift(
   orders: Map<Text, Order>,
 ) -> Aftermath {
   claim result.situation.ground.follows(before.ground)
+  claim has_burned_until(
+    scenario.terrain,
+    winds,
+    before.ground,
+    result.situation.ground,
+    shift * scenario.shift_minutes,
+  )
 
   (terrain, crews) = (scenario.terrain, scenario.crews())
   (start, end) = (scenario.end_of(shift - 1), scenario.end_of(shift))
@@ -66,35 +94,96 @@ pub fn run_shift(
 
   // No crew is allowed to stay past `end`, so in that minute they all stop, and none works.
   for now in start..=end {
-    for edit outing in outings { outing.decide(scenario, ground, escapes, now) }
+    invariant is_outlook(scenario, winds, ground, shift, escapes)
+    invariant has_only_been_dug(before.ground, ground)
+    invariant is_cleared_ahead(terrain, winds, before.ground, ground, escapes.danger.arrivals)
 
-    posts =
-      outings.filter_map(each => if each.order is :lookout(_) { each.workplace(now) } else { none })
-    var is_outlook_stale = false
-    for i, outing in outings {
-      if outing.order is not :clear(_) { continue }
-      square = outing.workplace(now) else continue
-      is_watched = posts.any(post => is_in_sight(terrain, post, square))
-      work = work_in_a_minute(crews[i].pace, before.camps[i].fatigue, is_watched)
-      if ground.dig(square, work, work_in_grass * terrain.covers[square].toughness, now + 1) {
-        squares_cleared[i] += 1
-        is_outlook_stale = true
-      }
-    }
+    decide_all(edit outings, scenario, ground, escapes, now)
 
-    if is_outlook_stale { escapes = outlook(scenario, winds, ground, shift) }
+    spec earlier = ground
+    spec expected = escapes.danger.arrivals
+    finishers = work_a_minute(edit ground, terrain, crews, before.camps, outings, now)
+    for i in finishers { squares_cleared[i] += 1 }
+    if not finishers.is_empty() { escapes = outlook(scenario, winds, ground, shift) }
+    proof work_keeps_forecast(terrain, winds, earlier, ground, expected)
+    proof clearing_stays_ahead(
+      terrain, winds, before.ground, earlier, expected, ground, escapes.danger.arrivals, now,
+    )
   }
 
   // Crews only clear squares that the fire hasn't reached, so the last outlook also has its past.
-  for square, arrival in escapes.danger.arrivals {
-    if arrival is some(at) and at <= end { ground.burn(square, at) }
-  }
+  spec fought = ground
+  burn_until(edit ground, escapes.danger.arrivals, end)
+  proof forecast_comes_true(
+    terrain, winds, before.ground, fought, escapes.danger.arrivals, ground, end,
+  )
 
   logs = List.filled_by(crews.size, i => {
     log_of(outings[i], squares_cleared[i], before.camps[i].fatigue, escapes.danger)
   })
 
   Aftermath { situation: Situation { ground, camps: logs.map(log => log.camp()) }, logs }
+}
+
+fn decide_all(
+  edit outings: List<Outing>,
+  scenario: Scenario,
+  ground: Ground,
+  escapes: Escapes,
+  now: Int,
+) {
+  proved require is_settled(scenario.terrain, escapes.danger, escapes.leave_by)
+  claim every outing in outings { works_ahead_of_fire(outing, escapes.danger, now) }
+
+  for done, edit outing in outings {
+    invariant every i in 0..done { works_ahead_of_fire(outings[i], escapes.danger, now) }
+
+    outing.decide(scenario, ground, escapes, now)
+  }
+}
+
+// Returns the crews that finished a square in this minute.
+fn work_a_minute(
+  edit ground: Ground,
+  terrain: Terrain,
+  crews: [Crew],
+  camps: [Camp],
+  outings: [Outing],
+  now: Int,
+) -> List<Size> {
+  claim has_only_been_dug(old ground, ground)
+  claim every square in 0..ground.patches.size {
+    if is_newly_cleared(old ground, ground, square) {
+      not result.is_empty()
+        and ground.patches[square] is :cleared(at)
+        and at == now + 1
+        and any outing in outings { is_clearing(outing, square, now) }
+    }
+  }
+
+  posts =
+    outings.filter_map(each => if each.order is :lookout(_) { each.workplace(now) } else { none })
+  var finishers = List<Size>()
+  for i, outing in outings {
+    if outing.order is not :clear(_) { continue }
+    square = outing.workplace(now) else continue
+    is_watched = posts.any(post => is_in_sight(terrain, post, square))
+    work = work_in_a_minute(crews[i].pace, camps[i].fatigue, is_watched)
+    if ground.dig(square, work, work_in_grass * terrain.covers[square].toughness, now + 1) {
+      finishers.push(i)
+    }
+  }
+
+  finishers
+}
+
+fn burn_until(edit ground: Ground, arrivals: [Int?], end: Int) {
+  require arrivals.size == ground.patches.size
+  claim is_burned_as_forecast(old ground, arrivals, ground, end)
+
+  for square, arrival in arrivals {
+    if arrival is some(at) and at <= end { ground.burn(square, at) }
+  }
 }
 
 fn is_in_sight(terrain: Terrain, post: Size, square: Size) -> Bool {
