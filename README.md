@@ -97,8 +97,11 @@ A report's map adds `*` for ground that burned in that shift, `#` for ground tha
 
 Proved, for every input:
 - The time by which a crew has to leave a square is exact. Until then some walk to safety beats the
-  expected fire by the margin, and afterward none does. How long a step takes, and that crews act on
-  this time, are only tested.
+  expected fire by the margin, and afterward none does. How long a step takes is only tested.
+- Crews act on that time. Each one's walk back beats the fire by the margin, as it was expected with
+  the squares cleared until then. One that leaves its post or an unfinished square had no such walk
+  a minute later, and is logged as `withdrew` unless it would have had to leave then even if the fire
+  hadn't spread in that shift.
 - The fire is expected on each square in the earliest minute that any way from burned ground gets it
   there, with each minute's own wind, and never if there's no way. How much a wind, a slope or a
   cover speeds it up is only tested.

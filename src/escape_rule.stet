@@ -10,6 +10,10 @@ spec fn beats_fire(danger: Danger, square: Int, minute: Int) -> Bool {
   }
 }
 
+pub spec fn keeps_margin(danger: Danger, walk: [Step]) -> Bool {
+  every i in 1..walk.size { beats_fire(danger, walk[i - 1].square, walk[i].at) }
+}
+
 // The square that one step leads to, and the minutes that it takes.
 spec fn step_from(terrain: Terrain, from: Int, heading: Compass) -> (Int, Int)? {
   if not (0 <= from < terrain.covers.size) or heading.is_diagonal() { return none }

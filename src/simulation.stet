@@ -1,14 +1,14 @@
 // Runs one shift, a minute at a time.
-part ground_rule
+part crew_rule, ground_rule
 
-import ./escape { Danger, Escapes, Step, is_settled }
+import ./escape { Danger, Escapes, Step, is_settled, is_walk_to, keeps_margin }
 import ./fire {
   Wind, clearing_only_delays, crossing_takes_time, has_a_cause, has_crossed, has_only_been_dug,
   has_spread_toward, is_lit_from, is_forecast, work_keeps_forecast,
 }
 import ./ground { Ground }
 import ./orders { Order }
-import ./outing { Ending, Outing }
+import ./outing { Ending, Outing, is_to_clear, was_driven_off }
 import ./scenario { Crew, Pace, Scenario }
 import ./terrain { Compass, Terrain, neighbors_are_mutual, square_meters }
 
@@ -82,6 +82,13 @@ pub fn run_shift(
     result.situation.ground,
     shift * scenario.shift_minutes,
   )
+  claim result.logs.size == scenario.crews().size
+  claim every log in result.logs {
+    left_on_time(
+      scenario, winds, shift, before.ground, result.situation.ground, log.order, log.track,
+      log.ending,
+    )
+  }
 
   (terrain, crews) = (scenario.terrain, scenario.crews())
   (start, end) = (scenario.end_of(shift - 1), scenario.end_of(shift))
@@ -97,14 +104,23 @@ pub fn run_shift(
     invariant is_outlook(scenario, winds, ground, shift, escapes)
     invariant has_only_been_dug(before.ground, ground)
     invariant is_cleared_ahead(terrain, winds, before.ground, ground, escapes.danger.arrivals)
+    invariant outings.size == crews.size and is_cleared_by(before.ground, ground, now)
+    invariant all_left_on_time(scenario, winds, shift, before.ground, ground, outings, now)
 
+    spec undecided = outings
     decide_all(edit outings, scenario, ground, escapes, now)
+    proof deciding_is_on_time(
+      scenario, winds, shift, before.ground, ground, escapes, undecided, outings, now,
+    )
 
     spec earlier = ground
     spec expected = escapes.danger.arrivals
     finishers = work_a_minute(edit ground, terrain, crews, before.camps, outings, now)
     for i in finishers { squares_cleared[i] += 1 }
     if not finishers.is_empty() { escapes = outlook(scenario, winds, ground, shift) }
+    proof later_changes_nothing(
+      scenario, winds, shift, before.ground, earlier, ground, outings, now,
+    )
     proof work_keeps_forecast(terrain, winds, earlier, ground, expected)
     proof clearing_stays_ahead(
       terrain, winds, before.ground, earlier, expected, ground, escapes.danger.arrivals, now,
@@ -116,6 +132,16 @@ pub fn run_shift(
   burn_until(edit ground, escapes.danger.arrivals, end)
   proof forecast_comes_true(
     terrain, winds, before.ground, fought, escapes.danger.arrivals, ground, end,
+  )
+  proof later_changes_nothing(
+    scenario,
+    winds,
+    shift,
+    before.ground,
+    fought,
+    ground,
+    outings,
+    end + 1,
   )
 
   logs = List.filled_by(crews.size, i => {
@@ -134,9 +160,16 @@ fn decide_all(
 ) {
   proved require is_settled(scenario.terrain, escapes.danger, escapes.leave_by)
   claim every outing in outings { works_ahead_of_fire(outing, escapes.danger, now) }
+  claim outings.size == (old outings).size
+  claim every i in 0..outings.size {
+    has_decided(scenario.terrain, ground, escapes, (old outings)[i], outings[i], now)
+  }
 
   for done, edit outing in outings {
     invariant every i in 0..done { works_ahead_of_fire(outings[i], escapes.danger, now) }
+    invariant every i in 0..done {
+      has_decided(scenario.terrain, ground, escapes, (old outings)[i], outings[i], now)
+    }
 
     outing.decide(scenario, ground, escapes, now)
   }
@@ -203,6 +236,11 @@ fn work_in_a_minute(pace: Pace, fatigue: Fatigue, is_watched: Bool) -> Size {
 // This also checks all of the crew's shift against the fire as it turned out. A shift in which a
 // crew was short of the margin is a bug, and is never saved.
 fn log_of(outing: Outing, squares_cleared: Size, fatigue: Fatigue, danger: Danger) -> CrewLog {
+  claim result.order == outing.order
+    and result.track == outing.track
+    and result.ending == outing.ending
+  claim keeps_margin(danger, result.track + result.ending.walk_back)
+
   Outing { order, track, .. } = outing
   ending = outing.ending else panic("every crew stops by the end of the shift")
   if danger.lead(track + ending.walk_back) is some(lead) and lead < danger.margin {

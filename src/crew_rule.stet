@@ -1,0 +1,171 @@
+// What a shift's logs say of when each crew left, and the proof that `run_shift` keeps to it.
+part of simulation
+
+// Whether a crew left as it should have, by the outlook for the ground as it stood in that minute.
+spec fn left_on_time(
+  scenario: Scenario,
+  winds: [Wind],
+  shift: Int,
+  before: Ground,
+  after: Ground,
+  order: Order,
+  track: [Step],
+  ending: Ending,
+) -> Bool {
+  stop = ending.walk_back.first() else return false
+  any ground: Ground {
+    is_as_of(before, after, stop.at, ground) and any escapes: Escapes {
+      is_outlook(scenario, winds, ground, shift, escapes)
+        and left_rightly(scenario.terrain, ground, escapes, order, track, ending)
+    }
+  }
+}
+
+// No later: its walk to safety still beat the fire by the margin. No sooner: if it left a post or
+// an unfinished square, it had no way out a minute later.
+spec fn left_rightly(
+  terrain: Terrain,
+  ground: Ground,
+  escapes: Escapes,
+  order: Order,
+  track: [Step],
+  ending: Ending,
+) -> Bool {
+  stop = ending.walk_back.first() else return false
+  was_at_work = track.size > 1
+    and (order is :lookout(_) or is_to_clear(terrain, ground, escapes.danger, stop.square, stop.at))
+  track.last() is some(arrival)
+    and arrival.square == stop.square
+    and arrival.at <= stop.at
+    and is_walk_to(terrain, escapes, stop, :safety, ending.walk_back)
+    and (not was_at_work or was_driven_off(terrain, escapes.danger, stop, ending.outcome))
+}
+
+// Whether `ground` is how the shift began, but with just the squares that were cleared by `minute`.
+spec fn is_as_of(before: Ground, after: Ground, minute: Int, ground: Ground) -> Bool {
+  ground.patches.size == before.patches.size
+    and after.patches.size == before.patches.size
+    and every square, patch in before.patches {
+      if patch is not :intact(_) {
+        ground.patches[square] == patch
+      } else if after.patches[square] is :cleared(at) and at <= minute {
+        ground.patches[square] == after.patches[square]
+      } else {
+        ground.patches[square] is :intact(_)
+      }
+    }
+}
+
+// ## What each minute keeps true
+
+spec fn is_cleared_by(before: Ground, ground: Ground, now: Int) -> Bool {
+  every square, patch in ground.patches {
+    if is_newly_cleared(before, ground, square) { patch is :cleared(at) and at <= now }
+  }
+}
+
+spec fn has_decided(
+  terrain: Terrain,
+  ground: Ground,
+  escapes: Escapes,
+  earlier: Outing,
+  outing: Outing,
+  now: Int,
+) -> Bool {
+  ending = outing.ending else return true
+  outing == earlier
+    or (ending.walk_back.first() is some(stop)
+      and stop.at == now
+      and left_rightly(terrain, ground, escapes, outing.order, outing.track, ending))
+}
+
+spec fn has_left_on_time(
+  scenario: Scenario,
+  winds: [Wind],
+  shift: Int,
+  before: Ground,
+  ground: Ground,
+  outing: Outing,
+  now: Int,
+) -> Bool {
+  ending = outing.ending else return true
+  ending.walk_back.first() is some(stop)
+    and stop.at <= now
+    and left_on_time(scenario, winds, shift, before, ground, outing.order, outing.track, ending)
+}
+
+spec fn all_left_on_time(
+  scenario: Scenario,
+  winds: [Wind],
+  shift: Int,
+  before: Ground,
+  ground: Ground,
+  outings: [Outing],
+  now: Int,
+) -> Bool {
+  every outing in outings {
+    has_left_on_time(scenario, winds, shift, before, ground, outing, now)
+  }
+}
+
+proof fn deciding_is_on_time(
+  scenario: Scenario,
+  winds: [Wind],
+  shift: Int,
+  before: Ground,
+  ground: Ground,
+  escapes: Escapes,
+  earlier: [Outing],
+  outings: [Outing],
+  now: Int,
+) {
+  require is_outlook(scenario, winds, ground, shift, escapes)
+  require has_only_been_dug(before, ground), is_cleared_by(before, ground, now)
+  require all_left_on_time(scenario, winds, shift, before, ground, earlier, now),
+    outings.size == earlier.size
+  require every i in 0..outings.size {
+    has_decided(scenario.terrain, ground, escapes, earlier[i], outings[i], now)
+  }
+
+  claim all_left_on_time(scenario, winds, shift, before, ground, outings, now)
+
+  prove is_as_of(before, ground, now, ground)
+  prove every i in 0..outings.size {
+    has_left_on_time(scenario, winds, shift, before, ground, outings[i], now)
+  } by {
+    prove has_left_on_time(scenario, winds, shift, before, ground, earlier[i], now)
+    prove has_decided(scenario.terrain, ground, escapes, earlier[i], outings[i], now)
+  }
+}
+
+// What's cleared after a minute, or burned, doesn't change how the ground stood until then.
+proof fn later_changes_nothing(
+  scenario: Scenario,
+  winds: [Wind],
+  shift: Int,
+  before: Ground,
+  ground: Ground,
+  later: Ground,
+  outings: [Outing],
+  now: Int,
+) {
+  require all_left_on_time(scenario, winds, shift, before, ground, outings, now),
+    later.patches.size == ground.patches.size
+  require every square, patch in ground.patches {
+    later.patches[square] == patch
+      or (patch is :intact(_) and not (later.patches[square] is :cleared(at) and at <= now))
+  }
+
+  claim all_left_on_time(scenario, winds, shift, before, later, outings, now)
+
+  prove every outing in outings {
+    has_left_on_time(scenario, winds, shift, before, later, outing, now)
+  } by {
+    prove has_left_on_time(scenario, winds, shift, before, ground, outing, now)
+    if outing.ending is some(ending) and ending.walk_back.first() is some(stop) {
+      prove every then: Ground {
+        if is_as_of(before, ground, stop.at, then) { is_as_of(before, later, stop.at, then) }
+      }
+    }
+  }
+}
