@@ -102,6 +102,7 @@ Proved, for every input:
   the squares cleared until then. One that leaves its post or an unfinished square had no such walk
   a minute later, and is logged as `withdrew` unless it would have had to leave then even if the fire
   hadn't spread in that shift.
+- A report lists every crew that's logged as `withdrew`, once, with its place and minute.
 - The fire is expected on each square in the earliest minute that any way from burned ground gets it
   there, with each minute's own wind, and never if there's no way. How much a wind, a slope or a
   cover speeds it up is only tested.

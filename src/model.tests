@@ -7,6 +7,7 @@ import ./fire { Wind }
 import ./ground { Patch }
 import ./orders { Lookout, Order, Strip }
 import ./outing { Outcome }
+import ./report { History, Report, Tally }
 import ./scenario { Crew, Scenario, Sector }
 import ./simulation { CrewLog, Situation }
 import ./terrain { Compass, Cover, Height, Point, Terrain }
@@ -202,7 +203,14 @@ data Hand {
 
 fn Hand.is_standing(self, minute: Int) -> Bool { @outcome is none and @since <= minute }
 
-data World { scenario: Scenario, winds: List<Wind>, patches: List<Patch>, blaze: Blaze, start: Int }
+data World {
+  scenario: Scenario,
+  winds: List<Wind>,
+  patches: List<Patch>,
+  blaze: Blaze,
+  start: Int,
+  withdrawals: List<(Int, Text)> = [],  // each one's minute and crew
+}
 
 // If nothing more were cleared, and the fire burned until it had nowhere left to go.
 fn World.forecast(self, now: Int) -> Prospect {
@@ -308,7 +316,9 @@ fn World.play_shift(edit self, edit hands: List<Hand>, orders: [Order], logs: [C
   var prospect = @forecast(start)
   for minute in start..=end {
     for i, log in logs {
-      if hands[i].is_standing(minute) { hands[i].decide(self, prospect, log, minute) }
+      if not hands[i].is_standing(minute) { continue }
+      hands[i].decide(self, prospect, log, minute)
+      if hands[i].outcome == :withdrew { @withdrawals.push((minute, "{i}")) }
     }
 
     if minute == end { break }
@@ -330,6 +340,33 @@ fn World.play_shift(edit self, edit hands: List<Hand>, orders: [Order], logs: [C
   }
 
   @start = end
+}
+
+// `earlier` is the ground when the shift began, and `unfought` a fire that no crew has hindered.
+fn World.check_report(self, report: Report, earlier: [Patch], unfought: [Int?]) {
+  land = @scenario.terrain
+  var map = "", total = Tally {}
+  for square, patch in @patches {
+    (is_home, is_burned) = (land.covers[square] is :home, patch is :burned(_))
+    map.push_char(match patch {
+      :intact(_) => land.covers[square].symbol
+      :cleared(_) => '='
+      _ if is_home => 'X'
+      _ => if earlier[square] is :burned(_) or square == 0 { '#' } else { '*' }
+    })
+
+    if is_burned { total.squares_burned += 1 }
+    if patch is :cleared(_) { total.squares_cleared += 1 }
+    if is_home and is_burned { total.homes_lost += 1 }
+    if is_home and not is_burned { total.homes_saved += 1 }
+    if is_home and not is_burned and unfought[square] is not none {
+      total.homes_saved_by_crews += 1
+    }
+  }
+
+  expect report.map.join("") == map and report.total == total and report.sectors.get("all") == total
+  expect report.withdrawals.map(each => (each.left.minute, each.crew)).sorted()
+    == @withdrawals.sorted()
 }
 
 data Game { scenario: Scenario, winds: List<Wind>, shifts: List<List<Order>> }
@@ -393,23 +430,35 @@ fn replay(game: Game) -> List<Outcome> {
   Game { scenario, winds, shifts } = game
   var blaze = Blaze { lit: List.filled(squares, none), flames: List.filled(squares * 8, 0) }
   blaze.lit[0] = 0
-  var world = World {
-    scenario,
-    winds,
-    patches: List.filled(squares, Patch.intact(0)),
-    blaze,
-    start: 0,
-  }
+  var unfought = copy blaze
+  untouched = List.filled(squares, Patch.intact(0))
+  var world = World { scenario, winds, patches: untouched, blaze, start: 0 }
 
   var hands = List.filled(3, Hand { square: 29 })
   var situation = Situation.first(scenario), outcomes = List<Outcome>()
+  var history = History { scenario, winds, ground: situation.ground, logs: [] }
+  var reports = List<Report>()
   for index, given in shifts {
     by_crew = Map<Text, Order>.of_pairs(List.filled_by(3, i => ("{i}", given[i])))
     after = simulation.run_shift(scenario, winds, situation, index + 1, by_crew)
+    earlier = copy world.patches
+    for minute in world.start..world.start + shift_minutes {
+      _ = unfought.burn_minute(scenario.terrain, winds, untouched, minute)
+    }
+
     world.play_shift(edit hands, given, after.logs)
     expect after.situation.ground.patches == world.patches
+    history.ground = after.situation.ground
+    history.logs.push(after.logs)
+    reports.push(history.report())
+    world.check_report(reports[index], earlier, unfought.lit)
     outcomes.append(after.logs.map(log => log.ending.outcome))
     situation = after.situation
+  }
+
+  // Later shifts change nothing in an earlier one's report.
+  for index, report in reports {
+    expect History { ..history, logs: copy history.logs[..index + 1] }.report() == report
   }
 
   outcomes

@@ -5,7 +5,7 @@ import ./fire { Wind }
 import ./ground { Ground }
 import ./orders { Order }
 import ./outing { Outcome }
-import ./scenario { Scenario }
+import ./scenario { Crew, Scenario }
 import ./simulation { CrewLog }
 import ./terrain { Point, Terrain }
 
@@ -86,10 +86,26 @@ pub Withdrawal is Json { writes_null = true }
 
 // Every withdrawal so far, in order of time.
 pub fn History.withdrawals(self) -> List<Withdrawal> {
+  claim @are_all_withdrawals(@scenario.crews(), result)
+
   crews = @scenario.crews()
   var found = List<Withdrawal>()
   for index, logs in @logs {
+    invariant found.size
+      == @logs[..index].sum(shift => shift.count(log => log.ending.outcome is :withdrew))
+    invariant every shift in 0..index {
+      every crew in 0..@logs[shift].size { @is_listed(crews, shift, crew, found) }
+    }
+
+    spec earlier = found.size
     for i, log in logs {
+      invariant found.size == earlier + logs[..i].count(each => each.ending.outcome is :withdrew)
+      invariant every shift in 0..index {
+        every crew in 0..@logs[shift].size { @is_listed(crews, shift, crew, found) }
+      }
+
+      invariant every crew in 0..i { @is_listed(crews, index, crew, found) }
+
       if log.ending.outcome is not :withdrew { continue }
       walk = log.ending.walk_back
       found.push(Withdrawal {
@@ -103,6 +119,39 @@ pub fn History.withdrawals(self) -> List<Withdrawal> {
   }
 
   found.sorted_by(withdrawal => withdrawal.left.minute)
+}
+
+// Each crew that withdrew in each shift is listed, and there are no more entries than that.
+spec fn History.are_all_withdrawals(self, crews: [Crew], listed: [Withdrawal]) -> Bool {
+  listed.size == @logs.sum(shift => shift.count(log => log.ending.outcome is :withdrew))
+    and (every i in 1..listed.size { listed[i - 1].left.minute <= listed[i].left.minute })
+    and every shift in 0..@logs.size {
+      every crew in 0..@logs[shift].size { @is_listed(crews, shift, crew, listed) }
+    }
+}
+
+spec fn History.is_listed(
+  self,
+  crews: [Crew],
+  index: Int,
+  crew: Int,
+  listed: [Withdrawal],
+) -> Bool {
+  log = @logs.get(index)?.get(crew) else return true
+  log.ending.outcome is not :withdrew or any entry in listed {
+    entry.crew == crews.get(crew)?.name
+      and entry.shift == index + 1
+      and is_at(@scenario.terrain, entry.left, log.ending.walk_back.first())
+      and is_at(@scenario.terrain, entry.safe, log.ending.walk_back.last())
+      and entry.lead_minutes == log.ending.lead
+  }
+}
+
+spec fn is_at(terrain: Terrain, place: Waypoint, step: Step?) -> Bool {
+  step is some(known)
+    and place.minute == known.at
+    and place.x == known.square % terrain.width
+    and place.y == known.square / terrain.width
 }
 
 pub data CrewReport is Json {
@@ -137,6 +186,8 @@ pub data Report is Json {
 }
 
 pub fn History.report(self) -> Report {
+  claim @are_all_withdrawals(@scenario.crews(), result.withdrawals)
+
   terrain = @scenario.terrain
   unfought = fire.arrivals(terrain, @winds, @scenario.first_ground())
   var crews = Map<Text, CrewReport>()
