@@ -443,3 +443,80 @@ test "nobody outside can tell that Ann has an exercise" with scenarios {
     )
   })
 }
+
+// Each write on an exercise, as its method, the rest of its path and a body that would work.
+fn writes_in(shift: Int) -> List<(Text, Text, Text)> {
+  [
+    ("PUT", "/shifts/{shift}/orders/alpha", rest_order),
+    ("PUT", "/shifts/{shift}/orders/bravo", north_break),
+    ("PUT", "/shifts/{shift}/winds", `{"winds":[]}`),
+    ("PUT", "/shifts/{shift}/deadline", `{"at":null}`),
+    ("POST", "/shifts/{shift}/close", ""),
+    ("PUT", "/sectors/south/cadet", `{"name":"cy"}`),
+    ("DELETE", "/sectors/north/cadet", ""),
+    ("DELETE", "/sectors/south/cadet", ""),
+    ("DELETE", "", ""),
+  ]
+}
+
+test "nobody outside can tell that an exercise has cadets, orders and shifts" with scenarios {
+  set_time_limit(10m)
+
+  // With this much to try, the writes that the test makes up overflow the runner, so Cy sends them.
+  except = [
+    "POST /join",
+    "POST /login",
+    "POST /logout",
+    "DELETE /me",
+    "POST /exercises",
+    "DELETE /exercises/:id",
+    "PUT /exercises/:id/sectors/:sector/cadet",
+    "DELETE /exercises/:id/sectors/:sector/cadet",
+    "PUT /exercises/:id/shifts/:shift/orders/:crew",
+    "PUT /exercises/:id/shifts/:shift/winds",
+    "PUT /exercises/:id/shifts/:shift/deadline",
+    "POST /exercises/:id/shifts/:shift/close",
+  ]
+
+  two_worlds.run(with_server, except: except, scene: worlds => {
+    (ann, bo, cy) = (sign_up("ann"), sign_up("bo"), sign_up("cy"))
+    secret = worlds.secretly(owner: ann, outsiders: [cy, anonymous()], () => {
+      created = ann.post("/exercises", valley("Secret"))
+      class = Class { path: "/exercises/{created.text_at("id")}", ann, bo, cy }
+      expect assign(ann, class.path, "north", "bo") == 204
+      expect assign(ann, class.path, "south", "cy") == 204
+      expect bo.put("{class.path}/shifts/1/orders/alpha", north_break).status() == 204
+      class.run(1)
+      expect ann.delete("{class.path}/sectors/south/cadet").status() == 204
+      expect bo.put("{class.path}/shifts/2/orders/alpha", rest_order).status() == 204
+      expect class.change_winds(2, [west_wind(600)]) == 204 and class.set_deadline(2, day) == 204
+      created
+    })
+
+    path = "/exercises/{secret.text_at("id")}"
+    for shift in 1..=3 {
+      for (method, rest, body) in writes_in(shift) { _ = cy.call(method, path + rest, body) }
+    }
+
+    // Cy runs an exercise like it, with the same cadet, and its rows come next in each table.
+    own = Class {
+      path: "/exercises/{cy.post("/exercises", valley("Mine")).text_at("id")}",
+      ann: cy,
+      bo,
+      cy,
+    }
+
+    expect assign(cy, own.path, "north", "bo") == 204
+    own.run(1)
+
+    // The escape check is all numbers, so only this test would notice one from the wrong exercise.
+    for each in [path, own.path] {
+      worlds.also_get([
+        "{each}/escape?x=9&y=0",
+        "{each}/escape?x=11&y=0",
+        "{each}/report?shift=1",
+        "{each}/report?shift=2",
+      ])
+    }
+  })
+}
