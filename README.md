@@ -117,8 +117,8 @@ Proved, for every input:
   closes a shift at its deadline and runs it.
 - A shift's logs are saved once, and neither they, its winds nor the land change afterward, until
   the exercise is deleted.
-- The test for who may see an exercise lets in only its instructor and its current cadets. That
-  each route shows nothing to anyone else is only tested.
+- Anyone but its instructor and its current cadets gets the same 404 from each GET of an exercise,
+  whether or not it exists. That handlers pass on the real caller is only tested.
 
 Checked on every shift, which isn't saved if it fails: each crew kept the margin all through the
 shift against the fire as it turned out, and the saved ground keeps all that had burned.

@@ -9,10 +9,7 @@ pub check Viewer { pub readonly exercise_id: Text, user_id: Text }
 // Anyone else gets 404, as if the exercise didn't exist.
 pub fn State.viewer(self, user_id: Str, exercise_id: Str) -> Viewer {
   claim if succeeds {
-    result.exercise_id == exercise_id
-      and result.user_id == user_id
-      and (@exercises.row(exercise_id)?.instructor == user_id
-        or any sector: Text { @cadets.row((exercise_id, sector)) == user_id })
+    result.exercise_id == exercise_id and result.user_id == user_id and @is_in(user_id, exercise_id)
   }
 
   if not @instructs(user_id, exercise_id) and @sector_commanded(user_id, exercise_id) is none {
@@ -20,6 +17,11 @@ pub fn State.viewer(self, user_id: Str, exercise_id: Str) -> Viewer {
   }
 
   Viewer { exercise_id, user_id }
+}
+
+pub spec fn State.is_in(self, user_id: Str, exercise_id: Str) -> Bool {
+  @exercises.row(exercise_id)?.instructor == user_id
+    or any sector: Text { @cadets.row((exercise_id, sector)) == user_id }
 }
 
 fn State.instructs(self, user_id: Str, exercise_id: Str) -> Bool {
@@ -45,6 +47,10 @@ fn State.check_commander(self, viewer: Viewer, sector: Str) {
 
 // The exercises that a member instructs or has a sector in, oldest first.
 pub fn State.viewers_for(self, user_id: Str) -> List<Viewer> {
+  claim if succeeds {
+    every viewer in result { @is_in(user_id, viewer.exercise_id) }
+  }
+
   var ids = @exercises.all_with_key(it => it.instructor, user_id).keys()
   for (id, _) in @cadets.all_by(it => it.seat).under(user_id).keys() { ids.push(id) }
   ids.sort()

@@ -7,7 +7,7 @@ import ./escape { Step }
 import ./picture
 import ./report { Report, Waypoint, waypoint }
 import ./simulation
-import ./state { database }
+import ./state { database, State }
 import ./terrain { Coordinate, Point }
 
 pub fn add_routes(edit router: http.Router<Text>) {
@@ -20,21 +20,27 @@ pub fn add_routes(edit router: http.Router<Text>) {
 data AsOf is http.Query { shift: Size? }
 
 fn show_report(caller: SignedIn<Text>, request: Request, id: Str, as_of: AsOf) -> Report {
-  database.read(request, state => state.history(state.viewer(caller.id, id), as_of.shift).report())
+  database.read(request, state => report_for(state, caller.id, id, as_of.shift))
+}
+
+pub fn report_for(state: State, user_id: Str, id: Str, shift: Size?) -> Report {
+  state.history(state.viewer(user_id, id), shift).report()
 }
 
 fn show_map(caller: SignedIn<Text>, request: Request, id: Str, as_of: AsOf) -> Response {
-  database.read(request, state => {
-    viewer = state.viewer(caller.id, id)
-    svg = picture.draw(state.exercise(viewer).title, state.history(viewer, as_of.shift))
-    http.bytes(200, "image/svg+xml", copy svg.text().bytes)
-  })
+  database.read(request, state => map_for(state, caller.id, id, as_of.shift))
+}
+
+pub fn map_for(state: State, user_id: Str, id: Str, shift: Size?) -> Response {
+  viewer = state.viewer(user_id, id)
+  svg = picture.draw(state.exercise(viewer).title, state.history(viewer, shift))
+  http.bytes(200, "image/svg+xml", copy svg.text().bytes)
 }
 
 data Place is http.Query { x: Coordinate, y: Coordinate }
 
 // `leave_by` is none, and the walk is empty, if no crew can be there in this shift.
-data EscapeCheck {
+pub data EscapeCheck {
   shift: Int,
   fire_arrives: Int?,
   leave_by: Int?,
@@ -42,29 +48,33 @@ data EscapeCheck {
   walk: List<Waypoint>,
 }
 
-EscapeCheck is Json { writes_null = true }
+pub EscapeCheck is Json { writes_null = true }
+
+fn check_escape(caller: SignedIn<Text>, request: Request, id: Str, place: Place) -> EscapeCheck {
+  database.read(request, state => escape_for(state, caller.id, id, Point {
+    x: place.x,
+    y: place.y,
+  }))
+}
 
 // How long a crew could stay on a square in the next shift, if nothing more were cleared.
-fn check_escape(caller: SignedIn<Text>, request: Request, id: Str, place: Place) -> EscapeCheck {
-  database.read(request, state => {
-    history = state.history(state.viewer(caller.id, id), none)
-    (terrain, shift) = (history.scenario.terrain, history.shift() + 1)
-    if shift > history.scenario.shift_count {
-      fail error.conflict("the exercise is over", code: "over")
-    }
+pub fn escape_for(state: State, user_id: Str, id: Str, point: Point) -> EscapeCheck {
+  history = state.history(state.viewer(user_id, id), none)
+  (terrain, shift) = (history.scenario.terrain, history.shift() + 1)
+  if shift > history.scenario.shift_count {
+    fail error.conflict("the exercise is over", code: "over")
+  }
 
-    square = terrain.square_at(Point { x: place.x, y: place.y })
-      else fail error.bad_request("that square is off the map")
+  square = terrain.square_at(point) else fail error.bad_request("that square is off the map")
 
-    escapes = simulation.outlook(history.scenario, history.winds, history.ground, shift)
-    last_chance = Step { square, at: max(escapes.leave_by[square], escapes.danger.shift_start) }
-    walk = escapes.walk_to_safety(terrain, last_chance) else []
-    EscapeCheck {
-      shift,
-      fire_arrives: escapes.danger.arrivals[square],
-      leave_by: walk.first()?.at,
-      lead_minutes: escapes.danger.lead(walk),
-      walk: walk.map(step => waypoint(terrain, step)),
-    }
-  })
+  escapes = simulation.outlook(history.scenario, history.winds, history.ground, shift)
+  last_chance = Step { square, at: max(escapes.leave_by[square], escapes.danger.shift_start) }
+  walk = escapes.walk_to_safety(terrain, last_chance) else []
+  EscapeCheck {
+    shift,
+    fire_arrives: escapes.danger.arrivals[square],
+    leave_by: walk.first()?.at,
+    lead_minutes: escapes.danger.lead(walk),
+    walk: walk.map(step => waypoint(terrain, step)),
+  }
 }

@@ -1,10 +1,11 @@
 // The routes that set up an exercise.
 import json { Json }
 import server/http { Created, Reply, Request, Response, SignedIn }
+import server/members { Members }
 import server/verbs { Verbs }
 import ./fire { Wind }
 import ./scenario { Margin, Scenario, Sector, ShiftCount, ShiftMinutes }
-import ./state { database, Phase, Title }
+import ./state { database, Phase, State, Title }
 import ./terrain { Height, Point, Terrain }
 
 pub fn add_routes(edit router: http.Router<Text>) {
@@ -61,7 +62,7 @@ fn list(caller: SignedIn<Text>, request: Request) -> Summaries {
   })
 }
 
-data ExerciseView {
+pub data ExerciseView {
   id: Text,
   title: Text,
   phase: Phase,
@@ -79,37 +80,39 @@ data ExerciseView {
   sectors: List<Sector>,
 }
 
-ExerciseView is Json { writes_null = true }
+pub ExerciseView is Json { writes_null = true }
 
 fn show(caller: SignedIn<Text>, request: Request, id: Str) -> ExerciseView {
   // A member who has just left has no name, though their rows may not have been removed yet.
-  members = database.members()
-  database.read(request, state => {
-    viewer = state.viewer(caller.id, id)
-    (exercise, scenario) = (state.exercise(viewer), state.scenario(viewer))
-    var cadets = Map<Text, Text>()
-    for sector, cadet_id in state.commanders(viewer) {
-      if members.get(cadet_id) is some(cadet) { cadets[sector] = cadet.name }
-    }
+  everyone = database.members()
+  database.read(request, state => view_for(state, everyone, caller.id, id))
+}
 
-    ExerciseView {
-      id,
-      title: exercise.title,
-      phase: exercise.phase,
-      shifts_run: exercise.shifts_run,
-      deadline: exercise.deadline,
-      instructor: members.get(exercise.instructor)?.name,
-      cadets,
-      vegetation: scenario.terrain.vegetation(),
-      heights: scenario.terrain.heights.chunks(scenario.terrain.width).map(row => copy row),
-      fires: scenario.fires,
-      winds: exercise.winds,
-      margin_minutes: scenario.margin,
-      shift_minutes: scenario.shift_minutes,
-      shifts: scenario.shift_count,
-      sectors: scenario.sectors,
-    }
-  })
+pub fn view_for(state: State, everyone: Members, user_id: Str, id: Str) -> ExerciseView {
+  viewer = state.viewer(user_id, id)
+  (exercise, scenario) = (state.exercise(viewer), state.scenario(viewer))
+  var cadets = Map<Text, Text>()
+  for sector, cadet_id in state.commanders(viewer) {
+    if everyone.get(cadet_id) is some(cadet) { cadets[sector] = cadet.name }
+  }
+
+  ExerciseView {
+    id,
+    title: exercise.title,
+    phase: exercise.phase,
+    shifts_run: exercise.shifts_run,
+    deadline: exercise.deadline,
+    instructor: everyone.get(exercise.instructor)?.name,
+    cadets,
+    vegetation: scenario.terrain.vegetation(),
+    heights: scenario.terrain.heights.chunks(scenario.terrain.width).map(row => copy row),
+    fires: scenario.fires,
+    winds: exercise.winds,
+    margin_minutes: scenario.margin,
+    shift_minutes: scenario.shift_minutes,
+    shifts: scenario.shift_count,
+    sectors: scenario.sectors,
+  }
 }
 
 fn delete(caller: SignedIn<Text>, request: Request, id: Str) -> Response {

@@ -12,6 +12,7 @@ import server/saved_state
 import ./accounts
 import ./debrief
 import ./exercises
+import ./privacy
 import ./runner
 import ./shifts
 import ./state { database }

@@ -5,7 +5,7 @@ import server/http { Request, Response, SignedIn }
 import server/verbs { Verbs }
 import ./fire { Wind }
 import ./orders { Order }
-import ./state { database }
+import ./state { database, State }
 
 pub fn add_routes(edit router: http.Router<Text>) {
   router.read("GET /exercises/:id/orders", list_orders)
@@ -19,12 +19,14 @@ pub fn add_routes(edit router: http.Router<Text>) {
   router.write("POST /exercises/:id/shifts/:shift/close", close)
 }
 
-data Orders is Json { orders: Map<Text, Order> }
+pub data Orders is Json { orders: Map<Text, Order> }
 
 fn list_orders(caller: SignedIn<Text>, request: Request, id: Str) -> Orders {
-  database.read(request, state => Orders {
-    orders: state.given_orders(state.viewer(caller.id, id)),
-  })
+  database.read(request, state => orders_for(state, caller.id, id))
+}
+
+pub fn orders_for(state: State, user_id: Str, id: Str) -> Orders {
+  Orders { orders: state.given_orders(state.viewer(user_id, id)) }
 }
 
 fn give_order(
