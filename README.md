@@ -116,12 +116,13 @@ Proved, for every input:
   can change an exercise or assign a sector, except that a cadet can step down, and the service
   closes a shift at its deadline and runs it.
 - A shift's logs are saved once, and neither they, its winds nor the land change afterward, until
-  the exercise is deleted.
+  the exercise is deleted. A closed shift is never reopened, and none is skipped.
 - Anyone but its instructor and its current cadets gets the same 404 from each GET of an exercise,
   whether or not it exists. That handlers pass on the real caller is only tested.
 
 Checked on every shift, which isn't saved if it fails: each crew kept the margin all through the
-shift against the fire as it turned out, and the saved ground keeps all that had burned.
+shift against the fire as it turned out, and the saved ground keeps all that had burned, and
+changes only within the shift's own minutes.
 
 Only tested: the fire's speeds, crews' walks and work, which are all compared with a
 plain minute-by-minute model on generated exercises; the reports and the picture; that a closed

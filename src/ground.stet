@@ -22,6 +22,16 @@ pub fn Ground.follows(self, earlier: Ground) -> Bool {
     and every square, patch in earlier.patches { patch is :intact(_) or @patches[square] == patch }
 }
 
+// Whether all that has burned or been cleared since `earlier` did so after `start`, and by `end`.
+pub fn Ground.changed_between(self, earlier: Ground, start: Int, end: Int) -> Bool {
+  every square, patch in @patches {
+    match patch {
+      :intact(_) => true
+      :burned(at) | :cleared(at) => earlier.patches.get(square) == patch or start < at <= end
+    }
+  }
+}
+
 // The fire reaches a square. It burns only if it's intact, however much work has been done on it.
 pub fn Ground.burn(edit self, square: Size, at: Minute) {
   require square < @patches.size

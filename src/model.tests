@@ -448,6 +448,11 @@ fn replay(game: Game) -> List<Outcome> {
 
     world.play_shift(edit hands, given, after.logs)
     expect after.situation.ground.patches == world.patches
+    expect after.situation.ground.changed_between(
+      situation.ground,
+      index * shift_minutes,
+      world.start,
+    )
     history.ground = after.situation.ground
     history.logs.push(after.logs)
     reports.push(history.report())

@@ -147,7 +147,32 @@ pub State is saved_state.Stored {
       tx.keeps_rule("only a sector's cadet gives its orders, while the shift is open", by_commander)
     proved require kept_by_commander
 
-    // This one is checked on each change and not proved here, since the ground comes from a job.
+    // The rule above goes by an order's sector, but a shift looks it up by its crew.
+    own_crews = orders.all_changes(before.orders, ((id, sector, crew), _, order) => {
+      order is none
+        or (scenarios.get(id) is some(scenario)
+          and scenario.sectors.any(
+            it => it.name == sector and it.crews.any(each => each.name == crew)
+          ))
+    })
+
+    kept_own_crews = tx.keeps_rule("an order is for one of its sector's crews", own_crews)
+    proved require kept_own_crews
+
+    moves_forward = exercises.all_changes(before.exercises, (id, was, now) => {
+      (some(earlier), some(later)) = (was, now) else return true
+      if later.shifts_run == earlier.shifts_run {
+        later.phase == earlier.phase or (earlier.phase is :open and later.phase is :running)
+      } else {
+        shift_run(before, after, id) is some(shift) and logs.has((id, shift))
+      }
+    })
+
+    kept_moves_forward =
+      tx.keeps_rule("a closed shift is never reopened, and none is skipped", moves_forward)
+    proved require kept_moves_forward
+
+    // These two are checked on each change and not proved here, since the ground comes from a job.
     ground_is_kept = situations.all_changes(before.situations, (id, was, now) => match (was, now) {
       (some(earlier), some(later)) =>
         shift_run(before, after, id) is not none and later.ground.follows(earlier.ground)
@@ -156,6 +181,19 @@ pub State is saved_state.Stored {
     })
 
     tx.guard_rule("only a shift changes the ground, and nothing burns twice", ground_is_kept)
+
+    // Every earlier shift's map is read from the times in the latest ground.
+    past_maps_stay = situations.all_changes(before.situations, (id, was, now) => {
+      (some(earlier), some(later), some(scenario)) = (was, now, scenarios.get(id)) else return true
+      shift = shift_run(before, after, id) else return true
+      later.ground.changed_between(
+        earlier.ground,
+        scenario.end_of(shift - 1),
+        scenario.end_of(shift),
+      )
+    })
+
+    tx.guard_rule("a shift changes the ground only within its own minutes", past_maps_stay)
 
     logged_once = logs.all_changes(before.logs, ((id, shift), was, now) => {
       if now is none {

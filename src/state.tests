@@ -52,6 +52,10 @@ test "only a sector's cadet can give orders to its crews" {
   expect not is_allowed(each("ann", "cy"), state => state.orders.remove(("e", "all", "a")))
 }
 
+test "a cadet can't file an order for another sector's crew under their own" {
+  expect not is_allowed("bo", state => state.orders.put(("e", "all", "stranger"), :rest))
+}
+
 test "a closed shift's orders can't be changed" {
   expect not is_allowed("bo", state => state.orders.put(("e", "all", "b"), :rest), :running)
 }
@@ -74,6 +78,31 @@ test "only a shift changes the ground, and nothing burns twice" {
   expect not is_allowed("ann", state => {
     _ = state.situations.update("e", situation => situation.ground.burn(1, 5))
   })
+}
+
+test "a shift changes the ground only within its own minutes" {
+  for (minute, is_kept) in [(0, false), (1, true), (600, true), (601, false)] {
+    var ground = burned_at(0)
+    if each(true, false) { ground.burn(1, minute) } else { _ = ground.dig(1, 1, 1, minute) }
+    expect is_allowed("", state => state.save_ground(ground), :running) == is_kept
+  }
+}
+
+// Ann sets how far her exercise has got, from `phase` with no shift run.
+fn may_move(phase: Phase, new_phase: Phase, shifts_run: Size) -> Bool {
+  is_allowed("ann", state => {
+    _ = state.exercises.update("e", each => each = Exercise {
+      ..each,
+      phase: new_phase,
+      shifts_run,
+    })
+  }, phase)
+}
+
+test "not even its instructor can reopen a shift, skip one or drop its logs" {
+  expect may_move(:open, :running, 0)
+  expect not may_move(each(Phase.running, Phase.over), :open, 0)
+  expect not may_move(each(Phase.open, Phase.running), :open, 1)
 }
 
 test "the service can't close a shift that has no deadline" {
