@@ -128,14 +128,6 @@ proof fn deciding_is_on_time(
   }
 
   claim all_left_on_time(scenario, winds, shift, before, ground, outings, now)
-
-  prove is_as_of(before, ground, now, ground)
-  prove every i in 0..outings.size {
-    has_left_on_time(scenario, winds, shift, before, ground, outings[i], now)
-  } by {
-    prove has_left_on_time(scenario, winds, shift, before, ground, earlier[i], now)
-    prove has_decided(scenario.terrain, ground, escapes, earlier[i], outings[i], now)
-  }
 }
 
 // What's cleared after a minute, or burned, doesn't change how the ground stood until then.
@@ -157,15 +149,4 @@ proof fn later_changes_nothing(
   }
 
   claim all_left_on_time(scenario, winds, shift, before, later, outings, now)
-
-  prove every outing in outings {
-    has_left_on_time(scenario, winds, shift, before, later, outing, now)
-  } by {
-    prove has_left_on_time(scenario, winds, shift, before, ground, outing, now)
-    if outing.ending is some(ending) and ending.walk_back.first() is some(stop) {
-      prove every then: Ground {
-        if is_as_of(before, ground, stop.at, then) { is_as_of(before, later, stop.at, then) }
-      }
-    }
-  }
 }

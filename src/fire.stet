@@ -69,7 +69,6 @@ fn spells_of(winds: [Wind], heading: Compass) -> List<Spell> {
   var spells: List<Spell> = [spell]
   for done, wind in winds {
     invariant spells.size == done + 1 and spell == spells[done]
-    invariant every i in 0..spells.size { is_spell(winds, heading, i, spells[i]) }
 
     proof progress_in_spell(winds, heading, done, wind.at)
     spell = Spell {

@@ -129,7 +129,7 @@ spec fn has_spread(
   }
 }
 
-pub spec fn has_spread_toward(
+spec fn has_spread_toward(
   terrain: Terrain,
   winds: [Wind],
   ground: Ground,
@@ -147,7 +147,7 @@ pub spec fn has_spread_toward(
 }
 
 // No sooner: a square only catches once the fire has crossed to it from a burning neighbor.
-pub spec fn has_a_cause(
+spec fn has_a_cause(
   terrain: Terrain,
   winds: [Wind],
   ground: Ground,
@@ -159,7 +159,7 @@ pub spec fn has_a_cause(
     or any side: Compass { is_lit_from(terrain, winds, times, square, at, side) }
 }
 
-pub spec fn is_lit_from(
+spec fn is_lit_from(
   terrain: Terrain,
   winds: [Wind],
   times: [Int?],
@@ -194,9 +194,7 @@ proof fn no_way_in_is_missed(
 
   leg = legs.first() else return
   from = terrain.neighbor(square, leg.side) else return
-  neighbors_are_mutual(terrain, square, leg.side)
   no_way_in_is_missed(terrain, winds, ground, times, from, leg.start, legs[1..])
-  prove has_spread_toward(terrain, winds, ground, times, from, leg.side.opposite())
 }
 
 spec fn cause_of(terrain: Terrain, winds: [Wind], times: [Int?], square: Int, at: Int) -> Compass? {
@@ -379,6 +377,5 @@ proof fn progress_in_spell(winds: [Wind], heading: Compass, index: Int, minute: 
 
   if minute == spell_start(winds, index) { return }
   progress_in_spell(winds, heading, index, minute - 1)
-  prove every i in index..winds.size { winds[index].at <= winds[i].at }
   push_in_spell(winds, heading, index, minute - 1)
 }

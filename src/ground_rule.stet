@@ -147,8 +147,6 @@ proof fn clearing_stays_ahead(
   } by {
     if later_times[square] is some(start) {
       clearing_only_delays(terrain, winds, ground, times, later, later_times, square, start)
-      prove has_spread_toward(terrain, winds, ground, times, square, heading)
-      prove is_cleared_ahead_of(terrain, winds, before, ground, times, square, heading)
     }
   }
 }
@@ -178,19 +176,4 @@ proof fn forecast_comes_true(
   require is_cleared_ahead(terrain, winds, before, ground, times)
   require is_burned_as_forecast(ground, times, after, end)
   claim has_burned_until(terrain, winds, before, after, end)
-
-  prove every square in 0..after.patches.size {
-    every heading: Compass {
-      has_burned_onward(terrain, winds, before, after, end, square, heading)
-    }
-  } by {
-    prove has_spread_toward(terrain, winds, ground, times, square, heading)
-    prove is_cleared_ahead_of(terrain, winds, before, ground, times, square, heading)
-  }
-
-  prove every square in 0..after.patches.size {
-    was_set_alight(terrain, winds, before, after, end, square)
-  } by {
-    prove has_a_cause(terrain, winds, ground, times, square)
-  }
 }

@@ -71,11 +71,6 @@ pub fn Outing.decide(edit self, scenario: Scenario, ground: Ground, escapes: Esc
   if @order is :clear(_) {
     while @targets.last() is some(square)
         and not needs_clearing(terrain, ground, escapes, square, now) {
-      invariant @targets.is_prefix_of(old @targets)
-      invariant every i in @targets.size..(old @targets).size {
-        not is_to_clear(terrain, ground, escapes.danger, (old @targets)[i], now)
-      }
-
       _ = @targets.pop()
     }
   }

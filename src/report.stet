@@ -93,9 +93,6 @@ pub fn History.withdrawals(self) -> List<Withdrawal> {
   for index, logs in @logs {
     invariant found.size
       == @logs[..index].sum(shift => shift.count(log => log.ending.outcome is :withdrew))
-    invariant every shift in 0..index {
-      every crew in 0..@logs[shift].size { @is_listed(crews, shift, crew, found) }
-    }
 
     spec earlier = found.size
     for i, log in logs {

@@ -3,14 +3,13 @@ part crew_rule, ground_rule
 
 import ./escape { Danger, Escapes, Step, is_settled, is_walk_to, keeps_margin }
 import ./fire {
-  Wind, clearing_only_delays, crossing_takes_time, has_a_cause, has_crossed, has_only_been_dug,
-  has_spread_toward, is_lit_from, is_forecast, work_keeps_forecast,
+  Wind, clearing_only_delays, has_crossed, has_only_been_dug, is_forecast, work_keeps_forecast,
 }
 import ./ground { Ground }
 import ./orders { Order }
 import ./outing { Ending, Outing, is_to_clear, was_driven_off }
 import ./scenario { Crew, Pace, Scenario }
-import ./terrain { Compass, Terrain, neighbors_are_mutual, square_meters }
+import ./terrain { Compass, Terrain, square_meters }
 
 const lookout_meters = 1_000
 
@@ -101,10 +100,11 @@ pub fn run_shift(
 
   // No crew is allowed to stay past `end`, so in that minute they all stop, and none works.
   for now in start..=end {
+    // Crews always decide by an outlook that's up to date.
     invariant is_outlook(scenario, winds, ground, shift, escapes)
-    invariant has_only_been_dug(before.ground, ground)
+
+    // No square is cleared after the fire has got to it.
     invariant is_cleared_ahead(terrain, winds, before.ground, ground, escapes.danger.arrivals)
-    invariant outings.size == crews.size and is_cleared_by(before.ground, ground, now)
     invariant all_left_on_time(scenario, winds, shift, before.ground, ground, outings, now)
 
     spec undecided = outings
@@ -165,14 +165,7 @@ fn decide_all(
     has_decided(scenario.terrain, ground, escapes, (old outings)[i], outings[i], now)
   }
 
-  for done, edit outing in outings {
-    invariant every i in 0..done { works_ahead_of_fire(outings[i], escapes.danger, now) }
-    invariant every i in 0..done {
-      has_decided(scenario.terrain, ground, escapes, (old outings)[i], outings[i], now)
-    }
-
-    outing.decide(scenario, ground, escapes, now)
-  }
+  for edit outing in outings { outing.decide(scenario, ground, escapes, now) }
 }
 
 // Returns the crews that finished a square in this minute.

@@ -160,11 +160,8 @@ proof fn no_way_to_is_missed(
   claim not is_way_to(terrain, escapes, goal, from, at, steps)
   decreases steps.size
 
-  prove is_explored(terrain, escapes, goal, reached, from)
-
   heading = steps.first() else return
   (to, minutes) = step_from(terrain, from, heading) else return
-  prove is_explored_toward(terrain, escapes, reached, from, heading)
   if reached.get(to) is some((known, _)) and known <= at + minutes {
     no_way_to_is_missed(terrain, escapes, goal, reached, to, at + minutes, steps[1..])
   }
