@@ -114,6 +114,16 @@ pub fn Terrain.neighbor(self, square: Size, heading: Compass) -> Size? {
   if 0 <= x < @width and 0 <= next < @covers.size { next } else { none }
 }
 
+// The claims about the fire and about walks all rest on `neighbor`, so this says what it has to be.
+pub proof fn neighbor_is_next_door(terrain: Terrain, from: Point, to: Point, heading: Compass) {
+  claim if terrain.square_at(from) is some(square) {
+    is_next_door = to.x == from.x + heading.dx and to.y == from.y + heading.dy
+    if terrain.square_at(to) is some(other) {
+      (terrain.neighbor(square, heading) == other) == is_next_door
+    }
+  }
+}
+
 pub proof fn neighbors_are_mutual(terrain: Terrain, square: Size, heading: Compass) {
   require square < terrain.covers.size
   claim if terrain.neighbor(square, heading) is some(next) {
