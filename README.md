@@ -95,35 +95,60 @@ A report's map adds `*` for ground that burned in that shift, `#` for ground tha
 
 ## What's proved, and what isn't
 
-Proved, for every input:
+These are proved for every input, of calls that return. The files named `*_rule.stet` state the
+rules for the fire and the crews.
+
+**Crews**
 - The time by which a crew has to leave a square is exact. Until then some walk to safety beats the
   expected fire by the margin, and afterward none does. How long a step takes is only tested.
-- Crews act on that time. Each one's walk back beats the fire by the margin, as it was expected with
-  the squares cleared until then. One that leaves its post or an unfinished square had no such walk
-  a minute later, and is logged as `withdrew` unless it would have had to leave then even if the fire
-  hadn't spread in that shift.
-- A report lists every crew that's logged as `withdrew`, once, with its place and minute.
+- In every shift's logs, each crew's walk back beats the fire by the margin, as it was expected with
+  the squares cleared until then. A crew that set out, and left its post or an unfinished square, had
+  no such walk a minute later. It's logged as `withdrew`, unless it would have had to leave then even
+  if the fire hadn't spread in that shift. That it's then `out_of_time` is only tested.
+- Each time that a crew decides, it passes over only squares with nothing to clear, and gives up on
+  its next one only if there's no safe walk there. Outside a safety zone that's a withdrawal, unless
+  it couldn't have gone even if the fire had stood still. That its squares are those of its order,
+  in order, and that its walks are the quickest, are only tested.
+- A report lists every crew that's logged as `withdrew`, once, with its place and minute. Reading
+  the logs from the store and writing the JSON are only tested.
+
+**Fire and ground**
 - The fire is expected on each square in the earliest minute that any way from burned ground gets it
   there, with each minute's own wind, and never if there's no way. How much a wind, a slope or a
   cover speeds it up is only tested.
-- A square is cleared only once it has had the work that it needs. The fire is never expected on a
-  cleared square, and passes to every neighbor that still has its fuel, however much work was done
-  there. How much work a crew does and a square needs are only tested.
-- The ground that a shift saves has burned wherever the fire had time to get to, in the minute that
-  it got there, and nowhere else. Only a square that was cleared before then is spared.
+- After a shift, the ground has burned wherever the fire had time to get to, in the minute that it
+  got there, and nowhere else. Fuel is spared only if it was cleared by then, however much work was
+  done on it.
+- A square is cleared only once it has had the work that it needs. How much work a crew does and a
+  square needs are only tested.
 - A shift never changes a square that had burned or been cleared, or when that happened.
-- Only a sector's cadet can give its orders, and only while the shift is open. Only the instructor
-  can change an exercise or assign a sector, except that a cadet can step down, and the service
-  closes a shift at its deadline and runs it.
+- A shift's job is given the stored land, winds and ground, and the ground and logs that it hands
+  back are saved as they are. The few lines of src/runner.stet between the two, and finding the
+  shift's orders, are only tested.
+
+**Who may do what**
+- Only a sector's cadet can give orders to its crews, and only while the shift is open. Only the
+  instructor can change an exercise or assign a sector, except that a cadet can step down, and the
+  service closes a shift at its deadline and runs it.
 - A shift's logs are saved once, and neither they, its winds nor the land change afterward, until
   the exercise is deleted. A closed shift is never reopened, and none is skipped.
 - Anyone but its instructor and its current cadets gets the same 404 from each GET of an exercise,
-  whether or not it exists. That handlers pass on the real caller is only tested.
+  whether or not it exists. That covers the five routes in src/privacy.stet, and not their timing.
+  That each handler passes on the real caller, and that those in an exercise are let in, are only
+  tested.
 
-Checked on every shift, which isn't saved if it fails: each crew kept the margin all through the
-shift against the fire as it turned out, and the saved ground keeps all that had burned, and
-changes only within the shift's own minutes.
+**Checked on every shift,** which isn't saved if it fails: each crew kept the margin all through the
+shift against the fire as it turned out. The saved ground keeps all that had burned or been cleared,
+and changes only within the shift's own minutes. The limit of 50 exercises is checked on each change.
 
-Only tested: the fire's speeds, crews' walks and work, which are all compared with a
-plain minute-by-minute model on generated exercises; the reports and the picture; that a closed
-shift runs despite crashes and disk faults; and the largest exercise, on the built program.
+**Only tested**
+- Generated exercises are also played by a plain minute-by-minute model, which decides for itself
+  what each crew does. It has to agree on the ground, each crew's squares, times, work, fatigue and
+  outcome, and each report's map, tallies and withdrawals. Where several walks are equally quick, it
+  accepts any of them.
+- An outsider's replies, to reads and writes, are the same with and without an exercise that has
+  cadets, orders and a shift that has run. So are those about an exercise of their own. This is the
+  test that would notice another exercise's numbers in the escape check, which the access test notes
+  that it can't.
+- The picture; that a closed shift runs despite crashes and disk faults; and the largest exercise,
+  on the built program.
