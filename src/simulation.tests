@@ -106,6 +106,32 @@ test "a crew withdraws if the fire bars its next square, and stays in if it bars
   expect play(sample(["S~.~."], at(4)), clear([at(2)])).logs[0].stop() == (:out_of_reach, 0, 0)
 }
 
+test "a crew withdrew if the fire has already crossed its line, and cut off its next square" {
+  strip = clear([at(1), at(4)])
+  expect play(sample(["ST._.", "~~.~~"], at(2, 1)), strip).logs[0].stop() == (:withdrew, 1, 124)
+}
+
+test "a crew withdrew if the fire made the walk back from its next square too long" {
+  var scenario = sample(["~.~~~", "S._T.", "_~_~~", "___~~"], at(1, 0))
+  scenario.sectors[0].crews[0].pace = 63
+  expect play(scenario, clear([at(3, 1), at(4, 1)])).logs[0].stop() == (:withdrew, 8, 581)
+}
+
+test "a crew withdrew if the fire and the end of the shift send it back as it finishes a square" {
+  var scenario = sample(["S._T.", "~.~~~"], at(1, 1))
+  scenario.sectors[0].crews[0].pace = 490
+  scenario.shift_minutes = each(90, 600)
+  log = play(scenario, clear([at(3), at(4)])).logs[0]
+  expect log.stop() == (:withdrew, 3, 83) and log.ending.lead == 10
+}
+
+test "a crew's next square is out of reach if it was cut off before the shift began" {
+  scenario = Scenario { ..sample(["S.._.", "~~.~~"], at(2, 1)), shift_minutes: 110 }
+  first = play(scenario, :rest).situation
+  log = play(scenario, clear([at(4)]), :rest, 2, first).logs[0]
+  expect log.stop() == (:out_of_reach, 0, 110)
+}
+
 test "work on an unfinished square is kept for the next shift, and two crews add theirs" {
   scenario = Scenario { ..sample(["S.~."], at(3)), shift_minutes: 35 }
   first = play(scenario, clear([at(1)]))
