@@ -219,9 +219,9 @@ fn World.forecast(self, now: Int) -> Prospect {
   Prospect(@scenario, @start, future.lit)
 }
 
-// If the fire had stood still since this minute.
-fn World.halted(self, minute: Int) -> Prospect {
-  Prospect(@scenario, @start, @blaze.lit.map(time => if time is some(at) and at <= minute {
+// If the fire hadn't spread in this shift.
+fn World.halted(self) -> Prospect {
+  Prospect(@scenario, @start, @blaze.lit.map(time => if time is some(at) and at <= @start {
     time
   } else {
     none
@@ -259,13 +259,14 @@ fn Hand.decide(edit self, world: World, prospect: Prospect, log: CrewLog, minute
   lead = leads.filter_map(each => each).min()
   expect log.ending.lead == lead
 
+  halted = world.halted()
+  is_chased_off = not prospect.has_way_out(@square, minute + 1)
+    and (lead == prospect.margin or halted.has_way_out(@square, minute + 1))
   @outcome = match goal {
     none => if @order is :rest { :rested } else { :finished }
-    some(next) if next == @square => {
-      could_have_stayed = world.halted(world.start).has_way_out(@square, minute + 1)
-      if lead == prospect.margin or could_have_stayed { :withdrew } else { :out_of_time }
-    }
-    some(next) if world.halted(minute).soonest(here, [next]) is none => :out_of_reach
+    some(_) if is_chased_off => :withdrew
+    some(next) if next == @square => :out_of_time
+    some(next) if halted.soonest(here, [next]) is none => :out_of_reach
     some(_) => if @steps == 1 { :held_back } else { :withdrew }
   }
 

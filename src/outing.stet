@@ -122,8 +122,6 @@ fn why_not_stayed(terrain: Terrain, danger: Danger, here: Step, lead: Int?) -> O
 
 // The advancing fire is to blame if the crew could have gone, had it stood still.
 fn why_not_reached(terrain: Terrain, escapes: Escapes, here: Step, goal: Size) -> Outcome {
-  claim is_why_not_reached(terrain, escapes.danger, here, goal, result)
-
   if_halted = Escapes(terrain, escapes.danger.halted(here.at))
   if if_halted.walk(terrain, here, :square(goal)) is none { return :out_of_reach }
   if terrain.covers[here.square] is :safety_zone { :held_back } else { :withdrew }

@@ -47,12 +47,12 @@ spec fn Outing.has_chosen_rightly(
   if @ending is some(ending) {
     return @track == earlier.track
       and is_walk_to(terrain, escapes, here, :safety, ending.walk_back)
-      and had_to_stop(terrain, escapes, here, @targets.last(), ending.outcome)
+      and had_to_stop(terrain, escapes, here, @targets.last(), ending)
   }
 
   goal = @targets.last() else return false
   if goal == here.square {
-    @track == earlier.track and escapes.leave_by.get(goal) is some(limit) and here.at + 1 <= limit
+    @track == earlier.track and may_stay(escapes, here)
   } else {
     earlier.track.is_prefix_of(@track)
       and is_walk_to(terrain, escapes, here, :square(goal), [here] + @track[earlier.track.size..])
@@ -64,15 +64,16 @@ spec fn had_to_stop(
   escapes: Escapes,
   here: Step,
   target: Size?,
-  outcome: Outcome,
+  ending: Ending,
 ) -> Bool {
-  goal = target else return outcome is :rested | :finished
-  if goal == here.square {
-    return was_driven_off(terrain, escapes.danger, here, outcome)
+  goal = target else return ending.outcome is :rested | :finished
+  had_no_choice = if goal == here.square {
+    was_driven_off(terrain, escapes.danger, here, ending.outcome)
+  } else {
+    has_no_walk_to(terrain, escapes, here, :square(goal))
   }
 
-  has_no_walk_to(terrain, escapes, here, :square(goal))
-    and is_why_not_reached(terrain, escapes.danger, here, goal, outcome)
+  had_no_choice and is_why_stopped(terrain, escapes, here, goal, ending.lead, ending.outcome)
 }
 
 // A minute later, no walk at all would do. That's a withdrawal, unless the fire cost it no time.
@@ -90,23 +91,39 @@ spec fn is_out_of_time(terrain: Terrain, danger: Danger, here: Step) -> Bool {
   }
 }
 
-// A crew that can't go on has withdrawn, unless it's still in safety, or couldn't have gone even if
-// the fire had stood still.
-spec fn is_why_not_reached(
+// A crew that leaves work undone has withdrawn, or been held back in safety, exactly when this
+// shift's fire had a part in it. `halted` is the shift as it would be if the fire hadn't spread.
+spec fn is_why_stopped(
   terrain: Terrain,
-  danger: Danger,
+  escapes: Escapes,
   here: Step,
   goal: Size,
+  lead: Int?,
   outcome: Outcome,
 ) -> Bool {
-  match outcome {
-    :withdrew => terrain.covers.get(here.square) != :safety_zone
-    :held_back => terrain.covers.get(here.square) == :safety_zone
-    :out_of_reach => any halted: Escapes {
-      is_halted(danger, here.at, halted.danger)
-        and is_settled(terrain, halted.danger, halted.leave_by)
-        and has_no_walk_to(terrain, halted, here, :square(goal))
-    }
-    :rested | :finished | :out_of_time => false
+  any halted: Escapes {
+    is_halted(escapes.danger, escapes.danger.shift_start, halted.danger)
+      and is_settled(terrain, halted.danger, halted.leave_by)
+      and if is_chased_off(escapes, halted, here, lead) {
+        outcome is :withdrew
+      } else if goal == here.square {
+        outcome is :out_of_time
+      } else if outcome is :out_of_reach {
+        has_no_walk_to(terrain, halted, here, :square(goal))
+      } else {
+        is_in_safety = terrain.covers.get(here.square) == :safety_zone
+        (if is_in_safety { outcome is :held_back } else { outcome is :withdrew })
+          and any walk: List<Step> { is_walk_to(terrain, halted, here, :square(goal), walk) }
+      }
   }
+}
+
+// Whether it's the crew's last minute here, and either it has just the margin or the fire has cost
+// it time.
+spec fn is_chased_off(escapes: Escapes, halted: Escapes, here: Step, lead: Int?) -> Bool {
+  not may_stay(escapes, here) and (lead == escapes.danger.margin or may_stay(halted, here))
+}
+
+spec fn may_stay(escapes: Escapes, here: Step) -> Bool {
+  escapes.leave_by.get(here.square) is some(limit) and here.at + 1 <= limit
 }
