@@ -9,7 +9,8 @@ SPEC.md is a brief, so these are decided here, and the owner may want them other
   the report misses none. That covers a crew that starts back early because the fire has made its
   walk longer, and one that both would send back in the same minute. It's `out_of_time` only if its
   walk has more than the margin, and it would have left then even if the fire hadn't spread in that
-  shift. Shifts that ran before this was decided keep their outcomes.
+  shift. The same goes for a crew that has finished a square and can't go on to its next one. Shifts
+  that ran before this was decided keep their outcomes.
 - **What does a lookout do?** The margin is the instructor's, so a lookout doesn't change it. A crew
   with no lookout nearby has to keep its own watch, and clears at half its pace.
 - **When is "between classes"?** A shift runs when its instructor closes it, or at a deadline that

@@ -88,8 +88,8 @@ A report's map adds `*` for ground that burned in that shift, `#` for ground tha
   `margin_minutes` before the fire gets there. A crew withdraws in the last minute that one does.
 - **A crew's `outcome`** is `rested`, `finished`, `out_of_time`, `withdrew`, `held_back` if the fire
   left it no safe way to set out, or `out_of_reach` if it couldn't have got to its next square and
-  back even if the fire had stood still. If both the fire and the end of the shift make it leave, it
-  `withdrew`.
+  back even if the fire hadn't spread in that shift. If it leaves work undone and the fire had any
+  part in that, it `withdrew`, even if the shift was also ending.
 - **A home is saved** while it stands, and `homes_saved_by_crews` counts those that would have
   burned by now if nothing had been cleared.
 
@@ -104,11 +104,13 @@ rules for the fire and the crews.
 - In every shift's logs, each crew's walk back beats the fire by the margin, as it was expected with
   the squares cleared until then. A crew that set out, and left its post or an unfinished square, had
   no such walk a minute later. It's logged as `withdrew`, unless it would have had to leave then even
-  if the fire hadn't spread in that shift. That it's then `out_of_time` is only tested.
+  if the fire hadn't spread in that shift.
 - Each time that a crew decides, it passes over only squares with nothing to clear, and gives up on
-  its next one only if there's no safe walk there. Outside a safety zone that's a withdrawal, unless
-  it couldn't have gone even if the fire had stood still. That its squares are those of its order,
-  in order, and that its walks are the quickest, are only tested.
+  its next one only if there's no safe walk there. That its squares are those of its order, in
+  order, and that its walks are the quickest, are only tested.
+- A crew that leaves work undone `withdrew`, or in a safety zone is `held_back`, exactly when the
+  fire had a part in that: it could have stayed or gone on if the fire hadn't spread in that shift,
+  or it couldn't stay and its walk back had just the margin.
 - A report lists every crew that's logged as `withdrew`, once, with its place and minute. Reading
   the logs from the store and writing the JSON are only tested.
 

@@ -28,11 +28,12 @@ fn Danger.vacate_by(self, square: Size) -> Int {
   min(arrival - @margin, @shift_end)
 }
 
-// The same danger, if the fire were to stop where it is at `now`.
-pub fn Danger.halted(self, now: Int) -> Danger {
-  claim is_halted(self, now, result)
+// The same danger, if the fire didn't spread in this shift.
+pub fn Danger.halted(self) -> Danger {
+  claim is_halted(self, result)
 
-  arrivals = @arrivals.map(time => if time is some(at) and at <= now { time } else { none })
+  arrivals =
+    @arrivals.map(time => if time is some(at) and at <= @shift_start { time } else { none })
   Danger { ..self, arrivals }
 }
 

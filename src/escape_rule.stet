@@ -86,12 +86,12 @@ pub proof fn no_way_out_unless_allowed(
   }
 }
 
-// Whether `halted` is this danger, if the fire were to stop where it is in that minute.
-pub spec fn is_halted(danger: Danger, minute: Int, halted: Danger) -> Bool {
+// Whether `halted` is this danger, if the fire were to stop where it is as the shift begins.
+pub spec fn is_halted(danger: Danger, halted: Danger) -> Bool {
   halted == Danger { ..danger, arrivals: halted.arrivals }
     and halted.arrivals.size == danger.arrivals.size
     and every square, time in danger.arrivals {
-      if time is some(at) and at <= minute {
+      if time is some(at) and at <= danger.shift_start {
         halted.arrivals[square] == time
       } else {
         halted.arrivals[square] is none

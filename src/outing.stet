@@ -14,7 +14,7 @@ pub type Outcome =
   | rested
   | finished      // Nothing was left of its strip to clear.
   | out_of_time   // It had to start back to be in by the end of the shift, and only for that.
-  | out_of_reach  // It couldn't get to its next square and back, even if the fire stood still.
+  | out_of_reach  // It couldn't get to its next square and back, even if the fire hadn't spread.
   | held_back     // The fire left it no safe way to its first square, so it never set out.
   | withdrew      // It couldn't stay or go on, and still beat the fire by the margin.
 
@@ -88,8 +88,7 @@ pub fn Outing.decide(edit self, scenario: Scenario, ground: Ground, escapes: Esc
   proof no_way_out_unless_allowed(terrain, escapes, here.square, now + 1)
   outcome: Outcome = match target {
     none => if @order is :rest { :rested } else { :finished }
-    some(goal) if goal == here.square => why_not_stayed(terrain, escapes.danger, here, lead)
-    some(goal) => why_not_reached(terrain, escapes, here, goal)
+    some(goal) => why_stopped(terrain, escapes, here, goal, lead)
   }
 
   @ending = Ending { outcome, walk_back, lead }
@@ -108,21 +107,24 @@ fn needs_clearing(
   terrain.covers[square].toughness > 0 and ground.patches[square] is :intact(_) and not has_caught
 }
 
-// The fire is to blame if the walk back has no more than the margin, or if the crew could have
-// stayed, had the fire not spread in this shift. That holds even if the shift is also ending.
-fn why_not_stayed(terrain: Terrain, danger: Danger, here: Step, lead: Int?) -> Outcome {
-  claim result is :withdrew or (result is :out_of_time and is_out_of_time(terrain, danger, here))
+// Why a crew leaves work undone at `goal`. The fire is to blame if the crew can't stay and its walk
+// back has no more than the margin, or if it could have stayed or gone on, had the fire not spread
+// in this shift. That holds even if the shift is also ending.
+fn why_stopped(terrain: Terrain, escapes: Escapes, here: Step, goal: Size, lead: Int?) -> Outcome {
+  require here.square < terrain.covers.size
+  claim is_why_stopped(terrain, escapes, here, goal, lead, result)
+  claim if result is :out_of_time and not may_stay(escapes, here) {
+    is_out_of_time(terrain, escapes.danger, here)
+  }
 
-  if lead == danger.margin { return :withdrew }
-  if_halted = Escapes(terrain, danger.halted(danger.shift_start))
-  if if_halted.allows(here.square, here.at + 1) { return :withdrew }
+  if_halted = Escapes(terrain, escapes.danger.halted())
   proof no_way_out_unless_allowed(terrain, if_halted, here.square, here.at + 1)
-  :out_of_time
-}
+  if not escapes.allows(here.square, here.at + 1)
+      and (lead == escapes.danger.margin or if_halted.allows(here.square, here.at + 1)) {
+    return :withdrew
+  }
 
-// The advancing fire is to blame if the crew could have gone, had it stood still.
-fn why_not_reached(terrain: Terrain, escapes: Escapes, here: Step, goal: Size) -> Outcome {
-  if_halted = Escapes(terrain, escapes.danger.halted(here.at))
+  if goal == here.square { return :out_of_time }
   if if_halted.walk(terrain, here, :square(goal)) is none { return :out_of_reach }
   if terrain.covers[here.square] is :safety_zone { :held_back } else { :withdrew }
 }

@@ -86,8 +86,7 @@ pub spec fn was_driven_off(terrain: Terrain, danger: Danger, here: Step, outcome
 // Whether it would have to leave now, even if the fire hadn't spread in this shift.
 spec fn is_out_of_time(terrain: Terrain, danger: Danger, here: Step) -> Bool {
   any halted: Danger {
-    is_halted(danger, danger.shift_start, halted)
-      and has_no_way_out(terrain, halted, here.square, here.at + 1)
+    is_halted(danger, halted) and has_no_way_out(terrain, halted, here.square, here.at + 1)
   }
 }
 
@@ -102,7 +101,7 @@ spec fn is_why_stopped(
   outcome: Outcome,
 ) -> Bool {
   any halted: Escapes {
-    is_halted(escapes.danger, escapes.danger.shift_start, halted.danger)
+    is_halted(escapes.danger, halted.danger)
       and is_settled(terrain, halted.danger, halted.leave_by)
       and if is_chased_off(escapes, halted, here, lead) {
         outcome is :withdrew
