@@ -4,7 +4,8 @@ import tasks
 import server/access_test { Customer }
 import server/request_search
 import server/scenarios {
-  Reply, TestClient, anonymous, as_user, becomes_true, checkpoint, day, kill, start, wait,
+  Reply, TestClient, anonymous, as_user, becomes_true, checkpoint, day, kill, power_loss,
+  set_disk_fault, start, wait,
 }
 import server/two_worlds
 import ./fire { Wind }
@@ -361,6 +362,25 @@ test "whatever fails, a closed shift runs once, with the orders that were given"
     wait(1h)
     report = class.report()
     expect report.int_at("shift") == 1 and report.int_at("total.squares_cleared") == 4
+  })
+}
+
+test "a closed shift still runs after the disk has been full for four days" with scenarios {
+  with_server(() => {
+    ann = sign_up("ann")
+    paths =
+      List.filled_by(3, _ => "/exercises/{ann.post("/exercises", valley("Ridge")).text_at("id")}")
+
+    // An instructor's shifts run one at a time, so the last is still waiting when the disk fills.
+    set_disk_fault(:slow(2s))
+    replies = tasks.map_index(3, i => ann.post("{paths[i]}/shifts/1/close", ""))
+    expect replies.all(reply => reply.status() == 202)
+    set_disk_fault(:full)
+    wait(4 * day)
+    expect paths.any(path => ann.get(path).text_at("phase") == "running")
+
+    set_disk_fault(:ok)
+    expect becomes_true(15m, () => paths.all(path => ann.get(path).int_at("shifts_run") == 1))
   })
 }
 
