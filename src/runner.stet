@@ -10,7 +10,12 @@ import ./state { ClosedShift, ClosedShifts, State, database }
 
 pub fn add_tasks(edit router: http.Router<Text>) {
   router.background(() => jobs.when_due(database, State.deadlines, State.close_at_deadline))
+  router.background(() => run_closed_shifts(run))
+}
 
+fn run_closed_shifts(
+  run_one: concurrent fn(jobs.Job<ClosedShift>) -> Aftermath? fails error.Error,
+) {
   // Instructors take turns, so one with many exercises doesn't hold up the others. The limits
   // are many times what the largest shift takes.
   options = jobs.Options {
@@ -20,15 +25,13 @@ pub fn add_tasks(edit router: http.Router<Text>) {
     limits: tasks.Limits { cpu: :total(3m) },
   }
 
-  router.background(() => {
-    ClosedShifts {}.run(
-      database,
-      :peer_per_owner,
-      run,
-      (state, _, closed, aftermath) => if aftermath is some(ran) { state.save_shift(closed, ran) },
-      options,
-    )
-  })
+  ClosedShifts {}.run(
+    database,
+    :peer_per_owner,
+    run_one,
+    (state, _, closed, aftermath) => if aftermath is some(ran) { state.save_shift(closed, ran) },
+    options,
+  )
 }
 
 // Returns none if the exercise has been deleted.

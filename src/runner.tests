@@ -1,0 +1,53 @@
+// A scene has no memory limit, so this one's server has the real routes and queue, and fails each
+// try at a shift as it would if memory were short.
+import server/members
+import server/saved_state
+import server/scenarios { anonymous, as_user, becomes_true, day, wait }
+import ./accounts
+import ./exercises
+import ./shifts
+
+fn serve_short_of_memory(outage: Duration) -> u8 {
+  mended = Clock.now() + outage
+  with saved_state.Store = database.open() {
+    http.serve(
+      "127.0.0.1",
+      8090,
+      http.Config {},
+      request => members.identify_caller(request, database.members()),
+      http.coded_errors,
+      router => {
+        accounts.add_routes(edit router)
+        exercises.add_routes(edit router)
+        shifts.add_routes(edit router)
+        router.background(() => run_closed_shifts(job => {
+          if Clock.now() < mended { fail error.unavailable("it ran out of memory") }
+          run(job)
+        }))
+      },
+      store: database.upkeep(),
+    )
+  }
+
+  0
+}
+
+const ridge: [u8] = embed "../examples/ridge.json"
+
+test "a closed shift runs in the end, however long its tries have been failing" with scenarios {
+  outage = each(day, 4 * day, 20 * day)
+  scenarios.run(
+    () => serve_short_of_memory(outage),
+    () => {
+      ann = as_user("ann")
+        .with_login(anonymous().post("/join", "name=ann&password=ann+password", :form))
+      path = "/exercises/{ann.post("/exercises", ridge.utf8_lossy()).text_at("id")}"
+      expect ann.post("{path}/shifts/1/close", "").status() == 202
+      wait(outage - 1h)
+      expect ann.get(path).text_at("phase") == "running"
+
+      wait(1h)
+      expect becomes_true(15m, () => ann.get(path).int_at("shifts_run") == 1)
+    },
+  )
+}
