@@ -45,5 +45,6 @@ SPEC.md is a brief, so these are decided here, and the owner may want them other
 - Sectors are rectangles that can't overlap, and needn't cover the map or hold their crews' starts.
 - Orders stay when their cadet leaves or is replaced. An instructor may command a sector too.
 - A deadline is for one shift, and can't be in the past.
+- A closed shift that can't be run or saved, as when memory is short, is tried until it can be.
 - An exercise runs all of its shifts, even if the fire is out.
 - Deleting an account deletes the exercises that it instructs, and frees its sectors.

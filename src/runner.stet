@@ -17,8 +17,10 @@ fn run_closed_shifts(
   run_one: concurrent fn(jobs.Job<ClosedShift>) -> Aftermath? fails error.Error,
 ) {
   // Instructors take turns, so one with many exercises doesn't hold up the others. The limits
-  // are many times what the largest shift takes.
+  // are many times what the largest shift takes. An exercise can't go on until its closed shift has
+  // run, so that's never given up.
   options = jobs.Options {
+    give_up: :not_ever,
     max_concurrent: 4,
     max_concurrent_per_owner: 1,
     try_timeout: 10m,
