@@ -1,6 +1,10 @@
 // These tests break each rule in `State.rules` on purpose. The routes never do, so nothing else
 // would notice if a rule were weakened or removed.
+import tasks
+import ./debrief
+import ./escape { Step }
 import ./ground { Ground }
+import ./outing { Ending }
 import ./samples { at, sample }
 
 fn tx_for(user_id: Str) -> Tx { saved_state.fake_tx(user_id, Moment.epoch()) }
@@ -175,4 +179,34 @@ test "a removed member's exercises and sectors are deleted, and nobody else's ar
   state.remove_member(edit tx, "ann")
   expect state.exercises.all().keys() == ["f"] and state.scenarios.all().keys() == ["f"]
   expect state.cadets.all().keys() == [("f", "south")]
+}
+
+// Ann's exercise "e" after 59 shifts, whose logs take about 10 MB.
+pub fn long_exercise() -> State {
+  var state = State {}
+  scenario = Scenario { ..sample(["S.."], at(2)), shift_count: 60 }
+  state.exercises.put("e", Exercise {
+    instructor: "ann",
+    title: "Ridge",
+    winds: [],
+    shifts_run: 59,
+  })
+
+  state.scenarios.put("e", scenario)
+  state.situations.put("e", Situation.first(scenario))
+
+  walk = List.filled_by(2_500, at => Step { square: at % 2, at })
+  ending = Ending { outcome: :withdrew, walk_back: walk, lead: none }
+  log = CrewLog { order: :rest, track: walk, ending, squares_cleared: 0, fatigue: 0 }
+  for shift in 1..=59 { state.logs.put(("e", shift), [log, log]) }
+  state
+}
+
+test "an escape check late in an exercise doesn't copy every crew's past walks" {
+  state = long_exercise()
+  check = tasks.isolated(limits: tasks.Limits { memory: 2 << 20 }, () => {
+    debrief.escape_for(state, "ann", "e", at(0))
+  })
+
+  expect check.shift == 60
 }
