@@ -128,7 +128,7 @@ pub fn State.save_shift(edit self, closed: ClosedShift, aftermath: Aftermath) {
   // What's proved of a shift's aftermath holds of the rows, since they're saved as they are.
   claim if succeeds and (old self).is_waiting_for(closed) {
     @situations.row(closed.exercise_id) == aftermath.situation
-      and @logs.row((closed.exercise_id, closed.shift)) == aftermath.logs
+      and @logs.row((closed.exercise_id, closed.shift))?.value == aftermath.logs
       and @exercises.row(closed.exercise_id)?.shifts_run == closed.shift
   }
 
@@ -138,6 +138,6 @@ pub fn State.save_shift(edit self, closed: ClosedShift, aftermath: Aftermath) {
   phase: Phase = if shift == scenario.shift_count { :over } else { :open }
   @exercises.put(id, Exercise { ..exercise, shifts_run: shift, phase })
   @situations.put(id, aftermath.situation)
-  @logs.insert((id, shift), aftermath.logs)
+  @logs.insert((id, shift), Frozen.of(aftermath.logs))
   _ = @orders.remove_range(:under(id))
 }

@@ -455,7 +455,7 @@ fn replay(game: Game) -> List<Outcome> {
       world.start,
     )
     history.ground = after.situation.ground
-    history.logs.push(after.logs)
+    history.logs.push(Frozen.of(after.logs))
     reports.push(history.report())
     world.check_report(reports[index], earlier, unfought.lit)
     outcomes.append(after.logs.map(log => log.ending.outcome))

@@ -15,7 +15,7 @@ pub data History {
   scenario: Scenario,
   winds: List<Wind>,
   ground: Ground,
-  logs: List<List<CrewLog>>,
+  logs: List<Frozen<List<CrewLog>>>,
 }
 
 pub fn History.shift(self) -> Size { @logs.size }

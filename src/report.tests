@@ -4,12 +4,12 @@ import ./simulation { Situation }
 
 // Plays one shift for each pair of orders.
 fn history_of(scenario: Scenario, shifts: [(Order, Order)]) -> History {
-  var situation = Situation.first(scenario), logs = List<List<CrewLog>>()
+  var situation = Situation.first(scenario), logs = List<Frozen<List<CrewLog>>>()
   for index, (a, b) in shifts {
     by_crew = Map<Text, Order>.of_pairs([("a", a), ("b", b)])
     aftermath = simulation.run_shift(scenario, [], situation, index + 1, by_crew)
     situation = aftermath.situation
-    logs.push(aftermath.logs)
+    logs.push(Frozen.of(aftermath.logs))
   }
 
   History { scenario, winds: [], ground: situation.ground, logs }

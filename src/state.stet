@@ -71,8 +71,10 @@ pub type State {
   // The next shift's orders, by exercise, sector and crew.
   orders: store.Table<(Text, Text, Text), Order> = store.Table(),
 
-  situations: store.Table<Text, Situation> = store.Table(),       // by exercise
-  logs: store.Table<(Text, Int), List<CrewLog>> = store.Table(),  // by exercise and shift
+  situations: store.Table<Text, Situation> = store.Table(),  // by exercise
+
+  // By exercise and shift. One exercise's can take 100 MB, so reads share them and don't copy.
+  logs: store.Table<(Text, Int), Frozen<List<CrewLog>>> = store.Table(),
 }
 
 pub State is store.Tables

@@ -153,11 +153,11 @@ test "the wind of a shift that has closed never changes" {
 }
 
 test "a shift runs once, and its logs never change" {
-  expect not is_allowed("ann", state => state.logs.put(("e", 1), []))
+  expect not is_allowed("ann", state => state.logs.put(("e", 1), Frozen.of([])))
 
   var before = State {}, tx = tx_for("ann")
   before.add_sample("e", "ann")
-  before.logs.put(("e", 1), [])
+  before.logs.put(("e", 1), Frozen.of([]))
   var after = copy before
   after.logs.remove(("e", 1))
   saved_state.run_rules(before, after, edit tx)
@@ -198,7 +198,7 @@ pub fn long_exercise() -> State {
   walk = List.filled_by(2_500, at => Step { square: at % 2, at })
   ending = Ending { outcome: :withdrew, walk_back: walk, lead: none }
   log = CrewLog { order: :rest, track: walk, ending, squares_cleared: 0, fatigue: 0 }
-  for shift in 1..=59 { state.logs.put(("e", shift), [log, log]) }
+  for shift in 1..=59 { state.logs.put(("e", shift), Frozen.of([log, log])) }
   state
 }
 
