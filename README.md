@@ -100,7 +100,9 @@ rules for the fire and the crews.
 
 **Crews**
 - The time by which a crew has to leave a square is exact. Until then some walk to safety beats the
-  expected fire by the margin, and afterward none does. How long a step takes is only tested.
+  expected fire by the margin, and afterward none does. Ground that caught at least two hours before
+  the shift began counts as cold. How long a step takes is only tested.
+- Each crew is logged with the order that the shift was given for it, or as resting if it had none.
 - In every shift's logs, each crew's walk back beats the fire by the margin, as it was expected with
   the squares cleared until then. A crew that set out, and left its post or an unfinished square, had
   no such walk a minute later. It's logged as `withdrew`, unless it would have had to leave then even
@@ -110,7 +112,8 @@ rules for the fire and the crews.
   order, and that its walks are the quickest, are only tested.
 - A crew that leaves work undone `withdrew`, or in a safety zone is `held_back`, exactly when the
   fire had a part in that: it could have stayed or gone on if the fire hadn't spread in that shift,
-  or it couldn't stay and its walk back had just the margin.
+  or it couldn't stay and its walk back had just the margin. The lead that a crew notes as it leaves
+  is the least by which that walk beats the expected fire.
 - A report lists every crew that's logged as `withdrew`, once, with its place and minute. Reading
   the logs from the store and writing the JSON are only tested.
 

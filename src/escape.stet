@@ -42,12 +42,14 @@ pub data Step { square: Size, at: Int }
 
 // The fewest minutes by which a walk beats the fire. It's none if the fire threatens none of it.
 pub fn Danger.lead(self, walk: [Step]) -> Int? {
-  claim keeps_margin(self, walk) == not (result is some(lead) and lead < @margin)
+  claim is_lead_of(self, walk, result)
 
   var leads = List<Int>()
   for i in 1..walk.size {
-    invariant keeps_margin(self, walk[..min(i, walk.size)])
-      == every lead in leads { lead >= @margin }
+    invariant every margin: Int {
+      keeps_margin(Danger { ..self, margin }, walk[..min(i, walk.size)])
+        == every lead in leads { lead >= margin }
+    }
 
     if @fire_at(walk[i - 1].square) is some(arrival) { leads.push(arrival - walk[i].at) }
   }

@@ -1,10 +1,11 @@
 // The rule for withdrawing, in the spec's terms, and the proof that `Escapes` follows it exactly.
 part of escape
 
-// Whether a crew that's off this square by `minute` beats the fire there by the margin.
+// Whether a crew that's off this square by `minute` beats the fire there by the margin, or the
+// fire came at least two hours before the shift began.
 spec fn beats_fire(danger: Danger, square: Int, minute: Int) -> Bool {
   if danger.arrivals.get(square) is some(some(arrival)) {
-    minute + danger.margin <= arrival or arrival + cooling_minutes <= danger.shift_start
+    minute + danger.margin <= arrival or arrival + 2 * 60 <= danger.shift_start
   } else {
     true
   }
@@ -12,6 +13,13 @@ spec fn beats_fire(danger: Danger, square: Int, minute: Int) -> Bool {
 
 pub spec fn keeps_margin(danger: Danger, walk: [Step]) -> Bool {
   every i in 1..walk.size { beats_fire(danger, walk[i - 1].square, walk[i].at) }
+}
+
+// Whether this is the widest margin that a walk would keep, or none if it would keep any.
+pub spec fn is_lead_of(danger: Danger, walk: [Step], lead: Int?) -> Bool {
+  every margin: Int {
+    keeps_margin(Danger { ..danger, margin }, walk) == not (lead is some(least) and least < margin)
+  }
 }
 
 // The square that one step leads to, and the minutes that it takes.

@@ -47,6 +47,7 @@ spec fn Outing.has_chosen_rightly(
   if @ending is some(ending) {
     return @track == earlier.track
       and is_walk_to(terrain, escapes, here, :safety, ending.walk_back)
+      and is_lead_of(escapes.danger, ending.walk_back, ending.lead)
       and had_to_stop(terrain, escapes, here, @targets.last(), ending)
   }
 

@@ -82,6 +82,10 @@ pub fn run_shift(
     shift * scenario.shift_minutes,
   )
   claim result.logs.size == scenario.crews().size
+  claim every i, crew in scenario.crews() {
+    result.logs[i].order == (orders.get(crew.name) else Order.rest)
+  }
+
   claim every log in result.logs {
     left_on_time(
       scenario, winds, shift, before.ground, result.situation.ground, log.order, log.track,
@@ -102,6 +106,11 @@ pub fn run_shift(
   for now in start..=end {
     // Crews always decide by an outlook that's up to date.
     invariant is_outlook(scenario, winds, ground, shift, escapes)
+
+    invariant outings.size == crews.size
+    invariant every i in 0..crews.size {
+      outings[i].order == (orders.get(crews[i].name) else Order.rest)
+    }
 
     // No square is cleared after the fire has got to it.
     invariant is_cleared_ahead(terrain, winds, before.ground, ground, escapes.danger.arrivals)
@@ -161,6 +170,7 @@ fn decide_all(
   proved require is_settled(scenario.terrain, escapes.danger, escapes.leave_by)
   claim every outing in outings { works_ahead_of_fire(outing, escapes.danger, now) }
   claim outings.size == (old outings).size
+  claim every i in 0..outings.size { outings[i].order == (old outings)[i].order }
   claim every i in 0..outings.size {
     has_decided(scenario.terrain, ground, escapes, (old outings)[i], outings[i], now)
   }
