@@ -5,7 +5,7 @@ import server/access_test { Customer }
 import server/request_search
 import server/scenarios {
   Reply, TestClient, anonymous, as_user, becomes_true, checkpoint, day, kill, power_loss,
-  set_disk_fault, start, wait,
+  set_disk_fault, start, stored_rows, wait,
 }
 import server/two_worlds
 import ./fire { Wind }
@@ -268,6 +268,32 @@ test "the escape check gives the minute when a crew would have to leave" with sc
   })
 }
 
+test "the escape check knows the slopes, fires, winds and cleared squares" with scenarios {
+  with_server(() => {
+    ann = sign_up("ann")
+    heights = json.encode(List.filled(4, List.filled_by(11, x => if x == 0 { 0 } else { 25 })))
+    extras =
+      "\"heights\": {heights}, \"winds\": [{west_wind(50)}], \"fires\": [\{\"x\": 0, \"y\": 3}, "
+    path = "/exercises/{ann.post("/exercises", valley("Ridge").replace(`"fires": [`, extras)).text_at("id")}"
+
+    // The climb halves the first square's 100 minutes, and the wind then halves each of the others.
+    for y in [0, 3] {
+      expect ann.get("{path}/escape?x=1&y={y}").int_at("fire_arrives") == 50
+      expect ann.get("{path}/escape?x=7&y={y}").int_at("fire_arrives") == 350
+    }
+
+    class = Class { path, ann, bo: sign_up("bo"), cy: sign_up("cy") }
+    expect assign(ann, path, "north", "bo") == 204 and assign(ann, path, "south", "cy") == 204
+    expect class.order_both_breaks().all(reply => reply.status() == 204)
+    class.run(1)
+    check = ann.get("{path}/escape?x=9&y=0")
+    expect check.json_at("fire_arrives") == "null" and check.int_at("leave_by") == 1_198
+
+    // Unfought, it would have got to the middle home in minute 570, and in calm air to none.
+    expect class.report().int_at("total.homes_saved_by_crews") == 1
+  })
+}
+
 fn Class.change_winds(self, shift: Int, winds: [Text]) -> Int {
   @ann.put("{@path}/shifts/{shift}/winds", "\{\"winds\": [{winds.join(",")}]}").status()
 }
@@ -403,6 +429,18 @@ test "an old session needs the password to delete the account" with scenarios {
     wait(day)
     expect ann.delete("/me").status() == 403
     expect ann.call("DELETE", "/me", `{"password":"ann password"}`).status() == 204
+  })
+}
+
+test "deleting an account frees its sectors and deletes its exercises" with scenarios {
+  with_server(() => {
+    Class { path, ann, bo, cy } = start_class()
+    expect cy.delete("/me").status() == 204
+    expect becomes_true(1m, () => stored_rows("cadets").size == 1)
+    expect sign_up("cy").get(path).status() == 404 and bo.get(path).status() == 200
+
+    expect ann.delete("/me").status() == 204
+    expect becomes_true(1m, () => bo.get(path).status() == 404)
   })
 }
 

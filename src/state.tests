@@ -181,6 +181,37 @@ test "a removed member's exercises and sectors are deleted, and nobody else's ar
   expect state.cadets.all().keys() == [("f", "south")]
 }
 
+test "a deleted exercise leaves no row behind" {
+  var state = State {}
+  state.add_sample("e", "ann")
+  state.cadets.put(("e", "all"), "bo")
+  state.orders.put(("e", "all", "a"), :rest)
+  state.logs.put(("e", 1), Frozen.of([]))
+  state.delete_exercise(state.viewer("ann", "e"))
+
+  State { exercises, scenarios, cadets, orders, situations, logs } = state
+  expect exercises.size() + scenarios.size() + cadets.size() == 0
+  expect orders.size() + situations.size() + logs.size() == 0
+}
+
+test "an order is refused from the deadline on, even if the shift hasn't been closed yet" {
+  var state = State {}
+  state.add_sample("e", "ann")
+  state.cadets.put(("e", "all"), "bo")
+  deadline = Moment.epoch() + 1h
+  _ = state.exercises.update("e", exercise => exercise.deadline = deadline)
+
+  viewer = state.viewer("bo", "e")
+  state.give_order(saved_state.fake_tx("bo", deadline - 1ms), viewer, 1, "a", :rest)
+  expect state.give_order(
+    saved_state.fake_tx("bo", deadline),
+    viewer,
+    1,
+    "b",
+    :rest,
+  ) fails error.Error { status: 409, .. }
+}
+
 // Ann's exercise "e" after 59 shifts, whose logs take about 10 MB.
 pub fn long_exercise() -> State {
   var state = State {}
