@@ -18,6 +18,13 @@ SPEC.md is a brief, so these are decided here, and the owner may want them other
 - **Do cadets know of wind changes in advance?** Yes. Everyone in an exercise sees the same things.
 - **Who is an instructor?** Anyone may sign up, and whoever creates an exercise is its instructor.
   They can give a sector to any member, who isn't asked first but can step down.
+- **May a stranger use up the server's memory?** Today they can. Exercises are kept in memory until
+  they're deleted, and the largest takes 120 to 170 MB, so one account's 50 can take 6 GB or more,
+  within minutes. Once memory is short, no class can give orders or run a shift. A smaller quota
+  wouldn't stop it while accounts are free. The academy could approve its instructors, or keep the
+  service on its own network.
+- **Has a crew `finished` if the fire took the rest of its line?** Yes, since nothing is left to
+  clear, so that isn't listed as a withdrawal. It could instead have an outcome of its own.
 
 ## Rules that must always hold
 1. A crew withdraws as soon as its walk to safety no longer beats the fire by the instructor's
@@ -32,6 +39,8 @@ SPEC.md is a brief, so these are decided here, and the owner may want them other
 ## Other rules
 - Crews know the true winds and what's been cleared, but don't count on work that isn't done yet.
 - A walk to safety has to end within the shift, and may leave the crew's sector. Orders may not.
+- A step's climb is rounded down to tens of meters, and a fire's crossing up to a whole minute.
+- The escape check is about leaving a square. It doesn't ask whether a crew could get there by then.
 - A crew that has stopped, for any reason, stays in until the next shift.
 - A crew clears its line in order, as a staircase with no diagonal gaps. It passes over squares that
   are burned, cleared or can't be cleared, but stops at the first that it can't safely reach.
@@ -44,7 +53,7 @@ SPEC.md is a brief, so these are decided here, and the owner may want them other
 - A lookout watches for the crews of any sector.
 - Sectors are rectangles that can't overlap, and needn't cover the map or hold their crews' starts.
 - Orders stay when their cadet leaves or is replaced. An instructor may command a sector too.
-- A deadline is for one shift, and can't be in the past.
+- A deadline is for one shift, and can't be in the past. Leaving out `at` is the same as null.
 - A closed shift that can't be run or saved, as when memory is short, is tried until it can be.
 - An exercise runs all of its shifts, even if the fire is out.
 - Deleting an account deletes the exercises that it instructs, and frees its sectors.

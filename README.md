@@ -57,7 +57,8 @@ A write's N has to be the open shift, or it gets 409. A read's may be 0 for the 
 for the latest. Times in an exercise are minutes from its start.
 
 An exercise may have 100 by 100 squares, 24 sectors of 6 crews, 60 shifts of up to 1,440 minutes,
-and 500 winds. An instructor may have 50 exercises.
+and 500 winds. An instructor may have 50 exercises. They're all kept in memory, and the largest
+takes up to 170 MB.
 
 ## How it's played
 
@@ -110,10 +111,10 @@ rules for the fire and the crews.
 - Each time that a crew decides, it passes over only squares with nothing to clear, and gives up on
   its next one only if there's no safe walk there. That its squares are those of its order, in
   order, and that its walks are the quickest, are only tested.
-- A crew that leaves work undone `withdrew`, or in a safety zone is `held_back`, exactly when the
-  fire had a part in that: it could have stayed or gone on if the fire hadn't spread in that shift,
-  or it couldn't stay and its walk back had just the margin. The lead that a crew notes as it leaves
-  is the least by which that walk beats the expected fire.
+- When a crew decides to leave work undone, it `withdrew`, or in a safety zone is `held_back`,
+  exactly when the fire had a part in that: it could have stayed or gone on if the fire hadn't
+  spread in that shift, or it couldn't stay and its walk back had just the margin. The lead that a
+  crew notes as it leaves is the least by which that walk beats the expected fire.
 - A report lists every crew that's logged as `withdrew`, once, with its place and minute. Reading
   the logs from the store and writing the JSON are only tested.
 
@@ -136,7 +137,8 @@ rules for the fire and the crews.
   instructor can change an exercise or assign a sector, except that a cadet can step down, and the
   service closes a shift at its deadline and runs it.
 - A shift's logs are saved once, and neither they, its winds nor the land change afterward, until
-  the exercise is deleted. A closed shift is never reopened, and none is skipped.
+  the exercise is deleted. A closed shift is never reopened, and none is skipped. That orders stop
+  at the very moment of a deadline, and that a deleted exercise leaves no rows, are only tested.
 - Anyone but its instructor and its current cadets gets the same 404 from each GET of an exercise,
   whether or not it exists. That covers the five routes in src/privacy.stet, and not their timing.
   That each handler passes on the real caller, and that those in an exercise are let in, are only
@@ -155,5 +157,6 @@ and changes only within the shift's own minutes. The limit of 50 exercises is ch
   cadets, orders and a shift that has run. So are those about an exercise of their own. This is the
   test that would notice another exercise's numbers in the escape check, which the access test notes
   that it can't.
-- The picture; that a closed shift runs despite crashes and disk faults; and the largest exercise,
-  on the built program.
+- A closed shift runs despite crashes, disk faults and days of failed tries.
+- The picture; that a read doesn't copy every shift's logs; and the largest exercise, on the built
+  program.

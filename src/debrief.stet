@@ -39,7 +39,7 @@ pub fn map_for(state: State, user_id: Str, id: Str, shift: Size?) -> Response {
 
 data Place is http.Query { x: Coordinate, y: Coordinate }
 
-// `leave_by` is none, and the walk is empty, if no crew can be there in this shift.
+// `leave_by` is none, and the walk is empty, if there's no way out at any time in this shift.
 pub data EscapeCheck {
   shift: Int,
   fire_arrives: Int?,
