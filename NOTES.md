@@ -3,21 +3,6 @@
 ## Open questions
 SPEC.md is a brief, so these are decided here, and the owner may want them otherwise.
 
-- **Which minute is "as soon as"?** A crew leaves in the last minute in which a walk to safety still
-  beats the fire by the whole margin, and not a minute later, when it would already be short.
-- **Is it a withdrawal when both the fire and the end of the shift make a crew leave?** Yes, so that
-  the report misses none. That covers a crew that starts back early because the fire has made its
-  walk longer, and one that both would send back in the same minute. It's `out_of_time` only if its
-  walk has more than the margin, and it would have left then even if the fire hadn't spread in that
-  shift. The same goes for a crew that has finished a square and can't go on to its next one. Shifts
-  that ran before this was decided keep their outcomes.
-- **What does a lookout do?** The margin is the instructor's, so a lookout doesn't change it. A crew
-  with no lookout nearby has to keep its own watch, and clears at half its pace.
-- **When is "between classes"?** A shift runs when its instructor closes it, or at a deadline that
-  they set.
-- **Do cadets know of wind changes in advance?** Yes. Everyone in an exercise sees the same things.
-- **Who is an instructor?** Anyone may sign up, and whoever creates an exercise is its instructor.
-  They can give a sector to any member, who isn't asked first but can step down.
 - **May a stranger use up the server's memory?** Today they can. Exercises are kept in memory until
   they're deleted, and the largest takes 120 to 170 MB, so one account's 50 can take 6 GB or more,
   within minutes. Once memory is short, no class can give orders or run a shift. A smaller quota
@@ -37,6 +22,16 @@ SPEC.md is a brief, so these are decided here, and the owner may want them other
 7. Nobody outside an exercise can see it.
 
 ## Other rules
+- A crew leaves in the last minute in which a walk to safety beats the fire by the whole margin.
+- A crew `withdrew` when both the fire and the end of the shift send it back, also between two
+  squares. That covers one that starts back early because the fire has made its walk longer. It's
+  `out_of_time` only if its walk has more than the margin, and it would have left then even if the
+  fire hadn't spread in that shift.
+- A crew with no lookout nearby clears at half its pace. A lookout doesn't change the margin.
+- A shift runs when its instructor closes it, or at a deadline that they set.
+- Everyone in an exercise sees the same things, including the winds to come.
+- Anyone may sign up, and whoever creates an exercise instructs it. They can give a sector to any
+  member, who isn't asked first but can step down.
 - Crews know the true winds and what's been cleared, but don't count on work that isn't done yet.
 - A walk to safety has to end within the shift, and may leave the crew's sector. Orders may not.
 - A step's climb is rounded down to tens of meters, and a fire's crossing up to a whole minute.
