@@ -9,7 +9,9 @@ import server/scenarios {
 }
 import server/two_worlds
 import ./fire { Wind }
-import ./terrain { Compass }
+import ./samples { at, sample }
+import ./scenario { Crew, Pace }
+import ./terrain { Compass, Point }
 
 fn with_server(scene: fn()) { scenarios.run(main, scene) }
 
@@ -219,6 +221,87 @@ test "a lookout whom the fire sends home early, the long way, is in the report" 
     expect report.text_at("crews.bravo.outcome") == "withdrew"
     expect report.json_at("withdrawals.0.left") == `{"x":17,"y":2,"minute":633}`
     expect report.int_at("withdrawals.0.safe.minute") == 720
+  })
+}
+
+// Ann instructs this map, and commands its one crew, "a", which starts on the `S`.
+fn start_drill(rows: List<Text>, fire: Point, pace: Pace) -> Class {
+  var sector = copy sample(rows, fire).sectors[0]
+  sector.crews = [Crew { ..sector.crews[0], pace }]
+  setup = json.object()
+    .put("title", "Drill")
+    .put("vegetation", rows)
+    .put("fires", [fire])
+    .put("margin_minutes", 10)
+    .put("shifts", 2)
+    .put("sectors", [sector])
+    .finish()
+
+  ann = sign_up("ann")
+  path = "/exercises/{ann.post("/exercises", setup).text_at("id")}"
+  expect assign(ann, path, "all", "ann") == 204
+  Class { path, ann, bo: ann, cy: ann }
+}
+
+// Has a drill's crew clear this line in a shift, and returns the report.
+fn Class.clear(self, shift: Int, line: List<Point>) -> Reply {
+  order = json.object().put("type", "clear").put("line", line).finish()
+  expect @ann.put("{@path}/shifts/{shift}/orders/a", order).status() == 204
+  @run(shift)
+  @report()
+}
+
+test "a crew is overrun in the shift in which the fire takes the end of its line" with scenarios {
+  with_server(() => {
+    drill = start_drill(["S..", "~~."], at(2, 1), 100)
+    first = drill.clear(1, [at(1), at(2)])
+    expect first.json_at("map") == `["S=*","~~#"]` and first.json_at("withdrawals") == "[]"
+    expect first.json_at("crews.a.walk_back")
+      == `[{"x":1,"y":0,"minute":123},{"x":0,"y":0,"minute":125}]`
+    expect first.int_at("crews.a.squares_cleared") == 1 and first.int_at("crews.a.fatigue") == 1
+    expect first.text_at("crews.a.outcome") == "overrun"
+
+    // The key has the only mark in the color of a withdrawal.
+    expect drill.ann.get("{drill.path}/map.svg").body.count("#7b1fd1") == 1
+
+    second = drill.clear(2, [at(1), at(2)])
+    expect second.json_at("map") == `["S=#","~~#"]`
+    expect second.text_at("crews.a.outcome") == "finished"
+    expect second.int_at("crews.a.squares_cleared") == 0
+
+    kill()
+    start([])
+    expect drill.report("?shift=1").body == first.body
+  })
+}
+
+test "a crew is overrun if it goes round a hole in the middle of its line" with scenarios {
+  with_server(() => {
+    drill = start_drill(["~~~.~~", "ST_._.", "______"], at(3), 300)
+    report = drill.clear(1, [at(1, 1), at(5, 1)])
+    expect report.text_at("map.1") == "S=_*_=" and report.json_at("withdrawals") == "[]"
+    expect report.json_at("crews.a.walk_back.0") == `{"x":5,"y":1,"minute":177}`
+    expect report.json_at("crews.a.walk_back.7") == `{"x":0,"y":1,"minute":191}`
+    expect report.int_at("crews.a.squares_cleared") == 2
+    expect report.text_at("crews.a.outcome") == "overrun"
+  })
+}
+
+test "a crew has finished despite old burns, lost homes and fire off its line" with scenarios {
+  (row, end, burned) = each(("S....", 4, "S===#"), ("S....", 2, "S==*#"), ("S..H.", 4, "S==X#"))
+  with_server(() => {
+    report = start_drill([row], at(4), 600).clear(1, [at(1), at(end)])
+    expect report.text_at("map.0") == burned and report.text_at("crews.a.outcome") == "finished"
+  })
+}
+
+test "a crew that withdrew isn't overrun, though its line burned too" with scenarios {
+  with_server(() => {
+    report = start_drill(["ST._.", "~~.~~"], at(2, 1), 150).clear(1, [at(1), at(4)])
+    expect report.text_at("map.0") == "S=*_." and report.text_at("crews.a.outcome") == "withdrew"
+    expect report.int_at("withdrawals.size") == 1
+    expect report.json_at("withdrawals.0.left") == `{"x":1,"y":0,"minute":244}`
+    expect report.int_at("withdrawals.0.safe.minute") == 246
   })
 }
 
