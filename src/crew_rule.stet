@@ -1,4 +1,4 @@
-// What a shift's logs say of when each crew left, and the proof that `run_shift` keeps to it.
+// What a shift's logs say of how each crew left, and the proof that `run_shift` keeps to it.
 part of simulation
 
 // Whether a crew left as it should have, by the outlook for the ground as it stood in that minute.
@@ -54,6 +54,25 @@ spec fn is_as_of(before: Ground, after: Ground, minute: Int, ground: Ground) -> 
         ground.patches[square] is :intact(_)
       }
     }
+}
+
+// A crew is never `finished` if the shift's fire took a square of its line that could have been
+// cleared, and never `overrun` otherwise.
+spec fn is_true_to_its_line(terrain: Terrain, before: Ground, after: Ground, log: CrewLog) -> Bool {
+  if has_lost_line(terrain, before, after, log.order) {
+    log.ending.outcome is not :finished
+  } else {
+    log.ending.outcome is not :overrun
+  }
+}
+
+spec fn has_lost_line(terrain: Terrain, before: Ground, after: Ground, order: Order) -> Bool {
+  order is :clear(strip) and any point in strip.points() {
+    terrain.square_at(point) is some(square)
+      and terrain.covers.get(square) is some(:grass | :brush | :timber)
+      and before.patches.get(square) is some(:intact(_))
+      and after.patches.get(square) is some(:burned(_))
+  }
 }
 
 // ## What each minute keeps true

@@ -336,6 +336,14 @@ fn World.play_shift(edit self, edit hands: List<Hand>, orders: [Order], logs: [C
     edit hand = hands[i]
     if hand.order is :rest { hand.tiredness = 0 }
     if hand.order is :clear(_) and hand.steps > 1 { hand.tiredness = min(hand.tiredness + 1, 3) }
+    if hand.outcome == :finished and hand.order is :clear(strip) {
+      is_breached = line_squares(land, strip.line).any(square => {
+        land.covers[square] is not :home and @blaze.lit[square] is some(at) and at > start
+      })
+
+      if is_breached { hand.outcome = :overrun }
+    }
+
     expect (some(log.ending.outcome), log.squares_cleared, log.fatigue)
       == (hand.outcome, hand.cleared, hand.tiredness)
   }
@@ -368,6 +376,18 @@ fn World.check_report(self, report: Report, earlier: [Patch], unfought: [Int?]) 
   expect report.map.join("") == map and report.total == total and report.sectors.get("all") == total
   expect report.withdrawals.map(each => (each.left.minute, each.crew)).sorted()
     == @withdrawals.sorted()
+}
+
+// As a cadet reads a report: a finished line has no gap that's open or has just burned, and an
+// overrun one has a square that has just burned.
+fn check_lines(land: Terrain, report: Report) {
+  map = report.map.join("")
+  for _, crew in report.crews {
+    :clear(strip) = crew.order else continue
+    line = line_squares(land, strip.line).map(square => map[square])
+    if crew.outcome is :finished { expect line.all(symbol => not ".bT*".has(symbol)) }
+    if crew.outcome is :overrun { expect line.has('*') }
+  }
 }
 
 data Game { scenario: Scenario, winds: List<Wind>, shifts: List<List<Order>> }
@@ -458,6 +478,7 @@ fn replay(game: Game) -> List<Outcome> {
     history.logs.push(Frozen.of(after.logs))
     reports.push(history.report())
     world.check_report(reports[index], earlier, unfought.lit)
+    check_lines(scenario.terrain, reports[index])
     outcomes.append(after.logs.map(log => log.ending.outcome))
     situation = after.situation
   }

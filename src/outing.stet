@@ -12,7 +12,8 @@ import ./terrain { Terrain }
 
 pub type Outcome =
   | rested
-  | finished      // Nothing was left of its strip to clear.
+  | finished      // Nothing was left of its strip to clear, and this shift's fire took none of it.
+  | overrun       // Nothing was left of its strip to clear, but this shift's fire took some of it.
   | out_of_time   // It had to start back to be in by the end of the shift, and only for that.
   | out_of_reach  // It couldn't get to its next square and back, even if the fire hadn't spread.
   | held_back     // The fire left it no safe way to its first square, so it never set out.

@@ -93,6 +93,10 @@ pub fn run_shift(
     )
   }
 
+  claim every log in result.logs {
+    is_true_to_its_line(scenario.terrain, before.ground, result.situation.ground, log)
+  }
+
   (terrain, crews) = (scenario.terrain, scenario.crews())
   (start, end) = (scenario.end_of(shift - 1), scenario.end_of(shift))
   var ground = copy before.ground, escapes = outlook(scenario, winds, ground, shift)
