@@ -8,8 +8,6 @@ SPEC.md is a brief, so these are decided here, and the owner may want them other
   within minutes. Once memory is short, no class can give orders or run a shift. A smaller quota
   wouldn't stop it while accounts are free. The academy could approve its instructors, or keep the
   service on its own network.
-- **Has a crew `finished` if the fire took the rest of its line?** Yes, since nothing is left to
-  clear, so that isn't listed as a withdrawal. It could instead have an outcome of its own.
 
 ## Rules that must always hold
 1. A crew withdraws as soon as its walk to safety no longer beats the fire by the instructor's
@@ -20,6 +18,8 @@ SPEC.md is a brief, so these are decided here, and the owner may want them other
 5. Only I can give orders to my sector's crews, and only the instructor can change the exercise.
 6. A shift runs once, and what happened in it never changes afterward.
 7. Nobody outside an exercise can see it.
+8. A crew is never `finished` in a shift in which the fire took a square of its line that could have
+   been cleared, and is never `overrun` in any other shift.
 
 ## Other rules
 - A crew leaves in the last minute in which a walk to safety beats the fire by the whole margin.
@@ -27,6 +27,7 @@ SPEC.md is a brief, so these are decided here, and the owner may want them other
   squares. That covers one that starts back early because the fire has made its walk longer. It's
   `out_of_time` only if its walk has more than the margin, and it would have left then even if the
   fire hadn't spread in that shift.
+- A shift keeps the outcomes that it ran with, even if today's rules would name them otherwise.
 - A crew with no lookout nearby clears at half its pace. A lookout doesn't change the margin.
 - A shift runs when its instructor closes it, or at a deadline that they set.
 - Everyone in an exercise sees the same things, including the winds to come.

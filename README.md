@@ -87,10 +87,13 @@ A report's map adds `*` for ground that burned in that shift, `#` for ground tha
   the crew rests.
 - **A walk beats the fire by the margin** if the crew is off each square of it at least
   `margin_minutes` before the fire gets there. A crew withdraws in the last minute that one does.
-- **A crew's `outcome`** is `rested`, `finished`, `out_of_time`, `withdrew`, `held_back` if the fire
-  left it no safe way to set out, or `out_of_reach` if it couldn't have got to its next square and
-  back even if the fire hadn't spread in that shift. If it leaves work undone and the fire had any
-  part in that, it `withdrew`, even if the shift was also ending.
+- **A crew's `outcome`** is `rested`, `finished`, `overrun`, `out_of_time`, `withdrew`, `held_back`
+  if the fire left it no safe way to set out, or `out_of_reach` if it couldn't have got to its next
+  square and back even if the fire hadn't spread in that shift. If it leaves work undone and the
+  fire had any part in that, it `withdrew`, even if the shift was also ending.
+- **A crew with nothing left to clear** is `overrun` if any square of its line is `*` on that
+  shift's map, and otherwise `finished`. So homes, and ground that had burned when the shift began,
+  don't count. `overrun` isn't a withdrawal.
 - **A home is saved** while it stands, and `homes_saved_by_crews` counts those that would have
   burned by now if nothing had been cleared.
 
@@ -115,6 +118,9 @@ rules for the fire and the crews.
   exactly when the fire had a part in that: it could have stayed or gone on if the fire hadn't
   spread in that shift, or it couldn't stay and its walk back had just the margin. The lead that a
   crew notes as it leaves is the least by which that walk beats the expected fire.
+- No crew is logged as `finished` in a shift in which the fire took grass, brush or timber on its
+  line, or as `overrun` in any other, and `overrun` only ever takes the place of `finished`. Which
+  squares a line covers, and that a finished one has no gap left open, are only tested.
 - A report lists every crew that's logged as `withdrew`, once, with its place and minute. Reading
   the logs from the store and writing the JSON are only tested.
 

@@ -494,7 +494,9 @@ fn replay(game: Game) -> List<Outcome> {
 test "an exercise agrees with the model" (seed: u32) { _ = replay(any_game(seed)) }
 
 test "the model's games end crews' shifts in every way" {
+  set_time_limit(120s)
+
   var outcomes = List<Outcome>()
-  for seed in 0..400 { outcomes.append(replay(any_game(u32(seed)))) }
+  for seed in 0..1_200 { outcomes.append(replay(any_game(u32(seed)))) }
   for outcome in Outcome.all { expect outcomes.count(each => each == outcome) >= 100 }
 }

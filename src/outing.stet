@@ -31,6 +31,9 @@ pub type Outing {
 }
   claim @track.size >= 1
 
+  // Only the ground at the end of the shift turns `finished` into `overrun`.
+  claim @ending?.outcome != :overrun
+
   // Once a crew has set out, its track ends at the square that it's to work on.
   claim if @ending is none and @track.size > 1 { @targets.last() == @track[@track.size - 1].square }
 

@@ -35,6 +35,18 @@ test "a home is saved by crews once it would have burned without them" {
   expect History { ..history, logs: [] }.report().map[0] == "H*...H.H"
 }
 
+test "a shift that ran before there was an `overrun` keeps its `finished`" {
+  strip = Order.clear(Strip { line: [at(1), at(2)] })
+  var scenario = sample(["S..", "~~."], at(2, 1))
+  scenario.sectors[0].crews[0].pace = 100
+  var history = history_of(scenario, [(strip, :rest)])
+  expect history.report().crews.get("a")?.outcome == :overrun
+
+  history.logs[0].edit_value(logs => logs[0].ending.outcome = :finished)
+  report = history.report()
+  expect report.map[0] == "S=*" and report.crews.get("a")?.outcome == :finished
+}
+
 test "every withdrawal is listed, in order of time" {
   scenario = Scenario { ..sample(["S....."], at(5)), shift_minutes: 250 }
   (near, far) = (Order.lookout(Lookout { post: at(4) }), Order.lookout(Lookout { post: at(3) }))

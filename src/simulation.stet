@@ -158,7 +158,8 @@ pub fn run_shift(
   )
 
   logs = List.filled_by(crews.size, i => {
-    log_of(outings[i], squares_cleared[i], before.camps[i].fatigue, escapes.danger)
+    is_breached = is_line_breached(scenario, before.ground, ground, outings[i].order)
+    log_of(outings[i], squares_cleared[i], before.camps[i].fatigue, escapes.danger, is_breached)
   })
 
   Aftermath { situation: Situation { ground, camps: logs.map(log => log.camp()) }, logs }
@@ -240,16 +241,40 @@ fn work_in_a_minute(pace: Pace, fatigue: Fatigue, is_watched: Bool) -> Size {
   pace * (5 - fatigue) * if is_watched { 2 } else { 1 }
 }
 
+// Whether the order's line has a `*` on the map of the shift that took `before` to `after`.
+fn is_line_breached(scenario: Scenario, before: Ground, after: Ground, order: Order) -> Bool {
+  :clear(strip) = order else return false
+  strip.points().any(point => {
+    square = scenario.square_at(point)
+    scenario.terrain.covers[square].toughness > 0
+      and before.patches[square] is :intact(_)
+      and after.patches[square] is :burned(_)
+  })
+}
+
 // This also checks all of the crew's shift against the fire as it turned out. A shift in which a
 // crew was short of the margin is a bug, and is never saved.
-fn log_of(outing: Outing, squares_cleared: Size, fatigue: Fatigue, danger: Danger) -> CrewLog {
-  claim result.order == outing.order
-    and result.track == outing.track
-    and result.ending == outing.ending
+fn log_of(
+  outing: Outing,
+  squares_cleared: Size,
+  fatigue: Fatigue,
+  danger: Danger,
+  is_breached: Bool,
+) -> CrewLog {
+  claim result.order == outing.order and result.track == outing.track
+  claim outing.ending is some(decided)
+    and result.ending
+      == if decided.outcome is :finished and is_breached {
+        Ending { ..decided, outcome: :overrun }
+      } else {
+        decided
+      }
+
   claim keeps_margin(danger, result.track + result.ending.walk_back)
 
   Outing { order, track, .. } = outing
-  ending = outing.ending else panic("every crew stops by the end of the shift")
+  var ending = copy outing.ending else panic("every crew stops by the end of the shift")
+  if ending.outcome is :finished and is_breached { ending.outcome = :overrun }
   if danger.lead(track + ending.walk_back) is some(lead) and lead < danger.margin {
     panic("a crew didn't beat the fire by the margin")
   }

@@ -132,6 +132,16 @@ test "a crew's next square is out of reach if it was cut off before the shift be
   expect log.stop() == (:out_of_reach, 0, 110)
 }
 
+test "a square that catches as one shift ends doesn't overrun a crew in the next" {
+  // The fire takes (3, 0) in minute 100, while the crew is still on the timber.
+  for (shift_minutes, outcome) in [(99, Outcome.overrun), (100, Outcome.finished)] {
+    var scenario = Scenario { ..sample(["ST_.", "~~~."], at(3, 1)), shift_minutes }
+    scenario.sectors[0].crews[0].pace = 600
+    first = play(scenario, :rest).situation
+    expect play(scenario, clear([at(1), at(3)]), :rest, 2, first).logs[0].ending.outcome == outcome
+  }
+}
+
 test "work on an unfinished square is kept for the next shift, and two crews add theirs" {
   scenario = Scenario { ..sample(["S.~."], at(3)), shift_minutes: 35 }
   first = play(scenario, clear([at(1)]))
