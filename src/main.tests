@@ -527,6 +527,60 @@ test "deleting an account frees its sectors and deletes its exercises" with scen
   })
 }
 
+// ## The instructors' key
+
+const academy_key = "juniper-ridge-academy"
+
+fn with_keyed_server(scene: fn()) {
+  scenarios.run(main, settings: ["INSTRUCTOR_KEY={academy_key}"], scene)
+}
+
+fn with_key(client: TestClient, key: Str = academy_key) -> TestClient {
+  client.with_header("Instructor-Key", key)
+}
+
+fn create_ridge(client: TestClient) -> Reply { client.post("/exercises", ridge.utf8_lossy()) }
+
+fn is_not_approved(reply: Reply) -> Bool {
+  reply.status() == 403 and reply.text_at("error") == "not_approved"
+}
+
+test "while a key is set, it takes the key and a token to create an exercise" with scenarios {
+  with_keyed_server(() => {
+    (ann, bo) = (sign_up("ann"), sign_up("bo"))
+    expect is_not_approved(create_ridge(bo))
+    expect is_not_approved(create_ridge(with_key(bo, "juniper-ridge-academ")))
+    expect is_not_approved(create_ridge(with_key(bo, "JUNIPER-RIDGE-ACADEMY")))
+    expect bo.get("/exercises").int_at("exercises.size") == 0
+    expect create_ridge(with_key(anonymous())).status() == 401
+    expect create_ridge(anonymous()).status() == 401
+
+    created = create_ridge(with_key(ann))
+    expect created.status() == 201
+    path = "/exercises/{created.text_at("id")}"
+    expect with_key(bo).get(path).status() == 404 and with_key(bo).delete(path).status() == 404
+
+    start(["INSTRUCTOR_KEY=another-key-for-the-academy"])
+    expect ann.post("{path}/shifts/1/close", "").status() == 202
+    expect is_not_approved(create_ridge(with_key(ann)))
+  })
+}
+
+test "with no key set, anyone creates an exercise, and keeps it once one is" with scenarios {
+  with_server(() => {
+    class = start_class()
+    for bo in [class.bo, with_key(class.bo), with_key(class.bo, "")] {
+      expect create_ridge(bo).status() == 201
+    }
+
+    start(["INSTRUCTOR_KEY={academy_key}"])
+    expect class.bo.get("/exercises").int_at("exercises.size") == 4
+    expect class.order_both_breaks().all(reply => reply.status() == 204)
+    class.run(1)
+    expect is_not_approved(create_ridge(class.ann))
+  })
+}
+
 // ## Tests that find every route by themselves
 
 fn set_up_class(name: Str) -> Customer {
