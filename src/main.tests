@@ -4,8 +4,8 @@ import tasks
 import server/access_test { Customer }
 import server/request_search
 import server/scenarios {
-  Reply, TestClient, anonymous, as_user, becomes_true, checkpoint, day, kill, power_loss,
-  set_disk_fault, start, stored_rows, wait,
+  Reply, TestClient, anonymous, as_user, becomes_true, checkpoint, day, fill_in_path, kill,
+  power_loss, served_routes, set_disk_fault, start, stored_rows, wait,
 }
 import server/two_worlds
 import ./fire { Wind }
@@ -578,6 +578,38 @@ test "with no key set, anyone creates an exercise, and keeps it once one is" wit
     expect class.order_both_breaks().all(reply => reply.status() == 204)
     class.run(1)
     expect is_not_approved(create_ridge(class.ann))
+  })
+}
+
+// Every way to cut the key short, change one character of it or add to it.
+fn near_misses() -> List<Text> {
+  var misses: List<Text> = ["{academy_key}, {academy_key}", "Bearer {academy_key}", "é".repeat(21)]
+  for i in 0..academy_key.size {
+    (head, tail) = (academy_key[..i], academy_key[i + 1..])
+    misses.append([head, tail, "{head}X{tail}", "{academy_key}{academy_key[..i + 1]}"])
+  }
+
+  misses
+}
+
+test "no route makes an exercise for a member who doesn't have exactly the key" with scenarios {
+  with_keyed_server(() => {
+    (ann, bo) = (sign_up("ann"), sign_up("bo"))
+    id = create_ridge(with_key(ann)).text_at("id")
+    expect assign(ann, "/exercises/{id}", "north", "bo") == 204
+
+    for (method, pattern) in served_routes() {
+      if pattern is "/logout" | "/me" { continue }  // These would end Bo's session.
+      for path in fill_in_path(pattern, [id]) {
+        for client in [bo] + near_misses().map(miss => with_key(bo, miss)) {
+          _ = client.call(method, path, if method == "GET" { "" } else { valley("Mine") })
+        }
+      }
+
+      expect stored_rows("exercises").size == 1
+    }
+
+    expect create_ridge(with_key(bo)).status() == 201 and stored_rows("exercises").size == 2
   })
 }
 
