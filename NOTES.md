@@ -1,13 +1,7 @@
 # Notes
 
 ## Open questions
-SPEC.md is a brief, so these are decided here, and the owner may want them otherwise.
-
-- **May a stranger use up the server's memory?** Today they can. Exercises are kept in memory until
-  they're deleted, and the largest takes 120 to 170 MB, so one account's 50 can take 6 GB or more,
-  within minutes. Once memory is short, no class can give orders or run a shift. A smaller quota
-  wouldn't stop it while accounts are free. The academy could approve its instructors, or keep the
-  service on its own network.
+None.
 
 ## Rules that must always hold
 1. A crew withdraws as soon as its walk to safety no longer beats the fire by the instructor's
@@ -20,6 +14,7 @@ SPEC.md is a brief, so these are decided here, and the owner may want them other
 7. Nobody outside an exercise can see it.
 8. A crew is never `finished` in a shift in which the fire took a square of its line that could have
    been cleared, and is never `overrun` in any other shift.
+9. While a key is set, nobody creates an exercise without it.
 
 ## Other rules
 - A crew leaves in the last minute in which a walk to safety beats the fire by the whole margin.
@@ -33,6 +28,9 @@ SPEC.md is a brief, so these are decided here, and the owner may want them other
 - Everyone in an exercise sees the same things, including the winds to come.
 - Anyone may sign up, and whoever creates an exercise instructs it. They can give a sector to any
   member, who isn't asked first but can step down.
+- The key is compared byte for byte, and a header that's sent twice is a wrong one. HTTP drops the
+  spaces around a header's value, so nobody can send a key that begins or ends with one.
+- A repeat of `POST /exercises` under one `Idempotency-Key` needs the instructors' key too.
 - Crews know the true winds and what's been cleared, but don't count on work that isn't done yet.
 - A walk to safety has to end within the shift, and may leave the crew's sector. Orders may not.
 - A step's climb is rounded down to tens of meters, and a fire's crossing up to a whole minute.

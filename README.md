@@ -10,8 +10,18 @@ homes saved and every withdrawal.
     stet build
     tmp/main
 
-It listens on 127.0.0.1:8080 and saves its data in data/. HOST, PORT and DATA change those. This
-plays the first shift of the example, with Ann as the instructor and Bo as a cadet:
+It listens on 127.0.0.1:8080 and saves its data in data/. HOST, PORT and DATA change those.
+
+**Set `INSTRUCTOR_KEY` before others can reach the service.** Without it, anyone who signs up can
+create exercises until the memory is full, which stops every class. With it, `POST /exercises` needs
+the header `Instructor-Key` with exactly that value, as well as a member's token, and otherwise gets
+403 `not_approved`. Make it random, as with `openssl rand -hex 16`, and give it only to instructors.
+If it has fewer than 16 characters, or is empty, the service won't start. No other route needs the
+key or is opened by it, so everyone keeps their exercises when it's set, changed or removed. It's
+never sent back, logged or saved.
+
+With no key set, this plays the first shift of the example, with Ann as the instructor and Bo as a
+cadet:
 
     url=127.0.0.1:8080
     field() { grep -o "\"$1\":\"[^\"]*" | cut -d'"' -f4; }
@@ -38,7 +48,7 @@ a `message` and, if one is at fault, a `field`.
 
 | Route | Who | What it does |
 |-|-|-|
-| `POST /exercises` | any member | Creates an exercise, as in examples/ridge.json |
+| `POST /exercises` | any member, with the key if one is set | Creates an exercise, as in examples/ridge.json |
 | `GET /exercises` | any member | Lists those that they're in |
 | `GET /exercises/ID` | those in it | Its set-up, `cadets`, `shifts_run`, `deadline` and `phase`, which is `open`, `running` or `over` |
 | `DELETE /exercises/ID` | instructor | Deletes it |
@@ -139,6 +149,10 @@ rules for the fire and the crews.
   shift's orders, are only tested.
 
 **Who may do what**
+- While a key is set, a request is approved exactly when what it sent is that key, and with none
+  set, every one is. The one function that adds an exercise can't be called without that approval.
+  Reading the setting and the header, the refusal to start, and that the key is in no reply, log or
+  saved data, are only tested.
 - Only a sector's cadet can give orders to its crews, and only while the shift is open. Only the
   instructor can change an exercise or assign a sector, except that a cadet can step down, and the
   service closes a shift at its deadline and runs it.

@@ -5,6 +5,7 @@ part of state
 pub fn State.add_exercise(
   edit self,
   edit tx: Tx,
+  _: Approval,
   title: Title,
   scenario: Scenario,
   winds: List<Wind>,

@@ -3,6 +3,7 @@ import json { Json }
 import server/http { Created, Reply, Request, Response, SignedIn }
 import server/members { Members }
 import server/verbs { Verbs }
+import ./approval { approve }
 import ./fire { Wind }
 import ./scenario { Margin, Scenario, Sector, ShiftCount, ShiftMinutes }
 import ./state { database, Phase, State, Title }
@@ -33,6 +34,7 @@ data NewExercise is Json {
 data Summary is Json { id: Text, title: Text }
 
 fn create(caller: SignedIn<Text>, request: Request, new: NewExercise) -> Response {
+  approval = approve(request)  // It's outside the write, so a repeated request needs the key too.
   scenario = Scenario {
     terrain: Terrain.parse(new.vegetation, new.heights),
     fires: new.fires,
@@ -45,7 +47,7 @@ fn create(caller: SignedIn<Text>, request: Request, new: NewExercise) -> Respons
   scenario.validate()
   fire.validate_winds(new.winds)
   database.write(request, caller, (state, tx) => {
-    id = state.add_exercise(edit tx, new.title, scenario, new.winds)
+    id = state.add_exercise(edit tx, approval, new.title, scenario, new.winds)
     Created(Summary { id, title: new.title }).respond()
   })
 }

@@ -10,6 +10,7 @@ import server/http
 import server/members
 import server/saved_state
 import ./accounts
+import ./approval
 import ./debrief
 import ./exercises
 import ./privacy
@@ -30,7 +31,8 @@ fn sign_in(request: http.SignInRequest) -> auth.SignIn<Text> {
   members.identify_caller(request, database.members())
 }
 
-// HOSTS lists the names that the server answers to, and DATA is the folder for its data.
+// HOSTS lists the names that the server answers to, DATA is the folder for its data, and
+// INSTRUCTOR_KEY is what it takes to create an exercise.
 fn main() {
   system.private_file_modes()  // so that this machine's other users can't read what it saves
   host = settings.host("HOST") else "127.0.0.1"
@@ -43,7 +45,8 @@ fn main() {
 
   // Check the settings first, since opening the data may upgrade it, and that can't be undone.
   http_config.validate(host)
-  with saved_state.Store = database.open() {
+  policy = approval.Policy.from_settings()
+  with settings.Given = settings.give(policy), saved_state.Store = database.open() {
     cores.each(config.core_count(port), _ => {
       http.serve(
         host,

@@ -4,8 +4,9 @@ import tasks
 import server/access_test { Customer }
 import server/request_search
 import server/scenarios {
-  Reply, TestClient, anonymous, as_user, becomes_true, checkpoint, day, fill_in_path, kill,
-  power_loss, served_routes, set_disk_fault, start, stored_rows, wait,
+  Checkpoint, Reply, TestClient, anonymous, as_user, becomes_true, checkpoint,
+  count_writes_containing, day, fill_in_path, kill, power_loss, run_command, send_sigterm,
+  served_routes, set_disk_fault, start, stored_rows, wait,
 }
 import server/two_worlds
 import ./fire { Wind }
@@ -578,6 +579,78 @@ test "with no key set, anyone creates an exercise, and keeps it once one is" wit
     expect class.order_both_breaks().all(reply => reply.status() == 204)
     class.run(1)
     expect is_not_approved(create_ridge(class.ann))
+  })
+}
+
+test "a header that's sent twice isn't the key, and is ignored if none is set" with scenarios {
+  with_server(() => {
+    // A TestClient sends only the last of two headers with one name.
+    token = anonymous().post("/join", "name=ann&password=ann+password", :form).text_at("token")
+    body = valley("Ridge")
+    request = [
+      "POST /exercises HTTP/1.1",
+      "Host: 127.0.0.1",
+      "Authorization: Bearer {token}",
+      "Instructor-Key: guess",
+      "Instructor-Key: {academy_key}",
+      "Content-Type: application/json",
+      "Content-Length: {body.size}",
+      "",
+      body,
+    ].join("\r\n")
+
+    expect scenarios.write("unset", request, 5s)[0].status() == 201
+    start(["INSTRUCTOR_KEY={academy_key}"])
+    expect is_not_approved(scenarios.write("set", request, 5s)[0])
+  })
+}
+
+test "a repeat of a request that made an exercise needs the key too" with scenarios {
+  with_keyed_server(() => {
+    ann = sign_up("ann").with_header("idempotency-key", "k")
+    expect is_not_approved(create_ridge(ann))
+    id = create_ridge(with_key(ann)).text_at("id")
+    expect is_not_approved(create_ridge(ann)) and create_ridge(with_key(ann)).text_at("id") == id
+  })
+}
+
+test "the key is in no reply, log or saved data" with scenarios {
+  with_keyed_server(() => {
+    ann = sign_up("ann").with_header("idempotency-key", "k")
+    replies = [
+      create_ridge(with_key(anonymous())),
+      create_ridge(ann),
+      create_ridge(with_key(ann, "{academy_key}!")),
+      with_key(ann).post("/exercises", "\{}"),
+      with_key(ann).post("/exercises", valley("Secret valley")),
+      with_key(ann).get("/exercises"),
+    ]
+
+    expect replies.map(reply => reply.status()) == [401, 403, 403, 400, 201, 200]
+    expect not replies.any(reply => reply.contains(academy_key))
+    send_sigterm()
+    whole_scene = Checkpoint {}
+    expect whole_scene.places_reached(academy_key).is_empty()
+    expect count_writes_containing(academy_key) == 0
+
+    // The same searches find what is logged and saved.
+    expect whole_scene.places_reached("POST /exercises").has(:log)
+    expect count_writes_containing("Secret valley") > 0
+  })
+}
+
+test "the service won't start with a key of under 16 characters, or touch its data" with scenarios {
+  short = each("", "fifteen-letters", "é".repeat(15))
+  scenarios.run(main, autostart: false, settings: ["DATA=data", "PORT=8090"], () => {
+    refused = run_command("INSTRUCTOR_KEY={short}")
+    expect refused.exit_code == 2 and count_writes_containing("") == 0
+    expect refused.stderr.contains("INSTRUCTOR_KEY: must have at least 16 characters")
+    expect short.is_empty() or not refused.stderr.contains(short)
+
+    key = each("just-16-letters!", "é".repeat(16))
+    start(["INSTRUCTOR_KEY={key}"])
+    expect create_ridge(with_key(sign_up("ann"), key)).status() == 201
+    expect count_writes_containing("") > 0
   })
 }
 

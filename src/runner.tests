@@ -1,15 +1,18 @@
 // A scene has no memory limit, so this one's server has the real routes and queue, and fails each
 // try at one shift as it would if memory were short.
+import settings
 import server/members
 import server/saved_state
 import server/scenarios { TestClient, anonymous, as_user, becomes_true, day, wait }
 import ./accounts
+import ./approval
 import ./exercises
 import ./shifts
 
 fn serve_short_of_memory(shift: Int, outage: Duration) -> u8 {
   mended = Clock.now() + outage
-  with saved_state.Store = database.open() {
+  policy = approval.Policy.from_settings()
+  with settings.Given = settings.give(policy), saved_state.Store = database.open() {
     http.serve(
       "127.0.0.1",
       8090,

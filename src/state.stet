@@ -7,6 +7,7 @@ import json { Json }
 import server/jobs
 import server/saved_state { Tx }
 import server/store
+import ./approval { Approval }
 import ./fire { Wind }
 import ./orders { Order }
 import ./report { History }

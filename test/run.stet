@@ -57,13 +57,30 @@ fn largest_exercise() -> Exercise {
   }
 }
 
+fn program() -> exec.Command { settings.program("PROGRAM") else panic("PROGRAM isn't set") }
+
 // Starts the server, and waits until it says that it's ready.
-fn start() -> exec.Child {
-  program = settings.program("PROGRAM") else panic("PROGRAM isn't set")
-  options = exec.Start { output: :pipe, error: :inherit, overrides: exec.any_environment() }
-  :started(server) = exec.start(program, options) else panic("the server didn't start")
+fn start(key: exec.EnvVar) -> exec.Child {
+  options = exec.Start {
+    output: :pipe,
+    error: :inherit,
+    overrides: exec.any_environment(),
+    settings: [key],
+  }
+
+  :started(server) = exec.start(program(), options) else panic("the server didn't start")
   if Exec.stream(server, :output)?.next() is none { panic("the server didn't start") }
   server
+}
+
+// Only a real environment shows that an empty variable is told from an unset one.
+fn check_empty_key_is_refused() {
+  key = exec.EnvVar { name: "INSTRUCTOR_KEY", value: "" }
+  options = exec.Start { overrides: exec.any_environment(), settings: [key] }
+  ran = exec.run(program(), options, timeout: 1m)
+  if ran.status is not :exited(2) or not ran.error.contains("INSTRUCTOR_KEY") {
+    panic("an empty key wasn't refused")
+  }
 }
 
 fn put(api: web.Client, path: Url, body: Text) {
@@ -87,11 +104,18 @@ fn run_shift(api: web.Client, id: Str, shift: Int) {
 
 fn main() {
   url = settings.url("URL") else panic("URL isn't set")
-  var api = web.Client { site: web.site(url) }, server = start()
+  check_empty_key_is_refused()
+  var api = web.Client { site: web.site(url) }
+  var server = start(exec.EnvVar { name: "INSTRUCTOR_KEY", value: "juniper-ridge-academy" })
   login = Login { name: "ann", password: "a long password" }
   token = api.post_json<Joined>("/join", json.encode(login)).token
   api.auth = web.bearer_from_secret(copy token, url)
-  created = api.post("/exercises", :json(json.encode(largest_exercise())))
+  created = api.request("/exercises", web.Request {
+    method: "POST",
+    headers: [("instructor-key", "juniper-ridge-academy")],
+    body: :json(json.encode(largest_exercise())),
+  })
+
   id = json.parse(created.body).at("id").text()
 
   // Ann takes each sector in turn, and has its crews clear westward, toward the fire.
@@ -118,12 +142,13 @@ fn main() {
   _ = api.get("/exercises/{id}/map.svg")
   for shift in 2..=60 { run_shift(api, id, shift) }
 
-  // It's all really on the disk.
+  // It's all really on the disk, and it's still Ann's once the key is removed.
   _ = exec.stop(server, :kill, 0s)
-  server = start()
+  server = start(exec.unset("INSTRUCTOR_KEY"))
   if read(api, "/exercises/{id}").at("phase").text() != "over" { panic("a shift is lost") }
   if api.get("/exercises/{id}/report?shift=1").body != first { panic("the first report changed") }
   _ = api.get("/exercises/{id}/map.svg")
+  _ = api.post("/exercises", :json(json.encode(largest_exercise())))
 
   // On Windows, :term is a kill.
   stopped = exec.stop(server, :term, 10s)
