@@ -436,6 +436,20 @@ test "a deadline that's withdrawn, or that the instructor beat, closes nothing" 
   })
 }
 
+fn Class.put_deadline(self, when: Str) -> Reply {
+  @ann.put("{@path}/shifts/1/deadline", json.object().put("at", when).finish())
+}
+
+test "a deadline after the year 9999 in UTC is refused, and the last one stays" with scenarios {
+  with_server(() => {
+    class = start_class()
+    expect class.put_deadline("9999-12-31T23:59:59Z").status() == 204
+    refused = class.put_deadline("9999-12-31T23:00:00-05:00")
+    expect refused.status() == 400 and refused.text_at("field") == "at"
+    expect class.bo.get(class.path).text_at("deadline") == "9999-12-31T23:59:59.000Z"
+  })
+}
+
 test "an order that races the close is either carried out or refused" with scenarios {
   with_server(() => {
     class = start_class()
