@@ -1,6 +1,7 @@
 // These tests run the real server on a simulated network, disk and clock.
 import json
 import tasks
+import time
 import server/access_test { Customer }
 import server/request_search
 import server/scenarios {
@@ -447,6 +448,29 @@ test "a deadline after the year 9999 in UTC is refused, and the last one stays" 
     refused = class.put_deadline("9999-12-31T23:00:00-05:00")
     expect refused.status() == 400 and refused.text_at("field") == "at"
     expect class.bo.get(class.path).text_at("deadline") == "9999-12-31T23:59:59.000Z"
+  })
+}
+
+test "a deadline is taken exactly if it can come back in RFC 3339" with scenarios {
+  with_server(() => {
+    class = start_class()
+    var shown: Moment? = none
+    for clock in [
+      "00:00:00", "00:01:00", "18:59:59.999999", "19:00:00", "23:59:59.9999999", "23:59:60",
+    ] {
+      for offset in ["Z", "+00:01", "+23:59", "-00:01", "-05:00", "-23:59"] {
+        sent = "9999-12-31T{clock}{offset}"
+        reply = class.put_deadline(sent)
+        if time.parse(sent) is some(deadline) {
+          expect reply.status() == 204
+          shown = deadline
+        } else {
+          expect reply.status() == 400 and reply.text_at("field") == "at"
+        }
+
+        expect time.parse(class.bo.get(class.path).text_at("deadline")) == shown
+      }
+    }
   })
 }
 

@@ -4,6 +4,7 @@ part access, changes
 
 import error
 import json { Json }
+import time
 import server/jobs
 import server/saved_state { Tx }
 import server/store
@@ -121,6 +122,15 @@ pub State is saved_state.Stored {
     kept_past_winds =
       tx.keeps_rule("the wind of a shift that has closed never changes", past_winds_stay)
     proved require kept_past_winds
+
+    // This isn't in the field's type, since older data may hold a deadline that's further off.
+    deadlines_fit = exercises.all_changes(before.exercises, (_, was, now) => {
+      deadline = now?.deadline else return true
+      deadline == was?.deadline or time.min_millis <= deadline.ms() <= time.max_millis
+    })
+
+    kept_deadlines_fit = tx.keeps_rule("a new deadline can be written in RFC 3339", deadlines_fit)
+    proved require kept_deadlines_fit
 
     is_fixed = scenarios.all_changes(before.scenarios, (id, _, scenario) => {
       if scenario is none { not exercises.has(id) } else { not before.exercises.has(id) }

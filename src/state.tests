@@ -152,6 +152,28 @@ test "the wind of a shift that has closed never changes" {
   }
 }
 
+const year_10000 = Moment.from_seconds(253_402_300_800)
+
+fn State.force_deadline(edit self, deadline: Moment) {
+  _ = @exercises.update("e", exercise => exercise.deadline = deadline)
+}
+
+test "a new deadline can be written in RFC 3339" {
+  expect is_allowed("ann", state => state.force_deadline(year_10000 - 1us))
+  expect not is_allowed("ann", state => state.force_deadline(year_10000))
+}
+
+test "an exercise that already has a deadline after the year 9999 can still be changed" {
+  var before = State {}, tx = tx_for("ann")
+  before.add_sample("e", "ann")
+  before.force_deadline(year_10000 + 4h)
+
+  var after = copy before
+  after.change_winds(tx, after.viewer("ann", "e"), 1, [Wind { at: 0, from: :west, speed: 5 }])
+  saved_state.run_rules(before, after, edit tx)
+  expect tx.broken_rule is none
+}
+
 test "a shift runs once, and its logs never change" {
   expect not is_allowed("ann", state => state.logs.put(("e", 1), Frozen.of([])))
 
