@@ -47,7 +47,9 @@ None.
 - A lookout watches for the crews of any sector.
 - Sectors are rectangles that can't overlap, and needn't cover the map or hold their crews' starts.
 - Orders stay when their cadet leaves or is replaced. An instructor may command a sector too.
-- A deadline is for one shift, and can't be in the past. Leaving out `at` is the same as null.
+- A deadline is for one shift, and can't be in the past, or after the year 9999 in UTC. Leaving out
+  `at` is the same as null. One after 9999 that's already stored is kept, and is shown as
+  `+010000-…` until it's replaced or its shift closes.
 - A closed shift that can't be run or saved, as when memory is short, is tried until it can be.
 - An exercise runs all of its shifts, even if the fire is out.
 - Deleting an account deletes the exercises that it instructs, and frees its sectors.

@@ -159,6 +159,8 @@ rules for the fire and the crews.
 - A shift's logs are saved once, and neither they, its winds nor the land change afterward, until
   the exercise is deleted. A closed shift is never reopened, and none is skipped. That orders stop
   at the very moment of a deadline, and that a deleted exercise leaves no rows, are only tested.
+- No route or job sets a deadline after the year 9999 in UTC. That the refusal is a 400, and that
+  an earlier deadline is taken, are only tested.
 - Anyone but its instructor and its current cadets gets the same 404 from each GET of an exercise,
   whether or not it exists. That covers the five routes in src/privacy.stet, and not their timing.
   That each handler passes on the real caller, and that those in an exercise are let in, are only

@@ -96,7 +96,13 @@ pub fn State.set_deadline(edit self, tx: Tx, viewer: Viewer, shift: Int, deadlin
   @check_instructor(viewer)
   exercise = @exercise(viewer)
   exercise.check_open(shift, tx.now)
-  if deadline is some(at) and at <= tx.now { fail invalid("at", "has already passed") }
+  if deadline is some(at) {
+    if at <= tx.now { fail invalid("at", "has already passed") }
+    if not (time.min_millis <= at.ms() <= time.max_millis) {
+      fail invalid("at", "must be in the years 0 to 9999 in UTC")
+    }
+  }
+
   @exercises.put(viewer.exercise_id, Exercise { ..exercise, deadline })
 }
 
