@@ -15,6 +15,10 @@ None.
 8. A crew is never `finished` in a shift in which the fire took a square of its line that could have
    been cleared, and is never `overrun` in any other shift.
 9. While a key is set, nobody creates an exercise without it.
+10. A trial tells the truth: if the shift then runs with the same orders and winds, its report is
+    exactly the trial's.
+11. A trial changes nothing but the count of trials used.
+12. No sector gets a trial beyond its allowance, even when several are sent at once.
 
 ## Other rules
 - A crew leaves in the last minute in which a walk to safety beats the fire by the whole margin.
@@ -53,3 +57,11 @@ None.
 - A closed shift that can't be run or saved, as when memory is short, is tried until it can be.
 - An exercise runs all of its shifts, even if the fire is out.
 - Deleting an account deletes the exercises that it instructs, and frees its sectors.
+- Anyone in an exercise may try its open shift, with other winds too. A cadet may name only their
+  own crews in a trial, and the instructor any. The rest follow their real orders.
+- A sector has 3 trials a shift, or the 0 to 100 that the instructor sets, at any time. Only a 200
+  uses one. The count is the sector's, whoever commands it, and starts again when a shift has run.
+- The instructor's trials are never limited or counted, even when they command a sector.
+- A trial is refused, and uses nothing, if its shift closes before it has been worked out.
+- While the largest exercise is being tried, other requests are answered within a second, and closed
+  shifts still run.
