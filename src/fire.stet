@@ -186,3 +186,44 @@ pub fn arrivals(terrain: Terrain, winds: [Wind], ground: Ground) -> List<Int?> {
 fn can_catch(terrain: Terrain, ground: Ground, square: Size) -> Bool {
   terrain.covers[square].is_fuel() and ground.patches[square] is :intact(_)
 }
+
+// The squares by which the fire gets to `goal`, from one that has burned in `ground`. `times` are
+// its arrivals, with whatever has been cleared since.
+pub fn path_to(
+  terrain: Terrain,
+  winds: [Wind],
+  ground: Ground,
+  times: [Int?],
+  goal: Size,
+) -> List<Size> {
+  require are_in_order(winds)
+
+  spells = Compass.all.map(heading => spells_of(winds, heading))
+  var path: List<Size> = [goal], square = goal
+  while ground.patches[square] is not :burned(_) {
+    sources = Compass.all.filter_map(side => source_on(terrain, winds, spells, times, square, side))
+
+    // Squares count row by row, so the lowest is the northmost, and then the westmost.
+    square = sources.min() else panic("a square only catches from a neighbor")
+    path.push(square)
+  }
+
+  path.reversed()
+}
+
+// The neighbor on this side, if it brings the fire to the square in just the minute that it comes.
+fn source_on(
+  terrain: Terrain,
+  winds: [Wind],
+  spells: [List<Spell>],
+  times: [Int?],
+  square: Size,
+  side: Compass,
+) -> Size? {
+  from = try terrain.neighbor(square, side)
+  (start, heading) = (try times[from], side.opposite())
+  rise = terrain.heights[square] - terrain.heights[from]
+  needed = resistance(terrain.covers[square], rise, heading)
+  arrival = crossed_at(winds, heading, spells[Int(heading)], start, needed)
+  if times[square] == arrival { from } else { none }
+}

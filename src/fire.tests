@@ -45,6 +45,37 @@ test "the steepest descent into the strongest wind only slows the fire" {
   expect arrivals(terrain, [Wind { at: 0, from: :east, speed: 100 }], lit(terrain, 0))[1] == 272_591
 }
 
+fn path_in(terrain: Terrain, winds: [Wind], ground: Ground, goal: Size) -> List<Size> {
+  path_to(terrain, winds, ground, arrivals(terrain, winds, ground), goal)
+}
+
+test "where ways tie, a path comes from the northmost neighbor, and then the westmost" {
+  terrain = Terrain.parse(["...", "._.", "..."])
+  for (origin, goal, between) in [(1, 7, 3), (7, 1, 3), (3, 5, 1), (5, 3, 1)] {
+    expect path_in(terrain, [], lit(terrain, origin), goal) == [origin, between, goal]
+  }
+
+  // The north-east comes before the west.
+  var ground = lit(terrain, 5)
+  ground.burn(6, 41)
+  expect path_in(terrain, [], ground, 7) == [5, 7]
+}
+
+test "a path comes from the neighbor that brings the fire, and not the first to burn" {
+  terrain = Terrain.parse(["...", "___"], [[90, 0, 0], [0, 0, 0]])
+  var ground = lit(terrain, 0)
+  ground.burn(2, 150)
+  expect path_in(terrain, [], ground, 1) == [2, 1]
+  expect path_in(terrain, [Wind { at: 0, from: :west, speed: 20 }], ground, 1) == [0, 1]
+}
+
+test "a path starts at the last square on the way that has burned" {
+  terrain = Terrain.parse(["...."])
+  var ground = lit(terrain, 0)
+  ground.burn(1, 100)
+  expect path_in(terrain, [], ground, 3) == [1, 2, 3]
+}
+
 // Burns the map one minute at a time, with no search: each burning square pushes a flame toward
 // each neighbor, and the first flame to get there lights it.
 fn burn_by_minutes(terrain: Terrain, winds: [Wind], origin: Size, until: Int) -> List<Int?> {
