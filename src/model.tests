@@ -7,10 +7,11 @@ import ./fire { Wind }
 import ./ground { Patch }
 import ./orders { Lookout, Order, Strip }
 import ./outing { Outcome }
-import ./report { History, Report, Tally }
+import ./report { History, Report, Tally, Waypoint }
 import ./scenario { Crew, Scenario, Sector }
 import ./simulation { CrewLog, Situation }
 import ./terrain { Compass, Cover, Height, Point, Terrain }
+import ./trial { Findings, Gap, Trial }
 
 const squares = 30
 const shift_minutes = 150
@@ -390,6 +391,63 @@ fn check_lines(land: Terrain, report: Report) {
   }
 }
 
+// Whether the flames from one square got to the next in just the minute when that caught. They go
+// no further once it has.
+fn Blaze.has_lit(self, land: Terrain, from: Int, to: Int) -> Bool {
+  way = headings.find_where(((dx, dy)) => beside(land, from, dx, dy) == to) else return false
+  has_crossed(land, from, to, way, @flames[from * 8 + way])
+}
+
+// What a trial of the shift that has just been played should have found. `earlier` is the ground
+// when it began.
+fn World.check_trial(self, findings: Findings, orders: [Order], earlier: [Patch]) {
+  land = @scenario.terrain
+  var future = copy @blaze, minute = @start
+  while future.burn_minute(land, @winds, @patches, minute) { minute += 1 }
+  had_burned = List.filled_by(squares, square => square == 0 or earlier[square] is :burned(_))
+
+  var gaps = Map<Text, List<Gap>>()
+  for i, order in orders {
+    :clear(strip) = order else continue
+    edit found = gaps.get_or_insert("{i}", [])
+    for square in line_squares(land, strip.line) {
+      if land.covers[square] is not :grass | :brush | :timber | :home { continue }
+      if had_burned[square] or @patches[square] is :cleared(_) { continue }
+      found.push_unique(Gap {
+        x: square % land.width,
+        y: square / land.width,
+        minute: future.lit[square],
+      })
+    }
+  }
+
+  var homes = List<Int>()
+  for now in 0..=shift_count * shift_minutes {
+    for square, lit in future.lit {
+      if lit == now and land.covers[square] is :home and not had_burned[square] {
+        homes.push(square)
+      }
+    }
+  }
+
+  var path = copy homes.first_items(1)
+  while path.first() is some(to) and not had_burned[to] {
+    from = List.filled_by(squares, from => future.has_lit(land, from, to)).find(true)
+    path.insert(0, from else panic("nothing lit a square"))
+  }
+
+  expect findings.gaps == gaps and findings.homes_at_risk == future.waypoints(land, homes)
+  expect findings.fire_paths.values()
+    == if path.is_empty() { [] } else { [future.waypoints(land, path)] }
+}
+
+fn Blaze.waypoints(self, land: Terrain, burning: [Int]) -> List<Waypoint> {
+  burning.map(square => {
+    minute = @lit[square] else panic("that square never burns")
+    Waypoint { x: square % land.width, y: square / land.width, minute }
+  })
+}
+
 data Game { scenario: Scenario, winds: List<Wind>, shifts: List<List<Order>> }
 
 fn any_point(edit rng: random.Rng, width: Int) -> Point {
@@ -461,6 +519,7 @@ fn replay(game: Game) -> List<Outcome> {
   var reports = List<Report>()
   for index, given in shifts {
     by_crew = Map<Text, Order>.of_pairs(List.filled_by(3, i => ("{i}", given[i])))
+    findings = Trial { past: history, camps: situation.camps, orders: by_crew }.play()
     after = simulation.run_shift(scenario, winds, situation, index + 1, by_crew)
     earlier = copy world.patches
     for minute in world.start..world.start + shift_minutes {
@@ -479,6 +538,8 @@ fn replay(game: Game) -> List<Outcome> {
     reports.push(history.report())
     world.check_report(reports[index], earlier, unfought.lit)
     check_lines(scenario.terrain, reports[index])
+    expect findings.report == reports[index]
+    world.check_trial(findings, given, earlier)
     outcomes.append(after.logs.map(log => log.ending.outcome))
     situation = after.situation
   }

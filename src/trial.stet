@@ -1,0 +1,83 @@
+// Plays a shift without running it, and says what the plan would leave open to the fire.
+import json { Json }
+import ./escape { Step }
+import ./ground { Ground }
+import ./orders { Order, Strip }
+import ./report { History, Report, Waypoint, waypoint }
+import ./scenario { Scenario }
+import ./simulation { Camp, Situation }
+import ./terrain { Point }
+import ./fire
+
+// The shift after those in `past`, which has the trial's winds.
+pub data Trial { past: History, camps: List<Camp>, orders: Map<Text, Order> }
+
+// A square of a line that can still burn. `minute` is none if the fire never comes.
+pub data Gap { x: Int, y: Int, minute: Int? }
+pub Gap is Json { writes_null = true }
+
+// `gaps` is by crew, and `fire_paths` by sector.
+pub data Findings is Json {
+  report: Report,
+  gaps: Map<Text, List<Gap>>,
+  homes_at_risk: List<Waypoint>,
+  fire_paths: Map<Text, List<Waypoint>>,
+}
+
+pub fn Trial.play(self) -> Findings {
+  History { scenario, winds, ground: before, logs } = @past
+  terrain = scenario.terrain
+  situation = Situation { ground: before, camps: @camps }
+  aftermath = simulation.run_shift(scenario, winds, situation, @past.shift() + 1, @orders)
+  after = aftermath.situation.ground
+  times = fire.arrivals(terrain, winds, after)
+
+  var gaps = Map<Text, List<Gap>>()
+  for crew in scenario.crews() {
+    some(:clear(strip)) = @orders.get(crew.name) else continue
+    gaps[crew.name] = gaps_in(scenario, before, after, strip).map(point => {
+      Gap { x: point.x, y: point.y, minute: times[scenario.square_at(point)] }
+    })
+  }
+
+  homes = homes_at_risk(scenario, before, times)
+  var fire_paths = Map<Text, List<Waypoint>>()
+  for sector in scenario.sectors {
+    home = homes.first_where(each => sector.has(terrain.point_of(each.square))) else continue
+    fire_paths[sector.name] = fire.path_to(terrain, winds, before, times, home.square)
+      .map(square => {
+        at = times[square] else panic("the fire comes to each square of its path")
+        waypoint(terrain, Step { square, at })
+      })
+  }
+
+  Findings {
+    report: History { ..@past, ground: after, logs: logs + [Frozen.of(aftermath.logs)] }.report(),
+    gaps,
+    homes_at_risk: homes.map(home => waypoint(terrain, home)),
+    fire_paths,
+  }
+}
+
+// The fuel on a line that hadn't burned before the shift, and isn't cleared after it.
+fn gaps_in(scenario: Scenario, before: Ground, after: Ground, strip: Strip) -> List<Point> {
+  Set.of(strip.points()).keys().filter(point => {
+    square = scenario.square_at(point)
+    scenario.terrain.covers[square].is_fuel()
+      and before.patches[square] is not :burned(_)
+      and after.patches[square] is not :cleared(_)
+  })
+}
+
+// Each standing home that would burn within the exercise, and when. They're in order of time, and
+// then of square, which puts the northmost first, and then the westmost.
+fn homes_at_risk(scenario: Scenario, before: Ground, times: [Int?]) -> List<Step> {
+  var homes = List<Step>()
+  for square, cover in scenario.terrain.covers {
+    if cover is not :home or before.patches[square] is :burned(_) { continue }
+    at = times[square] else continue
+    if at <= scenario.end_of(scenario.shift_count) { homes.push(Step { square, at }) }
+  }
+
+  homes.sorted_by(home => (home.at, home.square))
+}
