@@ -81,6 +81,13 @@ fn State.orders_in(self, id: Str) -> Map<Text, Order> {
   Map.of(@orders.all().under(id).to_list(), (((_, _, crew), order)) => (crew, order))
 }
 
+pub fn State.trials_left(self, viewer: Viewer, sector: Str) -> Size {
+  max(@exercise(viewer).trials_per_shift - @trials_used(viewer.exercise_id, sector), 0)
+}
+
+// A sector has no row until its first trial of a shift.
+fn State.trials_used(self, id: Str, sector: Str) -> Size { @trials.get((id, sector)) else 0 }
+
 // The exercise up to the end of a shift, or of the latest that has run.
 pub fn State.history(self, viewer: Viewer, shift: Size?) -> History {
   (id, exercise) = (viewer.exercise_id, @exercise(viewer))

@@ -24,11 +24,13 @@ pub fn State.delete_exercise(edit self, viewer: Viewer) {
 
 fn State.erase(edit self, id: Str) {
   // A new table won't compile until it's listed here.
-  State { exercises: _, scenarios: _, cadets: _, orders: _, situations: _, logs: _ } = self
+  State { exercises: _, scenarios: _, cadets: _, orders: _, trials: _, situations: _, logs: _ } =
+    self
   @exercises.remove(id)
   @scenarios.remove(id)
   _ = @cadets.remove_range(:under(id))
   _ = @orders.remove_range(:under(id))
+  _ = @trials.remove_range(:under(id))
   @situations.remove(id)
   _ = @logs.remove_range(:under(id))
 }
@@ -106,6 +108,11 @@ pub fn State.set_deadline(edit self, tx: Tx, viewer: Viewer, shift: Int, deadlin
   @exercises.put(viewer.exercise_id, Exercise { ..exercise, deadline })
 }
 
+pub fn State.set_allowance(edit self, viewer: Viewer, trials_per_shift: Allowance) {
+  @check_instructor(viewer)
+  @exercises.put(viewer.exercise_id, Exercise { ..@exercise(viewer), trials_per_shift })
+}
+
 pub fn State.close_shift(edit self, edit tx: Tx, viewer: Viewer, shift: Int) {
   @check_instructor(viewer)
   exercise = @exercise(viewer)
@@ -147,4 +154,5 @@ pub fn State.save_shift(edit self, closed: ClosedShift, aftermath: Aftermath) {
   @situations.put(id, aftermath.situation)
   @logs.insert((id, shift), Frozen.of(aftermath.logs))
   _ = @orders.remove_range(:under(id))
+  _ = @trials.remove_range(:under(id))
 }

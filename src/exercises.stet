@@ -72,6 +72,8 @@ pub data ExerciseView {
   deadline: Moment?,
   instructor: Text?,
   cadets: Map<Text, Text>,  // each sector's name, and its cadet's
+  trials_per_shift: Int,
+  trials_left: Map<Text, Int>,  // by sector
   vegetation: List<Text>,
   heights: List<List<Height>>,
   fires: List<Point>,
@@ -106,6 +108,8 @@ pub fn view_for(state: State, everyone: Members, user_id: Str, id: Str) -> Exerc
     deadline: exercise.deadline,
     instructor: everyone.get(exercise.instructor)?.name,
     cadets,
+    trials_per_shift: exercise.trials_per_shift,
+    trials_left: Map.of(scenario.sectors, it => (it.name, state.trials_left(viewer, it.name))),
     vegetation: scenario.terrain.vegetation(),
     heights: scenario.terrain.heights.chunks(scenario.terrain.width).map(row => copy row),
     fires: scenario.fires,

@@ -17,11 +17,13 @@ import ./privacy
 import ./runner
 import ./shifts
 import ./state { database }
+import ./trials
 
 fn add_routes(edit router: http.Router<Text>) {
   accounts.add_routes(edit router)
   exercises.add_routes(edit router)
   shifts.add_routes(edit router)
+  trials.add_routes(edit router)
   debrief.add_routes(edit router)
   runner.add_tasks(edit router)
   router.health("/healthz", () => true)

@@ -53,9 +53,9 @@ fn assign(instructor: TestClient, path: Str, sector: Str, name: Str) -> Int {
 // Ann instructs the valley, Bo commands its north, and Cy its south.
 data Class { path: Text, ann: TestClient, bo: TestClient, cy: TestClient }
 
-fn start_class() -> Class {
+fn start_class(setup: Str = valley("Ridge")) -> Class {
   (ann, bo, cy) = (sign_up("ann"), sign_up("bo"), sign_up("cy"))
-  path = "/exercises/{ann.post("/exercises", valley("Ridge")).text_at("id")}"
+  path = "/exercises/{ann.post("/exercises", setup).text_at("id")}"
   expect assign(ann, path, "north", "bo") == 204 and assign(ann, path, "south", "cy") == 204
   Class { path, ann, bo, cy }
 }
@@ -566,6 +566,53 @@ test "deleting an account frees its sectors and deletes its exercises" with scen
   })
 }
 
+// ## Trials
+
+// Ann instructs this map, Bo commands `alpha` in its north, and Cy `bravo` in its south.
+fn start_hamlet() -> Class {
+  setup = `
+    {"title": "Hamlet", "vegetation": [".....S.", "...H..H", ".......", "....S.H"],
+    "fires": [{"x": 0, "y": 1}], "margin_minutes": 10, "shift_minutes": 240, "shifts": 4,
+    "sectors": [
+      {"name": "north", "northwest": {"x": 0, "y": 0}, "southeast": {"x": 6, "y": 1},
+       "crews": [{"name": "alpha", "pace": 200, "start": {"x": 5, "y": 0}}]},
+      {"name": "south", "northwest": {"x": 0, "y": 2}, "southeast": {"x": 6, "y": 3},
+       "crews": [{"name": "bravo", "pace": 200, "start": {"x": 4, "y": 3}}]}
+    ]}
+    `
+  start_class(setup)
+}
+
+fn Class.allow(self, per_shift: Int) -> Int {
+  @ann.put("{@path}/trials", json.object().put("per_shift", per_shift).finish()).status()
+}
+
+// The north's and the south's.
+fn Class.trials_left(self) -> (Int, Int) {
+  view = @ann.get(@path)
+  expect view.json_at("trials_left").count(":") == 2
+  (view.int_at("trials_left.north"), view.int_at("trials_left.south"))
+}
+
+test "the instructor sets the allowance, from 0 to 100, at any time" with scenarios {
+  with_server(() => {
+    class = start_hamlet()
+    Class { path, bo, .. } = class
+    refused = bo.put("{path}/trials", `{"per_shift":5}`)
+    expect refused.status() == 403 and refused.text_at("error") == "not_instructor"
+    expect class.allow(101) == 400 and class.allow(-1) == 400
+    expect bo.get(path).int_at("trials_per_shift") == 3 and class.trials_left() == (3, 3)
+
+    for shift, allowance in [0, 100, 1, 7] {
+      expect class.close(shift + 1).status() == 202 and class.allow(allowance) == 204
+      class.wait_for(shift + 1)
+      expect bo.get(path).int_at("trials_per_shift") == allowance
+    }
+
+    expect class.allow(2) == 204 and class.trials_left() == (2, 2)
+  })
+}
+
 // ## The instructors' key
 
 const academy_key = "juniper-ridge-academy"
@@ -751,6 +798,7 @@ fn set_up_class(name: Str) -> Customer {
       (cadet, "POST /exercises/:id/shifts/:shift/close"),
       (cadet, "PUT /exercises/:id/shifts/:shift/winds"),
       (cadet, "PUT /exercises/:id/shifts/:shift/deadline"),
+      (cadet, "PUT /exercises/:id/trials"),
     ],
     leavers: [(spare, instructor.new_request("DELETE", "{path}/sectors/south/cadet", ""))],
   }
@@ -790,6 +838,7 @@ fn writes_in(shift: Int) -> List<(Text, Text, Text)> {
     ("PUT", "/shifts/{shift}/winds", `{"winds":[]}`),
     ("PUT", "/shifts/{shift}/deadline", `{"at":null}`),
     ("POST", "/shifts/{shift}/close", ""),
+    ("PUT", "/trials", `{"per_shift":5}`),
     ("PUT", "/sectors/south/cadet", `{"name":"cy"}`),
     ("DELETE", "/sectors/north/cadet", ""),
     ("DELETE", "/sectors/south/cadet", ""),
@@ -814,6 +863,7 @@ test "nobody outside can tell that an exercise has cadets, orders and shifts" wi
     "PUT /exercises/:id/shifts/:shift/winds",
     "PUT /exercises/:id/shifts/:shift/deadline",
     "POST /exercises/:id/shifts/:shift/close",
+    "PUT /exercises/:id/trials",
   ]
 
   two_worlds.run(with_server, except: except, scene: worlds => {

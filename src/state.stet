@@ -25,6 +25,9 @@ pub type Title = Text
       and it.char_list().all(c => Int(c) is not 0..=31 | 0xfffe | 0xffff),
     "must have 1 to 120 printable characters"
 
+// The trials that each sector may have in a shift.
+pub type Allowance = Int where 0 <= it <= 100
+
 // The next shift is open for orders, or closed and running, or there isn't one.
 pub type Phase = open | running | over
 
@@ -35,6 +38,7 @@ pub data Exercise {
   shifts_run: Size = 0,
   phase: Phase = :open,
   deadline: Moment? = none,  // when the open shift closes by itself
+  trials_per_shift: Allowance = 3,
 }
 
 pub fn Exercise.next_shift(self) -> Int { @shifts_run + 1 }
@@ -73,6 +77,9 @@ pub type State {
   // The next shift's orders, by exercise, sector and crew.
   orders: store.Table<(Text, Text, Text), Order> = store.Table(),
 
+  // The trials used since the last shift ran, by exercise and sector.
+  trials: store.Table<(Text, Text), Size> = store.Table(),
+
   situations: store.Table<Text, Situation> = store.Table(),  // by exercise
 
   // By exercise and shift. One exercise's can take 100 MB, so reads share them and don't copy.
@@ -100,7 +107,7 @@ pub State is saved_state.Stored {
 
   fn rules(before: State, after: State, edit tx: Tx) {
     // A new table won't compile until it's listed here.
-    State { exercises, scenarios, cadets, orders, situations, logs } = after
+    State { exercises, scenarios, cadets, orders, trials, situations, logs } = after
 
     by_instructor = exercises.all_changes(before.exercises, (_, was, now) => match (was, now) {
       (some(earlier), some(later)) => later.instructor == earlier.instructor
@@ -171,6 +178,22 @@ pub State is saved_state.Stored {
 
     kept_own_crews = tx.keeps_rule("an order is for one of its sector's crews", own_crews)
     proved require kept_own_crews
+
+    within_allowance = trials.all_changes(before.trials, ((id, sector), was, now) => {
+      used = now else return not exercises.has(id) or shift_run(before, after, id) is not none
+      exercise = before.exercises.get(id) else return false
+      used == (was else 0) + 1
+        and used <= exercise.trials_per_shift
+        and exercise.phase is :open
+        and before.cadets.get((id, sector)) == tx.user_id
+        and exercise.instructor != tx.user_id
+    })
+
+    kept_within_allowance = tx.keeps_rule(
+      "only a sector's cadet uses its trials, one at a time and within the allowance",
+      within_allowance,
+    )
+    proved require kept_within_allowance
 
     moves_forward = exercises.all_changes(before.exercises, (id, was, now) => {
       (some(earlier), some(later)) = (was, now) else return true

@@ -17,12 +17,13 @@ fn State.add_sample(edit self, id: Str, instructor: Str) {
 }
 
 // Returns whether the rules let `user_id` make this edit to a State in which Ann instructs "e",
-// and Bo commands its sector.
+// and Bo commands its sector and has used one trial.
 fn is_allowed(user_id: Str, make_edit: fn(edit State), phase: Phase = :open) -> Bool {
   var before = State {}
   before.add_sample("e", "ann")
   before.cadets.put(("e", "all"), "bo")
   before.orders.put(("e", "all", "a"), :rest)
+  before.trials.put(("e", "all"), 1)
   _ = before.exercises.update("e", exercise => exercise.phase = phase)
   var after = copy before, tx = tx_for(user_id)
   make_edit(edit after)
@@ -62,6 +63,34 @@ test "a cadet can't file an order for another sector's crew under their own" {
 
 test "a closed shift's orders can't be changed" {
   expect not is_allowed("bo", state => state.orders.put(("e", "all", "b"), :rest), :running)
+}
+
+test "only a sector's cadet uses its trials, one at a time, while the shift is open" {
+  key = ("e", "all")
+  expect is_allowed("bo", state => state.trials.put(key, 2))
+  for user_id in ["ann", "cy", ""] {
+    expect not is_allowed(user_id, state => state.trials.put(key, 2))
+  }
+
+  for used in [0, 3] {
+    expect not is_allowed("bo", state => state.trials.put(key, used))
+  }
+
+  expect not is_allowed("bo", state => state.trials.put(key, 2), :running)
+  expect not is_allowed(each("ann", "bo"), state => state.trials.remove(key))
+}
+
+test "no trial is counted beyond the allowance, or for the instructor" {
+  for (cadet, used, is_kept) in [("bo", 2, true), ("bo", 3, false), ("ann", 2, false)] {
+    var before = State {}, tx = tx_for(cadet)
+    before.add_sample("e", "ann")
+    before.cadets.put(("e", "all"), cadet)
+    before.trials.put(("e", "all"), used)
+    var after = copy before
+    after.trials.put(("e", "all"), used + 1)
+    saved_state.run_rules(before, after, edit tx)
+    expect (tx.broken_rule is none) == is_kept
+  }
 }
 
 // Saves a first shift after which the ground is like this.
@@ -208,12 +237,13 @@ test "a deleted exercise leaves no row behind" {
   state.add_sample("e", "ann")
   state.cadets.put(("e", "all"), "bo")
   state.orders.put(("e", "all", "a"), :rest)
+  state.trials.put(("e", "all"), 1)
   state.logs.put(("e", 1), Frozen.of([]))
   state.delete_exercise(state.viewer("ann", "e"))
 
-  State { exercises, scenarios, cadets, orders, situations, logs } = state
+  State { exercises, scenarios, cadets, orders, trials, situations, logs } = state
   expect exercises.size() + scenarios.size() + cadets.size() == 0
-  expect orders.size() + situations.size() + logs.size() == 0
+  expect orders.size() + trials.size() + situations.size() + logs.size() == 0
 }
 
 test "an order is refused from the deadline on, even if the shift hasn't been closed yet" {
