@@ -81,6 +81,39 @@ fn State.orders_in(self, id: Str) -> Map<Text, Order> {
   Map.of(@orders.all().under(id).to_list(), (((_, _, crew), order)) => (crew, order))
 }
 
+// The open shift as it would be with this proposal. Fails unless the viewer may try that now.
+pub fn State.trial(self, viewer: Viewer, shift: Int, proposal: Proposal, now: Moment) -> Trial {
+  (id, exercise, scenario) = (viewer.exercise_id, @exercise(viewer), @scenario(viewer))
+  charged = @sector_charged(viewer)
+  exercise.check_open(shift, now)
+
+  var orders = @orders_in(id)
+  for crew, order in proposal.orders {
+    sector = scenario.sector_of(crew) else fail invalid("orders.{crew}", "isn't a crew's name")
+    if charged is not none { @check_commander(viewer, sector.name) }
+    order.validate(scenario, sector) catch refusal {
+      fail error.with_field(refusal, "orders.{crew}.{error.field_of(refusal)}")
+    }
+
+    orders[crew] = order
+  }
+
+  var past = @history(viewer, none)
+  if proposal.winds is some(coming) { past.winds = exercise.winds_with(scenario, coming) }
+  if charged is some(sector) and @trials_left(viewer, sector) == 0 {
+    fail error.conflict("your sector has no trials left in this shift", code: "no_trials_left")
+  }
+
+  camps = @situations.get(id)?.camps else panic("every exercise has a situation")
+  Trial { past, camps, orders }
+}
+
+// The sector whose allowance the viewer's trials come out of. It's none for the instructor.
+fn State.sector_charged(self, viewer: Viewer) -> Text? {
+  if @instructs(viewer.user_id, viewer.exercise_id) { return none }
+  @sector_commanded(viewer.user_id, viewer.exercise_id) else panic("a cadet has a sector")
+}
+
 pub fn State.trials_left(self, viewer: Viewer, sector: Str) -> Size {
   max(@exercise(viewer).trials_per_shift - @trials_used(viewer.exercise_id, sector), 0)
 }

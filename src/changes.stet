@@ -83,13 +83,7 @@ pub fn State.change_winds(edit self, tx: Tx, viewer: Viewer, shift: Int, coming:
   @check_instructor(viewer)
   exercise = @exercise(viewer)
   exercise.check_open(shift, tx.now)
-  start = @scenario(viewer).end_of(exercise.shifts_run)
-  if coming.any(wind => wind.at < start) {
-    fail invalid("winds", "can't change before minute {start}")
-  }
-
-  winds = exercise.winds_before(start) + coming
-  fire.validate_winds(winds)
+  winds = exercise.winds_with(@scenario(viewer), coming)
   @exercises.put(viewer.exercise_id, Exercise { ..exercise, winds })
 }
 
@@ -111,6 +105,13 @@ pub fn State.set_deadline(edit self, tx: Tx, viewer: Viewer, shift: Int, deadlin
 pub fn State.set_allowance(edit self, viewer: Viewer, trials_per_shift: Allowance) {
   @check_instructor(viewer)
   @exercises.put(viewer.exercise_id, Exercise { ..@exercise(viewer), trials_per_shift })
+}
+
+// Counts a trial that has been played. That took time, so it has to be allowed all over again.
+pub fn State.use_trial(edit self, tx: Tx, viewer: Viewer, shift: Int, proposal: Proposal) {
+  _ = @trial(viewer, shift, proposal, tx.now)
+  sector = @sector_charged(viewer) else return
+  @trials.put((viewer.exercise_id, sector), @trials_used(viewer.exercise_id, sector) + 1)
 }
 
 pub fn State.close_shift(edit self, edit tx: Tx, viewer: Viewer, shift: Int) {

@@ -11,6 +11,8 @@ import server/scenarios {
 }
 import server/two_worlds
 import ./fire { Wind }
+import ./orders { Lookout, Order, Strip }
+import ./report { Waypoint }
 import ./samples { at, sample }
 import ./scenario { Crew, Pace }
 import ./terrain { Compass, Point }
@@ -613,6 +615,213 @@ test "the instructor sets the allowance, from 0 to 100, at any time" with scenar
   })
 }
 
+fn line(points: [Point]) -> Text { json.encode(Order.clear(Strip { line: copy points })) }
+
+// A trial's body, with each crew's order and any winds.
+fn proposal(orders: [(Text, Text)], winds: Str? = none) -> Text {
+  by_crew = orders.map(((crew, order)) => "\"{crew}\":{order}").join(",")
+  "\{\"orders\":\{{by_crew}},\"winds\":{winds else "null"}}"
+}
+
+fn Class.trial(self, by: TestClient, body: Str = `{}`, shift: Int = 1) -> Reply {
+  by.post("{@path}/shifts/{shift}/trial", body)
+}
+
+fn Class.order(self, by: TestClient, crew: Str, order: Str, shift: Int = 1) {
+  expect by.put("{@path}/shifts/{shift}/orders/{crew}", order).status() == 204
+}
+
+// A list of squares in a reply, as in "(3,1) 400, (6,1) 782".
+fn squares(reply: Reply, path: Str) -> Text {
+  json.decode<List<Waypoint>>(reply.json_at(path))
+    .map(it => "({it.x},{it.y}) {it.minute}")
+    .join(", ")
+}
+
+fn outcomes(trial: Reply) -> List<Text> {
+  ["alpha", "bravo"].map(crew => trial.text_at("report.crews.{crew}.outcome"))
+}
+
+fn is_refused(reply: Reply, status: Int, code: Str) -> Bool {
+  reply.status() == status and reply.text_at("error") == code
+}
+
+test "a trial with no orders shows how the fire would reach each sector's homes" with scenarios {
+  with_server(() => {
+    class = start_hamlet()
+    trial = class.trial(class.bo)
+    expect trial.status() == 200 and outcomes(trial) == ["rested", "rested"]
+    expect trial.json_at("gaps") == `{}`
+    expect squares(trial, "homes_at_risk") == "(3,1) 400, (6,1) 782, (6,3) 782"
+    expect squares(trial, "fire_paths.north") == "(0,1) 0, (1,1) 100, (2,1) 200, (3,1) 400"
+    expect squares(trial, "fire_paths.south")
+      == "(0,1) 0, (1,1) 100, (2,1) 200, (3,2) 341, (4,2) 441, (5,3) 582, (6,3) 782"
+    expect class.trials_left() == (2, 3)
+  })
+}
+
+test "a cadet's trial has the other crews follow their real orders" with scenarios {
+  with_server(() => {
+    class = start_hamlet()
+    Class { path, bo, cy, .. } = class
+    real = line([at(3, 2), at(3, 3)])
+    class.order(cy, "bravo", real)
+
+    first = class.trial(bo, proposal([("alpha", line([at(3, 0), at(3, 1)]))]))
+    expect outcomes(first) == ["finished", "finished"]
+    expect first.json_at("report.map") == `["**.=.S.","#**H..H","**.=...","*..=S.H"]`
+    expect first.json_at("gaps") == `{"alpha":[{"x":3,"y":1,"minute":400}],"bravo":[]}`
+    expect squares(first, "homes_at_risk") == "(3,1) 400, (6,1) 800, (6,3) 882"
+
+    // These lines touch only at a corner.
+    second = class.trial(bo, proposal([("alpha", line([at(2, 1), at(2, 0)]))]))
+    expect second.json_at("gaps") == `{"alpha":[],"bravo":[]}`
+    expect squares(second, "homes_at_risk") == "(3,1) 523, (6,1) 923"
+    expect squares(second, "fire_paths.north") == "(0,1) 0, (1,1) 100, (2,2) 241, (3,1) 523"
+    expect not second.json_at("fire_paths").contains("south")
+
+    expect bo.get("{path}/orders").json_at("orders") == "\{\"bravo\":{real}}"
+    expect class.report().int_at("shift") == 0
+  })
+}
+
+test "the instructor tries any crews, and other winds, for that trial alone" with scenarios {
+  with_server(() => {
+    class = start_hamlet()
+    Class { path, ann, bo, cy } = class
+    (alpha, bravo) = (line([at(2, 1), at(2, 0)]), line([at(2, 2), at(2, 3)]))
+    orders: List<(Text, Text)> = [("alpha", alpha), ("bravo", bravo)]
+    calm = class.trial(ann, proposal(orders))
+    expect outcomes(calm) == ["finished", "finished"]
+    expect calm.json_at("homes_at_risk") == "[]" and calm.json_at("fire_paths") == `{}`
+
+    windy = class.trial(ann, proposal(orders, `[{"at": 0, "from": "west", "speed": 20}]`))
+    expect windy.json_at("report.map") == `["*****S.","#**X**H","**=****","****S*H"]`
+    expect outcomes(windy) == ["withdrew", "withdrew"]
+    expect windy.json_at("report.crews.alpha.walk_back.0") == `{"x":2,"y":1,"minute":56}`
+    expect windy.json_at("report.crews.bravo.walk_back.0") == `{"x":2,"y":3,"minute":105}`
+    expect squares(windy, "gaps.alpha") == "(2,1) 68, (2,0) 93"
+    expect squares(windy, "gaps.bravo") == "(2,3) 118"
+    expect squares(windy, "homes_at_risk") == "(3,1) 135, (6,1) 270, (6,3) 287"
+    expect ann.get(path).json_at("winds") == "[]" and class.trials_left() == (3, 3)
+
+    class.order(bo, "alpha", alpha)
+    class.order(cy, "bravo", bravo)
+    class.run(1)
+    expect class.report().body == calm.json_at("report")
+  })
+}
+
+test "a later shift's trial starts from the ground and the crews as they are" with scenarios {
+  with_server(() => {
+    class = start_hamlet()
+    Class { ann, bo, cy, .. } = class
+    class.order(bo, "alpha", line([at(3, 0), at(3, 1)]))
+    class.order(cy, "bravo", line([at(3, 2), at(3, 3)]))
+    class.run(1)
+
+    (alpha, bravo) = (line([at(4, 1), at(2, 1), at(4, 1)]), line([at(4, 2), at(6, 2), at(6, 3)]))
+    trial = class.trial(ann, proposal([("alpha", alpha), ("bravo", bravo)]), 2)
+    expect trial.json_at("report.map") == `["##*=.S.","###X=.H","##*===.","#**=S.H"]`
+    expect outcomes(trial) == ["finished", "out_of_time"]
+    expect ["alpha", "bravo"].all(crew => trial.int_at("report.crews.{crew}.fatigue") == 2)
+    expect squares(trial, "gaps.alpha") == "(3,1) 400"
+    expect squares(trial, "gaps.bravo") == "(6,2) 823, (6,3) 1023"
+    expect squares(trial, "homes_at_risk") == "(3,1) 400, (6,1) 882"
+    expect trial.json_at("fire_paths")
+      == `{"north":[{"x":2,"y":1,"minute":200},{"x":3,"y":1,"minute":400}]}`
+
+    expect class.trial(ann, proposal([], "[{west_wind(239)}]"), 2).status() == 400
+    for shift in [1, 3] {
+      expect is_refused(class.trial(ann, shift: shift), 409, "shift_not_open")
+    }
+  })
+}
+
+test "a trial that's refused uses none of the allowance" with scenarios {
+  with_server(() => {
+    class = start_hamlet()
+    bo = class.bo
+    expect is_refused(class.trial(bo, proposal([("bravo", rest_order)])), 403, "not_your_crew")
+    for (body, field) in [
+      (proposal([("zulu", rest_order)]), "orders.zulu"),
+      (proposal([("alpha", line([at(2, 2)]))]), "orders.alpha.line[0]"),
+      (proposal([("alpha", line([]))]), "orders.alpha.line"),
+      (proposal([], "[{west_wind(5)},{west_wind(5)}]"), "winds"),
+    ] {
+      refused = class.trial(bo, body)
+      expect refused.status() == 400 and refused.text_at("field") == field
+    }
+
+    di = sign_up("di")
+    for (method, rest, body) in [
+      ("POST", "shifts/1/trial", `{}`),
+      ("PUT", "trials", `{"per_shift":5}`),
+    ] {
+      refused = di.call(method, "{class.path}/{rest}", body)
+      expect refused.status() == 404
+        and refused.body == di.call(method, "/exercises/missing/{rest}", body).body
+    }
+
+    expect class.trials_left() == (3, 3)
+  })
+}
+
+test "the count is the sector's, through a crowd, a new cadet and a restart" with scenarios {
+  with_server(() => {
+    class = start_hamlet()
+    replies = simulate(only: [], () => tasks.map_index(10, _ => class.trial(class.bo)))
+    expect replies.count(reply => reply.status() == 200) == 3
+    expect replies.count(reply => is_refused(reply, 409, "no_trials_left")) == 7
+
+    di = sign_up("di")
+    expect assign(class.ann, class.path, "north", "di") == 204
+    power_loss()
+    start([])
+    expect is_refused(class.trial(di), 409, "no_trials_left")
+    expect class.trial(di, proposal([("alpha", line([]))])).status() == 400
+    expect class.allow(5) == 204 and class.trials_left() == (2, 5)
+    expect class.allow(1) == 204 and class.trials_left() == (0, 1)
+    class.run(1)
+    expect class.trials_left() == (1, 1)
+  })
+}
+
+test "the instructor's trials aren't limited, even when they command a sector" with scenarios {
+  with_server(() => {
+    class = start_hamlet()
+    expect class.allow(0) == 204 and assign(class.ann, class.path, "north", "ann") == 204
+    expect is_refused(class.trial(class.cy), 409, "no_trials_left")
+    for _ in 0..5 {
+      expect class.trial(class.ann, proposal([("bravo", rest_order)])).status() == 200
+    }
+
+    expect class.allow(3) == 204 and class.trials_left() == (3, 3)
+  })
+}
+
+test "on the example, a trial shows which lines would hold" with scenarios {
+  with_server(() => {
+    ann = sign_up("ann")
+    class = Class { path: "/exercises/{create_ridge(ann).text_at("id")}", ann, bo: ann, cy: ann }
+    expect class.trials_left() == (3, 3)
+    [east, west] = [35, 30].map(x => class.trial(ann, proposal([
+      ("alpha", line([at(x, 0), at(x, 14)])),
+      ("charlie", line([at(x, 15), at(x, 29)])),
+      ("bravo", json.encode(Order.lookout(Lookout { post: at(x + 1, 7) }))),
+      ("delta", json.encode(Order.lookout(Lookout { post: at(x + 1, 22) }))),
+    ]))) else panic("there are two trials")
+
+    expect squares(east, "gaps.alpha") == "(35,8) 1442, (35,13) 1378"
+    expect squares(east, "gaps.charlie") == "(35,22) 1530"
+    homes = squares(east, "homes_at_risk")
+    expect east.int_at("homes_at_risk.size") == 16
+    expect homes.starts_with("(33,12) 1262, ") and homes.ends_with(", (41,17) 1866")
+    expect west.json_at("gaps") == `{"alpha":[],"charlie":[]}`
+    expect west.json_at("homes_at_risk") == "[]"
+  })
+}
+
 // ## The instructors' key
 
 const academy_key = "juniper-ridge-academy"
@@ -790,6 +999,7 @@ fn set_up_class(name: Str) -> Customer {
     expect cadet.put("{path}/shifts/2/orders/{name}", order).status() == 204
   }
 
+  expect class.trial(cadet, proposal([(name, north_break)]), 2).status() == 200
   Customer {
     people: [instructor, cadet],
     refused: [
@@ -838,6 +1048,7 @@ fn writes_in(shift: Int) -> List<(Text, Text, Text)> {
     ("PUT", "/shifts/{shift}/winds", `{"winds":[]}`),
     ("PUT", "/shifts/{shift}/deadline", `{"at":null}`),
     ("POST", "/shifts/{shift}/close", ""),
+    ("POST", "/shifts/{shift}/trial", `{}`),
     ("PUT", "/trials", `{"per_shift":5}`),
     ("PUT", "/sectors/south/cadet", `{"name":"cy"}`),
     ("DELETE", "/sectors/north/cadet", ""),
@@ -863,6 +1074,7 @@ test "nobody outside can tell that an exercise has cadets, orders and shifts" wi
     "PUT /exercises/:id/shifts/:shift/winds",
     "PUT /exercises/:id/shifts/:shift/deadline",
     "POST /exercises/:id/shifts/:shift/close",
+    "POST /exercises/:id/shifts/:shift/trial",
     "PUT /exercises/:id/trials",
   ]
 
@@ -877,6 +1089,7 @@ test "nobody outside can tell that an exercise has cadets, orders and shifts" wi
       class.run(1)
       expect ann.delete("{class.path}/sectors/south/cadet").status() == 204
       expect bo.put("{class.path}/shifts/2/orders/alpha", rest_order).status() == 204
+      expect class.trial(bo, shift: 2).status() == 200
       expect class.change_winds(2, [west_wind(600)]) == 204 and class.set_deadline(2, day) == 204
       created
     })

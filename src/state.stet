@@ -15,6 +15,7 @@ import ./report { History }
 import ./scenario { Scenario }
 import ./simulation { Aftermath, CrewLog, Situation }
 import ./terrain { invalid }
+import ./trial { Proposal, Trial }
 
 const max_exercises = 50
 
@@ -49,6 +50,18 @@ fn Exercise.is_overdue(self, now: Moment) -> Bool {
 
 fn Exercise.winds_before(self, minute: Int) -> List<Wind> {
   @winds.filter(wind => wind.at < minute)
+}
+
+// Its winds, with these in place of all from the next shift's start on.
+fn Exercise.winds_with(self, scenario: Scenario, coming: [Wind]) -> List<Wind> {
+  start = scenario.end_of(@shifts_run)
+  if coming.any(wind => wind.at < start) {
+    fail invalid("winds", "can't change before minute {start}")
+  }
+
+  winds = @winds_before(start) + coming
+  fire.validate_winds(winds)
+  winds
 }
 
 pub data ExerciseIndexes { instructor: store.Index<Text>, deadline: store.Due }
