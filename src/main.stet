@@ -9,6 +9,7 @@ import server/config
 import server/http
 import server/members
 import server/saved_state
+import server/slots
 import ./accounts
 import ./approval
 import ./debrief
@@ -48,7 +49,9 @@ fn main() {
   // Check the settings first, since opening the data may upgrade it, and that can't be undone.
   http_config.validate(host)
   policy = approval.Policy.from_settings()
-  with settings.Given = settings.give(policy), saved_state.Store = database.open() {
+  with settings.Given = settings.give(policy),
+      saved_state.Store = database.open(),
+      slots.Slots = slots.SlotTable.new() {
     cores.each(config.core_count(port), _ => {
       http.serve(
         host,

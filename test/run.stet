@@ -16,6 +16,7 @@ data Wind is Json { at: Int, from: Text, speed: Int }
 data Crew is Json { name: Text, pace: Int, start: Point }
 data Sector is Json { name: Text, northwest: Point, southeast: Point, crews: List<Crew> }
 data Order is Json { type: Text, line: List<Point> }
+data Proposal is Json { orders: Map<Text, Order> }
 
 data Exercise is Json {
   title: Text,
@@ -57,6 +58,12 @@ fn largest_exercise() -> Exercise {
   }
 }
 
+// The crews clear westward, toward the fire.
+fn order_for(sector: Int, crew: Int) -> Order {
+  (x, y) = ([98, 98, 98, 98, 60, 25][crew], sector * 4 + crew % 4)
+  Order { type: "clear", line: List.filled_by(100, n => Point { x: max(x - n, 0), y }) }
+}
+
 fn program() -> exec.Command { settings.program("PROGRAM") else panic("PROGRAM isn't set") }
 
 // Starts the server, and waits until it says that it's ready.
@@ -89,6 +96,17 @@ fn put(api: web.Client, path: Url, body: Text) {
 
 fn read(api: web.Client, path: Url) -> json.Doc { json.parse(api.get(path).body) }
 
+// Returns its id.
+fn create_largest(api: web.Client) -> Text {
+  created = api.request("/exercises", web.Request {
+    method: "POST",
+    headers: [("instructor-key", "juniper-ridge-academy")],
+    body: :json(json.encode(largest_exercise())),
+  })
+
+  json.parse(created.body).at("id").text()
+}
+
 fn run_shift(api: web.Client, id: Str, shift: Int) {
   began = Clock.monotonic()
   _ = api.post("/exercises/{id}/shifts/{shift}/close", :json("\{}"))
@@ -96,10 +114,45 @@ fn run_shift(api: web.Client, id: Str, shift: Int) {
     if Clock.monotonic() - began > 3m { panic("the shift didn't run") }
     _ = tasks.sleep(20ms)
   }
+}
 
-  if shift == 1 {
-    Log.line("the largest shift took {Clock.monotonic() - began}")
+// Tries the first shift, with every crew's order in the body.
+fn try_all_orders(api: web.Client, id: Str) -> json.Doc {
+  orders = Map.of_pairs(List.filled_by(144, n => ("c{n / 6}-{n % 6}", order_for(n / 6, n % 6))))
+  request = web.Request {
+    method: "POST",
+    body: :json(json.encode(Proposal { orders })),
+    timeout: 3m,
   }
+
+  json.parse(api.request("/exercises/{id}/shifts/1/trial", request).body)
+}
+
+// Tries the first shift's real orders, and hangs up if this task is canceled first.
+fn try_until_canceled(api: web.Client, id: Str) {
+  request = web.Request { method: "POST", body: :json("\{}"), timeout: 5m, abort_ok: true }
+  result = api.send("/exercises/{id}/shifts/1/trial", request)
+  if result is not :canceled(_) and result.status() != 200 { panic("a trial was refused") }
+}
+
+fn check_prompt<E>(request: fn() fails E) {
+  began = Clock.monotonic()
+  request()
+  if Clock.monotonic() - began > 1s { panic("a request had to wait for the trials") }
+}
+
+// There are as many trials as a full class has. Meanwhile reads are prompt, and a shift runs.
+fn check_crowd_of_trials(api: web.Client, id: Str) {
+  other = create_largest(api)
+  tasks.cancel_when(
+    () => for shift in 1..=16 {
+      _ = tasks.sleep(250ms)
+      check_prompt(() => _ = api.get("/exercises/{id}/report"))
+      check_prompt(() => _ = api.get("/exercises/{id}/escape?x=70&y=50"))
+      check_prompt(() => run_shift(api, other, shift))
+    },
+    () => tasks.each_index(72, _ => try_until_canceled(api, id)),
+  )
 }
 
 fn main() {
@@ -110,32 +163,36 @@ fn main() {
   login = Login { name: "ann", password: "a long password" }
   token = api.post_json<Joined>("/join", json.encode(login)).token
   api.auth = web.bearer_from_secret(copy token, url)
-  created = api.request("/exercises", web.Request {
-    method: "POST",
-    headers: [("instructor-key", "juniper-ridge-academy")],
-    body: :json(json.encode(largest_exercise())),
-  })
+  id = create_largest(api)
 
-  id = json.parse(created.body).at("id").text()
-
-  // Ann takes each sector in turn, and has its crews clear westward, toward the fire.
+  // Ann takes each sector in turn, and gives its orders.
   for i in 0..24 {
     put(api, "/exercises/{id}/sectors/s{i}/cadet", json.encode(Cadet { name: "ann" }))
     for j in 0..6 {
-      y = i * 4 + j % 4
-      line = List.filled_by(100, n => Point { x: max([98, 98, 98, 98, 60, 25][j] - n, 0), y })
-      put(api, "/exercises/{id}/shifts/1/orders/c{i}-{j}", json.encode(Order {
-        type: "clear",
-        line,
-      }))
+      put(api, "/exercises/{id}/shifts/1/orders/c{i}-{j}", json.encode(order_for(i, j)))
     }
 
     _ = api.request("/exercises/{id}/sectors/s{i}/cadet", web.Request { method: "DELETE" })
   }
 
+  check_crowd_of_trials(api, id)
+
+  // Bo hangs up long before his trial is ready, so it isn't counted.
+  bo = api.post_json<Joined>("/join", json.encode(Login { ..login, name: "bo" })).token
+  put(api, "/exercises/{id}/sectors/s0/cadet", json.encode(Cadet { name: "bo" }))
+  as_bo = web.Client { site: web.site(url), auth: web.bearer_from_secret(bo, url) }
+  _ = tasks.race(() => try_until_canceled(as_bo, id), () => tasks.sleep(200ms))
+  trial = try_all_orders(api, id)
+  if read(api, "/exercises/{id}").at("trials_left").at("s0").int() != 3 {
+    panic("a trial that was never answered was counted")
+  }
+
+  began = Clock.monotonic()
   run_shift(api, id, 1)
+  Log.line("the largest shift took {Clock.monotonic() - began}")
   first = api.get("/exercises/{id}/report").body
   report = json.parse(first)
+  if trial.at("report").json() != report.root().json() { panic("the trial's report was wrong") }
   if report.at("total").at("squares_cleared").int() < 1_440 { panic("too little was cleared") }
   if report.at("withdrawals").items().count() == 0 { panic("no crew withdrew") }
   _ = api.get("/exercises/{id}/escape?x=70&y=50")
