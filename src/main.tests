@@ -800,6 +800,86 @@ test "the instructor's trials aren't limited, even when they command a sector" w
   })
 }
 
+test "a trial changes no stored row but its sector's count" with scenarios {
+  with_server(() => {
+    class = start_hamlet()
+    class.order(class.bo, "alpha", line([at(4, 0), at(4, 1)]))
+    body = proposal([("alpha", line([at(2, 0), at(2, 1)]))], "[{west_wind(0)}]")
+    before = stored_rows()
+    expect class.trial(class.ann, body).status() == 200 and stored_rows() == before
+    expect class.trial(class.bo, body).status() == 200
+    expect stored_rows().filter(row => row.table != "trials") == before
+  })
+}
+
+test "a trial's winds replace those to come, and keep the one that was blowing" with scenarios {
+  coming = each("", west_wind(240).replace("west", "south"), west_wind(400).replace("10", "40"))
+  with_server(() => {
+    class = start_hamlet()
+    Class { bo, cy, .. } = class
+    expect class.change_winds(1, [west_wind(200), west_wind(300).replace("west", "east")]) == 204
+    class.order(cy, "bravo", json.encode(Order.lookout(Lookout { post: at(1, 2) })))
+    class.run(1)
+
+    alpha = line([at(4, 1), at(4, 0)])
+    class.order(bo, "alpha", rest_order, 2)
+    class.order(cy, "bravo", line([at(5, 2), at(5, 3)]), 2)
+    as_set = class.trial(bo, proposal([("alpha", alpha)]), 2)
+    what_if = class.trial(bo, proposal([("alpha", alpha)], "[{coming}]"), 2)
+    expect what_if.json_at("report") != as_set.json_at("report")
+    expect what_if.int_at("report.withdrawals.0.shift") == 1
+
+    class.order(bo, "alpha", alpha, 2)
+    expect class.change_winds(2, [coming]) == 204
+    expect class.trial(cy, shift: 2).body == what_if.body
+    class.run(2)
+    expect class.report().body == what_if.json_at("report")
+  })
+}
+
+test "a repeat under one idempotency key gets its answer, and uses no trial" with scenarios {
+  allowance = each(1, 2)
+  with_server(() => {
+    class = start_hamlet()
+    bo = class.bo.with_header("idempotency-key", "k")
+    expect class.allow(allowance) == 204
+    first = class.trial(bo)
+    expect first.status() == 200 and class.trial(bo).body == first.body
+    expect class.trials_left() == (allowance - 1, allowance)
+
+    expect class.ann.delete("{class.path}/sectors/north/cadet").status() == 204
+    expect class.trial(bo).status() == 404
+  })
+}
+
+test "a trial that races the close is never charged to the next shift" with scenarios {
+  with_server(() => {
+    class = start_hamlet()
+    replies = simulate(only: [], () => {
+      tasks.map_index(3, i => if i == 1 { class.close(1) } else { class.trial(class.bo) })
+    })
+
+    class.wait_for(1)
+    for trial in [replies[0], replies[2]] {
+      expect trial.status() == 200 or is_refused(trial, 409, "shift_not_open")
+    }
+
+    expect class.trials_left() == (3, 3)
+  })
+}
+
+test "whatever fails, each trial that's answered has been counted" with scenarios {
+  with_server(() => {
+    class = start_hamlet()
+    replies = simulate(() => tasks.map_index(4, _ => class.trial(class.bo)))
+
+    // A trial whose reply was lost may have been counted too.
+    used = 3 - class.trials_left().0
+    expect replies.count(reply => reply.end is :status(200)) <= used
+    expect used <= replies.count(reply => reply.end is not :status(400..=499))
+  })
+}
+
 test "on the example, a trial shows which lines would hold" with scenarios {
   with_server(() => {
     ann = sign_up("ann")

@@ -264,6 +264,29 @@ test "an order is refused from the deadline on, even if the shift hasn't been cl
   ) fails error.Error { status: 409, .. }
 }
 
+test "a trial isn't counted if it stopped being allowed while it was played" {
+  var state = State {}
+  state.add_sample("e", "ann")
+  state.cadets.put(("e", "all"), "bo")
+  (viewer, proposal) = (state.viewer("bo", "e"), Proposal {})
+  _ = state.trial(viewer, 1, proposal, Moment.epoch())
+
+  exercise = copy state.exercise(viewer)
+  (later, code) = each(
+    (Exercise { ..exercise, trials_per_shift: 0 }, "no_trials_left"),
+    (Exercise { ..exercise, deadline: Moment.epoch() }, "shift_not_open"),
+    (Exercise { ..exercise, phase: :running }, "shift_not_open"),
+    (Exercise { ..exercise, shifts_run: 1 }, "shift_not_open"),
+  )
+  state.exercises.put("e", later)
+  state.use_trial(tx_for("bo"), viewer, 1, proposal) catch refusal {
+    expect refusal.code == code and state.trials.size() == 0
+    return
+  }
+
+  panic("the trial was taken")
+}
+
 // Ann's exercise "e" after 59 shifts, whose logs take about 10 MB.
 pub fn long_exercise() -> State {
   var state = State {}
