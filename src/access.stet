@@ -83,6 +83,15 @@ fn State.orders_in(self, id: Str) -> Map<Text, Order> {
 
 // The open shift as it would be with this proposal. Fails unless the viewer may try that now.
 pub fn State.trial(self, viewer: Viewer, shift: Int, proposal: Proposal, now: Moment) -> Trial {
+  // It starts from the rows that `plan_for` gives the real shift.
+  claim if succeeds {
+    @scenarios.row(viewer.exercise_id) == result.past.scenario
+      and @situations.row(viewer.exercise_id)
+        == Situation { ground: result.past.ground, camps: result.camps }
+      and (proposal.winds is not none
+        or @exercises.row(viewer.exercise_id)?.winds == result.past.winds)
+  }
+
   (id, exercise, scenario) = (viewer.exercise_id, @exercise(viewer), @scenario(viewer))
   charged = @sector_charged(viewer)
   exercise.check_open(shift, now)

@@ -109,6 +109,23 @@ pub fn State.set_allowance(edit self, viewer: Viewer, trials_per_shift: Allowanc
 
 // Counts a trial that has been played. That took time, so it has to be allowed all over again.
 pub fn State.use_trial(edit self, tx: Tx, viewer: Viewer, shift: Int, proposal: Proposal) {
+  claim identical(self, State { ..old self, trials: @trials })
+
+  // Unless it's the instructor's, it takes one of the trials that the cadet's sector had left.
+  claim if succeeds and @exercises.row(viewer.exercise_id) is some(exercise) {
+    if exercise.instructor == viewer.user_id {
+      identical(@trials, old @trials)
+    } else {
+      any sector: Text {
+        key = (viewer.exercise_id, sector)
+        @cadets.row(key) == viewer.user_id
+          and @trials.row(key) is some(used)
+          and used == ((old @trials).row(key) else 0) + 1
+          and used <= exercise.trials_per_shift
+      }
+    }
+  }
+
   _ = @trial(viewer, shift, proposal, tx.now)
   sector = @sector_charged(viewer) else return
   @trials.put((viewer.exercise_id, sector), @trials_used(viewer.exercise_id, sector) + 1)
@@ -145,6 +162,7 @@ pub fn State.save_shift(edit self, closed: ClosedShift, aftermath: Aftermath) {
     @situations.row(closed.exercise_id) == aftermath.situation
       and @logs.row((closed.exercise_id, closed.shift))?.value == aftermath.logs
       and @exercises.row(closed.exercise_id)?.shifts_run == closed.shift
+      and every sector: Text { @trials.row((closed.exercise_id, sector)) is none }
   }
 
   ClosedShift { exercise_id: id, shift } = closed

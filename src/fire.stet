@@ -197,10 +197,20 @@ pub fn path_to(
   goal: Size,
 ) -> List<Size> {
   require are_in_order(winds)
+  claim result.last() == goal and ground.patches.get(result[0]) is some(:burned(_))
+  claim every i in 1..result.size {
+    is_traced_to(terrain, winds, ground, times, result[i], result[i - 1])
+  }
 
   spells = Compass.all.map(heading => spells_of(winds, heading))
+  prove every heading: Compass { are_spells_of(winds, heading, spells[Int(heading)]) }
   var path: List<Size> = [goal], square = goal
   while ground.patches[square] is not :burned(_) {
+    invariant path.first() == goal and path.last() == square
+    invariant every i in 1..path.size {
+      is_traced_to(terrain, winds, ground, times, path[i - 1], path[i])
+    }
+
     sources = Compass.all.filter_map(side => source_on(terrain, winds, spells, times, square, side))
 
     // Squares count row by row, so the lowest is the northmost, and then the westmost.
@@ -220,8 +230,19 @@ fn source_on(
   square: Size,
   side: Compass,
 ) -> Size? {
+  require square < terrain.covers.size
+  proved require are_in_order(winds), spells.size == 8
+  proved require every heading: Compass { are_spells_of(winds, heading, spells[Int(heading)]) }
+  claim result
+    == if brings_fire(terrain, winds, times, square, side) {
+      terrain.neighbor(square, side)
+    } else {
+      none
+    }
+
   from = try terrain.neighbor(square, side)
-  (start, heading) = (try times[from], side.opposite())
+  (start, heading) = (Size(try times[from]), side.opposite())
+  proof neighbors_are_mutual(terrain, square, side)
   rise = terrain.heights[square] - terrain.heights[from]
   needed = resistance(terrain.covers[square], rise, heading)
   arrival = crossed_at(winds, heading, spells[Int(heading)], start, needed)

@@ -89,6 +89,43 @@ pub proof fn arrives_by_the_quickest_way(
   if times[square] is some(at) { causes_lead_back(terrain, winds, ground, times, square, at) }
 }
 
+// Whether the fire crosses from the neighbor on this side just when the square catches.
+spec fn brings_fire(
+  terrain: Terrain,
+  winds: [Wind],
+  times: [Int?],
+  square: Int,
+  side: Compass,
+) -> Bool {
+  0 <= square < terrain.covers.size
+    and terrain.neighbor(square, side) is some(from)
+    and times.get(from) is some(some(start))
+    and times.get(square) is some(some(at))
+    and has_crossed(terrain, winds, from, side.opposite(), start, at)
+    and not has_crossed(terrain, winds, from, side.opposite(), start, at - 1)
+}
+
+// One step back along a path: the square hadn't burned, and of the neighbors that bring it the
+// fire, `from` is the first, row by row.
+spec fn is_traced_to(
+  terrain: Terrain,
+  winds: [Wind],
+  ground: Ground,
+  times: [Int?],
+  square: Size,
+  from: Size,
+) -> Bool {
+  ground.patches.get(square) is not some(:burned(_))
+    and (any side: Compass {
+      brings_fire(terrain, winds, times, square, side) and terrain.neighbor(square, side) == from
+    })
+    and every side: Compass {
+      if brings_fire(terrain, winds, times, square, side) {
+        terrain.neighbor(square, side) is some(other) and from <= other
+      }
+    }
+}
+
 // ## What the search keeps true
 
 // Whether these are the times at which the fire reaches each square, if nothing more is cleared.

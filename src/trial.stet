@@ -64,6 +64,10 @@ pub fn Trial.play(self) -> Findings {
 
 // The fuel on a line that hadn't burned before the shift, and isn't cleared after it.
 fn gaps_in(scenario: Scenario, before: Ground, after: Ground, strip: Strip) -> List<Point> {
+  claim every point: Point {
+    result.has(point) == (strip.points().has(point) and is_gap(scenario, before, after, point))
+  }
+
   Set.of(strip.points()).keys().filter(point => {
     square = scenario.square_at(point)
     scenario.terrain.covers[square].is_fuel()
@@ -72,15 +76,42 @@ fn gaps_in(scenario: Scenario, before: Ground, after: Ground, strip: Strip) -> L
   })
 }
 
+spec fn is_gap(scenario: Scenario, before: Ground, after: Ground, point: Point) -> Bool {
+  scenario.terrain.square_at(point) is some(square)
+    and scenario.terrain.covers.get(square) is some(:grass | :brush | :timber | :home)
+    and before.patches.get(square) is not some(:burned(_))
+    and after.patches.get(square) is not some(:cleared(_))
+}
+
 // Each standing home that would burn within the exercise, and when. They're in order of time, and
 // then of square, which puts the northmost first, and then the westmost.
 fn homes_at_risk(scenario: Scenario, before: Ground, times: [Int?]) -> List<Step> {
+  claim every home: Step {
+    result.has(home) == is_at_risk(scenario, before, times, home)
+  }
+
+  claim every i in 1..result.size {
+    (result[i - 1].at, result[i - 1].square) <= (result[i].at, result[i].square)
+  }
+
   var homes = List<Step>()
   for square, cover in scenario.terrain.covers {
+    invariant every home: Step {
+      homes.has(home) == (home.square < square and is_at_risk(scenario, before, times, home))
+    }
+
     if cover is not :home or before.patches[square] is :burned(_) { continue }
     at = times[square] else continue
     if at <= scenario.end_of(scenario.shift_count) { homes.push(Step { square, at }) }
   }
 
   homes.sorted_by(home => (home.at, home.square))
+}
+
+spec fn is_at_risk(scenario: Scenario, before: Ground, times: [Int?], home: Step) -> Bool {
+  scenario.terrain.covers.get(home.square) is some(:home)
+    and before.patches.get(home.square) is not some(:burned(_))
+    and times.get(home.square) is some(some(at))
+    and at == home.at
+    and at <= scenario.shift_count * scenario.shift_minutes
 }
