@@ -97,7 +97,7 @@ pub fn State.trial(self, viewer: Viewer, shift: Int, proposal: Proposal, now: Mo
   exercise.check_open(shift, now)
 
   var orders = @orders_in(id)
-  for crew, order in proposal.orders {
+  for crew, order in proposal.orders else Map() {
     sector = scenario.sector_of(crew) else fail invalid("orders.{crew}", "isn't a crew's name")
     if charged is not none { @check_commander(viewer, sector.name) }
     order.validate(scenario, sector) catch refusal {

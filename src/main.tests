@@ -657,6 +657,7 @@ test "a trial with no orders shows how the fire would reach each sector's homes"
     expect squares(trial, "fire_paths.south")
       == "(0,1) 0, (1,1) 100, (2,1) 200, (3,2) 341, (4,2) 441, (5,3) 582, (6,3) 782"
     expect class.trials_left() == (2, 3)
+    expect class.trial(class.bo, `{"orders":null,"winds":null}`).body == trial.body
   })
 }
 

@@ -10,7 +10,7 @@ import ./terrain { Point }
 import ./fire { Wind }
 
 // What to try in place of the real orders, by crew, and of the winds from the shift's start on.
-pub data Proposal is Json { orders: Map<Text, Order> = Map(), winds: List<Wind>? = none }
+pub data Proposal is Json { orders: Map<Text, Order>? = none, winds: List<Wind>? = none }
 
 // The shift after those in `past`, which has the trial's winds.
 pub data Trial { past: History, camps: List<Camp>, orders: Map<Text, Order> }
