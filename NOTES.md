@@ -62,6 +62,11 @@ None.
 - A sector has 3 trials a shift, or the 0 to 100 that the instructor sets, at any time. Only a 200
   uses one. The count is the sector's, whoever commands it, and starts again when a shift has run.
 - The instructor's trials are never limited or counted, even when they command a sector.
-- A trial is refused, and uses nothing, if its shift closes before it has been worked out.
+- A trial is refused, and uses nothing, if its shift closes before it has been worked out. Nor does
+  one whose client hangs up before then. A reply that's lost after it was sent has still used one.
+- A repeat of a trial under one `Idempotency-Key` gets the first answer and uses nothing. If that
+  answer was too large to keep, as one of over 1 MiB is, the repeat gets 409 `already_done`.
+- A trial's `orders` or `winds` that's null is the same as one that's left out.
+- A home that's in no sector can be at risk, but has no fire path.
 - While the largest exercise is being tried, other requests are answered within a second, and closed
-  shifts still run.
+  shifts still run. Only other large trials wait their turn, and one fails after ten minutes.

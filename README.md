@@ -3,7 +3,8 @@
 An HTTP service for a multi-day wildfire exercise. An instructor draws the land and sets the winds.
 Cadets each command a sector, and order its crews to clear firebreaks, keep a lookout or rest. When
 a shift closes, the service spreads the fire, moves the crews, and reports the burned ground, the
-homes saved and every withdrawal.
+homes saved and every withdrawal. Before then, cadets can try a plan a few times, and see what it
+would leave open to the fire.
 
 ## Running it
 
@@ -20,8 +21,8 @@ If it has fewer than 16 characters, or is empty, the service won't start. No oth
 key or is opened by it, so everyone keeps their exercises when it's set, changed or removed. It's
 never sent back, logged or saved.
 
-With no key set, this plays the first shift of the example, with Ann as the instructor and Bo as a
-cadet:
+With no key set, this tries and plays the first shift of the example, with Ann as the instructor
+and Bo as a cadet:
 
     url=127.0.0.1:8080
     field() { grep -o "\"$1\":\"[^\"]*" | cut -d'"' -f4; }
@@ -33,6 +34,7 @@ cadet:
     as $ann -X PUT $ridge/sectors/north/cadet -d '{"name": "bo"}'
 
     as $bo "$ridge/escape?x=22&y=10"
+    as $bo $ridge/shifts/1/trial -d '{"orders": {"alpha": {"type": "clear", "line": [{"x": 35, "y": 0}, {"x": 35, "y": 14}]}}}'
     as $bo -X PUT $ridge/shifts/1/orders/alpha -d '{"type": "clear", "line": [{"x": 30, "y": 0}, {"x": 30, "y": 14}]}'
     as $bo -X PUT $ridge/shifts/1/orders/bravo -d '{"type": "lookout", "post": {"x": 22, "y": 10}}'
 
@@ -50,13 +52,15 @@ a `message` and, if one is at fault, a `field`.
 |-|-|-|
 | `POST /exercises` | any member, with the key if one is set | Creates an exercise, as in examples/ridge.json |
 | `GET /exercises` | any member | Lists those that they're in |
-| `GET /exercises/ID` | those in it | Its set-up, `cadets`, `shifts_run`, `deadline` and `phase`, which is `open`, `running` or `over` |
+| `GET /exercises/ID` | those in it | Its set-up, `cadets`, `shifts_run`, `deadline`, `trials_per_shift`, each sector's `trials_left`, and `phase`, which is `open`, `running` or `over` |
 | `DELETE /exercises/ID` | instructor | Deletes it |
 | `PUT …/sectors/NAME/cadet` | instructor | Gives a sector to the member `{"name": …}` |
 | `DELETE …/sectors/NAME/cadet` | instructor, or that cadet | Frees it |
 | `PUT …/shifts/N/orders/CREW` | the crew's cadet | `clear` a `line`, keep a `lookout` at a `post`, or `rest` |
 | `GET …/orders` | those in it | The next shift's orders so far |
 | `GET …/escape?x=&y=` | those in it | When the fire will reach a square, and when and how a crew would have to leave it in the next shift, if nothing more is cleared |
+| `POST …/shifts/N/trial` | those in it | Plays the open shift without running it, with any `orders` by crew and any other `winds` |
+| `PUT …/trials` | instructor | Sets each sector's trials `per_shift`, from 0 to 100. It starts at 3 |
 | `PUT …/shifts/N/winds` | instructor | Replaces the `winds` from that shift's start on |
 | `PUT …/shifts/N/deadline` | instructor | Has the shift close by itself `at` an RFC 3339 time, or not, with null |
 | `POST …/shifts/N/close` | instructor | Closes it now. It runs in the background, in about 6 seconds for the largest |
@@ -107,6 +111,25 @@ A report's map adds `*` for ground that burned in that shift, `#` for ground tha
 - **A home is saved** while it stands, and `homes_saved_by_crews` counts those that would have
   burned by now if nothing had been cleared.
 
+## Trials
+
+A trial's `orders` take the place of those crews' real ones. A cadet may name only their own crews,
+and the instructor any. Its `winds` replace those from the shift's start on, and `[]` keeps the wind
+that was blowing. Each square in the answer has the `minute` when the fire would get there, if
+nothing were cleared after this shift.
+
+- **`report`** is the report that the shift would have.
+- **`gaps`** has, for each crew with a line, the line's grass, brush, timber and homes that hadn't
+  burned when the shift began and aren't cleared when it ends. `minute` is null if the fire never
+  comes.
+- **`homes_at_risk`** are the standing homes that would burn by the exercise's end, earliest first.
+- **`fire_paths`** has, for each sector with a home at risk, the fire's way from burned ground to
+  the first of them. Ties, here and among homes, go to the northmost and then the westmost.
+
+A cadet's trial that gets 200 uses one of their sector's, and with none left they get 409
+`no_trials_left`. The count starts again when a shift has run. The instructor's aren't counted. The
+largest trial takes about 6 seconds, and waits its turn if every core is playing a large one.
+
 ## What's proved, and what isn't
 
 These are proved for every input, of calls that return. The files named `*_rule.stet` state the
@@ -148,6 +171,22 @@ rules for the fire and the crews.
   back are saved as they are. The few lines of src/runner.stet between the two, and finding the
   shift's orders, are only tested.
 
+**Trials**
+- No route or job takes a sector's count past its allowance. Only its cadet adds to it, one at a
+  time, while the shift is open, and never if they're the instructor. It's cleared when a shift
+  runs, and otherwise only with the exercise.
+- Counting a trial changes no table but the counts, and takes one that the cadet's sector had left,
+  or none for the instructor. That each 200 is counted, that nothing else is, and that a good trial
+  is let through, are only tested.
+- A trial starts from the stored land, ground and crews, and the stored winds unless it gives its
+  own. It's played by the function that runs real shifts. Putting in its orders and winds, and that
+  its report is then exactly the real one, are only tested.
+- Given the ground and the fire's times, a line's gaps and the homes at risk are exactly the squares
+  described above, and the homes are in order. Each step back along a path is to the neighbor that
+  brings the fire in just that minute, by the rule for ties, and it stops at the first burned
+  square. The gaps' order, each sector's choice of home, and the lines of `Trial.play` that put the
+  answer together, are only tested.
+
 **Who may do what**
 - While a key is set, a request is approved exactly when what it sent is that key, and with none
   set, every one is. The one function that adds an exercise can't be called without that approval.
@@ -173,12 +212,14 @@ and changes only within the shift's own minutes. The limit of 50 exercises is ch
 **Only tested**
 - Generated exercises are also played by a plain minute-by-minute model, which decides for itself
   what each crew does. It has to agree on the ground, each crew's squares, times, work, fatigue and
-  outcome, and each report's map, tallies and withdrawals. Where several walks are equally quick, it
-  accepts any of them.
+  outcome, each report's map, tallies and withdrawals, and each trial's gaps, homes and path. Where
+  several walks are equally quick, it accepts any of them.
 - An outsider's replies, to reads and writes, are the same with and without an exercise that has
   cadets, orders and a shift that has run. So are those about an exercise of their own. This is the
   test that would notice another exercise's numbers in the escape check, which the access test notes
   that it can't.
 - A closed shift runs despite crashes, disk faults and days of failed tries.
+- Trials that are sent at once, race the close, or meet crashes and disk faults. On the built
+  program, reads take under a second and shifts run while 72 of the largest trials are waiting.
 - The picture; that a read doesn't copy every shift's logs; and the largest exercise, on the built
   program.
