@@ -172,9 +172,9 @@ rules for the fire and the crews.
   shift's orders, are only tested.
 
 **Trials**
-- No route or job takes a sector's count past its allowance. Only its cadet adds to it, one at a
-  time, while the shift is open, and never if they're the instructor. It's cleared when a shift
-  runs, and otherwise only with the exercise.
+- No route or job counts a trial beyond the allowance at that moment. Only a sector's cadet adds to
+  its count, one at a time, while the shift is open, and never if they're the instructor. It's
+  cleared when a shift runs, and otherwise only with the exercise.
 - Counting a trial changes no table but the counts, and takes one that the cadet's sector had left,
   or none for the instructor. That each 200 is counted, that nothing else is, and that a good trial
   is let through, are only tested.
