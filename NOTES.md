@@ -1,7 +1,10 @@
 # Notes
 
 ## Open questions
-None.
+- Should an instructor be able to give a plan for crews that they don't command? The ticket for
+  plans lets anyone give "any `orders` that they could try", and an instructor can try any crew's.
+  That would break rule 5, which the ticket doesn't name, so the rule is kept. Such a plan gets 403
+  `not_your_crew`, as one order does, even if the sector has no cadet.
 
 ## Rules that must always hold
 1. A crew withdraws as soon as its walk to safety no longer beats the fire by the instructor's
@@ -19,6 +22,10 @@ None.
     exactly the trial's.
 11. A trial changes nothing but the count of trials used.
 12. No sector gets a trial beyond its allowance, even when several are sent at once.
+13. A plan is given whole or not at all, even if the shift closes or the service stops at that
+    moment.
+14. Once a plan that I tried has been given, a trial with no orders has that same answer, if nothing
+    else has changed.
 
 ## Other rules
 - A crew leaves in the last minute in which a walk to safety beats the fire by the whole margin.
@@ -46,7 +53,12 @@ None.
 - Rock, road and cleared squares are safe to stand on, but only an `S` is safety.
 - Burned ground can be walked on if it caught at least two hours before the shift began.
 - Work on an unfinished square is kept for later shifts, and crews on one square add theirs up.
-- An order is for one shift, and a later one replaces it. A crew with none rests.
+- An order is for one shift, and a later one replaces it, whether either came alone or in a plan. A
+  crew with none rests.
+- A plan is a body with just `orders`, which can't be null. Crews that it doesn't name keep theirs.
+  It needn't have been tried, and neither uses nor needs a trial.
+- A plan whose orders a trial would refuse gets that same refusal. So an instructor gets 403 for
+  another's crew only if nothing else is wrong with the plan.
 - A shift as a lookout, or one in which a crew never set out, neither tires it nor rests it.
 - A lookout watches for the crews of any sector.
 - Sectors are rectangles that can't overlap, and needn't cover the map or hold their crews' starts.
