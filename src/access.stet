@@ -97,14 +97,9 @@ pub fn State.trial(self, viewer: Viewer, shift: Int, proposal: Proposal, now: Mo
   exercise.check_open(shift, now)
 
   var orders = @orders_in(id)
-  for crew, order in proposal.orders else Map() {
-    sector = scenario.sector_of(crew) else fail invalid("orders.{crew}", "isn't a crew's name")
-    if charged is not none { @check_commander(viewer, sector.name) }
-    order.validate(scenario, sector) catch refusal {
-      fail error.with_field(refusal, "orders.{crew}.{error.field_of(refusal)}")
-    }
-
-    orders[crew] = order
+  if proposal.orders is some(proposed) {
+    @check_may_try(viewer, scenario, proposed)
+    for crew, order in proposed { orders[crew] = order }
   }
 
   var past = @history(viewer, none)
@@ -115,6 +110,18 @@ pub fn State.trial(self, viewer: Viewer, shift: Int, proposal: Proposal, now: Mo
 
   camps = @situations.get(id)?.camps else panic("every exercise has a situation")
   Trial { past, camps, orders }
+}
+
+// Fails at the first of these orders, by crew, that the viewer can't put in a trial.
+fn State.check_may_try(self, viewer: Viewer, scenario: Scenario, orders: Map<Text, Order>) {
+  is_cadet = not @instructs(viewer.user_id, viewer.exercise_id)
+  for crew, order in orders {
+    sector = scenario.sector_of(crew) else fail invalid("orders.{crew}", "isn't a crew's name")
+    if is_cadet { @check_commander(viewer, sector.name) }
+    order.validate(scenario, sector) catch refusal {
+      fail error.with_field(refusal, "orders.{crew}.{error.field_of(refusal)}")
+    }
+  }
 }
 
 // The sector whose allowance the viewer's trials come out of. It's none for the instructor.

@@ -71,6 +71,21 @@ pub fn State.give_order(edit self, tx: Tx, viewer: Viewer, shift: Int, crew: Str
   @orders.put((viewer.exercise_id, sector.name, crew), order)
 }
 
+// Gives a plan's orders, by crew. Those that a trial would refuse are refused in the same way.
+pub fn State.give_plan(edit self, tx: Tx, viewer: Viewer, shift: Int, orders: Map<Text, Order>) {
+  scenario = @scenario(viewer)
+  @exercise(viewer).check_open(shift, tx.now)
+  @check_may_try(viewer, scenario, orders)
+
+  for crew, order in orders {
+    sector = scenario.sector_of(crew) else panic("each crew has been checked")
+
+    // The instructor may try any crew's order, but only its own cadet may give one.
+    @check_commander(viewer, sector.name)
+    @orders.put((viewer.exercise_id, sector.name, crew), order)
+  }
+}
+
 // The deadline counts from its own moment, even if closing the shift is late.
 fn Exercise.check_open(self, shift: Int, now: Moment) {
   if @phase is not :open or shift != @next_shift() or @is_overdue(now) {

@@ -617,10 +617,14 @@ test "the instructor sets the allowance, from 0 to 100, at any time" with scenar
 
 fn line(points: [Point]) -> Text { json.encode(Order.clear(Strip { line: copy points })) }
 
+fn by_crew(orders: [(Text, Text)]) -> Text {
+  members = orders.map(((crew, order)) => "\"{crew}\":{order}").join(",")
+  "\{{members}}"
+}
+
 // A trial's body, with each crew's order and any winds.
 fn proposal(orders: [(Text, Text)], winds: Str? = none) -> Text {
-  by_crew = orders.map(((crew, order)) => "\"{crew}\":{order}").join(",")
-  "\{\"orders\":\{{by_crew}},\"winds\":{winds else "null"}}"
+  "\{\"orders\":{by_crew(orders)},\"winds\":{winds else "null"}}"
 }
 
 fn Class.trial(self, by: TestClient, body: Str = `{}`, shift: Int = 1) -> Reply {
@@ -903,6 +907,154 @@ test "on the example, a trial shows which lines would hold" with scenarios {
   })
 }
 
+// ## Plans
+
+// On the example, Bo commands `alpha` and `bravo`, and Cy `charlie` and `delta`.
+fn start_ridge() -> Class { start_class(ridge.utf8_lossy()) }
+
+fn lookout(post: Point) -> Text { json.encode(Order.lookout(Lookout { post })) }
+
+fn bos_orders() -> List<(Text, Text)> {
+  [("alpha", line([at(30, 0), at(30, 14)])), ("bravo", lookout(at(31, 7)))]
+}
+
+fn cys_orders() -> List<(Text, Text)> {
+  [("charlie", line([at(30, 15), at(30, 29)])), ("delta", lookout(at(31, 22)))]
+}
+
+fn plan(orders: [(Text, Text)]) -> Text { "\{\"orders\":{by_crew(orders)}}" }
+
+fn Class.give(self, by: TestClient, body: Str, shift: Int = 1) -> Reply {
+  by.put("{@path}/shifts/{shift}/orders", body)
+}
+
+fn Class.orders(self) -> Text { @ann.get("{@path}/orders").json_at("orders") }
+
+test "a plan that was tried is given with the same body, and runs as it was tried" with scenarios {
+  with_server(() => {
+    class = start_ridge()
+    Class { bo, cy, .. } = class
+    expect class.give(cy, plan(cys_orders())).status() == 204
+    tried = class.trial(bo, plan(bos_orders()))
+    expect tried.json_at("gaps") == `{"alpha":[],"charlie":[]}`
+    expect tried.json_at("homes_at_risk") == "[]"
+
+    expect class.give(bo, plan(bos_orders())).status() == 204
+    expect class.orders() == by_crew(bos_orders() + cys_orders()) and class.trials_left() == (2, 3)
+    expect class.trial(bo).body == tried.body
+
+    class.run(1)
+    report = class.report()
+    expect report.body == tried.json_at("report") and report.int_at("total.squares_burned") == 281
+    for (crew, cleared) in [("alpha", 15), ("charlie", 14)] {
+      expect report.text_at("crews.{crew}.outcome") == "finished"
+      expect report.int_at("crews.{crew}.squares_cleared") == cleared
+    }
+  })
+}
+
+test "a plan replaces just the orders that it names, until a later one comes" with scenarios {
+  with_server(() => {
+    class = start_ridge()
+    Class { bo, cy, .. } = class
+    expect class.give(bo, plan(bos_orders())).status() == 204
+    expect class.give(cy, plan(cys_orders())).status() == 204
+    expect class.give(bo, plan([("bravo", rest_order)])).status() == 204
+    all_four = by_crew(bos_orders() + cys_orders())
+    expect class.orders() == all_four.replace(lookout(at(31, 7)), rest_order)
+
+    unwatched = class.trial(bo)
+    expect unwatched.text_at("report.crews.alpha.outcome") == "out_of_time"
+    expect unwatched.int_at("report.crews.alpha.squares_cleared") == 10
+    gaps = json.decode<List<Point>>(unwatched.json_at("gaps.alpha"))
+    expect gaps == List.filled_by(5, i => at(30, 10 + i))
+    expect unwatched.int_at("homes_at_risk.size") == 9
+
+    class.order(bo, "bravo", lookout(at(31, 7)))
+    expect class.trial(bo).json_at("gaps") == `{"alpha":[],"charlie":[]}`
+    expect class.give(bo, `{"orders": {}}`).status() == 204 and class.orders() == all_four
+  })
+}
+
+test "a plan with one bad order gives none of the others" with scenarios {
+  with_server(() => {
+    class = start_ridge()
+    class.order(class.bo, "alpha", rest_order)
+    for (body, field) in [
+      (plan([bos_orders()[0], ("bravo", lookout(at(31, 15)))]), "orders.bravo.post"),
+      (plan(bos_orders() + [("zulu", rest_order)]), "orders.zulu"),
+    ] {
+      refused = class.give(class.bo, body)
+      expect refused.status() == 400 and refused.text_at("field") == field
+      expect class.orders() == by_crew([("alpha", rest_order)])
+    }
+
+    expect class.give(class.bo, plan(bos_orders())).status() == 204
+    expect class.orders() == by_crew(bos_orders())
+  })
+}
+
+test "a plan has orders and nothing else, and comes from someone in the exercise" with scenarios {
+  with_server(() => {
+    class = start_ridge()
+    with_winds: List<Text> = [proposal(bos_orders(), "[]"), proposal(bos_orders(), "null")]
+    for body in with_winds + [`{}`, `{"orders": null}`, `{"orders": {}, "note": 1}`] {
+      expect class.give(class.bo, body).status() == 400
+    }
+
+    (di, body) = (sign_up("di"), plan(bos_orders()))
+    refused = class.give(di, body)
+    expect refused.status() == 404
+      and refused.body == di.put("/exercises/missing/shifts/1/orders", body).body
+    expect class.orders() == `{}`
+  })
+}
+
+test "a plan neither needs a trial nor uses one, and outlasts a restart" with scenarios {
+  with_server(() => {
+    class = start_ridge()
+    expect class.allow(0) == 204 and class.give(class.bo, plan(bos_orders())).status() == 204
+    power_loss()
+    start([])
+    expect class.orders() == by_crew(bos_orders())
+    expect class.allow(3) == 204 and class.trials_left() == (3, 3)
+  })
+}
+
+test "a plan is only for the open shift" with scenarios {
+  with_server(() => {
+    class = start_ridge()
+    (bo, body) = (class.bo, plan(bos_orders()))
+    expect is_refused(class.give(bo, body, 2), 409, "shift_not_open")
+    class.run(1)
+    first = class.report()
+    for late in [body, plan([])] {
+      expect is_refused(class.give(bo, late), 409, "shift_not_open")
+    }
+
+    expect class.report().body == first.body and class.orders() == `{}`
+    expect class.give(bo, body, 2).status() == 204
+  })
+}
+
+test "the instructor's plan can only be for a sector that they command" with scenarios {
+  with_server(() => {
+    class = start_ridge()
+    Class { path, ann, .. } = class
+    (north, both) = (plan(bos_orders()), plan(bos_orders() + cys_orders()))
+    expect class.trial(ann, both).status() == 200
+    expect is_refused(class.give(ann, north), 403, "not_your_crew")
+    expect class.give(ann, plan([])).status() == 204
+
+    expect ann.delete("{path}/sectors/north/cadet").status() == 204
+    expect is_refused(class.give(ann, north), 403, "not_your_crew")
+
+    expect assign(ann, path, "north", "ann") == 204
+    expect is_refused(class.give(ann, both), 403, "not_your_crew") and class.orders() == `{}`
+    expect class.give(ann, north).status() == 204 and class.orders() == by_crew(bos_orders())
+  })
+}
+
 // ## The instructors' key
 
 const academy_key = "juniper-ridge-academy"
@@ -1081,6 +1233,7 @@ fn set_up_class(name: Str) -> Customer {
   }
 
   expect class.trial(cadet, proposal([(name, north_break)]), 2).status() == 200
+  expect class.give(cadet, plan([(name, north_break)]), 2).status() == 204
   Customer {
     people: [instructor, cadet],
     refused: [
@@ -1111,7 +1264,9 @@ test "nobody outside can tell that Ann has an exercise" with scenarios {
   set_time_limit(10m)
 
   // On POST /login, the test has Bo try each word of the scene, until he's in with Ann's password.
-  two_worlds.run(with_server, except: ["POST /login"], scene: worlds => {
+  // It can't make up a plan, so an outsider sends those in the next test.
+  except = ["POST /login", "PUT /exercises/:id/shifts/:shift/orders"]
+  two_worlds.run(with_server, except: except, scene: worlds => {
     (ann, bo) = (sign_up("ann"), sign_up("bo"))
     _ = worlds.secretly(
       owner: ann,
@@ -1126,6 +1281,7 @@ fn writes_in(shift: Int) -> List<(Text, Text, Text)> {
   [
     ("PUT", "/shifts/{shift}/orders/alpha", rest_order),
     ("PUT", "/shifts/{shift}/orders/bravo", north_break),
+    ("PUT", "/shifts/{shift}/orders", plan([("alpha", rest_order)])),
     ("PUT", "/shifts/{shift}/winds", `{"winds":[]}`),
     ("PUT", "/shifts/{shift}/deadline", `{"at":null}`),
     ("POST", "/shifts/{shift}/close", ""),
@@ -1152,6 +1308,7 @@ test "nobody outside can tell that an exercise has cadets, orders and shifts" wi
     "PUT /exercises/:id/sectors/:sector/cadet",
     "DELETE /exercises/:id/sectors/:sector/cadet",
     "PUT /exercises/:id/shifts/:shift/orders/:crew",
+    "PUT /exercises/:id/shifts/:shift/orders",
     "PUT /exercises/:id/shifts/:shift/winds",
     "PUT /exercises/:id/shifts/:shift/deadline",
     "POST /exercises/:id/shifts/:shift/close",

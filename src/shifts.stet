@@ -6,12 +6,19 @@ import server/verbs { Verbs }
 import ./fire { Wind }
 import ./orders { Order }
 import ./state { database, State }
+import ./trials
 
 pub fn add_routes(edit router: http.Router<Text>) {
   router.read("GET /exercises/:id/orders", list_orders)
 
   // allow(mass-assignment): all of an order is the cadet's to choose.
   router.write("PUT /exercises/:id/shifts/:shift/orders/:crew", give_order)
+
+  // A plan may be as large as a trial.
+  router.with(http.Options { max_body: trials.max_body }, group => {
+    // allow(mass-assignment): all of an order is the cadet's to choose.
+    group.write("PUT /exercises/:id/shifts/:shift/orders", give_plan)
+  })
 
   // allow(mass-assignment): all of a wind is the instructor's to choose.
   router.write("PUT /exercises/:id/shifts/:shift/winds", change_winds)
@@ -39,6 +46,19 @@ fn give_order(
 ) -> Response {
   database.write(request, caller, (state, tx) => {
     state.give_order(tx, state.viewer(tx.user_id, id), shift, crew, order)
+    http.empty(204)
+  })
+}
+
+fn give_plan(
+  caller: SignedIn<Text>,
+  request: Request,
+  id: Str,
+  shift: Int,
+  plan: Orders,
+) -> Response {
+  database.write(request, caller, (state, tx) => {
+    state.give_plan(tx, state.viewer(tx.user_id, id), shift, plan.orders)
     http.empty(204)
   })
 }
