@@ -1055,6 +1055,172 @@ test "the instructor's plan can only be for a sector that they command" with sce
   })
 }
 
+// The hamlet with a pond, and a second crew in each sector, so that a plan can be split.
+fn start_pond() -> Class {
+  setup = `
+    {"title": "Pond", "vegetation": [".....S~", "...H..H", ".......", "....S.H"],
+    "fires": [{"x": 0, "y": 1}], "margin_minutes": 10, "shift_minutes": 240, "shifts": 4,
+    "sectors": [
+      {"name": "north", "northwest": {"x": 0, "y": 0}, "southeast": {"x": 6, "y": 1},
+       "crews": [{"name": "alpha", "pace": 200, "start": {"x": 5, "y": 0}},
+                 {"name": "bravo", "pace": 150, "start": {"x": 5, "y": 0}}]},
+      {"name": "south", "northwest": {"x": 0, "y": 2}, "southeast": {"x": 6, "y": 3},
+       "crews": [{"name": "charlie", "pace": 200, "start": {"x": 4, "y": 3}},
+                 {"name": "delta", "pace": 150, "start": {"x": 4, "y": 3}}]}
+    ]}
+    `
+  start_class(setup)
+}
+
+fn pond_orders() -> List<(Text, Text)> {
+  [("alpha", line([at(2, 1), at(2, 0)])), ("bravo", lookout(at(4, 0)))]
+}
+
+test "a plan is refused just as its trial is, whichever of its faults comes first" with scenarios {
+  faults: List<(Text, Text)> = [
+    ("zulu", rest_order),
+    ("", rest_order),
+    ("charlie", rest_order),
+    ("delta", line([])),
+    ("alpha", line([at(2, 1), at(2, 2)])),
+    ("alpha", line(List.filled(101, at(2)))),
+    ("alpha", `{"type":"dig"}`),
+    ("bravo", lookout(at(6, 0))),
+    ("bravo", `{"type":"lookout"}`),
+    ("bravo", `{"type":"rest","winds":[]}`),
+    ("bravo", "null"),
+  ]
+
+  (is_instructor, shift) = (each(true, false), each(1, 2))
+  with_server(() => {
+    class = start_pond()
+    sender = if is_instructor { class.ann } else { class.bo }
+    for first in faults {
+      for second in faults {
+        body = plan(if first == second { [first] } else { [first, second] })
+        (tried, given) = (class.trial(sender, body, shift), class.give(sender, body, shift))
+        if tried.status() == 200 {
+          expect is_instructor and is_refused(given, 403, "not_your_crew")
+        } else {
+          expect given.status() == tried.status() and given.body == tried.body
+        }
+      }
+    }
+
+    expect class.orders() == `{}`
+  })
+}
+
+type PondX = Int where 0 <= it <= 5
+type Task = clear(PondX, PondX) | lookout(PondX) | rest
+
+// What a cadet does next. `tasks` is by which of their two crews it's for.
+type Move = give_plan(Map<Bool, Task>) | give_one(Bool, Task) | run_shift
+
+fn Task.order(self, top: Int) -> Text {
+  match self {
+    :clear(from, to) => line([at(from, top), at(to, top + 1)])
+    :lookout(x) => lookout(at(x, top))
+    :rest => rest_order
+  }
+}
+
+type Moves = List<(Bool, Move)> where it.size <= 12
+
+test "once any plan has been given, a trial of nothing has its answer" (moves: Moves)
+    with scenarios {
+  with_server(() => {
+    class = start_pond()
+    expect class.allow(100) == 204
+    var expected = Map<Text, Text>(), shift = 1
+    for (is_bo, move) in moves {
+      (cadet, top) = if is_bo { (class.bo, 0) } else { (class.cy, 2) }
+      crews: List<Text> = ["alpha", "bravo", "charlie", "delta"]
+      match move {
+        :give_plan(by_crew) => {
+          orders = by_crew.map((is_second, task) => (crews[top + Int(is_second)], task.order(top)))
+          tried = class.trial(cadet, plan(orders), shift)
+          expect tried.status() == 200 and class.give(cadet, plan(orders), shift).status() == 204
+          expect class.trial(cadet, shift: shift).body == tried.body
+          for (crew, order) in orders { expected[crew] = order }
+        }
+        :give_one(is_second, task) => {
+          crew = crews[top + Int(is_second)]
+          class.order(cadet, crew, task.order(top), shift)
+          expected[crew] = task.order(top)
+        }
+        :run_shift => if shift < 4 {
+          tried = class.trial(cadet, shift: shift)
+          class.run(shift)
+          expect class.report().body == tried.json_at("report")
+          expected.clear()
+          shift += 1
+        }
+      }
+
+      expect class.orders() == by_crew(expected.map((crew, order) => (crew, order)).sorted())
+    }
+  })
+}
+
+test "a plan that races the close is carried out whole, or refused" with scenarios {
+  with_server(() => {
+    class = start_ridge()
+    replies = simulate(only: [], () => {
+      tasks.map_index(2, i => {
+        if i == 0 { class.give(class.bo, plan(bos_orders())) } else { class.close(1) }
+      })
+    })
+
+    class.wait_for(1)
+    (given, report) = (replies[0], class.report())
+    expect given.status() == 204 or is_refused(given, 409, "shift_not_open")
+    for (crew, order) in bos_orders() {
+      if given.status() == 204 {
+        expect report.json_at("crews.{crew}.order") == order
+      } else {
+        expect report.text_at("crews.{crew}.outcome") == "rested"
+      }
+    }
+
+    expect class.orders() == `{}`
+  })
+}
+
+test "a plan is taken until the deadline, and not from then on" with scenarios {
+  with_server(() => {
+    class = start_pond()
+    expect class.set_deadline(1, 1h) == 204
+    wait(59m)
+    expect class.give(class.bo, plan(pond_orders())).status() == 204
+    wait(1m)
+    expect is_refused(class.give(class.bo, plan([("alpha", rest_order)])), 409, "shift_not_open")
+    class.wait_for(1)
+    for (crew, order) in pond_orders() {
+      expect class.report().json_at("crews.{crew}.order") == order
+    }
+  })
+}
+
+test "whatever fails, plans that are sent at once are each given whole or not at all"
+    with scenarios {
+  with_server(() => {
+    class = start_pond()
+    earlier: List<(Text, Text)> = [("alpha", rest_order), ("bravo", rest_order)]
+    expect class.give(class.bo, plan(earlier)).status() == 204
+
+    sent = [pond_orders(), [("bravo", line([at(3)])), ("alpha", lookout(at(4)))]]
+    replies = simulate(() => tasks.map_index(2, i => class.give(class.bo, plan(sent[i]))))
+    power_loss()
+    start([])
+
+    // A plan whose reply was lost may have been given too.
+    is_replaced = sent.any(orders => class.orders() == by_crew(orders.sorted()))
+    is_acknowledged = replies.any(reply => reply.end is :status(204))
+    expect is_replaced or (not is_acknowledged and class.orders() == by_crew(earlier))
+  })
+}
+
 // ## The instructors' key
 
 const academy_key = "juniper-ridge-academy"
