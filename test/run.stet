@@ -116,15 +116,37 @@ fn run_shift(api: web.Client, id: Str, shift: Int) {
   }
 }
 
-// Tries the first shift, with every crew's order in the body.
-fn try_all_orders(api: web.Client, id: Str) -> json.Doc {
-  orders = Map.of_pairs(List.filled_by(144, n => ("c{n / 6}-{n % 6}", order_for(n / 6, n % 6))))
-  request = web.Request {
-    method: "POST",
-    body: :json(json.encode(Proposal { orders })),
-    timeout: 3m,
+// A body with the orders of the crews of `count` sectors, from the `first` on.
+fn plan_for(first: Int, count: Size) -> Text {
+  orders = List.filled_by(count * 6, n => {
+    (sector, crew) = (first + n / 6, n % 6)
+    ("c{sector}-{crew}", order_for(sector, crew))
+  })
+
+  json.encode(Proposal { orders: Map.of_pairs(orders) })
+}
+
+// Plans give another exercise the orders that this one got crew by crew. Each is padded to the
+// most that a trial takes.
+fn check_largest_plans(api: web.Client, id: Str) {
+  other = create_largest(api)
+  path: Url = "/exercises/{other}/shifts/1/orders"
+  for i in 0..24 {
+    put(api, "/exercises/{other}/sectors/s{i}/cadet", json.encode(Cadet { name: "ann" }))
+    everyones = api.send(path, web.Request { method: "PUT", body: :json(plan_for(0, 24)) })
+    if everyones.status() != 403 { panic("a plan for other sectors' crews wasn't refused") }
+    put(api, path, plan_for(i, 1).pad_end(1 << 20))
+    _ = api.request("/exercises/{other}/sectors/s{i}/cadet", web.Request { method: "DELETE" })
   }
 
+  if api.get("/exercises/{other}/orders").body != api.get("/exercises/{id}/orders").body {
+    panic("the plans gave other orders")
+  }
+}
+
+// Tries the first shift, with every crew's order in the body.
+fn try_all_orders(api: web.Client, id: Str) -> json.Doc {
+  request = web.Request { method: "POST", body: :json(plan_for(0, 24)), timeout: 3m }
   json.parse(api.request("/exercises/{id}/shifts/1/trial", request).body)
 }
 
@@ -175,6 +197,7 @@ fn main() {
     _ = api.request("/exercises/{id}/sectors/s{i}/cadet", web.Request { method: "DELETE" })
   }
 
+  check_largest_plans(api, id)
   check_crowd_of_trials(api, id)
 
   // Bo hangs up long before his trial is ready, so it isn't counted.
