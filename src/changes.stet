@@ -73,6 +73,21 @@ pub fn State.give_order(edit self, tx: Tx, viewer: Viewer, shift: Int, crew: Str
 
 // Gives a plan's orders, by crew. Those that a trial would refuse are refused in the same way.
 pub fn State.give_plan(edit self, tx: Tx, viewer: Viewer, shift: Int, orders: Map<Text, Order>) {
+  claim identical(self, State { ..old self, orders: @orders })
+
+  // None of the plan is left out. If it fails partway, the store saves none of it.
+  claim if succeeds {
+    every crew, order in orders { @has_order(viewer.exercise_id, crew, order) }
+  }
+
+  // No order is lost or changed unless the plan names its crew, and the sender commands it.
+  claim every id: Text, sector: Text, crew: Text {
+    @orders.row((id, sector, crew)) == (old @orders).row((id, sector, crew))
+      or (id == viewer.exercise_id
+        and orders.has(crew)
+        and @cadets.row((id, sector)) == viewer.user_id)
+  }
+
   scenario = @scenario(viewer)
   @exercise(viewer).check_open(shift, tx.now)
   @check_may_try(viewer, scenario, orders)
@@ -84,6 +99,12 @@ pub fn State.give_plan(edit self, tx: Tx, viewer: Viewer, shift: Int, orders: Ma
     @check_commander(viewer, sector.name)
     @orders.put((viewer.exercise_id, sector.name, crew), order)
   }
+}
+
+spec fn State.has_order(self, id: Str, crew: Str, order: Order) -> Bool {
+  @scenarios.row(id) is some(scenario)
+    and scenario.sector_of(crew) is some(sector)
+    and @orders.row((id, sector.name, crew)) == order
 }
 
 // The deadline counts from its own moment, even if closing the shift is late.
