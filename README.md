@@ -35,8 +35,9 @@ and Bo as a cadet:
 
     as $bo "$ridge/escape?x=22&y=10"
     as $bo $ridge/shifts/1/trial -d '{"orders": {"alpha": {"type": "clear", "line": [{"x": 35, "y": 0}, {"x": 35, "y": 14}]}}}'
-    as $bo -X PUT $ridge/shifts/1/orders/alpha -d '{"type": "clear", "line": [{"x": 30, "y": 0}, {"x": 30, "y": 14}]}'
-    as $bo -X PUT $ridge/shifts/1/orders/bravo -d '{"type": "lookout", "post": {"x": 22, "y": 10}}'
+    as $bo -X PUT $ridge/shifts/1/orders -d '{"orders": {
+      "alpha": {"type": "clear", "line": [{"x": 30, "y": 0}, {"x": 30, "y": 14}]},
+      "bravo": {"type": "lookout", "post": {"x": 22, "y": 10}}}}'
 
     as $ann -X POST $ridge/shifts/1/close; sleep 1
     as $bo $ridge/report
@@ -57,6 +58,7 @@ a `message` and, if one is at fault, a `field`.
 | `PUT …/sectors/NAME/cadet` | instructor | Gives a sector to the member `{"name": …}` |
 | `DELETE …/sectors/NAME/cadet` | instructor, or that cadet | Frees it |
 | `PUT …/shifts/N/orders/CREW` | the crew's cadet | `clear` a `line`, keep a `lookout` at a `post`, or `rest` |
+| `PUT …/shifts/N/orders` | those in it, for their own crews | Gives a whole plan, which is `orders` by crew, as in a trial |
 | `GET …/orders` | those in it | The next shift's orders so far |
 | `GET …/escape?x=&y=` | those in it | When the fire will reach a square, and when and how a crew would have to leave it in the next shift, if nothing more is cleared |
 | `POST …/shifts/N/trial` | those in it | Plays the open shift without running it, with any `orders` by crew and any other `winds` |
@@ -130,6 +132,11 @@ A cadet's trial that gets 200 uses one of their sector's, and with none left the
 `no_trials_left`. The count starts again when a shift has run. The instructor's aren't counted. The
 largest trial takes about 6 seconds, and waits its turn if every core is playing a large one.
 
+To give a plan, send the same `{"orders": …}` to `PUT …/shifts/N/orders`, with no `winds`. It's
+given whole or not at all, and crews that it doesn't name keep their orders. It needn't have been
+tried, and uses no trial. Orders that a trial would refuse get the same refusal. An instructor can
+try any crew's order, but gets 403 `not_your_crew` for giving it unless they command that sector.
+
 ## What's proved, and what isn't
 
 These are proved for every input, of calls that return. The files named `*_rule.stet` state the
@@ -187,6 +194,12 @@ rules for the fire and the crews.
   square. The gaps' order, each sector's choice of home, and the lines of `Trial.play` that put the
   answer together, are only tested.
 
+**Plans**
+- When a plan is taken, each crew that it names has that order. It changes no other crew's order,
+  and no table but the orders, so it uses no trial. It's one change to the store, and that none of
+  it is saved if it's refused or cut off is only tested. So are that a good plan is taken, that a
+  bad one gets its trial's refusal, and that a trial with no orders then has the plan's answer.
+
 **Who may do what**
 - While a key is set, a request is approved exactly when what it sent is that key, and with none
   set, every one is. The one function that adds an exercise can't be called without that approval.
@@ -221,5 +234,6 @@ and changes only within the shift's own minutes. The limit of 50 exercises is ch
 - A closed shift runs despite crashes, disk faults and days of failed tries.
 - Trials that are sent at once, race the close, or meet crashes and disk faults. On the built
   program, reads take under a second and shifts run while 72 of the largest trials are waiting.
+- Plans that are sent at once, race the close, or meet crashes and disk faults.
 - The picture; that a read doesn't copy every shift's logs; and the largest exercise, on the built
   program.
