@@ -139,80 +139,85 @@ try any crew's order, but gets 403 `not_your_crew` for giving it unless they com
 
 ## What's proved, and what isn't
 
-These are proved for every input, of calls that return. The files named `*_rule.stet` state the
-rules for the fire and the crews.
+These are proved for every input. The proofs say that an answer is right, and not that one always
+comes. They cover what the service works out and stores. Reading a request and putting a reply
+together are only tested, and that includes the escape check's answer and a report's map and
+tallies. The files named `*_rule.stet` state the rules for the fire and the crews.
 
 **Crews**
 - The time by which a crew has to leave a square is exact. Until then some walk to safety beats the
   expected fire by the margin, and afterward none does. Ground that caught at least two hours before
   the shift began counts as cold. How long a step takes is only tested.
 - Each crew is logged with the order that the shift was given for it, or as resting if it had none.
-- In every shift's logs, each crew's walk back beats the fire by the margin, as it was expected with
-  the squares cleared until then. A crew that set out, and left its post or an unfinished square, had
-  no such walk a minute later. It's logged as `withdrew`, unless it would have had to leave then even
-  if the fire hadn't spread in that shift.
-- Each time that a crew decides, it passes over only squares with nothing to clear, and gives up on
-  its next one only if there's no safe walk there. That its squares are those of its order, in
-  order, and that its walks are the quickest, are only tested.
-- When a crew decides to leave work undone, it `withdrew`, or in a safety zone is `held_back`,
-  exactly when the fire had a part in that: it could have stayed or gone on if the fire hadn't
-  spread in that shift, or it couldn't stay and its walk back had just the margin. The lead that a
-  crew notes as it leaves is the least by which that walk beats the expected fire.
+- Each crew's walk back beats the fire by the margin, as the fire was expected when the crew left.
+- No crew is pulled off a post or an unfinished square too soon: a minute later, it would have had
+  no such walk. It's logged as `withdrew`, unless it would have had to leave then even if the fire
+  hadn't spread in that shift.
+- A crew passes over only squares with nothing to clear, and gives up on its next one only if
+  there's no safe walk there. That it takes its order's squares in turn, and that its walks are the
+  quickest, are only tested.
+- A crew that leaves work undone `withdrew`, or in a safety zone is `held_back`, exactly when the
+  fire had a part in that. That means that it could have stayed or gone on if the fire hadn't spread
+  in that shift, or that it couldn't stay and its walk back had just the margin. Its lead is the
+  least by which that walk beats the expected fire. This is proved of the crew's decision, and that
+  the shift's log keeps that outcome and lead is only tested.
 - No crew is logged as `finished` in a shift in which the fire took grass, brush or timber on its
-  line, or as `overrun` in any other, and `overrun` only ever takes the place of `finished`. Which
-  squares a line covers, and that a finished one has no gap left open, are only tested.
+  line, or as `overrun` in any other. Only a crew that had nothing left to clear is `overrun`. Which
+  squares a line covers, and that a `finished` crew left none that it could clear, are only tested.
+  A home can't be cleared, so the fire can still cross a finished line at a home.
 - A report lists every crew that's logged as `withdrew`, once, with its place and minute. Reading
-  the logs from the store and writing the JSON are only tested.
+  the logs from the store is only tested.
 
 **Fire and ground**
 - The fire is expected on each square in the earliest minute that any way from burned ground gets it
-  there, with each minute's own wind, and never if there's no way. How much a wind, a slope or a
-  cover speeds it up is only tested.
+  there, with each minute's own wind, and never if there's no way. How a wind, a slope or a cover
+  changes its speed is only tested.
 - After a shift, the ground has burned wherever the fire had time to get to, in the minute that it
   got there, and nowhere else. Fuel is spared only if it was cleared by then, however much work was
   done on it.
 - A square is cleared only once it has had the work that it needs. How much work a crew does and a
   square needs are only tested.
 - A shift never changes a square that had burned or been cleared, or when that happened.
-- A shift's job is given the stored land, winds and ground, and the ground and logs that it hands
-  back are saved as they are. The few lines of src/runner.stet between the two, and finding the
-  shift's orders, are only tested.
+- A shift starts from the stored land, winds and ground, and its new ground and logs are saved as
+  they are. Finding its orders, and the few lines of src/runner.stet that join these steps, are only
+  tested.
 
 **Trials**
-- No route or job counts a trial beyond the allowance at that moment. Only a sector's cadet adds to
-  its count, one at a time, while the shift is open, and never if they're the instructor. It's
-  cleared when a shift runs, and otherwise only with the exercise.
-- Counting a trial changes no table but the counts, and takes one that the cadet's sector had left,
-  or none for the instructor. That each 200 is counted, that nothing else is, and that a good trial
-  is let through, are only tested.
+- No trial is counted beyond the allowance at that moment. Only a sector's cadet adds to its count,
+  one at a time, while the shift is open, and never if they're the instructor. The count starts
+  again when a shift runs, and at no other time.
+- Counting a cadet's trial takes one that their sector had left, and changes nothing else. That each
+  200 is counted, that nothing else is, and that a good trial is let through, are only tested.
 - A trial starts from the stored land, ground and crews, and the stored winds unless it gives its
-  own. It's played by the function that runs real shifts. Putting in its orders and winds, and that
-  its report is then exactly the real one, are only tested.
+  own. That it's played with its own orders and winds, and that its report is then exactly the real
+  one, are only tested.
 - Given the ground and the fire's times, a line's gaps and the homes at risk are exactly the squares
-  described above, and the homes are in order. Each step back along a path is to the neighbor that
-  brings the fire in just that minute, by the rule for ties, and it stops at the first burned
-  square. The gaps' order, each sector's choice of home, and the lines of `Trial.play` that put the
-  answer together, are only tested.
+  described above, and the homes are in order. A fire path starts at its only burned square, and
+  each square of it catches from the one before, by the rule for ties. That these are given the
+  trial's own ground and times, the gaps' order and minutes, and each sector's choice of home, are
+  only tested.
 
 **Plans**
-- When a plan is taken, each crew that it names has that order. It changes no other crew's order,
-  and no table but the orders, so it uses no trial. It's one change to the store, and that none of
-  it is saved if it's refused or cut off is only tested. So are that a good plan is taken, that a
-  bad one gets its trial's refusal, and that a trial with no orders then has the plan's answer.
+- When a plan is taken, each crew that it names has that order. Nothing else changes, so other crews
+  keep their orders and no trial is used.
+- The rest is only tested: that a plan that's refused or cut off gives no orders, that a good one is
+  taken, that a bad one gets its trial's refusal, and that a trial with no orders then has the
+  plan's answer.
 
 **Who may do what**
 - While a key is set, a request is approved exactly when what it sent is that key, and with none
-  set, every one is. The one function that adds an exercise can't be called without that approval.
-  Reading the setting and the header, the refusal to start, and that the key is in no reply, log or
-  saved data, are only tested.
+  set, every one is. The function that adds an exercise can't be called without that approval. That
+  nothing else adds one, reading the setting and the header, the refusal to start, and that the key
+  is in no reply, log or saved data, are only tested.
 - Only a sector's cadet can give orders to its crews, and only while the shift is open. Only the
   instructor can change an exercise or assign a sector, except that a cadet can step down, and the
-  service closes a shift at its deadline and runs it.
+  service closes an overdue shift and runs it. Telling that a deadline has passed, so that no shift
+  closes early and no order is taken late, is only tested.
 - A shift's logs are saved once, and neither they, its winds nor the land change afterward, until
-  the exercise is deleted. A closed shift is never reopened, and none is skipped. That orders stop
-  at the very moment of a deadline, and that a deleted exercise leaves no rows, are only tested.
-- No route or job sets a deadline after the year 9999 in UTC. That the refusal is a 400, and that
-  an earlier deadline is taken, are only tested.
+  the exercise is deleted. A closed shift is never reopened, and none is skipped. Telling past
+  winds from those to come, and that a deleted exercise leaves no rows, are only tested.
+- No deadline is set after the year 9999 in UTC. That the refusal is a 400, and that an earlier
+  deadline is taken, are only tested.
 - Anyone but its instructor and its current cadets gets the same 404 from each GET of an exercise,
   whether or not it exists. That covers the five routes in src/privacy.stet, and not their timing.
   That each handler passes on the real caller, and that those in an exercise are let in, are only
@@ -228,9 +233,8 @@ and changes only within the shift's own minutes. The limit of 50 exercises is ch
   outcome, each report's map, tallies and withdrawals, and each trial's gaps, homes and path. Where
   several walks are equally quick, it accepts any of them.
 - An outsider's replies, to reads and writes, are the same with and without an exercise that has
-  cadets, orders and a shift that has run. So are those about an exercise of their own. This is the
-  test that would notice another exercise's numbers in the escape check, which the access test notes
-  that it can't.
+  cadets, orders and a shift that has run. So are those about an exercise of their own. Only this
+  test would notice another exercise's numbers in the escape check.
 - A closed shift runs despite crashes, disk faults and days of failed tries.
 - Trials that are sent at once, race the close, or meet crashes and disk faults. On the built
   program, reads take under a second and shifts run while 72 of the largest trials are waiting.
