@@ -14,7 +14,7 @@ import ./fire { Wind }
 import ./orders { Lookout, Order, Strip }
 import ./report { Waypoint }
 import ./samples { at, sample }
-import ./scenario { Crew, Pace }
+import ./scenario { Crew, Pace, Scenario, ShiftMinutes }
 import ./terrain { Compass, Point }
 
 fn with_server(scene: fn()) { scenarios.run(main, scene) }
@@ -228,17 +228,32 @@ test "a lookout whom the fire sends home early, the long way, is in the report" 
   })
 }
 
-// Ann instructs this map, and commands its one crew, "a", which starts on the `S`.
+// Two shifts on this map, with a margin of 30. Its one crew, "a", starts on the first `S`.
+fn small_map(
+  rows: List<Text>,
+  fire: Point,
+  shift_minutes: ShiftMinutes = 720,
+  pace: Pace = 1_000,
+) -> Scenario {
+  var scenario = Scenario { ..sample(rows, fire), margin: 30, shift_minutes, shift_count: 2 }
+  scenario.sectors[0].crews = [Crew { ..scenario.sectors[0].crews[0], pace }]
+  scenario
+}
+
 fn start_drill(rows: List<Text>, fire: Point, pace: Pace) -> Class {
-  var sector = copy sample(rows, fire).sectors[0]
-  sector.crews = [Crew { ..sector.crews[0], pace }]
+  start_drill_on(Scenario { ..small_map(rows, fire, pace: pace), margin: 10 })
+}
+
+// Ann instructs this flat scenario, and commands its one sector.
+fn start_drill_on(scenario: Scenario) -> Class {
   setup = json.object()
     .put("title", "Drill")
-    .put("vegetation", rows)
-    .put("fires", [fire])
-    .put("margin_minutes", 10)
-    .put("shifts", 2)
-    .put("sectors", [sector])
+    .put("vegetation", scenario.terrain.vegetation())
+    .put("fires", scenario.fires)
+    .put("margin_minutes", scenario.margin)
+    .put("shift_minutes", scenario.shift_minutes)
+    .put("shifts", scenario.shift_count)
+    .put("sectors", scenario.sectors)
     .finish()
 
   ann = sign_up("ann")
@@ -251,6 +266,13 @@ fn start_drill(rows: List<Text>, fire: Point, pace: Pace) -> Class {
 fn Class.clear(self, shift: Int, line: List<Point>) -> Reply {
   order = json.object().put("type", "clear").put("line", line).finish()
   expect @ann.put("{@path}/shifts/{shift}/orders/a", order).status() == 204
+  @run(shift)
+  @report()
+}
+
+// Has a drill's crew keep a lookout at this post in a shift, and returns the report.
+fn Class.watch(self, shift: Int, post: Point) -> Reply {
+  @order(@ann, "a", lookout(post), shift)
   @run(shift)
   @report()
 }
@@ -378,6 +400,61 @@ test "the escape check knows the slopes, fires, winds and cleared squares" with 
 
     // Unfought, it would have got to the middle home in minute 570, and in calm air to none.
     expect class.report().int_at("total.homes_saved_by_crews") == 1
+  })
+}
+
+test "neither an escape route nor a crew crosses the fire's front" with scenarios {
+  with_server(() => {
+    drill = start_drill_on(small_map(["S.T"], at(1), 120))
+    drill.run(1)
+    expect drill.ann.get("{drill.path}/escape?x=2&y=0").body
+      == `{"shift":2,"fire_arrives":250,"leave_by":null,"lead_minutes":null,"walk":[]}`
+
+    report = drill.clear(2, [at(2)])
+    expect report.text_at("map.0") == "S#T" and report.int_at("crews.a.squares_cleared") == 0
+    expect report.int_at("crews.a.track.size") == 1
+  })
+}
+
+test "fuel at a corner keeps burned ground hot" with scenarios {
+  with_server(() => {
+    drill = start_drill_on(small_map(["S._.", "~~.~"], at(1), 120))
+    drill.run(1)
+    expect drill.watch(2, at(2)).int_at("crews.a.track.size") == 1
+  })
+}
+
+test "a crew crosses ground that has burned out" with scenarios {
+  with_server(() => {
+    drill = start_drill_on(small_map(["S.._."], at(1), 240))
+    drill.run(1)
+    report = drill.clear(2, [at(4)])
+    expect report.text_at("map.0") == "S##_=" and report.text_at("crews.a.outcome") == "finished"
+  })
+}
+
+test "burned ground goes cold once the fuel beside it has been cleared" with scenarios {
+  with_server(() => {
+    var scenario = small_map(["S.TS"], at(1), 120)
+    scenario.sectors[0].crews[0].start = at(3)
+    drill = start_drill_on(scenario)
+    expect drill.clear(1, [at(2)]).text_at("map.0") == "S#=S"
+
+    report = drill.watch(2, at(0))
+    expect squares(report, "crews.a.track") == "(3,0) 120, (2,0) 124, (1,0) 127, (0,0) 129"
+    expect report.text_at("crews.a.outcome") == "out_of_time"
+  })
+}
+
+test "on the example, a square that the front has cut off has no way out" with scenarios {
+  with_server(() => {
+    class = start_ridge()
+    class.run(1)
+    class.run(2)
+    cut_off = class.bo.get("{class.path}/escape?x=0&y=0")
+    expect cut_off.int_at("fire_arrives") == 2_581 and cut_off.json_at("leave_by") == "null"
+    ahead = class.bo.get("{class.path}/escape?x=40&y=12")
+    expect ahead.int_at("fire_arrives") == 1_634 and ahead.int_at("leave_by") == 1_601
   })
 }
 

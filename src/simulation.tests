@@ -89,6 +89,15 @@ test "a crew is out of time if it only goes round ground that was hot when the s
   expect play(scenario, watch(at(2, 1)), :rest, 2, first).logs[0].stop() == (:out_of_time, 5, 288)
 }
 
+test "ground that's hot as a shift begins stays hot, though the fuel beside it is then cleared" {
+  var scenario = Scenario { ..sample(["S._", "_T_"], at(1)), shift_minutes: 120 }
+  scenario.sectors[0].crews[1].pace = 1_000
+  first = play(scenario, :rest).situation
+  after = play(scenario, watch(at(2)), clear([at(1, 1)]), 2, first)
+  expect after.situation.ground.patches[4] is :cleared(_)
+  expect after.logs[0].ending.walk_back.map(step => step.square) == [2, 5, 4, 3, 0]
+}
+
 test "a crew withdrew if the fire and the end of the shift send it back in the same minute" {
   stops = [89, 90, 91].map(shift_minutes => {
     play(Scenario { ..sample(["S.."], at(2)), shift_minutes }, watch(at(1))).logs[0].stop()
