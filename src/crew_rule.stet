@@ -56,6 +56,34 @@ spec fn is_as_of(before: Ground, after: Ground, minute: Int, ground: Ground) -> 
     }
 }
 
+// Whether a square had burned by the minute `start`, and the fire could still spread from it.
+spec fn is_front(terrain: Terrain, ground: Ground, start: Int, square: Int) -> Bool {
+  terrain.covers.get(square) is some(cover)
+    and cover.spread > 0
+    and ground.patches.get(square) is some(:burned(at))
+    and at <= start
+    and any heading: Compass {
+      terrain.neighbor(square, heading) is some(next)
+        and terrain.covers[next].spread > 0
+        and ground.patches.get(next) is some(:intact(_))
+    }
+}
+
+// Whether nobody is allowed on the front in any minute of the shift, so that no walk has it.
+spec fn bars_the_front(terrain: Terrain, ground: Ground, escapes: Escapes) -> Bool {
+  start = escapes.danger.shift_start
+  every square, limit in escapes.leave_by {
+    if is_front(terrain, ground, start, square) { limit < start }
+  }
+}
+
+// Whether no step of a walk is onto the front, as that was when the shift began.
+spec fn keeps_off_the_front(scenario: Scenario, before: Ground, shift: Int, walk: [Step]) -> Bool {
+  every i in 1..walk.size {
+    not is_front(scenario.terrain, before, (shift - 1) * scenario.shift_minutes, walk[i].square)
+  }
+}
+
 // A crew is never `finished` if the shift's fire took a square of its line that could have been
 // cleared, and never `overrun` otherwise.
 spec fn is_true_to_its_line(terrain: Terrain, before: Ground, after: Ground, log: CrewLog) -> Bool {

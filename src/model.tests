@@ -80,6 +80,7 @@ fn Blaze.burn_minute(
 // Each square that a crew can step to, and the minutes that it takes.
 fn steps_from(land: Terrain, from: Int) -> List<(Int, Int)> {
   var steps = List<(Int, Int)>()
+  if land.covers[from] is :water { return steps }
   for (dx, dy) in [(0, -1), (1, 0), (0, 1), (-1, 0)] {
     to = beside(land, from, dx, dy) else continue
     flat = match land.covers[to] {
@@ -106,14 +107,14 @@ data Prospect {
   can_leave: List<List<Bool>>,
 }
 
-// `lit` is when each square catches.
-fn Prospect.new(scenario: Scenario, start: Int, lit: [Int?]) -> Prospect {
+// `lit` is when each square catches, and `cold` has the burned squares that can be walked on.
+fn Prospect.new(scenario: Scenario, start: Int, lit: [Int?], cold: Set<Int>) -> Prospect {
   (land, end) = (scenario.terrain, start + shift_minutes)
   var prospect = Prospect {
     land,
     margin: scenario.margin,
     start,
-    fire: lit.map(time => if time is some(at) and at > start - 120 { time } else { none }),
+    fire: List.filled_by(squares, square => if cold.has(square) { none } else { lit[square] }),
     can_leave: List.filled(shift_minutes + 2, List.filled(squares, false)),
   }
 
@@ -210,6 +211,7 @@ data World {
   patches: List<Patch>,
   blaze: Blaze,
   start: Int,
+  cold: Set<Int> = Set(),               // as of `start`
   withdrawals: List<(Int, Text)> = [],  // each one's minute and crew
 }
 
@@ -217,16 +219,28 @@ data World {
 fn World.forecast(self, now: Int) -> Prospect {
   var future = copy @blaze, minute = now
   while future.burn_minute(@scenario.terrain, @winds, @patches, minute) { minute += 1 }
-  Prospect(@scenario, @start, future.lit)
+  Prospect(@scenario, @start, future.lit, @cold)
 }
 
 // If the fire hadn't spread in this shift.
 fn World.halted(self) -> Prospect {
-  Prospect(@scenario, @start, @blaze.lit.map(time => if time is some(at) and at <= @start {
-    time
-  } else {
-    none
-  }))
+  Prospect(
+    @scenario,
+    @start,
+    @blaze.lit.map(time => if time is some(at) and at <= @start { time } else { none }),
+    @cold,
+  )
+}
+
+// Whether a square caught at least two hours ago, and has nothing left around it to burn.
+fn World.is_cold(self, square: Int) -> Bool {
+  land = @scenario.terrain
+  around = headings.filter_map(((dx, dy)) => beside(land, square, dx, dy))
+  @blaze.lit[square] is some(at) and @start - at >= 120 and around.all(next => {
+    land.covers[next] is not :grass | :brush | :timber | :home
+      or @blaze.lit[next] is not none
+      or @patches[next] is :cleared(_)
+  })
 }
 
 fn World.can_clear(self, square: Int) -> Bool {
@@ -301,8 +315,16 @@ fn World.work_minute(edit self, edit hands: List<Hand>, minute: Int) -> Bool {
   has_cleared
 }
 
-fn World.play_shift(edit self, edit hands: List<Hand>, orders: [Order], logs: [CrewLog]) {
+// `leave_by` is the escape check's time for each square.
+fn World.play_shift(
+  edit self,
+  edit hands: List<Hand>,
+  orders: [Order],
+  logs: [CrewLog],
+  leave_by: [Int],
+) {
   (land, start, end) = (@scenario.terrain, @start, @start + shift_minutes)
+  @cold = Set.of(List.filled_by(squares, square => square).filter(square => @is_cold(square)))
   for i, order in orders {
     to_do: List<Int> = match order {
       :clear(strip) => line_squares(land, strip.line)
@@ -316,6 +338,11 @@ fn World.play_shift(edit self, edit hands: List<Hand>, orders: [Order], logs: [C
   }
 
   var prospect = @forecast(start)
+  for square, last in leave_by {
+    expect last < start or prospect.has_way_out(square, last)
+    expect not prospect.has_way_out(square, last + 1)
+  }
+
   for minute in start..=end {
     for i, log in logs {
       if not hands[i].is_standing(minute) { continue }
@@ -526,7 +553,8 @@ fn replay(game: Game) -> List<Outcome> {
       _ = unfought.burn_minute(scenario.terrain, winds, untouched, minute)
     }
 
-    world.play_shift(edit hands, given, after.logs)
+    escapes = simulation.outlook(scenario, winds, situation.ground, index + 1)
+    world.play_shift(edit hands, given, after.logs, escapes.leave_by)
     expect after.situation.ground.patches == world.patches
     expect after.situation.ground.changed_between(
       situation.ground,

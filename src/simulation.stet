@@ -42,6 +42,7 @@ pub data Aftermath { situation: Situation, logs: List<CrewLog> }
 // What crews face in a shift, if nothing more is cleared.
 pub fn outlook(scenario: Scenario, winds: [Wind], ground: Ground, shift: Int) -> Escapes {
   claim is_outlook(scenario, winds, ground, shift, result)
+  claim bars_the_front(scenario.terrain, ground, result)
 
   Escapes(scenario.terrain, Danger {
     arrivals: fire.arrivals(scenario.terrain, winds, ground),
@@ -91,6 +92,11 @@ pub fn run_shift(
       scenario, winds, shift, before.ground, result.situation.ground, log.order, log.track,
       log.ending,
     )
+  }
+
+  claim every log in result.logs {
+    keeps_off_the_front(scenario, before.ground, shift, log.track)
+      and keeps_off_the_front(scenario, before.ground, shift, log.ending.walk_back)
   }
 
   claim every log in result.logs {
