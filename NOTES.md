@@ -26,6 +26,8 @@
     moment.
 14. Once a plan that I tried has been given, a trial with no orders has that same answer, if nothing
     else has changed.
+15. No crew walks, and no escape route leads, over burned ground that the fire could still spread
+    from when the shift began.
 
 ## Other rules
 - A crew leaves in the last minute in which a walk to safety beats the fire by the whole margin.
@@ -51,7 +53,6 @@
   are burned, cleared or can't be cleared, but stops at the first that it can't safely reach.
 - The fire passes between two roads, streams or cleared squares that touch only at a corner.
 - Rock, road and cleared squares are safe to stand on, but only an `S` is safety.
-- Burned ground can be walked on if it caught at least two hours before the shift began.
 - Work on an unfinished square is kept for later shifts, and crews on one square add theirs up.
 - An order is for one shift, and a later one replaces it, whether either came alone or in a plan. A
   crew with none rests.

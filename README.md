@@ -98,6 +98,9 @@ A report's map adds `*` for ground that burned in that shift, `#` for ground tha
   a 25% slope, and half as fast into a 20 km/h wind or down a 50% slope.
 - **Crews** walk north, east, south and west, and each 10 m of climbing takes another minute. They
   start and end each shift in a safety zone.
+- **Burned ground is cold,** and can be walked on, only if it caught at least two hours before the
+  shift began, and at that start none of its eight neighbors was grass, brush, timber or a home that
+  was neither burned nor cleared. Other burned ground is hot for the whole shift.
 - **A crew's `pace`** is the meters of grass that it clears in an hour. That's halved if no lookout
   is at a post within 1 km. Each shift of clearing takes a fifth off it, down to two fifths, until
   the crew rests.
@@ -146,8 +149,10 @@ tallies. The files named `*_rule.stet` state the rules for the fire and the crew
 
 **Crews**
 - The time by which a crew has to leave a square is exact. Until then some walk to safety beats the
-  expected fire by the margin, and afterward none does. Ground that caught at least two hours before
-  the shift began counts as cold. How long a step takes is only tested.
+  expected fire by the margin, and afterward none does. The ground that counts as cold is exactly
+  that described above. How long a step takes is only tested.
+- No crew steps onto burned ground that the fire could still spread from when the shift began, and
+  no such square has a time to leave by, so no walk to safety leads over one.
 - Each crew is logged with the order that the shift was given for it, or as resting if it had none.
 - Each crew's walk back beats the fire by the margin, as the fire was expected when the crew left.
 - No crew is pulled off a post or an unfinished square too soon: a minute later, it would have had

@@ -15,7 +15,7 @@ spec fn left_on_time(
   stop = ending.walk_back.first() else return false
   any ground: Ground {
     is_as_of(before, after, stop.at, ground) and any escapes: Escapes {
-      is_outlook(scenario, winds, ground, shift, escapes)
+      is_outlook(scenario, winds, before, ground, shift, escapes)
         and left_rightly(scenario.terrain, ground, escapes, order, track, ending)
     }
   }
@@ -166,7 +166,7 @@ proof fn deciding_is_on_time(
   outings: [Outing],
   now: Int,
 ) {
-  require is_outlook(scenario, winds, ground, shift, escapes)
+  require is_outlook(scenario, winds, before, ground, shift, escapes)
   require has_only_been_dug(before, ground), is_cleared_by(before, ground, now)
   require all_left_on_time(scenario, winds, shift, before, ground, earlier, now),
     outings.size == earlier.size
@@ -175,6 +175,62 @@ proof fn deciding_is_on_time(
   }
 
   claim all_left_on_time(scenario, winds, shift, before, ground, outings, now)
+}
+
+spec fn are_allowed(escapes: Escapes, steps: [Step], first: Int, now: Int) -> Bool {
+  every i in first..steps.size {
+    escapes.leave_by.get(steps[i].square) is some(limit) and now <= limit
+  }
+}
+
+// Whether each step that a crew has taken on since `earlier` is onto a square that's allowed now.
+spec fn has_gone_where_allowed(
+  escapes: Escapes,
+  earlier: Outing,
+  outing: Outing,
+  now: Int,
+) -> Bool {
+  outing == earlier
+    or (earlier.track.is_prefix_of(outing.track)
+      and are_allowed(escapes, outing.track, earlier.track.size, now)
+      and if outing.ending is some(ending) { are_allowed(escapes, ending.walk_back, 1, now) })
+}
+
+spec fn all_keep_off_the_front(
+  scenario: Scenario,
+  before: Ground,
+  shift: Int,
+  outings: [Outing],
+) -> Bool {
+  every outing in outings {
+    keeps_off_the_front(scenario, before, shift, outing.track)
+      and if outing.ending is some(ending) {
+        keeps_off_the_front(scenario, before, shift, ending.walk_back)
+      }
+  }
+}
+
+proof fn deciding_keeps_off_the_front(
+  scenario: Scenario,
+  winds: [Wind],
+  shift: Int,
+  before: Ground,
+  ground: Ground,
+  escapes: Escapes,
+  earlier: [Outing],
+  outings: [Outing],
+  now: Int,
+) {
+  require is_outlook(scenario, winds, before, ground, shift, escapes)
+  require has_only_been_dug(before, ground), escapes.danger.shift_start <= now
+  require all_keep_off_the_front(scenario, before, shift, earlier), outings.size == earlier.size
+  require every i in 0..outings.size {
+    has_gone_where_allowed(escapes, earlier[i], outings[i], now)
+  }
+
+  claim all_keep_off_the_front(scenario, before, shift, outings)
+
+  prove bars_the_front(scenario.terrain, before, escapes)
 }
 
 // What's cleared after a minute, or burned, doesn't change how the ground stood until then.

@@ -5,21 +5,43 @@
 // before the fire gets there.
 part escape_rule, walk_rule
 
+import ./fire
 import ./frontier { Frontier }
+import ./ground { Ground }
 import ./terrain { Compass, Terrain, neighbors_are_mutual }
 
-// Ground that burned at least this long before a shift began is cold, and can be walked on.
 const cooling_minutes = 120
 
 const sides: [Compass; 4] = [:north, :east, :south, :west]
 
-// What crews have to beat in one shift. `arrivals` is the fire's, for each square.
-pub data Danger { arrivals: List<Int?>, margin: Int, shift_start: Int, shift_end: Int }
+// For each square, whether it's burned ground that can be walked on in the shift that starts from
+// `ground`: it has had time to cool, and the fire has nowhere left to spread from it.
+pub fn cold_squares(terrain: Terrain, ground: Ground, shift_start: Int) -> List<Bool> {
+  require ground.patches.size == terrain.square_count()
+  claim marks_cold_ground(terrain, ground, shift_start, result)
+
+  List.filled_by(ground.patches.size, square => {
+    ground.patches[square] is :burned(at)
+      and at + cooling_minutes <= shift_start
+      and not Compass.all.any(heading => {
+        terrain.neighbor(square, heading) is some(next) and fire.can_catch(terrain, ground, next)
+      })
+  })
+}
+
+// What crews have to beat in one shift. `arrivals` is the fire's, and `is_cold` is as of the
+// shift's start. Both are by square.
+pub data Danger {
+  arrivals: List<Int?>,
+  is_cold: List<Bool>,
+  margin: Int,
+  shift_start: Int,
+  shift_end: Int,
+}
 
 // When the fire gets to a square. It's none if it never will, or has been and gone cold.
 fn Danger.fire_at(self, square: Size) -> Int? {
-  arrival = try @arrivals[square]
-  if arrival + cooling_minutes <= @shift_start { none } else { arrival }
+  if @is_cold[square] { none } else { @arrivals[square] }
 }
 
 // The last minute by which a crew has to be off a square.

@@ -2,7 +2,8 @@ import ./terrain { Cover, Height }
 
 // A shift from minute 0 to 600, with a margin of 10.
 fn facing(terrain: Terrain, arrivals: List<Int?>) -> Escapes {
-  Escapes(terrain, Danger { arrivals, margin: 10, shift_start: 0, shift_end: 600 })
+  is_cold = List.filled(arrivals.size, false)
+  Escapes(terrain, Danger { arrivals, is_cold, margin: 10, shift_start: 0, shift_end: 600 })
 }
 
 test "with no fire, a crew only has to be back by the end of the shift" {
@@ -29,11 +30,24 @@ test "a crew takes the short way out while it's open, and then the long one" {
   expect escapes.walk_to_safety(terrain, Step { square: 2, at: 86 })?.last()?.square == 5
 }
 
+// A shift from minute 600 to 1,200 on a row of three squares, whose middle one caught `at` then.
+fn after_a_burn(row: Text, at: Int) -> Escapes {
+  terrain = Terrain.parse([row])
+  var ground = Ground(3)
+  ground.burn(1, at)
+  Escapes(terrain, Danger {
+    arrivals: fire.arrivals(terrain, [], ground),
+    is_cold: cold_squares(terrain, ground, 600),
+    margin: 10,
+    shift_start: 600,
+    shift_end: 1_200,
+  })
+}
+
 test "burned ground can be crossed once it's cold" {
-  terrain = Terrain.parse(["S.."])
-  danger = Danger { arrivals: [none, 480, none], margin: 10, shift_start: 600, shift_end: 1_200 }
-  expect Escapes(terrain, danger).allows(2, 1_195)
-  expect not Escapes(terrain, Danger { ..danger, arrivals: [none, 481, none] }).allows(2, 600)
+  expect after_a_burn("S._", 480).allows(2, 1_195)
+  expect not after_a_burn("S._", 481).allows(2, 600)
+  expect not after_a_burn(each("S..", "S.b", "S.T", "S.H"), 480).allows(1, 600)
 }
 
 test "a walk exists exactly while it's allowed, and keeps the margin" (

@@ -1,11 +1,29 @@
 // The rule for withdrawing, in the spec's terms, and the proof that `Escapes` follows it exactly.
 part of escape
 
+// Whether `is_cold` marks just the squares that caught at least two hours before the shift began,
+// and then had no grass, brush, timber or home next to them that was neither burned nor cleared.
+pub spec fn marks_cold_ground(
+  terrain: Terrain,
+  before: Ground,
+  start: Int,
+  is_cold: [Bool],
+) -> Bool {
+  is_cold.size == before.patches.size and every square, patch in before.patches {
+    is_cold[square]
+      == (patch is :burned(at) and at + 2 * 60 <= start and every side: Compass {
+        not (terrain.neighbor(square, side) is some(next)
+          and terrain.covers[next] is :grass | :brush | :timber | :home
+          and before.patches.get(next) is some(:intact(_)))
+      })
+  }
+}
+
 // Whether a crew that's off this square by `minute` beats the fire there by the margin, or the
-// fire came at least two hours before the shift began.
+// square is cold.
 spec fn beats_fire(danger: Danger, square: Int, minute: Int) -> Bool {
   if danger.arrivals.get(square) is some(some(arrival)) {
-    minute + danger.margin <= arrival or arrival + 2 * 60 <= danger.shift_start
+    minute + danger.margin <= arrival or danger.is_cold.get(square) == true
   } else {
     true
   }

@@ -183,7 +183,7 @@ pub fn arrivals(terrain: Terrain, winds: [Wind], ground: Ground) -> List<Int?> {
   times
 }
 
-fn can_catch(terrain: Terrain, ground: Ground, square: Size) -> Bool {
+pub fn can_catch(terrain: Terrain, ground: Ground, square: Size) -> Bool {
   terrain.covers[square].is_fuel() and ground.patches[square] is :intact(_)
 }
 

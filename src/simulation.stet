@@ -1,7 +1,9 @@
 // Runs one shift, a minute at a time.
 part crew_rule, ground_rule
 
-import ./escape { Danger, Escapes, Step, is_settled, is_walk_to, keeps_margin }
+import ./escape {
+  Danger, Escapes, Step, cold_squares, is_settled, is_walk_to, keeps_margin, marks_cold_ground,
+}
 import ./fire {
   Wind, clearing_only_delays, has_crossed, has_only_been_dug, is_forecast, work_keeps_forecast,
 }
@@ -39,27 +41,34 @@ pub data CrewLog {
 // The logs are in the order of the scenario's crews.
 pub data Aftermath { situation: Situation, logs: List<CrewLog> }
 
-// What crews face in a shift, if nothing more is cleared.
+// What crews face in the shift that starts from `ground`, if nothing more is cleared.
 pub fn outlook(scenario: Scenario, winds: [Wind], ground: Ground, shift: Int) -> Escapes {
-  claim is_outlook(scenario, winds, ground, shift, result)
+  claim is_outlook(scenario, winds, ground, ground, shift, result)
   claim bars_the_front(scenario.terrain, ground, result)
 
-  Escapes(scenario.terrain, Danger {
-    arrivals: fire.arrivals(scenario.terrain, winds, ground),
+  (terrain, shift_start) = (scenario.terrain, scenario.end_of(shift - 1))
+  Escapes(terrain, Danger {
+    arrivals: fire.arrivals(terrain, winds, ground),
+    is_cold: cold_squares(terrain, ground, shift_start),
     margin: scenario.margin,
-    shift_start: scenario.end_of(shift - 1),
+    shift_start,
     shift_end: scenario.end_of(shift),
   })
 }
 
+// `before` is the ground when the shift began, and `ground` has what's been cleared since.
 spec fn is_outlook(
   scenario: Scenario,
   winds: [Wind],
+  before: Ground,
   ground: Ground,
   shift: Int,
   escapes: Escapes,
 ) -> Bool {
   is_forecast(scenario.terrain, winds, ground, escapes.danger.arrivals)
+    and marks_cold_ground(
+      scenario.terrain, before, escapes.danger.shift_start, escapes.danger.is_cold,
+    )
     and escapes.danger.margin == scenario.margin
     and escapes.danger.shift_start == (shift - 1) * scenario.shift_minutes
     and escapes.danger.shift_end == shift * scenario.shift_minutes
@@ -115,7 +124,7 @@ pub fn run_shift(
   // No crew is allowed to stay past `end`, so in that minute they all stop, and none works.
   for now in start..=end {
     // Crews always decide by an outlook that's up to date.
-    invariant is_outlook(scenario, winds, ground, shift, escapes)
+    invariant is_outlook(scenario, winds, before.ground, ground, shift, escapes)
 
     invariant outings.size == crews.size
     invariant every i in 0..crews.size {
@@ -125,10 +134,14 @@ pub fn run_shift(
     // No square is cleared after the fire has got to it.
     invariant is_cleared_ahead(terrain, winds, before.ground, ground, escapes.danger.arrivals)
     invariant all_left_on_time(scenario, winds, shift, before.ground, ground, outings, now)
+    invariant all_keep_off_the_front(scenario, before.ground, shift, outings)
 
     spec undecided = outings
     decide_all(edit outings, scenario, ground, escapes, now)
     proof deciding_is_on_time(
+      scenario, winds, shift, before.ground, ground, escapes, undecided, outings, now,
+    )
+    proof deciding_keeps_off_the_front(
       scenario, winds, shift, before.ground, ground, escapes, undecided, outings, now,
     )
 
@@ -136,7 +149,14 @@ pub fn run_shift(
     spec expected = escapes.danger.arrivals
     finishers = work_a_minute(edit ground, terrain, crews, before.camps, outings, now)
     for i in finishers { squares_cleared[i] += 1 }
-    if not finishers.is_empty() { escapes = outlook(scenario, winds, ground, shift) }
+    if not finishers.is_empty() {
+      // Clearing changes where the fire will go, but hot ground stays hot for the whole shift.
+      escapes = Escapes(terrain, Danger {
+        ..escapes.danger,
+        arrivals: fire.arrivals(terrain, winds, ground),
+      })
+    }
+
     proof later_changes_nothing(
       scenario, winds, shift, before.ground, earlier, ground, outings, now,
     )
@@ -184,6 +204,10 @@ fn decide_all(
   claim every i in 0..outings.size { outings[i].order == (old outings)[i].order }
   claim every i in 0..outings.size {
     has_decided(scenario.terrain, ground, escapes, (old outings)[i], outings[i], now)
+  }
+
+  claim every i in 0..outings.size {
+    has_gone_where_allowed(escapes, (old outings)[i], outings[i], now)
   }
 
   for edit outing in outings { outing.decide(scenario, ground, escapes, now) }

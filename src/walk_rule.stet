@@ -33,6 +33,7 @@ pub spec fn is_walk_to(
     and escapes.leave_by.get(start.square) is some(limit)
     and start.at <= limit
     and is_goal(terrain, goal, walk[walk.size - 1].square)
+    and (every step in walk { start.at <= step.at })
     and every i in 1..walk.size { is_safe_move(terrain, escapes, walk[i - 1], walk[i]) }
 }
 
