@@ -331,6 +331,41 @@ test "a crew that withdrew isn't overrun, though its line burned too" with scena
   })
 }
 
+test "a crew that's turned back by a fire that was already burning withdrew" with scenarios {
+  with_server(() => {
+    report = start_drill_on(small_map(["S...H"], at(2))).clear(1, [at(1), at(3)])
+    expect report.text_at("crews.a.outcome") == "withdrew"
+    expect report.int_at("crews.a.squares_cleared") == 1
+    expect report.json_at("withdrawals")
+      == `[{"crew":"a","shift":1,"left":{"x":1,"y":0,"minute":15},"safe":{"x":0,"y":0,"minute":17},"lead_minutes":null}]`
+  })
+}
+
+test "a crew that's kept in by a fire that was already burning is held back" with scenarios {
+  with_server(() => {
+    report = start_drill_on(small_map(["S...H"], at(2))).clear(1, [at(3)])
+    expect report.text_at("crews.a.outcome") == "held_back"
+    expect report.json_at("withdrawals") == "[]"
+  })
+}
+
+test "a square that the land alone cuts off is out of reach" with scenarios {
+  with_server(() => {
+    report = start_drill_on(small_map(["S.~.."], at(4))).clear(1, [at(1), at(3)])
+    expect report.text_at("crews.a.outcome") == "out_of_reach"
+    expect report.int_at("crews.a.squares_cleared") == 1 and report.json_at("withdrawals") == "[]"
+  })
+}
+
+test "a lookout that starts back early to get round the first fire withdrew" with scenarios {
+  with_server(() => {
+    report = start_drill_on(small_map(["S._", "___"], at(1))).watch(1, at(2))
+    expect report.text_at("crews.a.outcome") == "withdrew"
+    expect report.json_at("withdrawals.0.left") == `{"x":2,"y":0,"minute":712}`
+    expect report.json_at("withdrawals.0.safe") == `{"x":0,"y":0,"minute":720}`
+  })
+}
+
 test "the picture shows each shift's ground, homes and withdrawals" with scenarios {
   with_server(() => {
     class = start_class()
@@ -413,6 +448,7 @@ test "neither an escape route nor a crew crosses the fire's front" with scenario
     report = drill.clear(2, [at(2)])
     expect report.text_at("map.0") == "S#T" and report.int_at("crews.a.squares_cleared") == 0
     expect report.int_at("crews.a.track.size") == 1
+    expect report.text_at("crews.a.outcome") == "held_back"
   })
 }
 
@@ -420,7 +456,9 @@ test "fuel at a corner keeps burned ground hot" with scenarios {
   with_server(() => {
     drill = start_drill_on(small_map(["S._.", "~~.~"], at(1), 120))
     drill.run(1)
-    expect drill.watch(2, at(2)).int_at("crews.a.track.size") == 1
+    report = drill.watch(2, at(2))
+    expect report.int_at("crews.a.track.size") == 1
+    expect report.text_at("crews.a.outcome") == "held_back"
   })
 }
 

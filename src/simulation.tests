@@ -83,10 +83,10 @@ test "a crew withdrew if the fire made its walk at the end of the shift a longer
   expect log.stop() == (:withdrew, 5, 588) and log.ending.lead is none
 }
 
-test "a crew is out of time if it only goes round ground that was hot when the shift began" {
+test "a crew withdrew if it has to go round ground that was hot when the shift began" {
   scenario = Scenario { ..with_a_long_way_round(), shift_minutes: 150 }
   first = play(scenario, :rest).situation
-  expect play(scenario, watch(at(2, 1)), :rest, 2, first).logs[0].stop() == (:out_of_time, 5, 288)
+  expect play(scenario, watch(at(2, 1)), :rest, 2, first).logs[0].stop() == (:withdrew, 5, 288)
 }
 
 test "ground that's hot as a shift begins stays hot, though the fuel beside it is then cleared" {
@@ -134,11 +134,11 @@ test "a crew withdrew if the fire and the end of the shift send it back as it fi
   expect log.stop() == (:withdrew, 3, 83) and log.ending.lead == 10
 }
 
-test "a crew's next square is out of reach if it was cut off before the shift began" {
+test "a crew is held back if the fire cut off its first square before the shift began" {
   scenario = Scenario { ..sample(["S.._.", "~~.~~"], at(2, 1)), shift_minutes: 110 }
   first = play(scenario, :rest).situation
   log = play(scenario, clear([at(4)]), :rest, 2, first).logs[0]
-  expect log.stop() == (:out_of_reach, 0, 110)
+  expect log.stop() == (:held_back, 0, 110)
 }
 
 test "a square that catches as one shift ends doesn't overrun a crew in the next" {
