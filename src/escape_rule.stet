@@ -125,6 +125,12 @@ pub spec fn is_halted(danger: Danger, halted: Danger) -> Bool {
     }
 }
 
+// Whether `fireless` is the same shift, with no fire on any square at any time.
+pub spec fn is_without_fire(danger: Danger, fireless: Danger) -> Bool {
+  fireless == Danger { ..danger, arrivals: fireless.arrivals }
+    and every time in fireless.arrivals { time is none }
+}
+
 // ## What the search keeps true
 
 // Whether a crew that leaves at `at` on this heading beats the fire, and is allowed where it gets

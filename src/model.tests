@@ -222,14 +222,8 @@ fn World.forecast(self, now: Int) -> Prospect {
   Prospect(@scenario, @start, future.lit, @cold)
 }
 
-// If the fire hadn't spread in this shift.
-fn World.halted(self) -> Prospect {
-  Prospect(
-    @scenario,
-    @start,
-    @blaze.lit.map(time => if time is some(at) and at <= @start { time } else { none }),
-    @cold,
-  )
+fn World.without_fire(self) -> Prospect {
+  Prospect(@scenario, @start, List.filled(squares, none), Set())
 }
 
 // Whether a square caught at least two hours ago, and has nothing left around it to burn.
@@ -274,14 +268,14 @@ fn Hand.decide(edit self, world: World, prospect: Prospect, log: CrewLog, minute
   lead = leads.filter_map(each => each).min()
   expect log.ending.lead == lead
 
-  halted = world.halted()
+  fireless = world.without_fire()
   is_chased_off = not prospect.has_way_out(@square, minute + 1)
-    and (lead == prospect.margin or halted.has_way_out(@square, minute + 1))
+    and (lead == prospect.margin or fireless.has_way_out(@square, minute + 1))
   @outcome = match goal {
     none => if @order is :rest { :rested } else { :finished }
     some(_) if is_chased_off => :withdrew
     some(next) if next == @square => :out_of_time
-    some(next) if halted.soonest(here, [next]) is none => :out_of_reach
+    some(next) if fireless.soonest(here, [next]) is none => :out_of_reach
     some(_) => if @steps == 1 { :held_back } else { :withdrew }
   }
 

@@ -2,8 +2,8 @@
 part outing_rule
 
 import ./escape {
-  Danger, Escapes, Step, has_no_walk_to, has_no_way_out, is_halted, is_lead_of, is_settled,
-  is_walk_to, no_way_out_unless_allowed,
+  Danger, Escapes, Step, has_no_walk_to, has_no_way_out, is_lead_of, is_settled, is_walk_to,
+  is_without_fire, no_way_out_unless_allowed,
 }
 import ./ground { Ground }
 import ./orders { Order }

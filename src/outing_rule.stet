@@ -84,15 +84,15 @@ pub spec fn was_driven_off(terrain: Terrain, danger: Danger, here: Step, outcome
       or (outcome is :out_of_time and is_out_of_time(terrain, danger, here)))
 }
 
-// Whether it would have to leave now, even if the fire hadn't spread in this shift.
+// Whether it would have to leave now, even with no fire at all.
 spec fn is_out_of_time(terrain: Terrain, danger: Danger, here: Step) -> Bool {
-  any halted: Danger {
-    is_halted(danger, halted) and has_no_way_out(terrain, halted, here.square, here.at + 1)
+  any fireless: Danger {
+    is_without_fire(danger, fireless) and has_no_way_out(terrain, fireless, here.square, here.at + 1)
   }
 }
 
-// A crew that leaves work undone has withdrawn, or been held back in safety, exactly when this
-// shift's fire had a part in it. `halted` is the shift as it would be if the fire hadn't spread.
+// A crew that leaves work undone has withdrawn, or been held back in safety, exactly when the
+// fire had a part in it, whenever that ground caught.
 spec fn is_why_stopped(
   terrain: Terrain,
   escapes: Escapes,
@@ -101,27 +101,27 @@ spec fn is_why_stopped(
   lead: Int?,
   outcome: Outcome,
 ) -> Bool {
-  any halted: Escapes {
-    is_halted(escapes.danger, halted.danger)
-      and is_settled(terrain, halted.danger, halted.leave_by)
-      and if is_chased_off(escapes, halted, here, lead) {
+  any fireless: Escapes {
+    is_without_fire(escapes.danger, fireless.danger)
+      and is_settled(terrain, fireless.danger, fireless.leave_by)
+      and if is_chased_off(escapes, fireless, here, lead) {
         outcome is :withdrew
       } else if goal == here.square {
         outcome is :out_of_time
       } else if outcome is :out_of_reach {
-        has_no_walk_to(terrain, halted, here, :square(goal))
+        has_no_walk_to(terrain, fireless, here, :square(goal))
       } else {
         is_in_safety = terrain.covers.get(here.square) == :safety_zone
         (if is_in_safety { outcome is :held_back } else { outcome is :withdrew })
-          and any walk: List<Step> { is_walk_to(terrain, halted, here, :square(goal), walk) }
+          and any walk: List<Step> { is_walk_to(terrain, fireless, here, :square(goal), walk) }
       }
   }
 }
 
 // Whether it's the crew's last minute here, and either it has just the margin or the fire has cost
 // it time.
-spec fn is_chased_off(escapes: Escapes, halted: Escapes, here: Step, lead: Int?) -> Bool {
-  not may_stay(escapes, here) and (lead == escapes.danger.margin or may_stay(halted, here))
+spec fn is_chased_off(escapes: Escapes, fireless: Escapes, here: Step, lead: Int?) -> Bool {
+  not may_stay(escapes, here) and (lead == escapes.danger.margin or may_stay(fireless, here))
 }
 
 spec fn may_stay(escapes: Escapes, here: Step) -> Bool {
