@@ -28,13 +28,17 @@
     else has changed.
 15. No crew walks, and no escape route leads, over burned ground that the fire could still spread
     from when the shift began.
+16. A crew that leaves work undone because of the fire, whenever that ground caught, is listed as
+    having withdrawn, or is `held_back` if it's in a safety zone.
 
 ## Other rules
 - A crew leaves in the last minute in which a walk to safety beats the fire by the whole margin.
 - A crew `withdrew` when both the fire and the end of the shift send it back, also between two
-  squares. That covers one that starts back early because the fire has made its walk longer. It's
-  `out_of_time` only if its walk has more than the margin, and it would have left then even if the
-  fire hadn't spread in that shift.
+  squares. That covers one that starts back early to get round the fire or hot ground. It's
+  `out_of_time` only if its walk has more than the margin, and it would have left then even with no
+  fire at all.
+- Whether the fire stopped a crew is judged where and when it stops. Time that it lost earlier, by
+  walking out the long way round the fire, doesn't count.
 - A shift keeps the outcomes that it ran with, even if today's rules would name them otherwise.
 - A crew with no lookout nearby clears at half its pace. A lookout doesn't change the margin.
 - A shift runs when its instructor closes it, or at a deadline that they set.

@@ -108,8 +108,9 @@ A report's map adds `*` for ground that burned in that shift, `#` for ground tha
   `margin_minutes` before the fire gets there. A crew withdraws in the last minute that one does.
 - **A crew's `outcome`** is `rested`, `finished`, `overrun`, `out_of_time`, `withdrew`, `held_back`
   if the fire left it no safe way to set out, or `out_of_reach` if it couldn't have got to its next
-  square and back even if the fire hadn't spread in that shift. If it leaves work undone and the
-  fire had any part in that, it `withdrew`, even if the shift was also ending.
+  square and back even with no fire at all. If it leaves work undone, and could have stayed or gone
+  on with no fire, it `withdrew`. That holds whenever the ground in its way caught, and even if the
+  shift was also ending.
 - **A crew with nothing left to clear** is `overrun` if any square of its line is `*` on that
   shift's map, and otherwise `finished`. So homes, and ground that had burned when the shift began,
   don't count. `overrun` isn't a withdrawal.
@@ -156,16 +157,16 @@ tallies. The files named `*_rule.stet` state the rules for the fire and the crew
 - Each crew is logged with the order that the shift was given for it, or as resting if it had none.
 - Each crew's walk back beats the fire by the margin, as the fire was expected when the crew left.
 - No crew is pulled off a post or an unfinished square too soon: a minute later, it would have had
-  no such walk. It's logged as `withdrew`, unless it would have had to leave then even if the fire
-  hadn't spread in that shift.
+  no such walk. It's logged as `withdrew`, unless it would have had to leave then even with no fire
+  at all.
 - A crew passes over only squares with nothing to clear, and gives up on its next one only if
   there's no safe walk there. That it takes its order's squares in turn, and that its walks are the
   quickest, are only tested.
 - A crew that leaves work undone `withdrew`, or in a safety zone is `held_back`, exactly when the
-  fire had a part in that. That means that it could have stayed or gone on if the fire hadn't spread
-  in that shift, or that it couldn't stay and its walk back had just the margin. Its lead is the
-  least by which that walk beats the expected fire. This is proved of the crew's decision, and that
-  the shift's log keeps that outcome and lead is only tested.
+  fire had a part in that. That means that it could have stayed or gone on from there with no fire
+  at all, or that it couldn't stay and its walk back had just the margin. Its lead is the least by
+  which that walk beats the expected fire. This is proved of the crew's decision, and that the
+  shift's log keeps that outcome and lead is only tested.
 - No crew is logged as `finished` in a shift in which the fire took grass, brush or timber on its
   line, or as `overrun` in any other. Only a crew that had nothing left to clear is `overrun`. Which
   squares a line covers, and that a `finished` crew left none that it could clear, are only tested.

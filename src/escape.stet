@@ -50,13 +50,11 @@ fn Danger.vacate_by(self, square: Size) -> Int {
   min(arrival - @margin, @shift_end)
 }
 
-// The same danger, if the fire didn't spread in this shift.
-pub fn Danger.halted(self) -> Danger {
-  claim is_halted(self, result)
+// The same shift, with no fire at all.
+pub fn Danger.without_fire(self) -> Danger {
+  claim is_without_fire(self, result)
 
-  arrivals =
-    @arrivals.map(time => if time is some(at) and at <= @shift_start { time } else { none })
-  Danger { ..self, arrivals }
+  Danger { ..self, arrivals: List.filled(@arrivals.size, none) }
 }
 
 // A crew gets to `square` in the minute `at`. A walk's first step is where and when it sets out.

@@ -112,19 +112,6 @@ pub proof fn no_way_out_unless_allowed(
   }
 }
 
-// Whether `halted` is this danger, if the fire were to stop where it is as the shift begins.
-pub spec fn is_halted(danger: Danger, halted: Danger) -> Bool {
-  halted == Danger { ..danger, arrivals: halted.arrivals }
-    and halted.arrivals.size == danger.arrivals.size
-    and every square, time in danger.arrivals {
-      if time is some(at) and at <= danger.shift_start {
-        halted.arrivals[square] == time
-      } else {
-        halted.arrivals[square] is none
-      }
-    }
-}
-
 // Whether `fireless` is the same shift, with no fire on any square at any time.
 pub spec fn is_without_fire(danger: Danger, fireless: Danger) -> Bool {
   fireless == Danger { ..danger, arrivals: fireless.arrivals }

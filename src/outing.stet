@@ -15,7 +15,7 @@ pub type Outcome =
   | finished      // Nothing was left of its strip to clear, and this shift's fire took none of it.
   | overrun       // Nothing was left of its strip to clear, but this shift's fire took some of it.
   | out_of_time   // It had to start back to be in by the end of the shift, and only for that.
-  | out_of_reach  // It couldn't get to its next square and back, even if the fire hadn't spread.
+  | out_of_reach  // It couldn't get to its next square and back, even with no fire at all.
   | held_back     // The fire left it no safe way to its first square, so it never set out.
   | withdrew      // It couldn't stay or go on, and still beat the fire by the margin.
 
@@ -112,8 +112,8 @@ fn needs_clearing(
 }
 
 // Why a crew leaves work undone at `goal`. The fire is to blame if the crew can't stay and its walk
-// back has no more than the margin, or if it could have stayed or gone on, had the fire not spread
-// in this shift. That holds even if the shift is also ending.
+// back has no more than the margin, or if it could have stayed or gone on with no fire at all.
+// That holds even if the shift is also ending.
 fn why_stopped(terrain: Terrain, escapes: Escapes, here: Step, goal: Size, lead: Int?) -> Outcome {
   require here.square < terrain.covers.size
   claim is_why_stopped(terrain, escapes, here, goal, lead, result)
@@ -121,14 +121,14 @@ fn why_stopped(terrain: Terrain, escapes: Escapes, here: Step, goal: Size, lead:
     is_out_of_time(terrain, escapes.danger, here)
   }
 
-  if_halted = Escapes(terrain, escapes.danger.halted())
-  proof no_way_out_unless_allowed(terrain, if_halted, here.square, here.at + 1)
+  fireless = Escapes(terrain, escapes.danger.without_fire())
+  proof no_way_out_unless_allowed(terrain, fireless, here.square, here.at + 1)
   if not escapes.allows(here.square, here.at + 1)
-      and (lead == escapes.danger.margin or if_halted.allows(here.square, here.at + 1)) {
+      and (lead == escapes.danger.margin or fireless.allows(here.square, here.at + 1)) {
     return :withdrew
   }
 
   if goal == here.square { return :out_of_time }
-  if if_halted.walk(terrain, here, :square(goal)) is none { return :out_of_reach }
+  if fireless.walk(terrain, here, :square(goal)) is none { return :out_of_reach }
   if terrain.covers[here.square] is :safety_zone { :held_back } else { :withdrew }
 }

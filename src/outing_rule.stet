@@ -87,7 +87,8 @@ pub spec fn was_driven_off(terrain: Terrain, danger: Danger, here: Step, outcome
 // Whether it would have to leave now, even with no fire at all.
 spec fn is_out_of_time(terrain: Terrain, danger: Danger, here: Step) -> Bool {
   any fireless: Danger {
-    is_without_fire(danger, fireless) and has_no_way_out(terrain, fireless, here.square, here.at + 1)
+    is_without_fire(danger, fireless)
+      and has_no_way_out(terrain, fireless, here.square, here.at + 1)
   }
 }
 
