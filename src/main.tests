@@ -957,6 +957,52 @@ test "a trial's winds replace those to come, and keep the one that was blowing" 
   })
 }
 
+test "in shift 1, new winds keep the opening one unless they have their own" with scenarios {
+  with_server(() => {
+    class = start_ridge()
+    ann = class.ann
+    held = class.trial(ann, proposal([], "[]"))
+    expect held.int_at("report.total.squares_burned") == 281
+    expect squares(held, "homes_at_risk").starts_with("(33,12) 1406, ")
+
+    later = `[{"at":900,"from":"southwest","speed":20},{"at":2200,"from":"north","speed":10}]`
+    expect class.trial(ann, proposal([], later)).body == class.trial(ann).body
+
+    calm = class.trial(ann, proposal([], `[{"at":0,"from":"west","speed":0}]`))
+    expect calm.int_at("report.total.squares_burned") == 161
+    expect squares(calm, "homes_at_risk").starts_with("(34,7) 2441, ")
+
+    expect class.change_winds(1, []) == 204
+    expect ann.get(class.path).json_at("winds") == `[{"at":0,"from":"west","speed":8}]`
+    class.run(1)
+    expect class.report().body == held.json_at("report")
+  })
+}
+
+test "an opening wind that stays counts toward the 500" with scenarios {
+  with_server(() => {
+    class = start_hamlet()
+    expect class.change_winds(1, [west_wind(0)]) == 204
+    for (first, count, is_taken) in [(1, 500, false), (1, 499, true), (0, 500, true)] {
+      winds = List.filled_by(count, i => west_wind(first + i))
+      tried = class.trial(class.ann, proposal([], "[{winds.join(",")}]"))
+      expect (tried.status(), class.change_winds(1, winds))
+        == if is_taken { (200, 204) } else { (400, 400) }
+      expect class.ann.get(class.path).int_at("winds.size") == if is_taken { 500 } else { 1 }
+    }
+  })
+}
+
+test "a wind that would start with a later shift is one of those to come" with scenarios {
+  with_server(() => {
+    class = start_hamlet()
+    expect class.change_winds(1, [west_wind(0), west_wind(240)]) == 204
+    class.run(1)
+    expect class.change_winds(2, []) == 204
+    expect class.ann.get(class.path).json_at("winds") == "[{west_wind(0)}]"
+  })
+}
+
 test "a repeat under one idempotency key gets its answer, and uses no trial" with scenarios {
   allowance = each(1, 2)
   with_server(() => {
