@@ -54,6 +54,20 @@ fn Exercise.winds_before(self, minute: Int) -> List<Wind> {
 
 // Its winds, with these in place of all from the next shift's start on.
 fn Exercise.winds_with(self, scenario: Scenario, coming: [Wind]) -> List<Wind> {
+  // Until the first of these starts, the wind holds as it was when the shift began.
+  claim if succeeds {
+    began = @shifts_run * scenario.shift_minutes
+    every minute: Int, wind: Wind {
+      if minute >= began and (every next in coming { minute < next.at }) {
+        is_blowing(result, minute, wind) == is_blowing(@winds, max(began - 1, 0), wind)
+      }
+    }
+  }
+
+  claim if succeeds {
+    every wind in coming { result.has(wind) }
+  }
+
   start = scenario.end_of(@shifts_run)
   if coming.any(wind => wind.at < start) {
     fail invalid("winds", "can't change before minute {start}")
@@ -62,6 +76,13 @@ fn Exercise.winds_with(self, scenario: Scenario, coming: [Wind]) -> List<Wind> {
   winds = @winds_before(start) + coming
   fire.validate_winds(winds)
   winds
+}
+
+// Whether this is the latest of the winds to have started by that minute.
+spec fn is_blowing(winds: [Wind], minute: Int, wind: Wind) -> Bool {
+  winds.has(wind)
+    and wind.at <= minute
+    and every other in winds { other.at <= wind.at or other.at > minute }
 }
 
 pub data ExerciseIndexes { instructor: store.Index<Text>, deadline: store.Due }
