@@ -63,7 +63,7 @@ a `message` and, if one is at fault, a `field`.
 | `GET …/escape?x=&y=` | those in it | When the fire will reach a square, and when and how a crew would have to leave it in the next shift, if nothing more is cleared |
 | `POST …/shifts/N/trial` | those in it | Plays the open shift without running it, with any `orders` by crew and any other `winds` |
 | `PUT …/trials` | instructor | Sets each sector's trials `per_shift`, from 0 to 100. It starts at 3 |
-| `PUT …/shifts/N/winds` | instructor | Replaces the `winds` from that shift's start on |
+| `PUT …/shifts/N/winds` | instructor | Replaces the `winds` from that shift's start on, as in a trial |
 | `PUT …/shifts/N/deadline` | instructor | Has the shift close by itself `at` an RFC 3339 time, or not, with null |
 | `POST …/shifts/N/close` | instructor | Closes it now. It runs in the background, in about 6 seconds for the largest |
 | `GET …/report?shift=N` | those in it | The map, the tallies, every withdrawal so far, and each crew's shift |
@@ -121,8 +121,9 @@ A report's map adds `*` for ground that burned in that shift, `#` for ground tha
 
 A trial's `orders` take the place of those crews' real ones. A cadet may name only their own crews,
 and the instructor any. Its `winds` replace those from the shift's start on, and `[]` keeps the wind
-that was blowing. Each square in the answer has the `minute` when the fire would get there, if
-nothing were cleared after this shift.
+that was blowing. A wind at minute 0 is already blowing when shift 1 starts, so it stays, and counts
+toward the 500, unless the new winds have their own at minute 0. Each square in the answer has the
+`minute` when the fire would get there, if nothing were cleared after this shift.
 
 - **`report`** is the report that the shift would have.
 - **`gaps`** has, for each crew with a line, the line's grass, brush, timber and homes that hadn't
@@ -178,6 +179,9 @@ tallies. The files named `*_rule.stet` state the rules for the fire and the crew
 - The fire is expected on each square in the earliest minute that any way from burned ground gets it
   there, with each minute's own wind, and never if there's no way. How a wind, a slope or a cover
   changes its speed is only tested.
+- When new winds are taken, each is among the winds, and until the first of them starts, the wind
+  stays as it was when the shift began. That a trial and the instructor's change both use this list,
+  that the old winds to come are gone from then on, and that good winds are taken, are only tested.
 - After a shift, the ground has burned wherever the fire had time to get to, in the minute that it
   got there, and nowhere else. Fuel is spared only if it was cleared by then, however much work was
   done on it.

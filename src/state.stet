@@ -52,7 +52,8 @@ fn Exercise.winds_before(self, minute: Int) -> List<Wind> {
   @winds.filter(wind => wind.at < minute)
 }
 
-// Its winds, with these in place of all from the next shift's start on.
+// Its winds, with these in place of all from the next shift's start on. A wind at minute 0 is
+// already blowing when the first shift starts, so it stays unless these have their own.
 fn Exercise.winds_with(self, scenario: Scenario, coming: [Wind]) -> List<Wind> {
   // Until the first of these starts, the wind holds as it was when the shift began.
   claim if succeeds {
@@ -73,7 +74,8 @@ fn Exercise.winds_with(self, scenario: Scenario, coming: [Wind]) -> List<Wind> {
     fail invalid("winds", "can't change before minute {start}")
   }
 
-  winds = @winds_before(start) + coming
+  keeps_opening_wind = start == 0 and coming.all(wind => wind.at > 0)
+  winds = @winds_before(if keeps_opening_wind { 1 } else { start }) + coming
   fire.validate_winds(winds)
   winds
 }
