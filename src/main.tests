@@ -366,6 +366,23 @@ test "a lookout that starts back early to get round the first fire withdrew" wit
   })
 }
 
+test "a square counts for each crew that's on it as it's finished, and once in all" with scenarios {
+  is_fast_first = each(true, false)
+  (slow_line, counts) = each(([at(1), at(10)], [10, 10]), ([at(10), at(1)], [9, 1]))
+  with_server(() => {
+    var scenario = small_map(["S..........~."], at(12))
+    fast = Crew { name: "a", pace: 900, start: at(0) }
+    slow = Crew { name: "b", pace: 100, start: at(0) }
+    scenario.sectors[0].crews = if is_fast_first { [fast, slow] } else { [slow, fast] }
+    drill = start_drill_on(scenario)
+    drill.order(drill.ann, "b", line(slow_line))
+    report = drill.clear(1, [at(1), at(10)])
+    expect ["a", "b"].map(crew => report.int_at("crews.{crew}.squares_cleared")) == counts
+    expect report.int_at("sectors.all.squares_cleared") == 10
+    expect report.int_at("total.squares_cleared") == 10
+  })
+}
+
 test "the picture shows each shift's ground, homes and withdrawals" with scenarios {
   with_server(() => {
     class = start_class()
