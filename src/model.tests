@@ -4,7 +4,7 @@
 import random
 import ./escape { Step }
 import ./fire { Wind }
-import ./ground { Patch }
+import ./ground { Ground, Patch }
 import ./orders { Lookout, Order, Strip }
 import ./outing { Outcome }
 import ./report { History, Report, Tally, Waypoint }
@@ -290,18 +290,23 @@ fn is_within_a_kilometer(land: Terrain, a: Int, b: Int) -> Bool {
 fn World.work_minute(edit self, edit hands: List<Hand>, minute: Int) -> Bool {
   land = @scenario.terrain
   lookouts = hands.filter(hand => hand.order is :lookout(_) and hand.is_standing(minute))
+  var gangs = Map<Int, List<Int>>()  // the crews at work on each square
+  for i, hand in hands {
+    if hand.order is :clear(_) and hand.is_standing(minute) {
+      gangs.get_or_insert(hand.square, []).push(i)
+    }
+  }
+
   var has_cleared = false
-  for i in 0..hands.size {
-    edit hand = hands[i]
-    if hand.order is not :clear(_) or not hand.is_standing(minute) { continue }
-    :intact(done) = @patches[hand.square] else continue
-    is_watched = lookouts.any(lookout => is_within_a_kilometer(land, lookout.square, hand.square))
-    pace = @scenario.sectors[0].crews[i].pace
-    work = done + pace * (5 - hand.tiredness) * if is_watched { 2 } else { 1 }
-    needed = work_needed(land.covers[hand.square]) else panic("a crew is clearing what it can't")
-    @patches[hand.square] = if work >= needed { :cleared(minute + 1) } else { :intact(work) }
+  for square, gang in gangs {
+    :intact(done) = @patches[square] else continue
+    is_watched = lookouts.any(lookout => is_within_a_kilometer(land, lookout.square, square))
+    effort = gang.sum(i => @scenario.sectors[0].crews[i].pace * (5 - hands[i].tiredness))
+    work = done + effort * if is_watched { 2 } else { 1 }
+    needed = work_needed(land.covers[square]) else panic("a crew is clearing what it can't")
+    @patches[square] = if work >= needed { :cleared(minute + 1) } else { :intact(work) }
     if work >= needed {
-      hand.cleared += 1
+      for i in gang { hands[i].cleared += 1 }
       has_cleared = true
     }
   }
@@ -582,4 +587,32 @@ test "the model's games end crews' shifts in every way" {
   var outcomes = List<Outcome>()
   for seed in 0..1_200 { outcomes.append(replay(any_game(u32(seed)))) }
   for outcome in Outcome.all { expect outcomes.count(each => each == outcome) >= 100 }
+}
+
+// Plays a game in the program alone. Returns the ground after each shift, and each crew's log.
+fn play_by_crew(game: Game) -> List<(Ground, Map<Text, CrewLog>)> {
+  Game { scenario, winds, shifts } = game
+  var situation = Situation.first(scenario), played = List<(Ground, Map<Text, CrewLog>)>()
+  for index, given in shifts {
+    by_crew = Map<Text, Order>.of_pairs(List.filled_by(3, i => ("{i}", given[i])))
+    after = simulation.run_shift(scenario, winds, situation, index + 1, by_crew)
+    logs = List<(Text, CrewLog)>.filled_by(3, i => (scenario.crews()[i].name, after.logs[i]))
+    played.push((after.situation.ground, Map.of_pairs(logs)))
+    situation = after.situation
+  }
+
+  played
+}
+
+test "nothing depends on the order in which the crews are listed" (seed: u32, is_shared: Bool) {
+  var game = any_game(seed)
+  if is_shared {
+    for edit given in game.shifts { given[1] = given[0] }
+  }
+
+  as_listed = play_by_crew(game)
+  for (i, j) in [(0, 1), (1, 2), (0, 1), (1, 2), (0, 1)] {  // This goes through every other order.
+    game.scenario.sectors[0].crews.swap(i, j)
+    expect play_by_crew(game) == as_listed
+  }
 }

@@ -213,7 +213,7 @@ fn decide_all(
   for edit outing in outings { outing.decide(scenario, ground, escapes, now) }
 }
 
-// Returns the crews that finished a square in this minute.
+// Returns the crews that were working on a square in this minute, if it finished that square.
 fn work_a_minute(
   edit ground: Ground,
   terrain: Terrain,
@@ -229,6 +229,12 @@ fn work_a_minute(
         and ground.patches[square] is :cleared(at)
         and at == now + 1
         and any outing in outings { is_clearing(outing, square, now) }
+    }
+  }
+
+  claim every i, outing in outings {
+    result.has(i) == any square: Int {
+      is_clearing(outing, square, now) and is_newly_cleared(old ground, ground, square)
     }
   }
 
