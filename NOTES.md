@@ -30,6 +30,7 @@
     from when the shift began.
 16. A crew that leaves work undone because of the fire, whenever that ground caught, is listed as
     having withdrawn, or is `held_back` if it's in a safety zone.
+17. A crew's count of cleared squares doesn't depend on the order in which the crews are listed.
 
 ## Other rules
 - A crew leaves in the last minute in which a walk to safety beats the fire by the whole margin.

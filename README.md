@@ -114,6 +114,9 @@ A report's map adds `*` for ground that burned in that shift, `#` for ground tha
 - **A crew with nothing left to clear** is `overrun` if any square of its line is `*` on that
   shift's map, and otherwise `finished`. So homes, and ground that had burned when the shift began,
   don't count. `overrun` isn't a withdrawal.
+- **A crew's `squares_cleared`** counts each square that it was working on in the minute that
+  finished it. So crews that finish a square together each count it, however they're listed. The
+  sectors' tallies and the total count it once.
 - **A home is saved** while it stands, and `homes_saved_by_crews` counts those that would have
   burned by now if nothing had been cleared.
 
@@ -187,6 +190,8 @@ tallies. The files named `*_rule.stet` state the rules for the fire and the crew
   done on it.
 - A square is cleared only once it has had the work that it needs. How much work a crew does and a
   square needs are only tested.
+- Each minute's work credits exactly the crews that were working on a square that it finished.
+  Adding those up into `squares_cleared` is only tested.
 - A shift never changes a square that had burned or been cleared, or when that happened.
 - A shift starts from the stored land, winds and ground, and its new ground and logs are saved as
   they are. Finding its orders, and the few lines of src/runner.stet that join these steps, are only
@@ -241,7 +246,10 @@ and changes only within the shift's own minutes. The limit of 50 exercises is ch
 - Generated exercises are also played by a plain minute-by-minute model, which decides for itself
   what each crew does. It has to agree on the ground, each crew's squares, times, work, fatigue and
   outcome, each report's map, tallies and withdrawals, and each trial's gaps, homes and path. Where
-  several walks are equally quick, it accepts any of them.
+  several walks are equally quick, it accepts any of them. It also checks each square's time to
+  leave by, as each shift begins.
+- Generated exercises have the same ground, and each crew the same log, in whatever order the crews
+  are listed.
 - An outsider's replies, to reads and writes, are the same with and without an exercise that has
   cadets, orders and a shift that has run. So are those about an exercise of their own. Only this
   test would notice another exercise's numbers in the escape check.

@@ -213,7 +213,7 @@ fn decide_all(
   for edit outing in outings { outing.decide(scenario, ground, escapes, now) }
 }
 
-// Returns the crews that were working on a square in this minute, if it finished that square.
+// Returns every crew that was working on a square that this minute finished.
 fn work_a_minute(
   edit ground: Ground,
   terrain: Terrain,
@@ -240,13 +240,38 @@ fn work_a_minute(
 
   posts =
     outings.filter_map(each => if each.order is :lookout(_) { each.workplace(now) } else { none })
-  var finishers = List<Size>()
+  var finished = List<Size>()
   for i, outing in outings {
+    invariant has_only_been_dug(old ground, ground)
+    invariant every square: Size {
+      finished.has(square) == is_newly_cleared(old ground, ground, square)
+    }
+
+    invariant every square in finished {
+      ground.patches.get(square) is some(:cleared(at))
+        and at == now + 1
+        and any each in outings { is_clearing(each, square, now) }
+    }
+
     if outing.order is not :clear(_) { continue }
     square = outing.workplace(now) else continue
     is_watched = posts.any(post => is_in_sight(terrain, post, square))
     work = work_in_a_minute(crews[i].pace, camps[i].fatigue, is_watched)
     if ground.dig(square, work, work_in_grass * terrain.covers[square].toughness, now + 1) {
+      finished.push(square)
+    }
+  }
+
+  var finishers = List<Size>()
+  for i, outing in outings {
+    invariant every crew: Size {
+      finishers.has(crew)
+        == (crew < i and any square in finished { is_clearing(outings[crew], square, now) })
+    }
+
+    if outing.order is :clear(_)
+        and outing.workplace(now) is some(square)
+        and finished.has(square) {
       finishers.push(i)
     }
   }
