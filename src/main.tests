@@ -1,5 +1,6 @@
 // These tests run the real server on a simulated network, disk and clock.
 import json
+import shlex
 import tasks
 import time
 import server/access_test { Customer }
@@ -1512,7 +1513,7 @@ test "the key is in no reply, log or saved data" with scenarios {
 
 test "the service won't start with a key of under 16 characters, or touch its data" with scenarios {
   short = each("", "fifteen-letters", "é".repeat(15))
-  scenarios.run(main, autostart: false, settings: ["DATA=data", "PORT=8090"], () => {
+  with_stopped_server(() => {
     refused = run_command("INSTRUCTOR_KEY={short}")
     expect refused.exit_code == 2 and count_writes_containing("") == 0
     expect refused.stderr.contains("INSTRUCTOR_KEY: must have at least 16 characters")
@@ -1522,6 +1523,36 @@ test "the service won't start with a key of under 16 characters, or touch its da
     start(["INSTRUCTOR_KEY={key}"])
     expect create_ridge(with_key(sign_up("ann"), key)).status() == 201
     expect count_writes_containing("") > 0
+  })
+}
+
+fn with_stopped_server(scene: fn()) {
+  scenarios.run(main, autostart: false, settings: ["DATA=data", "PORT=8090"], scene)
+}
+
+// Expects the service not to start with this key, which has "juniper" in it, and to say why.
+fn check_refused(key: Str, reason: Str) {
+  refused = scenarios.start_command("INSTRUCTOR_KEY={shlex.quote(key)}")
+  expect refused.wait_for_exit(1m) == 2 and refused.stderr().contains("INSTRUCTOR_KEY: {reason}")
+  expect not refused.stderr().contains("juniper") and not refused.stdout().contains("juniper")
+}
+
+const blank_at_an_end = "can't begin or end with a space or a tab"
+const has_a_control = "can't have a control character"
+
+test "the service won't start with a key that no header could carry" with scenarios {
+  with_stopped_server(() => {
+    for key in ["{academy_key} ", "{academy_key}\t", " {academy_key}"] {
+      check_refused(key, blank_at_an_end)
+    }
+
+    for key in ["{academy_key}\r", "{academy_key}\n", "juniper-ridge\racademy"] {
+      check_refused(key, has_a_control)
+    }
+
+    expect count_writes_containing("") == 0
+    start(["INSTRUCTOR_KEY=juniper ridge academy"])
+    expect create_ridge(with_key(sign_up("ann"), "juniper ridge academy")).status() == 201
   })
 }
 
