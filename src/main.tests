@@ -1556,6 +1556,34 @@ test "the service won't start with a key that no header could carry" with scenar
   })
 }
 
+test "any key is either refused at the start, or lets an instructor in" with scenarios {
+  set_time_limit(120s)
+
+  cut = each(0, 13, academy_key.size)
+  with_stopped_server(() => {
+    start([])
+    ann = sign_up("ann")
+    kill()
+
+    // No variable can hold a NUL.
+    for code in List.filled_by(0xa1, i => i + 1) + [0xff, 0x2028, 0x3000, 0x1f525] {
+      extra = Char.of(u32(code)) else panic("it's a character")
+      key = "{academy_key[..cut]}{extra}{academy_key[cut..]}"
+      if extra is ' ' | '\t' and cut != 13 {
+        check_refused(key, blank_at_an_end)
+      } else if code is 1..=8 | 10..=31 | 0x7f..=0x9f {
+        check_refused(key, has_a_control)
+      } else {
+        start(["INSTRUCTOR_KEY={key}"])
+        created = with_key(ann, key).post("/exercises", valley("Ridge"))
+        expect created.status() == 201
+        expect ann.delete("/exercises/{created.text_at("id")}").status() == 204
+        kill()
+      }
+    }
+  })
+}
+
 // Every way to cut the key short, change one character of it or add to it.
 fn near_misses() -> List<Text> {
   var misses: List<Text> = ["{academy_key}, {academy_key}", "Bearer {academy_key}", "é".repeat(21)]
