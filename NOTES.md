@@ -46,8 +46,9 @@
 - Everyone in an exercise sees the same things, including the winds to come.
 - Anyone may sign up, and whoever creates an exercise instructs it. They can give a sector to any
   member, who isn't asked first but can step down.
-- The key is compared byte for byte, and a header that's sent twice is a wrong one. HTTP drops the
-  spaces around a header's value, so nobody can send a key that begins or ends with one.
+- The key is compared byte for byte, and a header that's sent twice is a wrong one.
+- A key may have spaces and tabs inside it. The control characters that it can't have include DEL
+  and U+0080 to U+009F.
 - A repeat of `POST /exercises` under one `Idempotency-Key` needs the instructors' key too.
 - Crews know the true winds and what's been cleared, but don't count on work that isn't done yet.
 - A walk to safety has to end within the shift, and may leave the crew's sector. Orders may not.

@@ -17,9 +17,10 @@ It listens on 127.0.0.1:8080 and saves its data in data/. HOST, PORT and DATA ch
 create exercises until the memory is full, which stops every class. With it, `POST /exercises` needs
 the header `Instructor-Key` with exactly that value, as well as a member's token, and otherwise gets
 403 `not_approved`. Make it random, as with `openssl rand -hex 16`, and give it only to instructors.
-If it has fewer than 16 characters, or is empty, the service won't start. No other route needs the
-key or is opened by it, so everyone keeps their exercises when it's set, changed or removed. It's
-never sent back, logged or saved.
+The service won't start, and says why, if the key has fewer than 16 characters, is empty, begins or
+ends with a space or a tab, or has any other control character, such as a carriage return. No other
+route needs the key or is opened by it, so everyone keeps their exercises when it's set, changed or
+removed. It's never sent back, logged or saved.
 
 With no key set, this tries and plays the first shift of the example, with Ann as the instructor
 and Bo as a cadet:

@@ -5,6 +5,7 @@ import sha256
 import server/http { Request }
 
 const min_key_chars = 16
+const blanks = ascii_set(" \t")
 
 // With no key, any member may.
 pub type Policy { key: settings.Secret? }
@@ -17,7 +18,22 @@ pub fn Policy.from_settings() -> Policy {
     fail settings.invalid("INSTRUCTOR_KEY", "must have at least {min_key_chars} characters")
   }
 
+  if key is some(secret) { check_sendable(secret.expose()) }
   Policy { key }
+}
+
+// HTTP drops the blanks around a header's value, and a tab is the only control character in one.
+fn check_sendable(key: Str) {
+  if key.trim_chars(blanks) != key {
+    fail settings.invalid("INSTRUCTOR_KEY", "can't begin or end with a space or a tab")
+  }
+
+  if key.split('\t').any(part => part.has_controls()) {
+    fail settings.invalid(
+      "INSTRUCTOR_KEY",
+      "can't have a control character, such as a carriage return or a line feed",
+    )
+  }
 }
 
 // `State.add_exercise` takes one of these, so no route can skip the key.
