@@ -1,10 +1,11 @@
 # Notes
 
 ## Open questions
-- Should an instructor be able to give a plan for crews that they don't command? The ticket for
-  plans lets anyone give "any `orders` that they could try", and an instructor can try any crew's.
-  That would break rule 5, which the ticket doesn't name, so the rule is kept. Such a plan gets 403
-  `not_your_crew`, as one order does, even if the sector has no cadet.
+- Should rule 16 cover a crew that runs out of time because it had to walk out the long way round
+  the fire? Today the fire's part is judged where and when a crew stops, so time that it lost
+  earlier doesn't count. Take `S._TS`, `___~~`, a fire at (1,0), a 47-minute shift, a pace of 1,000
+  and an order to clear (3,0). The way round costs 3 minutes, and the crew is `out_of_time`, though
+  with no fire it would just have finished.
 
 ## Rules that must always hold
 1. A crew withdraws as soon as its walk to safety no longer beats the fire by the instructor's
@@ -38,8 +39,6 @@
   squares. That covers one that starts back early to get round the fire or hot ground. It's
   `out_of_time` only if its walk has more than the margin, and it would have left then even with no
   fire at all.
-- Whether the fire stopped a crew is judged where and when it stops. Time that it lost earlier, by
-  walking out the long way round the fire, doesn't count.
 - A shift keeps the outcomes that it ran with, even if today's rules would name them otherwise.
 - A crew with no lookout nearby clears at half its pace. A lookout doesn't change the margin.
 - A shift runs when its instructor closes it, or at a deadline that they set.

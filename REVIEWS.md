@@ -99,3 +99,7 @@ calm, with one 720-minute shift, one sector that covers the map, a margin of 30 
     can't pass the fire, and goes home as `out_of_reach`, with no withdrawal in the report. That
     fits the README's meaning of `out_of_reach`, but the README also says that a crew `withdrew` if
     it left work undone "and the fire had any part in that".
+
+## Since these reviews
+The owner has decided cases 1, 8, 9, 10, 12 and 13. Case 1's 403 is right, and the other five are
+fixed.
