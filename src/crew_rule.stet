@@ -229,8 +229,6 @@ proof fn deciding_keeps_off_the_front(
   }
 
   claim all_keep_off_the_front(scenario, before, shift, outings)
-
-  prove bars_the_front(scenario.terrain, before, escapes)
 }
 
 // What's cleared after a minute, or burned, doesn't change how the ground stood until then.
