@@ -1,12 +1,5 @@
 # Notes
 
-## Open questions
-- Should rule 16 cover a crew that runs out of time because it had to walk out the long way round
-  the fire? Today the fire's part is judged where and when a crew stops, so time that it lost
-  earlier doesn't count. Take `S._TS`, `___~~`, a fire at (1,0), a 47-minute shift, a pace of 1,000
-  and an order to clear (3,0). The way round costs 3 minutes, and the crew is `out_of_time`, though
-  with no fire it would just have finished.
-
 ## Rules that must always hold
 1. A crew withdraws as soon as its walk to safety no longer beats the fire by the instructor's
    margin, and no sooner. So the fire never catches a crew.
@@ -29,8 +22,9 @@
     else has changed.
 15. No crew walks, and no escape route leads, over burned ground that the fire could still spread
     from when the shift began.
-16. A crew that leaves work undone because of the fire, whenever that ground caught, is listed as
-    having withdrawn, or is `held_back` if it's in a safety zone.
+16. A crew that leaves work undone is listed as having withdrawn, or is `held_back` if it's in a
+    safety zone, if the fire has a part in its stopping, whenever that ground caught. That's judged
+    where and when the crew stops, so time that it lost to the fire on its way out doesn't count.
 17. A crew's count of cleared squares doesn't depend on the order in which the crews are listed.
 
 ## Other rules
