@@ -12,7 +12,6 @@ import server/scenarios {
 }
 import server/two_worlds
 import ./fire { Wind }
-import ./orders { Lookout, Order, Strip }
 import ./report { Waypoint }
 import ./samples { at, sample }
 import ./scenario { Crew, Pace, Scenario, ShiftMinutes }
@@ -44,8 +43,30 @@ fn valley(title: Str) -> Text {
   "\{\"title\": \"{title}\", {rest}}"
 }
 
-fn west_wind(at: Int) -> Text {
-  json.object().put("at", at).put("from", "west").put("speed", 10).finish()
+// These write the JSON themselves, so that a change to the program's own types can't go unnoticed.
+fn line(points: List<Point>) -> Text {
+  json.object().put("type", "clear").put("line", points).finish()
+}
+
+fn lookout(post: Point) -> Text {
+  json.object().put("type", "lookout").put("post", post).finish()
+}
+
+const rest_order = `{"type":"rest"}`
+
+fn by_crew(orders: [(Text, Text)]) -> Text {
+  members = orders.map(((crew, order)) => "\"{crew}\":{order}").join(",")
+  "\{{members}}"
+}
+
+fn wind(minute: Int, from: Str = "west", speed: Int = 10) -> Text {
+  json.object().put("at", minute).put("from", from).put("speed", speed).finish()
+}
+
+// The body of a plan or a trial. Only a trial may have winds.
+fn plan(orders: [(Text, Text)], winds: List<Text>? = none) -> Text {
+  other_winds = if winds is some(coming) { ",\"winds\":[{coming.join(",")}]" } else { "" }
+  "\{\"orders\":{by_crew(orders)}{other_winds}}"
 }
 
 fn assign(instructor: TestClient, path: Str, sector: Str, name: Str) -> Int {
@@ -93,11 +114,10 @@ test "the instructor gives each cadet one sector, and may take one too" with sce
 test "an exercise that can't be played is refused, with the field at fault" with scenarios {
   with_server(() => {
     ann = sign_up("ann")
-    wind = west_wind(5)
     for (good, bad, field) in [
       ("..........H", ".........?H", "vegetation"),
       (`"shifts": 2`, `"shifts": 2, "heights": [[1]]`, "heights"),
-      (`"shifts": 2`, "\"shifts\": 2, \"winds\": [{wind}, {wind}]"[..], "winds"),
+      (`"shifts": 2`, "\"shifts\": 2, \"winds\": [{wind(5)}, {wind(5)}]"[..], "winds"),
       (`"margin_minutes": 30`, `"margin_minutes": 0`, "margin_minutes"),
       ("bravo", "alpha", "sectors[1].crews[0].name"),
       ("bravo", "a/b", "sectors[1].crews[0].name"),
@@ -118,9 +138,8 @@ test "an exercise is created once for each idempotency key, even across a crash"
   })
 }
 
-const north_break = `{"type":"clear","line":[{"x":7,"y":0},{"x":7,"y":1}]}`
-const south_break = `{"type":"clear","line":[{"x":7,"y":3},{"x":7,"y":2}]}`
-const rest_order = `{"type":"rest"}`
+const north_break = line([at(7, 0), at(7, 1)])
+const south_break = line([at(7, 3), at(7, 2)])
 
 test "a cadet orders their own crews, in their own sector, for the next shift" with scenarios {
   with_server(() => {
@@ -131,7 +150,7 @@ test "a cadet orders their own crews, in their own sector, for the next shift" w
     expect bo.put(alpha, south_break).text_at("field") == "line[0]"
     expect bo.put("{path}/shifts/2/orders/alpha", rest_order).status() == 409
     expect bo.put("{path}/shifts/1/orders/zulu", rest_order).status() == 404
-    expect cy.get("{path}/orders").json_at("orders") == "\{\"alpha\":{north_break}}"
+    expect cy.get("{path}/orders").json_at("orders") == by_crew([("alpha", north_break)])
   })
 }
 
@@ -201,8 +220,7 @@ test "the fire goes round half a break, and drives out a lookout" with scenarios
     Class { path, bo, cy, .. } = class
     expect bo.put("{path}/shifts/1/orders/alpha", north_break).status() == 204
     class.run(1)
-    post = `{"type":"lookout","post":{"x":9,"y":2}}`
-    expect cy.put("{path}/shifts/2/orders/bravo", post).status() == 204
+    expect cy.put("{path}/shifts/2/orders/bravo", lookout(at(9, 2))).status() == 204
     class.run(2)
     report = class.report()
     expect report.json_at("map") == `["#######=S*H","######*=**H","######*****","#####***S*H"]`
@@ -218,9 +236,8 @@ test "a lookout whom the fire sends home early, the long way, is in the report" 
     ann = sign_up("ann")
     path = "/exercises/{ann.post("/exercises", ridge.utf8_lossy()).text_at("id")}"
     class = Class { path, ann, bo: ann, cy: ann }
-    post = `{"type":"lookout","post":{"x":17,"y":2}}`
     expect assign(ann, path, "north", "ann") == 204
-    expect ann.put("{path}/shifts/1/orders/bravo", post).status() == 204
+    expect ann.put("{path}/shifts/1/orders/bravo", lookout(at(17, 2))).status() == 204
     class.run(1)
     report = class.report()
     expect report.text_at("crews.bravo.outcome") == "withdrew"
@@ -263,17 +280,9 @@ fn start_drill_on(scenario: Scenario) -> Class {
   Class { path, ann, bo: ann, cy: ann }
 }
 
-// Has a drill's crew clear this line in a shift, and returns the report.
-fn Class.clear(self, shift: Int, line: List<Point>) -> Reply {
-  order = json.object().put("type", "clear").put("line", line).finish()
-  expect @ann.put("{@path}/shifts/{shift}/orders/a", order).status() == 204
-  @run(shift)
-  @report()
-}
-
-// Has a drill's crew keep a lookout at this post in a shift, and returns the report.
-fn Class.watch(self, shift: Int, post: Point) -> Reply {
-  @order(@ann, "a", lookout(post), shift)
+// Gives a drill's crew this order, runs the shift, and returns the report.
+fn Class.play(self, shift: Int, order: Str) -> Reply {
+  @order(@ann, "a", order, shift)
   @run(shift)
   @report()
 }
@@ -281,7 +290,7 @@ fn Class.watch(self, shift: Int, post: Point) -> Reply {
 test "a crew is overrun in the shift in which the fire takes the end of its line" with scenarios {
   with_server(() => {
     drill = start_drill(["S..", "~~."], at(2, 1), 100)
-    first = drill.clear(1, [at(1), at(2)])
+    first = drill.play(1, line([at(1), at(2)]))
     expect first.json_at("map") == `["S=*","~~#"]` and first.json_at("withdrawals") == "[]"
     expect first.json_at("crews.a.walk_back")
       == `[{"x":1,"y":0,"minute":123},{"x":0,"y":0,"minute":125}]`
@@ -291,7 +300,7 @@ test "a crew is overrun in the shift in which the fire takes the end of its line
     // The key has the only mark in the color of a withdrawal.
     expect drill.ann.get("{drill.path}/map.svg").body.count("#7b1fd1") == 1
 
-    second = drill.clear(2, [at(1), at(2)])
+    second = drill.play(2, line([at(1), at(2)]))
     expect second.json_at("map") == `["S=#","~~#"]`
     expect second.text_at("crews.a.outcome") == "finished"
     expect second.int_at("crews.a.squares_cleared") == 0
@@ -305,7 +314,7 @@ test "a crew is overrun in the shift in which the fire takes the end of its line
 test "a crew is overrun if it goes round a hole in the middle of its line" with scenarios {
   with_server(() => {
     drill = start_drill(["~~~.~~", "ST_._.", "______"], at(3), 300)
-    report = drill.clear(1, [at(1, 1), at(5, 1)])
+    report = drill.play(1, line([at(1, 1), at(5, 1)]))
     expect report.text_at("map.1") == "S=_*_=" and report.json_at("withdrawals") == "[]"
     expect report.json_at("crews.a.walk_back.0") == `{"x":5,"y":1,"minute":177}`
     expect report.json_at("crews.a.walk_back.7") == `{"x":0,"y":1,"minute":191}`
@@ -317,14 +326,14 @@ test "a crew is overrun if it goes round a hole in the middle of its line" with 
 test "a crew has finished despite old burns, lost homes and fire off its line" with scenarios {
   (row, end, burned) = each(("S....", 4, "S===#"), ("S....", 2, "S==*#"), ("S..H.", 4, "S==X#"))
   with_server(() => {
-    report = start_drill([row], at(4), 600).clear(1, [at(1), at(end)])
+    report = start_drill([row], at(4), 600).play(1, line([at(1), at(end)]))
     expect report.text_at("map.0") == burned and report.text_at("crews.a.outcome") == "finished"
   })
 }
 
 test "a crew that withdrew isn't overrun, though its line burned too" with scenarios {
   with_server(() => {
-    report = start_drill(["ST._.", "~~.~~"], at(2, 1), 150).clear(1, [at(1), at(4)])
+    report = start_drill(["ST._.", "~~.~~"], at(2, 1), 150).play(1, line([at(1), at(4)]))
     expect report.text_at("map.0") == "S=*_." and report.text_at("crews.a.outcome") == "withdrew"
     expect report.int_at("withdrawals.size") == 1
     expect report.json_at("withdrawals.0.left") == `{"x":1,"y":0,"minute":244}`
@@ -334,7 +343,7 @@ test "a crew that withdrew isn't overrun, though its line burned too" with scena
 
 test "a crew that's turned back by a fire that was already burning withdrew" with scenarios {
   with_server(() => {
-    report = start_drill_on(small_map(["S...H"], at(2))).clear(1, [at(1), at(3)])
+    report = start_drill_on(small_map(["S...H"], at(2))).play(1, line([at(1), at(3)]))
     expect report.text_at("crews.a.outcome") == "withdrew"
     expect report.int_at("crews.a.squares_cleared") == 1
     expect report.json_at("withdrawals")
@@ -344,7 +353,7 @@ test "a crew that's turned back by a fire that was already burning withdrew" wit
 
 test "a crew that's kept in by a fire that was already burning is held back" with scenarios {
   with_server(() => {
-    report = start_drill_on(small_map(["S...H"], at(2))).clear(1, [at(3)])
+    report = start_drill_on(small_map(["S...H"], at(2))).play(1, line([at(3)]))
     expect report.text_at("crews.a.outcome") == "held_back"
     expect report.json_at("withdrawals") == "[]"
   })
@@ -352,7 +361,7 @@ test "a crew that's kept in by a fire that was already burning is held back" wit
 
 test "a square that the land alone cuts off is out of reach" with scenarios {
   with_server(() => {
-    report = start_drill_on(small_map(["S.~.."], at(4))).clear(1, [at(1), at(3)])
+    report = start_drill_on(small_map(["S.~.."], at(4))).play(1, line([at(1), at(3)]))
     expect report.text_at("crews.a.outcome") == "out_of_reach"
     expect report.int_at("crews.a.squares_cleared") == 1 and report.json_at("withdrawals") == "[]"
   })
@@ -360,7 +369,7 @@ test "a square that the land alone cuts off is out of reach" with scenarios {
 
 test "a lookout that starts back early to get round the first fire withdrew" with scenarios {
   with_server(() => {
-    report = start_drill_on(small_map(["S._", "___"], at(1))).watch(1, at(2))
+    report = start_drill_on(small_map(["S._", "___"], at(1))).play(1, lookout(at(2)))
     expect report.text_at("crews.a.outcome") == "withdrew"
     expect report.json_at("withdrawals.0.left") == `{"x":2,"y":0,"minute":712}`
     expect report.json_at("withdrawals.0.safe") == `{"x":0,"y":0,"minute":720}`
@@ -377,7 +386,7 @@ test "a square counts for each crew that's on it as it's finished, and once in a
     scenario.sectors[0].crews = if is_fast_first { [fast, slow] } else { [slow, fast] }
     drill = start_drill_on(scenario)
     drill.order(drill.ann, "b", line(slow_line))
-    report = drill.clear(1, [at(1), at(10)])
+    report = drill.play(1, line([at(1), at(10)]))
     expect ["a", "b"].map(crew => report.int_at("crews.{crew}.squares_cleared")) == counts
     expect report.int_at("sectors.all.squares_cleared") == 10
     expect report.int_at("total.squares_cleared") == 10
@@ -387,8 +396,7 @@ test "a square counts for each crew that's on it as it's finished, and once in a
 test "the picture shows each shift's ground, homes and withdrawals" with scenarios {
   with_server(() => {
     class = start_class()
-    post = `{"type":"lookout","post":{"x":6,"y":0}}`
-    expect class.bo.put("{class.path}/shifts/1/orders/alpha", post).status() == 204
+    expect class.bo.put("{class.path}/shifts/1/orders/alpha", lookout(at(6, 0))).status() == 204
     class.run(1)
     class.run(2)
     (first, last) =
@@ -421,8 +429,7 @@ test "the escape check gives the minute when a crew would have to leave" with sc
     expect cy.get("{path}/escape?x=0&y=0").json_at("leave_by") == "null"
     expect cy.get("{path}/escape?x=11&y=0").status() == 400
 
-    post = `{"type":"lookout","post":{"x":6,"y":0}}`
-    expect class.bo.put("{path}/shifts/1/orders/alpha", post).status() == 204
+    expect class.bo.put("{path}/shifts/1/orders/alpha", lookout(at(6, 0))).status() == 204
     class.run(1)
     expect class.report().json_at("crews.alpha.walk_back") == check.json_at("walk")
     class.run(2)
@@ -434,8 +441,7 @@ test "the escape check knows the slopes, fires, winds and cleared squares" with 
   with_server(() => {
     ann = sign_up("ann")
     heights = json.encode(List.filled(4, List.filled_by(11, x => if x == 0 { 0 } else { 25 })))
-    extras =
-      "\"heights\": {heights}, \"winds\": [{west_wind(50)}], \"fires\": [\{\"x\": 0, \"y\": 3}, "
+    extras = "\"heights\": {heights}, \"winds\": [{wind(50)}], \"fires\": [\{\"x\": 0, \"y\": 3}, "
     path = "/exercises/{ann.post("/exercises", valley("Ridge").replace(`"fires": [`, extras)).text_at("id")}"
 
     // The climb halves the first square's 100 minutes, and the wind then halves each of the others.
@@ -463,7 +469,7 @@ test "neither an escape route nor a crew crosses the fire's front" with scenario
     expect drill.ann.get("{drill.path}/escape?x=2&y=0").body
       == `{"shift":2,"fire_arrives":250,"leave_by":null,"lead_minutes":null,"walk":[]}`
 
-    report = drill.clear(2, [at(2)])
+    report = drill.play(2, line([at(2)]))
     expect report.text_at("map.0") == "S#T" and report.int_at("crews.a.squares_cleared") == 0
     expect report.int_at("crews.a.track.size") == 1
     expect report.text_at("crews.a.outcome") == "held_back"
@@ -474,7 +480,7 @@ test "fuel at a corner keeps burned ground hot" with scenarios {
   with_server(() => {
     drill = start_drill_on(small_map(["S._.", "~~.~"], at(1), 120))
     drill.run(1)
-    report = drill.watch(2, at(2))
+    report = drill.play(2, lookout(at(2)))
     expect report.int_at("crews.a.track.size") == 1
     expect report.text_at("crews.a.outcome") == "held_back"
   })
@@ -484,7 +490,7 @@ test "a crew crosses ground that has burned out" with scenarios {
   with_server(() => {
     drill = start_drill_on(small_map(["S.._."], at(1), 240))
     drill.run(1)
-    report = drill.clear(2, [at(4)])
+    report = drill.play(2, line([at(4)]))
     expect report.text_at("map.0") == "S##_=" and report.text_at("crews.a.outcome") == "finished"
   })
 }
@@ -494,9 +500,9 @@ test "burned ground goes cold once the fuel beside it has been cleared" with sce
     var scenario = small_map(["S.TS"], at(1), 120)
     scenario.sectors[0].crews[0].start = at(3)
     drill = start_drill_on(scenario)
-    expect drill.clear(1, [at(2)]).text_at("map.0") == "S#=S"
+    expect drill.play(1, line([at(2)])).text_at("map.0") == "S#=S"
 
-    report = drill.watch(2, at(0))
+    report = drill.play(2, lookout(at(0)))
     expect squares(report, "crews.a.track") == "(3,0) 120, (2,0) 124, (1,0) 127, (0,0) 129"
     expect report.text_at("crews.a.outcome") == "out_of_time"
   })
@@ -521,14 +527,14 @@ fn Class.change_winds(self, shift: Int, winds: [Text]) -> Int {
 test "the instructor can change the winds to come, but not those that have blown" with scenarios {
   with_server(() => {
     class = start_class()
-    expect class.change_winds(1, [west_wind(500), west_wind(700)]) == 204
+    expect class.change_winds(1, [wind(500), wind(700)]) == 204
     class.run(1)
     first = class.report()
     expect first.text_at("map.0") == "#*******S.H"
 
-    expect class.change_winds(1, []) == 409 and class.change_winds(2, [west_wind(599)]) == 400
-    expect class.change_winds(2, [west_wind(601), west_wind(600)]) == 400
-    expect class.change_winds(2, [west_wind(600).replace("west", "east")]) == 204
+    expect class.change_winds(1, []) == 409 and class.change_winds(2, [wind(599)]) == 400
+    expect class.change_winds(2, [wind(601), wind(600)]) == 400
+    expect class.change_winds(2, [wind(600, "east")]) == 204
     expect class.bo.get(class.path).int_at("winds.size") == 2
     class.run(2)
     expect class.report().int_at("total.homes_lost") == 0
@@ -748,18 +754,6 @@ test "the instructor sets the allowance, from 0 to 100, at any time" with scenar
   })
 }
 
-fn line(points: [Point]) -> Text { json.encode(Order.clear(Strip { line: copy points })) }
-
-fn by_crew(orders: [(Text, Text)]) -> Text {
-  members = orders.map(((crew, order)) => "\"{crew}\":{order}").join(",")
-  "\{{members}}"
-}
-
-// A trial's body, with each crew's order and any winds.
-fn proposal(orders: [(Text, Text)], winds: Str? = none) -> Text {
-  "\{\"orders\":{by_crew(orders)},\"winds\":{winds else "null"}}"
-}
-
 fn Class.trial(self, by: TestClient, body: Str = `{}`, shift: Int = 1) -> Reply {
   by.post("{@path}/shifts/{shift}/trial", body)
 }
@@ -805,20 +799,20 @@ test "a cadet's trial has the other crews follow their real orders" with scenari
     real = line([at(3, 2), at(3, 3)])
     class.order(cy, "bravo", real)
 
-    first = class.trial(bo, proposal([("alpha", line([at(3, 0), at(3, 1)]))]))
+    first = class.trial(bo, plan([("alpha", line([at(3, 0), at(3, 1)]))]))
     expect outcomes(first) == ["finished", "finished"]
     expect first.json_at("report.map") == `["**.=.S.","#**H..H","**.=...","*..=S.H"]`
     expect first.json_at("gaps") == `{"alpha":[{"x":3,"y":1,"minute":400}],"bravo":[]}`
     expect squares(first, "homes_at_risk") == "(3,1) 400, (6,1) 800, (6,3) 882"
 
     // These lines touch only at a corner.
-    second = class.trial(bo, proposal([("alpha", line([at(2, 1), at(2, 0)]))]))
+    second = class.trial(bo, plan([("alpha", line([at(2, 1), at(2, 0)]))]))
     expect second.json_at("gaps") == `{"alpha":[],"bravo":[]}`
     expect squares(second, "homes_at_risk") == "(3,1) 523, (6,1) 923"
     expect squares(second, "fire_paths.north") == "(0,1) 0, (1,1) 100, (2,2) 241, (3,1) 523"
     expect not second.json_at("fire_paths").contains("south")
 
-    expect bo.get("{path}/orders").json_at("orders") == "\{\"bravo\":{real}}"
+    expect bo.get("{path}/orders").json_at("orders") == by_crew([("bravo", real)])
     expect class.report().int_at("shift") == 0
   })
 }
@@ -829,11 +823,11 @@ test "the instructor tries any crews, and other winds, for that trial alone" wit
     Class { path, ann, bo, cy } = class
     (alpha, bravo) = (line([at(2, 1), at(2, 0)]), line([at(2, 2), at(2, 3)]))
     orders: List<(Text, Text)> = [("alpha", alpha), ("bravo", bravo)]
-    calm = class.trial(ann, proposal(orders))
+    calm = class.trial(ann, plan(orders))
     expect outcomes(calm) == ["finished", "finished"]
     expect calm.json_at("homes_at_risk") == "[]" and calm.json_at("fire_paths") == `{}`
 
-    windy = class.trial(ann, proposal(orders, `[{"at": 0, "from": "west", "speed": 20}]`))
+    windy = class.trial(ann, plan(orders, [wind(0, speed: 20)]))
     expect windy.json_at("report.map") == `["*****S.","#**X**H","**=****","****S*H"]`
     expect outcomes(windy) == ["withdrew", "withdrew"]
     expect windy.json_at("report.crews.alpha.walk_back.0") == `{"x":2,"y":1,"minute":56}`
@@ -859,7 +853,7 @@ test "a later shift's trial starts from the ground and the crews as they are" wi
     class.run(1)
 
     (alpha, bravo) = (line([at(4, 1), at(2, 1), at(4, 1)]), line([at(4, 2), at(6, 2), at(6, 3)]))
-    trial = class.trial(ann, proposal([("alpha", alpha), ("bravo", bravo)]), 2)
+    trial = class.trial(ann, plan([("alpha", alpha), ("bravo", bravo)]), 2)
     expect trial.json_at("report.map") == `["##*=.S.","###X=.H","##*===.","#**=S.H"]`
     expect outcomes(trial) == ["finished", "out_of_time"]
     expect ["alpha", "bravo"].all(crew => trial.int_at("report.crews.{crew}.fatigue") == 2)
@@ -869,7 +863,7 @@ test "a later shift's trial starts from the ground and the crews as they are" wi
     expect trial.json_at("fire_paths")
       == `{"north":[{"x":2,"y":1,"minute":200},{"x":3,"y":1,"minute":400}]}`
 
-    expect class.trial(ann, proposal([], "[{west_wind(239)}]"), 2).status() == 400
+    expect class.trial(ann, plan([], [wind(239)]), 2).status() == 400
     for shift in [1, 3] {
       expect is_refused(class.trial(ann, shift: shift), 409, "shift_not_open")
     }
@@ -880,12 +874,12 @@ test "a trial that's refused uses none of the allowance" with scenarios {
   with_server(() => {
     class = start_hamlet()
     bo = class.bo
-    expect is_refused(class.trial(bo, proposal([("bravo", rest_order)])), 403, "not_your_crew")
+    expect is_refused(class.trial(bo, plan([("bravo", rest_order)])), 403, "not_your_crew")
     for (body, field) in [
-      (proposal([("zulu", rest_order)]), "orders.zulu"),
-      (proposal([("alpha", line([at(2, 2)]))]), "orders.alpha.line[0]"),
-      (proposal([("alpha", line([]))]), "orders.alpha.line"),
-      (proposal([], "[{west_wind(5)},{west_wind(5)}]"), "winds"),
+      (plan([("zulu", rest_order)]), "orders.zulu"),
+      (plan([("alpha", line([at(2, 2)]))]), "orders.alpha.line[0]"),
+      (plan([("alpha", line([]))]), "orders.alpha.line"),
+      (plan([], [wind(5), wind(5)]), "winds"),
     ] {
       refused = class.trial(bo, body)
       expect refused.status() == 400 and refused.text_at("field") == field
@@ -917,7 +911,7 @@ test "the count is the sector's, through a crowd, a new cadet and a restart" wit
     power_loss()
     start([])
     expect is_refused(class.trial(di), 409, "no_trials_left")
-    expect class.trial(di, proposal([("alpha", line([]))])).status() == 400
+    expect class.trial(di, plan([("alpha", line([]))])).status() == 400
     expect class.allow(5) == 204 and class.trials_left() == (2, 5)
     expect class.allow(1) == 204 and class.trials_left() == (0, 1)
     class.run(1)
@@ -931,7 +925,7 @@ test "the instructor's trials aren't limited, even when they command a sector" w
     expect class.allow(0) == 204 and assign(class.ann, class.path, "north", "ann") == 204
     expect is_refused(class.trial(class.cy), 409, "no_trials_left")
     for _ in 0..5 {
-      expect class.trial(class.ann, proposal([("bravo", rest_order)])).status() == 200
+      expect class.trial(class.ann, plan([("bravo", rest_order)])).status() == 200
     }
 
     expect class.allow(3) == 204 and class.trials_left() == (3, 3)
@@ -942,7 +936,7 @@ test "a trial changes no stored row but its sector's count" with scenarios {
   with_server(() => {
     class = start_hamlet()
     class.order(class.bo, "alpha", line([at(4, 0), at(4, 1)]))
-    body = proposal([("alpha", line([at(2, 0), at(2, 1)]))], "[{west_wind(0)}]")
+    body = plan([("alpha", line([at(2, 0), at(2, 1)]))], [wind(0)])
     before = stored_rows()
     expect class.trial(class.ann, body).status() == 200 and stored_rows() == before
     expect class.trial(class.bo, body).status() == 200
@@ -951,24 +945,24 @@ test "a trial changes no stored row but its sector's count" with scenarios {
 }
 
 test "a trial's winds replace those to come, and keep the one that was blowing" with scenarios {
-  coming = each("", west_wind(240).replace("west", "south"), west_wind(400).replace("10", "40"))
+  coming = each(List<Text>(), [wind(240, "south")], [wind(400, speed: 40)])
   with_server(() => {
     class = start_hamlet()
     Class { bo, cy, .. } = class
-    expect class.change_winds(1, [west_wind(200), west_wind(300).replace("west", "east")]) == 204
-    class.order(cy, "bravo", json.encode(Order.lookout(Lookout { post: at(1, 2) })))
+    expect class.change_winds(1, [wind(200), wind(300, "east")]) == 204
+    class.order(cy, "bravo", lookout(at(1, 2)))
     class.run(1)
 
     alpha = line([at(4, 1), at(4, 0)])
     class.order(bo, "alpha", rest_order, 2)
     class.order(cy, "bravo", line([at(5, 2), at(5, 3)]), 2)
-    as_set = class.trial(bo, proposal([("alpha", alpha)]), 2)
-    what_if = class.trial(bo, proposal([("alpha", alpha)], "[{coming}]"), 2)
+    as_set = class.trial(bo, plan([("alpha", alpha)]), 2)
+    what_if = class.trial(bo, plan([("alpha", alpha)], coming), 2)
     expect what_if.json_at("report") != as_set.json_at("report")
     expect what_if.int_at("report.withdrawals.0.shift") == 1
 
     class.order(bo, "alpha", alpha, 2)
-    expect class.change_winds(2, [coming]) == 204
+    expect class.change_winds(2, coming) == 204
     expect class.trial(cy, shift: 2).body == what_if.body
     class.run(2)
     expect class.report().body == what_if.json_at("report")
@@ -979,14 +973,14 @@ test "in shift 1, new winds keep the opening one unless they have their own" wit
   with_server(() => {
     class = start_ridge()
     ann = class.ann
-    held = class.trial(ann, proposal([], "[]"))
+    held = class.trial(ann, plan([], winds: []))
     expect held.int_at("report.total.squares_burned") == 281
     expect squares(held, "homes_at_risk").starts_with("(33,12) 1406, ")
 
-    later = `[{"at":900,"from":"southwest","speed":20},{"at":2200,"from":"north","speed":10}]`
-    expect class.trial(ann, proposal([], later)).body == class.trial(ann).body
+    later: List<Text> = [wind(900, "southwest", 20), wind(2_200, "north")]
+    expect class.trial(ann, plan([], later)).body == class.trial(ann).body
 
-    calm = class.trial(ann, proposal([], `[{"at":0,"from":"west","speed":0}]`))
+    calm = class.trial(ann, plan([], [wind(0, speed: 0)]))
     expect calm.int_at("report.total.squares_burned") == 161
     expect squares(calm, "homes_at_risk").starts_with("(34,7) 2441, ")
 
@@ -1000,10 +994,10 @@ test "in shift 1, new winds keep the opening one unless they have their own" wit
 test "an opening wind that stays counts toward the 500" with scenarios {
   with_server(() => {
     class = start_hamlet()
-    expect class.change_winds(1, [west_wind(0)]) == 204
+    expect class.change_winds(1, [wind(0)]) == 204
     for (first, count, is_taken) in [(1, 500, false), (1, 499, true), (0, 500, true)] {
-      winds = List.filled_by(count, i => west_wind(first + i))
-      tried = class.trial(class.ann, proposal([], "[{winds.join(",")}]"))
+      winds = List.filled_by(count, i => wind(first + i))
+      tried = class.trial(class.ann, plan([], winds))
       expect (tried.status(), class.change_winds(1, winds))
         == if is_taken { (200, 204) } else { (400, 400) }
       expect class.ann.get(class.path).int_at("winds.size") == if is_taken { 500 } else { 1 }
@@ -1014,10 +1008,10 @@ test "an opening wind that stays counts toward the 500" with scenarios {
 test "a wind that would start with a later shift is one of those to come" with scenarios {
   with_server(() => {
     class = start_hamlet()
-    expect class.change_winds(1, [west_wind(0), west_wind(240)]) == 204
+    expect class.change_winds(1, [wind(0), wind(240)]) == 204
     class.run(1)
     expect class.change_winds(2, []) == 204
-    expect class.ann.get(class.path).json_at("winds") == "[{west_wind(0)}]"
+    expect class.ann.get(class.path).json_at("winds") == "[{wind(0)}]"
   })
 }
 
@@ -1069,11 +1063,11 @@ test "on the example, a trial shows which lines would hold" with scenarios {
     ann = sign_up("ann")
     class = Class { path: "/exercises/{create_ridge(ann).text_at("id")}", ann, bo: ann, cy: ann }
     expect class.trials_left() == (3, 3)
-    [east, west] = [35, 30].map(x => class.trial(ann, proposal([
+    [east, west] = [35, 30].map(x => class.trial(ann, plan([
       ("alpha", line([at(x, 0), at(x, 14)])),
       ("charlie", line([at(x, 15), at(x, 29)])),
-      ("bravo", json.encode(Order.lookout(Lookout { post: at(x + 1, 7) }))),
-      ("delta", json.encode(Order.lookout(Lookout { post: at(x + 1, 22) }))),
+      ("bravo", lookout(at(x + 1, 7))),
+      ("delta", lookout(at(x + 1, 22))),
     ]))) else panic("there are two trials")
 
     expect squares(east, "gaps.alpha") == "(35,8) 1442, (35,13) 1378"
@@ -1091,8 +1085,6 @@ test "on the example, a trial shows which lines would hold" with scenarios {
 // On the example, Bo commands `alpha` and `bravo`, and Cy `charlie` and `delta`.
 fn start_ridge() -> Class { start_class(ridge.utf8_lossy()) }
 
-fn lookout(post: Point) -> Text { json.encode(Order.lookout(Lookout { post })) }
-
 fn bos_orders() -> List<(Text, Text)> {
   [("alpha", line([at(30, 0), at(30, 14)])), ("bravo", lookout(at(31, 7)))]
 }
@@ -1100,8 +1092,6 @@ fn bos_orders() -> List<(Text, Text)> {
 fn cys_orders() -> List<(Text, Text)> {
   [("charlie", line([at(30, 15), at(30, 29)])), ("delta", lookout(at(31, 22)))]
 }
-
-fn plan(orders: [(Text, Text)]) -> Text { "\{\"orders\":{by_crew(orders)}}" }
 
 fn Class.give(self, by: TestClient, body: Str, shift: Int = 1) -> Reply {
   by.put("{@path}/shifts/{shift}/orders", body)
@@ -1176,7 +1166,8 @@ test "a plan with one bad order gives none of the others" with scenarios {
 test "a plan has orders and nothing else, and comes from someone in the exercise" with scenarios {
   with_server(() => {
     class = start_ridge()
-    with_winds: List<Text> = [proposal(bos_orders(), "[]"), proposal(bos_orders(), "null")]
+    windy = plan(bos_orders(), winds: [])
+    with_winds: List<Text> = [windy, windy.replace("[]", "null")]
     for body in with_winds + [`{}`, `{"orders": null}`, `{"orders": {}, "note": 1}`] {
       expect class.give(class.bo, body).status() == 400
     }
@@ -1630,12 +1621,12 @@ fn set_up_class(name: Str) -> Customer {
   expect cadet.put("{path}/shifts/1/orders/{name}", north_break).status() == 204
   class = Class { path, ann: instructor, bo: cadet, cy: spare }
   class.run(1)
-  expect class.change_winds(2, [west_wind(800)]) == 204 and class.set_deadline(2, day) == 204
-  for order in [rest_order, `{"type":"lookout","post":{"x":9,"y":0}}`, north_break] {
+  expect class.change_winds(2, [wind(800)]) == 204 and class.set_deadline(2, day) == 204
+  for order in [rest_order, lookout(at(9, 0)), north_break] {
     expect cadet.put("{path}/shifts/2/orders/{name}", order).status() == 204
   }
 
-  expect class.trial(cadet, proposal([(name, north_break)]), 2).status() == 200
+  expect class.trial(cadet, plan([(name, north_break)]), 2).status() == 200
   expect class.give(cadet, plan([(name, north_break)]), 2).status() == 204
   Customer {
     people: [instructor, cadet],
@@ -1731,7 +1722,7 @@ test "nobody outside can tell that an exercise has cadets, orders and shifts" wi
       expect ann.delete("{class.path}/sectors/south/cadet").status() == 204
       expect bo.put("{class.path}/shifts/2/orders/alpha", rest_order).status() == 204
       expect class.trial(bo, shift: 2).status() == 200
-      expect class.change_winds(2, [west_wind(600)]) == 204 and class.set_deadline(2, day) == 204
+      expect class.change_winds(2, [wind(600)]) == 204 and class.set_deadline(2, day) == 204
       created
     })
 
