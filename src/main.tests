@@ -14,7 +14,7 @@ import server/two_worlds
 import ./fire { Wind }
 import ./report { Waypoint }
 import ./samples { at, sample }
-import ./scenario { Crew, Pace, Scenario, ShiftMinutes }
+import ./scenario { Crew, Margin, Pace, Scenario, ShiftMinutes }
 import ./terrain { Compass, Point }
 
 fn with_server(scene: fn()) { scenarios.run(main, scene) }
@@ -69,9 +69,9 @@ fn plan(orders: [(Text, Text)], winds: List<Text>? = none) -> Text {
   "\{\"orders\":{by_crew(orders)}{other_winds}}"
 }
 
-fn assign(instructor: TestClient, path: Str, sector: Str, name: Str) -> Int {
+fn assign(instructor: TestClient, path: Str, sector: Str, name: Str) -> Reply {
   body = json.object().put("name", name).finish()
-  instructor.put("{path}/sectors/{sector}/cadet", body).status()
+  instructor.put("{path}/sectors/{sector}/cadet", body)
 }
 
 // Ann instructs the valley, Bo commands its north, and Cy its south.
@@ -80,7 +80,8 @@ data Class { path: Text, ann: TestClient, bo: TestClient, cy: TestClient }
 fn start_class(setup: Str = valley("Ridge")) -> Class {
   (ann, bo, cy) = (sign_up("ann"), sign_up("bo"), sign_up("cy"))
   path = "/exercises/{ann.post("/exercises", setup).text_at("id")}"
-  expect assign(ann, path, "north", "bo") == 204 and assign(ann, path, "south", "cy") == 204
+  expect assign(ann, path, "north", "bo").status() == 204
+  expect assign(ann, path, "south", "cy").status() == 204
   Class { path, ann, bo, cy }
 }
 
@@ -93,21 +94,27 @@ test "a cadet sees an exercise for as long as they command a sector" with scenar
 
     expect bo.delete("{path}/sectors/south/cadet").status() == 403
     expect bo.delete("{path}/sectors/north/cadet").status() == 204
-    expect bo.get(path).status() == 404 and bo.get("/exercises").int_at("exercises.size") == 0
+    expect bo.get(path).status() == 404
+    expect bo.get("/exercises").int_at("exercises.size") == 0
 
     expect cy.delete(path).status() == 403
     expect ann.delete(path).status() == 204
-    expect cy.get(path).status() == 404 and cy.get("/exercises").int_at("exercises.size") == 0
+    expect cy.get(path).status() == 404
+    expect cy.get("/exercises").int_at("exercises.size") == 0
   })
 }
 
 test "the instructor gives each cadet one sector, and may take one too" with scenarios {
   with_server(() => {
     Class { path, ann, bo, .. } = start_class()
-    expect assign(ann, path, "south", "bo") == 409 and assign(ann, path, "north", "bo") == 204
-    expect assign(ann, path, "east", "ann") == 404 and assign(ann, path, "south", "zed") == 400
-    expect assign(bo, path, "south", "ann") == 403 and assign(ann, path, "north", "ann") == 204
-    expect bo.get(path).status() == 404 and ann.get("/exercises").int_at("exercises.size") == 1
+    expect assign(ann, path, "south", "bo").status() == 409
+    expect assign(ann, path, "north", "bo").status() == 204
+    expect assign(ann, path, "east", "ann").status() == 404
+    expect assign(ann, path, "south", "zed").status() == 400
+    expect assign(bo, path, "south", "ann").status() == 403
+    expect assign(ann, path, "north", "ann").status() == 204
+    expect bo.get(path).status() == 404
+    expect ann.get("/exercises").int_at("exercises.size") == 1
   })
 }
 
@@ -123,7 +130,7 @@ test "an exercise that can't be played is refused, with the field at fault" with
       ("bravo", "a/b", "sectors[1].crews[0].name"),
     ] {
       reply = ann.post("/exercises", valley("Ridge").replace(good, bad))
-      expect reply.status() == 400 and reply.text_at("field") == field
+      expect is_invalid(reply, field)
     }
   })
 }
@@ -143,14 +150,16 @@ const south_break = line([at(7, 3), at(7, 2)])
 
 test "a cadet orders their own crews, in their own sector, for the next shift" with scenarios {
   with_server(() => {
-    Class { path, ann, bo, cy } = start_class()
-    alpha = "{path}/shifts/1/orders/alpha"
-    expect bo.put(alpha, rest_order).status() == 204 and bo.put(alpha, north_break).status() == 204
-    expect cy.put(alpha, rest_order).status() == 403 and ann.put(alpha, rest_order).status() == 403
-    expect bo.put(alpha, south_break).text_at("field") == "line[0]"
-    expect bo.put("{path}/shifts/2/orders/alpha", rest_order).status() == 409
-    expect bo.put("{path}/shifts/1/orders/zulu", rest_order).status() == 404
-    expect cy.get("{path}/orders").json_at("orders") == by_crew([("alpha", north_break)])
+    class = start_class()
+    Class { ann, bo, cy, .. } = class
+    expect class.give_order(bo, "alpha", rest_order).status() == 204
+    expect class.give_order(bo, "alpha", north_break).status() == 204
+    expect class.give_order(cy, "alpha", rest_order).status() == 403
+    expect class.give_order(ann, "alpha", rest_order).status() == 403
+    expect class.give_order(bo, "alpha", south_break).text_at("field") == "line[0]"
+    expect class.give_order(bo, "alpha", rest_order, 2).status() == 409
+    expect class.give_order(bo, "zulu", rest_order).status() == 404
+    expect cy.get("{class.path}/orders").json_at("orders") == by_crew([("alpha", north_break)])
   })
 }
 
@@ -169,17 +178,18 @@ test "the instructor closes each shift in turn, until the exercise is over" with
   with_server(() => {
     class = start_class()
     Class { path, bo, .. } = class
-    expect bo.put("{path}/shifts/1/orders/alpha", north_break).status() == 204
-    expect bo.post("{path}/shifts/1/close", "").status() == 403 and class.close(2).status() == 409
+    expect class.give_order(bo, "alpha", north_break).status() == 204
+    expect bo.post("{path}/shifts/1/close", "").status() == 403
+    expect class.close(2).status() == 409
 
     class.run(1)
     expect bo.get(path).text_at("phase") == "open" and class.close(1).status() == 409
     expect bo.get("{path}/orders").json_at("orders") == `{}`
-    expect bo.put("{path}/shifts/1/orders/alpha", north_break).status() == 409
+    expect class.give_order(bo, "alpha", north_break).status() == 409
 
     class.run(2)
     expect bo.get(path).text_at("phase") == "over" and class.close(3).status() == 409
-    expect bo.put("{path}/shifts/3/orders/alpha", north_break).status() == 409
+    expect class.give_order(bo, "alpha", north_break, 3).status() == 409
   })
 }
 
@@ -189,9 +199,9 @@ fn Class.report(self, query: Str = "") -> Reply { @bo.get("{@path}/report{query}
 fn Class.order_both_breaks(self) -> List<Reply> {
   tasks.map_index(2, i => {
     if i == 0 {
-      @bo.put("{@path}/shifts/1/orders/alpha", north_break)
+      @give_order(@bo, "alpha", north_break)
     } else {
-      @cy.put("{@path}/shifts/1/orders/bravo", south_break)
+      @give_order(@cy, "bravo", south_break)
     }
   })
 }
@@ -217,10 +227,10 @@ test "two cadets' breaks hold the fire between them" with scenarios {
 test "the fire goes round half a break, and drives out a lookout" with scenarios {
   with_server(() => {
     class = start_class()
-    Class { path, bo, cy, .. } = class
-    expect bo.put("{path}/shifts/1/orders/alpha", north_break).status() == 204
+    Class { bo, cy, .. } = class
+    expect class.give_order(bo, "alpha", north_break).status() == 204
     class.run(1)
-    expect cy.put("{path}/shifts/2/orders/bravo", lookout(at(9, 2))).status() == 204
+    expect class.give_order(cy, "bravo", lookout(at(9, 2)), 2).status() == 204
     class.run(2)
     report = class.report()
     expect report.json_at("map") == `["#######=S*H","######*=**H","######*****","#####***S*H"]`
@@ -236,8 +246,8 @@ test "a lookout whom the fire sends home early, the long way, is in the report" 
     ann = sign_up("ann")
     path = "/exercises/{ann.post("/exercises", ridge.utf8_lossy()).text_at("id")}"
     class = Class { path, ann, bo: ann, cy: ann }
-    expect assign(ann, path, "north", "ann") == 204
-    expect ann.put("{path}/shifts/1/orders/bravo", lookout(at(17, 2))).status() == 204
+    expect assign(ann, path, "north", "ann").status() == 204
+    expect class.give_order(ann, "bravo", lookout(at(17, 2))).status() == 204
     class.run(1)
     report = class.report()
     expect report.text_at("crews.bravo.outcome") == "withdrew"
@@ -246,24 +256,21 @@ test "a lookout whom the fire sends home early, the long way, is in the report" 
   })
 }
 
-// Two shifts on this map, with a margin of 30. Its one crew, "a", starts on the first `S`.
+// Two shifts on this map. Its one crew, "a", starts on the first `S`.
 fn small_map(
   rows: List<Text>,
   fire: Point,
   shift_minutes: ShiftMinutes = 720,
   pace: Pace = 1_000,
+  margin: Margin = 30,
 ) -> Scenario {
-  var scenario = Scenario { ..sample(rows, fire), margin: 30, shift_minutes, shift_count: 2 }
+  var scenario = Scenario { ..sample(rows, fire), margin, shift_minutes, shift_count: 2 }
   scenario.sectors[0].crews = [Crew { ..scenario.sectors[0].crews[0], pace }]
   scenario
 }
 
-fn start_drill(rows: List<Text>, fire: Point, pace: Pace) -> Class {
-  start_drill_on(Scenario { ..small_map(rows, fire, pace: pace), margin: 10 })
-}
-
 // Ann instructs this flat scenario, and commands its one sector.
-fn start_drill_on(scenario: Scenario) -> Class {
+fn start_drill(scenario: Scenario) -> Class {
   setup = json.object()
     .put("title", "Drill")
     .put("vegetation", scenario.terrain.vegetation())
@@ -276,20 +283,20 @@ fn start_drill_on(scenario: Scenario) -> Class {
 
   ann = sign_up("ann")
   path = "/exercises/{ann.post("/exercises", setup).text_at("id")}"
-  expect assign(ann, path, "all", "ann") == 204
+  expect assign(ann, path, "all", "ann").status() == 204
   Class { path, ann, bo: ann, cy: ann }
 }
 
 // Gives a drill's crew this order, runs the shift, and returns the report.
 fn Class.play(self, shift: Int, order: Str) -> Reply {
-  @order(@ann, "a", order, shift)
+  expect @give_order(@ann, "a", order, shift).status() == 204
   @run(shift)
   @report()
 }
 
 test "a crew is overrun in the shift in which the fire takes the end of its line" with scenarios {
   with_server(() => {
-    drill = start_drill(["S..", "~~."], at(2, 1), 100)
+    drill = start_drill(small_map(["S..", "~~."], at(2, 1), pace: 100, margin: 10))
     first = drill.play(1, line([at(1), at(2)]))
     expect first.json_at("map") == `["S=*","~~#"]` and first.json_at("withdrawals") == "[]"
     expect first.json_at("crews.a.walk_back")
@@ -313,7 +320,7 @@ test "a crew is overrun in the shift in which the fire takes the end of its line
 
 test "a crew is overrun if it goes round a hole in the middle of its line" with scenarios {
   with_server(() => {
-    drill = start_drill(["~~~.~~", "ST_._.", "______"], at(3), 300)
+    drill = start_drill(small_map(["~~~.~~", "ST_._.", "______"], at(3), pace: 300, margin: 10))
     report = drill.play(1, line([at(1, 1), at(5, 1)]))
     expect report.text_at("map.1") == "S=_*_=" and report.json_at("withdrawals") == "[]"
     expect report.json_at("crews.a.walk_back.0") == `{"x":5,"y":1,"minute":177}`
@@ -326,14 +333,16 @@ test "a crew is overrun if it goes round a hole in the middle of its line" with 
 test "a crew has finished despite old burns, lost homes and fire off its line" with scenarios {
   (row, end, burned) = each(("S....", 4, "S===#"), ("S....", 2, "S==*#"), ("S..H.", 4, "S==X#"))
   with_server(() => {
-    report = start_drill([row], at(4), 600).play(1, line([at(1), at(end)]))
+    report =
+      start_drill(small_map([row], at(4), pace: 600, margin: 10)).play(1, line([at(1), at(end)]))
     expect report.text_at("map.0") == burned and report.text_at("crews.a.outcome") == "finished"
   })
 }
 
 test "a crew that withdrew isn't overrun, though its line burned too" with scenarios {
   with_server(() => {
-    report = start_drill(["ST._.", "~~.~~"], at(2, 1), 150).play(1, line([at(1), at(4)]))
+    report = start_drill(small_map(["ST._.", "~~.~~"], at(2, 1), pace: 150, margin: 10))
+      .play(1, line([at(1), at(4)]))
     expect report.text_at("map.0") == "S=*_." and report.text_at("crews.a.outcome") == "withdrew"
     expect report.int_at("withdrawals.size") == 1
     expect report.json_at("withdrawals.0.left") == `{"x":1,"y":0,"minute":244}`
@@ -343,7 +352,7 @@ test "a crew that withdrew isn't overrun, though its line burned too" with scena
 
 test "a crew that's turned back by a fire that was already burning withdrew" with scenarios {
   with_server(() => {
-    report = start_drill_on(small_map(["S...H"], at(2))).play(1, line([at(1), at(3)]))
+    report = start_drill(small_map(["S...H"], at(2))).play(1, line([at(1), at(3)]))
     expect report.text_at("crews.a.outcome") == "withdrew"
     expect report.int_at("crews.a.squares_cleared") == 1
     expect report.json_at("withdrawals")
@@ -353,7 +362,7 @@ test "a crew that's turned back by a fire that was already burning withdrew" wit
 
 test "a crew that's kept in by a fire that was already burning is held back" with scenarios {
   with_server(() => {
-    report = start_drill_on(small_map(["S...H"], at(2))).play(1, line([at(3)]))
+    report = start_drill(small_map(["S...H"], at(2))).play(1, line([at(3)]))
     expect report.text_at("crews.a.outcome") == "held_back"
     expect report.json_at("withdrawals") == "[]"
   })
@@ -361,7 +370,7 @@ test "a crew that's kept in by a fire that was already burning is held back" wit
 
 test "a square that the land alone cuts off is out of reach" with scenarios {
   with_server(() => {
-    report = start_drill_on(small_map(["S.~.."], at(4))).play(1, line([at(1), at(3)]))
+    report = start_drill(small_map(["S.~.."], at(4))).play(1, line([at(1), at(3)]))
     expect report.text_at("crews.a.outcome") == "out_of_reach"
     expect report.int_at("crews.a.squares_cleared") == 1 and report.json_at("withdrawals") == "[]"
   })
@@ -369,7 +378,7 @@ test "a square that the land alone cuts off is out of reach" with scenarios {
 
 test "a lookout that starts back early to get round the first fire withdrew" with scenarios {
   with_server(() => {
-    report = start_drill_on(small_map(["S._", "___"], at(1))).play(1, lookout(at(2)))
+    report = start_drill(small_map(["S._", "___"], at(1))).play(1, lookout(at(2)))
     expect report.text_at("crews.a.outcome") == "withdrew"
     expect report.json_at("withdrawals.0.left") == `{"x":2,"y":0,"minute":712}`
     expect report.json_at("withdrawals.0.safe") == `{"x":0,"y":0,"minute":720}`
@@ -384,8 +393,8 @@ test "a square counts for each crew that's on it as it's finished, and once in a
     fast = Crew { name: "a", pace: 900, start: at(0) }
     slow = Crew { name: "b", pace: 100, start: at(0) }
     scenario.sectors[0].crews = if is_fast_first { [fast, slow] } else { [slow, fast] }
-    drill = start_drill_on(scenario)
-    drill.order(drill.ann, "b", line(slow_line))
+    drill = start_drill(scenario)
+    expect drill.give_order(drill.ann, "b", line(slow_line)).status() == 204
     report = drill.play(1, line([at(1), at(10)]))
     expect ["a", "b"].map(crew => report.int_at("crews.{crew}.squares_cleared")) == counts
     expect report.int_at("sectors.all.squares_cleared") == 10
@@ -396,7 +405,7 @@ test "a square counts for each crew that's on it as it's finished, and once in a
 test "the picture shows each shift's ground, homes and withdrawals" with scenarios {
   with_server(() => {
     class = start_class()
-    expect class.bo.put("{class.path}/shifts/1/orders/alpha", lookout(at(6, 0))).status() == 204
+    expect class.give_order(class.bo, "alpha", lookout(at(6, 0))).status() == 204
     class.run(1)
     class.run(2)
     (first, last) =
@@ -429,7 +438,7 @@ test "the escape check gives the minute when a crew would have to leave" with sc
     expect cy.get("{path}/escape?x=0&y=0").json_at("leave_by") == "null"
     expect cy.get("{path}/escape?x=11&y=0").status() == 400
 
-    expect class.bo.put("{path}/shifts/1/orders/alpha", lookout(at(6, 0))).status() == 204
+    expect class.give_order(class.bo, "alpha", lookout(at(6, 0))).status() == 204
     class.run(1)
     expect class.report().json_at("crews.alpha.walk_back") == check.json_at("walk")
     class.run(2)
@@ -451,7 +460,8 @@ test "the escape check knows the slopes, fires, winds and cleared squares" with 
     }
 
     class = Class { path, ann, bo: sign_up("bo"), cy: sign_up("cy") }
-    expect assign(ann, path, "north", "bo") == 204 and assign(ann, path, "south", "cy") == 204
+    expect assign(ann, path, "north", "bo").status() == 204
+    expect assign(ann, path, "south", "cy").status() == 204
     expect class.order_both_breaks().all(reply => reply.status() == 204)
     class.run(1)
     check = ann.get("{path}/escape?x=9&y=0")
@@ -464,7 +474,7 @@ test "the escape check knows the slopes, fires, winds and cleared squares" with 
 
 test "neither an escape route nor a crew crosses the fire's front" with scenarios {
   with_server(() => {
-    drill = start_drill_on(small_map(["S.T"], at(1), 120))
+    drill = start_drill(small_map(["S.T"], at(1), shift_minutes: 120))
     drill.run(1)
     expect drill.ann.get("{drill.path}/escape?x=2&y=0").body
       == `{"shift":2,"fire_arrives":250,"leave_by":null,"lead_minutes":null,"walk":[]}`
@@ -478,7 +488,7 @@ test "neither an escape route nor a crew crosses the fire's front" with scenario
 
 test "fuel at a corner keeps burned ground hot" with scenarios {
   with_server(() => {
-    drill = start_drill_on(small_map(["S._.", "~~.~"], at(1), 120))
+    drill = start_drill(small_map(["S._.", "~~.~"], at(1), shift_minutes: 120))
     drill.run(1)
     report = drill.play(2, lookout(at(2)))
     expect report.int_at("crews.a.track.size") == 1
@@ -488,7 +498,7 @@ test "fuel at a corner keeps burned ground hot" with scenarios {
 
 test "a crew crosses ground that has burned out" with scenarios {
   with_server(() => {
-    drill = start_drill_on(small_map(["S.._."], at(1), 240))
+    drill = start_drill(small_map(["S.._."], at(1), shift_minutes: 240))
     drill.run(1)
     report = drill.play(2, line([at(4)]))
     expect report.text_at("map.0") == "S##_=" and report.text_at("crews.a.outcome") == "finished"
@@ -497,9 +507,9 @@ test "a crew crosses ground that has burned out" with scenarios {
 
 test "burned ground goes cold once the fuel beside it has been cleared" with scenarios {
   with_server(() => {
-    var scenario = small_map(["S.TS"], at(1), 120)
+    var scenario = small_map(["S.TS"], at(1), shift_minutes: 120)
     scenario.sectors[0].crews[0].start = at(3)
-    drill = start_drill_on(scenario)
+    drill = start_drill(scenario)
     expect drill.play(1, line([at(2)])).text_at("map.0") == "S#=S"
 
     report = drill.play(2, lookout(at(0)))
@@ -520,21 +530,22 @@ test "on the example, a square that the front has cut off has no way out" with s
   })
 }
 
-fn Class.change_winds(self, shift: Int, winds: [Text]) -> Int {
-  @ann.put("{@path}/shifts/{shift}/winds", "\{\"winds\": [{winds.join(",")}]}").status()
+fn Class.change_winds(self, shift: Int, winds: [Text]) -> Reply {
+  @ann.put("{@path}/shifts/{shift}/winds", "\{\"winds\": [{winds.join(",")}]}")
 }
 
 test "the instructor can change the winds to come, but not those that have blown" with scenarios {
   with_server(() => {
     class = start_class()
-    expect class.change_winds(1, [wind(500), wind(700)]) == 204
+    expect class.change_winds(1, [wind(500), wind(700)]).status() == 204
     class.run(1)
     first = class.report()
     expect first.text_at("map.0") == "#*******S.H"
 
-    expect class.change_winds(1, []) == 409 and class.change_winds(2, [wind(599)]) == 400
-    expect class.change_winds(2, [wind(601), wind(600)]) == 400
-    expect class.change_winds(2, [wind(600, "east")]) == 204
+    expect class.change_winds(1, []).status() == 409
+    expect class.change_winds(2, [wind(599)]).status() == 400
+    expect class.change_winds(2, [wind(601), wind(600)]).status() == 400
+    expect class.change_winds(2, [wind(600, "east")]).status() == 204
     expect class.bo.get(class.path).int_at("winds.size") == 2
     class.run(2)
     expect class.report().int_at("total.homes_lost") == 0
@@ -542,23 +553,25 @@ test "the instructor can change the winds to come, but not those that have blown
   })
 }
 
-fn Class.set_deadline(self, shift: Int, after: Duration) -> Int {
-  body = json.object().put("at", "{Moment.from_ms(checkpoint().at) + after}").finish()
-  @ann.put("{@path}/shifts/{shift}/deadline", body).status()
+fn Class.set_deadline(self, shift: Int, when: Str) -> Reply {
+  @ann.put("{@path}/shifts/{shift}/deadline", json.object().put("at", when).finish())
 }
+
+fn from_now(delay: Duration) -> Text { "{Moment.from_ms(checkpoint().at) + delay}" }
 
 test "a shift runs by itself at its deadline, even if the server was down then" with scenarios {
   with_server(() => {
     class = start_class()
     Class { path, bo, .. } = class
-    expect class.set_deadline(1, -1m) == 400 and class.set_deadline(1, 2h) == 204
+    expect class.set_deadline(1, from_now(-1m)).status() == 400
+    expect class.set_deadline(1, from_now(2h)).status() == 204
     wait(119m)
-    expect bo.put("{path}/shifts/1/orders/alpha", north_break).status() == 204
+    expect class.give_order(bo, "alpha", north_break).status() == 204
 
     kill()
     wait(1h)
     start([])
-    expect bo.put("{path}/shifts/1/orders/alpha", rest_order).status() == 409
+    expect class.give_order(bo, "alpha", rest_order).status() == 409
     class.wait_for(1)
     expect class.report().int_at("total.squares_cleared") == 2
     expect bo.get(path).json_at("deadline") == "null"
@@ -568,26 +581,22 @@ test "a shift runs by itself at its deadline, even if the server was down then" 
 test "a deadline that's withdrawn, or that the instructor beat, closes nothing" with scenarios {
   with_server(() => {
     class = start_class()
-    expect class.set_deadline(1, 1h) == 204
+    expect class.set_deadline(1, from_now(1h)).status() == 204
     class.run(1)
     wait(2h)
-    expect class.set_deadline(2, 1h) == 204
+    expect class.set_deadline(2, from_now(1h)).status() == 204
     expect class.ann.put("{class.path}/shifts/2/deadline", `{"at":null}`).status() == 204
     wait(2h)
     expect class.report().int_at("shift") == 1
   })
 }
 
-fn Class.put_deadline(self, when: Str) -> Reply {
-  @ann.put("{@path}/shifts/1/deadline", json.object().put("at", when).finish())
-}
-
 test "a deadline after the year 9999 in UTC is refused, and the last one stays" with scenarios {
   with_server(() => {
     class = start_class()
-    expect class.put_deadline("9999-12-31T23:59:59Z").status() == 204
-    refused = class.put_deadline("9999-12-31T23:00:00-05:00")
-    expect refused.status() == 400 and refused.text_at("field") == "at"
+    expect class.set_deadline(1, "9999-12-31T23:59:59Z").status() == 204
+    refused = class.set_deadline(1, "9999-12-31T23:00:00-05:00")
+    expect is_invalid(refused, "at")
     expect class.bo.get(class.path).text_at("deadline") == "9999-12-31T23:59:59.000Z"
   })
 }
@@ -601,12 +610,12 @@ test "a deadline is taken exactly if it can come back in RFC 3339" with scenario
     ] {
       for offset in ["Z", "+00:01", "+23:59", "-00:01", "-05:00", "-23:59"] {
         sent = "9999-12-31T{clock}{offset}"
-        reply = class.put_deadline(sent)
+        reply = class.set_deadline(1, sent)
         if time.parse(sent) is some(deadline) {
           expect reply.status() == 204
           shown = deadline
         } else {
-          expect reply.status() == 400 and reply.text_at("field") == "at"
+          expect is_invalid(reply, "at")
         }
 
         expect time.parse(class.bo.get(class.path).text_at("deadline")) == shown
@@ -621,7 +630,7 @@ test "an order that races the close is either carried out or refused" with scena
     statuses = simulate(only: [], () => {
       tasks.map_index(3, i => {
         if i == 0 {
-          class.bo.put("{class.path}/shifts/1/orders/alpha", north_break).status()
+          class.give_order(class.bo, "alpha", north_break).status()
         } else {
           class.close(1).status()
         }
@@ -700,7 +709,8 @@ test "deleting an account frees its sectors and deletes its exercises" with scen
     Class { path, ann, bo, cy } = start_class()
     expect cy.delete("/me").status() == 204
     expect becomes_true(1m, () => stored_rows("cadets").size == 1)
-    expect sign_up("cy").get(path).status() == 404 and bo.get(path).status() == 200
+    expect sign_up("cy").get(path).status() == 404
+    expect bo.get(path).status() == 200
 
     expect ann.delete("/me").status() == 204
     expect becomes_true(1m, () => bo.get(path).status() == 404)
@@ -724,8 +734,8 @@ fn start_hamlet() -> Class {
   start_class(setup)
 }
 
-fn Class.allow(self, per_shift: Int) -> Int {
-  @ann.put("{@path}/trials", json.object().put("per_shift", per_shift).finish()).status()
+fn Class.allow(self, per_shift: Int) -> Reply {
+  @ann.put("{@path}/trials", json.object().put("per_shift", per_shift).finish())
 }
 
 // The north's and the south's.
@@ -740,17 +750,20 @@ test "the instructor sets the allowance, from 0 to 100, at any time" with scenar
     class = start_hamlet()
     Class { path, bo, .. } = class
     refused = bo.put("{path}/trials", `{"per_shift":5}`)
-    expect refused.status() == 403 and refused.text_at("error") == "not_instructor"
-    expect class.allow(101) == 400 and class.allow(-1) == 400
+    expect is_refused(refused, 403, "not_instructor")
+    expect class.allow(101).status() == 400
+    expect class.allow(-1).status() == 400
     expect bo.get(path).int_at("trials_per_shift") == 3 and class.trials_left() == (3, 3)
 
     for shift, allowance in [0, 100, 1, 7] {
-      expect class.close(shift + 1).status() == 202 and class.allow(allowance) == 204
+      expect class.close(shift + 1).status() == 202
+      expect class.allow(allowance).status() == 204
       class.wait_for(shift + 1)
       expect bo.get(path).int_at("trials_per_shift") == allowance
     }
 
-    expect class.allow(2) == 204 and class.trials_left() == (2, 2)
+    expect class.allow(2).status() == 204
+    expect class.trials_left() == (2, 2)
   })
 }
 
@@ -758,8 +771,8 @@ fn Class.trial(self, by: TestClient, body: Str = `{}`, shift: Int = 1) -> Reply 
   by.post("{@path}/shifts/{shift}/trial", body)
 }
 
-fn Class.order(self, by: TestClient, crew: Str, order: Str, shift: Int = 1) {
-  expect by.put("{@path}/shifts/{shift}/orders/{crew}", order).status() == 204
+fn Class.give_order(self, by: TestClient, crew: Str, order: Str, shift: Int = 1) -> Reply {
+  by.put("{@path}/shifts/{shift}/orders/{crew}", order)
 }
 
 // A list of squares in a reply, as in "(3,1) 400, (6,1) 782".
@@ -775,6 +788,10 @@ fn outcomes(trial: Reply) -> List<Text> {
 
 fn is_refused(reply: Reply, status: Int, code: Str) -> Bool {
   reply.status() == status and reply.text_at("error") == code
+}
+
+fn is_invalid(reply: Reply, field: Str) -> Bool {
+  reply.status() == 400 and reply.text_at("field") == field
 }
 
 test "a trial with no orders shows how the fire would reach each sector's homes" with scenarios {
@@ -797,7 +814,7 @@ test "a cadet's trial has the other crews follow their real orders" with scenari
     class = start_hamlet()
     Class { path, bo, cy, .. } = class
     real = line([at(3, 2), at(3, 3)])
-    class.order(cy, "bravo", real)
+    expect class.give_order(cy, "bravo", real).status() == 204
 
     first = class.trial(bo, plan([("alpha", line([at(3, 0), at(3, 1)]))]))
     expect outcomes(first) == ["finished", "finished"]
@@ -837,8 +854,8 @@ test "the instructor tries any crews, and other winds, for that trial alone" wit
     expect squares(windy, "homes_at_risk") == "(3,1) 135, (6,1) 270, (6,3) 287"
     expect ann.get(path).json_at("winds") == "[]" and class.trials_left() == (3, 3)
 
-    class.order(bo, "alpha", alpha)
-    class.order(cy, "bravo", bravo)
+    expect class.give_order(bo, "alpha", alpha).status() == 204
+    expect class.give_order(cy, "bravo", bravo).status() == 204
     class.run(1)
     expect class.report().body == calm.json_at("report")
   })
@@ -848,8 +865,8 @@ test "a later shift's trial starts from the ground and the crews as they are" wi
   with_server(() => {
     class = start_hamlet()
     Class { ann, bo, cy, .. } = class
-    class.order(bo, "alpha", line([at(3, 0), at(3, 1)]))
-    class.order(cy, "bravo", line([at(3, 2), at(3, 3)]))
+    expect class.give_order(bo, "alpha", line([at(3, 0), at(3, 1)])).status() == 204
+    expect class.give_order(cy, "bravo", line([at(3, 2), at(3, 3)])).status() == 204
     class.run(1)
 
     (alpha, bravo) = (line([at(4, 1), at(2, 1), at(4, 1)]), line([at(4, 2), at(6, 2), at(6, 3)]))
@@ -882,7 +899,7 @@ test "a trial that's refused uses none of the allowance" with scenarios {
       (plan([], [wind(5), wind(5)]), "winds"),
     ] {
       refused = class.trial(bo, body)
-      expect refused.status() == 400 and refused.text_at("field") == field
+      expect is_invalid(refused, field)
     }
 
     di = sign_up("di")
@@ -907,13 +924,15 @@ test "the count is the sector's, through a crowd, a new cadet and a restart" wit
     expect replies.count(reply => is_refused(reply, 409, "no_trials_left")) == 7
 
     di = sign_up("di")
-    expect assign(class.ann, class.path, "north", "di") == 204
+    expect assign(class.ann, class.path, "north", "di").status() == 204
     power_loss()
     start([])
     expect is_refused(class.trial(di), 409, "no_trials_left")
     expect class.trial(di, plan([("alpha", line([]))])).status() == 400
-    expect class.allow(5) == 204 and class.trials_left() == (2, 5)
-    expect class.allow(1) == 204 and class.trials_left() == (0, 1)
+    expect class.allow(5).status() == 204
+    expect class.trials_left() == (2, 5)
+    expect class.allow(1).status() == 204
+    expect class.trials_left() == (0, 1)
     class.run(1)
     expect class.trials_left() == (1, 1)
   })
@@ -922,23 +941,26 @@ test "the count is the sector's, through a crowd, a new cadet and a restart" wit
 test "the instructor's trials aren't limited, even when they command a sector" with scenarios {
   with_server(() => {
     class = start_hamlet()
-    expect class.allow(0) == 204 and assign(class.ann, class.path, "north", "ann") == 204
+    expect class.allow(0).status() == 204
+    expect assign(class.ann, class.path, "north", "ann").status() == 204
     expect is_refused(class.trial(class.cy), 409, "no_trials_left")
     for _ in 0..5 {
       expect class.trial(class.ann, plan([("bravo", rest_order)])).status() == 200
     }
 
-    expect class.allow(3) == 204 and class.trials_left() == (3, 3)
+    expect class.allow(3).status() == 204
+    expect class.trials_left() == (3, 3)
   })
 }
 
 test "a trial changes no stored row but its sector's count" with scenarios {
   with_server(() => {
     class = start_hamlet()
-    class.order(class.bo, "alpha", line([at(4, 0), at(4, 1)]))
+    expect class.give_order(class.bo, "alpha", line([at(4, 0), at(4, 1)])).status() == 204
     body = plan([("alpha", line([at(2, 0), at(2, 1)]))], [wind(0)])
     before = stored_rows()
-    expect class.trial(class.ann, body).status() == 200 and stored_rows() == before
+    expect class.trial(class.ann, body).status() == 200
+    expect stored_rows() == before
     expect class.trial(class.bo, body).status() == 200
     expect stored_rows().filter(row => row.table != "trials") == before
   })
@@ -949,20 +971,20 @@ test "a trial's winds replace those to come, and keep the one that was blowing" 
   with_server(() => {
     class = start_hamlet()
     Class { bo, cy, .. } = class
-    expect class.change_winds(1, [wind(200), wind(300, "east")]) == 204
-    class.order(cy, "bravo", lookout(at(1, 2)))
+    expect class.change_winds(1, [wind(200), wind(300, "east")]).status() == 204
+    expect class.give_order(cy, "bravo", lookout(at(1, 2))).status() == 204
     class.run(1)
 
     alpha = line([at(4, 1), at(4, 0)])
-    class.order(bo, "alpha", rest_order, 2)
-    class.order(cy, "bravo", line([at(5, 2), at(5, 3)]), 2)
+    expect class.give_order(bo, "alpha", rest_order, 2).status() == 204
+    expect class.give_order(cy, "bravo", line([at(5, 2), at(5, 3)]), 2).status() == 204
     as_set = class.trial(bo, plan([("alpha", alpha)]), 2)
     what_if = class.trial(bo, plan([("alpha", alpha)], coming), 2)
     expect what_if.json_at("report") != as_set.json_at("report")
     expect what_if.int_at("report.withdrawals.0.shift") == 1
 
-    class.order(bo, "alpha", alpha, 2)
-    expect class.change_winds(2, coming) == 204
+    expect class.give_order(bo, "alpha", alpha, 2).status() == 204
+    expect class.change_winds(2, coming).status() == 204
     expect class.trial(cy, shift: 2).body == what_if.body
     class.run(2)
     expect class.report().body == what_if.json_at("report")
@@ -984,7 +1006,7 @@ test "in shift 1, new winds keep the opening one unless they have their own" wit
     expect calm.int_at("report.total.squares_burned") == 161
     expect squares(calm, "homes_at_risk").starts_with("(34,7) 2441, ")
 
-    expect class.change_winds(1, []) == 204
+    expect class.change_winds(1, []).status() == 204
     expect ann.get(class.path).json_at("winds") == `[{"at":0,"from":"west","speed":8}]`
     class.run(1)
     expect class.report().body == held.json_at("report")
@@ -994,11 +1016,11 @@ test "in shift 1, new winds keep the opening one unless they have their own" wit
 test "an opening wind that stays counts toward the 500" with scenarios {
   with_server(() => {
     class = start_hamlet()
-    expect class.change_winds(1, [wind(0)]) == 204
+    expect class.change_winds(1, [wind(0)]).status() == 204
     for (first, count, is_taken) in [(1, 500, false), (1, 499, true), (0, 500, true)] {
       winds = List.filled_by(count, i => wind(first + i))
       tried = class.trial(class.ann, plan([], winds))
-      expect (tried.status(), class.change_winds(1, winds))
+      expect (tried.status(), class.change_winds(1, winds).status())
         == if is_taken { (200, 204) } else { (400, 400) }
       expect class.ann.get(class.path).int_at("winds.size") == if is_taken { 500 } else { 1 }
     }
@@ -1008,9 +1030,9 @@ test "an opening wind that stays counts toward the 500" with scenarios {
 test "a wind that would start with a later shift is one of those to come" with scenarios {
   with_server(() => {
     class = start_hamlet()
-    expect class.change_winds(1, [wind(0), wind(240)]) == 204
+    expect class.change_winds(1, [wind(0), wind(240)]).status() == 204
     class.run(1)
-    expect class.change_winds(2, []) == 204
+    expect class.change_winds(2, []).status() == 204
     expect class.ann.get(class.path).json_at("winds") == "[{wind(0)}]"
   })
 }
@@ -1020,7 +1042,7 @@ test "a repeat under one idempotency key gets its answer, and uses no trial" wit
   with_server(() => {
     class = start_hamlet()
     bo = class.bo.with_header("idempotency-key", "k")
-    expect class.allow(allowance) == 204
+    expect class.allow(allowance).status() == 204
     first = class.trial(bo)
     expect first.status() == 200 and class.trial(bo).body == first.body
     expect class.trials_left() == (allowance - 1, allowance)
@@ -1093,7 +1115,7 @@ fn cys_orders() -> List<(Text, Text)> {
   [("charlie", line([at(30, 15), at(30, 29)])), ("delta", lookout(at(31, 22)))]
 }
 
-fn Class.give(self, by: TestClient, body: Str, shift: Int = 1) -> Reply {
+fn Class.give_plan(self, by: TestClient, body: Str, shift: Int = 1) -> Reply {
   by.put("{@path}/shifts/{shift}/orders", body)
 }
 
@@ -1103,12 +1125,12 @@ test "a plan that was tried is given with the same body, and runs as it was trie
   with_server(() => {
     class = start_ridge()
     Class { bo, cy, .. } = class
-    expect class.give(cy, plan(cys_orders())).status() == 204
+    expect class.give_plan(cy, plan(cys_orders())).status() == 204
     tried = class.trial(bo, plan(bos_orders()))
     expect tried.json_at("gaps") == `{"alpha":[],"charlie":[]}`
     expect tried.json_at("homes_at_risk") == "[]"
 
-    expect class.give(bo, plan(bos_orders())).status() == 204
+    expect class.give_plan(bo, plan(bos_orders())).status() == 204
     expect class.orders() == by_crew(bos_orders() + cys_orders()) and class.trials_left() == (2, 3)
     expect class.trial(bo).body == tried.body
 
@@ -1126,9 +1148,9 @@ test "a plan replaces just the orders that it names, until a later one comes" wi
   with_server(() => {
     class = start_ridge()
     Class { bo, cy, .. } = class
-    expect class.give(bo, plan(bos_orders())).status() == 204
-    expect class.give(cy, plan(cys_orders())).status() == 204
-    expect class.give(bo, plan([("bravo", rest_order)])).status() == 204
+    expect class.give_plan(bo, plan(bos_orders())).status() == 204
+    expect class.give_plan(cy, plan(cys_orders())).status() == 204
+    expect class.give_plan(bo, plan([("bravo", rest_order)])).status() == 204
     all_four = by_crew(bos_orders() + cys_orders())
     expect class.orders() == all_four.replace(lookout(at(31, 7)), rest_order)
 
@@ -1139,26 +1161,27 @@ test "a plan replaces just the orders that it names, until a later one comes" wi
     expect gaps == List.filled_by(5, i => at(30, 10 + i))
     expect unwatched.int_at("homes_at_risk.size") == 9
 
-    class.order(bo, "bravo", lookout(at(31, 7)))
+    expect class.give_order(bo, "bravo", lookout(at(31, 7))).status() == 204
     expect class.trial(bo).json_at("gaps") == `{"alpha":[],"charlie":[]}`
-    expect class.give(bo, `{"orders": {}}`).status() == 204 and class.orders() == all_four
+    expect class.give_plan(bo, `{"orders": {}}`).status() == 204
+    expect class.orders() == all_four
   })
 }
 
 test "a plan with one bad order gives none of the others" with scenarios {
   with_server(() => {
     class = start_ridge()
-    class.order(class.bo, "alpha", rest_order)
+    expect class.give_order(class.bo, "alpha", rest_order).status() == 204
     for (body, field) in [
       (plan([bos_orders()[0], ("bravo", lookout(at(31, 15)))]), "orders.bravo.post"),
       (plan(bos_orders() + [("zulu", rest_order)]), "orders.zulu"),
     ] {
-      refused = class.give(class.bo, body)
-      expect refused.status() == 400 and refused.text_at("field") == field
+      refused = class.give_plan(class.bo, body)
+      expect is_invalid(refused, field)
       expect class.orders() == by_crew([("alpha", rest_order)])
     }
 
-    expect class.give(class.bo, plan(bos_orders())).status() == 204
+    expect class.give_plan(class.bo, plan(bos_orders())).status() == 204
     expect class.orders() == by_crew(bos_orders())
   })
 }
@@ -1169,11 +1192,11 @@ test "a plan has orders and nothing else, and comes from someone in the exercise
     windy = plan(bos_orders(), winds: [])
     with_winds: List<Text> = [windy, windy.replace("[]", "null")]
     for body in with_winds + [`{}`, `{"orders": null}`, `{"orders": {}, "note": 1}`] {
-      expect class.give(class.bo, body).status() == 400
+      expect class.give_plan(class.bo, body).status() == 400
     }
 
     (di, body) = (sign_up("di"), plan(bos_orders()))
-    refused = class.give(di, body)
+    refused = class.give_plan(di, body)
     expect refused.status() == 404
       and refused.body == di.put("/exercises/missing/shifts/1/orders", body).body
     expect class.orders() == `{}`
@@ -1183,11 +1206,13 @@ test "a plan has orders and nothing else, and comes from someone in the exercise
 test "a plan neither needs a trial nor uses one, and outlasts a restart" with scenarios {
   with_server(() => {
     class = start_ridge()
-    expect class.allow(0) == 204 and class.give(class.bo, plan(bos_orders())).status() == 204
+    expect class.allow(0).status() == 204
+    expect class.give_plan(class.bo, plan(bos_orders())).status() == 204
     power_loss()
     start([])
     expect class.orders() == by_crew(bos_orders())
-    expect class.allow(3) == 204 and class.trials_left() == (3, 3)
+    expect class.allow(3).status() == 204
+    expect class.trials_left() == (3, 3)
   })
 }
 
@@ -1195,15 +1220,15 @@ test "a plan is only for the open shift" with scenarios {
   with_server(() => {
     class = start_ridge()
     (bo, body) = (class.bo, plan(bos_orders()))
-    expect is_refused(class.give(bo, body, 2), 409, "shift_not_open")
+    expect is_refused(class.give_plan(bo, body, 2), 409, "shift_not_open")
     class.run(1)
     first = class.report()
     for late in [body, plan([])] {
-      expect is_refused(class.give(bo, late), 409, "shift_not_open")
+      expect is_refused(class.give_plan(bo, late), 409, "shift_not_open")
     }
 
     expect class.report().body == first.body and class.orders() == `{}`
-    expect class.give(bo, body, 2).status() == 204
+    expect class.give_plan(bo, body, 2).status() == 204
   })
 }
 
@@ -1213,15 +1238,16 @@ test "the instructor's plan can only be for a sector that they command" with sce
     Class { path, ann, .. } = class
     (north, both) = (plan(bos_orders()), plan(bos_orders() + cys_orders()))
     expect class.trial(ann, both).status() == 200
-    expect is_refused(class.give(ann, north), 403, "not_your_crew")
-    expect class.give(ann, plan([])).status() == 204
+    expect is_refused(class.give_plan(ann, north), 403, "not_your_crew")
+    expect class.give_plan(ann, plan([])).status() == 204
 
     expect ann.delete("{path}/sectors/north/cadet").status() == 204
-    expect is_refused(class.give(ann, north), 403, "not_your_crew")
+    expect is_refused(class.give_plan(ann, north), 403, "not_your_crew")
 
-    expect assign(ann, path, "north", "ann") == 204
-    expect is_refused(class.give(ann, both), 403, "not_your_crew") and class.orders() == `{}`
-    expect class.give(ann, north).status() == 204 and class.orders() == by_crew(bos_orders())
+    expect assign(ann, path, "north", "ann").status() == 204
+    expect is_refused(class.give_plan(ann, both), 403, "not_your_crew") and class.orders() == `{}`
+    expect class.give_plan(ann, north).status() == 204
+    expect class.orders() == by_crew(bos_orders())
   })
 }
 
@@ -1268,7 +1294,7 @@ test "a plan is refused just as its trial is, whichever of its faults comes firs
     for first in faults {
       for second in faults {
         body = plan(if first == second { [first] } else { [first, second] })
-        (tried, given) = (class.trial(sender, body, shift), class.give(sender, body, shift))
+        (tried, given) = (class.trial(sender, body, shift), class.give_plan(sender, body, shift))
         if tried.status() == 200 {
           expect is_instructor and is_refused(given, 403, "not_your_crew")
         } else {
@@ -1301,7 +1327,7 @@ test "once any plan has been given, a trial of nothing has its answer" (moves: M
     with scenarios {
   with_server(() => {
     class = start_pond()
-    expect class.allow(100) == 204
+    expect class.allow(100).status() == 204
     var expected = Map<Text, Text>(), shift = 1
     for (is_bo, move) in moves {
       (cadet, top) = if is_bo { (class.bo, 0) } else { (class.cy, 2) }
@@ -1310,13 +1336,14 @@ test "once any plan has been given, a trial of nothing has its answer" (moves: M
         :give_plan(by_crew) => {
           orders = by_crew.map((is_second, task) => (crews[top + Int(is_second)], task.order(top)))
           tried = class.trial(cadet, plan(orders), shift)
-          expect tried.status() == 200 and class.give(cadet, plan(orders), shift).status() == 204
+          expect tried.status() == 200
+            and class.give_plan(cadet, plan(orders), shift).status() == 204
           expect class.trial(cadet, shift: shift).body == tried.body
           for (crew, order) in orders { expected[crew] = order }
         }
         :give_one(is_second, task) => {
           crew = crews[top + Int(is_second)]
-          class.order(cadet, crew, task.order(top), shift)
+          expect class.give_order(cadet, crew, task.order(top), shift).status() == 204
           expected[crew] = task.order(top)
         }
         :run_shift => if shift < 4 {
@@ -1338,7 +1365,7 @@ test "a plan that races the close is carried out whole, or refused" with scenari
     class = start_ridge()
     replies = simulate(only: [], () => {
       tasks.map_index(2, i => {
-        if i == 0 { class.give(class.bo, plan(bos_orders())) } else { class.close(1) }
+        if i == 0 { class.give_plan(class.bo, plan(bos_orders())) } else { class.close(1) }
       })
     })
 
@@ -1360,11 +1387,15 @@ test "a plan that races the close is carried out whole, or refused" with scenari
 test "a plan is taken until the deadline, and not from then on" with scenarios {
   with_server(() => {
     class = start_pond()
-    expect class.set_deadline(1, 1h) == 204
+    expect class.set_deadline(1, from_now(1h)).status() == 204
     wait(59m)
-    expect class.give(class.bo, plan(pond_orders())).status() == 204
+    expect class.give_plan(class.bo, plan(pond_orders())).status() == 204
     wait(1m)
-    expect is_refused(class.give(class.bo, plan([("alpha", rest_order)])), 409, "shift_not_open")
+    expect is_refused(
+      class.give_plan(class.bo, plan([("alpha", rest_order)])),
+      409,
+      "shift_not_open",
+    )
     class.wait_for(1)
     for (crew, order) in pond_orders() {
       expect class.report().json_at("crews.{crew}.order") == order
@@ -1377,10 +1408,10 @@ test "whatever fails, plans that are sent at once are each given whole or not at
   with_server(() => {
     class = start_pond()
     earlier: List<(Text, Text)> = [("alpha", rest_order), ("bravo", rest_order)]
-    expect class.give(class.bo, plan(earlier)).status() == 204
+    expect class.give_plan(class.bo, plan(earlier)).status() == 204
 
     sent = [pond_orders(), [("bravo", line([at(3)])), ("alpha", lookout(at(4)))]]
-    replies = simulate(() => tasks.map_index(2, i => class.give(class.bo, plan(sent[i]))))
+    replies = simulate(() => tasks.map_index(2, i => class.give_plan(class.bo, plan(sent[i]))))
     power_loss()
     start([])
 
@@ -1405,16 +1436,12 @@ fn with_key(client: TestClient, key: Str = academy_key) -> TestClient {
 
 fn create_ridge(client: TestClient) -> Reply { client.post("/exercises", ridge.utf8_lossy()) }
 
-fn is_not_approved(reply: Reply) -> Bool {
-  reply.status() == 403 and reply.text_at("error") == "not_approved"
-}
-
 test "while a key is set, it takes the key and a token to create an exercise" with scenarios {
   with_keyed_server(() => {
     (ann, bo) = (sign_up("ann"), sign_up("bo"))
-    expect is_not_approved(create_ridge(bo))
-    expect is_not_approved(create_ridge(with_key(bo, "juniper-ridge-academ")))
-    expect is_not_approved(create_ridge(with_key(bo, "JUNIPER-RIDGE-ACADEMY")))
+    expect is_refused(create_ridge(bo), 403, "not_approved")
+    expect is_refused(create_ridge(with_key(bo, "juniper-ridge-academ")), 403, "not_approved")
+    expect is_refused(create_ridge(with_key(bo, "JUNIPER-RIDGE-ACADEMY")), 403, "not_approved")
     expect bo.get("/exercises").int_at("exercises.size") == 0
     expect create_ridge(with_key(anonymous())).status() == 401
     expect create_ridge(anonymous()).status() == 401
@@ -1422,11 +1449,12 @@ test "while a key is set, it takes the key and a token to create an exercise" wi
     created = create_ridge(with_key(ann))
     expect created.status() == 201
     path = "/exercises/{created.text_at("id")}"
-    expect with_key(bo).get(path).status() == 404 and with_key(bo).delete(path).status() == 404
+    expect with_key(bo).get(path).status() == 404
+    expect with_key(bo).delete(path).status() == 404
 
     start(["INSTRUCTOR_KEY=another-key-for-the-academy"])
     expect ann.post("{path}/shifts/1/close", "").status() == 202
-    expect is_not_approved(create_ridge(with_key(ann)))
+    expect is_refused(create_ridge(with_key(ann)), 403, "not_approved")
   })
 }
 
@@ -1441,7 +1469,7 @@ test "with no key set, anyone creates an exercise, and keeps it once one is" wit
     expect class.bo.get("/exercises").int_at("exercises.size") == 4
     expect class.order_both_breaks().all(reply => reply.status() == 204)
     class.run(1)
-    expect is_not_approved(create_ridge(class.ann))
+    expect is_refused(create_ridge(class.ann), 403, "not_approved")
   })
 }
 
@@ -1464,16 +1492,17 @@ test "a header that's sent twice isn't the key, and is ignored if none is set" w
 
     expect scenarios.write("unset", request, 5s)[0].status() == 201
     start(["INSTRUCTOR_KEY={academy_key}"])
-    expect is_not_approved(scenarios.write("set", request, 5s)[0])
+    expect is_refused(scenarios.write("set", request, 5s)[0], 403, "not_approved")
   })
 }
 
 test "a repeat of a request that made an exercise needs the key too" with scenarios {
   with_keyed_server(() => {
     ann = sign_up("ann").with_header("idempotency-key", "k")
-    expect is_not_approved(create_ridge(ann))
+    expect is_refused(create_ridge(ann), 403, "not_approved")
     id = create_ridge(with_key(ann)).text_at("id")
-    expect is_not_approved(create_ridge(ann)) and create_ridge(with_key(ann)).text_at("id") == id
+    expect is_refused(create_ridge(ann), 403, "not_approved")
+      and create_ridge(with_key(ann)).text_at("id") == id
   })
 }
 
@@ -1590,7 +1619,7 @@ test "no route makes an exercise for a member who doesn't have exactly the key" 
   with_keyed_server(() => {
     (ann, bo) = (sign_up("ann"), sign_up("bo"))
     id = create_ridge(with_key(ann)).text_at("id")
-    expect assign(ann, "/exercises/{id}", "north", "bo") == 204
+    expect assign(ann, "/exercises/{id}", "north", "bo").status() == 204
 
     for (method, pattern) in served_routes() {
       if pattern is "/logout" | "/me" { continue }  // These would end Bo's session.
@@ -1603,7 +1632,8 @@ test "no route makes an exercise for a member who doesn't have exactly the key" 
       expect stored_rows("exercises").size == 1
     }
 
-    expect create_ridge(with_key(bo)).status() == 201 and stored_rows("exercises").size == 2
+    expect create_ridge(with_key(bo)).status() == 201
+    expect stored_rows("exercises").size == 2
   })
 }
 
@@ -1616,18 +1646,19 @@ fn set_up_class(name: Str) -> Customer {
   extras = "\"heights\": {heights}, \"winds\": {json.encode(winds)}, \"fires\""
   setup = valley(name).replace(`"fires"`, extras).replace("alpha", name)
   path = "/exercises/{instructor.post("/exercises", setup).text_at("id")}"
-  expect assign(instructor, path, "north", "{name}-1") == 204
-  expect assign(instructor, path, "south", "{name}-2") == 204
-  expect cadet.put("{path}/shifts/1/orders/{name}", north_break).status() == 204
+  expect assign(instructor, path, "north", "{name}-1").status() == 204
+  expect assign(instructor, path, "south", "{name}-2").status() == 204
   class = Class { path, ann: instructor, bo: cadet, cy: spare }
+  expect class.give_order(cadet, name, north_break).status() == 204
   class.run(1)
-  expect class.change_winds(2, [wind(800)]) == 204 and class.set_deadline(2, day) == 204
+  expect class.change_winds(2, [wind(800)]).status() == 204
+  expect class.set_deadline(2, from_now(day)).status() == 204
   for order in [rest_order, lookout(at(9, 0)), north_break] {
-    expect cadet.put("{path}/shifts/2/orders/{name}", order).status() == 204
+    expect class.give_order(cadet, name, order, 2).status() == 204
   }
 
   expect class.trial(cadet, plan([(name, north_break)]), 2).status() == 200
-  expect class.give(cadet, plan([(name, north_break)]), 2).status() == 204
+  expect class.give_plan(cadet, plan([(name, north_break)]), 2).status() == 204
   Customer {
     people: [instructor, cadet],
     refused: [
@@ -1715,14 +1746,15 @@ test "nobody outside can tell that an exercise has cadets, orders and shifts" wi
     secret = worlds.secretly(owner: ann, outsiders: [cy, anonymous()], () => {
       created = ann.post("/exercises", valley("Secret"))
       class = Class { path: "/exercises/{created.text_at("id")}", ann, bo, cy }
-      expect assign(ann, class.path, "north", "bo") == 204
-      expect assign(ann, class.path, "south", "cy") == 204
-      expect bo.put("{class.path}/shifts/1/orders/alpha", north_break).status() == 204
+      expect assign(ann, class.path, "north", "bo").status() == 204
+      expect assign(ann, class.path, "south", "cy").status() == 204
+      expect class.give_order(bo, "alpha", north_break).status() == 204
       class.run(1)
       expect ann.delete("{class.path}/sectors/south/cadet").status() == 204
-      expect bo.put("{class.path}/shifts/2/orders/alpha", rest_order).status() == 204
+      expect class.give_order(bo, "alpha", rest_order, 2).status() == 204
       expect class.trial(bo, shift: 2).status() == 200
-      expect class.change_winds(2, [wind(600)]) == 204 and class.set_deadline(2, day) == 204
+      expect class.change_winds(2, [wind(600)]).status() == 204
+      expect class.set_deadline(2, from_now(day)).status() == 204
       created
     })
 
@@ -1739,7 +1771,7 @@ test "nobody outside can tell that an exercise has cadets, orders and shifts" wi
       cy,
     }
 
-    expect assign(cy, own.path, "north", "bo") == 204
+    expect assign(cy, own.path, "north", "bo").status() == 204
     own.run(1)
 
     // The escape check is all numbers, so only this test would notice one from the wrong exercise.
