@@ -23,11 +23,6 @@ fn sign_up(name: Str) -> TestClient {
   as_user(name).with_login(anonymous().post("/join", "name={name}&password={name}+password", :form))
 }
 
-fn log_in(name: Str) -> TestClient {
-  as_user(name)
-    .with_login(anonymous().post("/login", "name={name}&password={name}+password", :form))
-}
-
 // The fire starts in the west, and takes 100 minutes to cross a square of grass.
 fn valley(title: Str) -> Text {
   rest = `
@@ -69,51 +64,64 @@ fn plan(orders: [(Text, Text)], winds: List<Text>? = none) -> Text {
   "\{\"orders\":{by_crew(orders)}{other_winds}}"
 }
 
-fn assign(instructor: TestClient, path: Str, sector: Str, name: Str) -> Reply {
-  body = json.object().put("name", name).finish()
-  instructor.put("{path}/sectors/{sector}/cadet", body)
+fn post_exercise(by: TestClient, setup: Str) -> Reply { by.post("/exercises", setup) }
+
+// Its methods send a request as the instructor, unless they're told who it's `by`.
+data Exercise { id: Text, path: Text, instructor: TestClient }
+
+fn Exercise.new(instructor: TestClient, created: Reply) -> Exercise {
+  id = created.text_at("id")
+  Exercise { id, path: "/exercises/{id}", instructor }
 }
 
-// Ann instructs the valley, Bo commands its north, and Cy its south.
-data Class { path: Text, ann: TestClient, bo: TestClient, cy: TestClient }
+fn create(instructor: TestClient, setup: Str) -> Exercise {
+  Exercise(instructor, post_exercise(instructor, setup))
+}
+
+fn Exercise.assign(self, sector: Str, name: Str) -> Reply {
+  @instructor.put("{@path}/sectors/{sector}/cadet", json.object().put("name", name).finish())
+}
+
+// Ann instructs the exercise, Bo commands its north, and Cy its south.
+data Class { exercise: Exercise, ann: TestClient, bo: TestClient, cy: TestClient }
 
 fn start_class(setup: Str = valley("Ridge")) -> Class {
   (ann, bo, cy) = (sign_up("ann"), sign_up("bo"), sign_up("cy"))
-  path = "/exercises/{ann.post("/exercises", setup).text_at("id")}"
-  expect assign(ann, path, "north", "bo").status() == 204
-  expect assign(ann, path, "south", "cy").status() == 204
-  Class { path, ann, bo, cy }
+  exercise = create(ann, setup)
+  expect exercise.assign("north", "bo").status() == 204
+  expect exercise.assign("south", "cy").status() == 204
+  Class { exercise, ann, bo, cy }
 }
 
 test "a cadet sees an exercise for as long as they command a sector" with scenarios {
   with_server(() => {
-    Class { path, ann, bo, cy } = start_class()
+    Class { exercise, ann, bo, cy } = start_class()
     expect bo.get("/exercises").text_at("exercises.0.title") == "Ridge"
-    expect bo.get(path).json_at("cadets") == `{"north":"bo","south":"cy"}`
-    expect bo.get(path).text_at("vegetation.1") == "..........H"
+    expect bo.get(exercise.path).json_at("cadets") == `{"north":"bo","south":"cy"}`
+    expect bo.get(exercise.path).text_at("vegetation.1") == "..........H"
 
-    expect bo.delete("{path}/sectors/south/cadet").status() == 403
-    expect bo.delete("{path}/sectors/north/cadet").status() == 204
-    expect bo.get(path).status() == 404
+    expect bo.delete("{exercise.path}/sectors/south/cadet").status() == 403
+    expect bo.delete("{exercise.path}/sectors/north/cadet").status() == 204
+    expect bo.get(exercise.path).status() == 404
     expect bo.get("/exercises").int_at("exercises.size") == 0
 
-    expect cy.delete(path).status() == 403
-    expect ann.delete(path).status() == 204
-    expect cy.get(path).status() == 404
+    expect cy.delete(exercise.path).status() == 403
+    expect ann.delete(exercise.path).status() == 204
+    expect cy.get(exercise.path).status() == 404
     expect cy.get("/exercises").int_at("exercises.size") == 0
   })
 }
 
 test "the instructor gives each cadet one sector, and may take one too" with scenarios {
   with_server(() => {
-    Class { path, ann, bo, .. } = start_class()
-    expect assign(ann, path, "south", "bo").status() == 409
-    expect assign(ann, path, "north", "bo").status() == 204
-    expect assign(ann, path, "east", "ann").status() == 404
-    expect assign(ann, path, "south", "zed").status() == 400
-    expect assign(bo, path, "south", "ann").status() == 403
-    expect assign(ann, path, "north", "ann").status() == 204
-    expect bo.get(path).status() == 404
+    Class { exercise, ann, bo, .. } = start_class()
+    expect exercise.assign("south", "bo").status() == 409
+    expect exercise.assign("north", "bo").status() == 204
+    expect exercise.assign("east", "ann").status() == 404
+    expect exercise.assign("south", "zed").status() == 400
+    expect bo.put("{exercise.path}/sectors/south/cadet", `{"name":"ann"}`).status() == 403
+    expect exercise.assign("north", "ann").status() == 204
+    expect bo.get(exercise.path).status() == 404
     expect ann.get("/exercises").int_at("exercises.size") == 1
   })
 }
@@ -129,7 +137,7 @@ test "an exercise that can't be played is refused, with the field at fault" with
       ("bravo", "alpha", "sectors[1].crews[0].name"),
       ("bravo", "a/b", "sectors[1].crews[0].name"),
     ] {
-      reply = ann.post("/exercises", valley("Ridge").replace(good, bad))
+      reply = post_exercise(ann, valley("Ridge").replace(good, bad))
       expect is_invalid(reply, field)
     }
   })
@@ -138,10 +146,10 @@ test "an exercise that can't be played is refused, with the field at fault" with
 test "an exercise is created once for each idempotency key, even across a crash" with scenarios {
   with_server(() => {
     ann = sign_up("ann").with_header("idempotency-key", "k")
-    id = ann.post("/exercises", valley("Ridge")).text_at("id")
+    id = post_exercise(ann, valley("Ridge")).text_at("id")
     kill()
     start([])
-    expect ann.post("/exercises", valley("Ridge")).text_at("id") == id
+    expect post_exercise(ann, valley("Ridge")).text_at("id") == id
   })
 }
 
@@ -150,106 +158,126 @@ const south_break = line([at(7, 3), at(7, 2)])
 
 test "a cadet orders their own crews, in their own sector, for the next shift" with scenarios {
   with_server(() => {
-    class = start_class()
-    Class { ann, bo, cy, .. } = class
-    expect class.give_order(bo, "alpha", rest_order).status() == 204
-    expect class.give_order(bo, "alpha", north_break).status() == 204
-    expect class.give_order(cy, "alpha", rest_order).status() == 403
-    expect class.give_order(ann, "alpha", rest_order).status() == 403
-    expect class.give_order(bo, "alpha", south_break).text_at("field") == "line[0]"
-    expect class.give_order(bo, "alpha", rest_order, 2).status() == 409
-    expect class.give_order(bo, "zulu", rest_order).status() == 404
-    expect cy.get("{class.path}/orders").json_at("orders") == by_crew([("alpha", north_break)])
+    Class { exercise, ann, bo, cy } = start_class()
+    expect exercise.give_order(bo, "alpha", rest_order).status() == 204
+    expect exercise.give_order(bo, "alpha", north_break).status() == 204
+    expect exercise.give_order(cy, "alpha", rest_order).status() == 403
+    expect exercise.give_order(ann, "alpha", rest_order).status() == 403
+    expect exercise.give_order(bo, "alpha", south_break).text_at("field") == "line[0]"
+    expect exercise.give_order(bo, "alpha", rest_order, 2).status() == 409
+    expect exercise.give_order(bo, "zulu", rest_order).status() == 404
+    expect cy.get("{exercise.path}/orders").json_at("orders") == by_crew([("alpha", north_break)])
   })
 }
 
-fn Class.close(self, shift: Int) -> Reply { @ann.post("{@path}/shifts/{shift}/close", "") }
-
-fn Class.wait_for(self, shift: Int) {
-  expect becomes_true(15m, () => @ann.get(@path).int_at("shifts_run") == shift)
+fn Exercise.close(self, shift: Int) -> Reply {
+  @instructor.post("{@path}/shifts/{shift}/close", "")
 }
 
-fn Class.run(self, shift: Int) {
+fn Exercise.wait_for(self, shift: Int) {
+  expect becomes_true(15m, () => @instructor.get(@path).int_at("shifts_run") == shift)
+}
+
+fn Exercise.run(self, shift: Int) {
   expect @close(shift).status() == 202
   @wait_for(shift)
 }
 
 test "the instructor closes each shift in turn, until the exercise is over" with scenarios {
   with_server(() => {
-    class = start_class()
-    Class { path, bo, .. } = class
-    expect class.give_order(bo, "alpha", north_break).status() == 204
-    expect bo.post("{path}/shifts/1/close", "").status() == 403
-    expect class.close(2).status() == 409
+    Class { exercise, bo, .. } = start_class()
+    expect exercise.give_order(bo, "alpha", north_break).status() == 204
+    expect bo.post("{exercise.path}/shifts/1/close", "").status() == 403
+    expect exercise.close(2).status() == 409
 
-    class.run(1)
-    expect bo.get(path).text_at("phase") == "open" and class.close(1).status() == 409
-    expect bo.get("{path}/orders").json_at("orders") == `{}`
-    expect class.give_order(bo, "alpha", north_break).status() == 409
+    exercise.run(1)
+    expect bo.get(exercise.path).text_at("phase") == "open" and exercise.close(1).status() == 409
+    expect bo.get("{exercise.path}/orders").json_at("orders") == `{}`
+    expect exercise.give_order(bo, "alpha", north_break).status() == 409
 
-    class.run(2)
-    expect bo.get(path).text_at("phase") == "over" and class.close(3).status() == 409
-    expect class.give_order(bo, "alpha", north_break, 3).status() == 409
+    exercise.run(2)
+    expect bo.get(exercise.path).text_at("phase") == "over" and exercise.close(3).status() == 409
+    expect exercise.give_order(bo, "alpha", north_break, 3).status() == 409
   })
 }
 
-fn Class.report(self, query: Str = "") -> Reply { @bo.get("{@path}/report{query}") }
+// With no shift, it's the latest that has run.
+fn Exercise.report(self, shift: Int? = none) -> Reply {
+  query = if shift is some(number) { "?shift={number}" } else { "" }
+  @instructor.get("{@path}/report{query}")
+}
 
 // Both cadets send their orders at the same time.
-fn Class.order_both_breaks(self) -> List<Reply> {
+fn Exercise.order_both_breaks(self, bo: TestClient, cy: TestClient) -> List<Reply> {
   tasks.map_index(2, i => {
     if i == 0 {
-      @give_order(@bo, "alpha", north_break)
+      @give_order(bo, "alpha", north_break)
     } else {
-      @give_order(@cy, "bravo", south_break)
+      @give_order(cy, "bravo", south_break)
     }
   })
 }
 
 test "two cadets' breaks hold the fire between them" with scenarios {
   with_server(() => {
-    class = start_class()
-    expect class.order_both_breaks().all(reply => reply.status() == 204)
-    class.run(1)
-    first = class.report()
+    Class { exercise, bo, cy, .. } = start_class()
+    expect exercise.order_both_breaks(bo, cy).all(reply => reply.status() == 204)
+    exercise.run(1)
+    first = exercise.report()
     expect first.json_at("map") == `["#******=S.H","******.=..H","******.=...","*****..=S.H"]`
     expect first.text_at("crews.alpha.outcome") == "finished"
-    expect class.report("?shift=2").status() == 404
+    expect exercise.report(shift: 2).status() == 404
 
-    class.run(2)
-    last = class.report()
+    exercise.run(2)
+    last = exercise.report()
     expect last.json_at("map") == `["#######=S.H","######*=..H","######*=...","#####**=S.H"]`
     expect last.int_at("total.homes_saved") == 3 and last.int_at("sectors.north.homes_saved") == 2
-    expect class.report("?shift=1").body == first.body
+    expect exercise.report(shift: 1).body == first.body
+  })
+}
+
+test "a cadet gets the same reports as the instructor" with scenarios {
+  with_server(() => {
+    Class { exercise, bo, cy, .. } = start_class()
+    expect exercise.order_both_breaks(bo, cy).all(reply => reply.status() == 204)
+    for latest in 1..=2 {
+      exercise.run(latest)
+      expect bo.get("{exercise.path}/report").body == exercise.report().body
+      for shift in 0..=2 {
+        seen = bo.get("{exercise.path}/report?shift={shift}")
+        expect seen.status() == if shift <= latest { 200 } else { 404 }
+        expect seen.body == exercise.report(shift).body
+      }
+    }
   })
 }
 
 test "the fire goes round half a break, and drives out a lookout" with scenarios {
   with_server(() => {
-    class = start_class()
-    Class { bo, cy, .. } = class
-    expect class.give_order(bo, "alpha", north_break).status() == 204
-    class.run(1)
-    expect class.give_order(cy, "bravo", lookout(at(9, 2)), 2).status() == 204
-    class.run(2)
-    report = class.report()
+    Class { exercise, bo, cy, .. } = start_class()
+    expect exercise.give_order(bo, "alpha", north_break).status() == 204
+    exercise.run(1)
+    expect exercise.give_order(cy, "bravo", lookout(at(9, 2)), 2).status() == 204
+    exercise.run(2)
+    report = exercise.report()
     expect report.json_at("map") == `["#######=S*H","######*=**H","######*****","#####***S*H"]`
     expect report.json_at("withdrawals")
       == `[{"crew":"bravo","shift":2,"left":{"x":9,"y":2,"minute":949},"safe":{"x":8,"y":3,"minute":954},"lead_minutes":30}]`
   })
 }
 
-const ridge: [u8] = embed "../examples/ridge.json"
+// The example has `alpha` and `bravo` in the north, and `charlie` and `delta` in the south.
+const ridge_file: [u8] = embed "../examples/ridge.json"
+const ridge = ridge_file.utf8_lossy()
 
 test "a lookout whom the fire sends home early, the long way, is in the report" with scenarios {
   with_server(() => {
     ann = sign_up("ann")
-    path = "/exercises/{ann.post("/exercises", ridge.utf8_lossy()).text_at("id")}"
-    class = Class { path, ann, bo: ann, cy: ann }
-    expect assign(ann, path, "north", "ann").status() == 204
-    expect class.give_order(ann, "bravo", lookout(at(17, 2))).status() == 204
-    class.run(1)
-    report = class.report()
+    exercise = create(ann, ridge)
+    expect exercise.assign("north", "ann").status() == 204
+    expect exercise.give_order(ann, "bravo", lookout(at(17, 2))).status() == 204
+    exercise.run(1)
+    report = exercise.report()
     expect report.text_at("crews.bravo.outcome") == "withdrew"
     expect report.json_at("withdrawals.0.left") == `{"x":17,"y":2,"minute":633}`
     expect report.int_at("withdrawals.0.safe.minute") == 720
@@ -269,8 +297,8 @@ fn small_map(
   scenario
 }
 
-// Ann instructs this flat scenario, and commands its one sector.
-fn start_drill(scenario: Scenario) -> Class {
+// Ann instructs this flat scenario, and commands its first sector herself.
+fn start_drill(scenario: Scenario) -> Exercise {
   setup = json.object()
     .put("title", "Drill")
     .put("vegetation", scenario.terrain.vegetation())
@@ -281,15 +309,14 @@ fn start_drill(scenario: Scenario) -> Class {
     .put("sectors", scenario.sectors)
     .finish()
 
-  ann = sign_up("ann")
-  path = "/exercises/{ann.post("/exercises", setup).text_at("id")}"
-  expect assign(ann, path, "all", "ann").status() == 204
-  Class { path, ann, bo: ann, cy: ann }
+  drill = create(sign_up("ann"), setup)
+  expect drill.assign(scenario.sectors[0].name, "ann").status() == 204
+  drill
 }
 
 // Gives a drill's crew this order, runs the shift, and returns the report.
-fn Class.play(self, shift: Int, order: Str) -> Reply {
-  expect @give_order(@ann, "a", order, shift).status() == 204
+fn Exercise.play(self, shift: Int, order: Str) -> Reply {
+  expect @give_order(@instructor, "a", order, shift).status() == 204
   @run(shift)
   @report()
 }
@@ -305,7 +332,7 @@ test "a crew is overrun in the shift in which the fire takes the end of its line
     expect first.text_at("crews.a.outcome") == "overrun"
 
     // The key has the only mark in the color of a withdrawal.
-    expect drill.ann.get("{drill.path}/map.svg").body.count("#7b1fd1") == 1
+    expect drill.instructor.get("{drill.path}/map.svg").body.count("#7b1fd1") == 1
 
     second = drill.play(2, line([at(1), at(2)]))
     expect second.json_at("map") == `["S=#","~~#"]`
@@ -314,7 +341,7 @@ test "a crew is overrun in the shift in which the fire takes the end of its line
 
     kill()
     start([])
-    expect drill.report("?shift=1").body == first.body
+    expect drill.report(shift: 1).body == first.body
   })
 }
 
@@ -394,7 +421,7 @@ test "a square counts for each crew that's on it as it's finished, and once in a
     slow = Crew { name: "b", pace: 100, start: at(0) }
     scenario.sectors[0].crews = if is_fast_first { [fast, slow] } else { [slow, fast] }
     drill = start_drill(scenario)
-    expect drill.give_order(drill.ann, "b", line(slow_line)).status() == 204
+    expect drill.give_order(drill.instructor, "b", line(slow_line)).status() == 204
     report = drill.play(1, line([at(1), at(10)]))
     expect ["a", "b"].map(crew => report.int_at("crews.{crew}.squares_cleared")) == counts
     expect report.int_at("sectors.all.squares_cleared") == 10
@@ -404,12 +431,11 @@ test "a square counts for each crew that's on it as it's finished, and once in a
 
 test "the picture shows each shift's ground, homes and withdrawals" with scenarios {
   with_server(() => {
-    class = start_class()
-    expect class.give_order(class.bo, "alpha", lookout(at(6, 0))).status() == 204
-    class.run(1)
-    class.run(2)
-    (first, last) =
-      (class.cy.get("{class.path}/map.svg?shift=1"), class.cy.get("{class.path}/map.svg"))
+    Class { exercise, bo, cy, .. } = start_class()
+    expect exercise.give_order(bo, "alpha", lookout(at(6, 0))).status() == 204
+    exercise.run(1)
+    exercise.run(2)
+    (first, last) = (cy.get("{exercise.path}/map.svg?shift=1"), cy.get("{exercise.path}/map.svg"))
     expect last.header("content-type").starts_with("image/svg+xml")
     expect last.body.contains("alpha withdrew in minute 567")
 
@@ -421,54 +447,49 @@ test "the picture shows each shift's ground, homes and withdrawals" with scenari
 test "a title can't put markup in the picture, or make it invalid" with scenarios {
   with_server(() => {
     ann = sign_up("ann")
-    id = ann.post("/exercises", valley("<script>&")).text_at("id")
-    expect ann.get("/exercises/{id}/map.svg").body.contains("&lt;script&gt;&amp;")
-    expect ann.post("/exercises", valley(each(`a\u0001`, `a\uffff`))).status() == 400
+    exercise = create(ann, valley("<script>&"))
+    expect ann.get("{exercise.path}/map.svg").body.contains("&lt;script&gt;&amp;")
+    expect post_exercise(ann, valley(each(`a\u0001`, `a\uffff`))).status() == 400
   })
 }
 
 test "the escape check gives the minute when a crew would have to leave" with scenarios {
   with_server(() => {
-    class = start_class()
-    Class { path, cy, .. } = class
-    check = cy.get("{path}/escape?x=6&y=0")
+    Class { exercise, bo, cy, .. } = start_class()
+    check = cy.get("{exercise.path}/escape?x=6&y=0")
     expect check.int_at("fire_arrives") == 600 and check.int_at("leave_by") == 567
     expect check.int_at("lead_minutes") == 30
       and check.json_at("walk.2") == `{"x":8,"y":0,"minute":572}`
-    expect cy.get("{path}/escape?x=0&y=0").json_at("leave_by") == "null"
-    expect cy.get("{path}/escape?x=11&y=0").status() == 400
+    expect cy.get("{exercise.path}/escape?x=0&y=0").json_at("leave_by") == "null"
+    expect cy.get("{exercise.path}/escape?x=11&y=0").status() == 400
 
-    expect class.give_order(class.bo, "alpha", lookout(at(6, 0))).status() == 204
-    class.run(1)
-    expect class.report().json_at("crews.alpha.walk_back") == check.json_at("walk")
-    class.run(2)
-    expect cy.get("{path}/escape?x=9&y=0").status() == 409
+    expect exercise.give_order(bo, "alpha", lookout(at(6, 0))).status() == 204
+    exercise.run(1)
+    expect exercise.report().json_at("crews.alpha.walk_back") == check.json_at("walk")
+    exercise.run(2)
+    expect cy.get("{exercise.path}/escape?x=9&y=0").status() == 409
   })
 }
 
 test "the escape check knows the slopes, fires, winds and cleared squares" with scenarios {
   with_server(() => {
-    ann = sign_up("ann")
     heights = json.encode(List.filled(4, List.filled_by(11, x => if x == 0 { 0 } else { 25 })))
     extras = "\"heights\": {heights}, \"winds\": [{wind(50)}], \"fires\": [\{\"x\": 0, \"y\": 3}, "
-    path = "/exercises/{ann.post("/exercises", valley("Ridge").replace(`"fires": [`, extras)).text_at("id")}"
+    Class { exercise, ann, bo, cy } = start_class(valley("Ridge").replace(`"fires": [`, extras))
 
     // The climb halves the first square's 100 minutes, and the wind then halves each of the others.
     for y in [0, 3] {
-      expect ann.get("{path}/escape?x=1&y={y}").int_at("fire_arrives") == 50
-      expect ann.get("{path}/escape?x=7&y={y}").int_at("fire_arrives") == 350
+      expect ann.get("{exercise.path}/escape?x=1&y={y}").int_at("fire_arrives") == 50
+      expect ann.get("{exercise.path}/escape?x=7&y={y}").int_at("fire_arrives") == 350
     }
 
-    class = Class { path, ann, bo: sign_up("bo"), cy: sign_up("cy") }
-    expect assign(ann, path, "north", "bo").status() == 204
-    expect assign(ann, path, "south", "cy").status() == 204
-    expect class.order_both_breaks().all(reply => reply.status() == 204)
-    class.run(1)
-    check = ann.get("{path}/escape?x=9&y=0")
+    expect exercise.order_both_breaks(bo, cy).all(reply => reply.status() == 204)
+    exercise.run(1)
+    check = ann.get("{exercise.path}/escape?x=9&y=0")
     expect check.json_at("fire_arrives") == "null" and check.int_at("leave_by") == 1_198
 
     // Unfought, it would have got to the middle home in minute 570, and in calm air to none.
-    expect class.report().int_at("total.homes_saved_by_crews") == 1
+    expect exercise.report().int_at("total.homes_saved_by_crews") == 1
   })
 }
 
@@ -476,7 +497,7 @@ test "neither an escape route nor a crew crosses the fire's front" with scenario
   with_server(() => {
     drill = start_drill(small_map(["S.T"], at(1), shift_minutes: 120))
     drill.run(1)
-    expect drill.ann.get("{drill.path}/escape?x=2&y=0").body
+    expect drill.instructor.get("{drill.path}/escape?x=2&y=0").body
       == `{"shift":2,"fire_arrives":250,"leave_by":null,"lead_minutes":null,"walk":[]}`
 
     report = drill.play(2, line([at(2)]))
@@ -520,97 +541,96 @@ test "burned ground goes cold once the fuel beside it has been cleared" with sce
 
 test "on the example, a square that the front has cut off has no way out" with scenarios {
   with_server(() => {
-    class = start_ridge()
-    class.run(1)
-    class.run(2)
-    cut_off = class.bo.get("{class.path}/escape?x=0&y=0")
+    Class { exercise, bo, .. } = start_class(ridge)
+    exercise.run(1)
+    exercise.run(2)
+    cut_off = bo.get("{exercise.path}/escape?x=0&y=0")
     expect cut_off.int_at("fire_arrives") == 2_581 and cut_off.json_at("leave_by") == "null"
-    ahead = class.bo.get("{class.path}/escape?x=40&y=12")
+    ahead = bo.get("{exercise.path}/escape?x=40&y=12")
     expect ahead.int_at("fire_arrives") == 1_634 and ahead.int_at("leave_by") == 1_601
   })
 }
 
-fn Class.change_winds(self, shift: Int, winds: [Text]) -> Reply {
-  @ann.put("{@path}/shifts/{shift}/winds", "\{\"winds\": [{winds.join(",")}]}")
+fn Exercise.change_winds(self, shift: Int, winds: [Text]) -> Reply {
+  @instructor.put("{@path}/shifts/{shift}/winds", "\{\"winds\": [{winds.join(",")}]}")
 }
 
 test "the instructor can change the winds to come, but not those that have blown" with scenarios {
   with_server(() => {
-    class = start_class()
-    expect class.change_winds(1, [wind(500), wind(700)]).status() == 204
-    class.run(1)
-    first = class.report()
+    Class { exercise, bo, .. } = start_class()
+    expect exercise.change_winds(1, [wind(500), wind(700)]).status() == 204
+    exercise.run(1)
+    first = exercise.report()
     expect first.text_at("map.0") == "#*******S.H"
 
-    expect class.change_winds(1, []).status() == 409
-    expect class.change_winds(2, [wind(599)]).status() == 400
-    expect class.change_winds(2, [wind(601), wind(600)]).status() == 400
-    expect class.change_winds(2, [wind(600, "east")]).status() == 204
-    expect class.bo.get(class.path).int_at("winds.size") == 2
-    class.run(2)
-    expect class.report().int_at("total.homes_lost") == 0
-    expect class.report("?shift=1").body == first.body
+    expect exercise.change_winds(1, []).status() == 409
+    expect exercise.change_winds(2, [wind(599)]).status() == 400
+    expect exercise.change_winds(2, [wind(601), wind(600)]).status() == 400
+    expect exercise.change_winds(2, [wind(600, "east")]).status() == 204
+    expect bo.get(exercise.path).int_at("winds.size") == 2
+    exercise.run(2)
+    expect exercise.report().int_at("total.homes_lost") == 0
+    expect exercise.report(shift: 1).body == first.body
   })
 }
 
-fn Class.set_deadline(self, shift: Int, when: Str) -> Reply {
-  @ann.put("{@path}/shifts/{shift}/deadline", json.object().put("at", when).finish())
+fn Exercise.set_deadline(self, shift: Int, when: Str) -> Reply {
+  @instructor.put("{@path}/shifts/{shift}/deadline", json.object().put("at", when).finish())
 }
 
 fn from_now(delay: Duration) -> Text { "{Moment.from_ms(checkpoint().at) + delay}" }
 
 test "a shift runs by itself at its deadline, even if the server was down then" with scenarios {
   with_server(() => {
-    class = start_class()
-    Class { path, bo, .. } = class
-    expect class.set_deadline(1, from_now(-1m)).status() == 400
-    expect class.set_deadline(1, from_now(2h)).status() == 204
+    Class { exercise, bo, .. } = start_class()
+    expect exercise.set_deadline(1, from_now(-1m)).status() == 400
+    expect exercise.set_deadline(1, from_now(2h)).status() == 204
     wait(119m)
-    expect class.give_order(bo, "alpha", north_break).status() == 204
+    expect exercise.give_order(bo, "alpha", north_break).status() == 204
 
     kill()
     wait(1h)
     start([])
-    expect class.give_order(bo, "alpha", rest_order).status() == 409
-    class.wait_for(1)
-    expect class.report().int_at("total.squares_cleared") == 2
-    expect bo.get(path).json_at("deadline") == "null"
+    expect exercise.give_order(bo, "alpha", rest_order).status() == 409
+    exercise.wait_for(1)
+    expect exercise.report().int_at("total.squares_cleared") == 2
+    expect bo.get(exercise.path).json_at("deadline") == "null"
   })
 }
 
 test "a deadline that's withdrawn, or that the instructor beat, closes nothing" with scenarios {
   with_server(() => {
-    class = start_class()
-    expect class.set_deadline(1, from_now(1h)).status() == 204
-    class.run(1)
+    Class { exercise, ann, .. } = start_class()
+    expect exercise.set_deadline(1, from_now(1h)).status() == 204
+    exercise.run(1)
     wait(2h)
-    expect class.set_deadline(2, from_now(1h)).status() == 204
-    expect class.ann.put("{class.path}/shifts/2/deadline", `{"at":null}`).status() == 204
+    expect exercise.set_deadline(2, from_now(1h)).status() == 204
+    expect ann.put("{exercise.path}/shifts/2/deadline", `{"at":null}`).status() == 204
     wait(2h)
-    expect class.report().int_at("shift") == 1
+    expect exercise.report().int_at("shift") == 1
   })
 }
 
 test "a deadline after the year 9999 in UTC is refused, and the last one stays" with scenarios {
   with_server(() => {
-    class = start_class()
-    expect class.set_deadline(1, "9999-12-31T23:59:59Z").status() == 204
-    refused = class.set_deadline(1, "9999-12-31T23:00:00-05:00")
+    Class { exercise, bo, .. } = start_class()
+    expect exercise.set_deadline(1, "9999-12-31T23:59:59Z").status() == 204
+    refused = exercise.set_deadline(1, "9999-12-31T23:00:00-05:00")
     expect is_invalid(refused, "at")
-    expect class.bo.get(class.path).text_at("deadline") == "9999-12-31T23:59:59.000Z"
+    expect bo.get(exercise.path).text_at("deadline") == "9999-12-31T23:59:59.000Z"
   })
 }
 
 test "a deadline is taken exactly if it can come back in RFC 3339" with scenarios {
   with_server(() => {
-    class = start_class()
+    Class { exercise, bo, .. } = start_class()
     var shown: Moment? = none
     for clock in [
       "00:00:00", "00:01:00", "18:59:59.999999", "19:00:00", "23:59:59.9999999", "23:59:60",
     ] {
       for offset in ["Z", "+00:01", "+23:59", "-00:01", "-05:00", "-23:59"] {
         sent = "9999-12-31T{clock}{offset}"
-        reply = class.set_deadline(1, sent)
+        reply = exercise.set_deadline(1, sent)
         if time.parse(sent) is some(deadline) {
           expect reply.status() == 204
           shown = deadline
@@ -618,7 +638,7 @@ test "a deadline is taken exactly if it can come back in RFC 3339" with scenario
           expect is_invalid(reply, "at")
         }
 
-        expect time.parse(class.bo.get(class.path).text_at("deadline")) == shown
+        expect time.parse(bo.get(exercise.path).text_at("deadline")) == shown
       }
     }
   })
@@ -626,39 +646,40 @@ test "a deadline is taken exactly if it can come back in RFC 3339" with scenario
 
 test "an order that races the close is either carried out or refused" with scenarios {
   with_server(() => {
-    class = start_class()
+    Class { exercise, bo, .. } = start_class()
     statuses = simulate(only: [], () => {
       tasks.map_index(3, i => {
         if i == 0 {
-          class.give_order(class.bo, "alpha", north_break).status()
+          exercise.give_order(bo, "alpha", north_break).status()
         } else {
-          class.close(1).status()
+          exercise.close(1).status()
         }
       })
     })
 
-    class.wait_for(1)
+    exercise.wait_for(1)
     expect statuses[0] is 204 | 409 and statuses[1..].sorted() == [202, 409]
-    expect class.report().int_at("total.squares_cleared") == if statuses[0] == 204 { 2 } else { 0 }
-    expect class.bo.get("{class.path}/orders").json_at("orders") == `{}`
+    expect exercise.report().int_at("total.squares_cleared")
+      == if statuses[0] == 204 { 2 } else { 0 }
+    expect bo.get("{exercise.path}/orders").json_at("orders") == `{}`
   })
 }
 
 test "whatever fails, a closed shift runs once, with the orders that were given" with scenarios {
   with_server(() => {
-    class = start_class()
-    expect class.order_both_breaks().all(reply => reply.status() == 204)
+    Class { exercise, bo, cy, .. } = start_class()
+    expect exercise.order_both_breaks(bo, cy).all(reply => reply.status() == 204)
     reply = simulate(() => {
-      closed = class.close(1)
+      closed = exercise.close(1)
       wait(5s)
       closed
     })
 
     // An instructor who wasn't told that it closed tries again.
-    if reply.end is not :status(202) { expect class.close(1).status() is 202 | 409 }
-    class.wait_for(1)
+    if reply.end is not :status(202) { expect exercise.close(1).status() is 202 | 409 }
+    exercise.wait_for(1)
     wait(1h)
-    report = class.report()
+    report = exercise.report()
     expect report.int_at("shift") == 1 and report.int_at("total.squares_cleared") == 4
   })
 }
@@ -666,32 +687,31 @@ test "whatever fails, a closed shift runs once, with the orders that were given"
 test "a closed shift still runs after the disk has been full for four days" with scenarios {
   with_server(() => {
     ann = sign_up("ann")
-    paths =
-      List.filled_by(3, _ => "/exercises/{ann.post("/exercises", valley("Ridge")).text_at("id")}")
+    waiting = List.filled_by(3, _ => create(ann, valley("Ridge")))
 
     // An instructor's shifts run one at a time, so the last is still waiting when the disk fills.
     set_disk_fault(:slow(2s))
-    replies = tasks.map_index(3, i => ann.post("{paths[i]}/shifts/1/close", ""))
+    replies = tasks.map_index(3, i => waiting[i].close(1))
     expect replies.all(reply => reply.status() == 202)
     set_disk_fault(:full)
     wait(4 * day)
-    expect paths.any(path => ann.get(path).text_at("phase") == "running")
+    expect waiting.any(it => ann.get(it.path).text_at("phase") == "running")
 
     set_disk_fault(:ok)
-    expect becomes_true(15m, () => paths.all(path => ann.get(path).int_at("shifts_run") == 1))
+    expect becomes_true(15m, () => waiting.all(it => ann.get(it.path).int_at("shifts_run") == 1))
   })
 }
 
 test "an exercise can be deleted while its shift runs" with scenarios {
   with_server(() => {
-    class = start_class()
+    Class { exercise, ann, bo, .. } = start_class()
     simulate(only: [], () => {
-      expect class.close(1).status() == 202
-      expect class.ann.delete(class.path).status() == 204
+      expect exercise.close(1).status() == 202
+      expect ann.delete(exercise.path).status() == 204
       wait(1m)
     })
 
-    expect class.bo.get(class.path).status() == 404
+    expect bo.get(exercise.path).status() == 404
   })
 }
 
@@ -706,72 +726,69 @@ test "an old session needs the password to delete the account" with scenarios {
 
 test "deleting an account frees its sectors and deletes its exercises" with scenarios {
   with_server(() => {
-    Class { path, ann, bo, cy } = start_class()
+    Class { exercise, ann, bo, cy } = start_class()
     expect cy.delete("/me").status() == 204
     expect becomes_true(1m, () => stored_rows("cadets").size == 1)
-    expect sign_up("cy").get(path).status() == 404
-    expect bo.get(path).status() == 200
+    expect sign_up("cy").get(exercise.path).status() == 404
+    expect bo.get(exercise.path).status() == 200
 
     expect ann.delete("/me").status() == 204
-    expect becomes_true(1m, () => bo.get(path).status() == 404)
+    expect becomes_true(1m, () => bo.get(exercise.path).status() == 404)
   })
 }
 
 // ## Trials
 
-// Ann instructs this map, Bo commands `alpha` in its north, and Cy `bravo` in its south.
-fn start_hamlet() -> Class {
-  setup = `
-    {"title": "Hamlet", "vegetation": [".....S.", "...H..H", ".......", "....S.H"],
-    "fires": [{"x": 0, "y": 1}], "margin_minutes": 10, "shift_minutes": 240, "shifts": 4,
-    "sectors": [
-      {"name": "north", "northwest": {"x": 0, "y": 0}, "southeast": {"x": 6, "y": 1},
-       "crews": [{"name": "alpha", "pace": 200, "start": {"x": 5, "y": 0}}]},
-      {"name": "south", "northwest": {"x": 0, "y": 2}, "southeast": {"x": 6, "y": 3},
-       "crews": [{"name": "bravo", "pace": 200, "start": {"x": 4, "y": 3}}]}
-    ]}
-    `
-  start_class(setup)
-}
+// Three homes, with `alpha` in the north and `bravo` in the south.
+const hamlet = `
+  {"title": "Hamlet", "vegetation": [".....S.", "...H..H", ".......", "....S.H"],
+  "fires": [{"x": 0, "y": 1}], "margin_minutes": 10, "shift_minutes": 240, "shifts": 4,
+  "sectors": [
+    {"name": "north", "northwest": {"x": 0, "y": 0}, "southeast": {"x": 6, "y": 1},
+     "crews": [{"name": "alpha", "pace": 200, "start": {"x": 5, "y": 0}}]},
+    {"name": "south", "northwest": {"x": 0, "y": 2}, "southeast": {"x": 6, "y": 3},
+     "crews": [{"name": "bravo", "pace": 200, "start": {"x": 4, "y": 3}}]}
+  ]}
+  `
 
-fn Class.allow(self, per_shift: Int) -> Reply {
-  @ann.put("{@path}/trials", json.object().put("per_shift", per_shift).finish())
+fn Exercise.allow(self, per_shift: Int) -> Reply {
+  @instructor.put("{@path}/trials", json.object().put("per_shift", per_shift).finish())
 }
 
 // The north's and the south's.
-fn Class.trials_left(self) -> (Int, Int) {
-  view = @ann.get(@path)
+fn Exercise.trials_left(self) -> (Int, Int) {
+  view = @instructor.get(@path)
   expect view.json_at("trials_left").count(":") == 2
   (view.int_at("trials_left.north"), view.int_at("trials_left.south"))
 }
 
 test "the instructor sets the allowance, from 0 to 100, at any time" with scenarios {
   with_server(() => {
-    class = start_hamlet()
-    Class { path, bo, .. } = class
-    refused = bo.put("{path}/trials", `{"per_shift":5}`)
+    Class { exercise, bo, .. } = start_class(hamlet)
+    refused = bo.put("{exercise.path}/trials", `{"per_shift":5}`)
     expect is_refused(refused, 403, "not_instructor")
-    expect class.allow(101).status() == 400
-    expect class.allow(-1).status() == 400
-    expect bo.get(path).int_at("trials_per_shift") == 3 and class.trials_left() == (3, 3)
+    expect exercise.allow(101).status() == 400
+    expect exercise.allow(-1).status() == 400
+    expect bo.get(exercise.path).int_at("trials_per_shift") == 3
+      and exercise.trials_left() == (3, 3)
 
     for shift, allowance in [0, 100, 1, 7] {
-      expect class.close(shift + 1).status() == 202
-      expect class.allow(allowance).status() == 204
-      class.wait_for(shift + 1)
-      expect bo.get(path).int_at("trials_per_shift") == allowance
+      expect exercise.close(shift + 1).status() == 202
+      expect exercise.allow(allowance).status() == 204
+      exercise.wait_for(shift + 1)
+      expect bo.get(exercise.path).int_at("trials_per_shift") == allowance
     }
 
-    expect class.allow(2).status() == 204
-    expect class.trials_left() == (2, 2)
+    expect exercise.allow(2).status() == 204
+    expect exercise.trials_left() == (2, 2)
   })
 }
 
-fn Class.trial(self, by: TestClient, body: Str = `{}`, shift: Int = 1) -> Reply {
+fn Exercise.trial(self, by: TestClient, body: Str = `{}`, shift: Int = 1) -> Reply {
   by.post("{@path}/shifts/{shift}/trial", body)
 }
 
-fn Class.give_order(self, by: TestClient, crew: Str, order: Str, shift: Int = 1) -> Reply {
+fn Exercise.give_order(self, by: TestClient, crew: Str, order: Str, shift: Int = 1) -> Reply {
   by.put("{@path}/shifts/{shift}/orders/{crew}", order)
 }
 
@@ -796,55 +813,53 @@ fn is_invalid(reply: Reply, field: Str) -> Bool {
 
 test "a trial with no orders shows how the fire would reach each sector's homes" with scenarios {
   with_server(() => {
-    class = start_hamlet()
-    trial = class.trial(class.bo)
+    Class { exercise, bo, .. } = start_class(hamlet)
+    trial = exercise.trial(bo)
     expect trial.status() == 200 and outcomes(trial) == ["rested", "rested"]
     expect trial.json_at("gaps") == `{}`
     expect squares(trial, "homes_at_risk") == "(3,1) 400, (6,1) 782, (6,3) 782"
     expect squares(trial, "fire_paths.north") == "(0,1) 0, (1,1) 100, (2,1) 200, (3,1) 400"
     expect squares(trial, "fire_paths.south")
       == "(0,1) 0, (1,1) 100, (2,1) 200, (3,2) 341, (4,2) 441, (5,3) 582, (6,3) 782"
-    expect class.trials_left() == (2, 3)
-    expect class.trial(class.bo, `{"orders":null,"winds":null}`).body == trial.body
+    expect exercise.trials_left() == (2, 3)
+    expect exercise.trial(bo, `{"orders":null,"winds":null}`).body == trial.body
   })
 }
 
 test "a cadet's trial has the other crews follow their real orders" with scenarios {
   with_server(() => {
-    class = start_hamlet()
-    Class { path, bo, cy, .. } = class
+    Class { exercise, bo, cy, .. } = start_class(hamlet)
     real = line([at(3, 2), at(3, 3)])
-    expect class.give_order(cy, "bravo", real).status() == 204
+    expect exercise.give_order(cy, "bravo", real).status() == 204
 
-    first = class.trial(bo, plan([("alpha", line([at(3, 0), at(3, 1)]))]))
+    first = exercise.trial(bo, plan([("alpha", line([at(3, 0), at(3, 1)]))]))
     expect outcomes(first) == ["finished", "finished"]
     expect first.json_at("report.map") == `["**.=.S.","#**H..H","**.=...","*..=S.H"]`
     expect first.json_at("gaps") == `{"alpha":[{"x":3,"y":1,"minute":400}],"bravo":[]}`
     expect squares(first, "homes_at_risk") == "(3,1) 400, (6,1) 800, (6,3) 882"
 
     // These lines touch only at a corner.
-    second = class.trial(bo, plan([("alpha", line([at(2, 1), at(2, 0)]))]))
+    second = exercise.trial(bo, plan([("alpha", line([at(2, 1), at(2, 0)]))]))
     expect second.json_at("gaps") == `{"alpha":[],"bravo":[]}`
     expect squares(second, "homes_at_risk") == "(3,1) 523, (6,1) 923"
     expect squares(second, "fire_paths.north") == "(0,1) 0, (1,1) 100, (2,2) 241, (3,1) 523"
     expect not second.json_at("fire_paths").contains("south")
 
-    expect bo.get("{path}/orders").json_at("orders") == by_crew([("bravo", real)])
-    expect class.report().int_at("shift") == 0
+    expect bo.get("{exercise.path}/orders").json_at("orders") == by_crew([("bravo", real)])
+    expect exercise.report().int_at("shift") == 0
   })
 }
 
 test "the instructor tries any crews, and other winds, for that trial alone" with scenarios {
   with_server(() => {
-    class = start_hamlet()
-    Class { path, ann, bo, cy } = class
+    Class { exercise, ann, bo, cy } = start_class(hamlet)
     (alpha, bravo) = (line([at(2, 1), at(2, 0)]), line([at(2, 2), at(2, 3)]))
     orders: List<(Text, Text)> = [("alpha", alpha), ("bravo", bravo)]
-    calm = class.trial(ann, plan(orders))
+    calm = exercise.trial(ann, plan(orders))
     expect outcomes(calm) == ["finished", "finished"]
     expect calm.json_at("homes_at_risk") == "[]" and calm.json_at("fire_paths") == `{}`
 
-    windy = class.trial(ann, plan(orders, [wind(0, speed: 20)]))
+    windy = exercise.trial(ann, plan(orders, [wind(0, speed: 20)]))
     expect windy.json_at("report.map") == `["*****S.","#**X**H","**=****","****S*H"]`
     expect outcomes(windy) == ["withdrew", "withdrew"]
     expect windy.json_at("report.crews.alpha.walk_back.0") == `{"x":2,"y":1,"minute":56}`
@@ -852,25 +867,24 @@ test "the instructor tries any crews, and other winds, for that trial alone" wit
     expect squares(windy, "gaps.alpha") == "(2,1) 68, (2,0) 93"
     expect squares(windy, "gaps.bravo") == "(2,3) 118"
     expect squares(windy, "homes_at_risk") == "(3,1) 135, (6,1) 270, (6,3) 287"
-    expect ann.get(path).json_at("winds") == "[]" and class.trials_left() == (3, 3)
+    expect ann.get(exercise.path).json_at("winds") == "[]" and exercise.trials_left() == (3, 3)
 
-    expect class.give_order(bo, "alpha", alpha).status() == 204
-    expect class.give_order(cy, "bravo", bravo).status() == 204
-    class.run(1)
-    expect class.report().body == calm.json_at("report")
+    expect exercise.give_order(bo, "alpha", alpha).status() == 204
+    expect exercise.give_order(cy, "bravo", bravo).status() == 204
+    exercise.run(1)
+    expect exercise.report().body == calm.json_at("report")
   })
 }
 
 test "a later shift's trial starts from the ground and the crews as they are" with scenarios {
   with_server(() => {
-    class = start_hamlet()
-    Class { ann, bo, cy, .. } = class
-    expect class.give_order(bo, "alpha", line([at(3, 0), at(3, 1)])).status() == 204
-    expect class.give_order(cy, "bravo", line([at(3, 2), at(3, 3)])).status() == 204
-    class.run(1)
+    Class { exercise, ann, bo, cy } = start_class(hamlet)
+    expect exercise.give_order(bo, "alpha", line([at(3, 0), at(3, 1)])).status() == 204
+    expect exercise.give_order(cy, "bravo", line([at(3, 2), at(3, 3)])).status() == 204
+    exercise.run(1)
 
     (alpha, bravo) = (line([at(4, 1), at(2, 1), at(4, 1)]), line([at(4, 2), at(6, 2), at(6, 3)]))
-    trial = class.trial(ann, plan([("alpha", alpha), ("bravo", bravo)]), 2)
+    trial = exercise.trial(ann, plan([("alpha", alpha), ("bravo", bravo)]), 2)
     expect trial.json_at("report.map") == `["##*=.S.","###X=.H","##*===.","#**=S.H"]`
     expect outcomes(trial) == ["finished", "out_of_time"]
     expect ["alpha", "bravo"].all(crew => trial.int_at("report.crews.{crew}.fatigue") == 2)
@@ -880,25 +894,24 @@ test "a later shift's trial starts from the ground and the crews as they are" wi
     expect trial.json_at("fire_paths")
       == `{"north":[{"x":2,"y":1,"minute":200},{"x":3,"y":1,"minute":400}]}`
 
-    expect class.trial(ann, plan([], [wind(239)]), 2).status() == 400
+    expect exercise.trial(ann, plan([], [wind(239)]), 2).status() == 400
     for shift in [1, 3] {
-      expect is_refused(class.trial(ann, shift: shift), 409, "shift_not_open")
+      expect is_refused(exercise.trial(ann, shift: shift), 409, "shift_not_open")
     }
   })
 }
 
 test "a trial that's refused uses none of the allowance" with scenarios {
   with_server(() => {
-    class = start_hamlet()
-    bo = class.bo
-    expect is_refused(class.trial(bo, plan([("bravo", rest_order)])), 403, "not_your_crew")
+    Class { exercise, bo, .. } = start_class(hamlet)
+    expect is_refused(exercise.trial(bo, plan([("bravo", rest_order)])), 403, "not_your_crew")
     for (body, field) in [
       (plan([("zulu", rest_order)]), "orders.zulu"),
       (plan([("alpha", line([at(2, 2)]))]), "orders.alpha.line[0]"),
       (plan([("alpha", line([]))]), "orders.alpha.line"),
       (plan([], [wind(5), wind(5)]), "winds"),
     ] {
-      refused = class.trial(bo, body)
+      refused = exercise.trial(bo, body)
       expect is_invalid(refused, field)
     }
 
@@ -907,61 +920,61 @@ test "a trial that's refused uses none of the allowance" with scenarios {
       ("POST", "shifts/1/trial", `{}`),
       ("PUT", "trials", `{"per_shift":5}`),
     ] {
-      refused = di.call(method, "{class.path}/{rest}", body)
+      refused = di.call(method, "{exercise.path}/{rest}", body)
       expect refused.status() == 404
         and refused.body == di.call(method, "/exercises/missing/{rest}", body).body
     }
 
-    expect class.trials_left() == (3, 3)
+    expect exercise.trials_left() == (3, 3)
   })
 }
 
 test "the count is the sector's, through a crowd, a new cadet and a restart" with scenarios {
   with_server(() => {
-    class = start_hamlet()
-    replies = simulate(only: [], () => tasks.map_index(10, _ => class.trial(class.bo)))
+    Class { exercise, bo, .. } = start_class(hamlet)
+    replies = simulate(only: [], () => tasks.map_index(10, _ => exercise.trial(bo)))
     expect replies.count(reply => reply.status() == 200) == 3
     expect replies.count(reply => is_refused(reply, 409, "no_trials_left")) == 7
 
     di = sign_up("di")
-    expect assign(class.ann, class.path, "north", "di").status() == 204
+    expect exercise.assign("north", "di").status() == 204
     power_loss()
     start([])
-    expect is_refused(class.trial(di), 409, "no_trials_left")
-    expect class.trial(di, plan([("alpha", line([]))])).status() == 400
-    expect class.allow(5).status() == 204
-    expect class.trials_left() == (2, 5)
-    expect class.allow(1).status() == 204
-    expect class.trials_left() == (0, 1)
-    class.run(1)
-    expect class.trials_left() == (1, 1)
+    expect is_refused(exercise.trial(di), 409, "no_trials_left")
+    expect exercise.trial(di, plan([("alpha", line([]))])).status() == 400
+    expect exercise.allow(5).status() == 204
+    expect exercise.trials_left() == (2, 5)
+    expect exercise.allow(1).status() == 204
+    expect exercise.trials_left() == (0, 1)
+    exercise.run(1)
+    expect exercise.trials_left() == (1, 1)
   })
 }
 
 test "the instructor's trials aren't limited, even when they command a sector" with scenarios {
   with_server(() => {
-    class = start_hamlet()
-    expect class.allow(0).status() == 204
-    expect assign(class.ann, class.path, "north", "ann").status() == 204
-    expect is_refused(class.trial(class.cy), 409, "no_trials_left")
+    Class { exercise, ann, cy, .. } = start_class(hamlet)
+    expect exercise.allow(0).status() == 204
+    expect exercise.assign("north", "ann").status() == 204
+    expect is_refused(exercise.trial(cy), 409, "no_trials_left")
     for _ in 0..5 {
-      expect class.trial(class.ann, plan([("bravo", rest_order)])).status() == 200
+      expect exercise.trial(ann, plan([("bravo", rest_order)])).status() == 200
     }
 
-    expect class.allow(3).status() == 204
-    expect class.trials_left() == (3, 3)
+    expect exercise.allow(3).status() == 204
+    expect exercise.trials_left() == (3, 3)
   })
 }
 
 test "a trial changes no stored row but its sector's count" with scenarios {
   with_server(() => {
-    class = start_hamlet()
-    expect class.give_order(class.bo, "alpha", line([at(4, 0), at(4, 1)])).status() == 204
+    Class { exercise, ann, bo, .. } = start_class(hamlet)
+    expect exercise.give_order(bo, "alpha", line([at(4, 0), at(4, 1)])).status() == 204
     body = plan([("alpha", line([at(2, 0), at(2, 1)]))], [wind(0)])
     before = stored_rows()
-    expect class.trial(class.ann, body).status() == 200
+    expect exercise.trial(ann, body).status() == 200
     expect stored_rows() == before
-    expect class.trial(class.bo, body).status() == 200
+    expect exercise.trial(bo, body).status() == 200
     expect stored_rows().filter(row => row.table != "trials") == before
   })
 }
@@ -969,112 +982,110 @@ test "a trial changes no stored row but its sector's count" with scenarios {
 test "a trial's winds replace those to come, and keep the one that was blowing" with scenarios {
   coming = each(List<Text>(), [wind(240, "south")], [wind(400, speed: 40)])
   with_server(() => {
-    class = start_hamlet()
-    Class { bo, cy, .. } = class
-    expect class.change_winds(1, [wind(200), wind(300, "east")]).status() == 204
-    expect class.give_order(cy, "bravo", lookout(at(1, 2))).status() == 204
-    class.run(1)
+    Class { exercise, bo, cy, .. } = start_class(hamlet)
+    expect exercise.change_winds(1, [wind(200), wind(300, "east")]).status() == 204
+    expect exercise.give_order(cy, "bravo", lookout(at(1, 2))).status() == 204
+    exercise.run(1)
 
     alpha = line([at(4, 1), at(4, 0)])
-    expect class.give_order(bo, "alpha", rest_order, 2).status() == 204
-    expect class.give_order(cy, "bravo", line([at(5, 2), at(5, 3)]), 2).status() == 204
-    as_set = class.trial(bo, plan([("alpha", alpha)]), 2)
-    what_if = class.trial(bo, plan([("alpha", alpha)], coming), 2)
+    expect exercise.give_order(bo, "alpha", rest_order, 2).status() == 204
+    expect exercise.give_order(cy, "bravo", line([at(5, 2), at(5, 3)]), 2).status() == 204
+    as_set = exercise.trial(bo, plan([("alpha", alpha)]), 2)
+    what_if = exercise.trial(bo, plan([("alpha", alpha)], coming), 2)
     expect what_if.json_at("report") != as_set.json_at("report")
     expect what_if.int_at("report.withdrawals.0.shift") == 1
 
-    expect class.give_order(bo, "alpha", alpha, 2).status() == 204
-    expect class.change_winds(2, coming).status() == 204
-    expect class.trial(cy, shift: 2).body == what_if.body
-    class.run(2)
-    expect class.report().body == what_if.json_at("report")
+    expect exercise.give_order(bo, "alpha", alpha, 2).status() == 204
+    expect exercise.change_winds(2, coming).status() == 204
+    expect exercise.trial(cy, shift: 2).body == what_if.body
+    exercise.run(2)
+    expect exercise.report().body == what_if.json_at("report")
   })
 }
 
 test "in shift 1, new winds keep the opening one unless they have their own" with scenarios {
   with_server(() => {
-    class = start_ridge()
-    ann = class.ann
-    held = class.trial(ann, plan([], winds: []))
+    Class { exercise, ann, .. } = start_class(ridge)
+    held = exercise.trial(ann, plan([], winds: []))
     expect held.int_at("report.total.squares_burned") == 281
     expect squares(held, "homes_at_risk").starts_with("(33,12) 1406, ")
 
     later: List<Text> = [wind(900, "southwest", 20), wind(2_200, "north")]
-    expect class.trial(ann, plan([], later)).body == class.trial(ann).body
+    expect exercise.trial(ann, plan([], later)).body == exercise.trial(ann).body
 
-    calm = class.trial(ann, plan([], [wind(0, speed: 0)]))
+    calm = exercise.trial(ann, plan([], [wind(0, speed: 0)]))
     expect calm.int_at("report.total.squares_burned") == 161
     expect squares(calm, "homes_at_risk").starts_with("(34,7) 2441, ")
 
-    expect class.change_winds(1, []).status() == 204
-    expect ann.get(class.path).json_at("winds") == `[{"at":0,"from":"west","speed":8}]`
-    class.run(1)
-    expect class.report().body == held.json_at("report")
+    expect exercise.change_winds(1, []).status() == 204
+    expect ann.get(exercise.path).json_at("winds") == `[{"at":0,"from":"west","speed":8}]`
+    exercise.run(1)
+    expect exercise.report().body == held.json_at("report")
   })
 }
 
 test "an opening wind that stays counts toward the 500" with scenarios {
   with_server(() => {
-    class = start_hamlet()
-    expect class.change_winds(1, [wind(0)]).status() == 204
+    Class { exercise, ann, .. } = start_class(hamlet)
+    expect exercise.change_winds(1, [wind(0)]).status() == 204
     for (first, count, is_taken) in [(1, 500, false), (1, 499, true), (0, 500, true)] {
       winds = List.filled_by(count, i => wind(first + i))
-      tried = class.trial(class.ann, plan([], winds))
-      expect (tried.status(), class.change_winds(1, winds).status())
+      tried = exercise.trial(ann, plan([], winds))
+      expect (tried.status(), exercise.change_winds(1, winds).status())
         == if is_taken { (200, 204) } else { (400, 400) }
-      expect class.ann.get(class.path).int_at("winds.size") == if is_taken { 500 } else { 1 }
+      expect ann.get(exercise.path).int_at("winds.size") == if is_taken { 500 } else { 1 }
     }
   })
 }
 
 test "a wind that would start with a later shift is one of those to come" with scenarios {
   with_server(() => {
-    class = start_hamlet()
-    expect class.change_winds(1, [wind(0), wind(240)]).status() == 204
-    class.run(1)
-    expect class.change_winds(2, []).status() == 204
-    expect class.ann.get(class.path).json_at("winds") == "[{wind(0)}]"
+    Class { exercise, ann, .. } = start_class(hamlet)
+    expect exercise.change_winds(1, [wind(0), wind(240)]).status() == 204
+    exercise.run(1)
+    expect exercise.change_winds(2, []).status() == 204
+    expect ann.get(exercise.path).json_at("winds") == "[{wind(0)}]"
   })
 }
 
 test "a repeat under one idempotency key gets its answer, and uses no trial" with scenarios {
   allowance = each(1, 2)
   with_server(() => {
-    class = start_hamlet()
-    bo = class.bo.with_header("idempotency-key", "k")
-    expect class.allow(allowance).status() == 204
-    first = class.trial(bo)
-    expect first.status() == 200 and class.trial(bo).body == first.body
-    expect class.trials_left() == (allowance - 1, allowance)
+    Class { exercise, ann, bo, .. } = start_class(hamlet)
+    repeater = bo.with_header("idempotency-key", "k")
+    expect exercise.allow(allowance).status() == 204
+    first = exercise.trial(repeater)
+    expect first.status() == 200 and exercise.trial(repeater).body == first.body
+    expect exercise.trials_left() == (allowance - 1, allowance)
 
-    expect class.ann.delete("{class.path}/sectors/north/cadet").status() == 204
-    expect class.trial(bo).status() == 404
+    expect ann.delete("{exercise.path}/sectors/north/cadet").status() == 204
+    expect exercise.trial(repeater).status() == 404
   })
 }
 
 test "a trial that races the close is never charged to the next shift" with scenarios {
   with_server(() => {
-    class = start_hamlet()
+    Class { exercise, bo, .. } = start_class(hamlet)
     replies = simulate(only: [], () => {
-      tasks.map_index(3, i => if i == 1 { class.close(1) } else { class.trial(class.bo) })
+      tasks.map_index(3, i => if i == 1 { exercise.close(1) } else { exercise.trial(bo) })
     })
 
-    class.wait_for(1)
+    exercise.wait_for(1)
     for trial in [replies[0], replies[2]] {
       expect trial.status() == 200 or is_refused(trial, 409, "shift_not_open")
     }
 
-    expect class.trials_left() == (3, 3)
+    expect exercise.trials_left() == (3, 3)
   })
 }
 
 test "whatever fails, each trial that's answered has been counted" with scenarios {
   with_server(() => {
-    class = start_hamlet()
-    replies = simulate(() => tasks.map_index(4, _ => class.trial(class.bo)))
+    Class { exercise, bo, .. } = start_class(hamlet)
+    replies = simulate(() => tasks.map_index(4, _ => exercise.trial(bo)))
 
     // A trial whose reply was lost may have been counted too.
-    used = 3 - class.trials_left().0
+    used = 3 - exercise.trials_left().0
     expect replies.count(reply => reply.end is :status(200)) <= used
     expect used <= replies.count(reply => reply.end is not :status(400..=499))
   })
@@ -1083,9 +1094,9 @@ test "whatever fails, each trial that's answered has been counted" with scenario
 test "on the example, a trial shows which lines would hold" with scenarios {
   with_server(() => {
     ann = sign_up("ann")
-    class = Class { path: "/exercises/{create_ridge(ann).text_at("id")}", ann, bo: ann, cy: ann }
-    expect class.trials_left() == (3, 3)
-    [east, west] = [35, 30].map(x => class.trial(ann, plan([
+    exercise = create(ann, ridge)
+    expect exercise.trials_left() == (3, 3)
+    [east, west] = [35, 30].map(x => exercise.trial(ann, plan([
       ("alpha", line([at(x, 0), at(x, 14)])),
       ("charlie", line([at(x, 15), at(x, 29)])),
       ("bravo", lookout(at(x + 1, 7))),
@@ -1104,9 +1115,6 @@ test "on the example, a trial shows which lines would hold" with scenarios {
 
 // ## Plans
 
-// On the example, Bo commands `alpha` and `bravo`, and Cy `charlie` and `delta`.
-fn start_ridge() -> Class { start_class(ridge.utf8_lossy()) }
-
 fn bos_orders() -> List<(Text, Text)> {
   [("alpha", line([at(30, 0), at(30, 14)])), ("bravo", lookout(at(31, 7)))]
 }
@@ -1115,27 +1123,27 @@ fn cys_orders() -> List<(Text, Text)> {
   [("charlie", line([at(30, 15), at(30, 29)])), ("delta", lookout(at(31, 22)))]
 }
 
-fn Class.give_plan(self, by: TestClient, body: Str, shift: Int = 1) -> Reply {
+fn Exercise.give_plan(self, by: TestClient, body: Str, shift: Int = 1) -> Reply {
   by.put("{@path}/shifts/{shift}/orders", body)
 }
 
-fn Class.orders(self) -> Text { @ann.get("{@path}/orders").json_at("orders") }
+fn Exercise.orders(self) -> Text { @instructor.get("{@path}/orders").json_at("orders") }
 
 test "a plan that was tried is given with the same body, and runs as it was tried" with scenarios {
   with_server(() => {
-    class = start_ridge()
-    Class { bo, cy, .. } = class
-    expect class.give_plan(cy, plan(cys_orders())).status() == 204
-    tried = class.trial(bo, plan(bos_orders()))
+    Class { exercise, bo, cy, .. } = start_class(ridge)
+    expect exercise.give_plan(cy, plan(cys_orders())).status() == 204
+    tried = exercise.trial(bo, plan(bos_orders()))
     expect tried.json_at("gaps") == `{"alpha":[],"charlie":[]}`
     expect tried.json_at("homes_at_risk") == "[]"
 
-    expect class.give_plan(bo, plan(bos_orders())).status() == 204
-    expect class.orders() == by_crew(bos_orders() + cys_orders()) and class.trials_left() == (2, 3)
-    expect class.trial(bo).body == tried.body
+    expect exercise.give_plan(bo, plan(bos_orders())).status() == 204
+    expect exercise.orders() == by_crew(bos_orders() + cys_orders())
+      and exercise.trials_left() == (2, 3)
+    expect exercise.trial(bo).body == tried.body
 
-    class.run(1)
-    report = class.report()
+    exercise.run(1)
+    report = exercise.report()
     expect report.body == tried.json_at("report") and report.int_at("total.squares_burned") == 281
     for (crew, cleared) in [("alpha", 15), ("charlie", 14)] {
       expect report.text_at("crews.{crew}.outcome") == "finished"
@@ -1146,127 +1154,123 @@ test "a plan that was tried is given with the same body, and runs as it was trie
 
 test "a plan replaces just the orders that it names, until a later one comes" with scenarios {
   with_server(() => {
-    class = start_ridge()
-    Class { bo, cy, .. } = class
-    expect class.give_plan(bo, plan(bos_orders())).status() == 204
-    expect class.give_plan(cy, plan(cys_orders())).status() == 204
-    expect class.give_plan(bo, plan([("bravo", rest_order)])).status() == 204
+    Class { exercise, bo, cy, .. } = start_class(ridge)
+    expect exercise.give_plan(bo, plan(bos_orders())).status() == 204
+    expect exercise.give_plan(cy, plan(cys_orders())).status() == 204
+    expect exercise.give_plan(bo, plan([("bravo", rest_order)])).status() == 204
     all_four = by_crew(bos_orders() + cys_orders())
-    expect class.orders() == all_four.replace(lookout(at(31, 7)), rest_order)
+    expect exercise.orders() == all_four.replace(lookout(at(31, 7)), rest_order)
 
-    unwatched = class.trial(bo)
+    unwatched = exercise.trial(bo)
     expect unwatched.text_at("report.crews.alpha.outcome") == "out_of_time"
     expect unwatched.int_at("report.crews.alpha.squares_cleared") == 10
     gaps = json.decode<List<Point>>(unwatched.json_at("gaps.alpha"))
     expect gaps == List.filled_by(5, i => at(30, 10 + i))
     expect unwatched.int_at("homes_at_risk.size") == 9
 
-    expect class.give_order(bo, "bravo", lookout(at(31, 7))).status() == 204
-    expect class.trial(bo).json_at("gaps") == `{"alpha":[],"charlie":[]}`
-    expect class.give_plan(bo, `{"orders": {}}`).status() == 204
-    expect class.orders() == all_four
+    expect exercise.give_order(bo, "bravo", lookout(at(31, 7))).status() == 204
+    expect exercise.trial(bo).json_at("gaps") == `{"alpha":[],"charlie":[]}`
+    expect exercise.give_plan(bo, `{"orders": {}}`).status() == 204
+    expect exercise.orders() == all_four
   })
 }
 
 test "a plan with one bad order gives none of the others" with scenarios {
   with_server(() => {
-    class = start_ridge()
-    expect class.give_order(class.bo, "alpha", rest_order).status() == 204
+    Class { exercise, bo, .. } = start_class(ridge)
+    expect exercise.give_order(bo, "alpha", rest_order).status() == 204
     for (body, field) in [
       (plan([bos_orders()[0], ("bravo", lookout(at(31, 15)))]), "orders.bravo.post"),
       (plan(bos_orders() + [("zulu", rest_order)]), "orders.zulu"),
     ] {
-      refused = class.give_plan(class.bo, body)
+      refused = exercise.give_plan(bo, body)
       expect is_invalid(refused, field)
-      expect class.orders() == by_crew([("alpha", rest_order)])
+      expect exercise.orders() == by_crew([("alpha", rest_order)])
     }
 
-    expect class.give_plan(class.bo, plan(bos_orders())).status() == 204
-    expect class.orders() == by_crew(bos_orders())
+    expect exercise.give_plan(bo, plan(bos_orders())).status() == 204
+    expect exercise.orders() == by_crew(bos_orders())
   })
 }
 
 test "a plan has orders and nothing else, and comes from someone in the exercise" with scenarios {
   with_server(() => {
-    class = start_ridge()
+    Class { exercise, bo, .. } = start_class(ridge)
     windy = plan(bos_orders(), winds: [])
     with_winds: List<Text> = [windy, windy.replace("[]", "null")]
     for body in with_winds + [`{}`, `{"orders": null}`, `{"orders": {}, "note": 1}`] {
-      expect class.give_plan(class.bo, body).status() == 400
+      expect exercise.give_plan(bo, body).status() == 400
     }
 
     (di, body) = (sign_up("di"), plan(bos_orders()))
-    refused = class.give_plan(di, body)
+    refused = exercise.give_plan(di, body)
     expect refused.status() == 404
       and refused.body == di.put("/exercises/missing/shifts/1/orders", body).body
-    expect class.orders() == `{}`
+    expect exercise.orders() == `{}`
   })
 }
 
 test "a plan neither needs a trial nor uses one, and outlasts a restart" with scenarios {
   with_server(() => {
-    class = start_ridge()
-    expect class.allow(0).status() == 204
-    expect class.give_plan(class.bo, plan(bos_orders())).status() == 204
+    Class { exercise, bo, .. } = start_class(ridge)
+    expect exercise.allow(0).status() == 204
+    expect exercise.give_plan(bo, plan(bos_orders())).status() == 204
     power_loss()
     start([])
-    expect class.orders() == by_crew(bos_orders())
-    expect class.allow(3).status() == 204
-    expect class.trials_left() == (3, 3)
+    expect exercise.orders() == by_crew(bos_orders())
+    expect exercise.allow(3).status() == 204
+    expect exercise.trials_left() == (3, 3)
   })
 }
 
 test "a plan is only for the open shift" with scenarios {
   with_server(() => {
-    class = start_ridge()
-    (bo, body) = (class.bo, plan(bos_orders()))
-    expect is_refused(class.give_plan(bo, body, 2), 409, "shift_not_open")
-    class.run(1)
-    first = class.report()
+    Class { exercise, bo, .. } = start_class(ridge)
+    body = plan(bos_orders())
+    expect is_refused(exercise.give_plan(bo, body, 2), 409, "shift_not_open")
+    exercise.run(1)
+    first = exercise.report()
     for late in [body, plan([])] {
-      expect is_refused(class.give_plan(bo, late), 409, "shift_not_open")
+      expect is_refused(exercise.give_plan(bo, late), 409, "shift_not_open")
     }
 
-    expect class.report().body == first.body and class.orders() == `{}`
-    expect class.give_plan(bo, body, 2).status() == 204
+    expect exercise.report().body == first.body and exercise.orders() == `{}`
+    expect exercise.give_plan(bo, body, 2).status() == 204
   })
 }
 
 test "the instructor's plan can only be for a sector that they command" with scenarios {
   with_server(() => {
-    class = start_ridge()
-    Class { path, ann, .. } = class
+    Class { exercise, ann, .. } = start_class(ridge)
     (north, both) = (plan(bos_orders()), plan(bos_orders() + cys_orders()))
-    expect class.trial(ann, both).status() == 200
-    expect is_refused(class.give_plan(ann, north), 403, "not_your_crew")
-    expect class.give_plan(ann, plan([])).status() == 204
+    expect exercise.trial(ann, both).status() == 200
+    expect is_refused(exercise.give_plan(ann, north), 403, "not_your_crew")
+    expect exercise.give_plan(ann, plan([])).status() == 204
 
-    expect ann.delete("{path}/sectors/north/cadet").status() == 204
-    expect is_refused(class.give_plan(ann, north), 403, "not_your_crew")
+    expect ann.delete("{exercise.path}/sectors/north/cadet").status() == 204
+    expect is_refused(exercise.give_plan(ann, north), 403, "not_your_crew")
 
-    expect assign(ann, path, "north", "ann").status() == 204
-    expect is_refused(class.give_plan(ann, both), 403, "not_your_crew") and class.orders() == `{}`
-    expect class.give_plan(ann, north).status() == 204
-    expect class.orders() == by_crew(bos_orders())
+    expect exercise.assign("north", "ann").status() == 204
+    expect is_refused(exercise.give_plan(ann, both), 403, "not_your_crew")
+      and exercise.orders() == `{}`
+    expect exercise.give_plan(ann, north).status() == 204
+    expect exercise.orders() == by_crew(bos_orders())
   })
 }
 
 // The hamlet with a pond, and a second crew in each sector, so that a plan can be split.
-fn start_pond() -> Class {
-  setup = `
-    {"title": "Pond", "vegetation": [".....S~", "...H..H", ".......", "....S.H"],
-    "fires": [{"x": 0, "y": 1}], "margin_minutes": 10, "shift_minutes": 240, "shifts": 4,
-    "sectors": [
-      {"name": "north", "northwest": {"x": 0, "y": 0}, "southeast": {"x": 6, "y": 1},
-       "crews": [{"name": "alpha", "pace": 200, "start": {"x": 5, "y": 0}},
-                 {"name": "bravo", "pace": 150, "start": {"x": 5, "y": 0}}]},
-      {"name": "south", "northwest": {"x": 0, "y": 2}, "southeast": {"x": 6, "y": 3},
-       "crews": [{"name": "charlie", "pace": 200, "start": {"x": 4, "y": 3}},
-                 {"name": "delta", "pace": 150, "start": {"x": 4, "y": 3}}]}
-    ]}
-    `
-  start_class(setup)
-}
+const pond = `
+  {"title": "Pond", "vegetation": [".....S~", "...H..H", ".......", "....S.H"],
+  "fires": [{"x": 0, "y": 1}], "margin_minutes": 10, "shift_minutes": 240, "shifts": 4,
+  "sectors": [
+    {"name": "north", "northwest": {"x": 0, "y": 0}, "southeast": {"x": 6, "y": 1},
+     "crews": [{"name": "alpha", "pace": 200, "start": {"x": 5, "y": 0}},
+               {"name": "bravo", "pace": 150, "start": {"x": 5, "y": 0}}]},
+    {"name": "south", "northwest": {"x": 0, "y": 2}, "southeast": {"x": 6, "y": 3},
+     "crews": [{"name": "charlie", "pace": 200, "start": {"x": 4, "y": 3}},
+               {"name": "delta", "pace": 150, "start": {"x": 4, "y": 3}}]}
+  ]}
+  `
 
 fn pond_orders() -> List<(Text, Text)> {
   [("alpha", line([at(2, 1), at(2, 0)])), ("bravo", lookout(at(4, 0)))]
@@ -1289,12 +1293,13 @@ test "a plan is refused just as its trial is, whichever of its faults comes firs
 
   (is_instructor, shift) = (each(true, false), each(1, 2))
   with_server(() => {
-    class = start_pond()
-    sender = if is_instructor { class.ann } else { class.bo }
+    Class { exercise, ann, bo, .. } = start_class(pond)
+    sender = if is_instructor { ann } else { bo }
     for first in faults {
       for second in faults {
         body = plan(if first == second { [first] } else { [first, second] })
-        (tried, given) = (class.trial(sender, body, shift), class.give_plan(sender, body, shift))
+        (tried, given) =
+          (exercise.trial(sender, body, shift), exercise.give_plan(sender, body, shift))
         if tried.status() == 200 {
           expect is_instructor and is_refused(given, 403, "not_your_crew")
         } else {
@@ -1303,7 +1308,7 @@ test "a plan is refused just as its trial is, whichever of its faults comes firs
       }
     }
 
-    expect class.orders() == `{}`
+    expect exercise.orders() == `{}`
   })
 }
 
@@ -1326,51 +1331,51 @@ type Moves = List<(Bool, Move)> where it.size <= 12
 test "once any plan has been given, a trial of nothing has its answer" (moves: Moves)
     with scenarios {
   with_server(() => {
-    class = start_pond()
-    expect class.allow(100).status() == 204
+    Class { exercise, bo, cy, .. } = start_class(pond)
+    expect exercise.allow(100).status() == 204
     var expected = Map<Text, Text>(), shift = 1
     for (is_bo, move) in moves {
-      (cadet, top) = if is_bo { (class.bo, 0) } else { (class.cy, 2) }
+      (cadet, top) = if is_bo { (bo, 0) } else { (cy, 2) }
       crews: List<Text> = ["alpha", "bravo", "charlie", "delta"]
       match move {
         :give_plan(by_crew) => {
           orders = by_crew.map((is_second, task) => (crews[top + Int(is_second)], task.order(top)))
-          tried = class.trial(cadet, plan(orders), shift)
+          tried = exercise.trial(cadet, plan(orders), shift)
           expect tried.status() == 200
-            and class.give_plan(cadet, plan(orders), shift).status() == 204
-          expect class.trial(cadet, shift: shift).body == tried.body
+            and exercise.give_plan(cadet, plan(orders), shift).status() == 204
+          expect exercise.trial(cadet, shift: shift).body == tried.body
           for (crew, order) in orders { expected[crew] = order }
         }
         :give_one(is_second, task) => {
           crew = crews[top + Int(is_second)]
-          expect class.give_order(cadet, crew, task.order(top), shift).status() == 204
+          expect exercise.give_order(cadet, crew, task.order(top), shift).status() == 204
           expected[crew] = task.order(top)
         }
         :run_shift => if shift < 4 {
-          tried = class.trial(cadet, shift: shift)
-          class.run(shift)
-          expect class.report().body == tried.json_at("report")
+          tried = exercise.trial(cadet, shift: shift)
+          exercise.run(shift)
+          expect exercise.report().body == tried.json_at("report")
           expected.clear()
           shift += 1
         }
       }
 
-      expect class.orders() == by_crew(expected.map((crew, order) => (crew, order)).sorted())
+      expect exercise.orders() == by_crew(expected.map((crew, order) => (crew, order)).sorted())
     }
   })
 }
 
 test "a plan that races the close is carried out whole, or refused" with scenarios {
   with_server(() => {
-    class = start_ridge()
+    Class { exercise, bo, .. } = start_class(ridge)
     replies = simulate(only: [], () => {
       tasks.map_index(2, i => {
-        if i == 0 { class.give_plan(class.bo, plan(bos_orders())) } else { class.close(1) }
+        if i == 0 { exercise.give_plan(bo, plan(bos_orders())) } else { exercise.close(1) }
       })
     })
 
-    class.wait_for(1)
-    (given, report) = (replies[0], class.report())
+    exercise.wait_for(1)
+    (given, report) = (replies[0], exercise.report())
     expect given.status() == 204 or is_refused(given, 409, "shift_not_open")
     for (crew, order) in bos_orders() {
       if given.status() == 204 {
@@ -1380,25 +1385,21 @@ test "a plan that races the close is carried out whole, or refused" with scenari
       }
     }
 
-    expect class.orders() == `{}`
+    expect exercise.orders() == `{}`
   })
 }
 
 test "a plan is taken until the deadline, and not from then on" with scenarios {
   with_server(() => {
-    class = start_pond()
-    expect class.set_deadline(1, from_now(1h)).status() == 204
+    Class { exercise, bo, .. } = start_class(pond)
+    expect exercise.set_deadline(1, from_now(1h)).status() == 204
     wait(59m)
-    expect class.give_plan(class.bo, plan(pond_orders())).status() == 204
+    expect exercise.give_plan(bo, plan(pond_orders())).status() == 204
     wait(1m)
-    expect is_refused(
-      class.give_plan(class.bo, plan([("alpha", rest_order)])),
-      409,
-      "shift_not_open",
-    )
-    class.wait_for(1)
+    expect is_refused(exercise.give_plan(bo, plan([("alpha", rest_order)])), 409, "shift_not_open")
+    exercise.wait_for(1)
     for (crew, order) in pond_orders() {
-      expect class.report().json_at("crews.{crew}.order") == order
+      expect exercise.report().json_at("crews.{crew}.order") == order
     }
   })
 }
@@ -1406,19 +1407,19 @@ test "a plan is taken until the deadline, and not from then on" with scenarios {
 test "whatever fails, plans that are sent at once are each given whole or not at all"
     with scenarios {
   with_server(() => {
-    class = start_pond()
+    Class { exercise, bo, .. } = start_class(pond)
     earlier: List<(Text, Text)> = [("alpha", rest_order), ("bravo", rest_order)]
-    expect class.give_plan(class.bo, plan(earlier)).status() == 204
+    expect exercise.give_plan(bo, plan(earlier)).status() == 204
 
     sent = [pond_orders(), [("bravo", line([at(3)])), ("alpha", lookout(at(4)))]]
-    replies = simulate(() => tasks.map_index(2, i => class.give_plan(class.bo, plan(sent[i]))))
+    replies = simulate(() => tasks.map_index(2, i => exercise.give_plan(bo, plan(sent[i]))))
     power_loss()
     start([])
 
     // A plan whose reply was lost may have been given too.
-    is_replaced = sent.any(orders => class.orders() == by_crew(orders.sorted()))
+    is_replaced = sent.any(orders => exercise.orders() == by_crew(orders.sorted()))
     is_acknowledged = replies.any(reply => reply.end is :status(204))
-    expect is_replaced or (not is_acknowledged and class.orders() == by_crew(earlier))
+    expect is_replaced or (not is_acknowledged and exercise.orders() == by_crew(earlier))
   })
 }
 
@@ -1434,42 +1435,48 @@ fn with_key(client: TestClient, key: Str = academy_key) -> TestClient {
   client.with_header("Instructor-Key", key)
 }
 
-fn create_ridge(client: TestClient) -> Reply { client.post("/exercises", ridge.utf8_lossy()) }
-
 test "while a key is set, it takes the key and a token to create an exercise" with scenarios {
   with_keyed_server(() => {
     (ann, bo) = (sign_up("ann"), sign_up("bo"))
-    expect is_refused(create_ridge(bo), 403, "not_approved")
-    expect is_refused(create_ridge(with_key(bo, "juniper-ridge-academ")), 403, "not_approved")
-    expect is_refused(create_ridge(with_key(bo, "JUNIPER-RIDGE-ACADEMY")), 403, "not_approved")
+    expect is_refused(post_exercise(bo, ridge), 403, "not_approved")
+    expect is_refused(
+      post_exercise(with_key(bo, "juniper-ridge-academ"), ridge),
+      403,
+      "not_approved",
+    )
+    expect is_refused(
+      post_exercise(with_key(bo, "JUNIPER-RIDGE-ACADEMY"), ridge),
+      403,
+      "not_approved",
+    )
     expect bo.get("/exercises").int_at("exercises.size") == 0
-    expect create_ridge(with_key(anonymous())).status() == 401
-    expect create_ridge(anonymous()).status() == 401
+    expect post_exercise(with_key(anonymous()), ridge).status() == 401
+    expect post_exercise(anonymous(), ridge).status() == 401
 
-    created = create_ridge(with_key(ann))
+    created = post_exercise(with_key(ann), ridge)
     expect created.status() == 201
-    path = "/exercises/{created.text_at("id")}"
-    expect with_key(bo).get(path).status() == 404
-    expect with_key(bo).delete(path).status() == 404
+    exercise = Exercise(ann, created)
+    expect with_key(bo).get(exercise.path).status() == 404
+    expect with_key(bo).delete(exercise.path).status() == 404
 
     start(["INSTRUCTOR_KEY=another-key-for-the-academy"])
-    expect ann.post("{path}/shifts/1/close", "").status() == 202
-    expect is_refused(create_ridge(with_key(ann)), 403, "not_approved")
+    expect exercise.close(1).status() == 202
+    expect is_refused(post_exercise(with_key(ann), ridge), 403, "not_approved")
   })
 }
 
 test "with no key set, anyone creates an exercise, and keeps it once one is" with scenarios {
   with_server(() => {
-    class = start_class()
-    for bo in [class.bo, with_key(class.bo), with_key(class.bo, "")] {
-      expect create_ridge(bo).status() == 201
+    Class { exercise, ann, bo, cy } = start_class()
+    for client in [bo, with_key(bo), with_key(bo, "")] {
+      expect post_exercise(client, ridge).status() == 201
     }
 
     start(["INSTRUCTOR_KEY={academy_key}"])
-    expect class.bo.get("/exercises").int_at("exercises.size") == 4
-    expect class.order_both_breaks().all(reply => reply.status() == 204)
-    class.run(1)
-    expect is_refused(create_ridge(class.ann), 403, "not_approved")
+    expect bo.get("/exercises").int_at("exercises.size") == 4
+    expect exercise.order_both_breaks(bo, cy).all(reply => reply.status() == 204)
+    exercise.run(1)
+    expect is_refused(post_exercise(ann, ridge), 403, "not_approved")
   })
 }
 
@@ -1499,10 +1506,10 @@ test "a header that's sent twice isn't the key, and is ignored if none is set" w
 test "a repeat of a request that made an exercise needs the key too" with scenarios {
   with_keyed_server(() => {
     ann = sign_up("ann").with_header("idempotency-key", "k")
-    expect is_refused(create_ridge(ann), 403, "not_approved")
-    id = create_ridge(with_key(ann)).text_at("id")
-    expect is_refused(create_ridge(ann), 403, "not_approved")
-      and create_ridge(with_key(ann)).text_at("id") == id
+    expect is_refused(post_exercise(ann, ridge), 403, "not_approved")
+    id = post_exercise(with_key(ann), ridge).text_at("id")
+    expect is_refused(post_exercise(ann, ridge), 403, "not_approved")
+      and post_exercise(with_key(ann), ridge).text_at("id") == id
   })
 }
 
@@ -1510,11 +1517,11 @@ test "the key is in no reply, log or saved data" with scenarios {
   with_keyed_server(() => {
     ann = sign_up("ann").with_header("idempotency-key", "k")
     replies = [
-      create_ridge(with_key(anonymous())),
-      create_ridge(ann),
-      create_ridge(with_key(ann, "{academy_key}!")),
-      with_key(ann).post("/exercises", "\{}"),
-      with_key(ann).post("/exercises", valley("Secret valley")),
+      post_exercise(with_key(anonymous()), ridge),
+      post_exercise(ann, ridge),
+      post_exercise(with_key(ann, "{academy_key}!"), ridge),
+      post_exercise(with_key(ann), "\{}"),
+      post_exercise(with_key(ann), valley("Secret valley")),
       with_key(ann).get("/exercises"),
     ]
 
@@ -1541,7 +1548,7 @@ test "the service won't start with a key of under 16 characters, or touch its da
 
     key = each("just-16-letters!", "é".repeat(16))
     start(["INSTRUCTOR_KEY={key}"])
-    expect create_ridge(with_key(sign_up("ann"), key)).status() == 201
+    expect post_exercise(with_key(sign_up("ann"), key), ridge).status() == 201
     expect count_writes_containing("") > 0
   })
 }
@@ -1572,7 +1579,7 @@ test "the service won't start with a key that no header could carry" with scenar
 
     expect count_writes_containing("") == 0
     start(["INSTRUCTOR_KEY=juniper ridge academy"])
-    expect create_ridge(with_key(sign_up("ann"), "juniper ridge academy")).status() == 201
+    expect post_exercise(with_key(sign_up("ann"), "juniper ridge academy"), ridge).status() == 201
   })
 }
 
@@ -1595,9 +1602,9 @@ test "any key is either refused at the start, or lets an instructor in" with sce
         check_refused(key, has_a_control)
       } else {
         start(["INSTRUCTOR_KEY={key}"])
-        created = with_key(ann, key).post("/exercises", valley("Ridge"))
+        created = post_exercise(with_key(ann, key), valley("Ridge"))
         expect created.status() == 201
-        expect ann.delete("/exercises/{created.text_at("id")}").status() == 204
+        expect ann.delete(Exercise(ann, created).path).status() == 204
         kill()
       }
     }
@@ -1618,12 +1625,12 @@ fn near_misses() -> List<Text> {
 test "no route makes an exercise for a member who doesn't have exactly the key" with scenarios {
   with_keyed_server(() => {
     (ann, bo) = (sign_up("ann"), sign_up("bo"))
-    id = create_ridge(with_key(ann)).text_at("id")
-    expect assign(ann, "/exercises/{id}", "north", "bo").status() == 204
+    exercise = Exercise(ann, post_exercise(with_key(ann), ridge))
+    expect exercise.assign("north", "bo").status() == 204
 
     for (method, pattern) in served_routes() {
       if pattern is "/logout" | "/me" { continue }  // These would end Bo's session.
-      for path in fill_in_path(pattern, [id]) {
+      for path in fill_in_path(pattern, [exercise.id]) {
         for client in [bo] + near_misses().map(miss => with_key(bo, miss)) {
           _ = client.call(method, path, if method == "GET" { "" } else { valley("Mine") })
         }
@@ -1632,7 +1639,7 @@ test "no route makes an exercise for a member who doesn't have exactly the key" 
       expect stored_rows("exercises").size == 1
     }
 
-    expect create_ridge(with_key(bo)).status() == 201
+    expect post_exercise(with_key(bo), ridge).status() == 201
     expect stored_rows("exercises").size == 2
   })
 }
@@ -1645,20 +1652,19 @@ fn set_up_class(name: Str) -> Customer {
   winds = Compass.all.map(from => Wind { at: 900 + Int(from), from, speed: 10 })
   extras = "\"heights\": {heights}, \"winds\": {json.encode(winds)}, \"fires\""
   setup = valley(name).replace(`"fires"`, extras).replace("alpha", name)
-  path = "/exercises/{instructor.post("/exercises", setup).text_at("id")}"
-  expect assign(instructor, path, "north", "{name}-1").status() == 204
-  expect assign(instructor, path, "south", "{name}-2").status() == 204
-  class = Class { path, ann: instructor, bo: cadet, cy: spare }
-  expect class.give_order(cadet, name, north_break).status() == 204
-  class.run(1)
-  expect class.change_winds(2, [wind(800)]).status() == 204
-  expect class.set_deadline(2, from_now(day)).status() == 204
+  exercise = create(instructor, setup)
+  expect exercise.assign("north", "{name}-1").status() == 204
+  expect exercise.assign("south", "{name}-2").status() == 204
+  expect exercise.give_order(cadet, name, north_break).status() == 204
+  exercise.run(1)
+  expect exercise.change_winds(2, [wind(800)]).status() == 204
+  expect exercise.set_deadline(2, from_now(day)).status() == 204
   for order in [rest_order, lookout(at(9, 0)), north_break] {
-    expect class.give_order(cadet, name, order, 2).status() == 204
+    expect exercise.give_order(cadet, name, order, 2).status() == 204
   }
 
-  expect class.trial(cadet, plan([(name, north_break)]), 2).status() == 200
-  expect class.give_plan(cadet, plan([(name, north_break)]), 2).status() == 204
+  expect exercise.trial(cadet, plan([(name, north_break)]), 2).status() == 200
+  expect exercise.give_plan(cadet, plan([(name, north_break)]), 2).status() == 204
   Customer {
     people: [instructor, cadet],
     refused: [
@@ -1669,7 +1675,7 @@ fn set_up_class(name: Str) -> Customer {
       (cadet, "PUT /exercises/:id/shifts/:shift/deadline"),
       (cadet, "PUT /exercises/:id/trials"),
     ],
-    leavers: [(spare, instructor.new_request("DELETE", "{path}/sectors/south/cadet", ""))],
+    leavers: [(spare, instructor.new_request("DELETE", "{exercise.path}/sectors/south/cadet", ""))],
   }
 }
 
@@ -1696,7 +1702,7 @@ test "nobody outside can tell that Ann has an exercise" with scenarios {
     _ = worlds.secretly(
       owner: ann,
       outsiders: [bo, anonymous()],
-      () => ann.post("/exercises", valley("Secret")),
+      () => post_exercise(ann, valley("Secret")),
     )
   })
 }
@@ -1744,38 +1750,32 @@ test "nobody outside can tell that an exercise has cadets, orders and shifts" wi
   two_worlds.run(with_server, except: except, scene: worlds => {
     (ann, bo, cy) = (sign_up("ann"), sign_up("bo"), sign_up("cy"))
     secret = worlds.secretly(owner: ann, outsiders: [cy, anonymous()], () => {
-      created = ann.post("/exercises", valley("Secret"))
-      class = Class { path: "/exercises/{created.text_at("id")}", ann, bo, cy }
-      expect assign(ann, class.path, "north", "bo").status() == 204
-      expect assign(ann, class.path, "south", "cy").status() == 204
-      expect class.give_order(bo, "alpha", north_break).status() == 204
-      class.run(1)
-      expect ann.delete("{class.path}/sectors/south/cadet").status() == 204
-      expect class.give_order(bo, "alpha", rest_order, 2).status() == 204
-      expect class.trial(bo, shift: 2).status() == 200
-      expect class.change_winds(2, [wind(600)]).status() == 204
-      expect class.set_deadline(2, from_now(day)).status() == 204
+      created = post_exercise(ann, valley("Secret"))
+      exercise = Exercise(ann, created)
+      expect exercise.assign("north", "bo").status() == 204
+      expect exercise.assign("south", "cy").status() == 204
+      expect exercise.give_order(bo, "alpha", north_break).status() == 204
+      exercise.run(1)
+      expect ann.delete("{exercise.path}/sectors/south/cadet").status() == 204
+      expect exercise.give_order(bo, "alpha", rest_order, 2).status() == 204
+      expect exercise.trial(bo, shift: 2).status() == 200
+      expect exercise.change_winds(2, [wind(600)]).status() == 204
+      expect exercise.set_deadline(2, from_now(day)).status() == 204
       created
     })
 
-    path = "/exercises/{secret.text_at("id")}"
+    hidden = Exercise(ann, secret)
     for shift in 1..=3 {
-      for (method, rest, body) in writes_in(shift) { _ = cy.call(method, path + rest, body) }
+      for (method, rest, body) in writes_in(shift) { _ = cy.call(method, hidden.path + rest, body) }
     }
 
     // Cy runs an exercise like it, with the same cadet, and its rows come next in each table.
-    own = Class {
-      path: "/exercises/{cy.post("/exercises", valley("Mine")).text_at("id")}",
-      ann: cy,
-      bo,
-      cy,
-    }
-
-    expect assign(cy, own.path, "north", "bo").status() == 204
+    own = create(cy, valley("Mine"))
+    expect own.assign("north", "bo").status() == 204
     own.run(1)
 
     // The escape check is all numbers, so only this test would notice one from the wrong exercise.
-    for each in [path, own.path] {
+    for each in [hidden.path, own.path] {
       worlds.also_get([
         "{each}/escape?x=9&y=0",
         "{each}/escape?x=11&y=0",
