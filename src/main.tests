@@ -6,92 +6,22 @@ import time
 import server/access_test { Customer }
 import server/request_search
 import server/scenarios {
-  Checkpoint, Reply, TestClient, anonymous, as_user, becomes_true, checkpoint,
-  count_writes_containing, day, fill_in_path, kill, power_loss, run_command, send_sigterm,
-  served_routes, set_disk_fault, start, stored_rows, wait,
+  Checkpoint, Reply, TestClient, anonymous, becomes_true, count_writes_containing, day,
+  fill_in_path, kill, power_loss, run_command, send_sigterm, served_routes, set_disk_fault, start,
+  stored_rows, wait,
 }
 import server/two_worlds
 import ./fire { Wind }
-import ./report { Waypoint }
-import ./samples { at, sample }
-import ./scenario { Crew, Margin, Pace, Scenario, ShiftMinutes }
+import ./samples { at }
+import ./scenario { Crew }
 import ./terrain { Compass, Point }
+import ./scenes/helpers {
+  Class, Exercise, by_crew, create, from_now, hamlet, is_invalid, is_refused, line, lookout,
+  north_break, plan, post_exercise, rest_order, ridge, sign_up, small_map, south_break, squares,
+  start_class, start_drill, valley, wind,
+}
 
 fn with_server(scene: fn()) { scenarios.run(main, scene) }
-
-fn sign_up(name: Str) -> TestClient {
-  as_user(name).with_login(anonymous().post("/join", "name={name}&password={name}+password", :form))
-}
-
-// The fire starts in the west, and takes 100 minutes to cross a square of grass.
-fn valley(title: Str) -> Text {
-  rest = `
-    "vegetation": ["........S.H", "..........H", "...........", "........S.H"],
-    "fires": [{"x": 0, "y": 0}], "margin_minutes": 30, "shift_minutes": 600, "shifts": 2,
-    "sectors": [
-      {"name": "north", "northwest": {"x": 0, "y": 0}, "southeast": {"x": 10, "y": 1},
-       "crews": [{"name": "alpha", "pace": 300, "start": {"x": 8, "y": 0}}]},
-      {"name": "south", "northwest": {"x": 0, "y": 2}, "southeast": {"x": 10, "y": 3},
-       "crews": [{"name": "bravo", "pace": 300, "start": {"x": 8, "y": 3}}]}
-    ]
-    `
-  "\{\"title\": \"{title}\", {rest}}"
-}
-
-// These write the JSON themselves, so that a change to the program's own types can't go unnoticed.
-fn line(points: List<Point>) -> Text {
-  json.object().put("type", "clear").put("line", points).finish()
-}
-
-fn lookout(post: Point) -> Text {
-  json.object().put("type", "lookout").put("post", post).finish()
-}
-
-const rest_order = `{"type":"rest"}`
-
-fn by_crew(orders: [(Text, Text)]) -> Text {
-  members = orders.map(((crew, order)) => "\"{crew}\":{order}").join(",")
-  "\{{members}}"
-}
-
-fn wind(minute: Int, from: Str = "west", speed: Int = 10) -> Text {
-  json.object().put("at", minute).put("from", from).put("speed", speed).finish()
-}
-
-// The body of a plan or a trial. Only a trial may have winds.
-fn plan(orders: [(Text, Text)], winds: List<Text>? = none) -> Text {
-  other_winds = if winds is some(coming) { ",\"winds\":[{coming.join(",")}]" } else { "" }
-  "\{\"orders\":{by_crew(orders)}{other_winds}}"
-}
-
-fn post_exercise(by: TestClient, setup: Str) -> Reply { by.post("/exercises", setup) }
-
-// Its methods send a request as the instructor, unless they're told who it's `by`.
-data Exercise { id: Text, path: Text, instructor: TestClient }
-
-fn Exercise.new(instructor: TestClient, created: Reply) -> Exercise {
-  id = created.text_at("id")
-  Exercise { id, path: "/exercises/{id}", instructor }
-}
-
-fn create(instructor: TestClient, setup: Str) -> Exercise {
-  Exercise(instructor, post_exercise(instructor, setup))
-}
-
-fn Exercise.assign(self, sector: Str, name: Str) -> Reply {
-  @instructor.put("{@path}/sectors/{sector}/cadet", json.object().put("name", name).finish())
-}
-
-// Ann instructs the exercise, Bo commands its north, and Cy its south.
-data Class { exercise: Exercise, ann: TestClient, bo: TestClient, cy: TestClient }
-
-fn start_class(setup: Str = valley("Ridge")) -> Class {
-  (ann, bo, cy) = (sign_up("ann"), sign_up("bo"), sign_up("cy"))
-  exercise = create(ann, setup)
-  expect exercise.assign("north", "bo").status() == 204
-  expect exercise.assign("south", "cy").status() == 204
-  Class { exercise, ann, bo, cy }
-}
 
 test "a cadet sees an exercise for as long as they command a sector" with scenarios {
   with_server(() => {
@@ -153,9 +83,6 @@ test "an exercise is created once for each idempotency key, even across a crash"
   })
 }
 
-const north_break = line([at(7, 0), at(7, 1)])
-const south_break = line([at(7, 3), at(7, 2)])
-
 test "a cadet orders their own crews, in their own sector, for the next shift" with scenarios {
   with_server(() => {
     Class { exercise, ann, bo, cy } = start_class()
@@ -168,19 +95,6 @@ test "a cadet orders their own crews, in their own sector, for the next shift" w
     expect exercise.give_order(bo, "zulu", rest_order).status() == 404
     expect cy.get("{exercise.path}/orders").json_at("orders") == by_crew([("alpha", north_break)])
   })
-}
-
-fn Exercise.close(self, shift: Int) -> Reply {
-  @instructor.post("{@path}/shifts/{shift}/close", "")
-}
-
-fn Exercise.wait_for(self, shift: Int) {
-  expect becomes_true(15m, () => @instructor.get(@path).int_at("shifts_run") == shift)
-}
-
-fn Exercise.run(self, shift: Int) {
-  expect @close(shift).status() == 202
-  @wait_for(shift)
 }
 
 test "the instructor closes each shift in turn, until the exercise is over" with scenarios {
@@ -198,23 +112,6 @@ test "the instructor closes each shift in turn, until the exercise is over" with
     exercise.run(2)
     expect bo.get(exercise.path).text_at("phase") == "over" and exercise.close(3).status() == 409
     expect exercise.give_order(bo, "alpha", north_break, 3).status() == 409
-  })
-}
-
-// With no shift, it's the latest that has run.
-fn Exercise.report(self, shift: Int? = none) -> Reply {
-  query = if shift is some(number) { "?shift={number}" } else { "" }
-  @instructor.get("{@path}/report{query}")
-}
-
-// Both cadets send their orders at the same time.
-fn Exercise.order_both_breaks(self, bo: TestClient, cy: TestClient) -> List<Reply> {
-  tasks.map_index(2, i => {
-    if i == 0 {
-      @give_order(bo, "alpha", north_break)
-    } else {
-      @give_order(cy, "bravo", south_break)
-    }
   })
 }
 
@@ -266,10 +163,6 @@ test "the fire goes round half a break, and drives out a lookout" with scenarios
   })
 }
 
-// The example has `alpha` and `bravo` in the north, and `charlie` and `delta` in the south.
-const ridge_file: [u8] = embed "../examples/ridge.json"
-const ridge = ridge_file.utf8_lossy()
-
 test "a lookout whom the fire sends home early, the long way, is in the report" with scenarios {
   with_server(() => {
     ann = sign_up("ann")
@@ -282,43 +175,6 @@ test "a lookout whom the fire sends home early, the long way, is in the report" 
     expect report.json_at("withdrawals.0.left") == `{"x":17,"y":2,"minute":633}`
     expect report.int_at("withdrawals.0.safe.minute") == 720
   })
-}
-
-// Two shifts on this map. Its one crew, "a", starts on the first `S`.
-fn small_map(
-  rows: List<Text>,
-  fire: Point,
-  shift_minutes: ShiftMinutes = 720,
-  pace: Pace = 1_000,
-  margin: Margin = 30,
-) -> Scenario {
-  var scenario = Scenario { ..sample(rows, fire), margin, shift_minutes, shift_count: 2 }
-  scenario.sectors[0].crews = [Crew { ..scenario.sectors[0].crews[0], pace }]
-  scenario
-}
-
-// Ann instructs this flat scenario, and commands its first sector herself.
-fn start_drill(scenario: Scenario) -> Exercise {
-  setup = json.object()
-    .put("title", "Drill")
-    .put("vegetation", scenario.terrain.vegetation())
-    .put("fires", scenario.fires)
-    .put("margin_minutes", scenario.margin)
-    .put("shift_minutes", scenario.shift_minutes)
-    .put("shifts", scenario.shift_count)
-    .put("sectors", scenario.sectors)
-    .finish()
-
-  drill = create(sign_up("ann"), setup)
-  expect drill.assign(scenario.sectors[0].name, "ann").status() == 204
-  drill
-}
-
-// Gives a drill's crew this order, runs the shift, and returns the report.
-fn Exercise.play(self, shift: Int, order: Str) -> Reply {
-  expect @give_order(@instructor, "a", order, shift).status() == 204
-  @run(shift)
-  @report()
 }
 
 test "a crew is overrun in the shift in which the fire takes the end of its line" with scenarios {
@@ -551,10 +407,6 @@ test "on the example, a square that the front has cut off has no way out" with s
   })
 }
 
-fn Exercise.change_winds(self, shift: Int, winds: [Text]) -> Reply {
-  @instructor.put("{@path}/shifts/{shift}/winds", "\{\"winds\": [{winds.join(",")}]}")
-}
-
 test "the instructor can change the winds to come, but not those that have blown" with scenarios {
   with_server(() => {
     Class { exercise, bo, .. } = start_class()
@@ -573,12 +425,6 @@ test "the instructor can change the winds to come, but not those that have blown
     expect exercise.report(shift: 1).body == first.body
   })
 }
-
-fn Exercise.set_deadline(self, shift: Int, when: Str) -> Reply {
-  @instructor.put("{@path}/shifts/{shift}/deadline", json.object().put("at", when).finish())
-}
-
-fn from_now(delay: Duration) -> Text { "{Moment.from_ms(checkpoint().at) + delay}" }
 
 test "a shift runs by itself at its deadline, even if the server was down then" with scenarios {
   with_server(() => {
@@ -739,29 +585,6 @@ test "deleting an account frees its sectors and deletes its exercises" with scen
 
 // ## Trials
 
-// Three homes, with `alpha` in the north and `bravo` in the south.
-const hamlet = `
-  {"title": "Hamlet", "vegetation": [".....S.", "...H..H", ".......", "....S.H"],
-  "fires": [{"x": 0, "y": 1}], "margin_minutes": 10, "shift_minutes": 240, "shifts": 4,
-  "sectors": [
-    {"name": "north", "northwest": {"x": 0, "y": 0}, "southeast": {"x": 6, "y": 1},
-     "crews": [{"name": "alpha", "pace": 200, "start": {"x": 5, "y": 0}}]},
-    {"name": "south", "northwest": {"x": 0, "y": 2}, "southeast": {"x": 6, "y": 3},
-     "crews": [{"name": "bravo", "pace": 200, "start": {"x": 4, "y": 3}}]}
-  ]}
-  `
-
-fn Exercise.allow(self, per_shift: Int) -> Reply {
-  @instructor.put("{@path}/trials", json.object().put("per_shift", per_shift).finish())
-}
-
-// The north's and the south's.
-fn Exercise.trials_left(self) -> (Int, Int) {
-  view = @instructor.get(@path)
-  expect view.json_at("trials_left").count(":") == 2
-  (view.int_at("trials_left.north"), view.int_at("trials_left.south"))
-}
-
 test "the instructor sets the allowance, from 0 to 100, at any time" with scenarios {
   with_server(() => {
     Class { exercise, bo, .. } = start_class(hamlet)
@@ -784,31 +607,8 @@ test "the instructor sets the allowance, from 0 to 100, at any time" with scenar
   })
 }
 
-fn Exercise.trial(self, by: TestClient, body: Str = `{}`, shift: Int = 1) -> Reply {
-  by.post("{@path}/shifts/{shift}/trial", body)
-}
-
-fn Exercise.give_order(self, by: TestClient, crew: Str, order: Str, shift: Int = 1) -> Reply {
-  by.put("{@path}/shifts/{shift}/orders/{crew}", order)
-}
-
-// A list of squares in a reply, as in "(3,1) 400, (6,1) 782".
-fn squares(reply: Reply, path: Str) -> Text {
-  json.decode<List<Waypoint>>(reply.json_at(path))
-    .map(it => "({it.x},{it.y}) {it.minute}")
-    .join(", ")
-}
-
 fn outcomes(trial: Reply) -> List<Text> {
   ["alpha", "bravo"].map(crew => trial.text_at("report.crews.{crew}.outcome"))
-}
-
-fn is_refused(reply: Reply, status: Int, code: Str) -> Bool {
-  reply.status() == status and reply.text_at("error") == code
-}
-
-fn is_invalid(reply: Reply, field: Str) -> Bool {
-  reply.status() == 400 and reply.text_at("field") == field
 }
 
 test "a trial with no orders shows how the fire would reach each sector's homes" with scenarios {
@@ -1122,12 +922,6 @@ fn bos_orders() -> List<(Text, Text)> {
 fn cys_orders() -> List<(Text, Text)> {
   [("charlie", line([at(30, 15), at(30, 29)])), ("delta", lookout(at(31, 22)))]
 }
-
-fn Exercise.give_plan(self, by: TestClient, body: Str, shift: Int = 1) -> Reply {
-  by.put("{@path}/shifts/{shift}/orders", body)
-}
-
-fn Exercise.orders(self) -> Text { @instructor.get("{@path}/orders").json_at("orders") }
 
 test "a plan that was tried is given with the same body, and runs as it was tried" with scenarios {
   with_server(() => {
