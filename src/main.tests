@@ -2,13 +2,11 @@
 import json
 import shlex
 import tasks
-import time
 import server/access_test { Customer }
 import server/request_search
 import server/scenarios {
-  Checkpoint, Reply, TestClient, anonymous, becomes_true, count_writes_containing, day,
-  fill_in_path, kill, power_loss, run_command, send_sigterm, served_routes, set_disk_fault, start,
-  stored_rows, wait,
+  Checkpoint, Reply, TestClient, anonymous, count_writes_containing, day, fill_in_path, kill,
+  power_loss, run_command, send_sigterm, served_routes, start, stored_rows, wait,
 }
 import server/two_worlds
 import ./fire { Wind }
@@ -21,67 +19,7 @@ import ./scenes/helpers {
   start_class, start_drill, valley, wind,
 }
 
-fn with_server(scene: fn()) { scenarios.run(main, scene) }
-
-test "a cadet sees an exercise for as long as they command a sector" with scenarios {
-  with_server(() => {
-    Class { exercise, ann, bo, cy } = start_class()
-    expect bo.get("/exercises").text_at("exercises.0.title") == "Ridge"
-    expect bo.get(exercise.path).json_at("cadets") == `{"north":"bo","south":"cy"}`
-    expect bo.get(exercise.path).text_at("vegetation.1") == "..........H"
-
-    expect bo.delete("{exercise.path}/sectors/south/cadet").status() == 403
-    expect bo.delete("{exercise.path}/sectors/north/cadet").status() == 204
-    expect bo.get(exercise.path).status() == 404
-    expect bo.get("/exercises").int_at("exercises.size") == 0
-
-    expect cy.delete(exercise.path).status() == 403
-    expect ann.delete(exercise.path).status() == 204
-    expect cy.get(exercise.path).status() == 404
-    expect cy.get("/exercises").int_at("exercises.size") == 0
-  })
-}
-
-test "the instructor gives each cadet one sector, and may take one too" with scenarios {
-  with_server(() => {
-    Class { exercise, ann, bo, .. } = start_class()
-    expect exercise.assign("south", "bo").status() == 409
-    expect exercise.assign("north", "bo").status() == 204
-    expect exercise.assign("east", "ann").status() == 404
-    expect exercise.assign("south", "zed").status() == 400
-    expect bo.put("{exercise.path}/sectors/south/cadet", `{"name":"ann"}`).status() == 403
-    expect exercise.assign("north", "ann").status() == 204
-    expect bo.get(exercise.path).status() == 404
-    expect ann.get("/exercises").int_at("exercises.size") == 1
-  })
-}
-
-test "an exercise that can't be played is refused, with the field at fault" with scenarios {
-  with_server(() => {
-    ann = sign_up("ann")
-    for (good, bad, field) in [
-      ("..........H", ".........?H", "vegetation"),
-      (`"shifts": 2`, `"shifts": 2, "heights": [[1]]`, "heights"),
-      (`"shifts": 2`, "\"shifts\": 2, \"winds\": [{wind(5)}, {wind(5)}]"[..], "winds"),
-      (`"margin_minutes": 30`, `"margin_minutes": 0`, "margin_minutes"),
-      ("bravo", "alpha", "sectors[1].crews[0].name"),
-      ("bravo", "a/b", "sectors[1].crews[0].name"),
-    ] {
-      reply = post_exercise(ann, valley("Ridge").replace(good, bad))
-      expect is_invalid(reply, field)
-    }
-  })
-}
-
-test "an exercise is created once for each idempotency key, even across a crash" with scenarios {
-  with_server(() => {
-    ann = sign_up("ann").with_header("idempotency-key", "k")
-    id = post_exercise(ann, valley("Ridge")).text_at("id")
-    kill()
-    start([])
-    expect post_exercise(ann, valley("Ridge")).text_at("id") == id
-  })
-}
+pub fn with_server(scene: fn()) { scenarios.run(main, scene) }
 
 test "a cadet orders their own crews, in their own sector, for the next shift" with scenarios {
   with_server(() => {
@@ -94,24 +32,6 @@ test "a cadet orders their own crews, in their own sector, for the next shift" w
     expect exercise.give_order(bo, "alpha", rest_order, 2).status() == 409
     expect exercise.give_order(bo, "zulu", rest_order).status() == 404
     expect cy.get("{exercise.path}/orders").json_at("orders") == by_crew([("alpha", north_break)])
-  })
-}
-
-test "the instructor closes each shift in turn, until the exercise is over" with scenarios {
-  with_server(() => {
-    Class { exercise, bo, .. } = start_class()
-    expect exercise.give_order(bo, "alpha", north_break).status() == 204
-    expect bo.post("{exercise.path}/shifts/1/close", "").status() == 403
-    expect exercise.close(2).status() == 409
-
-    exercise.run(1)
-    expect bo.get(exercise.path).text_at("phase") == "open" and exercise.close(1).status() == 409
-    expect bo.get("{exercise.path}/orders").json_at("orders") == `{}`
-    expect exercise.give_order(bo, "alpha", north_break).status() == 409
-
-    exercise.run(2)
-    expect bo.get(exercise.path).text_at("phase") == "over" and exercise.close(3).status() == 409
-    expect exercise.give_order(bo, "alpha", north_break, 3).status() == 409
   })
 }
 
@@ -407,182 +327,6 @@ test "on the example, a square that the front has cut off has no way out" with s
   })
 }
 
-test "the instructor can change the winds to come, but not those that have blown" with scenarios {
-  with_server(() => {
-    Class { exercise, bo, .. } = start_class()
-    expect exercise.change_winds(1, [wind(500), wind(700)]).status() == 204
-    exercise.run(1)
-    first = exercise.report()
-    expect first.text_at("map.0") == "#*******S.H"
-
-    expect exercise.change_winds(1, []).status() == 409
-    expect exercise.change_winds(2, [wind(599)]).status() == 400
-    expect exercise.change_winds(2, [wind(601), wind(600)]).status() == 400
-    expect exercise.change_winds(2, [wind(600, "east")]).status() == 204
-    expect bo.get(exercise.path).int_at("winds.size") == 2
-    exercise.run(2)
-    expect exercise.report().int_at("total.homes_lost") == 0
-    expect exercise.report(shift: 1).body == first.body
-  })
-}
-
-test "a shift runs by itself at its deadline, even if the server was down then" with scenarios {
-  with_server(() => {
-    Class { exercise, bo, .. } = start_class()
-    expect exercise.set_deadline(1, from_now(-1m)).status() == 400
-    expect exercise.set_deadline(1, from_now(2h)).status() == 204
-    wait(119m)
-    expect exercise.give_order(bo, "alpha", north_break).status() == 204
-
-    kill()
-    wait(1h)
-    start([])
-    expect exercise.give_order(bo, "alpha", rest_order).status() == 409
-    exercise.wait_for(1)
-    expect exercise.report().int_at("total.squares_cleared") == 2
-    expect bo.get(exercise.path).json_at("deadline") == "null"
-  })
-}
-
-test "a deadline that's withdrawn, or that the instructor beat, closes nothing" with scenarios {
-  with_server(() => {
-    Class { exercise, ann, .. } = start_class()
-    expect exercise.set_deadline(1, from_now(1h)).status() == 204
-    exercise.run(1)
-    wait(2h)
-    expect exercise.set_deadline(2, from_now(1h)).status() == 204
-    expect ann.put("{exercise.path}/shifts/2/deadline", `{"at":null}`).status() == 204
-    wait(2h)
-    expect exercise.report().int_at("shift") == 1
-  })
-}
-
-test "a deadline after the year 9999 in UTC is refused, and the last one stays" with scenarios {
-  with_server(() => {
-    Class { exercise, bo, .. } = start_class()
-    expect exercise.set_deadline(1, "9999-12-31T23:59:59Z").status() == 204
-    refused = exercise.set_deadline(1, "9999-12-31T23:00:00-05:00")
-    expect is_invalid(refused, "at")
-    expect bo.get(exercise.path).text_at("deadline") == "9999-12-31T23:59:59.000Z"
-  })
-}
-
-test "a deadline is taken exactly if it can come back in RFC 3339" with scenarios {
-  with_server(() => {
-    Class { exercise, bo, .. } = start_class()
-    var shown: Moment? = none
-    for clock in [
-      "00:00:00", "00:01:00", "18:59:59.999999", "19:00:00", "23:59:59.9999999", "23:59:60",
-    ] {
-      for offset in ["Z", "+00:01", "+23:59", "-00:01", "-05:00", "-23:59"] {
-        sent = "9999-12-31T{clock}{offset}"
-        reply = exercise.set_deadline(1, sent)
-        if time.parse(sent) is some(deadline) {
-          expect reply.status() == 204
-          shown = deadline
-        } else {
-          expect is_invalid(reply, "at")
-        }
-
-        expect time.parse(bo.get(exercise.path).text_at("deadline")) == shown
-      }
-    }
-  })
-}
-
-test "an order that races the close is either carried out or refused" with scenarios {
-  with_server(() => {
-    Class { exercise, bo, .. } = start_class()
-    statuses = simulate(only: [], () => {
-      tasks.map_index(3, i => {
-        if i == 0 {
-          exercise.give_order(bo, "alpha", north_break).status()
-        } else {
-          exercise.close(1).status()
-        }
-      })
-    })
-
-    exercise.wait_for(1)
-    expect statuses[0] is 204 | 409 and statuses[1..].sorted() == [202, 409]
-    expect exercise.report().int_at("total.squares_cleared")
-      == if statuses[0] == 204 { 2 } else { 0 }
-    expect bo.get("{exercise.path}/orders").json_at("orders") == `{}`
-  })
-}
-
-test "whatever fails, a closed shift runs once, with the orders that were given" with scenarios {
-  with_server(() => {
-    Class { exercise, bo, cy, .. } = start_class()
-    expect exercise.order_both_breaks(bo, cy).all(reply => reply.status() == 204)
-    reply = simulate(() => {
-      closed = exercise.close(1)
-      wait(5s)
-      closed
-    })
-
-    // An instructor who wasn't told that it closed tries again.
-    if reply.end is not :status(202) { expect exercise.close(1).status() is 202 | 409 }
-    exercise.wait_for(1)
-    wait(1h)
-    report = exercise.report()
-    expect report.int_at("shift") == 1 and report.int_at("total.squares_cleared") == 4
-  })
-}
-
-test "a closed shift still runs after the disk has been full for four days" with scenarios {
-  with_server(() => {
-    ann = sign_up("ann")
-    waiting = List.filled_by(3, _ => create(ann, valley("Ridge")))
-
-    // An instructor's shifts run one at a time, so the last is still waiting when the disk fills.
-    set_disk_fault(:slow(2s))
-    replies = tasks.map_index(3, i => waiting[i].close(1))
-    expect replies.all(reply => reply.status() == 202)
-    set_disk_fault(:full)
-    wait(4 * day)
-    expect waiting.any(it => ann.get(it.path).text_at("phase") == "running")
-
-    set_disk_fault(:ok)
-    expect becomes_true(15m, () => waiting.all(it => ann.get(it.path).int_at("shifts_run") == 1))
-  })
-}
-
-test "an exercise can be deleted while its shift runs" with scenarios {
-  with_server(() => {
-    Class { exercise, ann, bo, .. } = start_class()
-    simulate(only: [], () => {
-      expect exercise.close(1).status() == 202
-      expect ann.delete(exercise.path).status() == 204
-      wait(1m)
-    })
-
-    expect bo.get(exercise.path).status() == 404
-  })
-}
-
-test "an old session needs the password to delete the account" with scenarios {
-  with_server(() => {
-    ann = sign_up("ann")
-    wait(day)
-    expect ann.delete("/me").status() == 403
-    expect ann.call("DELETE", "/me", `{"password":"ann password"}`).status() == 204
-  })
-}
-
-test "deleting an account frees its sectors and deletes its exercises" with scenarios {
-  with_server(() => {
-    Class { exercise, ann, bo, cy } = start_class()
-    expect cy.delete("/me").status() == 204
-    expect becomes_true(1m, () => stored_rows("cadets").size == 1)
-    expect sign_up("cy").get(exercise.path).status() == 404
-    expect bo.get(exercise.path).status() == 200
-
-    expect ann.delete("/me").status() == 204
-    expect becomes_true(1m, () => bo.get(exercise.path).status() == 404)
-  })
-}
-
 // ## Trials
 
 test "the instructor sets the allowance, from 0 to 100, at any time" with scenarios {
@@ -776,75 +520,6 @@ test "a trial changes no stored row but its sector's count" with scenarios {
     expect stored_rows() == before
     expect exercise.trial(bo, body).status() == 200
     expect stored_rows().filter(row => row.table != "trials") == before
-  })
-}
-
-test "a trial's winds replace those to come, and keep the one that was blowing" with scenarios {
-  coming = each(List<Text>(), [wind(240, "south")], [wind(400, speed: 40)])
-  with_server(() => {
-    Class { exercise, bo, cy, .. } = start_class(hamlet)
-    expect exercise.change_winds(1, [wind(200), wind(300, "east")]).status() == 204
-    expect exercise.give_order(cy, "bravo", lookout(at(1, 2))).status() == 204
-    exercise.run(1)
-
-    alpha = line([at(4, 1), at(4, 0)])
-    expect exercise.give_order(bo, "alpha", rest_order, 2).status() == 204
-    expect exercise.give_order(cy, "bravo", line([at(5, 2), at(5, 3)]), 2).status() == 204
-    as_set = exercise.trial(bo, plan([("alpha", alpha)]), 2)
-    what_if = exercise.trial(bo, plan([("alpha", alpha)], coming), 2)
-    expect what_if.json_at("report") != as_set.json_at("report")
-    expect what_if.int_at("report.withdrawals.0.shift") == 1
-
-    expect exercise.give_order(bo, "alpha", alpha, 2).status() == 204
-    expect exercise.change_winds(2, coming).status() == 204
-    expect exercise.trial(cy, shift: 2).body == what_if.body
-    exercise.run(2)
-    expect exercise.report().body == what_if.json_at("report")
-  })
-}
-
-test "in shift 1, new winds keep the opening one unless they have their own" with scenarios {
-  with_server(() => {
-    Class { exercise, ann, .. } = start_class(ridge)
-    held = exercise.trial(ann, plan([], winds: []))
-    expect held.int_at("report.total.squares_burned") == 281
-    expect squares(held, "homes_at_risk").starts_with("(33,12) 1406, ")
-
-    later: List<Text> = [wind(900, "southwest", 20), wind(2_200, "north")]
-    expect exercise.trial(ann, plan([], later)).body == exercise.trial(ann).body
-
-    calm = exercise.trial(ann, plan([], [wind(0, speed: 0)]))
-    expect calm.int_at("report.total.squares_burned") == 161
-    expect squares(calm, "homes_at_risk").starts_with("(34,7) 2441, ")
-
-    expect exercise.change_winds(1, []).status() == 204
-    expect ann.get(exercise.path).json_at("winds") == `[{"at":0,"from":"west","speed":8}]`
-    exercise.run(1)
-    expect exercise.report().body == held.json_at("report")
-  })
-}
-
-test "an opening wind that stays counts toward the 500" with scenarios {
-  with_server(() => {
-    Class { exercise, ann, .. } = start_class(hamlet)
-    expect exercise.change_winds(1, [wind(0)]).status() == 204
-    for (first, count, is_taken) in [(1, 500, false), (1, 499, true), (0, 500, true)] {
-      winds = List.filled_by(count, i => wind(first + i))
-      tried = exercise.trial(ann, plan([], winds))
-      expect (tried.status(), exercise.change_winds(1, winds).status())
-        == if is_taken { (200, 204) } else { (400, 400) }
-      expect ann.get(exercise.path).int_at("winds.size") == if is_taken { 500 } else { 1 }
-    }
-  })
-}
-
-test "a wind that would start with a later shift is one of those to come" with scenarios {
-  with_server(() => {
-    Class { exercise, ann, .. } = start_class(hamlet)
-    expect exercise.change_winds(1, [wind(0), wind(240)]).status() == 204
-    exercise.run(1)
-    expect exercise.change_winds(2, []).status() == 204
-    expect ann.get(exercise.path).json_at("winds") == "[{wind(0)}]"
   })
 }
 
