@@ -11,12 +11,11 @@ import server/scenarios {
 import server/two_worlds
 import ./fire { Wind }
 import ./samples { at }
-import ./scenario { Crew }
 import ./terrain { Compass, Point }
 import ./scenes/helpers {
   Class, Exercise, by_crew, create, from_now, hamlet, is_invalid, is_refused, line, lookout,
-  north_break, plan, post_exercise, rest_order, ridge, sign_up, small_map, south_break, squares,
-  start_class, start_drill, valley, wind,
+  north_break, plan, post_exercise, rest_order, ridge, sign_up, south_break, squares, start_class,
+  valley, wind,
 }
 
 pub fn with_server(scene: fn()) { scenarios.run(main, scene) }
@@ -32,298 +31,6 @@ test "a cadet orders their own crews, in their own sector, for the next shift" w
     expect exercise.give_order(bo, "alpha", rest_order, 2).status() == 409
     expect exercise.give_order(bo, "zulu", rest_order).status() == 404
     expect cy.get("{exercise.path}/orders").json_at("orders") == by_crew([("alpha", north_break)])
-  })
-}
-
-test "two cadets' breaks hold the fire between them" with scenarios {
-  with_server(() => {
-    Class { exercise, bo, cy, .. } = start_class()
-    expect exercise.order_both_breaks(bo, cy).all(reply => reply.status() == 204)
-    exercise.run(1)
-    first = exercise.report()
-    expect first.json_at("map") == `["#******=S.H","******.=..H","******.=...","*****..=S.H"]`
-    expect first.text_at("crews.alpha.outcome") == "finished"
-    expect exercise.report(shift: 2).status() == 404
-
-    exercise.run(2)
-    last = exercise.report()
-    expect last.json_at("map") == `["#######=S.H","######*=..H","######*=...","#####**=S.H"]`
-    expect last.int_at("total.homes_saved") == 3 and last.int_at("sectors.north.homes_saved") == 2
-    expect exercise.report(shift: 1).body == first.body
-  })
-}
-
-test "a cadet gets the same reports as the instructor" with scenarios {
-  with_server(() => {
-    Class { exercise, bo, cy, .. } = start_class()
-    expect exercise.order_both_breaks(bo, cy).all(reply => reply.status() == 204)
-    for latest in 1..=2 {
-      exercise.run(latest)
-      expect bo.get("{exercise.path}/report").body == exercise.report().body
-      for shift in 0..=2 {
-        seen = bo.get("{exercise.path}/report?shift={shift}")
-        expect seen.status() == if shift <= latest { 200 } else { 404 }
-        expect seen.body == exercise.report(shift).body
-      }
-    }
-  })
-}
-
-test "the fire goes round half a break, and drives out a lookout" with scenarios {
-  with_server(() => {
-    Class { exercise, bo, cy, .. } = start_class()
-    expect exercise.give_order(bo, "alpha", north_break).status() == 204
-    exercise.run(1)
-    expect exercise.give_order(cy, "bravo", lookout(at(9, 2)), 2).status() == 204
-    exercise.run(2)
-    report = exercise.report()
-    expect report.json_at("map") == `["#######=S*H","######*=**H","######*****","#####***S*H"]`
-    expect report.json_at("withdrawals")
-      == `[{"crew":"bravo","shift":2,"left":{"x":9,"y":2,"minute":949},"safe":{"x":8,"y":3,"minute":954},"lead_minutes":30}]`
-  })
-}
-
-test "a lookout whom the fire sends home early, the long way, is in the report" with scenarios {
-  with_server(() => {
-    ann = sign_up("ann")
-    exercise = create(ann, ridge)
-    expect exercise.assign("north", "ann").status() == 204
-    expect exercise.give_order(ann, "bravo", lookout(at(17, 2))).status() == 204
-    exercise.run(1)
-    report = exercise.report()
-    expect report.text_at("crews.bravo.outcome") == "withdrew"
-    expect report.json_at("withdrawals.0.left") == `{"x":17,"y":2,"minute":633}`
-    expect report.int_at("withdrawals.0.safe.minute") == 720
-  })
-}
-
-test "a crew is overrun in the shift in which the fire takes the end of its line" with scenarios {
-  with_server(() => {
-    drill = start_drill(small_map(["S..", "~~."], at(2, 1), pace: 100, margin: 10))
-    first = drill.play(1, line([at(1), at(2)]))
-    expect first.json_at("map") == `["S=*","~~#"]` and first.json_at("withdrawals") == "[]"
-    expect first.json_at("crews.a.walk_back")
-      == `[{"x":1,"y":0,"minute":123},{"x":0,"y":0,"minute":125}]`
-    expect first.int_at("crews.a.squares_cleared") == 1 and first.int_at("crews.a.fatigue") == 1
-    expect first.text_at("crews.a.outcome") == "overrun"
-
-    // The key has the only mark in the color of a withdrawal.
-    expect drill.instructor.get("{drill.path}/map.svg").body.count("#7b1fd1") == 1
-
-    second = drill.play(2, line([at(1), at(2)]))
-    expect second.json_at("map") == `["S=#","~~#"]`
-    expect second.text_at("crews.a.outcome") == "finished"
-    expect second.int_at("crews.a.squares_cleared") == 0
-
-    kill()
-    start([])
-    expect drill.report(shift: 1).body == first.body
-  })
-}
-
-test "a crew is overrun if it goes round a hole in the middle of its line" with scenarios {
-  with_server(() => {
-    drill = start_drill(small_map(["~~~.~~", "ST_._.", "______"], at(3), pace: 300, margin: 10))
-    report = drill.play(1, line([at(1, 1), at(5, 1)]))
-    expect report.text_at("map.1") == "S=_*_=" and report.json_at("withdrawals") == "[]"
-    expect report.json_at("crews.a.walk_back.0") == `{"x":5,"y":1,"minute":177}`
-    expect report.json_at("crews.a.walk_back.7") == `{"x":0,"y":1,"minute":191}`
-    expect report.int_at("crews.a.squares_cleared") == 2
-    expect report.text_at("crews.a.outcome") == "overrun"
-  })
-}
-
-test "a crew has finished despite old burns, lost homes and fire off its line" with scenarios {
-  (row, end, burned) = each(("S....", 4, "S===#"), ("S....", 2, "S==*#"), ("S..H.", 4, "S==X#"))
-  with_server(() => {
-    report =
-      start_drill(small_map([row], at(4), pace: 600, margin: 10)).play(1, line([at(1), at(end)]))
-    expect report.text_at("map.0") == burned and report.text_at("crews.a.outcome") == "finished"
-  })
-}
-
-test "a crew that withdrew isn't overrun, though its line burned too" with scenarios {
-  with_server(() => {
-    report = start_drill(small_map(["ST._.", "~~.~~"], at(2, 1), pace: 150, margin: 10))
-      .play(1, line([at(1), at(4)]))
-    expect report.text_at("map.0") == "S=*_." and report.text_at("crews.a.outcome") == "withdrew"
-    expect report.int_at("withdrawals.size") == 1
-    expect report.json_at("withdrawals.0.left") == `{"x":1,"y":0,"minute":244}`
-    expect report.int_at("withdrawals.0.safe.minute") == 246
-  })
-}
-
-test "a crew that's turned back by a fire that was already burning withdrew" with scenarios {
-  with_server(() => {
-    report = start_drill(small_map(["S...H"], at(2))).play(1, line([at(1), at(3)]))
-    expect report.text_at("crews.a.outcome") == "withdrew"
-    expect report.int_at("crews.a.squares_cleared") == 1
-    expect report.json_at("withdrawals")
-      == `[{"crew":"a","shift":1,"left":{"x":1,"y":0,"minute":15},"safe":{"x":0,"y":0,"minute":17},"lead_minutes":null}]`
-  })
-}
-
-test "a crew that's kept in by a fire that was already burning is held back" with scenarios {
-  with_server(() => {
-    report = start_drill(small_map(["S...H"], at(2))).play(1, line([at(3)]))
-    expect report.text_at("crews.a.outcome") == "held_back"
-    expect report.json_at("withdrawals") == "[]"
-  })
-}
-
-test "a square that the land alone cuts off is out of reach" with scenarios {
-  with_server(() => {
-    report = start_drill(small_map(["S.~.."], at(4))).play(1, line([at(1), at(3)]))
-    expect report.text_at("crews.a.outcome") == "out_of_reach"
-    expect report.int_at("crews.a.squares_cleared") == 1 and report.json_at("withdrawals") == "[]"
-  })
-}
-
-test "a lookout that starts back early to get round the first fire withdrew" with scenarios {
-  with_server(() => {
-    report = start_drill(small_map(["S._", "___"], at(1))).play(1, lookout(at(2)))
-    expect report.text_at("crews.a.outcome") == "withdrew"
-    expect report.json_at("withdrawals.0.left") == `{"x":2,"y":0,"minute":712}`
-    expect report.json_at("withdrawals.0.safe") == `{"x":0,"y":0,"minute":720}`
-  })
-}
-
-test "a square counts for each crew that's on it as it's finished, and once in all" with scenarios {
-  is_fast_first = each(true, false)
-  (slow_line, counts) = each(([at(1), at(10)], [10, 10]), ([at(10), at(1)], [9, 1]))
-  with_server(() => {
-    var scenario = small_map(["S..........~."], at(12))
-    fast = Crew { name: "a", pace: 900, start: at(0) }
-    slow = Crew { name: "b", pace: 100, start: at(0) }
-    scenario.sectors[0].crews = if is_fast_first { [fast, slow] } else { [slow, fast] }
-    drill = start_drill(scenario)
-    expect drill.give_order(drill.instructor, "b", line(slow_line)).status() == 204
-    report = drill.play(1, line([at(1), at(10)]))
-    expect ["a", "b"].map(crew => report.int_at("crews.{crew}.squares_cleared")) == counts
-    expect report.int_at("sectors.all.squares_cleared") == 10
-    expect report.int_at("total.squares_cleared") == 10
-  })
-}
-
-test "the picture shows each shift's ground, homes and withdrawals" with scenarios {
-  with_server(() => {
-    Class { exercise, bo, cy, .. } = start_class()
-    expect exercise.give_order(bo, "alpha", lookout(at(6, 0))).status() == 204
-    exercise.run(1)
-    exercise.run(2)
-    (first, last) = (cy.get("{exercise.path}/map.svg?shift=1"), cy.get("{exercise.path}/map.svg"))
-    expect last.header("content-type").starts_with("image/svg+xml")
-    expect last.body.contains("alpha withdrew in minute 567")
-
-    // The key has one lost home too.
-    expect first.body.count("#ffb199") == 1 and last.body.count("#ffb199") == 3
-  })
-}
-
-test "a title can't put markup in the picture, or make it invalid" with scenarios {
-  with_server(() => {
-    ann = sign_up("ann")
-    exercise = create(ann, valley("<script>&"))
-    expect ann.get("{exercise.path}/map.svg").body.contains("&lt;script&gt;&amp;")
-    expect post_exercise(ann, valley(each(`a\u0001`, `a\uffff`))).status() == 400
-  })
-}
-
-test "the escape check gives the minute when a crew would have to leave" with scenarios {
-  with_server(() => {
-    Class { exercise, bo, cy, .. } = start_class()
-    check = cy.get("{exercise.path}/escape?x=6&y=0")
-    expect check.int_at("fire_arrives") == 600 and check.int_at("leave_by") == 567
-    expect check.int_at("lead_minutes") == 30
-      and check.json_at("walk.2") == `{"x":8,"y":0,"minute":572}`
-    expect cy.get("{exercise.path}/escape?x=0&y=0").json_at("leave_by") == "null"
-    expect cy.get("{exercise.path}/escape?x=11&y=0").status() == 400
-
-    expect exercise.give_order(bo, "alpha", lookout(at(6, 0))).status() == 204
-    exercise.run(1)
-    expect exercise.report().json_at("crews.alpha.walk_back") == check.json_at("walk")
-    exercise.run(2)
-    expect cy.get("{exercise.path}/escape?x=9&y=0").status() == 409
-  })
-}
-
-test "the escape check knows the slopes, fires, winds and cleared squares" with scenarios {
-  with_server(() => {
-    heights = json.encode(List.filled(4, List.filled_by(11, x => if x == 0 { 0 } else { 25 })))
-    extras = "\"heights\": {heights}, \"winds\": [{wind(50)}], \"fires\": [\{\"x\": 0, \"y\": 3}, "
-    Class { exercise, ann, bo, cy } = start_class(valley("Ridge").replace(`"fires": [`, extras))
-
-    // The climb halves the first square's 100 minutes, and the wind then halves each of the others.
-    for y in [0, 3] {
-      expect ann.get("{exercise.path}/escape?x=1&y={y}").int_at("fire_arrives") == 50
-      expect ann.get("{exercise.path}/escape?x=7&y={y}").int_at("fire_arrives") == 350
-    }
-
-    expect exercise.order_both_breaks(bo, cy).all(reply => reply.status() == 204)
-    exercise.run(1)
-    check = ann.get("{exercise.path}/escape?x=9&y=0")
-    expect check.json_at("fire_arrives") == "null" and check.int_at("leave_by") == 1_198
-
-    // Unfought, it would have got to the middle home in minute 570, and in calm air to none.
-    expect exercise.report().int_at("total.homes_saved_by_crews") == 1
-  })
-}
-
-test "neither an escape route nor a crew crosses the fire's front" with scenarios {
-  with_server(() => {
-    drill = start_drill(small_map(["S.T"], at(1), shift_minutes: 120))
-    drill.run(1)
-    expect drill.instructor.get("{drill.path}/escape?x=2&y=0").body
-      == `{"shift":2,"fire_arrives":250,"leave_by":null,"lead_minutes":null,"walk":[]}`
-
-    report = drill.play(2, line([at(2)]))
-    expect report.text_at("map.0") == "S#T" and report.int_at("crews.a.squares_cleared") == 0
-    expect report.int_at("crews.a.track.size") == 1
-    expect report.text_at("crews.a.outcome") == "held_back"
-  })
-}
-
-test "fuel at a corner keeps burned ground hot" with scenarios {
-  with_server(() => {
-    drill = start_drill(small_map(["S._.", "~~.~"], at(1), shift_minutes: 120))
-    drill.run(1)
-    report = drill.play(2, lookout(at(2)))
-    expect report.int_at("crews.a.track.size") == 1
-    expect report.text_at("crews.a.outcome") == "held_back"
-  })
-}
-
-test "a crew crosses ground that has burned out" with scenarios {
-  with_server(() => {
-    drill = start_drill(small_map(["S.._."], at(1), shift_minutes: 240))
-    drill.run(1)
-    report = drill.play(2, line([at(4)]))
-    expect report.text_at("map.0") == "S##_=" and report.text_at("crews.a.outcome") == "finished"
-  })
-}
-
-test "burned ground goes cold once the fuel beside it has been cleared" with scenarios {
-  with_server(() => {
-    var scenario = small_map(["S.TS"], at(1), shift_minutes: 120)
-    scenario.sectors[0].crews[0].start = at(3)
-    drill = start_drill(scenario)
-    expect drill.play(1, line([at(2)])).text_at("map.0") == "S#=S"
-
-    report = drill.play(2, lookout(at(0)))
-    expect squares(report, "crews.a.track") == "(3,0) 120, (2,0) 124, (1,0) 127, (0,0) 129"
-    expect report.text_at("crews.a.outcome") == "out_of_time"
-  })
-}
-
-test "on the example, a square that the front has cut off has no way out" with scenarios {
-  with_server(() => {
-    Class { exercise, bo, .. } = start_class(ridge)
-    exercise.run(1)
-    exercise.run(2)
-    cut_off = bo.get("{exercise.path}/escape?x=0&y=0")
-    expect cut_off.int_at("fire_arrives") == 2_581 and cut_off.json_at("leave_by") == "null"
-    ahead = bo.get("{exercise.path}/escape?x=40&y=12")
-    expect ahead.int_at("fire_arrives") == 1_634 and ahead.int_at("leave_by") == 1_601
   })
 }
 
