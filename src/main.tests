@@ -5,7 +5,6 @@ import server/access_test { Customer }
 import server/request_search
 import server/scenarios { anonymous, day }
 import server/two_worlds
-import ./fire { Wind }
 import ./samples { at }
 import ./terrain { Compass }
 import ./scenes/helpers {
@@ -30,8 +29,8 @@ pub fn with_stopped_server(scene: fn()) {
 fn set_up_class(name: Str) -> Customer {
   (instructor, cadet, spare) = (sign_up(name), sign_up("{name}-1"), sign_up("{name}-2"))
   heights = json.encode(List.filled(4, List.filled(11, 0)))
-  winds = Compass.all.map(from => Wind { at: 900 + Int(from), from, speed: 10 })
-  extras = "\"heights\": {heights}, \"winds\": {json.encode(winds)}, \"fires\""
+  winds = Compass.all.map(from => wind(900 + Int(from), from.name)).join(",")
+  extras = "\"heights\": {heights}, \"winds\": [{winds}], \"fires\""
   setup = valley(name).replace(`"fires"`, extras).replace("alpha", name)
   exercise = create(instructor, setup)
   expect exercise.assign("north", "{name}-1").status() == 204
@@ -137,7 +136,7 @@ test "nobody outside can tell that an exercise has cadets, orders and shifts" wi
       expect exercise.assign("south", "cy").status() == 204
       expect exercise.give_order(bo, "alpha", north_break).status() == 204
       exercise.run(1)
-      expect ann.delete("{exercise.path}/sectors/south/cadet").status() == 204
+      expect exercise.release(ann, "south").status() == 204
       expect exercise.give_order(bo, "alpha", rest_order, 2).status() == 204
       expect exercise.trial(bo, shift: 2).status() == 200
       expect exercise.change_winds(2, [wind(600)]).status() == 204

@@ -17,7 +17,7 @@ test "the escape check gives the minute when a crew would have to leave" {
     check = cy.get("{exercise.path}/escape?x=6&y=0")
     expect check.int_at("fire_arrives") == 600 and check.int_at("leave_by") == 567
     expect check.int_at("lead_minutes") == 30
-      and check.json_at("walk.2") == `{"x":8,"y":0,"minute":572}`
+    expect check.json_at("walk.2") == `{"x":8,"y":0,"minute":572}`
     expect cy.get("{exercise.path}/escape?x=0&y=0").json_at("leave_by") == "null"
     expect cy.get("{exercise.path}/escape?x=11&y=0").status() == 400
 

@@ -43,8 +43,8 @@ test "a cadet sees an exercise for as long as they command a sector" {
     expect bo.get(exercise.path).json_at("cadets") == `{"north":"bo","south":"cy"}`
     expect bo.get(exercise.path).text_at("vegetation.1") == "..........H"
 
-    expect bo.delete("{exercise.path}/sectors/south/cadet").status() == 403
-    expect bo.delete("{exercise.path}/sectors/north/cadet").status() == 204
+    expect exercise.release(bo, "south").status() == 403
+    expect exercise.release(bo, "north").status() == 204
     expect bo.get(exercise.path).status() == 404
     expect bo.get("/exercises").int_at("exercises.size") == 0
 

@@ -139,6 +139,10 @@ pub fn Exercise.assign(self, sector: Str, name: Str) -> Reply {
   @instructor.put("{@path}/sectors/{sector}/cadet", json.object().put("name", name).finish())
 }
 
+pub fn Exercise.release(self, by: TestClient, sector: Str) -> Reply {
+  by.delete("{@path}/sectors/{sector}/cadet")
+}
+
 pub fn Exercise.give_order(self, by: TestClient, crew: Str, order: Str, shift: Int = 1) -> Reply {
   by.put("{@path}/shifts/{shift}/orders/{crew}", order)
 }

@@ -89,7 +89,7 @@ test "a repeat of a request that made an exercise needs the key too" {
     expect is_refused(post_exercise(ann, ridge), 403, "not_approved")
     id = post_exercise(with_key(ann), ridge).text_at("id")
     expect is_refused(post_exercise(ann, ridge), 403, "not_approved")
-      and post_exercise(with_key(ann), ridge).text_at("id") == id
+    expect post_exercise(with_key(ann), ridge).text_at("id") == id
   })
 }
 

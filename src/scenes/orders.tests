@@ -48,7 +48,7 @@ test "a cadet orders their own crews, in their own sector, for the next shift" {
     expect exercise.give_order(bo, "alpha", north_break).status() == 204
     expect exercise.give_order(cy, "alpha", rest_order).status() == 403
     expect exercise.give_order(ann, "alpha", rest_order).status() == 403
-    expect exercise.give_order(bo, "alpha", south_break).text_at("field") == "line[0]"
+    expect is_invalid(exercise.give_order(bo, "alpha", south_break), "line[0]")
     expect exercise.give_order(bo, "alpha", rest_order, 2).status() == 409
     expect exercise.give_order(bo, "zulu", rest_order).status() == 404
     expect cy.get("{exercise.path}/orders").json_at("orders") == by_crew([("alpha", north_break)])
@@ -65,7 +65,7 @@ test "a plan that was tried is given with the same body, and runs as it was trie
 
     expect exercise.give_plan(bo, plan(bos_orders())).status() == 204
     expect exercise.orders() == by_crew(bos_orders() + cys_orders())
-      and exercise.trials_left() == (2, 3)
+    expect exercise.trials_left() == (2, 3)
     expect exercise.trial(bo).body == tried.body
 
     exercise.run(1)
@@ -96,7 +96,7 @@ test "a plan replaces just the orders that it names, until a later one comes" {
 
     expect exercise.give_order(bo, "bravo", lookout(at(31, 7))).status() == 204
     expect exercise.trial(bo).json_at("gaps") == `{"alpha":[],"charlie":[]}`
-    expect exercise.give_plan(bo, `{"orders": {}}`).status() == 204
+    expect exercise.give_plan(bo, plan([])).status() == 204
     expect exercise.orders() == all_four
   })
 }
@@ -146,7 +146,7 @@ test "a plan has orders and nothing else, and comes from someone in the exercise
     (di, body) = (sign_up("di"), plan(bos_orders()))
     refused = exercise.give_plan(di, body)
     expect refused.status() == 404
-      and refused.body == di.put("/exercises/missing/shifts/1/orders", body).body
+    expect refused.body == di.put("/exercises/missing/shifts/1/orders", body).body
     expect exercise.orders() == `{}`
   })
 }
@@ -175,12 +175,12 @@ test "the instructor's plan can only be for a sector that they command" {
     expect is_refused(exercise.give_plan(ann, north), 403, "not_your_crew")
     expect exercise.give_plan(ann, plan([])).status() == 204
 
-    expect ann.delete("{exercise.path}/sectors/north/cadet").status() == 204
+    expect exercise.release(ann, "north").status() == 204
     expect is_refused(exercise.give_plan(ann, north), 403, "not_your_crew")
 
     expect exercise.assign("north", "ann").status() == 204
     expect is_refused(exercise.give_plan(ann, both), 403, "not_your_crew")
-      and exercise.orders() == `{}`
+    expect exercise.orders() == `{}`
     expect exercise.give_plan(ann, north).status() == 204
     expect exercise.orders() == by_crew(bos_orders())
   })
@@ -227,7 +227,7 @@ test "a plan is refused just as its trial is, whichever of its faults comes firs
 type PondX = Int where 0 <= it <= 5
 type Task = clear(PondX, PondX) | lookout(PondX) | rest
 
-// What a cadet does next. `tasks` is by which of their two crews it's for.
+// What a cadet does next. A Bool here says whether a task is for the second of their two crews.
 type Move = give_plan(Map<Bool, Task>) | give_one(Bool, Task) | run_shift
 
 fn Task.order(self, top: Int) -> Text {
@@ -249,11 +249,11 @@ test "once any plan has been given, a trial of nothing has its answer" (moves: M
       (cadet, top) = if is_bo { (bo, 0) } else { (cy, 2) }
       crews: List<Text> = ["alpha", "bravo", "charlie", "delta"]
       match move {
-        :give_plan(by_crew) => {
-          orders = by_crew.map((is_second, task) => (crews[top + Int(is_second)], task.order(top)))
+        :give_plan(given) => {
+          orders = given.map((is_second, task) => (crews[top + Int(is_second)], task.order(top)))
           tried = exercise.trial(cadet, plan(orders), shift)
           expect tried.status() == 200
-            and exercise.give_plan(cadet, plan(orders), shift).status() == 204
+          expect exercise.give_plan(cadet, plan(orders), shift).status() == 204
           expect exercise.trial(cadet, shift: shift).body == tried.body
           for (crew, order) in orders { expected[crew] = order }
         }

@@ -151,7 +151,7 @@ test "the instructor sets the allowance, from 0 to 100, at any time" {
     expect exercise.allow(101).status() == 400
     expect exercise.allow(-1).status() == 400
     expect bo.get(exercise.path).int_at("trials_per_shift") == 3
-      and exercise.trials_left() == (3, 3)
+    expect exercise.trials_left() == (3, 3)
 
     for shift, allowance in [0, 100, 1, 7] {
       expect exercise.close(shift + 1).status() == 202
@@ -186,7 +186,7 @@ test "a trial that's refused uses none of the allowance" {
     ] {
       refused = di.call(method, "{exercise.path}/{rest}", body)
       expect refused.status() == 404
-        and refused.body == di.call(method, "/exercises/missing/{rest}", body).body
+      expect refused.body == di.call(method, "/exercises/missing/{rest}", body).body
     }
 
     expect exercise.trials_left() == (3, 3)
@@ -240,7 +240,7 @@ test "a repeat under one idempotency key gets its answer, and uses no trial" {
     expect first.status() == 200 and exercise.trial(repeater).body == first.body
     expect exercise.trials_left() == (allowance - 1, allowance)
 
-    expect ann.delete("{exercise.path}/sectors/north/cadet").status() == 204
+    expect exercise.release(ann, "north").status() == 204
     expect exercise.trial(repeater).status() == 404
   })
 }
