@@ -2,8 +2,10 @@
 import server/scenarios { kill, start }
 import ../main { with_server }
 import ../samples { at }
-import ../scenario { Crew }
-import ./helpers { create, line, lookout, ridge, sign_up, small_map, start_drill }
+import ../scenario { Crew, Sector }
+import ./helpers {
+  create, line, lookout, rest_order, ridge, sign_up, small_map, squares, start_drill,
+}
 
 with scenarios
 
@@ -116,6 +118,49 @@ test "a lookout whom the fire sends home early, the long way, is in the report" 
   })
 }
 
+test "time that's lost on the way out round the fire isn't a withdrawal" {
+  (shift_minutes, outcome, cleared) = each((47, "out_of_time", 0), (50, "finished", 1))
+  with_server(() => {
+    drill = start_drill(small_map(["S._TS", "___~~"], at(1), shift_minutes))
+    report = drill.play(1, line([at(3)]))
+    expect report.text_at("crews.a.outcome") == outcome and report.json_at("withdrawals") == "[]"
+    expect report.int_at("crews.a.squares_cleared") == cleared
+    expect squares(report, "crews.a.walk_back")
+      == "(3,0) {shift_minutes - 2}, (4,0) {shift_minutes}"
+  })
+}
+
+test "of two equally quick walks, a crew may take the one nearer the fire" {
+  with_server(() => {
+    drill = start_drill(small_map(["S~", "..", "_~", ".~", "S~"], at(1, 1), shift_minutes: 70))
+    report = drill.play(1, lookout(at(0, 2)))
+    expect squares(report, "crews.a.walk_back") == "(0,2) 65, (0,1) 68, (0,0) 70"
+    expect report.text_at("crews.a.outcome") == "withdrew"
+    expect report.int_at("withdrawals.0.lead_minutes") == 30
+  })
+}
+
+test "that same walk isn't a withdrawal if the fire is beside the other one" {
+  with_server(() => {
+    var scenario = small_map(["S~", ".~", "_~", "..", "S~"], at(1, 3), shift_minutes: 70)
+    scenario.sectors[0].crews[0].start = at(0, 4)
+    report = start_drill(scenario).play(1, lookout(at(0, 2)))
+    expect squares(report, "crews.a.walk_back") == "(0,2) 65, (0,1) 68, (0,0) 70"
+    expect report.text_at("crews.a.outcome") == "out_of_time"
+    expect report.json_at("withdrawals") == "[]"
+  })
+}
+
+test "a crew stops at the first square of its line that it can't safely reach" {
+  (from, to, outcome, cleared) = each((1, 9, "held_back", 0), (9, 1, "withdrew", 7))
+  with_server(() => {
+    drill = start_drill(small_map(["..........S"], at(0), margin: 90))
+    report = drill.play(1, line([at(from), at(to)]))
+    expect report.text_at("crews.a.outcome") == outcome
+    expect report.int_at("crews.a.squares_cleared") == cleared
+  })
+}
+
 // ## Working together
 
 test "a square counts for each crew that's on it as it's finished, and once in all" {
@@ -132,5 +177,25 @@ test "a square counts for each crew that's on it as it's finished, and once in a
     expect ["a", "b"].map(crew => report.int_at("crews.{crew}.squares_cleared")) == counts
     expect report.int_at("sectors.all.squares_cleared") == 10
     expect report.int_at("total.squares_cleared") == 10
+  })
+}
+
+test "a lookout watches for another sector's crew" {
+  (neighbors_order, minute) = each((lookout(at(2)), 64), (rest_order, 123))
+  with_server(() => {
+    var scenario = small_map(["S._~."], at(4))
+    (a, b) =
+      (Crew { name: "a", pace: 100, start: at(0) }, Crew { name: "b", pace: 100, start: at(0) })
+    scenario.sectors = [
+      Sector { name: "west", northwest: at(0), southeast: at(1), crews: [a] },
+      Sector { name: "east", northwest: at(2), southeast: at(4), crews: [b] },
+    ]
+
+    (drill, bo) = (start_drill(scenario), sign_up("bo"))
+    expect drill.assign("east", "bo").status() == 204
+    expect drill.give_order(bo, "b", neighbors_order).status() == 204
+    report = drill.play(1, line([at(1)]))
+    expect report.text_at("crews.a.outcome") == "finished"
+    expect report.int_at("crews.a.walk_back.0.minute") == minute
   })
 }

@@ -222,6 +222,21 @@ test "a plan is refused just as its trial is, whichever of its faults comes firs
   })
 }
 
+test "a single order is refused for its crew first, and a plan for its shift" {
+  with_server(() => {
+    Class { exercise, cy, .. } = start_class(ridge)
+    (alpha, zulu) = (plan([("alpha", rest_order)]), plan([("zulu", rest_order)]))
+    expect is_refused(exercise.give_order(cy, "alpha", rest_order, 2), 403, "not_your_crew")
+    expect is_refused(exercise.give_plan(cy, alpha, 2), 409, "shift_not_open")
+
+    expect exercise.give_order(cy, "zulu", rest_order, 2).status() == 404
+    expect is_refused(exercise.give_plan(cy, zulu, 2), 409, "shift_not_open")
+
+    expect exercise.give_order(cy, "zulu", rest_order, 1).status() == 404
+    expect is_invalid(exercise.give_plan(cy, zulu, 1), "orders.zulu")
+  })
+}
+
 // ## Generated plans
 
 type PondX = Int where 0 <= it <= 5

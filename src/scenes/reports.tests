@@ -3,7 +3,8 @@ import server/scenarios
 import ../main { with_server }
 import ../samples { at }
 import ./helpers {
-  Class, create, lookout, north_break, post_exercise, sign_up, start_class, valley,
+  Class, create, lookout, north_break, post_exercise, sign_up, small_map, start_class, start_drill,
+  valley,
 }
 
 with scenarios
@@ -39,6 +40,15 @@ test "the fire goes round half a break, and drives out a lookout" {
     expect report.json_at("map") == `["#######=S*H","######*=**H","######*****","#####***S*H"]`
     expect report.json_at("withdrawals")
       == `[{"crew":"bravo","shift":2,"left":{"x":9,"y":2,"minute":949},"safe":{"x":8,"y":3,"minute":954},"lead_minutes":30}]`
+  })
+}
+
+test "the fire passes between squares of water that touch only at a corner" {
+  (north, middle, lost) = each(("..~H", ".~HH", 5), (".~~H", "~~HH", 0))
+  with_server(() => {
+    drill = start_drill(small_map([north, middle, "~HHS"], at(0)))
+    drill.run(1)
+    expect drill.report().int_at("total.homes_lost") == lost
   })
 }
 

@@ -5,7 +5,7 @@ import ../main { with_server }
 import ../samples { at }
 import ./helpers {
   Class, by_crew, create, hamlet, is_invalid, is_refused, line, lookout, plan, rest_order, ridge,
-  sign_up, squares, start_class, wind,
+  sign_up, small_map, squares, start_class, start_drill, wind,
 }
 
 with scenarios
@@ -125,6 +125,17 @@ test "on the example, a trial shows which lines would hold" {
     expect homes.starts_with("(33,12) 1262, ") and homes.ends_with(", (41,17) 1866")
     expect west.json_at("gaps") == `{"alpha":[],"charlie":[]}`
     expect west.json_at("homes_at_risk") == "[]"
+  })
+}
+
+test "a finished line with no gaps can still be crossed where it was already burning" {
+  with_server(() => {
+    drill = start_drill(small_map(["S..H", "_..H"], at(2, 1)))
+    trial = drill.trial(drill.instructor, plan([("a", line([at(2, 0), at(2, 1)]))]))
+    expect trial.text_at("report.crews.a.outcome") == "finished"
+    expect trial.int_at("report.crews.a.squares_cleared") == 1 and trial.json_at("gaps.a") == "[]"
+    expect trial.json_at("report.map") == `["S*=X","_*#X"]`
+    expect trial.int_at("report.total.homes_lost") == 2
   })
 }
 
