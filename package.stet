@@ -6,5 +6,5 @@ limits src/main.stet
   may read $BACKUP_SENT
   // `including` lets an operator link a subfolder to another disk, which they name in MORE_DATA.
   may edit ($DATA or data) including $MORE_DATA
-  only src/runner may use src/state.State.plan_for, src/state.State.save_shift
+  only src/runner may use src/state.State.shift_to_run, src/state.State.save_shift
   only src/approval may use settings.Secret.expose

@@ -81,35 +81,47 @@ fn State.orders_in(self, id: Str) -> Map<Text, Order> {
   Map.of(@orders.all().under(id).to_list(), (((_, _, crew), order)) => (crew, order))
 }
 
+// What the next shift starts from, even if the exercise is over and it will never run.
+pub fn State.next_shift(self, viewer: Viewer) -> Shift { @next_shift_in(viewer.exercise_id) }
+
+fn State.next_shift_in(self, id: Str) -> Shift {
+  exercise = @exercises.get(id) else panic("the caller has found the exercise")
+  Shift {
+    scenario: @scenarios.get(id) else panic("every exercise has a scenario"),
+    winds: exercise.winds,
+    number: exercise.next_shift(),
+    before: @situations.get(id) else panic("every exercise has a situation"),
+  }
+}
+
+// Whether a shift is the exercise's next, with the stored land, ground and crews.
+spec fn State.is_next_shift(self, id: Str, shift: Shift) -> Bool {
+  @scenarios.row(id) == shift.scenario
+    and @situations.row(id) == shift.before
+    and @exercises.row(id) is some(exercise)
+    and shift.number == exercise.shifts_run + 1
+}
+
 // The open shift as it would be with this proposal. Fails unless the viewer may try that now.
-pub fn State.trial(self, viewer: Viewer, shift: Int, proposal: Proposal, now: Moment) -> Trial {
-  // It starts from the rows that `plan_for` gives the real shift.
+pub fn State.trial(self, viewer: Viewer, number: Int, proposal: Proposal, now: Moment) -> Trial {
   claim if succeeds {
-    @scenarios.row(viewer.exercise_id) == result.past.scenario
-      and @situations.row(viewer.exercise_id)
-        == Situation { ground: result.past.ground, camps: result.camps }
+    @is_next_shift(viewer.exercise_id, result.shift)
       and (proposal.winds is not none
-        or @exercises.row(viewer.exercise_id)?.winds == result.past.winds)
+        or @exercises.row(viewer.exercise_id)?.winds == result.shift.winds)
   }
 
-  (id, exercise, scenario) = (viewer.exercise_id, @exercise(viewer), @scenario(viewer))
-  charged = @sector_charged(viewer)
-  exercise.check_open(shift, now)
+  exercise = @exercise(viewer)
+  exercise.check_open(number, now)
 
-  var orders = @orders_in(id)
+  var shift = @next_shift(viewer), orders = @given_orders(viewer)
   if proposal.orders is some(proposed) {
-    @check_may_try(viewer, scenario, proposed)
+    @check_may_try(viewer, shift.scenario, proposed)
     for crew, order in proposed { orders[crew] = order }
   }
 
-  var past = @history(viewer, none)
-  if proposal.winds is some(coming) { past.winds = exercise.winds_with(scenario, coming) }
-  if charged is some(sector) and @trials_left(viewer, sector) == 0 {
-    fail error.conflict("your sector has no trials left in this shift", code: "no_trials_left")
-  }
-
-  camps = @situations.get(id)?.camps else panic("every exercise has a situation")
-  Trial { past, camps, orders }
+  if proposal.winds is some(coming) { shift.winds = exercise.winds_with(shift.scenario, coming) }
+  @check_has_trial_left(viewer)
+  Trial { shift, orders, past_logs: @logs_through(viewer.exercise_id, exercise.shifts_run) }
 }
 
 // Fails at the first of these orders, by crew, that the viewer can't put in a trial.
@@ -121,6 +133,12 @@ fn State.check_may_try(self, viewer: Viewer, scenario: Scenario, orders: Map<Tex
     order.validate(scenario, sector) catch refusal {
       fail error.with_field(refusal, "orders.{crew}.{error.field_of(refusal)}")
     }
+  }
+}
+
+fn State.check_has_trial_left(self, viewer: Viewer) {
+  if @sector_charged(viewer) is some(sector) and @trials_left(viewer, sector) == 0 {
+    fail error.conflict("your sector has no trials left in this shift", code: "no_trials_left")
   }
 }
 
@@ -147,35 +165,24 @@ pub fn State.history(self, viewer: Viewer, shift: Size?) -> History {
     scenario: @scenario(viewer),
     winds: exercise.winds,
     ground: @situations.get(id)?.ground else panic("every exercise has a situation"),
-    logs: @logs.all().under(id).through((id, last)).values(),
+    logs: @logs_through(id, last),
   }
 }
 
-// All that a shift depends on.
-pub data Plan {
-  scenario: Scenario,
-  winds: List<Wind>,
-  situation: Situation,
-  orders: Map<Text, Order>,
+fn State.logs_through(self, id: Str, last: Size) -> List<Frozen<List<CrewLog>>> {
+  @logs.all().under(id).through((id, last)).values()
 }
 
-// This is for the job that runs a shift, which has no viewer.
-pub fn State.plan_for(self, closed: ClosedShift) -> Plan? {
+// A closed shift and its orders. This is for the job that runs it, which has no viewer.
+pub fn State.shift_to_run(self, closed: ClosedShift) -> (Shift, Map<Text, Order>)? {
   claim if succeeds { (result is not none) == @is_waiting_for(closed) }
-  claim if succeeds and result is some(plan) {
-    @scenarios.row(closed.exercise_id) == plan.scenario
-      and @exercises.row(closed.exercise_id)?.winds == plan.winds
-      and @situations.row(closed.exercise_id) == plan.situation
+  claim if succeeds and result is some((shift, _)) {
+    @is_next_shift(closed.exercise_id, shift)
+      and @exercises.row(closed.exercise_id)?.winds == shift.winds
   }
 
-  id = closed.exercise_id
-  exercise = try @exercise_running(closed)
-  Plan {
-    scenario: @scenarios.get(id) else panic("every exercise has a scenario"),
-    winds: exercise.winds,
-    situation: @situations.get(id) else panic("every exercise has a situation"),
-    orders: @orders_in(id),
-  }
+  if @exercise_running(closed) is none { return none }
+  (@next_shift_in(closed.exercise_id), @orders_in(closed.exercise_id))
 }
 
 spec fn State.is_waiting_for(self, closed: ClosedShift) -> Bool {

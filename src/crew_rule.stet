@@ -3,10 +3,7 @@ part of simulation
 
 // Whether a crew left as it should have, by the outlook for the ground as it stood in that minute.
 spec fn left_on_time(
-  scenario: Scenario,
-  winds: [Wind],
-  shift: Int,
-  before: Ground,
+  shift: Shift,
   after: Ground,
   order: Order,
   track: [Step],
@@ -14,9 +11,9 @@ spec fn left_on_time(
 ) -> Bool {
   stop = ending.walk_back.first() else return false
   any ground: Ground {
-    is_as_of(before, after, stop.at, ground) and any escapes: Escapes {
-      is_outlook(scenario, winds, before, ground, shift, escapes)
-        and left_rightly(scenario.terrain, ground, escapes, order, track, ending)
+    is_as_of(shift.before.ground, after, stop.at, ground) and any escapes: Escapes {
+      is_outlook(shift, ground, escapes)
+        and left_rightly(shift.scenario.terrain, ground, escapes, order, track, ending)
     }
   }
 }
@@ -78,23 +75,25 @@ spec fn bars_the_front(terrain: Terrain, ground: Ground, escapes: Escapes) -> Bo
 }
 
 // Whether no step of a walk is onto the front, as that was when the shift began.
-spec fn keeps_off_the_front(scenario: Scenario, before: Ground, shift: Int, walk: [Step]) -> Bool {
+spec fn keeps_off_the_front(shift: Shift, walk: [Step]) -> Bool {
+  start = (shift.number - 1) * shift.scenario.shift_minutes
   every i in 1..walk.size {
-    not is_front(scenario.terrain, before, (shift - 1) * scenario.shift_minutes, walk[i].square)
+    not is_front(shift.scenario.terrain, shift.before.ground, start, walk[i].square)
   }
 }
 
 // A crew is never `finished` if the shift's fire took a square of its line that could have been
 // cleared, and never `overrun` otherwise.
-spec fn is_true_to_its_line(terrain: Terrain, before: Ground, after: Ground, log: CrewLog) -> Bool {
-  if has_lost_line(terrain, before, after, log.order) {
+spec fn is_true_to_its_line(shift: Shift, after: Ground, log: CrewLog) -> Bool {
+  if has_lost_line(shift, after, log.order) {
     log.ending.outcome is not :finished
   } else {
     log.ending.outcome is not :overrun
   }
 }
 
-spec fn has_lost_line(terrain: Terrain, before: Ground, after: Ground, order: Order) -> Bool {
+spec fn has_lost_line(shift: Shift, after: Ground, order: Order) -> Bool {
+  (terrain, before) = (shift.scenario.terrain, shift.before.ground)
   order is :clear(strip) and any point in strip.points() {
     terrain.square_at(point) is some(square)
       and terrain.covers.get(square) is some(:grass | :brush | :timber)
@@ -126,55 +125,34 @@ spec fn has_decided(
       and left_rightly(terrain, ground, escapes, outing.order, outing.track, ending))
 }
 
-spec fn has_left_on_time(
-  scenario: Scenario,
-  winds: [Wind],
-  shift: Int,
-  before: Ground,
-  ground: Ground,
-  outing: Outing,
-  now: Int,
-) -> Bool {
+spec fn has_left_on_time(shift: Shift, ground: Ground, outing: Outing, now: Int) -> Bool {
   ending = outing.ending else return true
   ending.walk_back.first() is some(stop)
     and stop.at <= now
-    and left_on_time(scenario, winds, shift, before, ground, outing.order, outing.track, ending)
+    and left_on_time(shift, ground, outing.order, outing.track, ending)
 }
 
-spec fn all_left_on_time(
-  scenario: Scenario,
-  winds: [Wind],
-  shift: Int,
-  before: Ground,
-  ground: Ground,
-  outings: [Outing],
-  now: Int,
-) -> Bool {
-  every outing in outings {
-    has_left_on_time(scenario, winds, shift, before, ground, outing, now)
-  }
+spec fn all_left_on_time(shift: Shift, ground: Ground, outings: [Outing], now: Int) -> Bool {
+  every outing in outings { has_left_on_time(shift, ground, outing, now) }
 }
 
 proof fn deciding_is_on_time(
-  scenario: Scenario,
-  winds: [Wind],
-  shift: Int,
-  before: Ground,
+  shift: Shift,
   ground: Ground,
   escapes: Escapes,
   earlier: [Outing],
   outings: [Outing],
   now: Int,
 ) {
-  require is_outlook(scenario, winds, before, ground, shift, escapes)
-  require has_only_been_dug(before, ground), is_cleared_by(before, ground, now)
-  require all_left_on_time(scenario, winds, shift, before, ground, earlier, now),
-    outings.size == earlier.size
+  require is_outlook(shift, ground, escapes)
+  require has_only_been_dug(shift.before.ground, ground),
+    is_cleared_by(shift.before.ground, ground, now)
+  require all_left_on_time(shift, ground, earlier, now), outings.size == earlier.size
   require every i in 0..outings.size {
-    has_decided(scenario.terrain, ground, escapes, earlier[i], outings[i], now)
+    has_decided(shift.scenario.terrain, ground, escapes, earlier[i], outings[i], now)
   }
 
-  claim all_left_on_time(scenario, winds, shift, before, ground, outings, now)
+  claim all_left_on_time(shift, ground, outings, now)
 }
 
 spec fn are_allowed(escapes: Escapes, steps: [Step], first: Int, now: Int) -> Bool {
@@ -196,58 +174,44 @@ spec fn has_gone_where_allowed(
       and if outing.ending is some(ending) { are_allowed(escapes, ending.walk_back, 1, now) })
 }
 
-spec fn all_keep_off_the_front(
-  scenario: Scenario,
-  before: Ground,
-  shift: Int,
-  outings: [Outing],
-) -> Bool {
+spec fn all_keep_off_the_front(shift: Shift, outings: [Outing]) -> Bool {
   every outing in outings {
-    keeps_off_the_front(scenario, before, shift, outing.track)
-      and if outing.ending is some(ending) {
-        keeps_off_the_front(scenario, before, shift, ending.walk_back)
-      }
+    keeps_off_the_front(shift, outing.track)
+      and if outing.ending is some(ending) { keeps_off_the_front(shift, ending.walk_back) }
   }
 }
 
 proof fn deciding_keeps_off_the_front(
-  scenario: Scenario,
-  winds: [Wind],
-  shift: Int,
-  before: Ground,
+  shift: Shift,
   ground: Ground,
   escapes: Escapes,
   earlier: [Outing],
   outings: [Outing],
   now: Int,
 ) {
-  require is_outlook(scenario, winds, before, ground, shift, escapes)
-  require has_only_been_dug(before, ground), escapes.danger.shift_start <= now
-  require all_keep_off_the_front(scenario, before, shift, earlier), outings.size == earlier.size
+  require is_outlook(shift, ground, escapes)
+  require has_only_been_dug(shift.before.ground, ground), escapes.danger.shift_start <= now
+  require all_keep_off_the_front(shift, earlier), outings.size == earlier.size
   require every i in 0..outings.size {
     has_gone_where_allowed(escapes, earlier[i], outings[i], now)
   }
 
-  claim all_keep_off_the_front(scenario, before, shift, outings)
+  claim all_keep_off_the_front(shift, outings)
 }
 
 // What's cleared after a minute, or burned, doesn't change how the ground stood until then.
 proof fn later_changes_nothing(
-  scenario: Scenario,
-  winds: [Wind],
-  shift: Int,
-  before: Ground,
+  shift: Shift,
   ground: Ground,
   later: Ground,
   outings: [Outing],
   now: Int,
 ) {
-  require all_left_on_time(scenario, winds, shift, before, ground, outings, now),
-    later.patches.size == ground.patches.size
+  require all_left_on_time(shift, ground, outings, now), later.patches.size == ground.patches.size
   require every square, patch in ground.patches {
     later.patches[square] == patch
       or (patch is :intact(_) and not (later.patches[square] is :cleared(at) and at <= now))
   }
 
-  claim all_left_on_time(scenario, winds, shift, before, later, outings, now)
+  claim all_left_on_time(shift, later, outings, now)
 }

@@ -6,7 +6,6 @@ import server/verbs { Verbs }
 import ./escape { Step }
 import ./picture
 import ./report { Report, Waypoint, waypoint }
-import ./simulation
 import ./state { database, State }
 import ./terrain { Coordinate, Point }
 
@@ -59,19 +58,19 @@ fn check_escape(caller: SignedIn<Text>, request: Request, id: Str, place: Place)
 
 // How long a crew could stay on a square in the next shift, if nothing more were cleared.
 pub fn escape_for(state: State, user_id: Str, id: Str, point: Point) -> EscapeCheck {
-  history = state.history(state.viewer(user_id, id), none)
-  (terrain, shift) = (history.scenario.terrain, history.shift() + 1)
-  if shift > history.scenario.shift_count {
+  shift = state.next_shift(state.viewer(user_id, id))
+  if shift.number > shift.scenario.shift_count {
     fail error.conflict("the exercise is over", code: "over")
   }
 
+  terrain = shift.scenario.terrain
   square = terrain.square_at(point) else fail error.bad_request("that square is off the map")
 
-  escapes = simulation.outlook(history.scenario, history.winds, history.ground, shift)
+  escapes = shift.outlook()
   last_chance = Step { square, at: max(escapes.leave_by[square], escapes.danger.shift_start) }
   walk = escapes.walk_to_safety(terrain, last_chance) else []
   EscapeCheck {
-    shift,
+    shift: shift.number,
     fire_arrives: escapes.danger.arrivals[square],
     leave_by: walk.first()?.at,
     lead_minutes: escapes.danger.lead(walk),

@@ -9,7 +9,7 @@ import ./orders { Lookout, Order, Strip }
 import ./outing { Outcome }
 import ./report { History, Report, Tally, Waypoint }
 import ./scenario { Crew, Scenario, Sector }
-import ./simulation { CrewLog, Situation }
+import ./simulation { CrewLog, Shift, Situation }
 import ./terrain { Compass, Cover, Height, Point, Terrain }
 import ./trial { Findings, Gap, Trial }
 
@@ -545,14 +545,15 @@ fn replay(game: Game) -> List<Outcome> {
   var reports = List<Report>()
   for index, given in shifts {
     by_crew = Map<Text, Order>.of_pairs(List.filled_by(3, i => ("{i}", given[i])))
-    findings = Trial { past: history, camps: situation.camps, orders: by_crew }.play()
-    after = simulation.run_shift(scenario, winds, situation, index + 1, by_crew)
+    shift = Shift { scenario, winds, number: index + 1, before: situation }
+    findings = Trial { shift, orders: by_crew, past_logs: history.logs }.play()
+    after = simulation.run_shift(shift, by_crew)
     earlier = copy world.patches
     for minute in world.start..world.start + shift_minutes {
       _ = unfought.burn_minute(scenario.terrain, winds, untouched, minute)
     }
 
-    escapes = simulation.outlook(scenario, winds, situation.ground, index + 1)
+    escapes = shift.outlook()
     world.play_shift(edit hands, given, after.logs, escapes.leave_by)
     expect after.situation.ground.patches == world.patches
     expect after.situation.ground.changed_between(
@@ -595,7 +596,8 @@ fn play_by_crew(game: Game) -> List<(Ground, Map<Text, CrewLog>)> {
   var situation = Situation.first(scenario), played = List<(Ground, Map<Text, CrewLog>)>()
   for index, given in shifts {
     by_crew = Map<Text, Order>.of_pairs(List.filled_by(3, i => ("{i}", given[i])))
-    after = simulation.run_shift(scenario, winds, situation, index + 1, by_crew)
+    shift = Shift { scenario, winds, number: index + 1, before: situation }
+    after = simulation.run_shift(shift, by_crew)
     logs = List<(Text, CrewLog)>.filled_by(3, i => (scenario.crews()[i].name, after.logs[i]))
     played.push((after.situation.ground, Map.of_pairs(logs)))
     situation = after.situation

@@ -1,13 +1,14 @@
 import ./orders { Lookout, Strip }
 import ./samples { at, sample }
-import ./simulation { Situation }
+import ./simulation { Shift, Situation }
 
 // Plays one shift for each pair of orders.
 fn history_of(scenario: Scenario, shifts: [(Order, Order)]) -> History {
   var situation = Situation.first(scenario), logs = List<Frozen<List<CrewLog>>>()
   for index, (a, b) in shifts {
     by_crew = Map<Text, Order>.of_pairs([("a", a), ("b", b)])
-    aftermath = simulation.run_shift(scenario, [], situation, index + 1, by_crew)
+    shift = Shift { scenario, winds: [], number: index + 1, before: situation }
+    aftermath = simulation.run_shift(shift, by_crew)
     situation = aftermath.situation
     logs.push(Frozen.of(aftermath.logs))
   }

@@ -38,10 +38,7 @@ fn run_closed_shifts(
 
 // Returns none if the exercise has been deleted.
 fn run(job: jobs.Job<ClosedShift>) -> Aftermath? {
-  plan = try database.state().plan_for(job.value)
-  aftermath = cores.compute(() => {
-    simulation.run_shift(plan.scenario, plan.winds, plan.situation, job.value.shift, plan.orders)
-  })
-
+  (shift, orders) = try database.state().shift_to_run(job.value)
+  aftermath = cores.compute(() => simulation.run_shift(shift, orders))
   aftermath else fail error.unavailable("the shift was interrupted")
 }

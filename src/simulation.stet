@@ -29,6 +29,12 @@ pub fn Situation.first(scenario: Scenario) -> Situation {
   Situation { ground: scenario.first_ground(), camps }
 }
 
+// What a shift starts from, whether it's run, tried or only looked ahead to. Shifts count from 1.
+pub data Shift { scenario: Scenario, winds: List<Wind>, number: Int, before: Situation }
+
+fn Shift.start(self) -> Int { @scenario.end_of(@number - 1) }
+fn Shift.end(self) -> Int { @scenario.end_of(@number) }
+
 // What a crew did in one shift, and its fatigue afterward.
 pub data CrewLog {
   order: Order,
@@ -41,80 +47,62 @@ pub data CrewLog {
 // The logs are in the order of the scenario's crews.
 pub data Aftermath { situation: Situation, logs: List<CrewLog> }
 
-// What crews face in the shift that starts from `ground`, if nothing more is cleared.
-pub fn outlook(scenario: Scenario, winds: [Wind], ground: Ground, shift: Int) -> Escapes {
-  claim is_outlook(scenario, winds, ground, ground, shift, result)
-  claim bars_the_front(scenario.terrain, ground, result)
+// What crews face in a shift, if nothing more is cleared.
+pub fn Shift.outlook(self) -> Escapes {
+  claim is_outlook(self, @before.ground, result)
+  claim bars_the_front(@scenario.terrain, @before.ground, result)
 
-  (terrain, shift_start) = (scenario.terrain, scenario.end_of(shift - 1))
+  (terrain, ground) = (@scenario.terrain, @before.ground)
   Escapes(terrain, Danger {
-    arrivals: fire.arrivals(terrain, winds, ground),
-    is_cold: cold_squares(terrain, ground, shift_start),
-    margin: scenario.margin,
-    shift_start,
-    shift_end: scenario.end_of(shift),
+    arrivals: fire.arrivals(terrain, @winds, ground),
+    is_cold: cold_squares(terrain, ground, @start()),
+    margin: @scenario.margin,
+    shift_start: @start(),
+    shift_end: @end(),
   })
 }
 
-// `before` is the ground when the shift began, and `ground` has what's been cleared since.
-spec fn is_outlook(
-  scenario: Scenario,
-  winds: [Wind],
-  before: Ground,
-  ground: Ground,
-  shift: Int,
-  escapes: Escapes,
-) -> Bool {
-  is_forecast(scenario.terrain, winds, ground, escapes.danger.arrivals)
-    and marks_cold_ground(
-      scenario.terrain, before, escapes.danger.shift_start, escapes.danger.is_cold,
-    )
-    and escapes.danger.margin == scenario.margin
-    and escapes.danger.shift_start == (shift - 1) * scenario.shift_minutes
-    and escapes.danger.shift_end == shift * scenario.shift_minutes
-    and is_settled(scenario.terrain, escapes.danger, escapes.leave_by)
+// `ground` has what's been cleared since the shift began.
+spec fn is_outlook(shift: Shift, ground: Ground, escapes: Escapes) -> Bool {
+  Shift { scenario, winds, number, before } = shift
+  danger = escapes.danger
+  is_forecast(scenario.terrain, winds, ground, danger.arrivals)
+    and marks_cold_ground(scenario.terrain, before.ground, danger.shift_start, danger.is_cold)
+    and danger.margin == scenario.margin
+    and danger.shift_start == (number - 1) * scenario.shift_minutes
+    and danger.shift_end == number * scenario.shift_minutes
+    and is_settled(scenario.terrain, danger, escapes.leave_by)
 }
 
 // A crew with no order rests.
-pub fn run_shift(
-  scenario: Scenario,
-  winds: [Wind],
-  before: Situation,
-  shift: Int,
-  orders: Map<Text, Order>,
-) -> Aftermath {
-  claim result.situation.ground.follows(before.ground)
+pub fn run_shift(shift: Shift, orders: Map<Text, Order>) -> Aftermath {
+  claim result.situation.ground.follows(shift.before.ground)
   claim has_burned_until(
-    scenario.terrain,
-    winds,
-    before.ground,
+    shift.scenario.terrain,
+    shift.winds,
+    shift.before.ground,
     result.situation.ground,
-    shift * scenario.shift_minutes,
+    shift.number * shift.scenario.shift_minutes,
   )
-  claim result.logs.size == scenario.crews().size
-  claim every i, crew in scenario.crews() {
+  claim result.logs.size == shift.scenario.crews().size
+  claim every i, crew in shift.scenario.crews() {
     result.logs[i].order == (orders.get(crew.name) else Order.rest)
   }
 
   claim every log in result.logs {
-    left_on_time(
-      scenario, winds, shift, before.ground, result.situation.ground, log.order, log.track,
-      log.ending,
-    )
+    left_on_time(shift, result.situation.ground, log.order, log.track, log.ending)
   }
 
   claim every log in result.logs {
-    keeps_off_the_front(scenario, before.ground, shift, log.track)
-      and keeps_off_the_front(scenario, before.ground, shift, log.ending.walk_back)
+    keeps_off_the_front(shift, log.track) and keeps_off_the_front(shift, log.ending.walk_back)
   }
 
-  claim every log in result.logs {
-    is_true_to_its_line(scenario.terrain, before.ground, result.situation.ground, log)
-  }
+  claim every log in result.logs { is_true_to_its_line(shift, result.situation.ground, log) }
 
+  Shift { scenario, winds, before, .. } = shift
   (terrain, crews) = (scenario.terrain, scenario.crews())
-  (start, end) = (scenario.end_of(shift - 1), scenario.end_of(shift))
-  var ground = copy before.ground, escapes = outlook(scenario, winds, ground, shift)
+  (start, end) = (shift.start(), shift.end())
+  var ground = copy before.ground, escapes = shift.outlook()
   var squares_cleared = List<Size>.filled(crews.size, 0)
   var outings = List.filled_by(crews.size, i => {
     order = orders.get(crews[i].name) else Order.rest
@@ -124,7 +112,7 @@ pub fn run_shift(
   // No crew is allowed to stay past `end`, so in that minute they all stop, and none works.
   for now in start..=end {
     // Crews always decide by an outlook that's up to date.
-    invariant is_outlook(scenario, winds, before.ground, ground, shift, escapes)
+    invariant is_outlook(shift, ground, escapes)
 
     invariant outings.size == crews.size
     invariant every i in 0..crews.size {
@@ -133,17 +121,13 @@ pub fn run_shift(
 
     // No square is cleared after the fire has got to it.
     invariant is_cleared_ahead(terrain, winds, before.ground, ground, escapes.danger.arrivals)
-    invariant all_left_on_time(scenario, winds, shift, before.ground, ground, outings, now)
-    invariant all_keep_off_the_front(scenario, before.ground, shift, outings)
+    invariant all_left_on_time(shift, ground, outings, now)
+    invariant all_keep_off_the_front(shift, outings)
 
     spec undecided = outings
     decide_all(edit outings, scenario, ground, escapes, now)
-    proof deciding_is_on_time(
-      scenario, winds, shift, before.ground, ground, escapes, undecided, outings, now,
-    )
-    proof deciding_keeps_off_the_front(
-      scenario, winds, shift, before.ground, ground, escapes, undecided, outings, now,
-    )
+    proof deciding_is_on_time(shift, ground, escapes, undecided, outings, now)
+    proof deciding_keeps_off_the_front(shift, ground, escapes, undecided, outings, now)
 
     spec earlier = ground
     spec expected = escapes.danger.arrivals
@@ -157,9 +141,7 @@ pub fn run_shift(
       })
     }
 
-    proof later_changes_nothing(
-      scenario, winds, shift, before.ground, earlier, ground, outings, now,
-    )
+    proof later_changes_nothing(shift, earlier, ground, outings, now)
     proof work_keeps_forecast(terrain, winds, earlier, ground, expected)
     proof clearing_stays_ahead(
       terrain, winds, before.ground, earlier, expected, ground, escapes.danger.arrivals, now,
@@ -172,16 +154,7 @@ pub fn run_shift(
   proof forecast_comes_true(
     terrain, winds, before.ground, fought, escapes.danger.arrivals, ground, end,
   )
-  proof later_changes_nothing(
-    scenario,
-    winds,
-    shift,
-    before.ground,
-    fought,
-    ground,
-    outings,
-    end + 1,
-  )
+  proof later_changes_nothing(shift, fought, ground, outings, end + 1)
 
   logs = List.filled_by(crews.size, i => {
     is_breached = is_line_breached(scenario, before.ground, ground, outings[i].order)

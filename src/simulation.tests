@@ -10,11 +10,12 @@ fn play(
   scenario: Scenario,
   a: Order,
   b: Order = :rest,
-  shift: Int = 1,
-  before: Situation? = none,
+  number: Int = 1,
+  situation: Situation? = none,
 ) -> Aftermath {
   orders = Map<Text, Order>.of_pairs([("a", a), ("b", b)])
-  run_shift(scenario, [], before else Situation.first(scenario), shift, orders)
+  before = situation else Situation.first(scenario)
+  run_shift(Shift { scenario, winds: [], number, before }, orders)
 }
 
 // How the crew's shift ended, and on which square and in which minute.

@@ -13,7 +13,7 @@ import ./fire { Wind }
 import ./orders { Order }
 import ./report { History }
 import ./scenario { Scenario }
-import ./simulation { Aftermath, CrewLog, Situation }
+import ./simulation { Aftermath, CrewLog, Shift, Situation }
 import ./terrain { invalid }
 import ./trial { Proposal, Trial }
 

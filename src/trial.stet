@@ -5,15 +5,15 @@ import ./ground { Ground }
 import ./orders { Order, Strip }
 import ./report { History, Report, Waypoint, waypoint }
 import ./scenario { Scenario }
-import ./simulation { Camp, Situation }
+import ./simulation { CrewLog, Shift }
 import ./terrain { Point }
 import ./fire { Wind }
 
 // What to try in place of the real orders, by crew, and of the winds from the shift's start on.
 pub data Proposal is Json { orders: Map<Text, Order>? = none, winds: List<Wind>? = none }
 
-// The shift after those in `past`, which has the trial's winds.
-pub data Trial { past: History, camps: List<Camp>, orders: Map<Text, Order> }
+// `shift` has the trial's winds. The report needs the logs of the shifts before it.
+pub data Trial { shift: Shift, orders: Map<Text, Order>, past_logs: List<Frozen<List<CrewLog>>> }
 
 // A square of a line that can still burn. `minute` is none if the fire never comes.
 pub data Gap { x: Int, y: Int, minute: Int? }
@@ -28,10 +28,9 @@ pub data Findings is Json {
 }
 
 pub fn Trial.play(self) -> Findings {
-  History { scenario, winds, ground: before, logs } = @past
-  terrain = scenario.terrain
-  situation = Situation { ground: before, camps: @camps }
-  aftermath = simulation.run_shift(scenario, winds, situation, @past.shift() + 1, @orders)
+  Shift { scenario, winds, .. } = @shift
+  (terrain, before) = (scenario.terrain, @shift.before.ground)
+  aftermath = simulation.run_shift(@shift, @orders)
   after = aftermath.situation.ground
   times = fire.arrivals(terrain, winds, after)
 
@@ -54,8 +53,9 @@ pub fn Trial.play(self) -> Findings {
       })
   }
 
+  logs = @past_logs + [Frozen.of(aftermath.logs)]
   Findings {
-    report: History { ..@past, ground: after, logs: logs + [Frozen.of(aftermath.logs)] }.report(),
+    report: History { scenario, winds, ground: after, logs }.report(),
     gaps,
     homes_at_risk: homes.map(home => waypoint(terrain, home)),
     fire_paths,

@@ -1,10 +1,11 @@
 import ./samples { at, sample }
+import ./simulation { Situation }
 
 // Tries the first shift, with this line for the crew "a".
 fn try_line(scenario: Scenario, line: List<Point>) -> Findings {
-  Situation { ground, camps } = Situation.first(scenario)
+  shift = Shift { scenario, winds: [], number: 1, before: Situation.first(scenario) }
   orders = Map<Text, Order>.of_pairs([("a", Order.clear(Strip { line }))])
-  Trial { past: History { scenario, winds: [], ground, logs: [] }, camps, orders }.play()
+  Trial { shift, orders, past_logs: [] }.play()
 }
 
 test "a gap's minute may be after the exercise, and is null if the fire never comes" {

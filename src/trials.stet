@@ -54,7 +54,7 @@ fn try_shift(
 // class's trials would crowd them out, so only a few are played at once.
 fn play_in_turn(request: Request, user_id: Str, id: Str, shift: Int, proposal: Proposal) -> Text {
   // This refuses a bad trial without making it wait.
-  squares = read_trial(request, user_id, id, shift, proposal).past.scenario.terrain.square_count()
+  squares = read_trial(request, user_id, id, shift, proposal).shift.scenario.terrain.square_count()
   queue = if squares <= small_map_squares { "small trials" } else { "large trials" }
   findings = slots.run_when_free(queue, () => cores.count(), forever, () => {
     // While it waited, the shift may have closed, or the sector's last trial been used.
