@@ -132,27 +132,27 @@ spec fn has_left_on_time(shift: Shift, ground: Ground, outing: Outing, now: Int)
     and left_on_time(shift, ground, outing.order, outing.track, ending)
 }
 
-spec fn all_left_on_time(shift: Shift, ground: Ground, outings: [Outing], now: Int) -> Bool {
-  every outing in outings { has_left_on_time(shift, ground, outing, now) }
+spec fn all_left_on_time(shift: Shift, ground: Ground, crews: [CrewOnShift], now: Int) -> Bool {
+  every crew in crews { has_left_on_time(shift, ground, crew.outing, now) }
 }
 
 proof fn deciding_is_on_time(
   shift: Shift,
   ground: Ground,
   escapes: Escapes,
-  earlier: [Outing],
-  outings: [Outing],
+  earlier: [CrewOnShift],
+  crews: [CrewOnShift],
   now: Int,
 ) {
   require is_outlook(shift, ground, escapes)
   require has_only_been_dug(shift.before.ground, ground),
     is_cleared_by(shift.before.ground, ground, now)
-  require all_left_on_time(shift, ground, earlier, now), outings.size == earlier.size
-  require every i in 0..outings.size {
-    has_decided(shift.scenario.terrain, ground, escapes, earlier[i], outings[i], now)
+  require all_left_on_time(shift, ground, earlier, now), crews.size == earlier.size
+  require every i in 0..crews.size {
+    has_decided(shift.scenario.terrain, ground, escapes, earlier[i].outing, crews[i].outing, now)
   }
 
-  claim all_left_on_time(shift, ground, outings, now)
+  claim all_left_on_time(shift, ground, crews, now)
 }
 
 spec fn are_allowed(escapes: Escapes, steps: [Step], first: Int, now: Int) -> Bool {
@@ -174,10 +174,10 @@ spec fn has_gone_where_allowed(
       and if outing.ending is some(ending) { are_allowed(escapes, ending.walk_back, 1, now) })
 }
 
-spec fn all_keep_off_the_front(shift: Shift, outings: [Outing]) -> Bool {
-  every outing in outings {
-    keeps_off_the_front(shift, outing.track)
-      and if outing.ending is some(ending) { keeps_off_the_front(shift, ending.walk_back) }
+spec fn all_keep_off_the_front(shift: Shift, crews: [CrewOnShift]) -> Bool {
+  every crew in crews {
+    keeps_off_the_front(shift, crew.outing.track)
+      and if crew.outing.ending is some(ending) { keeps_off_the_front(shift, ending.walk_back) }
   }
 }
 
@@ -185,18 +185,18 @@ proof fn deciding_keeps_off_the_front(
   shift: Shift,
   ground: Ground,
   escapes: Escapes,
-  earlier: [Outing],
-  outings: [Outing],
+  earlier: [CrewOnShift],
+  crews: [CrewOnShift],
   now: Int,
 ) {
   require is_outlook(shift, ground, escapes)
   require has_only_been_dug(shift.before.ground, ground), escapes.danger.shift_start <= now
-  require all_keep_off_the_front(shift, earlier), outings.size == earlier.size
-  require every i in 0..outings.size {
-    has_gone_where_allowed(escapes, earlier[i], outings[i], now)
+  require all_keep_off_the_front(shift, earlier), crews.size == earlier.size
+  require every i in 0..crews.size {
+    has_gone_where_allowed(escapes, earlier[i].outing, crews[i].outing, now)
   }
 
-  claim all_keep_off_the_front(shift, outings)
+  claim all_keep_off_the_front(shift, crews)
 }
 
 // What's cleared after a minute, or burned, doesn't change how the ground stood until then.
@@ -204,14 +204,14 @@ proof fn later_changes_nothing(
   shift: Shift,
   ground: Ground,
   later: Ground,
-  outings: [Outing],
+  crews: [CrewOnShift],
   now: Int,
 ) {
-  require all_left_on_time(shift, ground, outings, now), later.patches.size == ground.patches.size
+  require all_left_on_time(shift, ground, crews, now), later.patches.size == ground.patches.size
   require every square, patch in ground.patches {
     later.patches[square] == patch
       or (patch is :intact(_) and not (later.patches[square] is :cleared(at) and at <= now))
   }
 
-  claim all_left_on_time(shift, later, outings, now)
+  claim all_left_on_time(shift, later, crews, now)
 }

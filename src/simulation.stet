@@ -9,8 +9,8 @@ import ./fire {
 }
 import ./ground { Ground }
 import ./orders { Order }
-import ./outing { Ending, Outing, is_to_clear, was_driven_off }
-import ./scenario { Crew, Pace, Scenario }
+import ./outing { Ending, Outcome, Outing, is_to_clear, was_driven_off }
+import ./scenario { Pace, Scenario }
 import ./terrain { Compass, Terrain, square_meters }
 
 const lookout_meters = 1_000
@@ -74,6 +74,9 @@ spec fn is_outlook(shift: Shift, ground: Ground, escapes: Escapes) -> Bool {
     and is_settled(scenario.terrain, danger, escapes.leave_by)
 }
 
+// A crew during a shift, with the fatigue that it started with.
+data CrewOnShift { pace: Pace, fatigue: Fatigue, outing: Outing, squares_cleared: Size = 0 }
+
 // A crew with no order rests.
 pub fn run_shift(shift: Shift, orders: Map<Text, Order>) -> Aftermath {
   claim result.situation.ground.follows(shift.before.ground)
@@ -100,13 +103,13 @@ pub fn run_shift(shift: Shift, orders: Map<Text, Order>) -> Aftermath {
   claim every log in result.logs { is_true_to_its_line(shift, result.situation.ground, log) }
 
   Shift { scenario, winds, before, .. } = shift
-  (terrain, crews) = (scenario.terrain, scenario.crews())
+  (terrain, listed) = (scenario.terrain, scenario.crews())
   (start, end) = (shift.start(), shift.end())
   var ground = copy before.ground, escapes = shift.outlook()
-  var squares_cleared = List<Size>.filled(crews.size, 0)
-  var outings = List.filled_by(crews.size, i => {
-    order = orders.get(crews[i].name) else Order.rest
-    Outing(scenario, order, Step { square: before.camps[i].square, at: start })
+  var crews = List.filled_by(listed.size, i => {
+    (order, camp) = (orders.get(listed[i].name) else Order.rest, before.camps[i])
+    outing = Outing(scenario, order, Step { square: camp.square, at: start })
+    CrewOnShift { pace: listed[i].pace, fatigue: camp.fatigue, outing }
   })
 
   // No crew is allowed to stay past `end`, so in that minute they all stop, and none works.
@@ -114,26 +117,24 @@ pub fn run_shift(shift: Shift, orders: Map<Text, Order>) -> Aftermath {
     // Crews always decide by an outlook that's up to date.
     invariant is_outlook(shift, ground, escapes)
 
-    invariant outings.size == crews.size
+    invariant crews.size == listed.size
     invariant every i in 0..crews.size {
-      outings[i].order == (orders.get(crews[i].name) else Order.rest)
+      crews[i].outing.order == (orders.get(listed[i].name) else Order.rest)
     }
 
     // No square is cleared after the fire has got to it.
     invariant is_cleared_ahead(terrain, winds, before.ground, ground, escapes.danger.arrivals)
-    invariant all_left_on_time(shift, ground, outings, now)
-    invariant all_keep_off_the_front(shift, outings)
+    invariant all_left_on_time(shift, ground, crews, now)
+    invariant all_keep_off_the_front(shift, crews)
 
-    spec undecided = outings
-    decide_all(edit outings, scenario, ground, escapes, now)
-    proof deciding_is_on_time(shift, ground, escapes, undecided, outings, now)
-    proof deciding_keeps_off_the_front(shift, ground, escapes, undecided, outings, now)
+    spec undecided = crews
+    decide_all(edit crews, scenario, ground, escapes, now)
+    proof deciding_is_on_time(shift, ground, escapes, undecided, crews, now)
+    proof deciding_keeps_off_the_front(shift, ground, escapes, undecided, crews, now)
 
     spec earlier = ground
     spec expected = escapes.danger.arrivals
-    finishers = work_a_minute(edit ground, terrain, crews, before.camps, outings, now)
-    for i in finishers { squares_cleared[i] += 1 }
-    if not finishers.is_empty() {
+    if work_a_minute(edit ground, edit crews, terrain, now) {
       // Clearing changes where the fire will go, but hot ground stays hot for the whole shift.
       escapes = Escapes(terrain, Danger {
         ..escapes.danger,
@@ -141,7 +142,7 @@ pub fn run_shift(shift: Shift, orders: Map<Text, Order>) -> Aftermath {
       })
     }
 
-    proof later_changes_nothing(shift, earlier, ground, outings, now)
+    proof later_changes_nothing(shift, earlier, ground, crews, now)
     proof work_keeps_forecast(terrain, winds, earlier, ground, expected)
     proof clearing_stays_ahead(
       terrain, winds, before.ground, earlier, expected, ground, escapes.danger.arrivals, now,
@@ -154,67 +155,64 @@ pub fn run_shift(shift: Shift, orders: Map<Text, Order>) -> Aftermath {
   proof forecast_comes_true(
     terrain, winds, before.ground, fought, escapes.danger.arrivals, ground, end,
   )
-  proof later_changes_nothing(shift, fought, ground, outings, end + 1)
+  proof later_changes_nothing(shift, fought, ground, crews, end + 1)
 
-  logs = List.filled_by(crews.size, i => {
-    is_breached = is_line_breached(scenario, before.ground, ground, outings[i].order)
-    log_of(outings[i], squares_cleared[i], before.camps[i].fatigue, escapes.danger, is_breached)
-  })
-
+  logs = crews.map(crew => crew.log(shift, ground))
+  check_margins(escapes.danger, logs)
   Aftermath { situation: Situation { ground, camps: logs.map(log => log.camp()) }, logs }
 }
 
 fn decide_all(
-  edit outings: List<Outing>,
+  edit crews: List<CrewOnShift>,
   scenario: Scenario,
   ground: Ground,
   escapes: Escapes,
   now: Int,
 ) {
   proved require is_settled(scenario.terrain, escapes.danger, escapes.leave_by)
-  claim every outing in outings { works_ahead_of_fire(outing, escapes.danger, now) }
-  claim outings.size == (old outings).size
-  claim every i in 0..outings.size { outings[i].order == (old outings)[i].order }
-  claim every i in 0..outings.size {
-    has_decided(scenario.terrain, ground, escapes, (old outings)[i], outings[i], now)
+  claim every crew in crews { works_ahead_of_fire(crew.outing, escapes.danger, now) }
+  claim crews.size == (old crews).size
+  claim every i, crew in crews {
+    earlier = (old crews)[i].outing
+    crew.outing.order == earlier.order
+      and has_decided(scenario.terrain, ground, escapes, earlier, crew.outing, now)
+      and has_gone_where_allowed(escapes, earlier, crew.outing, now)
   }
 
-  claim every i in 0..outings.size {
-    has_gone_where_allowed(escapes, (old outings)[i], outings[i], now)
-  }
-
-  for edit outing in outings { outing.decide(scenario, ground, escapes, now) }
+  for edit crew in crews { crew.outing.decide(scenario, ground, escapes, now) }
 }
 
-// Returns every crew that was working on a square that this minute finished.
+// Returns whether a square was finished. Each crew that was working on it is credited with it.
 fn work_a_minute(
   edit ground: Ground,
+  edit crews: List<CrewOnShift>,
   terrain: Terrain,
-  crews: [Crew],
-  camps: [Camp],
-  outings: [Outing],
   now: Int,
-) -> List<Size> {
+) -> Bool {
   claim has_only_been_dug(old ground, ground)
   claim every square in 0..ground.patches.size {
     if is_newly_cleared(old ground, ground, square) {
-      not result.is_empty()
+      result
         and ground.patches[square] is :cleared(at)
         and at == now + 1
-        and any outing in outings { is_clearing(outing, square, now) }
+        and any crew in old crews { is_clearing(crew.outing, square, now) }
     }
   }
 
-  claim every i, outing in outings {
-    result.has(i) == any square: Int {
-      is_clearing(outing, square, now) and is_newly_cleared(old ground, ground, square)
+  claim crews.size == (old crews).size
+  claim every i, crew in old crews {
+    has_finished = any square: Int {
+      is_clearing(crew.outing, square, now) and is_newly_cleared(old ground, ground, square)
     }
+
+    crews[i].outing == crew.outing
+      and crews[i].squares_cleared == crew.squares_cleared + Int(has_finished)
   }
 
-  posts =
-    outings.filter_map(each => if each.order is :lookout(_) { each.workplace(now) } else { none })
+  posts = crews.filter_map(crew => crew.post(now))
+  sites = crews.map(crew => crew.site(now))
   var finished = List<Size>()
-  for i, outing in outings {
+  for i, crew in crews {
     invariant has_only_been_dug(old ground, ground)
     invariant every square: Size {
       finished.has(square) == is_newly_cleared(old ground, ground, square)
@@ -223,33 +221,32 @@ fn work_a_minute(
     invariant every square in finished {
       ground.patches.get(square) is some(:cleared(at))
         and at == now + 1
-        and any each in outings { is_clearing(each, square, now) }
+        and any each in crews { is_clearing(each.outing, square, now) }
     }
 
-    if outing.order is not :clear(_) { continue }
-    square = outing.workplace(now) else continue
+    square = sites[i] else continue
     is_watched = posts.any(post => is_in_sight(terrain, post, square))
-    work = work_in_a_minute(crews[i].pace, camps[i].fatigue, is_watched)
+    work = work_in_a_minute(crew.pace, crew.fatigue, is_watched)
     if ground.dig(square, work, work_in_grass * terrain.covers[square].toughness, now + 1) {
       finished.push(square)
     }
   }
 
-  var finishers = List<Size>()
-  for i, outing in outings {
-    invariant every crew: Size {
-      finishers.has(crew)
-        == (crew < i and any square in finished { is_clearing(outings[crew], square, now) })
-    }
-
-    if outing.order is :clear(_)
-        and outing.workplace(now) is some(square)
-        and finished.has(square) {
-      finishers.push(i)
-    }
+  for i, site in sites {
+    if site is some(square) and finished.has(square) { crews[i].squares_cleared += 1 }
   }
 
-  finishers
+  not finished.is_empty()
+}
+
+// The square where the crew keeps a lookout in this minute, if it does.
+fn CrewOnShift.post(self, now: Int) -> Size? {
+  if @outing.order is :lookout(_) { @outing.workplace(now) } else { none }
+}
+
+// The square that the crew is clearing in this minute, if it is.
+fn CrewOnShift.site(self, now: Int) -> Size? {
+  if @outing.order is :clear(_) { @outing.workplace(now) } else { none }
 }
 
 fn burn_until(edit ground: Ground, arrivals: [Int?], end: Int) {
@@ -275,51 +272,59 @@ fn work_in_a_minute(pace: Pace, fatigue: Fatigue, is_watched: Bool) -> Size {
   pace * (5 - fatigue) * if is_watched { 2 } else { 1 }
 }
 
-// Whether the order's line has a `*` on the map of the shift that took `before` to `after`.
-fn is_line_breached(scenario: Scenario, before: Ground, after: Ground, order: Order) -> Bool {
-  :clear(strip) = order else return false
-  strip.points().any(point => {
-    square = scenario.square_at(point)
-    scenario.terrain.covers[square].toughness > 0
-      and before.patches[square] is :intact(_)
-      and after.patches[square] is :burned(_)
-  })
-}
-
-// This also checks all of the crew's shift against the fire as it turned out. A shift in which a
-// crew was short of the margin is a bug, and is never saved.
-fn log_of(
-  outing: Outing,
-  squares_cleared: Size,
-  fatigue: Fatigue,
-  danger: Danger,
-  is_breached: Bool,
-) -> CrewLog {
-  claim result.order == outing.order and result.track == outing.track
-  claim outing.ending is some(decided)
+// `after` is the ground at the end of the shift.
+fn CrewOnShift.log(self, shift: Shift, after: Ground) -> CrewLog {
+  claim result.order == @outing.order and result.track == @outing.track
+  claim @outing.ending is some(decided)
     and result.ending
-      == if decided.outcome is :finished and is_breached {
+      == if decided.outcome is :finished and has_lost_line(shift, after, @outing.order) {
         Ending { ..decided, outcome: :overrun }
       } else {
         decided
       }
 
-  claim keeps_margin(danger, result.track + result.ending.walk_back)
+  Outing { order, track, .. } = @outing
+  decided = @outing.ending else panic("every crew stops by the end of the shift")
+  ending = Ending { ..decided, outcome: final_outcome(shift, after, order, decided.outcome) }
+  CrewLog { order, track, ending, squares_cleared: @squares_cleared, fatigue: @fatigue_after() }
+}
 
-  Outing { order, track, .. } = outing
-  var ending = copy outing.ending else panic("every crew stops by the end of the shift")
-  if ending.outcome is :finished and is_breached { ending.outcome = :overrun }
-  if danger.lead(track + ending.walk_back) is some(lead) and lead < danger.margin {
-    panic("a crew didn't beat the fire by the margin")
-  }
+// A crew stops as `finished` when it has nothing left to clear. Whether it was `overrun` instead
+// depends on the shift's map.
+fn final_outcome(shift: Shift, after: Ground, order: Order, decided: Outcome) -> Outcome {
+  if decided is :finished and is_line_breached(shift, after, order) { :overrun } else { decided }
+}
 
-  fatigue_after: Fatigue = match order {
+// Whether the order's line has a `*` on the shift's map.
+fn is_line_breached(shift: Shift, after: Ground, order: Order) -> Bool {
+  :clear(strip) = order else return false
+  strip.points().any(point => {
+    square = shift.scenario.square_at(point)
+    shift.scenario.terrain.covers[square].toughness > 0
+      and shift.before.ground.patches[square] is :intact(_)
+      and after.patches[square] is :burned(_)
+  })
+}
+
+// A shift as a lookout, or one in which it never set out, neither tires a crew nor rests it.
+fn CrewOnShift.fatigue_after(self) -> Fatigue {
+  match @outing.order {
     :rest => 0
-    :clear(_) if track.size > 1 => min(fatigue + 1, 3)
-    :clear(_) | :lookout(_) => fatigue
+    :clear(_) if @outing.track.size > 1 => min(@fatigue + 1, 3)
+    :clear(_) | :lookout(_) => @fatigue
   }
+}
 
-  CrewLog { order, track, ending, squares_cleared, fatigue: fatigue_after }
+// Checks all of each crew's shift against the fire as it turned out. A shift in which a crew was
+// short of the margin is a bug, and is never saved.
+fn check_margins(danger: Danger, logs: [CrewLog]) {
+  claim every log in logs { keeps_margin(danger, log.track + log.ending.walk_back) }
+
+  for log in logs {
+    if danger.lead(log.track + log.ending.walk_back) is some(lead) and lead < danger.margin {
+      panic("a crew didn't beat the fire by the margin")
+    }
+  }
 }
 
 fn CrewLog.camp(self) -> Camp {
