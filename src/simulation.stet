@@ -10,7 +10,7 @@ import ./fire {
 import ./ground { Ground }
 import ./orders { Order }
 import ./outing { Ending, Outcome, Outing, is_to_clear, was_driven_off }
-import ./scenario { Pace, Scenario }
+import ./scenario { Crew, Pace, Scenario }
 import ./terrain { Compass, Terrain, square_meters }
 
 const lookout_meters = 1_000
@@ -77,6 +77,10 @@ spec fn is_outlook(shift: Shift, ground: Ground, escapes: Escapes) -> Bool {
 // A crew during a shift, with the fatigue that it started with.
 data CrewOnShift { pace: Pace, fatigue: Fatigue, outing: Outing, squares_cleared: Size = 0 }
 
+// How things stand partway through a shift. `ground` has the crews' work so far, but nothing in it
+// burns until the shift ends. Until then, `escapes` has where the fire is.
+data Fight { ground: Ground, escapes: Escapes, crews: List<CrewOnShift> }
+
 // A crew with no order rests.
 pub fn run_shift(shift: Shift, orders: Map<Text, Order>) -> Aftermath {
   claim result.situation.ground.follows(shift.before.ground)
@@ -102,85 +106,144 @@ pub fn run_shift(shift: Shift, orders: Map<Text, Order>) -> Aftermath {
 
   claim every log in result.logs { is_true_to_its_line(shift, result.situation.ground, log) }
 
-  Shift { scenario, winds, before, .. } = shift
-  (terrain, listed) = (scenario.terrain, scenario.crews())
-  (start, end) = (shift.start(), shift.end())
-  var ground = copy before.ground, escapes = shift.outlook()
-  var crews = List.filled_by(listed.size, i => {
-    (order, camp) = (orders.get(listed[i].name) else Order.rest, before.camps[i])
-    outing = Outing(scenario, order, Step { square: camp.square, at: start })
+  var fight = Fight(shift, orders)
+
+  // No crew is allowed to stay past the end, so in that minute they all stop, and none works.
+  for now in shift.start()..=shift.end() {
+    invariant fight.has_orders(shift.scenario.crews(), orders) and fight.keeps_the_rules(shift, now)
+
+    fight.move_crews(shift, now)
+    fight.work(shift, now)
+  }
+
+  fight.burn(shift)
+  logs = fight.crews.map(crew => crew.log(shift, fight.ground))
+  check_margins(fight.escapes.danger, logs)
+  camps = logs.map(log => log.camp())
+  Aftermath { situation: Situation { ground: fight.ground, camps }, logs }
+}
+
+// ## The steps of a shift
+
+spec fn Fight.has_orders(self, listed: [Crew], orders: Map<Text, Order>) -> Bool {
+  @crews.size == listed.size and every i, crew in @crews {
+    crew.outing.order == (orders.get(listed[i].name) else Order.rest)
+  }
+}
+
+// What holds at the start of each minute. The outlook is up to date, no square has been cleared
+// after the fire got to it, and the crews have kept their rules so far.
+spec fn Fight.keeps_the_rules(self, shift: Shift, now: Int) -> Bool {
+  (terrain, before) = (shift.scenario.terrain, shift.before.ground)
+  is_outlook(shift, @ground, @escapes)
+    and @escapes.danger.shift_start <= now
+    and has_only_been_dug(before, @ground)
+    and is_cleared_by(before, @ground, now)
+    and is_cleared_ahead(terrain, shift.winds, before, @ground, @escapes.danger.arrivals)
+    and all_left_on_time(shift, @ground, @crews, now)
+    and all_keep_off_the_front(shift, @crews)
+}
+
+fn Fight.new(shift: Shift, orders: Map<Text, Order>) -> Fight {
+  claim result.has_orders(shift.scenario.crews(), orders)
+  claim result.keeps_the_rules(shift, shift.start())
+
+  listed = shift.scenario.crews()
+  crews = List.filled_by(listed.size, i => {
+    (order, camp) = (orders.get(listed[i].name) else Order.rest, shift.before.camps[i])
+    outing = Outing(shift.scenario, order, Step { square: camp.square, at: shift.start() })
     CrewOnShift { pace: listed[i].pace, fatigue: camp.fatigue, outing }
   })
 
-  // No crew is allowed to stay past `end`, so in that minute they all stop, and none works.
-  for now in start..=end {
-    // Crews always decide by an outlook that's up to date.
-    invariant is_outlook(shift, ground, escapes)
-
-    invariant crews.size == listed.size
-    invariant every i in 0..crews.size {
-      crews[i].outing.order == (orders.get(listed[i].name) else Order.rest)
-    }
-
-    // No square is cleared after the fire has got to it.
-    invariant is_cleared_ahead(terrain, winds, before.ground, ground, escapes.danger.arrivals)
-    invariant all_left_on_time(shift, ground, crews, now)
-    invariant all_keep_off_the_front(shift, crews)
-
-    spec undecided = crews
-    decide_all(edit crews, scenario, ground, escapes, now)
-    proof deciding_is_on_time(shift, ground, escapes, undecided, crews, now)
-    proof deciding_keeps_off_the_front(shift, ground, escapes, undecided, crews, now)
-
-    spec earlier = ground
-    spec expected = escapes.danger.arrivals
-    if work_a_minute(edit ground, edit crews, terrain, now) {
-      // Clearing changes where the fire will go, but hot ground stays hot for the whole shift.
-      escapes = Escapes(terrain, Danger {
-        ..escapes.danger,
-        arrivals: fire.arrivals(terrain, winds, ground),
-      })
-    }
-
-    proof later_changes_nothing(shift, earlier, ground, crews, now)
-    proof work_keeps_forecast(terrain, winds, earlier, ground, expected)
-    proof clearing_stays_ahead(
-      terrain, winds, before.ground, earlier, expected, ground, escapes.danger.arrivals, now,
-    )
-  }
-
-  // Crews only clear squares that the fire hasn't reached, so the last outlook also has its past.
-  spec fought = ground
-  burn_until(edit ground, escapes.danger.arrivals, end)
-  proof forecast_comes_true(
-    terrain, winds, before.ground, fought, escapes.danger.arrivals, ground, end,
-  )
-  proof later_changes_nothing(shift, fought, ground, crews, end + 1)
-
-  logs = crews.map(crew => crew.log(shift, ground))
-  check_margins(escapes.danger, logs)
-  Aftermath { situation: Situation { ground, camps: logs.map(log => log.camp()) }, logs }
+  Fight { ground: shift.before.ground, escapes: shift.outlook(), crews }
 }
 
-fn decide_all(
-  edit crews: List<CrewOnShift>,
-  scenario: Scenario,
-  ground: Ground,
-  escapes: Escapes,
-  now: Int,
-) {
-  proved require is_settled(scenario.terrain, escapes.danger, escapes.leave_by)
-  claim every crew in crews { works_ahead_of_fire(crew.outing, escapes.danger, now) }
-  claim crews.size == (old crews).size
-  claim every i, crew in crews {
-    earlier = (old crews)[i].outing
+// Each crew decides whether to work through this minute, walk on or stop.
+fn Fight.move_crews(edit self, shift: Shift, now: Int) {
+  proved require @keeps_the_rules(shift, now)
+  claim @keeps_the_rules(shift, now)
+  claim every crew in @crews { works_ahead_of_fire(crew.outing, @escapes.danger, now) }
+  claim @crews.size == (old @crews).size
+  claim every i, crew in @crews {
+    earlier = (old @crews)[i].outing
     crew.outing.order == earlier.order
-      and has_decided(scenario.terrain, ground, escapes, earlier, crew.outing, now)
-      and has_gone_where_allowed(escapes, earlier, crew.outing, now)
+      and has_decided(shift.scenario.terrain, @ground, @escapes, earlier, crew.outing, now)
+      and has_gone_where_allowed(@escapes, earlier, crew.outing, now)
   }
 
-  for edit crew in crews { crew.outing.decide(scenario, ground, escapes, now) }
+  for edit crew in @crews { crew.outing.decide(shift.scenario, @ground, @escapes, now) }
+
+  proof deciding_is_on_time(shift, @ground, @escapes, old @crews, @crews, now)
+  proof deciding_keeps_off_the_front(shift, @ground, @escapes, old @crews, @crews, now)
 }
+
+// Clearing changes where the fire will go, but hot ground stays hot for the whole shift.
+fn Fight.work(edit self, shift: Shift, now: Int) {
+  proved require @keeps_the_rules(shift, now)
+  proved require every crew in @crews { works_ahead_of_fire(crew.outing, @escapes.danger, now) }
+  claim @keeps_the_rules(shift, now + 1)
+  claim @crews.size == (old @crews).size
+  claim every i, crew in @crews { crew.outing == (old @crews)[i].outing }
+
+  (terrain, winds) = (shift.scenario.terrain, shift.winds)
+  if work_a_minute(edit @ground, edit @crews, terrain, now) {
+    arrivals = fire.arrivals(terrain, winds, @ground)
+    @escapes = Escapes(terrain, Danger { ..@escapes.danger, arrivals })
+  }
+
+  spec expected = old @escapes.danger.arrivals
+  proof later_changes_nothing(shift, old @ground, @ground, @crews, now)
+  proof work_keeps_forecast(terrain, winds, old @ground, @ground, expected)
+  proof clearing_stays_ahead(
+    terrain,
+    winds,
+    shift.before.ground,
+    old @ground,
+    expected,
+    @ground,
+    @escapes.danger.arrivals,
+    now,
+  )
+}
+
+// Crews only clear squares that the fire hasn't reached, so the last outlook also has its past.
+fn Fight.burn(edit self, shift: Shift) {
+  proved require @keeps_the_rules(shift, shift.end() + 1)
+  claim @ground.follows(shift.before.ground)
+  claim has_burned_until(
+    shift.scenario.terrain,
+    shift.winds,
+    shift.before.ground,
+    @ground,
+    shift.end(),
+  )
+  claim all_left_on_time(shift, @ground, @crews, shift.end() + 1)
+
+  (arrivals, end) = (@escapes.danger.arrivals, shift.end())
+  burn_until(edit @ground, arrivals, end)
+
+  proof forecast_comes_true(
+    shift.scenario.terrain,
+    shift.winds,
+    shift.before.ground,
+    old @ground,
+    arrivals,
+    @ground,
+    end,
+  )
+  proof later_changes_nothing(shift, old @ground, @ground, @crews, end + 1)
+}
+
+fn burn_until(edit ground: Ground, arrivals: [Int?], end: Int) {
+  require arrivals.size == ground.patches.size
+  claim is_burned_as_forecast(old ground, arrivals, ground, end)
+
+  for square, arrival in arrivals {
+    if arrival is some(at) and at <= end { ground.burn(square, at) }
+  }
+}
+
+// ## A minute's work
 
 // Returns whether a square was finished. Each crew that was working on it is credited with it.
 fn work_a_minute(
@@ -249,15 +312,6 @@ fn CrewOnShift.site(self, now: Int) -> Size? {
   if @outing.order is :clear(_) { @outing.workplace(now) } else { none }
 }
 
-fn burn_until(edit ground: Ground, arrivals: [Int?], end: Int) {
-  require arrivals.size == ground.patches.size
-  claim is_burned_as_forecast(old ground, arrivals, ground, end)
-
-  for square, arrival in arrivals {
-    if arrival is some(at) and at <= end { ground.burn(square, at) }
-  }
-}
-
 fn is_in_sight(terrain: Terrain, post: Size, square: Size) -> Bool {
   (from, to) = (terrain.point_of(post), terrain.point_of(square))
   (east, south) = ((to.x - from.x) * square_meters, (to.y - from.y) * square_meters)
@@ -271,6 +325,8 @@ const work_in_grass = square_meters * 60 * 10
 fn work_in_a_minute(pace: Pace, fatigue: Fatigue, is_watched: Bool) -> Size {
   pace * (5 - fatigue) * if is_watched { 2 } else { 1 }
 }
+
+// ## The logs
 
 // `after` is the ground at the end of the shift.
 fn CrewOnShift.log(self, shift: Shift, after: Ground) -> CrewLog {
