@@ -1,5 +1,8 @@
-// What a shift's logs say of how each crew left, and the proof that `run_shift` keeps to it.
+// Three rules for what a shift's logs say of each crew. Each is followed by what the proof that
+// `run_shift` keeps it needs.
 part of simulation
+
+// ## A crew leaves on time
 
 // Whether a crew left as it should have, by the outlook for the ground as it stood in that minute.
 spec fn left_on_time(
@@ -53,56 +56,7 @@ spec fn is_as_of(before: Ground, after: Ground, minute: Int, ground: Ground) -> 
     }
 }
 
-// Whether a square had burned by the minute `start`, and the fire could still spread from it.
-spec fn is_front(terrain: Terrain, ground: Ground, start: Int, square: Int) -> Bool {
-  terrain.covers.get(square) is some(cover)
-    and cover.spread > 0
-    and ground.patches.get(square) is some(:burned(at))
-    and at <= start
-    and any heading: Compass {
-      terrain.neighbor(square, heading) is some(next)
-        and terrain.covers[next].spread > 0
-        and ground.patches.get(next) is some(:intact(_))
-    }
-}
-
-// Whether nobody is allowed on the front in any minute of the shift, so that no walk has it.
-spec fn bars_the_front(terrain: Terrain, ground: Ground, escapes: Escapes) -> Bool {
-  start = escapes.danger.shift_start
-  every square, limit in escapes.leave_by {
-    if is_front(terrain, ground, start, square) { limit < start }
-  }
-}
-
-// Whether no step of a walk is onto the front, as that was when the shift began.
-spec fn keeps_off_the_front(shift: Shift, walk: [Step]) -> Bool {
-  start = (shift.number - 1) * shift.scenario.shift_minutes
-  every i in 1..walk.size {
-    not is_front(shift.scenario.terrain, shift.before.ground, start, walk[i].square)
-  }
-}
-
-// A crew is never `finished` if the shift's fire took a square of its line that could have been
-// cleared, and never `overrun` otherwise.
-spec fn is_true_to_its_line(shift: Shift, after: Ground, log: CrewLog) -> Bool {
-  if has_lost_line(shift, after, log.order) {
-    log.ending.outcome is not :finished
-  } else {
-    log.ending.outcome is not :overrun
-  }
-}
-
-spec fn has_lost_line(shift: Shift, after: Ground, order: Order) -> Bool {
-  (terrain, before) = (shift.scenario.terrain, shift.before.ground)
-  order is :clear(strip) and any point in strip.points() {
-    terrain.square_at(point) is some(square)
-      and terrain.covers.get(square) is some(:grass | :brush | :timber)
-      and before.patches.get(square) is some(:intact(_))
-      and after.patches.get(square) is some(:burned(_))
-  }
-}
-
-// ## What each minute keeps true
+// ### What each minute keeps true
 
 spec fn is_cleared_by(before: Ground, ground: Ground, now: Int) -> Bool {
   every square, patch in ground.patches {
@@ -155,6 +109,56 @@ proof fn deciding_is_on_time(
   claim all_left_on_time(shift, ground, crews, now)
 }
 
+// What's cleared after a minute, or burned, doesn't change how the ground stood until then.
+proof fn later_changes_nothing(
+  shift: Shift,
+  ground: Ground,
+  later: Ground,
+  crews: [CrewOnShift],
+  now: Int,
+) {
+  require all_left_on_time(shift, ground, crews, now), later.patches.size == ground.patches.size
+  require every square, patch in ground.patches {
+    later.patches[square] == patch
+      or (patch is :intact(_) and not (later.patches[square] is :cleared(at) and at <= now))
+  }
+
+  claim all_left_on_time(shift, later, crews, now)
+}
+
+// ## A crew keeps off the fire's front
+
+// Whether a square had burned by the minute `start`, and the fire could still spread from it.
+spec fn is_front(terrain: Terrain, ground: Ground, start: Int, square: Int) -> Bool {
+  terrain.covers.get(square) is some(cover)
+    and cover.spread > 0
+    and ground.patches.get(square) is some(:burned(at))
+    and at <= start
+    and any heading: Compass {
+      terrain.neighbor(square, heading) is some(next)
+        and terrain.covers[next].spread > 0
+        and ground.patches.get(next) is some(:intact(_))
+    }
+}
+
+// Whether nobody is allowed on the front in any minute of the shift, so that no walk has it.
+spec fn bars_the_front(terrain: Terrain, ground: Ground, escapes: Escapes) -> Bool {
+  start = escapes.danger.shift_start
+  every square, limit in escapes.leave_by {
+    if is_front(terrain, ground, start, square) { limit < start }
+  }
+}
+
+// Whether no step of a walk is onto the front, as that was when the shift began.
+spec fn keeps_off_the_front(shift: Shift, walk: [Step]) -> Bool {
+  start = (shift.number - 1) * shift.scenario.shift_minutes
+  every i in 1..walk.size {
+    not is_front(shift.scenario.terrain, shift.before.ground, start, walk[i].square)
+  }
+}
+
+// ### What each minute keeps true
+
 spec fn are_allowed(escapes: Escapes, steps: [Step], first: Int, now: Int) -> Bool {
   every i in first..steps.size {
     escapes.leave_by.get(steps[i].square) is some(limit) and now <= limit
@@ -199,19 +203,24 @@ proof fn deciding_keeps_off_the_front(
   claim all_keep_off_the_front(shift, crews)
 }
 
-// What's cleared after a minute, or burned, doesn't change how the ground stood until then.
-proof fn later_changes_nothing(
-  shift: Shift,
-  ground: Ground,
-  later: Ground,
-  crews: [CrewOnShift],
-  now: Int,
-) {
-  require all_left_on_time(shift, ground, crews, now), later.patches.size == ground.patches.size
-  require every square, patch in ground.patches {
-    later.patches[square] == patch
-      or (patch is :intact(_) and not (later.patches[square] is :cleared(at) and at <= now))
-  }
+// ## A crew is overrun only if the fire took some of its line
 
-  claim all_left_on_time(shift, later, crews, now)
+// A crew is never `finished` if the shift's fire took a square of its line that could have been
+// cleared, and never `overrun` otherwise.
+spec fn is_true_to_its_line(shift: Shift, after: Ground, log: CrewLog) -> Bool {
+  if has_lost_line(shift, after, log.order) {
+    log.ending.outcome is not :finished
+  } else {
+    log.ending.outcome is not :overrun
+  }
+}
+
+spec fn has_lost_line(shift: Shift, after: Ground, order: Order) -> Bool {
+  (terrain, before) = (shift.scenario.terrain, shift.before.ground)
+  order is :clear(strip) and any point in strip.points() {
+    terrain.square_at(point) is some(square)
+      and terrain.covers.get(square) is some(:grass | :brush | :timber)
+      and before.patches.get(square) is some(:intact(_))
+      and after.patches.get(square) is some(:burned(_))
+  }
 }
