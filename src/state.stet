@@ -1,6 +1,6 @@
 // The stored data, and the rules that every change has to follow. The tables are private, so other
-// modules reach them only through access.stet and changes.stet.
-part access, changes
+// modules reach them only through access.stet, reads.stet and changes.stet.
+part access, reads, changes
 
 import error
 import json { Json }
