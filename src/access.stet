@@ -45,6 +45,15 @@ fn State.check_commander(self, viewer: Viewer, sector: Str) {
   }
 }
 
+// A crew's sector. Fails unless there's such a crew, and the viewer may give it orders.
+fn State.sector_to_order(self, viewer: Viewer, scenario: Scenario, crew: Str) -> read Sector {
+  from scenario
+
+  sector = error.found(scenario.sector_of(crew))
+  @check_commander(viewer, sector.name)
+  sector
+}
+
 // The exercises that a member instructs or has a sector in, oldest first.
 pub fn State.viewers_for(self, user_id: Str) -> List<Viewer> {
   claim if succeeds {

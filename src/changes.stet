@@ -62,16 +62,19 @@ pub fn State.release_cadet(edit self, viewer: Viewer, sector: Str) {
 }
 
 // Replaces any order that the crew had for this shift.
+//
+// This and `give_plan` refuse in different orders on purpose. Here the crew is part of the path, so
+// an unknown one gets 404, and another cadet's gets 403, before the shift is looked at.
 pub fn State.give_order(edit self, tx: Tx, viewer: Viewer, shift: Int, crew: Str, order: Order) {
   scenario = @scenario(viewer)
-  sector = error.found(scenario.sector_of(crew))
-  @check_commander(viewer, sector.name)
+  sector = @sector_to_order(viewer, scenario, crew)
   @exercise(viewer).check_open(shift, tx.now)
   order.validate(scenario, sector)
   @orders.put((viewer.exercise_id, sector.name, crew), order)
 }
 
-// Gives a plan's orders, by crew. Those that a trial would refuse are refused in the same way.
+// Gives a plan's orders, by crew. Those that a trial would refuse are refused in the same way, so
+// the shift is looked at first, and an unknown crew is a 400 that names its field.
 pub fn State.give_plan(edit self, tx: Tx, viewer: Viewer, shift: Int, orders: Map<Text, Order>) {
   claim identical(self, State { ..old self, orders: @orders })
 
@@ -93,10 +96,8 @@ pub fn State.give_plan(edit self, tx: Tx, viewer: Viewer, shift: Int, orders: Ma
   @check_may_try(viewer, scenario, orders)
 
   for crew, order in orders {
-    sector = scenario.sector_of(crew) else panic("each crew has been checked")
-
     // The instructor may try any crew's order, but only its own cadet may give one.
-    @check_commander(viewer, sector.name)
+    sector = @sector_to_order(viewer, scenario, crew)
     @orders.put((viewer.exercise_id, sector.name, crew), order)
   }
 }

@@ -12,7 +12,7 @@ import ./approval { Approval }
 import ./fire { Wind }
 import ./orders { Order }
 import ./report { History }
-import ./scenario { Scenario }
+import ./scenario { Scenario, Sector }
 import ./simulation { Aftermath, CrewLog, Shift, Situation }
 import ./terrain { invalid }
 import ./trial { Proposal, Trial }
