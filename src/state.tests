@@ -16,15 +16,23 @@ fn State.add_sample(edit self, id: Str, instructor: Str) {
   @situations.put(id, Situation.first(scenario))
 }
 
-// Returns whether the rules let `user_id` make this edit to a State in which Ann instructs "e",
-// and Bo commands its sector and has used one trial.
-fn is_allowed(user_id: Str, make_edit: fn(edit State), phase: Phase = :open) -> Bool {
-  var before = State {}
-  before.add_sample("e", "ann")
-  before.cadets.put(("e", "all"), "bo")
-  before.orders.put(("e", "all", "a"), :rest)
-  before.trials.put(("e", "all"), 1)
-  _ = before.exercises.update("e", exercise => exercise.phase = phase)
+// Ann instructs "e". Bo commands its sector, and has given an order and used a trial.
+fn sample_state(phase: Phase = :open) -> State {
+  var state = State {}
+  state.add_sample("e", "ann")
+  state.cadets.put(("e", "all"), "bo")
+  state.orders.put(("e", "all", "a"), :rest)
+  state.trials.put(("e", "all"), 1)
+  _ = state.exercises.update("e", exercise => exercise.phase = phase)
+  state
+}
+
+// Returns whether the rules let `user_id` make this edit.
+fn is_allowed(
+  user_id: Str,
+  make_edit: fn(edit State) fails error.Error,
+  before: State = sample_state(),
+) -> Bool {
   var after = copy before, tx = tx_for(user_id)
   make_edit(edit after)
   saved_state.run_rules(before, after, edit tx)
@@ -62,7 +70,11 @@ test "a cadet can't file an order for another sector's crew under their own" {
 }
 
 test "a closed shift's orders can't be changed" {
-  expect not is_allowed("bo", state => state.orders.put(("e", "all", "b"), :rest), :running)
+  expect not is_allowed(
+    "bo",
+    state => state.orders.put(("e", "all", "b"), :rest),
+    sample_state(:running),
+  )
 }
 
 test "only a sector's cadet uses its trials, one at a time, while the shift is open" {
@@ -76,20 +88,16 @@ test "only a sector's cadet uses its trials, one at a time, while the shift is o
     expect not is_allowed("bo", state => state.trials.put(key, used))
   }
 
-  expect not is_allowed("bo", state => state.trials.put(key, 2), :running)
+  expect not is_allowed("bo", state => state.trials.put(key, 2), sample_state(:running))
   expect not is_allowed(each("ann", "bo"), state => state.trials.remove(key))
 }
 
 test "no trial is counted beyond the allowance, or for the instructor" {
   for (cadet, used, is_kept) in [("bo", 2, true), ("bo", 3, false), ("ann", 2, false)] {
-    var before = State {}, tx = tx_for(cadet)
-    before.add_sample("e", "ann")
+    var before = sample_state()
     before.cadets.put(("e", "all"), cadet)
     before.trials.put(("e", "all"), used)
-    var after = copy before
-    after.trials.put(("e", "all"), used + 1)
-    saved_state.run_rules(before, after, edit tx)
-    expect (tx.broken_rule is none) == is_kept
+    expect is_allowed(cadet, state => state.trials.put(("e", "all"), used + 1), before) == is_kept
   }
 }
 
@@ -106,8 +114,12 @@ fn burned_at(minute: Int) -> Ground {
 }
 
 test "only a shift changes the ground, and nothing burns twice" {
-  expect is_allowed("", state => state.save_ground(burned_at(0)), :running)
-  expect not is_allowed("", state => state.save_ground(each(burned_at(5), Ground(3))), :running)
+  expect is_allowed("", state => state.save_ground(burned_at(0)), sample_state(:running))
+  expect not is_allowed(
+    "",
+    state => state.save_ground(each(burned_at(5), Ground(3))),
+    sample_state(:running),
+  )
   expect not is_allowed("ann", state => {
     _ = state.situations.update("e", situation => situation.ground.burn(1, 5))
   })
@@ -117,7 +129,7 @@ test "a shift changes the ground only within its own minutes" {
   for (minute, is_kept) in [(0, false), (1, true), (600, true), (601, false)] {
     var ground = burned_at(0)
     if each(true, false) { ground.burn(1, minute) } else { _ = ground.dig(1, 1, 1, minute) }
-    expect is_allowed("", state => state.save_ground(ground), :running) == is_kept
+    expect is_allowed("", state => state.save_ground(ground), sample_state(:running)) == is_kept
   }
 }
 
@@ -129,7 +141,7 @@ fn may_move(phase: Phase, new_phase: Phase, shifts_run: Size) -> Bool {
       phase: new_phase,
       shifts_run,
     })
-  }, phase)
+  }, sample_state(phase))
 }
 
 test "not even its instructor can reopen a shift, skip one or drop its logs" {
@@ -148,9 +160,13 @@ test "the service changes nothing else as it runs a shift" {
   rename = is_allowed("", state => {
     state.save_ground(burned_at(0))
     _ = state.exercises.update("e", exercise => exercise.title = "Mine")
-  }, :running)
+  }, sample_state(:running))
 
   expect not rename
+}
+
+fn State.force_wind(edit self, wind: Wind) {
+  _ = @exercises.update("e", exercise => exercise.winds.push(wind))
 }
 
 test "the wind of a shift that has closed never changes" {
@@ -159,25 +175,10 @@ test "the wind of a shift that has closed never changes" {
     (Phase.open, 599, false),
     (Phase.running, 600, false),
   ] {
-    var before = State {}, tx = tx_for("ann")
-    before.add_sample("e", "ann")
-    before.exercises.put("e", Exercise {
-      instructor: "ann",
-      title: "Ridge",
-      winds: [],
-      shifts_run: 1,
-      phase,
-    })
-
-    var after = copy before
-    _ = after.exercises.update("e", each => each.winds.push(Wind {
-      at: minute,
-      from: :west,
-      speed: 5,
-    }))
-
-    saved_state.run_rules(before, after, edit tx)
-    expect (tx.broken_rule is none) == is_kept
+    var before = sample_state(phase)
+    _ = before.exercises.update("e", exercise => exercise.shifts_run = 1)
+    wind = Wind { at: minute, from: :west, speed: 5 }
+    expect is_allowed("ann", state => state.force_wind(wind), before) == is_kept
   }
 }
 
@@ -193,26 +194,18 @@ test "a new deadline can be written in RFC 3339" {
 }
 
 test "an exercise that already has a deadline after the year 9999 can still be changed" {
-  var before = State {}, tx = tx_for("ann")
-  before.add_sample("e", "ann")
+  var before = sample_state()
   before.force_deadline(year_10000 + 4h)
-
-  var after = copy before
-  after.change_winds(tx, after.viewer("ann", "e"), 1, [Wind { at: 0, from: :west, speed: 5 }])
-  saved_state.run_rules(before, after, edit tx)
-  expect tx.broken_rule is none
+  (viewer, wind) = (before.viewer("ann", "e"), Wind { at: 0, from: :west, speed: 5 })
+  expect is_allowed("ann", state => state.change_winds(tx_for("ann"), viewer, 1, [wind]), before)
 }
 
 test "a shift runs once, and its logs never change" {
   expect not is_allowed("ann", state => state.logs.put(("e", 1), Frozen.of([])))
 
-  var before = State {}, tx = tx_for("ann")
-  before.add_sample("e", "ann")
+  var before = sample_state()
   before.logs.put(("e", 1), Frozen.of([]))
-  var after = copy before
-  after.logs.remove(("e", 1))
-  saved_state.run_rules(before, after, edit tx)
-  expect tx.broken_rule is not none
+  expect not is_allowed("ann", state => state.logs.remove(("e", 1)), before)
 }
 
 test "an instructor has at most 50 exercises" {
@@ -233,11 +226,7 @@ test "a removed member's exercises and sectors are deleted, and nobody else's ar
 }
 
 test "a deleted exercise leaves no row behind" {
-  var state = State {}
-  state.add_sample("e", "ann")
-  state.cadets.put(("e", "all"), "bo")
-  state.orders.put(("e", "all", "a"), :rest)
-  state.trials.put(("e", "all"), 1)
+  var state = sample_state()
   state.logs.put(("e", 1), Frozen.of([]))
   state.delete_exercise(state.viewer("ann", "e"))
 
