@@ -38,7 +38,14 @@ fn State.erase(edit self, id: Str) {
 // Deletes a removed member's exercises, and frees their sectors. The library calls it as them.
 pub fn State.remove_member(edit self, edit tx: Tx, _member_id: Str) {
   for key in @cadets.all_by(it => it.seat).under(tx.user_id).keys() { @cadets.remove(key) }
-  for id in @exercises.all_with_key(it => it.instructor, tx.user_id).keys() { @erase(id) }
+  for id in @exercises.all_with_key(it => it.instructor, tx.user_id).keys() {
+    // The exercises that remain are as they were.
+    invariant every other: Text {
+      @exercises.row(other) is none or identical(@exercises.row(other), (old @exercises).row(other))
+    }
+
+    @erase(id)
+  }
 }
 
 // Gives a sector to the member of this name, in place of whoever had it.

@@ -1,6 +1,6 @@
-// The stored data, and the rules that every change has to follow. The tables are private, so other
-// modules reach them only through access.stet, reads.stet and changes.stet.
-part access, reads, changes
+// The stored data. The tables are private, so other modules reach them only through access.stet,
+// reads.stet and changes.stet. Every change has to follow `State.rules`, below.
+part access, reads, changes, state_rules
 
 import error
 import json { Json }
@@ -16,8 +16,6 @@ import ./scenario { Scenario, Sector }
 import ./simulation { Aftermath, CrewLog, Shift, Situation }
 import ./terrain { invalid }
 import ./trial { Proposal, Trial }
-
-const max_exercises = 50
 
 // A title goes in an SVG, which can't have control characters or the last two of U+FFFx.
 pub type Title = Text
@@ -143,172 +141,83 @@ pub State is saved_state.Stored {
 
   fn rules(before: State, after: State, edit tx: Tx) {
     // A new table won't compile until it's listed here.
-    State { exercises, scenarios, cadets, orders, trials, situations, logs } = after
+    State { exercises: _, scenarios: _, cadets: _, orders: _, trials: _, situations: _, logs: _ } =
+      after
 
-    by_instructor = exercises.all_changes(before.exercises, (_, was, now) => match (was, now) {
-      (some(earlier), some(later)) => later.instructor == earlier.instructor
-        and (earlier.instructor == tx.user_id or later.is_due_after(earlier, tx.now))
-      (some(exercise), none) | (none, some(exercise)) => exercise.instructor == tx.user_id
-      (none, none) => true
-    })
-
-    kept_by_instructor = tx.keeps_rule("only its instructor can change an exercise", by_instructor)
-    proved require kept_by_instructor
-
-    past_winds_stay = exercises.all_changes(before.exercises, (id, was, now) => {
-      (some(earlier), some(later), some(scenario)) = (was, now, scenarios.get(id)) else return true
-      start = scenario.end_of(earlier.shifts_run)
-      later.winds == earlier.winds
-        or (earlier.phase is :open and later.winds_before(start) == earlier.winds_before(start))
-    })
-
-    kept_past_winds =
-      tx.keeps_rule("the wind of a shift that has closed never changes", past_winds_stay)
-    proved require kept_past_winds
-
-    // This isn't in the field's type, since older data may hold a deadline that's further off.
-    deadlines_fit = exercises.all_changes(before.exercises, (_, was, now) => {
-      deadline = now?.deadline else return true
-      deadline == was?.deadline or time.min_millis <= deadline.ms() <= time.max_millis
-    })
-
-    kept_deadlines_fit = tx.keeps_rule("a new deadline can be written in RFC 3339", deadlines_fit)
-    proved require kept_deadlines_fit
-
-    is_fixed = scenarios.all_changes(before.scenarios, (id, _, scenario) => {
-      if scenario is none { not exercises.has(id) } else { not before.exercises.has(id) }
-    })
-
-    kept_is_fixed =
-      tx.keeps_rule("a scenario stays the same for as long as its exercise exists", is_fixed)
-    proved require kept_is_fixed
-
-    assigned_by_instructor = cadets.all_changes(before.cadets, ((id, _), was, now) => {
-      before.instructs(tx.user_id, id) or (was == tx.user_id and now is none)
-    })
-
-    kept_assigned_by_instructor =
-      tx.keeps_rule("only the instructor can assign or take away a sector", assigned_by_instructor)
-    proved require kept_assigned_by_instructor
-
-    by_commander = orders.all_changes(before.orders, ((id, sector, _), _, order) => {
-      if order is none {
-        return not exercises.has(id) or shift_run(before, after, id) is not none
-      }
-
-      before.cadets.get((id, sector)) == tx.user_id and before.exercises.get(id)?.phase == :open
-    })
-
-    kept_by_commander =
-      tx.keeps_rule("only a sector's cadet gives its orders, while the shift is open", by_commander)
-    proved require kept_by_commander
-
-    // The rule above goes by an order's sector, but a shift looks it up by its crew.
-    own_crews = orders.all_changes(before.orders, ((id, sector, crew), _, order) => {
-      order is none
-        or (scenarios.get(id) is some(scenario)
-          and scenario.sectors.any(
-            it => it.name == sector and it.crews.any(each => each.name == crew)
-          ))
-    })
-
-    kept_own_crews = tx.keeps_rule("an order is for one of its sector's crews", own_crews)
-    proved require kept_own_crews
-
-    within_allowance = trials.all_changes(before.trials, ((id, sector), was, now) => {
-      used = now else return not exercises.has(id) or shift_run(before, after, id) is not none
-      exercise = before.exercises.get(id) else return false
-      used == (was else 0) + 1
-        and used <= exercise.trials_per_shift
-        and exercise.phase is :open
-        and before.cadets.get((id, sector)) == tx.user_id
-        and exercise.instructor != tx.user_id
-    })
-
-    kept_within_allowance = tx.keeps_rule(
-      "only a sector's cadet uses its trials, one at a time and within the allowance",
-      within_allowance,
+    // Exercises
+    by_instructor = tx.keeps_rule(
+      "only its instructor can change an exercise",
+      is_changed_by_instructor(before, after, tx),
     )
-    proved require kept_within_allowance
+    proved require by_instructor
 
-    moves_forward = exercises.all_changes(before.exercises, (id, was, now) => {
-      (some(earlier), some(later)) = (was, now) else return true
-      if later.shifts_run == earlier.shifts_run {
-        later.phase == earlier.phase or (earlier.phase is :open and later.phase is :running)
-      } else {
-        shift_run(before, after, id) is some(shift) and logs.has((id, shift))
-      }
-    })
-
-    kept_moves_forward =
-      tx.keeps_rule("a closed shift is never reopened, and none is skipped", moves_forward)
-    proved require kept_moves_forward
-
-    // These two are checked on each change and not proved here, since the ground comes from a job.
-    ground_is_kept = situations.all_changes(before.situations, (id, was, now) => match (was, now) {
-      (some(earlier), some(later)) =>
-        shift_run(before, after, id) is not none and later.ground.follows(earlier.ground)
-      (some(_), none) => not exercises.has(id)
-      (none, _) => not before.exercises.has(id)
-    })
-
-    tx.guard_rule("only a shift changes the ground, and nothing burns twice", ground_is_kept)
-
-    // Every earlier shift's map is read from the times in the latest ground.
-    past_maps_stay = situations.all_changes(before.situations, (id, was, now) => {
-      (some(earlier), some(later), some(scenario)) = (was, now, scenarios.get(id)) else return true
-      shift = shift_run(before, after, id) else return true
-      later.ground.changed_between(
-        earlier.ground,
-        scenario.end_of(shift - 1),
-        scenario.end_of(shift),
-      )
-    })
-
-    tx.guard_rule("a shift changes the ground only within its own minutes", past_maps_stay)
-
-    logged_once = logs.all_changes(before.logs, ((id, shift), was, now) => {
-      if now is none {
-        not exercises.has(id)
-      } else {
-        was is none and shift_run(before, after, id) == shift
-      }
-    })
-
-    kept_logged_once = tx.keeps_rule("a shift runs once, and its logs never change", logged_once)
-    proved require kept_logged_once
-
-    within_quota = exercises.all_new_values(
-      before.exercises,
-      exercise => exercise.instructor,
-      instructor => exercises.count_by(it => it.instructor, instructor) <= max_exercises,
-    )
     tx.guard_rule(
       "an instructor has at most 50 exercises",
-      within_quota,
+      is_within_quota(before, after),
       message: "You have too many exercises. Delete one first.",
     )
-  }
-}
 
-// Whether this is what the service makes of an exercise by itself, with no instructor.
-fn Exercise.is_due_after(self, earlier: Exercise, now: Moment) -> Bool {
-  match earlier.phase {
-    :open => earlier.is_overdue(now)
-      and self == Exercise { ..earlier, phase: :running, deadline: none }
-    :running => @phase is not :running
-      and @shifts_run == earlier.next_shift()
-      and self == Exercise { ..earlier, phase: @phase, shifts_run: @shifts_run }
-    :over => false
-  }
-}
+    is_fixed = tx.keeps_rule(
+      "a scenario stays the same for as long as its exercise exists",
+      keeps_scenarios(before, after),
+    )
+    proved require is_fixed
 
-// The closed shift of this exercise that a change ran, if it ran one.
-fn shift_run(before: State, after: State, id: Str) -> Int? {
-  (earlier, later) = (try before.exercises.get(id), try after.exercises.get(id))
-  if earlier.phase is :running and later.shifts_run == earlier.next_shift() {
-    later.shifts_run
-  } else {
-    none
+    winds_stay = tx.keeps_rule(
+      "the wind of a shift that has closed never changes",
+      keeps_past_winds(before, after),
+    )
+    proved require winds_stay
+
+    deadlines_fit = tx.keeps_rule(
+      "a new deadline can be written in RFC 3339",
+      can_write_new_deadlines(before, after),
+    )
+    proved require deadlines_fit
+
+    in_order = tx.keeps_rule(
+      "a closed shift is never reopened, and none is skipped",
+      moves_forward(before, after),
+    )
+    proved require in_order
+
+    // Sectors
+    assigned_by_instructor = tx.keeps_rule(
+      "only the instructor can assign or take away a sector",
+      is_assigned_by_instructor(before, after, tx),
+    )
+    proved require assigned_by_instructor
+
+    by_commander = tx.keeps_rule(
+      "only a sector's cadet gives its orders, while the shift is open",
+      is_ordered_by_commander(before, after, tx),
+    )
+    proved require by_commander
+
+    own_crews =
+      tx.keeps_rule("an order is for one of its sector's crews", orders_own_crews(before, after))
+    proved require own_crews
+
+    within_allowance = tx.keeps_rule(
+      "only a sector's cadet uses its trials, one at a time and within the allowance",
+      is_within_allowance(before, after, tx),
+    )
+    proved require within_allowance
+
+    // What a shift leaves
+    logged_once =
+      tx.keeps_rule("a shift runs once, and its logs never change", is_logged_once(before, after))
+    proved require logged_once
+
+    // These two are checked on each change and not proved here, since the ground comes from a job.
+    tx.guard_rule(
+      "only a shift changes the ground, and nothing burns twice",
+      keeps_ground(before, after),
+    )
+
+    tx.guard_rule(
+      "a shift changes the ground only within its own minutes",
+      keeps_past_maps(before, after),
+    )
   }
 }
