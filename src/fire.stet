@@ -13,6 +13,9 @@ pub type WindSpeed = Int where 0 <= it <= 100  // in km/h
 // A wind blows from the minute `at` until the next one does. It's calm before the first.
 pub data Wind is Json { at: Minute, from: Compass, speed: WindSpeed }
 
+// A wind at minute 0 is already blowing when the first shift starts.
+pub fn Wind.is_opening(self) -> Bool { @at == 0 }
+
 // Fails with a 400 unless these can be all of an exercise's winds.
 pub fn validate_winds(winds: [Wind]) {
   claim succeeds == (winds.size <= max_winds and are_in_order(winds))

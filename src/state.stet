@@ -50,15 +50,17 @@ fn Exercise.winds_before(self, minute: Int) -> List<Wind> {
   @winds.filter(wind => wind.at < minute)
 }
 
-// Its winds, with these in place of all from the next shift's start on. A wind at minute 0 is
-// already blowing when the first shift starts, so it stays unless these have their own.
+// Its winds, with these in place of all from the next shift's start on. The opening wind stays
+// unless these have their own.
 fn Exercise.winds_with(self, scenario: Scenario, coming: [Wind]) -> List<Wind> {
-  // Until the first of these starts, the wind holds as it was when the shift began.
+  // Until the first of these starts, the wind holds as it was when the shift began. That's the wind
+  // of the previous shift's last minute, or the opening wind if there was no previous shift.
   claim if succeeds {
     began = @shifts_run * scenario.shift_minutes
+    held_from = if @shifts_run == 0 { 0 } else { began - 1 }
     every minute: Int, wind: Wind {
       if minute >= began and (every next in coming { minute < next.at }) {
-        is_blowing(result, minute, wind) == is_blowing(@winds, max(began - 1, 0), wind)
+        is_blowing(result, minute, wind) == is_blowing(@winds, held_from, wind)
       }
     }
   }
@@ -72,8 +74,8 @@ fn Exercise.winds_with(self, scenario: Scenario, coming: [Wind]) -> List<Wind> {
     fail invalid("winds", "can't change before minute {start}")
   }
 
-  keeps_opening_wind = start == 0 and coming.all(wind => wind.at > 0)
-  winds = @winds_before(if keeps_opening_wind { 1 } else { start }) + coming
+  keeps_opening = not coming.any(wind => wind.is_opening())
+  winds = @winds.filter(wind => wind.at < start or (wind.is_opening() and keeps_opening)) + coming
   fire.validate_winds(winds)
   winds
 }
