@@ -68,7 +68,7 @@ pub fn escape_for(state: State, user_id: Str, id: Str, point: Point) -> EscapeCh
 
   escapes = shift.outlook()
   last_chance = Step { square, at: max(escapes.leave_by[square], escapes.danger.shift_start) }
-  walk = escapes.walk_to_safety(terrain, last_chance) else []
+  walk = escapes.walk(terrain, last_chance, :safety) else []
   EscapeCheck {
     shift: shift.number,
     fire_arrives: escapes.danger.arrivals[square],

@@ -243,10 +243,3 @@ fn Escapes.trace_back(
 
   steps.reversed()
 }
-
-// Returns none if it's too late to leave.
-pub fn Escapes.walk_to_safety(self, terrain: Terrain, start: Step) -> List<Step>? {
-  claim if result is some(walk) { is_walk_to(terrain, self, start, :safety, walk) }
-
-  @walk(terrain, start, :safety)
-}

@@ -16,18 +16,18 @@ test "a crew has to leave before the fire cuts its way out, even far from the fl
   escapes = facing(terrain, [none, 100, none, none])
   expect escapes.leave_by == [600, 88, 85, 82]
 
-  walk = escapes.walk_to_safety(terrain, Step { square: 3, at: 82 }) else panic("there's a walk")
+  walk = escapes.walk(terrain, Step { square: 3, at: 82 }, :safety) else panic("there's a walk")
   expect walk.map(step => (step.square, step.at)) == [(3, 82), (2, 85), (1, 88), (0, 90)]
   expect escapes.danger.lead(walk) == 10
-  expect escapes.walk_to_safety(terrain, Step { square: 3, at: 83 }) is none
+  expect escapes.walk(terrain, Step { square: 3, at: 83 }, :safety) is none
 }
 
 test "a crew takes the short way out while it's open, and then the long one" {
   terrain = Terrain.parse(["S....S"])
   escapes = facing(terrain, [none, 100, 300, none, none, none])
   expect escapes.leave_by[2] == 287
-  expect escapes.walk_to_safety(terrain, Step { square: 2, at: 85 })?.last()?.square == 0
-  expect escapes.walk_to_safety(terrain, Step { square: 2, at: 86 })?.last()?.square == 5
+  expect escapes.walk(terrain, Step { square: 2, at: 85 }, :safety)?.last()?.square == 0
+  expect escapes.walk(terrain, Step { square: 2, at: 86 }, :safety)?.last()?.square == 5
 }
 
 // A shift from minute 600 to 1,200 on a row of three squares, whose middle one caught `at` then.
@@ -61,7 +61,7 @@ test "a walk exists exactly while it's allowed, and keeps the margin" (
   for square in 0..16 {
     last = escapes.leave_by[square]
     for at in [Int(now), max(last, 0), last + 1] {
-      walk = escapes.walk_to_safety(terrain, Step { square, at })
+      walk = escapes.walk(terrain, Step { square, at }, :safety)
       expect (walk is not none) == (at <= last)
       if walk is some(steps) { expect (escapes.danger.lead(steps) else 10) >= 10 }
     }

@@ -87,7 +87,7 @@ pub fn Outing.decide(edit self, scenario: Scenario, ground: Ground, escapes: Esc
     return @track.extend(walk[1..])
   }
 
-  walk_back = escapes.walk_to_safety(terrain, here) else panic("a crew is only where it's allowed")
+  walk_back = escapes.walk(terrain, here, :safety) else panic("a crew is only where it's allowed")
   lead = escapes.danger.lead(walk_back)
   proof no_way_out_unless_allowed(terrain, escapes, here.square, now + 1)
   outcome: Outcome = match target {
