@@ -4,7 +4,8 @@ part fire_rule
 import json { Json }
 import ./frontier { Frontier }
 import ./ground { Ground, Minute }
-import ./terrain { Compass, Cover, Terrain, invalid, neighbors_are_mutual, square_meters }
+import ./refusals { invalid }
+import ./terrain { Compass, Cover, Terrain, neighbors_are_mutual, square_meters }
 
 const max_winds = 500
 

@@ -1,9 +1,13 @@
 // What a cadet can tell a crew to do for one shift.
 import json { Json }
+import ./refusals { invalid }
 import ./scenario { Scenario, Sector }
-import ./terrain { Point, invalid }
+import ./terrain { Point }
 
 const max_line_points = 100
+
+// A request that tries or gives a plan has room for the longest line for each of 144 crews.
+pub const max_plan_bytes = 1 << 20
 
 pub type Order = clear(Strip) | lookout(Lookout) | rest
 pub Order is Json { tag = :member("type") }

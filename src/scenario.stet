@@ -2,7 +2,8 @@
 // the shifts, and each sector with its crews.
 import json { Json }
 import ./ground { Ground }
-import ./terrain { Point, Terrain, invalid }
+import ./refusals { invalid }
+import ./terrain { Point, Terrain }
 
 const max_sectors = 24
 const max_crews_per_sector = 6

@@ -4,9 +4,8 @@ import json { Json }
 import server/http { Request, Response, SignedIn }
 import server/verbs { Verbs }
 import ./fire { Wind }
-import ./orders { Order }
+import ./orders { Order, max_plan_bytes }
 import ./state { database, State }
-import ./trials
 
 pub fn add_routes(edit router: http.Router<Text>) {
   router.read("GET /exercises/:id/orders", list_orders)
@@ -14,8 +13,7 @@ pub fn add_routes(edit router: http.Router<Text>) {
   // allow(mass-assignment): all of an order is the cadet's to choose.
   router.write("PUT /exercises/:id/shifts/:shift/orders/:crew", give_order)
 
-  // A plan may be as large as a trial.
-  router.with(http.Options { max_body: trials.max_body }, group => {
+  router.with(http.Options { max_body: max_plan_bytes }, group => {
     // allow(mass-assignment): all of an order is the cadet's to choose.
     group.write("PUT /exercises/:id/shifts/:shift/orders", give_plan)
   })

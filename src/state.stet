@@ -11,10 +11,10 @@ import server/store
 import ./approval { Approval }
 import ./fire { Wind }
 import ./orders { Order }
+import ./refusals { invalid }
 import ./report { History }
 import ./scenario { Scenario, Sector }
 import ./simulation { Aftermath, CrewLog, Shift, Situation }
-import ./terrain { invalid }
 import ./trial { Proposal, Trial }
 
 // A title goes in an SVG, which can't have control characters or the last two of U+FFFx.

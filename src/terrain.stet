@@ -4,6 +4,7 @@
 // square is its index, row by row.
 import error
 import json { Json }
+import ./refusals { invalid }
 
 pub const square_meters = 100
 pub const max_side = 100
@@ -75,11 +76,6 @@ pub fn Terrain.parse(vegetation: [Text], heights: [List<Height>] = []) -> Terrai
   }
 
   Terrain { width, covers, heights: heights.flat_map(row => copy row) }
-}
-
-// A 400 that names the field at fault.
-pub fn invalid(field: Str, take reason: error.Sentence) -> error.Error {
-  error.with_field(error.bad_request(reason), field)
 }
 
 // The map that `parse` read.

@@ -5,20 +5,18 @@ import json { Json }
 import server/http { Request, Response, SignedIn }
 import server/slots
 import server/verbs { Verbs }
+import ./orders { max_plan_bytes }
 import ./state { Allowance, database }
 import ./trial { Proposal, Trial }
 
 // Trials on a map of more squares than this wait apart, so that they don't hold up quick ones.
 const small_map_squares = 2_500
 
-// There's room for 100 points for each of 144 crews.
-pub const max_body = 1 << 20
-
 pub fn add_routes(edit router: http.Router<Text>) {
   router.write("PUT /exercises/:id/trials", set_allowance)
 
   options = http.Options {
-    max_body,
+    max_body: max_plan_bytes,
     cpu: 5s,  // `compute` may use 40 times this, which is about what a closed shift gets.
     time_limit: 10m,
     cancel_on_disconnect: true,  // so that a trial that nobody will see isn't counted
