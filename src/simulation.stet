@@ -295,11 +295,12 @@ fn work_a_minute(
     }
   }
 
+  if finished.is_empty() { return false }
   for i, site in sites {
     if site is some(square) and finished.has(square) { crews[i].squares_cleared += 1 }
   }
 
-  not finished.is_empty()
+  true
 }
 
 // The square where the crew keeps a lookout in this minute, if it does.
