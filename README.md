@@ -1,10 +1,10 @@
 # Hold the Ridge
 
-An HTTP service for a multi-day wildfire exercise. An instructor draws the land and sets the winds.
-Cadets each command a sector, and order its crews to clear firebreaks, keep a lookout or rest. When
-a shift closes, the service spreads the fire, moves the crews, and reports the burned ground, the
-homes saved and every withdrawal. Before then, cadets can try a plan a few times, and see what it
-would leave open to the fire.
+Hold the Ridge is an HTTP service that lets a firefighter academy run a wildfire exercise over
+several days. An instructor draws the land and sets the winds. Cadets each command a sector, and
+order its crews to clear firebreaks, keep a lookout or rest. They can try a plan a few times, and
+see what it would leave open to the fire. When a shift closes, the service spreads the fire, moves
+the crews, and reports the burned ground, the homes saved and every withdrawal.
 
 ## Running it
 
@@ -22,27 +22,96 @@ ends with a space or a tab, or has any other control character, such as a carria
 route needs the key or is opened by it, so everyone keeps their exercises when it's set, changed or
 removed. It's never sent back, logged or saved.
 
-With no key set, this tries and plays the first shift of the example, with Ann as the instructor
-and Bo as a cadet:
+## Running an exercise
+
+This plays the first shift of examples/ridge.json, in which a west wind drives a fire toward 16
+homes. Start the service with no key and no earlier data. Then run these commands in bash, from the
+project's folder. A request that only changes something prints nothing if it succeeds.
+
+**1. Everyone signs up.** Ann will be the instructor, and Bo and Cy her cadets.
 
     url=127.0.0.1:8080
     field() { grep -o "\"$1\":\"[^\"]*" | cut -d'"' -f4; }
+    as() { curl -s -H "Authorization: Bearer $1" -H 'Content-Type: application/json' "${@:2}"; }
     ann=$(curl -s $url/join -d 'name=ann&password=a+long+password' | field token)
     bo=$(curl -s $url/join -d 'name=bo&password=another+password' | field token)
-    as() { curl -s -H "Authorization: Bearer $1" -H 'Content-Type: application/json' "${@:2}"; }
+    cy=$(curl -s $url/join -d 'name=cy&password=a+third+password' | field token)
+
+**2. Ann creates the exercise,** and gives each cadet a sector.
 
     ridge=$url/exercises/$(as $ann $url/exercises -d @examples/ridge.json | field id)
     as $ann -X PUT $ridge/sectors/north/cadet -d '{"name": "bo"}'
+    as $ann -X PUT $ridge/sectors/south/cadet -d '{"name": "cy"}'
+
+**3. Cy gives a plan** for the southern half of a firebreak, with a lookout beside it.
+
+    as $cy -X PUT $ridge/shifts/1/orders -d '{"orders": {
+      "charlie": {"type": "clear", "line": [{"x": 30, "y": 15}, {"x": 30, "y": 29}]},
+      "delta": {"type": "lookout", "post": {"x": 31, "y": 22}}}}'
+
+**4. Bo tries the northern half** with no lookout.
+
+    as $bo $ridge/shifts/1/trial -d '{"orders": {
+      "alpha": {"type": "clear", "line": [{"x": 30, "y": 0}, {"x": 30, "y": 14}]}}}'
+
+Look near the end of the answer. The crew would run out of time, so `gaps` has the last five squares
+of its line, and `homes_at_risk` has nine homes. `fire_paths` shows the fire getting through at
+(30,13) in minute 1,009.
+
+**5. Bo checks a post for a lookout,** tries the plan with it, and gives that plan.
 
     as $bo "$ridge/escape?x=22&y=10"
-    as $bo $ridge/shifts/1/trial -d '{"orders": {"alpha": {"type": "clear", "line": [{"x": 35, "y": 0}, {"x": 35, "y": 14}]}}}'
-    as $bo -X PUT $ridge/shifts/1/orders -d '{"orders": {
+    plan='{"orders": {
       "alpha": {"type": "clear", "line": [{"x": 30, "y": 0}, {"x": 30, "y": 14}]},
       "bravo": {"type": "lookout", "post": {"x": 22, "y": 10}}}}'
+    as $bo $ridge/shifts/1/trial -d "$plan"
+    as $bo -X PUT $ridge/shifts/1/orders -d "$plan"
+
+In the escape check, `fire_arrives` is minute 559 and `leave_by` is 525. That's long enough, so this
+trial has no gaps and no homes at risk.
+
+**6. Ann closes the shift,** and the class sees what happened.
 
     as $ann -X POST $ridge/shifts/1/close; sleep 1
     as $bo $ridge/report
     as $bo $ridge/map.svg > tmp/map.svg
+
+The report's `map` shows the firebreak as a column of `=`. Its `total` has 281 squares burned, 29
+cleared and all 16 homes saved. Under `crews`, `alpha` and `charlie` are `finished`. `withdrawals`
+shows that `bravo` left its post in minute 525, as the escape check said it would have to. Open
+tmp/map.svg in a browser to see the picture. Shift 2 is now open, and the cadets give new orders.
+
+## Setting up your own
+
+The body of `POST /exercises` has these fields. A square is 100 m across, and is written as
+`{"x": 3, "y": 0}`, counting from 0 in the north-west. Times are minutes from the exercise's start.
+
+| Field | What it holds |
+|-|-|
+| `title` | Up to 120 characters |
+| `vegetation` | The map's rows from north to south, all of one length, in the symbols below. It can be up to 100 by 100 |
+| `heights` | Rows of the same shape, with each square's height from 0 to 9,000 m. Leave it out for flat land |
+| `fires` | The squares that are burning at minute 0. There has to be at least one, and each has to be able to burn |
+| `winds` | Up to 500, in order of time. Each blows `from` a direction such as `north` or `southwest`, at a `speed` of 0 to 100 km/h, from the minute `at` until the next. It's calm before the first, or if they're left out |
+| `margin_minutes` | The time by which a crew's walk to safety has to beat the fire, from 1 to 720 |
+| `shift_minutes` | The length of a shift, from 10 to 1,440. It's 720 if it's left out |
+| `shifts` | How many shifts there are, from 1 to 60 |
+| `sectors` | From 1 to 24 rectangles that don't overlap. Each has a `name`, its `northwest` and `southeast` squares, and 1 to 6 `crews` |
+
+A crew has a `name`, a `pace` from 1 to 1,000, and a `start`, which has to be a safety zone. Names
+have 1 to 32 lower-case letters, digits and dashes, and no two sectors or two crews can share one.
+
+| Symbol | Cover | Fire, in m an hour | Work to clear | Minutes to walk onto |
+|-|-|-|-|-|
+| `.` | grass | 60 | 1 | 3 |
+| `b` | brush | 42 | 2 | 5 |
+| `T` | timber | 24 | 3 | 4 |
+| `H` | a home | 30 | can't be | 2 |
+| `_` | rock or road | | | 2 |
+| `S` | a safety zone | | | 2 |
+| `~` | water | | | can't be |
+
+An instructor may have 50 exercises. They're all kept in memory, and the largest takes up to 170 MB.
 
 ## Routes
 
@@ -52,7 +121,7 @@ a `message` and, if one is at fault, a `field`.
 
 | Route | Who | What it does |
 |-|-|-|
-| `POST /exercises` | any member, with the key if one is set | Creates an exercise, as in examples/ridge.json |
+| `POST /exercises` | any member, with the key if one is set | Creates an exercise |
 | `GET /exercises` | any member | Lists those that they're in |
 | `GET /exercises/ID` | those in it | Its set-up, `cadets`, `shifts_run`, `deadline`, `trials_per_shift`, each sector's `trials_left`, and `phase`, which is `open`, `running` or `over` |
 | `DELETE /exercises/ID` | instructor | Deletes it |
@@ -71,26 +140,9 @@ a `message` and, if one is at fault, a `field`.
 | `GET …/map.svg?shift=N` | those in it | The same as a picture |
 
 A write's N has to be the open shift, or it gets 409. A read's may be 0 for the start, or left out
-for the latest. Times in an exercise are minutes from its start.
-
-An exercise may have 100 by 100 squares, 24 sectors of 6 crews, 60 shifts of up to 1,440 minutes,
-and 500 winds. An instructor may have 50 exercises. They're all kept in memory, and the largest
-takes up to 170 MB.
+for the latest.
 
 ## How it's played
-
-A square is 100 m across, and x and y count from 0 in the north-west. `heights` are in meters, and
-give the slopes. Leave them out for flat land.
-
-| Symbol | Cover | Fire, in m an hour | Work to clear | Minutes to walk onto |
-|-|-|-|-|-|
-| `.` | grass | 60 | 1 | 3 |
-| `b` | brush | 42 | 2 | 5 |
-| `T` | timber | 24 | 3 | 4 |
-| `H` | a home | 30 | can't be | 2 |
-| `_` | rock or road | | | 2 |
-| `S` | a safety zone | | | 2 |
-| `~` | water | | | can't be |
 
 A report's map adds `*` for ground that burned in that shift, `#` for ground that burned earlier,
 `X` for a lost home and `=` for a cleared square.
@@ -103,15 +155,16 @@ A report's map adds `*` for ground that burned in that shift, `#` for ground tha
   shift began, and at that start none of its eight neighbors was grass, brush, timber or a home that
   was neither burned nor cleared. Other burned ground is hot for the whole shift.
 - **A crew's `pace`** is the meters of grass that it clears in an hour. That's halved if no lookout
-  is at a post within 1 km. Each shift of clearing takes a fifth off it, down to two fifths, until
-  the crew rests.
+  of any sector is at a post within 1 km. Each shift of clearing takes a fifth off it, down to two
+  fifths, until the crew rests.
 - **A walk beats the fire by the margin** if the crew is off each square of it at least
   `margin_minutes` before the fire gets there. A crew withdraws in the last minute that one does.
 - **A crew's `outcome`** is `rested`, `finished`, `overrun`, `out_of_time`, `withdrew`, `held_back`
   if the fire left it no safe way to set out, or `out_of_reach` if it couldn't have got to its next
-  square and back even with no fire at all. If it leaves work undone, and could have stayed or gone
-  on with no fire, it `withdrew`. That holds whenever the ground in its way caught, and even if the
-  shift was also ending.
+  square and back even with no fire at all. If it leaves work undone, it `withdrew` if it could have
+  stayed or gone on from there with no fire, or if it had to leave with just the margin. That holds
+  whenever the ground in its way caught, and even if the shift was also ending, so it covers a crew
+  that starts back early to get round the fire.
 - **A crew with nothing left to clear** is `overrun` if any square of its line is `*` on that
   shift's map, and otherwise `finished`. So homes, and ground that had burned when the shift began,
   don't count. `overrun` isn't a withdrawal.
@@ -145,6 +198,32 @@ To give a plan, send the same `{"orders": …}` to `PUT …/shifts/N/orders`, wi
 given whole or not at all, and crews that it doesn't name keep their orders. It needn't have been
 tried, and uses no trial. Orders that a trial would refuse get the same refusal. An instructor can
 try any crew's order, but gets 403 `not_your_crew` for giving it unless they command that sector.
+
+## Limits to know about
+
+These can surprise a class. The small maps are flat and calm, with their rows from north to south,
+and one crew of pace 1,000 on the first `S`. Unless one says otherwise, its shift has 720 minutes
+and its margin is 30.
+
+- **Time that's lost on the way out isn't a withdrawal.** The fire's part is judged where and when a
+  crew stops. On `S._TS`, `___~~`, a crew goes round a fire at (1,0) to clear (3,0). In a 47-minute
+  shift it's `out_of_time`, though with no fire it would have finished.
+- **Of two equally quick walks, a crew may take the one nearer the fire,** and that can decide its
+  outcome. On `S~`, `..`, `_~`, `.~`, `S~`, with a fire at (1,1) and a 70-minute shift, a lookout at
+  (0,2) goes north with just the margin, and `withdrew`. With the map upside down, it goes north in
+  the same minute, and is `out_of_time`.
+- **A finished line with no gaps can still be crossed where it was already burning.** On `S..H`,
+  `_..H`, with a fire at (2,1), the line from (2,0) to (2,1) is `finished` and has no gaps, yet both
+  homes are lost. So look at a trial's `homes_at_risk` too. The fire can also cross a finished line
+  at a home, which can't be cleared, but a trial does list that as a gap.
+- **A crew stops at the first square that it can't safely reach,** so start a line at its safer end.
+  On `..........S`, with a fire at (0,0) and a margin of 90, the line from (1,0) to (9,0) gets
+  `held_back`, with nothing cleared. From its other end, the crew clears 7 squares and withdraws.
+- **The fire passes between squares of water that touch only at a corner,** and the same goes for
+  roads and cleared squares. A fire at (0,0) takes all 5 homes on `..~H`, `.~HH`, `~HHS`, and none
+  on `.~~H`, `~~HH`, `~HHS`. So draw a stream's squares side by side.
+- **With no key set, a cadet can get more trials** by copying the exercise's set-up into one of
+  their own, where they're the instructor.
 
 ## What's proved, and what isn't
 
