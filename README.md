@@ -225,117 +225,129 @@ and its margin is 30.
 - **With no key set, a cadet can get more trials** by copying the exercise's set-up into one of
   their own, where they're the instructor.
 
-## What's proved, and what isn't
+## What's proved
 
-These are proved for every input. The proofs say that an answer is right, and not that one always
-comes. They cover what the service works out and stores. Reading a request and putting a reply
-together are only tested, and that includes the escape check's answer and a report's map and
-tallies. The files named `*_rule.stet` state the rules for the fire and the crews.
+`stet prove` shows that these hold for every input. The proofs say that an answer is right, and not
+that one always comes. They cover what the service works out and stores, and they trust Stet's store
+to keep what it's given. The files named `*_rule.stet` state the rules for the fire and the crews.
 
 **Crews**
 - The time by which a crew has to leave a square is exact. Until then some walk to safety beats the
   expected fire by the margin, and afterward none does. The ground that counts as cold is exactly
-  that described above. How long a step takes is only tested.
+  that described above.
 - No crew steps onto burned ground that the fire could still spread from when the shift began, and
   no such square has a time to leave by, so no walk to safety leads over one.
 - Each crew is logged with the order that the shift was given for it, or as resting if it had none.
 - Each crew's walk back beats the fire by the margin, as the fire was expected when the crew left.
 - No crew is pulled off a post or an unfinished square too soon: a minute later, it would have had
-  no such walk. It's logged as `withdrew`, unless it would have had to leave then even with no fire
-  at all.
+  no such walk. It's logged as `withdrew`, unless it would have had to leave then even with no fire.
 - A crew passes over only squares with nothing to clear, and gives up on its next one only if
-  there's no safe walk there. That it takes its order's squares in turn, and that its walks are the
-  quickest, are only tested.
-- A crew that leaves work undone `withdrew`, or in a safety zone is `held_back`, exactly when the
-  fire had a part in that. That means that it could have stayed or gone on from there with no fire
-  at all, or that it couldn't stay and its walk back had just the margin. Its lead is the least by
-  which that walk beats the expected fire. This is proved of the crew's decision, and that the
-  shift's log keeps that outcome and lead is only tested.
+  there's no safe walk there.
+- When a crew decides to leave work undone, its outcome is `withdrew`, or in a safety zone
+  `held_back`, exactly when the fire had a part in that. That means that it could have stayed or
+  gone on from there with no fire at all, or that it couldn't stay and its walk back had just the
+  margin. Its lead is the least by which that walk beats the expected fire.
 - No crew is logged as `finished` in a shift in which the fire took grass, brush or timber on its
-  line, or as `overrun` in any other. Only a crew that had nothing left to clear is `overrun`. Which
-  squares a line covers, and that a `finished` crew left none that it could clear, are only tested.
-  A home can't be cleared, so the fire can still cross a finished line at a home.
-- A report lists every crew that's logged as `withdrew`, once, with its place and minute. Reading
-  the logs from the store is only tested.
+  line, or as `overrun` in any other. Only a crew that had nothing left to clear is `overrun`.
+- A report lists every crew that its logs have as `withdrew`, once, with its place and minute.
 
 **Fire and ground**
 - The fire is expected on each square in the earliest minute that any way from burned ground gets it
-  there, with each minute's own wind, and never if there's no way. How a wind, a slope or a cover
-  changes its speed is only tested.
-- When new winds are taken, each is among the winds, and until the first of them starts, the wind
-  stays as it was when the shift began. That a trial and the instructor's change both use this list,
-  that the old winds to come are gone from then on, and that good winds are taken, are only tested.
+  there, with each minute's own wind, and never if there's no way.
+- When new winds are merged with the old, each of them is kept, and until the first of them starts,
+  the wind stays as it was when the shift began.
 - After a shift, the ground has burned wherever the fire had time to get to, in the minute that it
   got there, and nowhere else. Fuel is spared only if it was cleared by then, however much work was
   done on it.
-- A square is cleared only once it has had the work that it needs. How much work a crew does and a
-  square needs are only tested.
+- A square is cleared only once it has had the work that it needs.
 - Each minute's work credits exactly the crews that were working on a square that it finished.
-  Adding those up into `squares_cleared` is only tested.
 - A shift never changes a square that had burned or been cleared, or when that happened.
-- A shift starts from the stored land, winds and ground, and its new ground and logs are saved as
-  they are. Finding its orders, and the few lines of src/runner.stet that join these steps, are only
-  tested.
+- A closed shift is read with the stored land, winds, ground and crews, and saving one stores the
+  ground and the logs just as they're given.
 
-**Trials**
+**Trials and plans**
 - No trial is counted beyond the allowance at that moment. Only a sector's cadet adds to its count,
   one at a time, while the shift is open, and never if they're the instructor. The count starts
   again when a shift runs, and at no other time.
-- Counting a cadet's trial takes one that their sector had left, and changes nothing else. That each
-  200 is counted, that nothing else is, and that a good trial is let through, are only tested.
-- A trial starts from the stored land, ground and crews, and the stored winds unless it gives its
-  own. That it's played with its own orders and winds, and that its report is then exactly the real
-  one, are only tested.
+- Counting a cadet's trial takes one that their sector had left, and changes nothing else.
+- A trial is read with the stored land, ground and crews, and with the stored winds unless it gives
+  its own.
 - Given the ground and the fire's times, a line's gaps and the homes at risk are exactly the squares
   described above, and the homes are in order. A fire path starts at its only burned square, and
-  each square of it catches from the one before, by the rule for ties. That these are given the
-  trial's own ground and times, the gaps' order and minutes, and each sector's choice of home, are
-  only tested.
-
-**Plans**
+  each square of it catches from the one before, by the rule for ties.
 - When a plan is taken, each crew that it names has that order. Nothing else changes, so other crews
   keep their orders and no trial is used.
-- The rest is only tested: that a plan that's refused or cut off gives no orders, that a good one is
-  taken, that a bad one gets its trial's refusal, and that a trial with no orders then has the
-  plan's answer.
 
 **Who may do what**
 - While a key is set, a request is approved exactly when what it sent is that key, and with none
-  set, every one is. The function that adds an exercise can't be called without that approval. That
-  nothing else adds one, reading the setting and the header, the refusal to start, and that the key
-  is in no reply, log or saved data, are only tested.
+  set, every one is. The function that adds an exercise can't be called without that approval.
 - Only a sector's cadet can give orders to its crews, and only while the shift is open. Only the
   instructor can change an exercise or assign a sector, except that a cadet can step down, and the
-  service closes an overdue shift and runs it. Telling that a deadline has passed, so that no shift
-  closes early and no order is taken late, is only tested.
+  service closes an overdue shift and runs it.
 - A shift's logs are saved once, and neither they, its winds nor the land change afterward, until
-  the exercise is deleted. A closed shift is never reopened, and none is skipped. Telling past
-  winds from those to come, and that a deleted exercise leaves no rows, are only tested.
-- No deadline is set after the year 9999 in UTC. That the refusal is a 400, and that an earlier
-  deadline is taken, are only tested.
+  the exercise is deleted. A closed shift is never reopened, and none is skipped.
+- No deadline is set after the year 9999 in UTC.
 - Anyone but its instructor and its current cadets gets the same 404 from each GET of an exercise,
   whether or not it exists. That covers the five routes in src/privacy.stet, and not their timing.
-  That each handler passes on the real caller, and that those in an exercise are let in, are only
-  tested.
 
-**Checked on every shift,** which isn't saved if it fails: each crew kept the margin all through the
-shift against the fire as it turned out. The saved ground keeps all that had burned or been cleared,
-and changes only within the shift's own minutes. The limit of 50 exercises is checked on each change.
+## What's checked as it runs
 
-**Only tested**
-- Generated exercises are also played by a plain minute-by-minute model, which decides for itself
-  what each crew does. It has to agree on the ground, each crew's squares, times, work, fatigue and
-  outcome, each report's map, tallies and withdrawals, and each trial's gaps, homes and path. Where
-  several walks are equally quick, it accepts any of them. It also checks each square's time to
-  leave by, as each shift begins.
+The service checks these on every change that they apply to, and doesn't save one that fails.
+- Each crew kept the margin all through the shift, against the fire as it turned out.
+- The saved ground keeps all that had burned or been cleared, and changes only within the shift's
+  own minutes.
+- No instructor has more than 50 exercises.
+
+## What's only tested
+
+Everything else is only tested, by `stet test --scripts`. That includes reading any request and
+putting its reply together, such as the escape check's answer, a report's map and tallies, and the
+picture. It also includes these jobs, which the proofs above rely on or stop short of.
+
+**Crews**
+- How long a step takes, which squares a line covers, that a crew takes them in turn, and that its
+  walks are the quickest.
+- That a shift's log keeps the outcome and the lead that the crew decided on, and that a `finished`
+  crew left no square that it could clear.
+- That a report reads the right logs from the store.
+
+**Fire and ground**
+- How a wind, a slope or a cover changes the fire's speed.
+- That a trial and the instructor's change both use the merged winds, that the old winds to come are
+  gone from them, and that good winds are taken.
+- How much work a crew does and a square needs, and that `squares_cleared` is the sum of a crew's
+  credits.
+- That a shift finds its orders, and that src/runner.stet runs the shift that it read and saves the
+  result.
+
+**Trials and plans**
+- That each of a cadet's trials that gets 200 is counted, that nothing else is, and that a good
+  trial is let through.
+- That a trial is played with its own orders and winds, and that its report is then the real one.
+- That gaps, homes and paths are found from the trial's own ground and times, the gaps' order and
+  minutes, and each sector's choice of home.
+- That a plan that's refused or cut off gives no orders, that a good one is taken, that a bad one
+  gets its trial's refusal, and that a trial with no orders then has the plan's answer.
+
+**Who may do what**
+- That the key's setting and header are read rightly, that a bad key stops the service from
+  starting, that no other function adds an exercise, and that the key is never shown or saved.
+- That the service can tell when a deadline has passed, so that no shift closes early and no order
+  is taken late. That a deadline after 9999 gets a 400, and an earlier one is taken.
+- That past winds are told from those to come, and that a deleted exercise leaves no rows.
+- That each handler passes on the real caller, and that those in an exercise are let in.
+
+**The broadest tests**
+- A plain minute-by-minute model plays generated exercises, and decides for itself what each crew
+  does. It has to agree on the ground, each square's time to leave by as a shift begins, each crew's
+  squares, times, work, fatigue and outcome, each report's map, tallies and withdrawals, and each
+  trial's gaps, homes and path. Where several walks are equally quick, it accepts any of them.
 - Generated exercises have the same ground, and each crew the same log, in whatever order the crews
   are listed.
 - An outsider's replies, to reads and writes, are the same with and without an exercise that has
   cadets, orders and a shift that has run. So are those about an exercise of their own. Only this
   test would notice another exercise's numbers in the escape check.
-- A closed shift runs despite crashes, disk faults and days of failed tries.
-- Trials that are sent at once, race the close, or meet crashes and disk faults. On the built
-  program, reads take under a second and shifts run while 72 of the largest trials are waiting.
-- Plans that are sent at once, race the close, or meet crashes and disk faults.
-- The picture; that a read doesn't copy every shift's logs; and the largest exercise, on the built
-  program.
+- A closed shift runs despite crashes, disk faults and days of failed tries. Trials and plans are
+  sent at once, race the close, and meet crashes and disk faults.
+- No read copies every shift's logs. The built program plays the largest exercise, and its reads
+  take under a second and its shifts still run while 72 of the largest trials are waiting.
