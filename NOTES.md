@@ -28,57 +28,50 @@
 17. A crew's count of cleared squares doesn't depend on the order in which the crews are listed.
 
 ## Other rules
-- A crew leaves in the last minute in which a walk to safety beats the fire by the whole margin.
-- A crew `withdrew` when both the fire and the end of the shift send it back, also between two
-  squares. That covers one that starts back early to get round the fire or hot ground. It's
-  `out_of_time` only if its walk has more than the margin, and it would have left then even with no
-  fire at all.
-- A shift keeps the outcomes that it ran with, even if today's rules would name them otherwise.
-- A crew with no lookout nearby clears at half its pace. A lookout doesn't change the margin.
-- A shift runs when its instructor closes it, or at a deadline that they set.
+These are the ones that neither SPEC.md nor README.md gives.
+
+### Members and exercises
+- Whoever creates an exercise instructs it. They can give a sector to any member, including
+  themselves, and the member isn't asked first.
 - Everyone in an exercise sees the same things, including the winds to come.
-- Anyone may sign up, and whoever creates an exercise instructs it. They can give a sector to any
-  member, who isn't asked first but can step down.
-- The key is compared byte for byte, and a header that's sent twice is a wrong one.
+- Sectors needn't cover the map or hold their crews' starts. A home that's in no sector can be at
+  risk, but has no fire path.
+- Deleting an account deletes the exercises that it instructs, and frees its sectors.
+- The key is compared byte for byte, and a header that's sent twice is a wrong one. A repeat of
+  `POST /exercises` under one `Idempotency-Key` needs the key too.
 - A key may have spaces and tabs inside it. The control characters that it can't have include DEL
   and U+0080 to U+009F.
-- A repeat of `POST /exercises` under one `Idempotency-Key` needs the instructors' key too.
-- Crews know the true winds and what's been cleared, but don't count on work that isn't done yet.
-- A walk to safety has to end within the shift, and may leave the crew's sector. Orders may not.
-- A step's climb is rounded down to tens of meters, and a fire's crossing up to a whole minute.
-- The escape check is about leaving a square. It doesn't ask whether a crew could get there by then.
-- A crew that has stopped, for any reason, stays in until the next shift.
-- A crew clears its line in order, as a staircase with no diagonal gaps. It passes over squares that
-  are burned, cleared or can't be cleared, but stops at the first that it can't safely reach.
-- The fire passes between two roads, streams or cleared squares that touch only at a corner.
-- Rock, road and cleared squares are safe to stand on, but only an `S` is safety.
-- Work on an unfinished square is kept for later shifts, and crews on one square add theirs up.
-- An order is for one shift, and a later one replaces it, whether either came alone or in a plan. A
-  crew with none rests.
-- A plan is a body with just `orders`, which can't be null. Crews that it doesn't name keep theirs.
-  It needn't have been tried, and neither uses nor needs a trial.
-- A plan whose orders a trial would refuse gets that same refusal. So an instructor gets 403 for
-  another's crew only if nothing else is wrong with the plan.
-- A shift as a lookout, or one in which a crew never set out, neither tires it nor rests it.
-- A lookout watches for the crews of any sector.
-- Sectors are rectangles that can't overlap, and needn't cover the map or hold their crews' starts.
-- Orders stay when their cadet leaves or is replaced. An instructor may command a sector too.
-- A deadline is for one shift, and can't be in the past, or after the year 9999 in UTC. Leaving out
-  `at` is the same as null. One after 9999 that's already stored is kept, and is shown as
-  `+010000-…` until it's replaced or its shift closes.
+
+### Orders and shifts
+- An order is for one shift, and a later one replaces it, whether either came alone or in a plan. It
+  stays when its cadet leaves or is replaced. A crew with none rests.
+- An order has to stay inside its crew's sector, though the crew's walks needn't.
+- A single order is refused first for an unknown crew (404), then for another's crew (403), then for
+  a shift that isn't open (409), and then for what it says (400). A plan, like a trial, is refused
+  first for its shift, and then for its first bad order, where an unknown crew is a 400. So an
+  instructor's plan gets 403 for another's crew only if nothing else is wrong with it.
+- A deadline is for one shift, and can't be in the past. Leaving out `at` is the same as null. One
+  after the year 9999 that an older version stored is shown as `+010000-…`.
 - A closed shift that can't be run or saved, as when memory is short, is tried until it can be.
 - An exercise runs all of its shifts, even if the fire is out.
-- Deleting an account deletes the exercises that it instructs, and frees its sectors.
-- Anyone in an exercise may try its open shift, with other winds too. A cadet may name only their
-  own crews in a trial, and the instructor any. The rest follow their real orders.
-- A sector has 3 trials a shift, or the 0 to 100 that the instructor sets, at any time. Only a 200
-  uses one. The count is the sector's, whoever commands it, and starts again when a shift has run.
-- The instructor's trials are never limited or counted, even when they command a sector.
-- A trial is refused, and uses nothing, if its shift closes before it has been worked out. Nor does
-  one whose client hangs up before then. A reply that's lost after it was sent has still used one.
+
+### Crews
+- Crews know the true winds and what's been cleared, but don't count on work that isn't done yet.
+- Rock, road and cleared squares are safe to stand on, but only an `S` is safety.
+- A step's climb is rounded down to tens of meters, and a fire's crossing up to a whole minute.
+- The escape check is about leaving a square. It doesn't ask whether a crew could get there by then.
+- A crew clears its line in order, as a staircase with no diagonal gaps. It passes over squares that
+  are burned, cleared or can't be cleared.
+- Work on an unfinished square is kept for later shifts, and crews on one square add theirs up.
+- A crew that has stopped, for any reason, stays in until the next shift.
+- A shift as a lookout, or one in which a crew never set out, neither tires it nor rests it.
+
+### Trials
+- The count of trials is the sector's, whoever commands it. The instructor's own don't come out of
+  it even when they command that sector, and they may change the allowance at any time.
+- A trial is refused, and uses nothing, if its shift closes before it has been worked out. Nor is
+  one used if its client hangs up before then. A reply that's lost after it was sent has used one.
 - A repeat of a trial under one `Idempotency-Key` gets the first answer and uses nothing. If that
   answer was too large to keep, as one of over 1 MiB is, the repeat gets 409 `already_done`.
 - A trial's `orders` or `winds` that's null is the same as one that's left out.
-- A home that's in no sector can be at risk, but has no fire path.
-- While the largest exercise is being tried, other requests are answered within a second, and closed
-  shifts still run. Only other large trials wait their turn, and one fails after ten minutes.
+- Large trials hold up only each other, and one fails after ten minutes.
