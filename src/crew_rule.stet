@@ -109,23 +109,6 @@ proof fn deciding_is_on_time(
   claim all_left_on_time(shift, ground, crews, now)
 }
 
-// What's cleared after a minute, or burned, doesn't change how the ground stood until then.
-proof fn later_changes_nothing(
-  shift: Shift,
-  ground: Ground,
-  later: Ground,
-  crews: [CrewOnShift],
-  now: Int,
-) {
-  require all_left_on_time(shift, ground, crews, now), later.patches.size == ground.patches.size
-  require every square, patch in ground.patches {
-    later.patches[square] == patch
-      or (patch is :intact(_) and not (later.patches[square] is :cleared(at) and at <= now))
-  }
-
-  claim all_left_on_time(shift, later, crews, now)
-}
-
 // ## A crew keeps off the fire's front
 
 // Whether a square had burned by the minute `start`, and the fire could still spread from it.

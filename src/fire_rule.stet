@@ -288,22 +288,6 @@ proof fn causes_lead_back(
 
 // ## What crews' work does to a forecast
 
-// Work that finishes no square changes nothing.
-pub proof fn work_keeps_forecast(
-  terrain: Terrain,
-  winds: [Wind],
-  ground: Ground,
-  later: Ground,
-  times: [Int?],
-) {
-  require is_forecast(terrain, winds, ground, times), later.patches.size == ground.patches.size
-  claim if every square, patch in ground.patches {
-    later.patches[square] == patch or (patch is :intact(_) and later.patches[square] is :intact(_))
-  } {
-    is_forecast(terrain, winds, later, times)
-  }
-}
-
 // Whether the only changes are to intact squares, and none of them has burned.
 pub spec fn has_only_been_dug(ground: Ground, later: Ground) -> Bool {
   later.patches.size == ground.patches.size and every square, patch in ground.patches {

@@ -162,18 +162,3 @@ spec fn is_burned_as_forecast(ground: Ground, times: [Int?], after: Ground, end:
     }
   }
 }
-
-proof fn forecast_comes_true(
-  terrain: Terrain,
-  winds: [Wind],
-  before: Ground,
-  ground: Ground,
-  times: [Int?],
-  after: Ground,
-  end: Int,
-) {
-  require is_forecast(terrain, winds, ground, times), has_only_been_dug(before, ground)
-  require is_cleared_ahead(terrain, winds, before, ground, times)
-  require is_burned_as_forecast(ground, times, after, end)
-  claim has_burned_until(terrain, winds, before, after, end)
-}

@@ -4,9 +4,7 @@ part crew_rule, ground_rule
 import ./escape {
   Danger, Escapes, Step, cold_squares, is_settled, is_walk_to, keeps_margin, marks_cold_ground,
 }
-import ./fire {
-  Wind, clearing_only_delays, has_crossed, has_only_been_dug, is_forecast, work_keeps_forecast,
-}
+import ./fire { Wind, clearing_only_delays, has_crossed, has_only_been_dug, is_forecast }
 import ./ground { Ground }
 import ./orders { Order }
 import ./outing { Ending, Outcome, Outing, is_to_clear, was_driven_off }
@@ -192,8 +190,6 @@ fn Fight.work(edit self, shift: Shift, now: Int) {
   }
 
   spec expected = old @escapes.danger.arrivals
-  proof later_changes_nothing(shift, old @ground, @ground, @crews, now)
-  proof work_keeps_forecast(terrain, winds, old @ground, @ground, expected)
   proof clearing_stays_ahead(
     terrain,
     winds,
@@ -219,19 +215,7 @@ fn Fight.burn(edit self, shift: Shift) {
   )
   claim all_left_on_time(shift, @ground, @crews, shift.end() + 1)
 
-  (arrivals, end) = (@escapes.danger.arrivals, shift.end())
-  burn_until(edit @ground, arrivals, end)
-
-  proof forecast_comes_true(
-    shift.scenario.terrain,
-    shift.winds,
-    shift.before.ground,
-    old @ground,
-    arrivals,
-    @ground,
-    end,
-  )
-  proof later_changes_nothing(shift, old @ground, @ground, @crews, end + 1)
+  burn_until(edit @ground, @escapes.danger.arrivals, shift.end())
 }
 
 fn burn_until(edit ground: Ground, arrivals: [Int?], end: Int) {
@@ -279,12 +263,6 @@ fn work_a_minute(
     invariant has_only_been_dug(old ground, ground)
     invariant every square: Size {
       finished.has(square) == is_newly_cleared(old ground, ground, square)
-    }
-
-    invariant every square in finished {
-      ground.patches.get(square) is some(:cleared(at))
-        and at == now + 1
-        and any each in crews { is_clearing(each.outing, square, now) }
     }
 
     square = sites[i] else continue
