@@ -73,5 +73,6 @@ These are the ones that neither SPEC.md nor README.md gives.
   one used if its client hangs up before then. A reply that's lost after it was sent has used one.
 - A repeat of a trial under one `Idempotency-Key` gets the first answer and uses nothing. If that
   answer was too large to keep, as one of over 1 MiB is, the repeat gets 409 `already_done`.
-- A trial's `orders` or `winds` that's null is the same as one that's left out.
+- A trial's `orders` or `winds` that's null is the same as one that's left out. A plan's `orders`
+  can't be either.
 - Large trials hold up only each other, and one fails after ten minutes.

@@ -144,8 +144,8 @@ for the latest.
 
 ## How it's played
 
-A report's map adds `*` for ground that burned in that shift, `#` for ground that burned earlier,
-`X` for a lost home and `=` for a cleared square.
+Besides the set-up's symbols, a report's map has `*` for ground that burned in that shift, `#` for
+ground that burned earlier, `X` for a lost home and `=` for a cleared square.
 
 - **Fire** spreads to all eight neighbors. It goes twice as fast with a 10 km/h wind behind it or up
   a 25% slope, and half as fast into a 20 km/h wind or down a 50% slope.
